@@ -1,0 +1,21 @@
+# Notes
+
+## Open questions about the spec
+- **Which languages are read?** The spec names none, so the checker has two small ones of its own,
+  for protocols and for clients. Objects are held in variables, and there are no fields or lists.
+- **What if every path does close the object, but through an ambiguous reference?** Say `x` and `y`
+  may have been swapped, and then both are closed. The spec says that such a call *never* counts as
+  definitely closing, so this is reported, as an "uncertain cleanup".
+- **When could a reference "mean either of two objects"?** When an object that the function still
+  holds is what the reference means on one path to the call, and isn't on another. A variable that
+  gets a new object in each branch, or whose old object was closed and let go, isn't ambiguous.
+
+## Rules that must always hold
+1. A call is accepted only if it's legal in every state that the object might be in.
+2. A call through a reference that could mean either of two objects never counts as definitely
+   closing either one.
+3. An object that might be let go unfinished is reported, on error exits too.
+4. Aliases and helper functions hide nothing: a call counts the same by any name and at any depth.
+5. Each report gives a path that starts at the object's creation, follows the program, and ends at
+   the illegal call or the place where the object is abandoned.
+6. Input that the checker can't read or understand is never passed as correct.
