@@ -1,0 +1,3 @@
+# callorder
+
+Checks that client programs use objects in the order that their library's author declared.

@@ -1,0 +1,37 @@
+// callorder FILE...
+import cli
+import io
+import printf
+import system
+import ./source
+import ./tokens
+
+const bad_input: u8 = 2
+
+// Checks that client programs use objects as their protocols say.
+data Options {
+  files: Files,  // files of protocols and clients, in any order
+}
+
+type Files = List<cli.File> where it.size > 0, "needs at least one file"
+
+Options is cli.Cli { files as "FILE" }
+
+fn run(options: Options) -> u8 {
+  for index, file in options.files { _ = tokens.read(index, io.read_text(file.path())) }
+  0
+}
+
+fn main() -> u8 {
+  options = cli.read<Options>("callorder") catch e { return cli.report(e) }
+  file_names = options.files.map(file => printf.replace_control_chars(file.text()))
+  run(options) catch failure {
+    match failure {
+      source.InputError(e) => io.report(
+        bad_input,
+        "{system.unquoted_line("{e.at.describe(file_names)}: error: {e.message}")}",
+      )
+      io.Error(e) => io.report(bad_input, "callorder: {e}")
+    }
+  }
+}

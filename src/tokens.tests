@@ -1,0 +1,23 @@
+fn spellings(text: Str) -> Text {
+  read(0, text).items.map(token => "{token.text}@{token.at.line}:{token.at.column}").join(" ")
+}
+
+fn problem(text: Str) -> Text {
+  _ = read(0, text) catch e { return "{e.at.line}:{e.at.column}: {e.message}" }
+  "none"
+}
+
+test spellings {
+  ""                      => "@1:1"
+  "a->b2"                 => "a@1:1 ->@1:2 b2@1:4 @1:6"
+  "f.go(12) // no\r\n  ?" => "f@1:1 .@1:2 go@1:3 (@1:5 12@1:6 )@1:8 ?@2:3 @2:4"
+  `"é\" //" x`            => `"é\" //"@1:1 x@1:10 @1:11`
+  "\u{FEFF}a"             => "a@1:1 @1:2"
+}
+
+test problem {
+  "a\n \"b"  => "2:2: this string isn't closed on its line"
+  `"b\`      => "1:1: this string isn't closed on its line"
+  "a - b"    => "1:3: unexpected character `-`"
+  "a \u{1B}" => "1:3: unexpected character `\u{FFFD}`"
+}
