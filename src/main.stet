@@ -3,6 +3,7 @@ import cli
 import io
 import printf
 import system
+import ./protocol
 import ./source
 import ./tokens
 
@@ -18,7 +19,14 @@ type Files = List<cli.File> where it.size > 0, "needs at least one file"
 Options is cli.Cli { files as "FILE" }
 
 fn run(options: Options) -> u8 {
-  for index, file in options.files { _ = tokens.read(index, io.read_text(file.path())) }
+  for index, file in options.files {
+    var input = tokens.read(index, io.read_text(file.path()))
+    while not input.is_at_end() {
+      input.demand("protocol")
+      _ = protocol.parse(edit input)
+    }
+  }
+
   0
 }
 
