@@ -3,9 +3,8 @@ import cli
 import io
 import printf
 import system
-import ./protocol
+import ./program
 import ./source
-import ./tokens
 
 const bad_input: u8 = 2
 
@@ -19,14 +18,7 @@ type Files = List<cli.File> where it.size > 0, "needs at least one file"
 Options is cli.Cli { files as "FILE" }
 
 fn run(options: Options) -> u8 {
-  for index, file in options.files {
-    var input = tokens.read(index, io.read_text(file.path()))
-    while not input.is_at_end() {
-      input.demand("protocol")
-      _ = protocol.parse(edit input)
-    }
-  }
-
+  _ = program.parse(options.files.map(file => io.read_text(file.path())))
   0
 }
 

@@ -1,0 +1,111 @@
+// The client language as it's written, and its parser.
+import ./source { Location, Name }
+import ./tokens { Tokens }
+
+pub data Function { name: Name, body: Block }
+
+// `end` is the closing brace.
+pub data Block { statements: List<Statement>, end: Location }
+
+pub type Statement = declare(Name, Expression) | assign(Name, Expression) | evaluate(Expression)
+
+// A value, and then the methods that are called on it in turn, as in `File.open().read()`.
+pub data Expression { start: Start, calls: List<Call> }
+
+pub type Start = literal(Location) | name(Name)
+
+pub data Call { name: Name, arguments: List<Expression> }
+
+pub fn Expression.location(self) -> Location {
+  match @start {
+    :literal(at) => at
+    :name(name) => name.at
+  }
+}
+
+const keywords: List<Text> = ["protocol", "fn", "let", "true", "false"]
+
+// Parsing and lowering recurse once for each level of nesting, so the stack needs a bound.
+pub const max_nesting = 500
+
+// Reads what follows the word `fn`.
+pub fn parse_function(edit input: Tokens) -> Function {
+  name = parse_name(edit input, "the function's name")
+  input.demand("(")
+  input.demand(")")
+  body = parse_block(edit input) catch TooDeep(_) {
+    fail source.error(input.location(), "this is nested more than {max_nesting} levels deep")
+  }
+
+  Function { name, body }
+}
+
+fn parse_name(edit input: Tokens, what: Str) -> Name {
+  if keywords.has(input.peek().text) { fail input.expected(what) }
+  input.name(what)
+}
+
+fn parse_block(edit input: Tokens) -> Block {
+  input.demand("\{")
+  var statements = List<Statement>()
+  while not input.is_at("}") {
+    if not input.eat(";") { statements.push(parse_statement(edit input)) }
+  }
+
+  end = input.location()
+  input.skip()
+  Block { statements, end }
+}
+
+fn parse_statement(edit input: Tokens) -> Statement {
+  if input.eat("let") {
+    name = parse_name(edit input, "a variable's name")
+    input.demand("=")
+    return :declare(name, parse_expression(edit input))
+  }
+
+  if input.peek().kind != :word or keywords.has(input.peek().text) {
+    fail input.expected("a statement")
+  }
+
+  expression = parse_expression(edit input)
+  if expression.start is :name(name) and expression.calls.is_empty() {
+    if not input.eat("=") { fail input.expected("`=` or a call after `{name.text}`") }
+    return :assign(name, parse_expression(edit input))
+  }
+
+  :evaluate(expression)
+}
+
+fn parse_expression(edit input: Tokens) -> Expression {
+  max_depth max_nesting
+
+  var expression = Expression { start: parse_start(edit input), calls: [] }
+  while input.eat(".") {
+    name = input.name("a method's name")
+    expression.calls.push(Call { name, arguments: parse_arguments(edit input) })
+  }
+
+  expression
+}
+
+fn parse_start(edit input: Tokens) -> Start {
+  at = input.location()
+  if input.peek().kind == :literal or input.is_at("true") or input.is_at("false") {
+    input.skip()
+    return :literal(at)
+  }
+
+  :name(parse_name(edit input, "a value"))
+}
+
+fn parse_arguments(edit input: Tokens) -> List<Expression> {
+  input.demand("(")
+  var arguments = List<Expression>()
+  while not input.eat(")") {
+    arguments.push(parse_expression(edit input))
+    if not input.is_at(")") and not input.eat(",") { fail input.expected("`,` or `)`") }
+  }
+
+  arguments
+}
