@@ -3,6 +3,7 @@ import cli
 import io
 import printf
 import system
+import ./lower
 import ./program
 import ./source
 
@@ -18,7 +19,7 @@ type Files = List<cli.File> where it.size > 0, "needs at least one file"
 Options is cli.Cli { files as "FILE" }
 
 fn run(options: Options) -> u8 {
-  _ = program.parse(options.files.map(file => io.read_text(file.path())))
+  _ = lower.build(program.parse(options.files.map(file => io.read_text(file.path()))))
   0
 }
 

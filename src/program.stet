@@ -55,3 +55,5 @@ fn Program.add_function(edit self, take declared: syntax.Function) {
   namesakes.push(@functions.size)
   @functions.push(declared)
 }
+
+pub fn Program.find_protocol(self, name: Str) -> ProtocolId? { @protocol_ids.get(name) }

@@ -1,0 +1,34 @@
+// Client functions as control-flow graphs, with just the operations that matter to objects.
+import ./program { ProtocolId }
+import ./protocol { Ending, Protocol, StateId }
+import ./source { Location, Name }
+
+// A variable or a temporary of one function. Slots are handed out and released like a stack, so a
+// slot never refers to anything when it's handed out.
+pub type Slot = Int
+
+// A position in the graph's list of nodes. Only a loop's edge leads to an earlier node.
+pub type NodeId = Int
+
+pub type Operation =
+  | start
+  | create(Creation)
+  | method(MethodCall)
+  | assign(target: Slot, source: Slot)
+  | release(first: Slot, Cause)  // Clears this slot and all later ones.
+  | exit(Ending)
+
+pub data Creation { slot: Slot, protocol: ProtocolId, state: StateId }
+pub data MethodCall { receiver: Slot, protocol: ProtocolId, name: Text }
+
+// Why slots are released.
+pub type Cause = end_of_statement | end_of_scope
+
+pub data Edge { ending: Ending, target: NodeId }
+
+// `text` names the step in a report: a call, a variable that's assigned or a function that's left.
+pub data Node { operation: Operation, at: Location, text: Text, edges: List<Edge> = [] }
+
+pub data Function { name: Name, entry: NodeId }
+
+pub data Graph { protocols: List<Protocol>, functions: List<Function>, nodes: List<Node> }

@@ -1,0 +1,159 @@
+// Checks the names and types in client functions, and turns them into control-flow graphs.
+import ./flow { Graph, Node, NodeId, Operation, Slot }
+import ./program { Program, ProtocolId }
+import ./protocol { Ending }
+import ./source { Location, Name }
+import ./syntax
+
+part expressions
+
+// What a variable or an expression stands for. Data that has no protocol is plain.
+type Value = plain | object(Reference)
+
+data Reference { slot: Slot, protocol: ProtocolId }
+
+// An edge whose target isn't known yet.
+data LooseEnd { node: NodeId, ending: Ending }
+
+// The edges that lead to a point in the function. If there are none, it can't be reached.
+data Frontier { ends: List<LooseEnd> = [] }
+
+// An error that's on its way out, and waits for the construct that will receive it.
+data Jump { from: Frontier, at: Location }
+
+// How much was in use when a scope began.
+data Scope { slots: Int, variables: Int }
+
+type Builder {
+  program: read Program,
+  nodes: List<Node> = [],
+  frontier: Frontier = Frontier {},
+  jumps: List<Jump> = [],
+  variables: Map<Text, Value> = Map(),  // Those in scope, oldest first.
+  slot_count: Int = 0,
+}
+
+pub fn build(declared: Program) -> Graph {
+  var builder = Builder { program: declared }, functions = List<flow.Function>()
+  for function in declared.functions { functions.push(builder.function(function)) }
+  Graph { protocols: declared.protocols, functions, nodes: take builder.nodes }
+}
+
+fn Builder.function(edit self, function: syntax.Function) -> flow.Function {
+  name = function.name
+  entry = @nodes.size
+  @nodes.push(Node { operation: :start, at: name.at, text: name.text })
+  @frontier = Frontier { ends: [LooseEnd { node: entry, ending: :returns }] }
+  scope = @open_scope()
+  for statement in function.body.statements { @statement(statement) }
+
+  @emit(:exit(:returns), function.body.end, name.text, [])
+  for jump in replace(edit @jumps, []) {
+    @frontier = jump.from
+    @emit(:exit(:throws), jump.at, name.text, [])
+  }
+
+  @forget(scope)
+  flow.Function { name, entry }
+}
+
+// Adds a node after the frontier, with an edge for each of its endings.
+fn Builder.emit(
+  edit self,
+  take operation: Operation,
+  at: Location,
+  text: Str = "",
+  endings: [Ending] = [:returns],
+) {
+  if @frontier.ends.is_empty() { return }
+  node = @nodes.size
+  @nodes.push(Node { operation, at, text })
+  @connect(node)
+  for ending in endings {
+    end = LooseEnd { node, ending }
+    if ending == :throws {
+      @jumps.push(Jump { from: Frontier { ..@frontier, ends: [end] }, at })
+    } else {
+      @frontier.ends.push(end)
+    }
+  }
+}
+
+fn Builder.connect(edit self, target: NodeId) {
+  for end in replace(edit @frontier.ends, []) {
+    @nodes[end.node].edges.push(flow.Edge { ending: end.ending, target })
+  }
+}
+
+fn Builder.new_reference(edit self, protocol_id: ProtocolId) -> Reference {
+  @slot_count += 1
+  Reference { slot: @slot_count - 1, protocol: protocol_id }
+}
+
+fn Builder.open_scope(self) -> Scope { Scope { slots: @slot_count, variables: @variables.size } }
+
+fn Builder.close_scope(edit self, scope: Scope, cause: flow.Cause, at: Location) {
+  if @slot_count > scope.slots { @emit(:release(scope.slots, cause), at) }
+  @forget(scope)
+}
+
+fn Builder.forget(edit self, scope: Scope) {
+  @slot_count = scope.slots
+  while @variables.size > scope.variables {
+    @variables.swap_remove(copy @variables.key_at(@variables.size - 1))
+  }
+}
+
+fn Builder.statement(edit self, statement: syntax.Statement) {
+  match statement {
+    :declare(name, expression) => @declare(name, expression)
+    :assign(name, expression) => @assign(name, expression)
+    :evaluate(expression) => {
+      scope = @open_scope()
+      _ = @expression(expression)
+      @close_scope(scope, :end_of_statement, expression.location())
+    }
+  }
+}
+
+fn Builder.declare(edit self, name: Name, expression: syntax.Expression) {
+  // The variable's slot has to lie below the temporaries, which are released first.
+  slot = @slot_count
+  @slot_count += 1
+  scope = @open_scope()
+  var value = @expression(expression)
+  if edit value is :object(reference) {
+    @emit(:assign(slot, reference.slot), name.at, name.text)
+    reference.slot = slot
+  }
+
+  @close_scope(scope, :end_of_statement, name.at)
+  @add_variable(name, value)
+}
+
+fn Builder.add_variable(edit self, name: Name, value: Value) {
+  if @variables.has(name.text) or @program.find_protocol(name.text) is not none {
+    fail source.error(name.at, "the name `{name.text}` is already in use")
+  }
+
+  @variables[name.text] = value
+}
+
+fn Builder.variable(self, name: Name) -> Value {
+  @variables.get(name.text) else fail source.error(name.at, "there's no variable `{name.text}`")
+}
+
+fn Builder.assign(edit self, name: Name, expression: syntax.Expression) {
+  target = @variable(name)
+  scope = @open_scope()
+  value = @expression_of_type(expression, target.protocol())
+  if target is :object(to) and value is :object(from) {
+    @emit(:assign(to.slot, from.slot), name.at, name.text)
+  }
+
+  @close_scope(scope, :end_of_statement, name.at)
+}
+
+fn Value.protocol(self) -> ProtocolId? {
+  if self is :object(reference) { reference.protocol } else { none }
+}
