@@ -32,3 +32,7 @@ pub data Node { operation: Operation, at: Location, text: Text, edges: List<Edge
 pub data Function { name: Name, entry: NodeId }
 
 pub data Graph { protocols: List<Protocol>, functions: List<Function>, nodes: List<Node> }
+
+pub fn Graph.method(self, call: MethodCall) -> read protocol.Method {
+  @protocols[call.protocol].methods[call.name]
+}

@@ -1,0 +1,47 @@
+import ./findings
+import ./lower
+import ./samples
+
+// Returns each finding's line and kind, and the line where its object came from.
+fn check(client: Str) -> Text {
+  graph = lower.build(program.parse([samples.library, client]))
+  findings.collect(run(graph))
+    .map(finding => "{finding.at.line} {finding.kind.name} from {finding.origin.line}")
+    .join(", ")
+}
+
+// Checks statements, which start on line 1.
+fn check_main(body: Str) -> Text { check("fn main() \{ {body} }") }
+
+test "correct use is accepted" {
+  expect check_main("let f = File.open() f.read() f.read() f.close()") == ""
+  expect check_main("File.try_open().close() Socket.create()") == ""
+}
+
+test "use after close, skipped setup and forgotten cleanup" {
+  expect check_main("let f = File.open() f.close() \n f.read() \n f.close()")
+    == "2 illegal_call from 1, 3 illegal_call from 1"
+  expect check_main("let s = Socket.create() \n s.send()") == "2 illegal_call from 1"
+  expect check_main("let f = File.open() f.read() \n") == "2 abandoned from 1"
+  expect check_main("File.open().read() \n") == "1 abandoned from 1"
+}
+
+test "a call counts through any alias, and for no other object" {
+  expect check_main("let f = File.open() let g = f g.close()") == ""
+  expect check_main("let f = File.open() let g = f g.close() \n f.read()")
+    == "2 illegal_call from 1"
+  expect check_main("let f = File.open() \n let g = File.open() g.close() \n")
+    == "3 abandoned from 1"
+}
+
+test "overwriting the last reference abandons an object" {
+  expect check_main("let f = File.open() \n f = File.open() \n f.close()") == "2 abandoned from 1"
+  expect check_main("let f = File.open() let g = f f = File.open() f.close() g.close()") == ""
+  expect check_main("let f = File.open() f = f f.close()") == ""
+}
+
+test "an error abandons every unfinished object, but a failed constructor makes none" {
+  expect check_main(
+    "let f = File.open() \n let g = File.try_open() \n g.write() \n g.close() f.close()"
+  ) == "2 abandoned from 1, 3 abandoned from 1, 3 abandoned from 2"
+}
