@@ -3,10 +3,14 @@ import cli
 import io
 import printf
 import system
+import ./analysis
+import ./findings
 import ./lower
 import ./program
+import ./report
 import ./source
 
+const found_problems: u8 = 1
 const bad_input: u8 = 2
 
 // Checks that client programs use objects as their protocols say.
@@ -18,15 +22,22 @@ type Files = List<cli.File> where it.size > 0, "needs at least one file"
 
 Options is cli.Cli { files as "FILE" }
 
-fn run(options: Options) -> u8 {
-  _ = lower.build(program.parse(options.files.map(file => io.read_text(file.path()))))
-  0
+fn run(options: Options, file_names: [Text]) -> u8 {
+  graph = lower.build(program.parse(options.files.map(file => io.read_text(file.path()))))
+  analyzed = analysis.run(graph)
+  found = findings.collect(analyzed)
+  io.with_stdout(add => {
+    for finding in found { add(report.finding(analyzed, finding, file_names)) }
+    add(report.verdict(found.size, graph.functions.size))
+  })
+
+  if found.is_empty() { 0 } else { found_problems }
 }
 
 fn main() -> u8 {
   options = cli.read<Options>("callorder") catch e { return cli.report(e) }
   file_names = options.files.map(file => printf.replace_control_chars(file.text()))
-  run(options) catch failure {
+  run(options, file_names) catch failure {
     match failure {
       source.InputError(e) => io.report(
         bad_input,

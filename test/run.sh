@@ -18,6 +18,22 @@ expect_text() {
   grep -qF -- "$2" "$1" || { echo "expected '$2' in $1, but got: $(cat "$1")"; exit 1; }
 }
 
+cat > file.protocol <<'END'
+protocol File {
+  new open -> opened
+  state opened { close -> closed }
+  final state closed
+}
+END
+echo 'fn main() { File.open().close() }' > good.client
+echo 'fn main() { File.open() }' > bad.client
+
+expect_exit 0 "$PROGRAM" file.protocol good.client
+expect_text out 'no problems'
+
+expect_exit 1 "$PROGRAM" good.client bad.client file.protocol
+expect_text out 'bad.client:1:13: abandoned resource'
+
 expect_exit 2 "$PROGRAM" missing
 expect_text err 'no such file or folder'
 

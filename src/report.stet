@@ -1,0 +1,31 @@
+// The text that the command prints.
+import ./analysis { Analysis }
+import ./findings { Finding }
+import ./paths
+
+pub fn finding(analyzed: Analysis, found: Finding, file_names: [Text]) -> Text {
+  var text = "{found.at.describe(file_names)}: {headline(analyzed, found)}\n"
+  for step in paths.path_to(analyzed, found) {
+    text.add("  {step.at.describe(file_names)}: {step.text}\n")
+  }
+
+  text + "\n"
+}
+
+fn headline(analyzed: Analysis, found: Finding) -> Text {
+  object = analyzed.object_of(found.visit)
+  type_name = analyzed.graph.protocols[object.protocol].name.text
+  state = analyzed.state_of(object).name
+  match found.kind {
+    :illegal_call => {
+      call = analyzed.node_of(found.visit).text
+      "illegal call: `{call}` when the {type_name} may be in state {state}"
+    }
+    :abandoned => "abandoned resource: the {type_name} may be left in state {state}"
+  }
+}
+
+pub fn verdict(finding_count: Int, function_count: Int) -> Text {
+  problems = if finding_count == 0 { "no problems" } else { finding_count.with_noun("problem") }
+  "Checked {function_count.with_noun("function")}, and found {problems}.\n"
+}
