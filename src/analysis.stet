@@ -29,8 +29,13 @@ pub type Analysis {
   pub readonly graph: read Graph,
   pub readonly visits: List<Visit> = [],
   pub readonly faults: List<Fault> = [],
-  waiting: Deque<VisitId> = Deque(),
+  visits_at: Map<Site, List<VisitId>> = Map(),
+  // Earlier nodes go first, so that all the ways into a node tend to be known before it's left.
+  waiting: Heap<(NodeId, VisitId)> = Heap(),
 }
+
+// The visits that objects of one origin pay to one node are compared with each other.
+data Site { node: NodeId, origin: NodeId? }
 
 pub fn run(graph: Graph) -> Analysis {
   var analysis = Analysis { graph }
@@ -38,13 +43,24 @@ pub fn run(graph: Graph) -> Analysis {
     analysis.admit(Visit { node: function.entry, object: none, arrival: none })
   }
 
-  while analysis.waiting.pop_front() is some(id) { analysis.step(id) }
+  while analysis.waiting.pop((a, b) => a < b) is some((_, id)) { analysis.step(id) }
   analysis
 }
 
+// Records a visit, unless an earlier one already stands for it.
 fn Analysis.admit(edit self, take visit: Visit) {
-  @waiting.push_back(@visits.size)
+  edit others =
+    @visits_at.get_or_insert(Site { node: visit.node, origin: visit.object?.origin }, [])
+  if others.any(other => covers(@visits[other].object, visit.object)) { return }
+  others.push(@visits.size)
+  @waiting.push((visit.node, @visits.size), (a, b) => a < b)
   @visits.push(visit)
+}
+
+// Compares two objects of the same origin.
+fn covers(known: Object?, found: Object?) -> Bool {
+  (some(a), some(b)) = (known, found) else return true
+  a.state == b.state and a.holders.covers(b.holders)
 }
 
 // Passes an object along the edge that the arrival names.
@@ -67,7 +83,7 @@ fn Analysis.step(edit self, id: VisitId) {
   node = @graph.nodes[@visits[id].node]
   var object = @visits[id].object else return @step_without_object(id, node)
   match node.operation {
-    :start | :create(_) => @advance_unchanged(id, node)
+    :start | :branch | :create(_) => @advance_unchanged(id, node)
     :method(call) => @call_method(id, call, object)
     :assign(target, source) => {
       object.holders.set(target, object.holders.has(source))

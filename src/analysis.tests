@@ -45,3 +45,39 @@ test "an error abandons every unfinished object, but a failed constructor makes 
     "let f = File.open() \n let g = File.try_open() \n g.write() \n g.close() f.close()"
   ) == "2 abandoned from 1, 3 abandoned from 1, 3 abandoned from 2"
 }
+
+test "a call has to be legal on every branch" {
+  expect check_main("let f = File.open() if ? \{ f.close() } \n f.close()")
+    == "2 illegal_call from 1"
+  expect check_main("let f = File.open() if ? \{ f.close() } else if ? \{ f.close() } \n")
+    == "2 abandoned from 1"
+  expect check_main("let f = File.open() if f.read() \{ f.close() } else \{ f.close() }") == ""
+  expect check_main("let f: File if ? \{ f = File.open() } else \{ f = File.open() } f.close()")
+    == ""
+}
+
+test "an object is abandoned where its last variable's block ends" {
+  expect check_main("if ? \{ let f = File.open() \n } \n") == "2 abandoned from 1"
+  expect check_main("let f: File \{ let g = File.open() f = g } f.close()") == ""
+  expect check_main("if File.open().read() \{ \n } \n") == "1 abandoned from 1"
+}
+
+test "a protocol's test tells the state on each branch" {
+  (condition, is_safe) = each(
+    ("c.has_next()", true),
+    ("not c.has_next()", false),
+    ("? and c.has_next()", true),
+    ("? or c.has_next()", false),
+    ("not (? or not c.has_next())", true),
+    ("false", true),
+    ("true", false),
+  )
+
+  found = check_main("let c = Cursor.start() if {condition} \{ c.next() }")
+  expect found == if is_safe { "" } else { "1 illegal_call from 1" }
+}
+
+test "a test's answer says nothing about a later condition" {
+  expect check_main("let c = Cursor.start() let n = 1 c.has_next() if n \{ \n c.next() }")
+    == "2 illegal_call from 1"
+}

@@ -9,7 +9,7 @@ fn Builder.expression(edit self, expression: syntax.Expression) -> Value {
       value = @construct(id, call)
       methods = methods[1..]
     } else {
-      value = @variable(name)
+      value = @read_variable(name)
       receiver_text = name.text
     }
   }

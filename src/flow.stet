@@ -12,6 +12,7 @@ pub type NodeId = Int
 
 pub type Operation =
   | start
+  | branch  // Goes either way.
   | create(Creation)
   | method(MethodCall)
   | assign(target: Slot, source: Slot)

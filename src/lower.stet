@@ -5,7 +5,7 @@ import ./protocol { Ending }
 import ./source { Location, Name }
 import ./syntax
 
-part expressions
+part control, expressions
 
 // What a variable or an expression stands for. Data that has no protocol is plain.
 type Value = plain | object(Reference)
@@ -16,7 +16,10 @@ data Reference { slot: Slot, protocol: ProtocolId }
 data LooseEnd { node: NodeId, ending: Ending }
 
 // The edges that lead to a point in the function. If there are none, it can't be reached.
-data Frontier { ends: List<LooseEnd> = [] }
+data Frontier {
+  ends: List<LooseEnd> = [],
+  unset: List<Slot> = [],  // Variables that haven't been assigned along one of those edges.
+}
 
 // An error that's on its way out, and waits for the construct that will receive it.
 data Jump { from: Frontier, at: Location }
@@ -65,7 +68,7 @@ fn Builder.emit(
   text: Str = "",
   endings: [Ending] = [:returns],
 ) {
-  if @frontier.ends.is_empty() { return }
+  if not @frontier.is_reached() { return }
   node = @nodes.size
   @nodes.push(Node { operation, at, text })
   @connect(node)
@@ -93,12 +96,17 @@ fn Builder.new_reference(edit self, protocol_id: ProtocolId) -> Reference {
 fn Builder.open_scope(self) -> Scope { Scope { slots: @slot_count, variables: @variables.size } }
 
 fn Builder.close_scope(edit self, scope: Scope, cause: flow.Cause, at: Location) {
-  if @slot_count > scope.slots { @emit(:release(scope.slots, cause), at) }
+  @release(scope, cause, at)
   @forget(scope)
+}
+
+fn Builder.release(edit self, scope: Scope, cause: flow.Cause, at: Location) {
+  if @slot_count > scope.slots { @emit(:release(scope.slots, cause), at) }
 }
 
 fn Builder.forget(edit self, scope: Scope) {
   @slot_count = scope.slots
+  @frontier.unset.retain(slot => slot < scope.slots)
   while @variables.size > scope.variables {
     @variables.swap_remove(copy @variables.key_at(@variables.size - 1))
   }
@@ -107,7 +115,14 @@ fn Builder.forget(edit self, scope: Scope) {
 fn Builder.statement(edit self, statement: syntax.Statement) {
   match statement {
     :declare(name, expression) => @declare(name, expression)
+    :declare_unset(name, type_name) => {
+      reference = @new_reference(@protocol_named(type_name))
+      @frontier.unset.push(reference.slot)
+      @add_variable(name, :object(reference))
+    }
     :assign(name, expression) => @assign(name, expression)
+    :block(block) => @block(block)
+    :choose(arms, otherwise) => @choose(arms, otherwise)
     :evaluate(expression) => {
       scope = @open_scope()
       _ = @expression(expression)
@@ -143,12 +158,29 @@ fn Builder.variable(self, name: Name) -> Value {
   @variables.get(name.text) else fail source.error(name.at, "there's no variable `{name.text}`")
 }
 
+fn Builder.read_variable(self, name: Name) -> Value {
+  value = @variable(name)
+  if value is :object(reference)
+      and @frontier.is_reached()
+      and @frontier.unset.has(reference.slot) {
+    fail source.error(name.at, "`{name.text}` may not have been assigned yet")
+  }
+
+  value
+}
+
+fn Builder.protocol_named(self, name: Name) -> ProtocolId {
+  @program.find_protocol(name.text)
+    else fail source.error(name.at, "there's no protocol `{name.text}`")
+}
+
 fn Builder.assign(edit self, name: Name, expression: syntax.Expression) {
   target = @variable(name)
   scope = @open_scope()
   value = @expression_of_type(expression, target.protocol())
   if target is :object(to) and value is :object(from) {
     @emit(:assign(to.slot, from.slot), name.at, name.text)
+    @frontier.unset.retain(slot => slot != to.slot)
   }
 
   @close_scope(scope, :end_of_statement, name.at)

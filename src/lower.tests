@@ -32,3 +32,12 @@ test problem {
   "let f = File.open() f = 1"         => "2:25: expected an object of type File, but this is plain data"
   "File.open(Cursor.start())"         => "2:11: expected plain data, but this is an object of type Cursor"
 }
+
+test "a variable has to be assigned on every path to its use" {
+  expect problem("let f: File if ? \{ f = File.open() } else \{ f = File.open() } f.read()")
+    == "none"
+  expect problem("let f: File if ? \{ f = File.open() } \nf.read()")
+    == "3:1: `f` may not have been assigned yet"
+  expect problem("\{ let f: File } let g = File.open() g.read()") == "none"
+  expect problem("let f: Disk") == "2:8: there's no protocol `Disk`"
+}

@@ -7,7 +7,24 @@ pub data Function { name: Name, body: Block }
 // `end` is the closing brace.
 pub data Block { statements: List<Statement>, end: Location }
 
-pub type Statement = declare(Name, Expression) | assign(Name, Expression) | evaluate(Expression)
+pub type Statement =
+  | declare(Name, Expression)
+  | declare_unset(Name, type_name: Name)
+  | assign(Name, Expression)
+  | evaluate(Expression)
+  | block(Block)
+  | choose(List<Guarded>, otherwise: Block?)
+
+// The condition and the body of an `if` or an `else if`.
+pub data Guarded { condition: Condition, body: Block }
+
+pub type Condition =
+  | unknown(Location)
+  | constant(Bool)
+  | value(Expression)
+  | negated(Condition)
+  | all_of(List<Condition>)
+  | any_of(List<Condition>)
 
 // A value, and then the methods that are called on it in turn, as in `File.open().read()`.
 pub data Expression { start: Start, calls: List<Call> }
@@ -23,7 +40,9 @@ pub fn Expression.location(self) -> Location {
   }
 }
 
-const keywords: List<Text> = ["protocol", "fn", "let", "true", "false"]
+const keywords: List<Text> = [
+  "protocol", "fn", "let", "true", "false", "if", "else", "not", "and", "or",
+]
 
 // Parsing and lowering recurse once for each level of nesting, so the stack needs a bound.
 pub const max_nesting = 500
@@ -46,6 +65,8 @@ fn parse_name(edit input: Tokens, what: Str) -> Name {
 }
 
 fn parse_block(edit input: Tokens) -> Block {
+  max_depth max_nesting
+
   input.demand("\{")
   var statements = List<Statement>()
   while not input.is_at("}") {
@@ -58,8 +79,11 @@ fn parse_block(edit input: Tokens) -> Block {
 }
 
 fn parse_statement(edit input: Tokens) -> Statement {
+  if input.is_at("\{") { return :block(parse_block(edit input)) }
+  if input.eat("if") { return parse_if(edit input) }
   if input.eat("let") {
     name = parse_name(edit input, "a variable's name")
+    if input.eat(":") { return :declare_unset(name, input.name("a protocol's name")) }
     input.demand("=")
     return :declare(name, parse_expression(edit input))
   }
@@ -75,6 +99,45 @@ fn parse_statement(edit input: Tokens) -> Statement {
   }
 
   :evaluate(expression)
+}
+
+fn parse_if(edit input: Tokens) -> Statement {
+  var arms = List<Guarded>()
+  loop {
+    arms.push(parse_guarded(edit input))
+    if not input.eat("else") { return :choose(arms, none) }
+    if not input.eat("if") { return :choose(arms, parse_block(edit input)) }
+  }
+}
+
+fn parse_guarded(edit input: Tokens) -> Guarded {
+  condition = parse_condition(edit input)
+  Guarded { condition, body: parse_block(edit input) }
+}
+
+// `not` binds tightest, then `and`, then `or`.
+fn parse_condition(edit input: Tokens) -> Condition {
+  var choices = List<Condition>()
+  loop {
+    var terms: List<Condition> = [parse_term(edit input)]
+    while input.eat("and") { terms.push(parse_term(edit input)) }
+    choices.push(:all_of(terms))
+    if not input.eat("or") { return :any_of(choices) }
+  }
+}
+
+fn parse_term(edit input: Tokens) -> Condition {
+  max_depth max_nesting
+
+  at = input.location()
+  if input.eat("?") { return :unknown(at) }
+  if input.eat("true") { return :constant(true) }
+  if input.eat("false") { return :constant(false) }
+  if input.eat("not") { return :negated(parse_term(edit input)) }
+  if not input.eat("(") { return :value(parse_expression(edit input)) }
+  inner = parse_condition(edit input)
+  input.demand(")")
+  inner
 }
 
 fn parse_expression(edit input: Tokens) -> Expression {

@@ -27,5 +27,6 @@ test problem {
 }
 
 test "input that's nested too deeply is refused" {
-  expect problem("f.go(".repeat(5000)).ends_with("this is nested more than 500 levels deep")
+  opening = each("f.go(", "\{", "if ? \{")
+  expect problem(opening.repeat(5000)).ends_with("this is nested more than 500 levels deep")
 }

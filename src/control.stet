@@ -1,0 +1,101 @@
+// Lowers the statements that choose what runs next.
+part of lower
+
+// Where a condition leads.
+data Fork { if_true: Frontier, if_false: Frontier }
+
+fn Frontier.is_reached(self) -> Bool { not @ends.is_empty() }
+
+fn Frontier.join(edit self, other: Frontier) {
+  if not other.is_reached() { return }
+  if not @is_reached() { @unset.clear() }
+  @ends.extend(other.ends)
+  for slot in other.unset { @unset.push_unique(slot) }
+}
+
+fn Frontier.only(self, ending: Ending) -> Frontier {
+  Frontier { ..self, ends: @ends.filter(end => end.ending == ending) }
+}
+
+// Takes the frontier away, which leaves what follows unreachable.
+fn Builder.leave(edit self) -> Frontier { replace(edit @frontier, Frontier {}) }
+
+fn Builder.block(edit self, block: syntax.Block) {
+  scope = @open_scope()
+  for statement in block.statements { @statement(statement) }
+  @close_scope(scope, :end_of_scope, block.end)
+}
+
+fn Builder.choose(edit self, arms: [syntax.Guarded], otherwise: syntax.Block?) {
+  var after = Frontier {}
+  for arm in arms {
+    fork = @condition(arm.condition)
+    @frontier = fork.if_true
+    @block(arm.body)
+    after.join(replace(edit @frontier, fork.if_false))
+  }
+
+  if otherwise is some(block) { @block(block) }
+  @frontier.join(after)
+}
+
+fn Builder.condition(edit self, condition: syntax.Condition) -> Fork {
+  match condition {
+    :unknown(at) => @split(at)
+    :constant(true) => Fork { if_true: @leave(), if_false: Frontier {} }
+    :constant(false) => Fork { if_true: Frontier {}, if_false: @leave() }
+    :value(expression) => @test(expression)
+    :negated(inner) => {
+      fork = @condition(inner)
+      Fork { if_true: fork.if_false, if_false: fork.if_true }
+    }
+    :all_of(terms) => {
+      var if_false = Frontier {}
+      for term in terms {
+        fork = @condition(term)
+        if_false.join(fork.if_false)
+        @frontier = fork.if_true
+      }
+
+      Fork { if_true: @leave(), if_false }
+    }
+    :any_of(choices) => {
+      var if_true = Frontier {}
+      for choice in choices {
+        fork = @condition(choice)
+        if_true.join(fork.if_true)
+        @frontier = fork.if_false
+      }
+
+      Fork { if_true, if_false: @leave() }
+    }
+  }
+}
+
+// Goes both ways, since the checker doesn't know the values of plain data.
+fn Builder.split(edit self, at: Location) -> Fork {
+  @emit(:branch, at, "", [:answers_true, :answers_false])
+  @sort_answers()
+}
+
+fn Builder.sort_answers(edit self) -> Fork {
+  both = @leave()
+  Fork { if_true: both.only(:answers_true), if_false: both.only(:answers_false) }
+}
+
+fn Builder.test(edit self, expression: syntax.Expression) -> Fork {
+  scope = @open_scope()
+  at = expression.location()
+  first_node = @nodes.size
+  _ = @expression_of_type(expression, none)
+
+  // A protocol's test has made the two edges itself, and they tell what state its object is in.
+  has_answered = @frontier.ends.all(end => end.node >= first_node and end.ending != :returns)
+  fork = if has_answered { @sort_answers() } else { @split(at) }
+
+  @frontier = fork.if_true
+  @release(scope, :end_of_statement, at)
+  if_true = replace(edit @frontier, fork.if_false)
+  @close_scope(scope, :end_of_statement, at)
+  Fork { if_true, if_false: @leave() }
+}
