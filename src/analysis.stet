@@ -83,7 +83,7 @@ fn Analysis.step(edit self, id: VisitId) {
   node = @graph.nodes[@visits[id].node]
   var object = @visits[id].object else return @step_without_object(id, node)
   match node.operation {
-    :start | :branch | :create(_) => @advance_unchanged(id, node)
+    :start | :jump | :branch | :create(_) => @advance_unchanged(id, node)
     :method(call) => @call_method(id, call, object)
     :assign(target, source) => {
       object.holders.set(target, object.holders.has(source))

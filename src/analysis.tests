@@ -81,3 +81,33 @@ test "a test's answer says nothing about a later condition" {
   expect check_main("let c = Cursor.start() let n = 1 c.has_next() if n \{ \n c.next() }")
     == "2 illegal_call from 1"
 }
+
+test "a loop runs any number of times" {
+  expect check_main("let f = File.open() while ? \{ f.read() } f.close()") == ""
+  expect check_main("let f = File.open() while ? \{ \n f.close() } \n")
+    == "2 illegal_call from 1, 3 abandoned from 1"
+  expect check_main("let c = Cursor.start() while c.has_next() \{ c.next() } \n c.next()")
+    == "2 illegal_call from 1"
+  expect check_main("let f = File.open() while true \{ f.read() }") == ""
+}
+
+test "objects that one line makes in a loop are told apart" {
+  expect check_main("let f = File.open() while ? \{ f.close() f = File.open() } f.close()") == ""
+  expect check_main(
+    "let f = File.open() while ? \{ let g = File.open() f.close() f = g } f.close()"
+  ) == ""
+  expect check_main("let f = File.open() while ? \{ \n f = File.open() } f.close()")
+    == "2 abandoned from 1, 2 abandoned from 2"
+}
+
+test "a jump past the cleanup abandons the object at the jump" {
+  jump = each("break", "continue", "return", "throw")
+  expect check_main("while ? \{ let f = File.open() if ? \{ \n {jump} } \n f.close() }")
+    == "2 abandoned from 1"
+}
+
+test "break and continue belong to the nearest loop" {
+  expect check_main("let f = File.open() while true \{ while ? \{ break } f.close() break }") == ""
+  expect check_main("let f = File.open() while true \{ \n f.close() if ? \{ continue } break }")
+    == "2 illegal_call from 1"
+}

@@ -39,6 +39,53 @@ fn Builder.choose(edit self, arms: [syntax.Guarded], otherwise: syntax.Block?) {
   @frontier.join(after)
 }
 
+fn Builder.repeat(edit self, at: Location, guarded: syntax.Guarded) {
+  scope = @open_scope()
+  head = @nodes.size
+  @emit(:start, at)
+  fork = @condition(guarded.condition)
+  @frontier = fork.if_true
+  @loop_depth += 1
+  @block(guarded.body)
+  @loop_depth -= 1
+  continued = @receive(:repeat_loop, scope)
+  @frontier.join(continued)
+  @connect(head)
+  @frontier = @receive(:leave_loop, scope)
+  @frontier.join(fork.if_false)
+}
+
+fn Builder.jump(edit self, at: Location, kind: JumpKind) {
+  if kind is :leave_loop | :repeat_loop and @loop_depth == 0 {
+    fail source.error(at, "`{kind.keyword}` has to be inside a loop")
+  }
+
+  @emit(:jump, at, kind.keyword)
+  from = @leave()
+  @jumps.push(Jump { kind, from, at })
+}
+
+// Takes in the jumps of one kind that were made within a scope, and returns where they land. Each
+// releases the scope's slots by itself, so that a report can point to the jump that's at fault.
+fn Builder.receive(edit self, kind: JumpKind, scope: Scope) -> Frontier {
+  var landed = Frontier {}
+  resumed = @leave()
+  for jump in @jumps.split_off(scope.jumps) {
+    if jump.kind != kind {
+      @jumps.push(jump)
+      continue
+    }
+
+    @frontier = jump.from
+    @emit(:release(scope.slots, :end_of_scope), jump.at)
+    landed.join(@leave())
+  }
+
+  @frontier = resumed
+  landed.unset.retain(slot => slot < scope.slots)
+  landed
+}
+
 fn Builder.condition(edit self, condition: syntax.Condition) -> Fork {
   match condition {
     :unknown(at) => @split(at)

@@ -11,7 +11,8 @@ pub type Slot = Int
 pub type NodeId = Int
 
 pub type Operation =
-  | start
+  | start  // Of a function or a loop.
+  | jump
   | branch  // Goes either way.
   | create(Creation)
   | method(MethodCall)
@@ -27,7 +28,7 @@ pub type Cause = end_of_statement | end_of_scope
 
 pub data Edge { ending: Ending, target: NodeId }
 
-// `text` names the step in a report: a call, a variable that's assigned or a function that's left.
+// `text` names the step in a report: a call, an assigned variable, a keyword or a function.
 pub data Node { operation: Operation, at: Location, text: Text, edges: List<Edge> = [] }
 
 pub data Function { name: Name, entry: NodeId }

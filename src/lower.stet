@@ -3,7 +3,7 @@ import ./flow { Graph, Node, NodeId, Operation, Slot }
 import ./program { Program, ProtocolId }
 import ./protocol { Ending }
 import ./source { Location, Name }
-import ./syntax
+import ./syntax { JumpKind }
 
 part control, expressions
 
@@ -21,11 +21,11 @@ data Frontier {
   unset: List<Slot> = [],  // Variables that haven't been assigned along one of those edges.
 }
 
-// An error that's on its way out, and waits for the construct that will receive it.
-data Jump { from: Frontier, at: Location }
+// A jump or an error that's on its way out, and waits for the construct that will receive it.
+data Jump { kind: JumpKind, from: Frontier, at: Location }
 
 // How much was in use when a scope began.
-data Scope { slots: Int, variables: Int }
+data Scope { slots: Int, variables: Int, jumps: Int }
 
 type Builder {
   program: read Program,
@@ -34,6 +34,7 @@ type Builder {
   jumps: List<Jump> = [],
   variables: Map<Text, Value> = Map(),  // Those in scope, oldest first.
   slot_count: Int = 0,
+  loop_depth: Int = 0,
 }
 
 pub fn build(declared: Program) -> Graph {
@@ -53,7 +54,7 @@ fn Builder.function(edit self, function: syntax.Function) -> flow.Function {
   @emit(:exit(:returns), function.body.end, name.text, [])
   for jump in replace(edit @jumps, []) {
     @frontier = jump.from
-    @emit(:exit(:throws), jump.at, name.text, [])
+    @emit(:exit(if jump.kind == :throw { :throws } else { :returns }), jump.at, name.text, [])
   }
 
   @forget(scope)
@@ -75,7 +76,7 @@ fn Builder.emit(
   for ending in endings {
     end = LooseEnd { node, ending }
     if ending == :throws {
-      @jumps.push(Jump { from: Frontier { ..@frontier, ends: [end] }, at })
+      @jumps.push(Jump { kind: :throw, from: Frontier { ..@frontier, ends: [end] }, at })
     } else {
       @frontier.ends.push(end)
     }
@@ -93,7 +94,9 @@ fn Builder.new_reference(edit self, protocol_id: ProtocolId) -> Reference {
   Reference { slot: @slot_count - 1, protocol: protocol_id }
 }
 
-fn Builder.open_scope(self) -> Scope { Scope { slots: @slot_count, variables: @variables.size } }
+fn Builder.open_scope(self) -> Scope {
+  Scope { slots: @slot_count, variables: @variables.size, jumps: @jumps.size }
+}
 
 fn Builder.close_scope(edit self, scope: Scope, cause: flow.Cause, at: Location) {
   @release(scope, cause, at)
@@ -123,6 +126,8 @@ fn Builder.statement(edit self, statement: syntax.Statement) {
     :assign(name, expression) => @assign(name, expression)
     :block(block) => @block(block)
     :choose(arms, otherwise) => @choose(arms, otherwise)
+    :repeat(at, guarded) => @repeat(at, guarded)
+    :jump(at, kind) => @jump(at, kind)
     :evaluate(expression) => {
       scope = @open_scope()
       _ = @expression(expression)

@@ -21,6 +21,7 @@ test "a call that can throw has an edge to an exit of its own" {
 }
 
 test problem {
+  "if ? \{ break }"                   => "2:8: `break` has to be inside a loop"
   "let n = 1 n = File.open().read(n)" => "none"
   "f.read()"                          => "2:1: there's no variable `f`"
   "let f = f"                         => "2:9: there's no variable `f`"

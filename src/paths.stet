@@ -61,6 +61,7 @@ fn describe(analyzed: Analysis, arrival: Arrival, after: Object) -> Text? {
       if after.holders.has(target) == before.holders.has(target) { return none }
       "`{node.text}` {if after.holders.has(target) { "now" } else { "no longer" }} refers to it"
     }
+    :jump => "`{node.text}` is reached"
     :branch => "this condition is {arrival.ending == :answers_true}"
     :start | :release(_, _) | :exit(_) => none
   }
@@ -94,6 +95,6 @@ fn describe_fault(analyzed: Analysis, finding: Finding) -> Text {
     :release(_, :end_of_scope) => "the last variable that refers to it goes out of scope"
     :exit(:throws) => "the error leaves `{node.text}`, and nothing refers to it any more"
     :exit(_) => "`{node.text}` returns, and nothing refers to it any more"
-    :start | :branch | :create(_) => panic("this operation has no faults")
+    :start | :jump | :branch | :create(_) => panic("this operation has no faults")
   }
 }

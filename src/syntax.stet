@@ -14,8 +14,17 @@ pub type Statement =
   | evaluate(Expression)
   | block(Block)
   | choose(List<Guarded>, otherwise: Block?)
+  | repeat(Location, Guarded)
+  | jump(Location, JumpKind)
 
-// The condition and the body of an `if` or an `else if`.
+pub table JumpKind | keyword: Str {
+  leave_loop       | "break"
+  repeat_loop      | "continue"
+  finish           | "return"
+  throw            | "throw"
+}
+
+// The condition and the body of an `if`, an `else if` or a `while`.
 pub data Guarded { condition: Condition, body: Block }
 
 pub type Condition =
@@ -41,7 +50,8 @@ pub fn Expression.location(self) -> Location {
 }
 
 const keywords: List<Text> = [
-  "protocol", "fn", "let", "true", "false", "if", "else", "not", "and", "or",
+  "protocol", "fn", "let", "true", "false", "if", "else", "not", "and", "or", "while", "break",
+  "continue", "return", "throw",
 ]
 
 // Parsing and lowering recurse once for each level of nesting, so the stack needs a bound.
@@ -79,6 +89,12 @@ fn parse_block(edit input: Tokens) -> Block {
 }
 
 fn parse_statement(edit input: Tokens) -> Statement {
+  at = input.location()
+  for kind in JumpKind.all {
+    if input.eat(kind.keyword) { return :jump(at, kind) }
+  }
+
+  if input.eat("while") { return :repeat(at, parse_guarded(edit input)) }
   if input.is_at("\{") { return :block(parse_block(edit input)) }
   if input.eat("if") { return parse_if(edit input) }
   if input.eat("let") {
