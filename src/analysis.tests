@@ -111,3 +111,33 @@ test "break and continue belong to the nearest loop" {
   expect check_main("let f = File.open() while true \{ \n f.close() if ? \{ continue } break }")
     == "2 illegal_call from 1"
 }
+
+test "a handler sees the state that the error left" {
+  expect check_main("let f = File.open() try \{ f.write() } catch \{} f.close()") == ""
+  expect check_main("let f = File.open() try \{ f.write() } catch \{ \n f.read() } f.close()")
+    == "2 illegal_call from 1"
+  expect check_main("try \{ let f = File.open() \n f.write() \n f.close() } catch \{}")
+    == "2 abandoned from 1"
+  expect check_main("let f = File.open() try \{ f.write() } catch \{ \n throw } \n f.close()")
+    == "2 abandoned from 1"
+}
+
+test "finally runs on every way out" {
+  leave = each("", "f.write()", "break", "continue", "return", "throw")
+  handler = each("", "catch \{ throw }")
+  guarded = "let f = File.open() try \{ if ? \{ {leave} } } {handler} finally"
+  expect check_main("while ? \{ {guarded} \{ f.close() } }") == ""
+}
+
+test "after finally, each way out goes on as it began" {
+  expect check_main("let f = File.open() try \{ if ? \{ f.close() return } } finally \{} f.close()")
+    == ""
+  expect check_main("let f = File.open() try \{ f.write() } finally \{ \n } \n f.close()")
+    == "2 abandoned from 1"
+}
+
+test "an error in finally skips the rest of it, and is reported once" {
+  expect check_main(
+    "let f = File.open() try \{ if ? \{ return } } finally \{ \n f.write() \n f.close() }"
+  ) == "2 abandoned from 1"
+}

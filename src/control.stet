@@ -65,6 +65,38 @@ fn Builder.jump(edit self, at: Location, kind: JumpKind) {
   @jumps.push(Jump { kind, from, at })
 }
 
+fn Builder.attempt(edit self, attempt: syntax.Attempt) {
+  scope = @open_scope()
+  @block(attempt.body)
+  if attempt.handler is some(handler) {
+    after = @leave()
+    @frontier = @receive(:throw, scope)
+    @emit(:jump, handler.at, "catch")
+    @block(handler.body)
+    @frontier.join(after)
+  }
+
+  if attempt.cleanup is some(cleanup) { @clean_up(cleanup, scope) }
+}
+
+// A `finally` block is copied for each way into it, so that each goes on to its own destination.
+fn Builder.clean_up(edit self, cleanup: syntax.Clause, scope: Scope) {
+  normal = @leave()
+  var interrupted = List<(JumpKind, Frontier)>()
+  for kind in JumpKind.all { interrupted.push((kind, @receive(kind, scope))) }
+  for (kind, from) in interrupted {
+    if not from.is_reached() { continue }
+    @frontier = from
+    @emit(:jump, cleanup.at, "finally")
+    @block(cleanup.body)
+    resumed = @leave()
+    @jumps.push(Jump { kind, from: resumed, at: cleanup.body.end })
+  }
+
+  @frontier = normal
+  @block(cleanup.body)
+}
+
 // Takes in the jumps of one kind that were made within a scope, and returns where they land. Each
 // releases the scope's slots by itself, so that a report can point to the jump that's at fault.
 fn Builder.receive(edit self, kind: JumpKind, scope: Scope) -> Frontier {

@@ -128,6 +128,7 @@ fn Builder.statement(edit self, statement: syntax.Statement) {
     :choose(arms, otherwise) => @choose(arms, otherwise)
     :repeat(at, guarded) => @repeat(at, guarded)
     :jump(at, kind) => @jump(at, kind)
+    :attempt(attempt) => @attempt(attempt)
     :evaluate(expression) => {
       scope = @open_scope()
       _ = @expression(expression)

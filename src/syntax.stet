@@ -16,6 +16,12 @@ pub type Statement =
   | choose(List<Guarded>, otherwise: Block?)
   | repeat(Location, Guarded)
   | jump(Location, JumpKind)
+  | attempt(Attempt)
+
+// A `try`, with its `catch` and its `finally`.
+pub data Attempt { body: Block, handler: Clause?, cleanup: Clause? }
+
+pub data Clause { at: Location, body: Block }
 
 pub table JumpKind | keyword: Str {
   leave_loop       | "break"
@@ -51,7 +57,7 @@ pub fn Expression.location(self) -> Location {
 
 const keywords: List<Text> = [
   "protocol", "fn", "let", "true", "false", "if", "else", "not", "and", "or", "while", "break",
-  "continue", "return", "throw",
+  "continue", "return", "throw", "try", "catch", "finally",
 ]
 
 // Parsing and lowering recurse once for each level of nesting, so the stack needs a bound.
@@ -94,6 +100,7 @@ fn parse_statement(edit input: Tokens) -> Statement {
     if input.eat(kind.keyword) { return :jump(at, kind) }
   }
 
+  if input.eat("try") { return :attempt(parse_attempt(edit input)) }
   if input.eat("while") { return :repeat(at, parse_guarded(edit input)) }
   if input.is_at("\{") { return :block(parse_block(edit input)) }
   if input.eat("if") { return parse_if(edit input) }
@@ -124,6 +131,20 @@ fn parse_if(edit input: Tokens) -> Statement {
     if not input.eat("else") { return :choose(arms, none) }
     if not input.eat("if") { return :choose(arms, parse_block(edit input)) }
   }
+}
+
+fn parse_attempt(edit input: Tokens) -> Attempt {
+  body = parse_block(edit input)
+  handler = parse_clause(edit input, "catch")
+  cleanup = parse_clause(edit input, "finally")
+  if handler is none and cleanup is none { fail input.expected("`catch` or `finally`") }
+  Attempt { body, handler, cleanup }
+}
+
+fn parse_clause(edit input: Tokens, keyword: Str) -> Clause? {
+  at = input.location()
+  if not input.eat(keyword) { return none }
+  Clause { at, body: parse_block(edit input) }
 }
 
 fn parse_guarded(edit input: Tokens) -> Guarded {

@@ -18,6 +18,7 @@ test "statements need nothing between them" {
 }
 
 test problem {
+  "try \{}"     => "3:1: expected `catch` or `finally`, but found `}`"
   "let let = 1" => "2:5: expected a variable's name, but found `let`"
   "let f ="     => "3:1: expected a value, but found `}`"
   "f"           => "3:1: expected `=` or a call after `f`, but found `}`"
