@@ -2,24 +2,33 @@
 //
 // What's known of an object at a node is its state and the slots that refer to it. Paths that
 // differ in either are kept apart, so a call through an alias is judged exactly.
+//
+// A helper is followed once for each state that it's given an object in, and each choice of the
+// parameters that refer to it. The ways that it ends are its summary, which all callers share.
 import ./flow { Graph, Node, NodeId }
 import ./holders { Holders }
-import ./program { ProtocolId }
+import ./program { FunctionId, ProtocolId }
 import ./protocol { Ending, StateId }
 import ./rules
+
+part helpers
 
 // A position in an analysis's list of visits.
 pub type VisitId = Int
 
-// `origin` is the node that made it.
-pub data Object { origin: NodeId, protocol: ProtocolId, state: StateId, holders: Holders }
+// Where the current function got an object: from its caller, who goes on holding it, or from a
+// node of its own that calls a constructor or a helper.
+pub type Origin = passed | local(NodeId)
+
+pub data Object { origin: Origin, protocol: ProtocolId, state: StateId, holders: Holders }
 
 // An object as it is just before a node runs. A visit without an object only says that the node
 // can be reached, and objects are created from those.
-pub data Visit { node: NodeId, object: Object?, arrival: Arrival? }
+pub data Visit { summary: SummaryId, node: NodeId, object: Object?, arrival: Arrival? }
 
-// How a visit was first reached: the visit before it, and how that one's node ended.
-pub data Arrival { from: VisitId, ending: Ending }
+// How a visit was first reached: the visit before it, and how that one's node ended. If the object
+// went through a helper or came out of one, `helper_exit` is its last visit there.
+pub data Arrival { from: VisitId, ending: Ending, helper_exit: VisitId? = none }
 
 pub type FaultKind = illegal_call | abandoned
 
@@ -29,33 +38,36 @@ pub type Analysis {
   pub readonly graph: read Graph,
   pub readonly visits: List<Visit> = [],
   pub readonly faults: List<Fault> = [],
+  pub readonly summaries: List<Summary> = [],
+  summary_ids: Map<Entry, SummaryId> = Map(),
   visits_at: Map<Site, List<VisitId>> = Map(),
   // Earlier nodes go first, so that all the ways into a node tend to be known before it's left.
   waiting: Heap<(NodeId, VisitId)> = Heap(),
 }
 
 // The visits that objects of one origin pay to one node are compared with each other.
-data Site { node: NodeId, origin: NodeId? }
+data Site { summary: SummaryId, node: NodeId, origin: Origin? }
 
 pub fn run(graph: Graph) -> Analysis {
   var analysis = Analysis { graph }
-  for function in graph.functions {
-    analysis.admit(Visit { node: function.entry, object: none, arrival: none })
-  }
-
+  for function in 0..graph.functions.size { _ = analysis.summary_for(Entry { function }) }
   while analysis.waiting.pop((a, b) => a < b) is some((_, id)) { analysis.step(id) }
   analysis
 }
 
 // Records a visit, unless an earlier one already stands for it.
 fn Analysis.admit(edit self, take visit: Visit) {
-  edit others =
-    @visits_at.get_or_insert(Site { node: visit.node, origin: visit.object?.origin }, [])
+  edit others = @visits_at.get_or_insert(
+    Site { summary: visit.summary, node: visit.node, origin: visit.object?.origin },
+    [],
+  )
   if others.any(other => covers(@visits[other].object, visit.object)) { return }
   others.push(@visits.size)
-  @waiting.push((visit.node, @visits.size), (a, b) => a < b)
   @visits.push(visit)
+  @wake(@visits.size - 1)
 }
+
+fn Analysis.wake(edit self, id: VisitId) { @waiting.push((@visits[id].node, id), (a, b) => a < b) }
 
 // Compares two objects of the same origin.
 fn covers(known: Object?, found: Object?) -> Bool {
@@ -70,7 +82,7 @@ fn Analysis.advance(edit self, arrival: Arrival, take object: Object?) {
     panic("a node has an edge for each way that it can end")
   }
 
-  @admit(Visit { node: edge.target, object, arrival })
+  @admit(Visit { summary: @visits[arrival.from].summary, node: edge.target, object, arrival })
 }
 
 fn Analysis.advance_unchanged(edit self, id: VisitId, node: Node) {
@@ -85,6 +97,7 @@ fn Analysis.step(edit self, id: VisitId) {
   match node.operation {
     :start | :jump | :branch | :create(_) => @advance_unchanged(id, node)
     :method(call) => @call_method(id, call, object)
+    :helper(call) => @call_helper(id, call, object)
     :assign(target, source) => {
       object.holders.set(target, object.holders.has(source))
       @advance_if_held(id, object)
@@ -93,25 +106,35 @@ fn Analysis.step(edit self, id: VisitId) {
       object.holders.release(first)
       @advance_if_held(id, object)
     }
-    :exit(_) => {
-      object.holders = Holders.nobody()
-      @advance_if_held(id, object)
-    }
+    :exit(ending, returned) => @leave_function(id, ending, returned, object)
   }
 }
 
 fn Analysis.step_without_object(edit self, id: VisitId, node: Node) {
-  @advance_unchanged(id, node)
-  :create(creation) = node.operation else return
-  var object = Object {
-    origin: @visits[id].node,
-    protocol: creation.protocol,
-    state: creation.state,
+  match node.operation {
+    :helper(call) => {
+      @pass_by_helper(id, call)
+      @receive_new_objects(id, call)
+    }
+    :exit(ending, _) => @add_exit(id, Exit { ending })
+    :create(creation) => {
+      @advance_unchanged(id, node)
+      var object = @new_object(id, creation.protocol, creation.state)
+      object.holders.set(creation.slot, true)
+      @advance(Arrival { from: id, ending: :returns }, object)
+    }
+    :start | :jump | :branch | :method(_) | :assign(_, _) | :release(_, _) =>
+      @advance_unchanged(id, node)
+  }
+}
+
+fn Analysis.new_object(self, id: VisitId, protocol_id: ProtocolId, state: StateId) -> Object {
+  Object {
+    origin: :local(@visits[id].node),
+    protocol: protocol_id,
+    state,
     holders: Holders.nobody(),
   }
-
-  object.holders.set(creation.slot, true)
-  @advance(Arrival { from: id, ending: :returns }, object)
 }
 
 fn Analysis.call_method(edit self, id: VisitId, call: flow.MethodCall, object: Object) {
@@ -127,11 +150,16 @@ fn Analysis.call_method(edit self, id: VisitId, call: flow.MethodCall, object: O
 
 // Goes on after a step that may have dropped references to the object.
 fn Analysis.advance_if_held(edit self, id: VisitId, take object: Object) {
-  if rules.is_abandoned(@state_of(object), object.holders) {
+  @check_abandoned(id, object)
+  if object.origin == :passed or not object.holders.is_empty() {
+    @advance(Arrival { from: id, ending: :returns }, object)
+  }
+}
+
+fn Analysis.check_abandoned(edit self, id: VisitId, object: Object) {
+  if object.origin != :passed and rules.is_abandoned(@state_of(object), object.holders) {
     @faults.push(Fault { kind: :abandoned, visit: id })
   }
-
-  if not object.holders.is_empty() { @advance(Arrival { from: id, ending: :returns }, object) }
 }
 
 pub fn Analysis.state_of(self, object: Object) -> read protocol.State {

@@ -141,3 +141,57 @@ test "an error in finally skips the rest of it, and is reported once" {
     "let f = File.open() try \{ if ? \{ return } } finally \{ \n f.write() \n f.close() }"
   ) == "2 abandoned from 1"
 }
+
+// Checks statements on line 1, and functions that start on line 2.
+fn check_with(body: Str, functions: Str) -> Text { check("fn main() \{ {body} }\n{functions}") }
+
+test "a helper's effect depends on the state that it's given" {
+  finish = `fn finish(f: File) { f.close() }`
+  expect check_with("finish(File.open())", finish) == ""
+  expect check_with("let f = File.open() finish(f) f.read()", finish) == "1 illegal_call from 1"
+  expect check_with("let f = File.open() finish(f) finish(f)", finish) == "2 illegal_call from 1"
+  expect check_with("let f = File.open() let g = File.open() finish(f) g.read() finish(g)", finish)
+    == ""
+}
+
+test "a helper that's given one object twice sees the aliasing" {
+  both = `fn both(a: File, n, b: File) { a.close() b.close() }`
+  expect check_with("both(File.open(), 1, File.open())", both) == ""
+  expect check_with("let f = File.open() both(f, 1, f)", both) == "2 illegal_call from 1"
+}
+
+test "a helper may return a new object, or the one that it was given" {
+  functions = `fn make() -> File { return File.open() } fn same(f: File) -> File { return f }`
+  expect check_with("let f = make() let g = make() same(f).close() g.close()", functions) == ""
+  expect check_with("let f = make() same(f).close() f.read()", functions) == "1 illegal_call from 1"
+  expect check_with("same(make())", functions) == "1 abandoned from 1"
+}
+
+test "the caller still holds what a helper lets go of" {
+  expect check_with(
+    "let f = File.open() swap(f) f.close()",
+    `fn swap(f: File) { f = File.open() f.close() }`,
+  ) == ""
+}
+
+test "a helper's errors reach its caller, and only if it has any" {
+  body = "let f = File.open() work() f.close()"
+  expect check_with(body, `fn work() {}`) == ""
+  expect check_with(body, `fn work() { if ? { throw "no" } }`) == "1 abandoned from 1"
+  expect check_with(body, `fn work() { try { throw } catch {} }`) == ""
+}
+
+test "an object that's being returned is lost if finally throws" {
+  body = "try \{ make().close() } catch \{}"
+  expect check_with(body, `fn make() -> File { try { return File.open() } finally {} }`) == ""
+  expect check_with(body, `fn make() -> File { try { return File.open() } finally { throw } }`)
+    == "2 abandoned from 2"
+}
+
+test "recursion is followed to any depth" {
+  body = "let f = File.open() ping(f)"
+  pong = `fn pong(f: File) { f.read() ping(f) }`
+  expect check_with(body, `fn ping(f: File) { if ? { pong(f) } else { f.close() } }` + pong) == ""
+  expect check_with(body, `fn ping(f: File) { if ? { pong(f) } f.close() }` + pong)
+    == "2 illegal_call from 1"
+}

@@ -55,17 +55,28 @@ fn Builder.repeat(edit self, at: Location, guarded: syntax.Guarded) {
   @frontier.join(fork.if_false)
 }
 
-fn Builder.jump(edit self, at: Location, kind: JumpKind) {
+fn Builder.jump(edit self, at: Location, kind: JumpKind, value: syntax.Expression?) {
   if kind is :leave_loop | :repeat_loop and @loop_depth == 0 {
     fail source.error(at, "`{kind.keyword}` has to be inside a loop")
   }
 
+  scope = @open_scope()
+  wanted = if kind == :finish { @result_type } else { none }
+  if value is none and wanted is not none {
+    fail source.error(at, "this has to return {@type_name(wanted)}")
+  }
+
+  returned = if value is some(given) { @expression_of_type(given, wanted).slot() } else { none }
   @emit(:jump, at, kind.keyword)
   from = @leave()
-  @jumps.push(Jump { kind, from, at })
+  @jumps.push(Jump { kind, from, at, returned })
+  @forget(scope)
 }
 
 fn Builder.attempt(edit self, attempt: syntax.Attempt) {
+  // An object that's being returned waits in this slot while the `finally` block runs.
+  outer = @open_scope()
+  pending = @new_value(@result_type).slot()
   scope = @open_scope()
   @block(attempt.body)
   if attempt.handler is some(handler) {
@@ -76,21 +87,23 @@ fn Builder.attempt(edit self, attempt: syntax.Attempt) {
     @frontier.join(after)
   }
 
-  if attempt.cleanup is some(cleanup) { @clean_up(cleanup, scope) }
+  if attempt.cleanup is some(cleanup) { @clean_up(cleanup, scope, pending) }
+  @forget(outer)
 }
 
 // A `finally` block is copied for each way into it, so that each goes on to its own destination.
-fn Builder.clean_up(edit self, cleanup: syntax.Clause, scope: Scope) {
+fn Builder.clean_up(edit self, cleanup: syntax.Clause, scope: Scope, pending: Slot?) {
   normal = @leave()
   var interrupted = List<(JumpKind, Frontier)>()
-  for kind in JumpKind.all { interrupted.push((kind, @receive(kind, scope))) }
+  for kind in JumpKind.all { interrupted.push((kind, @receive(kind, scope, pending))) }
   for (kind, from) in interrupted {
     if not from.is_reached() { continue }
     @frontier = from
     @emit(:jump, cleanup.at, "finally")
     @block(cleanup.body)
     resumed = @leave()
-    @jumps.push(Jump { kind, from: resumed, at: cleanup.body.end })
+    returned = if kind == :finish { pending } else { none }
+    @jumps.push(Jump { kind, from: resumed, at: cleanup.body.end, returned })
   }
 
   @frontier = normal
@@ -99,7 +112,7 @@ fn Builder.clean_up(edit self, cleanup: syntax.Clause, scope: Scope) {
 
 // Takes in the jumps of one kind that were made within a scope, and returns where they land. Each
 // releases the scope's slots by itself, so that a report can point to the jump that's at fault.
-fn Builder.receive(edit self, kind: JumpKind, scope: Scope) -> Frontier {
+fn Builder.receive(edit self, kind: JumpKind, scope: Scope, pending: Slot? = none) -> Frontier {
   var landed = Frontier {}
   resumed = @leave()
   for jump in @jumps.split_off(scope.jumps) {
@@ -109,6 +122,7 @@ fn Builder.receive(edit self, kind: JumpKind, scope: Scope) -> Frontier {
     }
 
     @frontier = jump.from
+    if (pending, jump.returned) is (some(to), some(from)) { @emit(:assign(to, from), jump.at) }
     @emit(:release(scope.slots, :end_of_scope), jump.at)
     landed.join(@leave())
   }

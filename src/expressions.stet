@@ -5,6 +5,7 @@ fn Builder.expression(edit self, expression: syntax.Expression) -> Value {
   var value = Value.plain, methods = expression.calls[..], receiver_text: Str = ""
   match expression.start {
     :literal(_) => {}
+    :call(call) => value = @call_helper(call)
     :name(name) => if @program.find_protocol(name.text) is some(id) and methods is [call, ..] {
       value = @construct(id, call)
       methods = methods[1..]
@@ -92,4 +93,31 @@ fn Builder.call_method(edit self, value: Value, receiver_text: Str, call: syntax
     method.endings,
   )
   :plain
+}
+
+fn Builder.call_helper(edit self, call: syntax.Call) -> Value {
+  id = @program.function_named(call.name)
+  helper = @program.functions[id]
+  if call.arguments.size != helper.parameters.size {
+    takes = helper.parameters.size.with_noun("argument")
+    fail source.error(call.name.at, "`{call.name.text}` takes {takes}")
+  }
+
+  var bindings = List<flow.Binding>()
+  for index, argument in call.arguments {
+    value = @expression_of_type(argument, @declared_type(helper.parameters[index].type_name))
+    if value.slot() is some(slot) {
+      bindings.push(flow.Binding { argument: slot, parameter: bindings.size })
+    }
+  }
+
+  // Whether the helper really can return or throw is for its summary to say.
+  returned = @new_value(@declared_type(helper.result_type))
+  @emit(
+    :helper(flow.HelperCall { function: id, bindings, returned: returned.slot() }),
+    call.name.at,
+    "{call.name.text}()",
+    [:returns, :throws],
+  )
+  returned
 }

@@ -6,21 +6,62 @@ pub data Finding {
   kind: FaultKind,
   at: Location,
   origin: Location,  // Where the object came from.
+  // The helper calls that hand the object down to the faulty visit, outermost first.
+  calls: List<VisitId>,
   visit: VisitId,
 }
 
 pub fn collect(analyzed: Analysis) -> List<Finding> {
   var found = Map<(Location, Location, FaultKind), Finding>()
   for fault in analyzed.faults {
-    finding = Finding {
-      kind: fault.kind,
-      at: analyzed.node_of(fault.visit).at,
-      origin: analyzed.graph.nodes[analyzed.object_of(fault.visit).origin].at,
-      visit: fault.visit,
+    at = analyzed.node_of(fault.visit).at
+    owners = find_owners(analyzed, fault.visit)
+    for (owner, origin) in owners.roots {
+      _ = found.get_or_insert_by((at, origin, fault.kind), () => Finding {
+        kind: fault.kind,
+        at,
+        origin,
+        calls: owners.calls(owner),
+        visit: fault.visit,
+      })
     }
-
-    _ = found.get_or_insert((finding.at, finding.origin, finding.kind), finding)
   }
 
   found.values().sorted_by(finding => (finding.at, finding.origin))
+}
+
+// A fault in a helper is a fault of each object that some chain of calls hands down to it.
+data Owners {
+  // The visits where those chains begin, with their objects' origins.
+  roots: List<(VisitId, Location)> = [],
+  // For each call in a chain, the next call or else the faulty visit.
+  next: Map<VisitId, VisitId> = Map(),
+}
+
+fn find_owners(analyzed: Analysis, faulty: VisitId) -> Owners {
+  var owners = Owners {}, seen = Set<analysis.SummaryId>(), waiting = Deque<VisitId>()
+  waiting.push_back(faulty)
+  while waiting.pop_front() is some(id) {
+    if analyzed.object_of(id).origin is :local(node) {
+      owners.roots.push((id, analyzed.graph.nodes[node].at))
+    } else if seen.add(analyzed.visits[id].summary) {
+      for caller in analyzed.summaries[analyzed.visits[id].summary].callers {
+        if caller == faulty or owners.next.has(caller) { continue }
+        owners.next[caller] = id
+        waiting.push_back(caller)
+      }
+    }
+  }
+
+  owners
+}
+
+fn Owners.calls(self, root: VisitId) -> List<VisitId> {
+  var calls = List<VisitId>(), id = root
+  while @next.get(id) is some(next) {
+    calls.push(id)
+    id = next
+  }
+
+  calls
 }

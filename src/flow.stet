@@ -1,5 +1,5 @@
 // Client functions as control-flow graphs, with just the operations that matter to objects.
-import ./program { ProtocolId }
+import ./program { FunctionId, ProtocolId }
 import ./protocol { Ending, Protocol, StateId }
 import ./source { Location, Name }
 
@@ -16,12 +16,18 @@ pub type Operation =
   | branch  // Goes either way.
   | create(Creation)
   | method(MethodCall)
+  | helper(HelperCall)
   | assign(target: Slot, source: Slot)
   | release(first: Slot, Cause)  // Clears this slot and all later ones.
-  | exit(Ending)
+  | exit(Ending, returned: Slot?)
 
 pub data Creation { slot: Slot, protocol: ProtocolId, state: StateId }
 pub data MethodCall { receiver: Slot, protocol: ProtocolId, name: Text }
+
+pub data HelperCall { function: FunctionId, bindings: List<Binding>, returned: Slot? }
+
+// An object that's passed: its slot in the caller, and in the helper.
+pub data Binding { argument: Slot, parameter: Slot }
 
 // Why slots are released.
 pub type Cause = end_of_statement | end_of_scope
@@ -31,7 +37,10 @@ pub data Edge { ending: Ending, target: NodeId }
 // `text` names the step in a report: a call, an assigned variable, a keyword or a function.
 pub data Node { operation: Operation, at: Location, text: Text, edges: List<Edge> = [] }
 
-pub data Function { name: Name, entry: NodeId }
+// Only the parameters that are objects are listed.
+pub data Function { name: Name, parameters: List<Parameter>, entry: NodeId }
+
+pub data Parameter { name: Text, slot: Slot, protocol: ProtocolId }
 
 pub data Graph { protocols: List<Protocol>, functions: List<Function>, nodes: List<Node> }
 

@@ -22,7 +22,7 @@ data Frontier {
 }
 
 // A jump or an error that's on its way out, and waits for the construct that will receive it.
-data Jump { kind: JumpKind, from: Frontier, at: Location }
+data Jump { kind: JumpKind, from: Frontier, at: Location, returned: Slot? = none }
 
 // How much was in use when a scope began.
 data Scope { slots: Int, variables: Int, jumps: Int }
@@ -35,6 +35,7 @@ type Builder {
   variables: Map<Text, Value> = Map(),  // Those in scope, oldest first.
   slot_count: Int = 0,
   loop_depth: Int = 0,
+  result_type: ProtocolId? = none,
 }
 
 pub fn build(declared: Program) -> Graph {
@@ -49,16 +50,39 @@ fn Builder.function(edit self, function: syntax.Function) -> flow.Function {
   @nodes.push(Node { operation: :start, at: name.at, text: name.text })
   @frontier = Frontier { ends: [LooseEnd { node: entry, ending: :returns }] }
   scope = @open_scope()
-  for statement in function.body.statements { @statement(statement) }
+  parameters = @add_parameters(function.parameters)
+  @result_type = @declared_type(function.result_type)
+  if name.text == "main" and (not parameters.is_empty() or @result_type is not none) {
+    fail source.error(name.at, "`main` has no caller, so it can't take or return an object")
+  }
 
-  @emit(:exit(:returns), function.body.end, name.text, [])
+  for statement in function.body.statements { @statement(statement) }
+  if @result_type is not none and @frontier.is_reached() {
+    fail source.error(function.body.end, "`{name.text}` may end without returning its object")
+  }
+
+  @emit(:exit(:returns, none), function.body.end, name.text, [])
   for jump in replace(edit @jumps, []) {
     @frontier = jump.from
-    @emit(:exit(if jump.kind == :throw { :throws } else { :returns }), jump.at, name.text, [])
+    ending: Ending = if jump.kind == :throw { :throws } else { :returns }
+    @emit(:exit(ending, jump.returned), jump.at, name.text, [])
   }
 
   @forget(scope)
-  flow.Function { name, entry }
+  flow.Function { name, parameters, entry }
+}
+
+// The objects among the parameters get the first slots, in order.
+fn Builder.add_parameters(edit self, parameters: [syntax.Parameter]) -> List<flow.Parameter> {
+  var objects = List<flow.Parameter>()
+  for parameter in parameters {
+    value = @new_value(@declared_type(parameter.type_name))
+    @add_variable(parameter.name, value)
+    :object(Reference { slot, protocol: id }) = value else continue
+    objects.push(flow.Parameter { name: parameter.name.text, slot, protocol: id })
+  }
+
+  objects
 }
 
 // Adds a node after the frontier, with an edge for each of its endings.
@@ -94,6 +118,10 @@ fn Builder.new_reference(edit self, protocol_id: ProtocolId) -> Reference {
   Reference { slot: @slot_count - 1, protocol: protocol_id }
 }
 
+fn Builder.new_value(edit self, protocol_id: ProtocolId?) -> Value {
+  if protocol_id is some(id) { :object(@new_reference(id)) } else { :plain }
+}
+
 fn Builder.open_scope(self) -> Scope {
   Scope { slots: @slot_count, variables: @variables.size, jumps: @jumps.size }
 }
@@ -127,7 +155,7 @@ fn Builder.statement(edit self, statement: syntax.Statement) {
     :block(block) => @block(block)
     :choose(arms, otherwise) => @choose(arms, otherwise)
     :repeat(at, guarded) => @repeat(at, guarded)
-    :jump(at, kind) => @jump(at, kind)
+    :jump(at, kind, value) => @jump(at, kind, value)
     :attempt(attempt) => @attempt(attempt)
     :evaluate(expression) => {
       scope = @open_scope()
@@ -180,6 +208,8 @@ fn Builder.protocol_named(self, name: Name) -> ProtocolId {
     else fail source.error(name.at, "there's no protocol `{name.text}`")
 }
 
+fn Builder.declared_type(self, name: Name?) -> ProtocolId? { @protocol_named(try name) }
+
 fn Builder.assign(edit self, name: Name, expression: syntax.Expression) {
   target = @variable(name)
   scope = @open_scope()
@@ -194,4 +224,8 @@ fn Builder.assign(edit self, name: Name, expression: syntax.Expression) {
 
 fn Value.protocol(self) -> ProtocolId? {
   if self is :object(reference) { reference.protocol } else { none }
+}
+
+fn Value.slot(self) -> Slot? {
+  if self is :object(reference) { reference.slot } else { none }
 }

@@ -17,7 +17,7 @@ test "a call that can throw has an edge to an exit of its own" {
   expect nodes[3].operation == :release(1, :end_of_statement)
   expect nodes[4].edges
     == [flow.Edge { ending: :returns, target: 5 }, flow.Edge { ending: :throws, target: 6 }]
-  expect nodes[6].operation == :exit(:throws) and nodes[6].at == nodes[4].at
+  expect nodes[6].operation == :exit(:throws, none) and nodes[6].at == nodes[4].at
 }
 
 test problem {
@@ -41,4 +41,23 @@ test "a variable has to be assigned on every path to its use" {
     == "3:1: `f` may not have been assigned yet"
   expect problem("\{ let f: File } let g = File.open() g.read()") == "none"
   expect problem("let f: Disk") == "2:8: there's no protocol `Disk`"
+}
+
+fn problem_in_files(clients: List<Text>) -> Text {
+  _ = build(program.parse(clients + [samples.library])) catch e { return e.message }
+  "none"
+}
+
+test problem_in_files {
+  [`fn f(a: File, n) -> File { return f(a, n) }`] => "none"
+  [`fn f() { g() }`]                              => "there's no function `g`"
+  [`fn f(n) { f() }`]                             => "`f` takes 1 argument"
+  [`fn f(n) { f(File.open()) }`]                  => "expected plain data, but this is an object of type File"
+  [`fn f() { return File.open() }`]               => "expected plain data, but this is an object of type File"
+  [`fn f() -> File { return }`]                   => "this has to return an object of type File"
+  [`fn f() -> File { if ? { throw } }`]           => "`f` may end without returning its object"
+  [`fn main(f: File) {}`]                         => "`main` has no caller, so it can't take or return an object"
+  [`fn f() { g() }`, `fn g() {}`]                 => "none"
+  [`fn f() { g() }`, `fn g() {}`, `fn g() {}`]    => "several other files declare `g`"
+  [`fn g(n) {}`, `fn f() { g() } fn g() {}`]      => "none"
 }

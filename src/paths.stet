@@ -10,7 +10,7 @@ pub data Step { at: Location, text: Text }
 // The path has the steps that touch the object and those that choose a way. It ends at the fault.
 pub fn path_to(analyzed: Analysis, finding: Finding) -> List<Step> {
   var steps = List<Step>()
-  for id in history(analyzed, finding.visit) {
+  for id in (finding.calls + [finding.visit]).flat_map(last => history(analyzed, last)) {
     arrival = analyzed.visits[id].arrival else panic("a history has only visits with an arrival")
     if describe(analyzed, arrival, analyzed.object_of(id)) is some(text) {
       steps.push(Step { at: analyzed.node_of(arrival.from).at, text })
@@ -56,14 +56,19 @@ fn describe(analyzed: Analysis, arrival: Arrival, after: Object) -> Text? {
         if is_legal { change } else { "is illegal, and {change}" },
       )
     }
-    :create(_) | :method(_) => describe_other_call(node, arrival.ending)
+    :helper(_) if arrival.helper_exit is not none =>
+      describe_call(node, arrival.ending, describe_change(analyzed, before, after))
+    :create(_) | :method(_) | :helper(_) => describe_other_call(node, arrival.ending)
     :assign(target, _) => {
-      if after.holders.has(target) == before.holders.has(target) { return none }
+      if node.text.is_empty() or after.holders.has(target) == before.holders.has(target) {
+        return none
+      }
+
       "`{node.text}` {if after.holders.has(target) { "now" } else { "no longer" }} refers to it"
     }
     :jump => "`{node.text}` is reached"
     :branch => "this condition is {arrival.ending == :answers_true}"
-    :start | :release(_, _) | :exit(_) => none
+    :start | :release(_, _) | :exit(_, _) => none
   }
 }
 
@@ -93,8 +98,8 @@ fn describe_fault(analyzed: Analysis, finding: Finding) -> Text {
     :assign(_, _) => "`{node.text}` is overwritten, and nothing else refers to it"
     :release(_, :end_of_statement) => "no variable keeps it"
     :release(_, :end_of_scope) => "the last variable that refers to it goes out of scope"
-    :exit(:throws) => "the error leaves `{node.text}`, and nothing refers to it any more"
-    :exit(_) => "`{node.text}` returns, and nothing refers to it any more"
-    :start | :jump | :branch | :create(_) => panic("this operation has no faults")
+    :exit(:throws, _) => "the error leaves `{node.text}`, and nothing refers to it any more"
+    :exit(_, _) => "`{node.text}` returns, and nothing refers to it any more"
+    :start | :jump | :branch | :create(_) | :helper(_) => panic("this operation has no faults")
   }
 }

@@ -1,6 +1,6 @@
 // Everything that the input files declare.
 import ./protocol { Protocol }
-import ./source
+import ./source { Name }
 import ./syntax
 import ./tokens
 
@@ -57,3 +57,13 @@ fn Program.add_function(edit self, take declared: syntax.Function) {
 }
 
 pub fn Program.find_protocol(self, name: Str) -> ProtocolId? { @protocol_ids.get(name) }
+
+// A name means the function in its own file, or else the only one that any file declares.
+pub fn Program.function_named(self, name: Name) -> FunctionId {
+  ids = @function_ids.get(name.text)
+    else fail source.error(name.at, "there's no function `{name.text}`")
+
+  if ids.first_where(id => @functions[id].name.at.file == name.at.file) is some(own) { return own }
+  [only] = ids else fail source.error(name.at, "several other files declare `{name.text}`")
+  only
+}

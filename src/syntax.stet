@@ -2,7 +2,10 @@
 import ./source { Location, Name }
 import ./tokens { Tokens }
 
-pub data Function { name: Name, body: Block }
+// A parameter or a result without a type is plain data.
+pub data Function { name: Name, parameters: List<Parameter>, result_type: Name?, body: Block }
+
+pub data Parameter { name: Name, type_name: Name? }
 
 // `end` is the closing brace.
 pub data Block { statements: List<Statement>, end: Location }
@@ -15,7 +18,7 @@ pub type Statement =
   | block(Block)
   | choose(List<Guarded>, otherwise: Block?)
   | repeat(Location, Guarded)
-  | jump(Location, JumpKind)
+  | jump(Location, JumpKind, value: Expression?)
   | attempt(Attempt)
 
 // A `try`, with its `catch` and its `finally`.
@@ -44,7 +47,7 @@ pub type Condition =
 // A value, and then the methods that are called on it in turn, as in `File.open().read()`.
 pub data Expression { start: Start, calls: List<Call> }
 
-pub type Start = literal(Location) | name(Name)
+pub type Start = literal(Location) | name(Name) | call(Call)
 
 pub data Call { name: Name, arguments: List<Expression> }
 
@@ -52,6 +55,7 @@ pub fn Expression.location(self) -> Location {
   match @start {
     :literal(at) => at
     :name(name) => name.at
+    :call(call) => call.name.at
   }
 }
 
@@ -67,12 +71,27 @@ pub const max_nesting = 500
 pub fn parse_function(edit input: Tokens) -> Function {
   name = parse_name(edit input, "the function's name")
   input.demand("(")
-  input.demand(")")
+  var parameters = List<Parameter>()
+  while not input.eat(")") {
+    parameter = parse_name(edit input, "a parameter's name")
+    parameters.push(Parameter { name: parameter, type_name: parse_type(edit input, ":") })
+    skip_separator(edit input)
+  }
+
+  result_type = parse_type(edit input, "->")
   body = parse_block(edit input) catch TooDeep(_) {
     fail source.error(input.location(), "this is nested more than {max_nesting} levels deep")
   }
 
-  Function { name, body }
+  Function { name, parameters, result_type, body }
+}
+
+fn parse_type(edit input: Tokens, marker: Str) -> Name? {
+  if input.eat(marker) { input.name("a protocol's name") } else { none }
+}
+
+fn skip_separator(edit input: Tokens) {
+  if not input.is_at(")") and not input.eat(",") { fail input.expected("`,` or `)`") }
 }
 
 fn parse_name(edit input: Tokens, what: Str) -> Name {
@@ -97,7 +116,7 @@ fn parse_block(edit input: Tokens) -> Block {
 fn parse_statement(edit input: Tokens) -> Statement {
   at = input.location()
   for kind in JumpKind.all {
-    if input.eat(kind.keyword) { return :jump(at, kind) }
+    if input.eat(kind.keyword) { return parse_jump(edit input, at, kind) }
   }
 
   if input.eat("try") { return :attempt(parse_attempt(edit input)) }
@@ -106,7 +125,7 @@ fn parse_statement(edit input: Tokens) -> Statement {
   if input.eat("if") { return parse_if(edit input) }
   if input.eat("let") {
     name = parse_name(edit input, "a variable's name")
-    if input.eat(":") { return :declare_unset(name, input.name("a protocol's name")) }
+    if parse_type(edit input, ":") is some(type_name) { return :declare_unset(name, type_name) }
     input.demand("=")
     return :declare(name, parse_expression(edit input))
   }
@@ -122,6 +141,15 @@ fn parse_statement(edit input: Tokens) -> Statement {
   }
 
   :evaluate(expression)
+}
+
+// The value of a `return` or a `throw` has to start on the keyword's line.
+fn parse_jump(edit input: Tokens, at: Location, kind: JumpKind) -> Statement {
+  has_value = kind is :finish | :throw
+    and input.location().line == at.line
+    and input.peek().kind is :word | :literal
+
+  :jump(at, kind, if has_value { parse_expression(edit input) } else { none })
 }
 
 fn parse_if(edit input: Tokens) -> Statement {
@@ -196,7 +224,9 @@ fn parse_start(edit input: Tokens) -> Start {
     return :literal(at)
   }
 
-  :name(parse_name(edit input, "a value"))
+  name = parse_name(edit input, "a value")
+  if not input.is_at("(") { return :name(name) }
+  :call(Call { name, arguments: parse_arguments(edit input) })
 }
 
 fn parse_arguments(edit input: Tokens) -> List<Expression> {
@@ -204,7 +234,7 @@ fn parse_arguments(edit input: Tokens) -> List<Expression> {
   var arguments = List<Expression>()
   while not input.eat(")") {
     arguments.push(parse_expression(edit input))
-    if not input.is_at(")") and not input.eat(",") { fail input.expected("`,` or `)`") }
+    skip_separator(edit input)
   }
 
   arguments

@@ -1,0 +1,108 @@
+// Summarizes helper functions, and applies their summaries where they're called.
+part of analysis
+
+// A position in an analysis's list of summaries.
+pub type SummaryId = Int
+
+// How a function is entered. Without an object, the summary says whether the function can return
+// or throw at all, and what new objects it returns.
+pub data Entry { function: FunctionId, given: Given? = none }
+
+pub data Given { protocol: ProtocolId, state: StateId, parameters: List<flow.Slot> }
+
+// One way that a function ends, and what has become of the object by then.
+pub data Exit { ending: Ending, state: StateId? = none, is_returned: Bool = false }
+
+pub data Summary {
+  exits: Map<Exit, VisitId> = Map(),  // Each has the visit that first reached it.
+  callers: Set<VisitId> = Set(),
+}
+
+fn Analysis.summary_for(edit self, entry: Entry) -> SummaryId {
+  if @summary_ids.get(entry) is some(known) { return known }
+  summary = @summaries.size
+  @summaries.push(Summary {})
+  @summary_ids[entry] = summary
+  node = @graph.functions[entry.function].entry
+  @admit(Visit { summary, node, object: entry.given.map(given => given.object()), arrival: none })
+  summary
+}
+
+fn Given.object(self) -> Object {
+  var held_by = Holders.nobody()
+  for slot in @parameters { held_by.set(slot, true) }
+  Object { origin: :passed, protocol: @protocol, state: @state, holders: held_by }
+}
+
+// Returns the exits that are known so far. The caller is stepped again whenever another is found,
+// which is also how recursion is solved.
+fn Analysis.consult(edit self, caller: VisitId, entry: Entry) -> Map<Exit, VisitId> {
+  summary = @summary_for(entry)
+  @summaries[summary].callers.add(caller)
+  @summaries[summary].exits
+}
+
+fn Analysis.add_exit(edit self, id: VisitId, exit: Exit) {
+  edit summary = @summaries[@visits[id].summary]
+  if summary.exits.has(exit) { return }
+  summary.exits[exit] = id
+  for caller in summary.callers.keys() { @wake(caller) }
+}
+
+fn Analysis.leave_function(
+  edit self,
+  id: VisitId,
+  ending: Ending,
+  returned: flow.Slot?,
+  object: Object,
+) {
+  var leaving = Object { ..object, holders: Holders.nobody() }
+  if returned is some(slot) { leaving.holders.set(slot, object.holders.has(slot)) }
+  @check_abandoned(id, leaving)
+  is_returned = not leaving.holders.is_empty()
+  if is_returned or object.origin == :passed {
+    @add_exit(id, Exit { ending, state: object.state, is_returned })
+  }
+}
+
+// Carries a visit past a helper that isn't given its object, and so can't change it.
+fn Analysis.pass_by_helper(edit self, id: VisitId, call: flow.HelperCall) {
+  for exit, _ in @consult(id, Entry { function: call.function }) {
+    if exit.state is none {
+      @advance(Arrival { from: id, ending: exit.ending }, @visits[id].object)
+    }
+  }
+}
+
+fn Analysis.receive_new_objects(edit self, id: VisitId, call: flow.HelperCall) {
+  for exit, last in @consult(id, Entry { function: call.function }) {
+    state = exit.state else continue
+    @resume(id, call, exit, last, @new_object(id, @object_of(last).protocol, state))
+  }
+}
+
+fn Analysis.call_helper(edit self, id: VisitId, call: flow.HelperCall, object: Object) {
+  parameters = call.bindings
+    .filter(binding => object.holders.has(binding.argument))
+    .map(binding => binding.parameter)
+
+  if parameters.is_empty() { return @pass_by_helper(id, call) }
+  given = Given { protocol: object.protocol, state: object.state, parameters }
+  for exit, last in @consult(id, Entry { function: call.function, given }) {
+    state = exit.state else panic("a given object is followed to every exit")
+    @resume(id, call, exit, last, Object { ..object, state })
+  }
+}
+
+// Goes on in the caller with an object that has come out of a helper, at the visit `last`.
+fn Analysis.resume(
+  edit self,
+  id: VisitId,
+  call: flow.HelperCall,
+  exit: Exit,
+  last: VisitId,
+  take object: Object,
+) {
+  if call.returned is some(slot) { object.holders.set(slot, exit.is_returned) }
+  @advance(Arrival { from: id, ending: exit.ending, helper_exit: last }, object)
+}
