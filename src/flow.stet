@@ -1,4 +1,5 @@
 // Client functions as control-flow graphs, with just the operations that matter to objects.
+import ./holders { Holders }
 import ./program { FunctionId, ProtocolId }
 import ./protocol { Ending, Protocol, StateId }
 import ./source { Location, Name }
@@ -46,4 +47,9 @@ pub data Graph { protocols: List<Protocol>, functions: List<Function>, nodes: Li
 
 pub fn Graph.method(self, call: MethodCall) -> read protocol.Method {
   @protocols[call.protocol].methods[call.name]
+}
+
+// Returns the helper's slots that will refer to the object which the caller holds in these.
+pub fn HelperCall.parameters_for(self, held_by: Holders) -> List<Slot> {
+  @bindings.filter(binding => held_by.has(binding.argument)).map(binding => binding.parameter)
 }

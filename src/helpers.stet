@@ -82,10 +82,7 @@ fn Analysis.receive_new_objects(edit self, id: VisitId, call: flow.HelperCall) {
 }
 
 fn Analysis.call_helper(edit self, id: VisitId, call: flow.HelperCall, object: Object) {
-  parameters = call.bindings
-    .filter(binding => object.holders.has(binding.argument))
-    .map(binding => binding.parameter)
-
+  parameters = call.parameters_for(object.holders)
   if parameters.is_empty() { return @pass_by_helper(id, call) }
   given = Given { protocol: object.protocol, state: object.state, parameters }
   for exit, last in @consult(id, Entry { function: call.function, given }) {

@@ -50,6 +50,53 @@ test "each report has a path from the object's creation" with scenarios {
   expect_output(client, 1, output)
 }
 
+test "a path goes into the helpers that make, change and misuse the object" with scenarios {
+  client = `
+    fn main() {
+      let f = make()
+      peek(same(f))
+      if ? { finish(f) }
+      peek(f)
+      while true {}
+    }
+    fn make() -> File { return File.open() }
+    fn same(file: File) -> File { return file }
+    fn finish(file: File) { file.close() }
+    fn peek(file: File) { file.read() }
+    `
+
+  output = """
+    c:11:28: illegal call: `file.read()` when the File may be in state closed
+        c:8:33: `File.open()` creates it in state opened
+        c:8:21: `return` is reached
+      c:2:11: `make()` returns it in state opened
+      c:2:7: `f` now refers to it
+      c:3:8: `same()` leaves it in state opened, and returns it
+      c:3:3: `peek()` leaves it in state opened
+      c:4:6: this condition is true
+      c:4:10: it's passed to `finish()` as `file`
+        c:10:30: `file.close()` takes it from opened to closed
+      c:4:10: `finish()` takes it from opened to closed
+      c:5:3: it's passed to `peek()` as `file`
+        c:11:28: `file.read()` needs state opened
+
+    Checked 5 functions, and found 1 problem.
+    """
+
+  expect_output(client, 1, output)
+}
+
+test "a path through helpers that each call the next three times stays short" with scenarios {
+  var client =
+    `protocol P { new make -> off final state off { flip -> on } state on { flip -> off } }`
+  client.add("fn main() \{ f0(P.make()) } fn f40(p: P) \{ p.flip() }")
+  for n in 0..40 { client.add("fn f{n}(p: P) \{ {"f{n + 1}(p) ".repeat(3)} }") }
+  scenarios.run(main, autostart: false, files: [("c", client)], () => {
+    result = run_command("c")
+    expect result.exit_code == 1 and result.stdout.lines().size < 400
+  })
+}
+
 test "input that can't be read ends with 2" with scenarios {
   scenarios.run(main, autostart: false, files: [("odd", "\n  $"), ("binary", [0xFF])], () => {
     expect run_command("odd")

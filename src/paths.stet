@@ -5,32 +5,66 @@ import ./flow { Node }
 import ./protocol { Ending }
 import ./source { Location }
 
-pub data Step { at: Location, text: Text }
+// `depth` counts the helpers that the path is inside.
+pub data Step { at: Location, depth: Int, text: Text }
+
+// What's left to tell. It's kept on a stack, since calls may nest deeper than recursion could.
+type Task = tell(Step) | arrive(VisitId, depth: Int)
+
+type Teller {
+  analyzed: read Analysis,
+  tasks: List<Task> = [],
+  // Each way through a helper is spelled out only once, or a path could be exponentially long.
+  told_exits: Set<VisitId> = Set(),
+}
 
 // The path has the steps that touch the object and those that choose a way. It ends at the fault.
 pub fn path_to(analyzed: Analysis, finding: Finding) -> List<Step> {
-  var steps = List<Step>()
-  for id in (finding.calls + [finding.visit]).flat_map(last => history(analyzed, last)) {
-    arrival = analyzed.visits[id].arrival else panic("a history has only visits with an arrival")
-    if describe(analyzed, arrival, analyzed.object_of(id)) is some(text) {
-      steps.push(Step { at: analyzed.node_of(arrival.from).at, text })
+  var teller = Teller { analyzed }, steps = List<Step>()
+  teller.plan_step(finding.visit, finding.calls.size, describe_fault(analyzed, finding))
+  teller.plan_history(finding.visit, finding.calls.size)
+  for depth, call in reverse finding.calls {
+    teller.plan_step(call, depth, describe_handover(analyzed, call))
+    teller.plan_history(call, depth)
+  }
+
+  while teller.tasks.pop() is some(task) {
+    match take task {
+      :tell(step) => steps.push(step)
+      :arrive(id, depth) => teller.plan_arrival(id, depth)
     }
   }
 
-  steps.push(Step { at: finding.at, text: describe_fault(analyzed, finding) })
   steps
 }
 
-// Returns the object's visits up to `last`, from the one just after its creation.
-fn history(analyzed: Analysis, last: VisitId) -> List<VisitId> {
-  var ids = List<VisitId>(), id = last
-  while analyzed.visits[id].object is not none and analyzed.visits[id].arrival is some(arrival) {
-    ids.push(id)
+// Like the other plans, this is told before all that has been planned so far.
+fn Teller.plan_step(edit self, id: VisitId, depth: Int, take text: Text) {
+  @tasks.push(:tell(Step { at: @analyzed.node_of(id).at, depth, text }))
+}
+
+// Plans the object's visits up to `last`, since it was made or was passed to this function.
+fn Teller.plan_history(edit self, last: VisitId, depth: Int) {
+  var id = last
+  while @analyzed.visits[id].object is not none and @analyzed.visits[id].arrival is some(arrival) {
+    @tasks.push(:arrive(id, depth))
     id = arrival.from
   }
+}
 
-  ids.reverse()
-  ids
+fn Teller.plan_arrival(edit self, id: VisitId, depth: Int) {
+  analyzed = @analyzed
+  arrival = analyzed.visits[id].arrival else panic("a history has only visits with an arrival")
+  after = analyzed.object_of(id)
+  if describe(analyzed, arrival, after) is some(text) { @plan_step(arrival.from, depth, text) }
+
+  exit = arrival.helper_exit else return
+  before = analyzed.visits[arrival.from].object else return @plan_history(exit, depth + 1)
+  is_uneventful = arrival.ending == :returns and before.state == after.state
+  if not is_uneventful and @told_exits.add(exit) {
+    @plan_history(exit, depth + 1)
+    @plan_step(arrival.from, depth, describe_handover(analyzed, arrival.from))
+  }
 }
 
 table ending_verb(ending: Ending) -> Str {
@@ -43,8 +77,10 @@ table ending_verb(ending: Ending) -> Str {
 // Describes the step that led to `after`, unless it's of no interest.
 fn describe(analyzed: Analysis, arrival: Arrival, after: Object) -> Text? {
   node = analyzed.node_of(arrival.from)
-  before = analyzed.visits[arrival.from].object
-    else return "`{node.text}` creates it in state {analyzed.state_of(after).name}"
+  before = analyzed.visits[arrival.from].object else {
+    verb = if node.operation is :create(_) { "creates" } else { "returns" }
+    return "`{node.text}` {verb} it in state {analyzed.state_of(after).name}"
+  }
 
   match node.operation {
     :method(call) if before.holders.has(call.receiver) => {
@@ -56,8 +92,15 @@ fn describe(analyzed: Analysis, arrival: Arrival, after: Object) -> Text? {
         if is_legal { change } else { "is illegal, and {change}" },
       )
     }
-    :helper(_) if arrival.helper_exit is not none =>
-      describe_call(node, arrival.ending, describe_change(analyzed, before, after))
+    :helper(call) if arrival.helper_exit is not none => {
+      is_returned = call.returned is some(slot) and after.holders.has(slot)
+      change = describe_change(analyzed, before, after)
+      describe_call(
+        node,
+        arrival.ending,
+        if is_returned { "{change}, and returns it" } else { change },
+      )
+    }
     :create(_) | :method(_) | :helper(_) => describe_other_call(node, arrival.ending)
     :assign(target, _) => {
       if node.text.is_empty() or after.holders.has(target) == before.holders.has(target) {
@@ -70,6 +113,15 @@ fn describe(analyzed: Analysis, arrival: Arrival, after: Object) -> Text? {
     :branch => "this condition is {arrival.ending == :answers_true}"
     :start | :release(_, _) | :exit(_, _) => none
   }
+}
+
+fn describe_handover(analyzed: Analysis, id: VisitId) -> Text {
+  node = analyzed.node_of(id)
+  :helper(call) = node.operation else panic("only a helper is handed an object")
+  parameters = analyzed.graph.functions[call.function].parameters
+  names =
+    call.parameters_for(analyzed.object_of(id).holders).map(slot => "`{parameters[slot].name}`")
+  "it's passed to `{node.text}` as {names.join(" and ")}"
 }
 
 fn describe_change(analyzed: Analysis, before: Object, after: Object) -> Text {

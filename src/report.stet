@@ -3,10 +3,14 @@ import ./analysis { Analysis }
 import ./findings { Finding }
 import ./paths
 
+// Steps inside helpers are indented, up to this many levels.
+const max_indent = 10
+
 pub fn finding(analyzed: Analysis, found: Finding, file_names: [Text]) -> Text {
   var text = "{found.at.describe(file_names)}: {headline(analyzed, found)}\n"
   for step in paths.path_to(analyzed, found) {
-    text.add("  {step.at.describe(file_names)}: {step.text}\n")
+    indent = "  ".repeat(1 + min(step.depth, max_indent))
+    text.add("{indent}{step.at.describe(file_names)}: {step.text}\n")
   }
 
   text + "\n"
