@@ -17,10 +17,19 @@ part helpers
 pub type VisitId = Int
 
 // Where the current function got an object: from its caller, who goes on holding it, or from a
-// node of its own that calls a constructor or a helper.
-pub type Origin = passed | local(NodeId)
+// node of its own that calls a constructor or a helper. It's older if that node has run again
+// since.
+pub type Origin = passed | local(NodeId, is_older: Bool)
 
-pub data Object { origin: Origin, protocol: ProtocolId, state: StateId, holders: Holders }
+pub data Object {
+  origin: Origin,
+  protocol: ProtocolId,
+  state: StateId,
+  holders: Holders,
+  // It was finished on this path, but through an ambiguous reference, so it's followed as if it
+  // hadn't been. All that matters then is whether a later call finishes it.
+  is_doubted: Bool = false,
+}
 
 // An object as it is just before a node runs. A visit without an object only says that the node
 // can be reached, and objects are created from those.
@@ -28,9 +37,14 @@ pub data Visit { summary: SummaryId, node: NodeId, object: Object?, arrival: Arr
 
 // How a visit was first reached: the visit before it, and how that one's node ended. If the object
 // went through a helper or came out of one, `helper_exit` is its last visit there.
-pub data Arrival { from: VisitId, ending: Ending, helper_exit: VisitId? = none }
+pub data Arrival {
+  from: VisitId,
+  ending: Ending,
+  helper_exit: VisitId? = none,
+  is_uncounted: Bool = false,  // The call's ambiguous references were taken to mean other objects.
+}
 
-pub type FaultKind = illegal_call | abandoned
+pub type FaultKind = illegal_call | abandoned | uncertain_cleanup
 
 pub data Fault { kind: FaultKind, visit: VisitId }
 
@@ -51,18 +65,36 @@ data Site { summary: SummaryId, node: NodeId, origin: Origin? }
 pub fn run(graph: Graph) -> Analysis {
   var analysis = Analysis { graph }
   for function in 0..graph.functions.size { _ = analysis.summary_for(Entry { function }) }
-  while analysis.waiting.pop((a, b) => a < b) is some((_, id)) { analysis.step(id) }
+  analysis.settle()
   analysis
+}
+
+fn Analysis.settle(edit self) {
+  while @waiting.pop((a, b) => a < b) is some(next) {
+    is_woken_again = @waiting.peek() == next
+    if not is_woken_again { @step(next.1) }
+  }
 }
 
 // Records a visit, unless an earlier one already stands for it.
 fn Analysis.admit(edit self, take visit: Visit) {
-  edit others = @visits_at.get_or_insert(
-    Site { summary: visit.summary, node: visit.node, origin: visit.object?.origin },
-    [],
-  )
+  site = visit.site()
+  others = @visits_at.get_or_insert(site, [])[..]
   if others.any(other => covers(@visits[other].object, visit.object)) { return }
-  others.push(@visits.size)
+
+  // A new set of holders may make a reference ambiguous for the visits that came before.
+  if visit.object is some(object)
+      and @graph.nodes[visit.node].operation is :method(_) | :helper(_) {
+    is_known = others.map(other => @object_of(other)).any(known => {
+      not known.is_doubted and known.holders.covers(object.holders)
+    })
+
+    if not is_known {
+      for other in copy others { @wake(other) }
+    }
+  }
+
+  @visits_at[site].push(@visits.size)
   @visits.push(visit)
   @wake(@visits.size - 1)
 }
@@ -72,12 +104,32 @@ fn Analysis.wake(edit self, id: VisitId) { @waiting.push((@visits[id].node, id),
 // Compares two objects of the same origin.
 fn covers(known: Object?, found: Object?) -> Bool {
   (some(a), some(b)) = (known, found) else return true
-  a.state == b.state and a.holders.covers(b.holders)
+  a.state == b.state and (b.is_doubted or not a.is_doubted) and a.holders.covers(b.holders)
+}
+
+fn Visit.site(self) -> Site {
+  Site { summary: @summary, node: @node, origin: @object?.origin }
+}
+
+// Says what a slot means to a visit's object, in the light of the other paths to its node.
+fn Analysis.meaning(self, id: VisitId, slot: flow.Slot) -> rules.Meaning {
+  var alternatives = List<read Holders>()
+  for other in @visits_at[@visits[id].site()] {
+    if not @object_of(other).is_doubted { alternatives.push(@object_of(other).holders) }
+  }
+
+  rules.meaning_of(slot, @object_of(id).holders, alternatives)
 }
 
 // Passes an object along the edge that the arrival names.
 fn Analysis.advance(edit self, arrival: Arrival, take object: Object?) {
-  edges = @graph.nodes[@visits[arrival.from].node].edges
+  node = @visits[arrival.from].node
+  is_new = @visits[arrival.from].object is none
+  if edit object is some(old_one) and not is_new and old_one.origin == :local(node, false) {
+    old_one.origin = :local(node, true)
+  }
+
+  edges = @graph.nodes[node].edges
   edge = edges.first_where(each => each.ending == arrival.ending) else {
     panic("a node has an edge for each way that it can end")
   }
@@ -130,7 +182,7 @@ fn Analysis.step_without_object(edit self, id: VisitId, node: Node) {
 
 fn Analysis.new_object(self, id: VisitId, protocol_id: ProtocolId, state: StateId) -> Object {
   Object {
-    origin: :local(@visits[id].node),
+    origin: :local(@visits[id].node, false),
     protocol: protocol_id,
     state,
     holders: Holders.nobody(),
@@ -138,8 +190,19 @@ fn Analysis.new_object(self, id: VisitId, protocol_id: ProtocolId, state: StateI
 }
 
 fn Analysis.call_method(edit self, id: VisitId, call: flow.MethodCall, object: Object) {
-  effect = rules.call_effect(@graph.method(call), object.state, object.holders.has(call.receiver))
-  if not effect.is_legal { @faults.push(Fault { kind: :illegal_call, visit: id }) }
+  states = @graph.protocols[object.protocol].states
+  effect = rules.call_effect(states, @graph.method(call), object.state, @meaning(id, call.receiver))
+  if not effect.is_legal and not object.is_doubted {
+    @faults.push(Fault { kind: :illegal_call, visit: id })
+  }
+
+  for ending in effect.uncounted {
+    @advance(
+      Arrival { from: id, ending, is_uncounted: true },
+      Object { ..object, is_doubted: true },
+    )
+  }
+
   for outcome in effect.outcomes {
     @advance(
       Arrival { from: id, ending: outcome.ending },
@@ -158,7 +221,8 @@ fn Analysis.advance_if_held(edit self, id: VisitId, take object: Object) {
 
 fn Analysis.check_abandoned(edit self, id: VisitId, object: Object) {
   if object.origin != :passed and rules.is_abandoned(@state_of(object), object.holders) {
-    @faults.push(Fault { kind: :abandoned, visit: id })
+    kind: FaultKind = if object.is_doubted { :uncertain_cleanup } else { :abandoned }
+    @faults.push(Fault { kind, visit: id })
   }
 }
 

@@ -195,3 +195,61 @@ test "recursion is followed to any depth" {
   expect check_with(body, `fn ping(f: File) { if ? { pong(f) } f.close() }` + pong)
     == "2 illegal_call from 1"
 }
+
+const two_files = `let a = File.open() let b = File.open()`
+const maybe_swap = `if ? { let t = a a = b b = t }`
+
+test "a reference that could mean either of two objects closes neither for certain" {
+  either = each(`let h = a if ? { h = b }`, `let h = pick(a, b)`)
+  close = each("h.close()", "finish(h)")
+  functions = `
+    fn pick(x: File, y: File) -> File { if ? { return x } return y }
+    fn finish(f: File) { f.close() }
+    `
+
+  start = "let a = File.open() \n let b = File.open() {either} {close} \n"
+  expect check_with(start, functions) == "3 abandoned from 1, 3 abandoned from 2"
+  expect check_with("{start} a.close() \n b.close()", functions)
+    .starts_with("3 illegal_call from 1, 4 illegal_call from 2")
+}
+
+test "that holds even if every path does close both" {
+  functions = `
+    fn finish(f: File) { f.close() }
+    fn finish_both(x: File, y: File) { x.close() y.close() }
+    fn shuffle(a: File, b: File) { if ? { let t = a a = b b = t } a.close() b.close() }
+    `
+
+  cleanup = each(
+    "{maybe_swap} a.close() b.close()",
+    "{maybe_swap} finish(a) finish(b)",
+    "{maybe_swap} finish_both(a, b)",
+    "while ? \{ let t = a a = b b = t } a.close() b.close()",
+    "shuffle(a, b)",
+  )
+
+  expect check_with("{two_files} {cleanup}", functions)
+    == "1 uncertain_cleanup from 1, 1 uncertain_cleanup from 1"
+}
+
+test "an ambiguous reference is fine for other calls, and a sure one can still close" {
+  either = "{two_files} let h = a if ? \{ h = b }"
+  expect check_main("{either} h.read() a.close() b.close()") == ""
+  expect check_with(
+    "{either} finish(a, b, h)",
+    `fn finish(x: File, y: File, z: File) { z.read() x.close() y.close() }`,
+  ) == ""
+
+  sockets = "let a = Socket.create() let b = Socket.create() a.connect() b.connect()"
+  expect check_main("{sockets} let h = a if ? \{ h = b } h.close() a.close() b.close()") == ""
+}
+
+test "replacing an object that was closed and let go isn't ambiguous" {
+  expect check_with(
+    "let f = File.open() f = renew(f) finish(f)",
+    `
+      fn renew(f: File) -> File { if ? { f.close() f = File.open() } return f }
+      fn finish(f: File) { if ? { f.close() f = File.open() } f.close() }
+      `,
+  ) == ""
+}

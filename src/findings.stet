@@ -27,7 +27,12 @@ pub fn collect(analyzed: Analysis) -> List<Finding> {
     }
   }
 
-  found.values().sorted_by(finding => (finding.at, finding.origin))
+  // A doubt isn't worth a report where the object is abandoned anyway.
+  found.values()
+    .filter(
+      each => each.kind != :uncertain_cleanup or not found.has((each.at, each.origin, :abandoned))
+    )
+    .sorted_by(finding => (finding.at, finding.origin))
 }
 
 // A fault in a helper is a fault of each object that some chain of calls hands down to it.
@@ -42,10 +47,10 @@ fn find_owners(analyzed: Analysis, faulty: VisitId) -> Owners {
   var owners = Owners {}, seen = Set<analysis.SummaryId>(), waiting = Deque<VisitId>()
   waiting.push_back(faulty)
   while waiting.pop_front() is some(id) {
-    if analyzed.object_of(id).origin is :local(node) {
+    if analyzed.object_of(id).origin is :local(node, _) {
       owners.roots.push((id, analyzed.graph.nodes[node].at))
     } else if seen.add(analyzed.visits[id].summary) {
-      for caller in analyzed.summaries[analyzed.visits[id].summary].callers {
+      for caller in analyzed.summaries[analyzed.visits[id].summary].real_callers {
         if caller == faulty or owners.next.has(caller) { continue }
         owners.next[caller] = id
         waiting.push_back(caller)

@@ -39,7 +39,7 @@ fn compare(seed: Int, has_cycles: Bool, is_uniform: Bool) -> Bool {
   analyzed = analysis.run(graph)
   found = collect(analyzed)
 
-  reported = Set.of(found.map(violation))
+  reported = Set.of(found.filter(each => each.kind != :uncertain_cleanup).map(violation))
   for run in verdict.runs {
     for (real, _) in run.violations {
       if not reported.has(real) {
@@ -52,7 +52,9 @@ fn compare(seed: Int, has_cycles: Bool, is_uniform: Bool) -> Bool {
   for finding in found {
     path = paths.path_to(analyzed, finding)
     expect path[0].text.contains("creates it") and path[path.size - 1].at == finding.at
-    if not is_exact { continue }
+    is_doubt = finding.kind == :uncertain_cleanup
+    expect is_doubt == path.any(step => step.text.contains("doesn't count"))
+    if is_doubt or not is_exact { continue }
     is_real = verdict.runs.any(run => run.violations.any(((real, object)) => {
       real == violation(finding) and is_followed(path, run.events, object)
     }))

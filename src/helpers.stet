@@ -11,11 +11,18 @@ pub data Entry { function: FunctionId, given: Given? = none }
 pub data Given { protocol: ProtocolId, state: StateId, parameters: List<flow.Slot> }
 
 // One way that a function ends, and what has become of the object by then.
-pub data Exit { ending: Ending, state: StateId? = none, is_returned: Bool = false }
+pub data Exit {
+  ending: Ending,
+  state: StateId? = none,
+  is_returned: Bool = false,
+  is_doubted: Bool = false,
+}
 
 pub data Summary {
   exits: Map<Exit, VisitId> = Map(),  // Each has the visit that first reached it.
   callers: Set<VisitId> = Set(),
+  // The callers that only pass on a doubt aren't here, since the helper's faults aren't theirs.
+  real_callers: Set<VisitId> = Set(),
 }
 
 fn Analysis.summary_for(edit self, entry: Entry) -> SummaryId {
@@ -36,8 +43,14 @@ fn Given.object(self) -> Object {
 
 // Returns the exits that are known so far. The caller is stepped again whenever another is found,
 // which is also how recursion is solved.
-fn Analysis.consult(edit self, caller: VisitId, entry: Entry) -> Map<Exit, VisitId> {
+fn Analysis.consult(
+  edit self,
+  caller: VisitId,
+  entry: Entry,
+  is_doubted: Bool = false,
+) -> Map<Exit, VisitId> {
   summary = @summary_for(entry)
+  if not is_doubted { @summaries[summary].real_callers.add(caller) }
   @summaries[summary].callers.add(caller)
   @summaries[summary].exits
 }
@@ -61,7 +74,7 @@ fn Analysis.leave_function(
   @check_abandoned(id, leaving)
   is_returned = not leaving.holders.is_empty()
   if is_returned or object.origin == :passed {
-    @add_exit(id, Exit { ending, state: object.state, is_returned })
+    @add_exit(id, Exit { ending, state: object.state, is_returned, is_doubted: object.is_doubted })
   }
 }
 
@@ -84,11 +97,52 @@ fn Analysis.receive_new_objects(edit self, id: VisitId, call: flow.HelperCall) {
 fn Analysis.call_helper(edit self, id: VisitId, call: flow.HelperCall, object: Object) {
   parameters = call.parameters_for(object.holders)
   if parameters.is_empty() { return @pass_by_helper(id, call) }
-  given = Given { protocol: object.protocol, state: object.state, parameters }
-  for exit, last in @consult(id, Entry { function: call.function, given }) {
-    state = exit.state else panic("a given object is followed to every exit")
-    @resume(id, call, exit, last, Object { ..object, state })
+  states = @graph.protocols[object.protocol].states
+  var finishing = List<Ending>()
+  for exit, last in @consult(id, object.entry(call, parameters), object.is_doubted) {
+    @resume(id, call, exit, last, object.after(exit))
+    if rules.finishes(states, object.state, object.after(exit).state) {
+      finishing.push_unique(exit.ending)
+    }
   }
+
+  if not finishing.is_empty() { @doubt_helper(id, call, object, finishing) }
+}
+
+// A helper has finished an object. If an ambiguous argument was among those that meant it, this
+// also follows what the helper does with just the others.
+fn Analysis.doubt_helper(
+  edit self,
+  id: VisitId,
+  call: flow.HelperCall,
+  object: Object,
+  endings: [Ending],
+) {
+  meanings = call.bindings.map(binding => (binding.parameter, @meaning(id, binding.argument)))
+  if meanings.all(((_, meaning)) => meaning != :ambiguous) { return }
+  doubted = Object { ..object, is_doubted: true }
+  parameters = meanings.filter(((_, meaning)) => meaning == :this).map(((slot, _)) => slot)
+  if parameters.is_empty() {
+    for ending in endings {
+      @advance(Arrival { from: id, ending, is_uncounted: true }, doubted)
+    }
+
+    return
+  }
+
+  for exit, last in @consult(id, object.entry(call, parameters), is_doubted: true) {
+    if endings.has(exit.ending) {
+      @resume(id, call, exit, last, doubted.after(exit), is_uncounted: true)
+    }
+  }
+}
+
+fn Object.entry(self, call: flow.HelperCall, parameters: List<flow.Slot>) -> Entry {
+  Entry { function: call.function, given: Given { protocol: @protocol, state: @state, parameters } }
+}
+
+fn Object.after(self, exit: Exit) -> Object {
+  Object { ..self, state: exit.state else panic("a given object is followed to every exit") }
 }
 
 // Goes on in the caller with an object that has come out of a helper, at the visit `last`.
@@ -99,7 +153,9 @@ fn Analysis.resume(
   exit: Exit,
   last: VisitId,
   take object: Object,
+  is_uncounted: Bool = false,
 ) {
   if call.returned is some(slot) { object.holders.set(slot, exit.is_returned) }
-  @advance(Arrival { from: id, ending: exit.ending, helper_exit: last }, object)
+  if exit.is_doubted { object.is_doubted = true }
+  @advance(Arrival { from: id, ending: exit.ending, helper_exit: last, is_uncounted }, object)
 }

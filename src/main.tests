@@ -97,6 +97,31 @@ test "a path through helpers that each call the next three times stays short" wi
   })
 }
 
+test "an uncertain cleanup's path shows the call that doesn't count" with scenarios {
+  client = `
+    fn main() {
+      let a = File.open()
+      let h = a
+      if ? { a.close() h = File.open() }
+      h.close()
+    }
+    `
+
+  output = """
+    c:6:1: uncertain cleanup: the File is finished only through an ambiguous reference
+      c:2:16: `File.open()` creates it in state opened
+      c:2:7: `a` now refers to it
+      c:3:7: `h` now refers to it
+      c:4:6: this condition is false
+      c:5:5: `h.close()` doesn't count as finishing it, since the reference could mean another object
+      c:6:1: `main` returns, and nothing refers to it any more
+
+    Checked 1 function, and found 1 problem.
+    """
+
+  expect_output(client, 1, output)
+}
+
 test "input that can't be read ends with 2" with scenarios {
   scenarios.run(main, autostart: false, files: [("odd", "\n  $"), ("binary", [0xFF])], () => {
     expect run_command("odd")

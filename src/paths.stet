@@ -58,9 +58,12 @@ fn Teller.plan_arrival(edit self, id: VisitId, depth: Int) {
   after = analyzed.object_of(id)
   if describe(analyzed, arrival, after) is some(text) { @plan_step(arrival.from, depth, text) }
 
+  if arrival.is_uncounted { return }
   exit = arrival.helper_exit else return
   before = analyzed.visits[arrival.from].object else return @plan_history(exit, depth + 1)
-  is_uneventful = arrival.ending == :returns and before.state == after.state
+  is_uneventful = arrival.ending == :returns
+    and before.state == after.state
+    and before.is_doubted == after.is_doubted
   if not is_uneventful and @told_exits.add(exit) {
     @plan_history(exit, depth + 1)
     @plan_step(arrival.from, depth, describe_handover(analyzed, arrival.from))
@@ -82,9 +85,14 @@ fn describe(analyzed: Analysis, arrival: Arrival, after: Object) -> Text? {
     return "`{node.text}` {verb} it in state {analyzed.state_of(after).name}"
   }
 
+  if arrival.is_uncounted {
+    reason = "doesn't count as finishing it, since the reference could mean another object"
+    return describe_call(node, arrival.ending, reason)
+  }
+
   match node.operation {
     :method(call) if before.holders.has(call.receiver) => {
-      is_legal = analyzed.graph.method(call).outcomes.has(before.state)
+      is_legal = before.is_doubted or analyzed.graph.method(call).outcomes.has(before.state)
       change = describe_change(analyzed, before, after)
       describe_call(
         node,

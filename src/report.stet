@@ -26,6 +26,8 @@ fn headline(analyzed: Analysis, found: Finding) -> Text {
       "illegal call: `{call}` when the {type_name} may be in state {state}"
     }
     :abandoned => "abandoned resource: the {type_name} may be left in state {state}"
+    :uncertain_cleanup =>
+      "uncertain cleanup: the {type_name} is finished only through an ambiguous reference"
   }
 }
 
