@@ -1,12 +1,13 @@
 // Follows each object along every path of the program, one object at a time.
 //
 // What's known of an object at a node is its state and the slots that refer to it. Paths that
-// differ in either are kept apart, so a call through an alias is judged exactly.
+// differ in either are kept apart, so a call through an alias is judged exactly. Only where
+// there are very many ways to alias an object are they merged, which may give false reports.
 //
 // A helper is followed once for each state that it's given an object in, and each choice of the
 // parameters that refer to it. The ways that it ends are its summary, which all callers share.
 import ./flow { Graph, Node, NodeId }
-import ./holders { Holders }
+import ./holders { Holders, Link }
 import ./program { FunctionId, ProtocolId }
 import ./protocol { Ending, StateId }
 import ./rules
@@ -29,6 +30,7 @@ pub data Object {
   // It was finished on this path, but through an ambiguous reference, so it's followed as if it
   // hadn't been. All that matters then is whether a later call finishes it.
   is_doubted: Bool = false,
+  is_merged: Bool = false,  // Its path stands for several, and may not be one that can happen.
 }
 
 // An object as it is just before a node runs. A visit without an object only says that the node
@@ -53,6 +55,8 @@ pub type Analysis {
   pub readonly visits: List<Visit> = [],
   pub readonly faults: List<Fault> = [],
   pub readonly summaries: List<Summary> = [],
+  max_aliasings: Int,
+  superseded: Set<VisitId> = Set(),  // These were merged into another, and needn't be stepped.
   summary_ids: Map<Entry, SummaryId> = Map(),
   visits_at: Map<Site, List<VisitId>> = Map(),
   // Earlier nodes go first, so that all the ways into a node tend to be known before it's left.
@@ -62,8 +66,10 @@ pub type Analysis {
 // The visits that objects of one origin pay to one node are compared with each other.
 data Site { summary: SummaryId, node: NodeId, origin: Origin? }
 
-pub fn run(graph: Graph) -> Analysis {
-  var analysis = Analysis { graph }
+// An object in one state may reach a node with `max_aliasings` sets of holders before they're
+// merged. With no such bound, each optional alias would double the work.
+pub fn run(graph: Graph, max_aliasings: Int = 32) -> Analysis {
+  var analysis = Analysis { graph, max_aliasings }
   for function in 0..graph.functions.size { _ = analysis.summary_for(Entry { function }) }
   analysis.settle()
   analysis
@@ -72,7 +78,7 @@ pub fn run(graph: Graph) -> Analysis {
 fn Analysis.settle(edit self) {
   while @waiting.pop((a, b) => a < b) is some(next) {
     is_woken_again = @waiting.peek() == next
-    if not is_woken_again { @step(next.1) }
+    if not is_woken_again and not @superseded.has(next.1) { @step(next.1) }
   }
 }
 
@@ -81,22 +87,40 @@ fn Analysis.admit(edit self, take visit: Visit) {
   site = visit.site()
   others = @visits_at.get_or_insert(site, [])[..]
   if others.any(other => covers(@visits[other].object, visit.object)) { return }
-
-  // A new set of holders may make a reference ambiguous for the visits that came before.
-  if visit.object is some(object)
-      and @graph.nodes[visit.node].operation is :method(_) | :helper(_) {
-    is_known = others.map(other => @object_of(other)).any(known => {
-      not known.is_doubted and known.holders.covers(object.holders)
-    })
-
-    if not is_known {
-      for other in copy others { @wake(other) }
-    }
+  if edit visit.object is some(object) {
+    @merge_if_crowded(site, edit object)
+    @reconsider_calls(site, object.holders)
   }
 
   @visits_at[site].push(@visits.size)
   @visits.push(visit)
   @wake(@visits.size - 1)
+}
+
+// Widens the object to stand for the others like it at its site, if there are too many of those.
+fn Analysis.merge_if_crowded(edit self, site: Site, edit object: Object) {
+  if @visits_at[site].size < @max_aliasings { return }
+  crowd = @visits_at[site].filter(id => {
+    @object_of(id).state == object.state and @object_of(id).is_doubted == object.is_doubted
+  })
+
+  if crowd.size < @max_aliasings { return }
+  for id in crowd { object.holders.merge(@object_of(id).holders) }
+
+  object.is_merged = true
+  @superseded.extend(crowd)
+  @visits_at[site].retain(id => not crowd.has(id))
+}
+
+// A new set of holders may make a call's reference ambiguous for the visits that came before.
+fn Analysis.reconsider_calls(edit self, site: Site, held_by: Holders) {
+  if @graph.nodes[site.node].operation is not :method(_) | :helper(_) { return }
+  others = @visits_at[site]
+  if others.any(id => not @object_of(id).is_doubted and @object_of(id).holders.covers(held_by)) {
+    return
+  }
+
+  for id in copy others { @wake(id) }
 }
 
 fn Analysis.wake(edit self, id: VisitId) { @waiting.push((@visits[id].node, id), (a, b) => a < b) }
@@ -151,12 +175,14 @@ fn Analysis.step(edit self, id: VisitId) {
     :method(call) => @call_method(id, call, object)
     :helper(call) => @call_helper(id, call, object)
     :assign(target, source) => {
-      object.holders.set(target, object.holders.has(source))
-      @advance_if_held(id, object)
+      may_drop = object.holders.may_have(target)
+      object.holders.set(target, object.holders.link(source))
+      @advance_if_held(id, object, may_drop)
     }
     :release(first, _) => {
+      may_drop = object.holders.may_have_from(first)
       object.holders.release(first)
-      @advance_if_held(id, object)
+      @advance_if_held(id, object, may_drop)
     }
     :exit(ending, returned) => @leave_function(id, ending, returned, object)
   }
@@ -172,7 +198,7 @@ fn Analysis.step_without_object(edit self, id: VisitId, node: Node) {
     :create(creation) => {
       @advance_unchanged(id, node)
       var object = @new_object(id, creation.protocol, creation.state)
-      object.holders.set(creation.slot, true)
+      object.holders.set(creation.slot, :yes)
       @advance(Arrival { from: id, ending: :returns }, object)
     }
     :start | :jump | :branch | :method(_) | :assign(_, _) | :release(_, _) =>
@@ -212,8 +238,8 @@ fn Analysis.call_method(edit self, id: VisitId, call: flow.MethodCall, object: O
 }
 
 // Goes on after a step that may have dropped references to the object.
-fn Analysis.advance_if_held(edit self, id: VisitId, take object: Object) {
-  @check_abandoned(id, object)
+fn Analysis.advance_if_held(edit self, id: VisitId, take object: Object, may_drop: Bool) {
+  if may_drop { @check_abandoned(id, object) }
   if object.origin == :passed or not object.holders.is_empty() {
     @advance(Arrival { from: id, ending: :returns }, object)
   }

@@ -253,3 +253,12 @@ test "replacing an object that was closed and let go isn't ambiguous" {
       `,
   ) == ""
 }
+
+test "sixty optional aliases don't take 2^60 paths, and misuse is still found" {
+  var body = two_files + ""
+  for n in 0..60 { body.add(" let h{n} = a if ? \{ h{n} = b }") }
+  for n in 0..60 { body.add(" h{n}.read()") }
+  expect check_main("{body} a.close() b.close()") == ""
+  expect check_main("{body} a.close() \n h7.read() b.close()") == "2 illegal_call from 1"
+  expect check_main("{body} h7.close() \n") == "2 abandoned from 1, 2 abandoned from 1"
+}

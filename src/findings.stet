@@ -70,3 +70,8 @@ fn Owners.calls(self, root: VisitId) -> List<VisitId> {
 
   calls
 }
+
+// Returns whether paths were merged on the way, so that the one which is shown may be impossible.
+pub fn Finding.is_approximate(self, analyzed: Analysis) -> Bool {
+  (@calls + [@visit]).any(id => analyzed.object_of(id).is_merged)
+}

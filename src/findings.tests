@@ -32,11 +32,11 @@ fn is_followed(path: [paths.Step], events: [Event], object: Int) -> Bool {
 }
 
 // Returns whether the model tried every run, so that false reports could be looked for too.
-fn compare(seed: Int, has_cycles: Bool, is_uniform: Bool) -> Bool {
+fn compare(seed: Int, has_cycles: Bool, is_uniform: Bool, max_aliasings: Int) -> Bool {
   sample = random_programs.generate(seed, has_cycles, is_uniform)
   verdict = model.judge(sample)
   graph = lower.build(program.parse([sample.text]))
-  analyzed = analysis.run(graph)
+  analyzed = analysis.run(graph, max_aliasings)
   found = collect(analyzed)
 
   reported = Set.of(found.filter(each => each.kind != :uncertain_cleanup).map(violation))
@@ -53,6 +53,7 @@ fn compare(seed: Int, has_cycles: Bool, is_uniform: Bool) -> Bool {
     path = paths.path_to(analyzed, finding)
     expect path[0].text.contains("creates it") and path[path.size - 1].at == finding.at
     is_doubt = finding.kind == :uncertain_cleanup
+    if finding.is_approximate(analyzed) { continue }
     expect is_doubt == path.any(step => step.text.contains("doesn't count"))
     if is_doubt or not is_exact { continue }
     is_real = verdict.runs.any(run => run.violations.any(((real, object)) => {
@@ -68,15 +69,24 @@ fn compare(seed: Int, has_cycles: Bool, is_uniform: Bool) -> Bool {
 }
 
 test "no violation is missed" (seed: Int, has_cycles: Bool, is_uniform: Bool) {
-  _ = compare(seed, has_cycles, is_uniform)
+  _ = compare(seed, has_cycles, is_uniform, 32)
 }
 
 test "each report's path is that of a real run" {
   set_time_limit(120s)
   var exact_count = 0
   for seed in 0..3000 {
-    if compare(seed, has_cycles: seed % 2 == 0, is_uniform: true) { exact_count += 1 }
+    if compare(seed, has_cycles: seed % 2 == 0, is_uniform: true, max_aliasings: 32) {
+      exact_count += 1
+    }
   }
 
   expect exact_count >= 1000
+}
+
+test "no violation is missed when paths are merged at the first chance" {
+  set_time_limit(120s)
+  for seed in 0..1500 {
+    _ = compare(seed, has_cycles: seed % 2 == 0, is_uniform: seed % 3 > 0, max_aliasings: 1)
+  }
 }

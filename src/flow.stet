@@ -49,7 +49,12 @@ pub fn Graph.method(self, call: MethodCall) -> read protocol.Method {
   @protocols[call.protocol].methods[call.name]
 }
 
-// Returns the helper's slots that will refer to the object which the caller holds in these.
-pub fn HelperCall.parameters_for(self, held_by: Holders) -> List<Slot> {
-  @bindings.filter(binding => held_by.has(binding.argument)).map(binding => binding.parameter)
+// Returns who holds an object as the helper starts, given who holds it in the caller.
+pub fn HelperCall.parameters_for(self, held_by: Holders) -> Holders {
+  var parameters = Holders.nobody()
+  for binding in @bindings {
+    parameters.set(binding.parameter, held_by.link(binding.argument))
+  }
+
+  parameters
 }

@@ -8,13 +8,13 @@ pub type SummaryId = Int
 // or throw at all, and what new objects it returns.
 pub data Entry { function: FunctionId, given: Given? = none }
 
-pub data Given { protocol: ProtocolId, state: StateId, parameters: List<flow.Slot> }
+pub data Given { protocol: ProtocolId, state: StateId, parameters: Holders }
 
 // One way that a function ends, and what has become of the object by then.
 pub data Exit {
   ending: Ending,
   state: StateId? = none,
-  is_returned: Bool = false,
+  returned: Link = :no,
   is_doubted: Bool = false,
 }
 
@@ -36,9 +36,7 @@ fn Analysis.summary_for(edit self, entry: Entry) -> SummaryId {
 }
 
 fn Given.object(self) -> Object {
-  var held_by = Holders.nobody()
-  for slot in @parameters { held_by.set(slot, true) }
-  Object { origin: :passed, protocol: @protocol, state: @state, holders: held_by }
+  Object { origin: :passed, protocol: @protocol, state: @state, holders: @parameters }
 }
 
 // Returns the exits that are known so far. The caller is stepped again whenever another is found,
@@ -70,12 +68,14 @@ fn Analysis.leave_function(
   object: Object,
 ) {
   var leaving = Object { ..object, holders: Holders.nobody() }
-  if returned is some(slot) { leaving.holders.set(slot, object.holders.has(slot)) }
-  @check_abandoned(id, leaving)
-  is_returned = not leaving.holders.is_empty()
-  if is_returned or object.origin == :passed {
-    @add_exit(id, Exit { ending, state: object.state, is_returned, is_doubted: object.is_doubted })
+  var exit = Exit { ending, state: object.state, is_doubted: object.is_doubted }
+  if returned is some(slot) {
+    exit.returned = object.holders.link(slot)
+    leaving.holders.set(slot, exit.returned)
   }
+
+  @check_abandoned(id, leaving)
+  if exit.returned != :no or object.origin == :passed { @add_exit(id, exit) }
 }
 
 // Carries a visit past a helper that isn't given its object, and so can't change it.
@@ -118,10 +118,11 @@ fn Analysis.doubt_helper(
   object: Object,
   endings: [Ending],
 ) {
-  meanings = call.bindings.map(binding => (binding.parameter, @meaning(id, binding.argument)))
-  if meanings.all(((_, meaning)) => meaning != :ambiguous) { return }
+  ambiguous = call.bindings.filter(binding => @meaning(id, binding.argument) == :ambiguous)
+  if ambiguous.is_empty() { return }
+  var parameters = call.parameters_for(object.holders)
+  for binding in ambiguous { parameters.set(binding.parameter, :no) }
   doubted = Object { ..object, is_doubted: true }
-  parameters = meanings.filter(((_, meaning)) => meaning == :this).map(((slot, _)) => slot)
   if parameters.is_empty() {
     for ending in endings {
       @advance(Arrival { from: id, ending, is_uncounted: true }, doubted)
@@ -137,7 +138,7 @@ fn Analysis.doubt_helper(
   }
 }
 
-fn Object.entry(self, call: flow.HelperCall, parameters: List<flow.Slot>) -> Entry {
+fn Object.entry(self, call: flow.HelperCall, parameters: Holders) -> Entry {
   Entry { function: call.function, given: Given { protocol: @protocol, state: @state, parameters } }
 }
 
@@ -155,7 +156,8 @@ fn Analysis.resume(
   take object: Object,
   is_uncounted: Bool = false,
 ) {
-  if call.returned is some(slot) { object.holders.set(slot, exit.is_returned) }
+  if call.returned is some(slot) { object.holders.set(slot, exit.returned) }
   if exit.is_doubted { object.is_doubted = true }
+  if @object_of(last).is_merged { object.is_merged = true }
   @advance(Arrival { from: id, ending: exit.ending, helper_exit: last, is_uncounted }, object)
 }

@@ -2,6 +2,7 @@
 import ./analysis { Analysis, Arrival, Object, VisitId }
 import ./findings { Finding }
 import ./flow { Node }
+import ./holders { Link }
 import ./protocol { Ending }
 import ./source { Location }
 
@@ -77,6 +78,12 @@ table ending_verb(ending: Ending) -> Str {
   :throws        => "throws"
 }
 
+table link_verb(link: Link) -> Str {
+  :yes   => "now refers"
+  :maybe => "may now refer"
+  :no    => "no longer refers"
+}
+
 // Describes the step that led to `after`, unless it's of no interest.
 fn describe(analyzed: Analysis, arrival: Arrival, after: Object) -> Text? {
   node = analyzed.node_of(arrival.from)
@@ -91,7 +98,7 @@ fn describe(analyzed: Analysis, arrival: Arrival, after: Object) -> Text? {
   }
 
   match node.operation {
-    :method(call) if before.holders.has(call.receiver) => {
+    :method(call) if before.holders.may_have(call.receiver) => {
       is_legal = before.is_doubted or analyzed.graph.method(call).outcomes.has(before.state)
       change = describe_change(analyzed, before, after)
       describe_call(
@@ -101,7 +108,7 @@ fn describe(analyzed: Analysis, arrival: Arrival, after: Object) -> Text? {
       )
     }
     :helper(call) if arrival.helper_exit is not none => {
-      is_returned = call.returned is some(slot) and after.holders.has(slot)
+      is_returned = call.returned is some(slot) and after.holders.may_have(slot)
       change = describe_change(analyzed, before, after)
       describe_call(
         node,
@@ -111,11 +118,9 @@ fn describe(analyzed: Analysis, arrival: Arrival, after: Object) -> Text? {
     }
     :create(_) | :method(_) | :helper(_) => describe_other_call(node, arrival.ending)
     :assign(target, _) => {
-      if node.text.is_empty() or after.holders.has(target) == before.holders.has(target) {
-        return none
-      }
-
-      "`{node.text}` {if after.holders.has(target) { "now" } else { "no longer" }} refers to it"
+      link = after.holders.link(target)
+      if node.text.is_empty() or link == before.holders.link(target) { return none }
+      "`{node.text}` {link_verb(link)} to it"
     }
     :jump => "`{node.text}` is reached"
     :branch => "this condition is {arrival.ending == :answers_true}"
@@ -126,9 +131,11 @@ fn describe(analyzed: Analysis, arrival: Arrival, after: Object) -> Text? {
 fn describe_handover(analyzed: Analysis, id: VisitId) -> Text {
   node = analyzed.node_of(id)
   :helper(call) = node.operation else panic("only a helper is handed an object")
-  parameters = analyzed.graph.functions[call.function].parameters
-  names =
-    call.parameters_for(analyzed.object_of(id).holders).map(slot => "`{parameters[slot].name}`")
+  held_by = call.parameters_for(analyzed.object_of(id).holders)
+  names = analyzed.graph.functions[call.function].parameters
+    .filter(parameter => held_by.may_have(parameter.slot))
+    .map(parameter => "`{parameter.name}`")
+
   "it's passed to `{node.text}` as {names.join(" and ")}"
 }
 

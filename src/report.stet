@@ -13,6 +13,12 @@ pub fn finding(analyzed: Analysis, found: Finding, file_names: [Text]) -> Text {
     text.add("{indent}{step.at.describe(file_names)}: {step.text}\n")
   }
 
+  if found.is_approximate(analyzed) {
+    text.add(
+      "  note: it has too many possible aliases to keep apart, so this path may be impossible\n"
+    )
+  }
+
   text + "\n"
 }
 

@@ -3,20 +3,29 @@ import ./flow { Slot }
 import ./holders { Holders }
 import ./protocol { Ending, Method, Outcome, State, StateId }
 
-// What a reference means, as far as one object on one path is concerned. An ambiguous reference
-// means the object on this path, but something else on another.
-pub type Meaning = another | this | ambiguous
+// What a reference means, as far as one object on one path is concerned.
+pub type Meaning =
+  | another
+  | this
+  | ambiguous  // The object on this path, but something else on another.
+  | unknown    // Paths on which it differs were merged.
 
 // `alternatives` says who holds the object at the same point on other paths. Those on which the
 // function no longer holds it don't make a reference ambiguous.
 pub fn meaning_of(slot: Slot, held_by: Holders, alternatives: [read Holders]) -> Meaning {
-  claim (result == :another) == not held_by.has(slot)
+  claim (result == :another) == (held_by.link(slot) == :no)
+  claim (result == :unknown) == (held_by.link(slot) == :maybe)
   claim (result == :this)
-    == (held_by.has(slot) and alternatives.all(other => other.has(slot) or other.is_empty()))
+    == (held_by.link(slot) == :yes
+      and alternatives.all(other => other.link(slot) == :yes or other.is_empty()))
 
-  if not held_by.has(slot) { return :another }
-  if alternatives.any(other => not other.is_empty() and not other.has(slot)) { return :ambiguous }
-  :this
+  match held_by.link(slot) {
+    :no => :another
+    :maybe => :unknown
+    :yes if alternatives.any(other => not other.is_empty() and other.link(slot) != :yes) =>
+      :ambiguous
+    :yes => :this
+  }
 }
 
 // `uncounted` has the endings after which the object is also followed as if the call hadn't been
@@ -28,17 +37,26 @@ pub fn call_effect(states: [State], method: Method, state: StateId, receiver: Me
   // A call is refused just when it's made on the object, in a state that doesn't list the method.
   claim result.is_legal == (receiver == :another or method.outcomes.has(state))
 
-  // A legal call follows the diagram's arrows.
-  claim if receiver != :another and result.is_legal { result.outcomes == method.outcomes[state] }
-
-  // Any other call leaves the object as it was, however that call ends.
-  claim if receiver == :another or not result.is_legal {
-    result.outcomes.all(outcome => outcome.state == state)
-      and method.endings.all(ending => result.outcomes.has(Outcome { ending, state }))
+  // A legal call follows the diagram's arrows, all of them.
+  claim if receiver is :this | :ambiguous and result.is_legal {
+    result.outcomes == method.outcomes[state]
   }
 
-  // Only a call that surely means the object can be the last word on finishing it.
-  claim if receiver != :this and is_unfinished(states, state) {
+  claim if receiver == :unknown and result.is_legal {
+    method.outcomes[state].all(outcome => result.outcomes.has(outcome))
+  }
+
+  // An illegal call, or one on another object, leaves this one as it was, however the call ends.
+  claim if receiver == :another or not result.is_legal {
+    result.outcomes.all(outcome => outcome.state == state)
+  }
+
+  claim if receiver is :another | :unknown or not result.is_legal {
+    method.endings.all(ending => result.outcomes.has(Outcome { ending, state }))
+  }
+
+  // A call through an ambiguous reference is never the last word on finishing the object.
+  claim if receiver == :ambiguous and is_unfinished(states, state) {
     every outcome in result.outcomes {
       is_unfinished(states, outcome.state) or result.uncounted.has(outcome.ending)
     }
@@ -46,16 +64,25 @@ pub fn call_effect(states: [State], method: Method, state: StateId, receiver: Me
 
   claim if receiver != :ambiguous { result.uncounted.is_empty() }
 
-  if receiver != :another and method.outcomes.get(state) is some(outcomes) {
-    if receiver == :this { return Effect { is_legal: true, outcomes } }
-    finishing = outcomes.filter(outcome => finishes(states, state, outcome.state))
-    return Effect { is_legal: true, outcomes, uncounted: finishing.map(outcome => outcome.ending) }
+  if receiver == :another {
+    return Effect { is_legal: true, outcomes: unchanged(method, state) }
   }
 
-  Effect {
-    is_legal: receiver == :another,
-    outcomes: method.endings.map(ending => Outcome { ending, state }),
+  arrows = method.outcomes.get(state)
+    else return Effect { is_legal: false, outcomes: unchanged(method, state) }
+
+  var effect = Effect { is_legal: true, outcomes: arrows }
+  if receiver == :unknown { effect.outcomes.append(unchanged(method, state)) }
+  if receiver == :ambiguous {
+    effect.uncounted =
+      arrows.filter(arrow => finishes(states, state, arrow.state)).map(arrow => arrow.ending)
   }
+
+  effect
+}
+
+fn unchanged(method: Method, state: StateId) -> List<Outcome> {
+  method.endings.map(ending => Outcome { ending, state })
 }
 
 spec fn is_unfinished(states: [State], id: StateId) -> Bool {
@@ -67,14 +94,14 @@ pub fn finishes(states: [State], from: StateId, to: StateId) -> Bool {
 }
 
 pub fn is_abandoned(state: State, held_by: Holders) -> Bool {
-  // An unfinished object is passed over only while something still refers to it.
+  // An unfinished object is passed over only while something surely still refers to it.
   claim if not state.is_final and not result {
-    any slot: Int { held_by.has(slot) }
+    any slot: Int { held_by.link(slot) == :yes }
   }
 
   claim if state.is_final { not result }
 
-  not state.is_final and held_by.is_empty()
+  not state.is_final and not held_by.is_surely_held()
 }
 
 test "a call moves its receiver, and only if it's legal" {
