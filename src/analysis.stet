@@ -57,7 +57,7 @@ pub type Analysis {
   pub readonly summaries: List<Summary> = [],
   max_aliasings: Int,
   superseded: Set<VisitId> = Set(),  // These were merged into another, and needn't be stepped.
-  summary_ids: Map<Entry, SummaryId> = Map(),
+  pub readonly summary_ids: Map<Entry, SummaryId> = Map(),
   visits_at: Map<Site, List<VisitId>> = Map(),
   // Earlier nodes go first, so that all the ways into a node tend to be known before it's left.
   waiting: Heap<(NodeId, VisitId)> = Heap(),

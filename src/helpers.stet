@@ -25,6 +25,21 @@ pub data Summary {
   real_callers: Set<VisitId> = Set(),
 }
 
+// Summarizes a function for one parameter and state, whether or not any caller needs that.
+pub fn Analysis.summarize(
+  edit self,
+  function: FunctionId,
+  parameter: flow.Parameter,
+  state: StateId,
+) -> SummaryId {
+  var parameters = Holders.nobody()
+  parameters.set(parameter.slot, :yes)
+  given = Given { protocol: parameter.protocol, state, parameters }
+  summary = @summary_for(Entry { function, given })
+  @settle()
+  summary
+}
+
 fn Analysis.summary_for(edit self, entry: Entry) -> SummaryId {
   if @summary_ids.get(entry) is some(known) { return known }
   summary = @summaries.size

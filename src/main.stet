@@ -1,4 +1,4 @@
-// callorder FILE...
+// callorder [--summaries] FILE...
 import cli
 import io
 import printf
@@ -9,13 +9,15 @@ import ./lower
 import ./program
 import ./report
 import ./source
+import ./summaries
 
 const found_problems: u8 = 1
 const bad_input: u8 = 2
 
 // Checks that client programs use objects as their protocols say.
 data Options {
-  files: Files,  // files of protocols and clients, in any order
+  summaries: Bool,  // also print what each helper does to the states of its objects
+  files: Files,     // files of protocols and clients, in any order
 }
 
 type Files = List<cli.File> where it.size > 0, "needs at least one file"
@@ -24,9 +26,11 @@ Options is cli.Cli { files as "FILE" }
 
 fn run(options: Options, file_names: [Text]) -> u8 {
   graph = lower.build(program.parse(options.files.map(file => io.read_text(file.path()))))
-  analyzed = analysis.run(graph)
+  var analyzed = analysis.run(graph)
   found = findings.collect(analyzed)
+  helpers = if options.summaries { summaries.describe(edit analyzed, file_names) } else { "" }
   io.with_stdout(add => {
+    add(helpers)
     for finding in found { add(report.finding(analyzed, finding, file_names)) }
     add(report.verdict(found.size, graph.functions.size))
   })

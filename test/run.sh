@@ -34,6 +34,10 @@ expect_text out 'no problems'
 expect_exit 1 "$PROGRAM" good.client bad.client file.protocol
 expect_text out 'bad.client:1:13: abandoned resource'
 
+echo 'fn finish(f: File) { f.close() }' > helper.client
+expect_exit 0 "$PROGRAM" --summaries file.protocol helper.client
+expect_text out 'f: opened -> closed'
+
 expect_exit 2 "$PROGRAM" missing
 expect_text err 'no such file or folder'
 
