@@ -28,10 +28,14 @@ fn run(options: Options, file_names: [Text]) -> u8 {
   graph = lower.build(program.parse(options.files.map(file => io.read_text(file.path()))))
   var analyzed = analysis.run(graph)
   found = findings.collect(analyzed)
+
+  // The notes come first, since describing the summaries gives an object to every parameter.
+  notes = report.unchecked_parameters(analyzed, file_names)
   helpers = if options.summaries { summaries.describe(edit analyzed, file_names) } else { "" }
   io.with_stdout(add => {
     add(helpers)
     for finding in found { add(report.finding(analyzed, finding, file_names)) }
+    add(notes)
     add(report.verdict(found.size, graph.functions.size))
   })
 

@@ -122,6 +122,21 @@ test "an uncertain cleanup's path shows the call that doesn't count" with scenar
   expect_output(client, 1, output)
 }
 
+test "a parameter that no object reaches isn't passed in silence" with scenarios {
+  client = `
+    fn unused(f: File) { inner(f, File.open()) }
+    fn inner(a: File, b: File) { a.close() a.read() b.close() }
+    `
+
+  output = """
+    c:1:4: note: no object reaches `f` in `unused`, so the calls on it weren't checked
+    c:2:4: note: no object reaches `a` in `inner`, so the calls on it weren't checked
+    Checked 2 functions, and found no problems.
+    """
+
+  expect_output(client, 0, output)
+}
+
 test "input that can't be read ends with 2" with scenarios {
   scenarios.run(main, autostart: false, files: [("odd", "\n  $"), ("binary", [0xFF])], () => {
     expect run_command("odd")

@@ -37,6 +37,29 @@ fn headline(analyzed: Analysis, found: Finding) -> Text {
   }
 }
 
+// A helper is judged by the objects that reach it, so this says where none did.
+pub fn unchecked_parameters(analyzed: Analysis, file_names: [Text]) -> Text {
+  var reached = Set<(Int, Int)>(), text = ""
+  for entry, _ in analyzed.summary_ids {
+    given = entry.given else continue
+    for parameter in analyzed.graph.functions[entry.function].parameters {
+      if given.parameters.may_have(parameter.slot) { reached.add((entry.function, parameter.slot)) }
+    }
+  }
+
+  for id, function in analyzed.graph.functions {
+    for parameter in function.parameters {
+      if reached.has((id, parameter.slot)) { continue }
+      text.add(
+        "{function.name.at.describe(file_names)}: note: no object reaches `{parameter.name}`"
+      )
+      text.add(" in `{function.name.text}`, so the calls on it weren't checked\n")
+    }
+  }
+
+  text
+}
+
 pub fn verdict(finding_count: Int, function_count: Int) -> Text {
   problems = if finding_count == 0 { "no problems" } else { finding_count.with_noun("problem") }
   "Checked {function_count.with_noun("function")}, and found {problems}.\n"
