@@ -137,6 +137,29 @@ test "a parameter that no object reaches isn't passed in silence" with scenarios
   expect_output(client, 0, output)
 }
 
+const example_protocols: [u8] = embed "../examples/io.protocol"
+const good_example: [u8] = embed "../examples/good.client"
+const bad_example: [u8] = embed "../examples/bad.client"
+
+test "the examples" with scenarios {
+  files = [("io", example_protocols), ("good", good_example), ("bad", bad_example)]
+  scenarios.run(main, autostart: false, files: files, () => {
+    expect run_command("io good")
+      == CommandResult { stdout: "Checked 3 functions, and found no problems.\n" }
+
+    result = run_command("--summaries bad good io")
+    headlines =
+      result.stdout.lines().filter(line => line.starts_with("bad") and line.contains(" may "))
+    expect result.exit_code == 1
+    expect headlines.join("\n") == """
+      bad:5:8: illegal call: `file.read()` when the File may be in state closed
+      bad:15:10: illegal call: `socket.send()` when the Socket may be in state fresh
+      bad:16:10: illegal call: `socket.close()` when the Socket may be in state fresh
+      bad:21:8: abandoned resource: the File may be left in state broken
+      """
+  })
+}
+
 test "input that can't be read ends with 2" with scenarios {
   scenarios.run(main, autostart: false, files: [("odd", "\n  $"), ("binary", [0xFF])], () => {
     expect run_command("odd")

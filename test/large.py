@@ -1,0 +1,57 @@
+#!/usr/bin/env python3
+# Runs the built program on inputs that are large in each way that could make it slow or overflow
+# its stack.
+import os
+import subprocess
+
+FILE = """protocol File {
+  new open -> opened
+  state opened { read -> opened  write -> opened | throws opened  close -> closed }
+  final state closed
+}
+"""
+
+
+def check(name, client, exit_code, last_words):
+    with open(name, "w") as file:
+        file.write(FILE + client)
+    run = subprocess.run([os.environ["PROGRAM"], name], capture_output=True, text=True, timeout=60)
+    assert run.returncode == exit_code, (name, run.returncode, run.stderr)
+    assert (run.stdout + run.stderr).endswith(last_words + "\n"), (name, run.stdout[-200:])
+
+
+def each(count, line):
+    return "".join(line.replace("NEXT", str(n + 1)).replace("N", str(n)) + "\n" for n in range(count))
+
+
+check("many_functions",
+      "fn use(f: File) { f.write() }"
+      + each(20000, "fn fN() { let f = File.open() try { while ? { use(f) } } finally { f.close() } }"),
+      0, "no problems.")
+
+check("deep_calls",
+      "fn main() { let f = File.open() f0(f) f.read() } fn f50000(f: File) { f.close() }"
+      + each(50000, "fn fN(f: File) { fNEXT(f) }"),
+      1, "1 problem.")
+
+check("many_branches",
+      "fn main() { let f = File.open()" + each(20000, "if ? { f.read() } else { let g = f }") + "}",
+      1, "1 problem.")
+
+check("many_objects",
+      "fn main() {" + each(500, "let fN = File.open() fN.read() fN.close()") + "}",
+      0, "no problems.")
+
+check("many_aliases",
+      "fn main() { let a = File.open() let b = File.open()"
+      + each(300, "let hN = a if ? { hN = b }") + each(300, "hN.read()") + "a.close() b.close() }",
+      0, "no problems.")
+
+# Blocks, conditions and calls may each be nested to the limit, all at once.
+deepest_call = "id(" * 498 + "1" + ")" * 498
+check("deepest_nesting",
+      "fn id(x) { return x } fn main() {" + "while ? {" * 498
+      + "if " + "(" * 498 + deepest_call + ")" * 498 + "{}" + "}" * 498 + "}",
+      0, "no problems.")
+
+check("too_deep", "fn main() " + "{" * 100000, 2, "nested more than 500 levels deep")
