@@ -19,3 +19,21 @@
 5. Each report gives a path that starts at the object's creation, follows the program, and ends at
    the illegal call or the place where the object is abandoned.
 6. Input that the checker can't read or understand is never passed as correct.
+
+## Other rules
+- Every function is checked for the objects that it makes, whether or not anything calls it.
+- A parameter is checked in the states that real callers pass. If no object reaches it, a note says
+  so, and the exit code doesn't change.
+- An object that a function returns is its caller's to finish, so `main` can't take or return one.
+- An object that a function is passed stays its caller's to finish. It's never abandoned there.
+- An object that's still held when the program loops forever isn't abandoned.
+- After an illegal call, checking goes on as if the call had changed nothing.
+- There's one report for each object and place, even if several states or paths lead there. Objects
+  that come from the same call in their function count as one.
+- An uncertain cleanup isn't reported where the same object is also reported as abandoned.
+- A path goes inside a helper only if that makes the object, changes it or throws while it has it,
+  and only the first time that the path takes that way through it.
+- `--summaries` describes each parameter as if no other parameter were the same object.
+- Files may reuse a function's name. A call means the function in its own file, or else the only one.
+- The value of a `return` or a `throw` starts on the keyword's line.
+- Checking stops at the first mistake in the input. Nesting deeper than 500 levels is one.
