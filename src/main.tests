@@ -160,6 +160,16 @@ test "the examples" with scenarios {
   })
 }
 
+test "a report says so if its path was merged with others" with scenarios {
+  var client = "fn main() \{ let a = File.open() let b = File.open()"
+  for n in 0..8 { client.add(" let h{n} = a if ? \{ h{n} = b }") }
+  client.add(" a.close() }")
+  scenarios.run(main, autostart: false, files: [("lib", samples.library), ("c", client)], () => {
+    expect run_command("lib c").stdout
+      .ends_with("so this path may be impossible\n\nChecked 1 function, and found 1 problem.\n")
+  })
+}
+
 test "input that can't be read ends with 2" with scenarios {
   scenarios.run(main, autostart: false, files: [("odd", "\n  $"), ("binary", [0xFF])], () => {
     expect run_command("odd")

@@ -37,3 +37,11 @@ test "each parameter has a row for each state" {
 
   expect describe(edit analyzed, ["lib", "c"]) == "{expected}\n\n"
 }
+
+test "a summary doesn't count on cleanup through an ambiguous reference" {
+  client = `fn both(a: File, b: File) { if ? { let t = a a = b b = t } a.close() b.close() }`
+  graph = lower.build(program.parse([samples.library, client]))
+  var analyzed = analysis.run(graph)
+  expect describe(edit analyzed, ["lib", "c"]).lines()[1]
+    == "  a: opened -> opened (uncertain cleanup) | closed"
+}
