@@ -12,14 +12,14 @@ import ./program { FunctionId, ProtocolId }
 import ./protocol { Ending, StateId }
 import ./rules
 
-part helpers
+part ambiguity, helpers
 
 // A position in an analysis's list of visits.
 pub type VisitId = Int
 
 // Where the current function got an object: from its caller, who goes on holding it, or from a
-// node of its own that calls a constructor or a helper. It's older if that node has run again
-// since.
+// call of its own to a constructor or a helper, which is named by its original node. It's older if
+// that call has run again since.
 pub type Origin = passed | local(NodeId, is_older: Bool)
 
 pub data Object {
@@ -59,6 +59,8 @@ pub type Analysis {
   superseded: Set<VisitId> = Set(),  // These were merged into another, and needn't be stepped.
   pub readonly summary_ids: Map<Entry, SummaryId> = Map(),
   visits_at: Map<Site, List<VisitId>> = Map(),
+  disputed: Set<Use> = Set(),  // On some path, these mean something other than the object.
+  trusted_by: Map<Use, Set<VisitId>> = Map(),  // The visits that took a use to be sure.
   // Earlier nodes go first, so that all the ways into a node tend to be known before it's left.
   waiting: Heap<(NodeId, VisitId)> = Heap(),
 }
@@ -87,11 +89,7 @@ fn Analysis.admit(edit self, take visit: Visit) {
   site = visit.site()
   others = @visits_at.get_or_insert(site, [])[..]
   if others.any(other => covers(@visits[other].object, visit.object)) { return }
-  if edit visit.object is some(object) {
-    @merge_if_crowded(site, edit object)
-    @reconsider_calls(site, object.holders)
-  }
-
+  if edit visit.object is some(object) { @merge_if_crowded(site, edit object) }
   @visits_at[site].push(@visits.size)
   @visits.push(visit)
   @wake(@visits.size - 1)
@@ -112,17 +110,6 @@ fn Analysis.merge_if_crowded(edit self, site: Site, edit object: Object) {
   @visits_at[site].retain(id => not crowd.has(id))
 }
 
-// A new set of holders may make a call's reference ambiguous for the visits that came before.
-fn Analysis.reconsider_calls(edit self, site: Site, held_by: Holders) {
-  if @graph.nodes[site.node].operation is not :method(_) | :helper(_) { return }
-  others = @visits_at[site]
-  if others.any(id => not @object_of(id).is_doubted and @object_of(id).holders.covers(held_by)) {
-    return
-  }
-
-  for id in copy others { @wake(id) }
-}
-
 fn Analysis.wake(edit self, id: VisitId) { @waiting.push((@visits[id].node, id), (a, b) => a < b) }
 
 // Compares two objects of the same origin.
@@ -135,26 +122,17 @@ fn Visit.site(self) -> Site {
   Site { summary: @summary, node: @node, origin: @object?.origin }
 }
 
-// Says what a slot means to a visit's object, in the light of the other paths to its node.
-fn Analysis.meaning(self, id: VisitId, slot: flow.Slot) -> rules.Meaning {
-  var alternatives = List<read Holders>()
-  for other in @visits_at[@visits[id].site()] {
-    if not @object_of(other).is_doubted { alternatives.push(@object_of(other).holders) }
-  }
-
-  rules.meaning_of(slot, @object_of(id).holders, alternatives)
-}
-
 // Passes an object along the edge that the arrival names.
 fn Analysis.advance(edit self, arrival: Arrival, take object: Object?) {
-  node = @visits[arrival.from].node
+  node = @graph.nodes[@visits[arrival.from].node]
   is_new = @visits[arrival.from].object is none
-  if edit object is some(old_one) and not is_new and old_one.origin == :local(node, false) {
-    old_one.origin = :local(node, true)
+  if edit object is some(old_one)
+      and not is_new
+      and old_one.origin == :local(node.original, false) {
+    old_one.origin = :local(node.original, true)
   }
 
-  edges = @graph.nodes[node].edges
-  edge = edges.first_where(each => each.ending == arrival.ending) else {
+  edge = node.edges.first_where(each => each.ending == arrival.ending) else {
     panic("a node has an edge for each way that it can end")
   }
 
@@ -208,7 +186,7 @@ fn Analysis.step_without_object(edit self, id: VisitId, node: Node) {
 
 fn Analysis.new_object(self, id: VisitId, protocol_id: ProtocolId, state: StateId) -> Object {
   Object {
-    origin: :local(@visits[id].node, false),
+    origin: :local(@node_of(id).original, false),
     protocol: protocol_id,
     state,
     holders: Holders.nobody(),
@@ -217,7 +195,8 @@ fn Analysis.new_object(self, id: VisitId, protocol_id: ProtocolId, state: StateI
 
 fn Analysis.call_method(edit self, id: VisitId, call: flow.MethodCall, object: Object) {
   states = @graph.protocols[object.protocol].states
-  effect = rules.call_effect(states, @graph.method(call), object.state, @meaning(id, call.receiver))
+  receiver = @weigh_reference(id, call.receiver)
+  effect = rules.call_effect(states, @graph.method(call), object.state, receiver)
   if not effect.is_legal and not object.is_doubted {
     @faults.push(Fault { kind: :illegal_call, visit: id })
   }

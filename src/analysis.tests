@@ -232,6 +232,32 @@ test "that holds even if every path does close both" {
     == "1 uncertain_cleanup from 1, 1 uncertain_cleanup from 1"
 }
 
+test "paths that enter a finally block in different ways are still compared" {
+  leave = each("return", "throw", "break", "continue")
+  cleanup = each("a.close() b.close()", "finish(a) finish(b)")
+  guarded = "try \{ if ? \{ let t = a a = b b = t {leave} } } finally \{ {cleanup} }"
+  both_at = [1, 1, 2, 2].map(line => "{line} uncertain_cleanup from 1").join(", ")
+  expect check_with("while ? \{ {two_files} {guarded} \n }", `fn finish(f: File) { f.close() }`)
+    == both_at
+}
+
+test "a call in a finally block makes the same object, however the block was entered" {
+  body = `
+    let a: File let b: File
+    try {
+      try { if ? { throw } } finally { a = File.open() b = File.open() }
+    } catch { let t = a a = b b = t }
+    a.close() b.close()
+    `
+
+  expect check_main(body) == "5 uncertain_cleanup from 3, 5 uncertain_cleanup from 3"
+}
+
+test "a finally block may close a variable that has a different new object on each way in" {
+  renew = `if ? { f.close() f = File.open() return }`
+  expect check_main("let f = File.open() try \{ {renew} } finally \{ f.close() }") == ""
+}
+
 test "an ambiguous reference is fine for other calls, and a sure one can still close" {
   either = "{two_files} let h = a if ? \{ h = b }"
   expect check_main("{either} h.read() a.close() b.close()") == ""

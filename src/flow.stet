@@ -35,8 +35,15 @@ pub type Cause = end_of_statement | end_of_scope
 
 pub data Edge { ending: Ending, target: NodeId }
 
-// `text` names the step in a report: a call, an assigned variable, a keyword or a function.
-pub data Node { operation: Operation, at: Location, text: Text, edges: List<Edge> = [] }
+pub data Node {
+  operation: Operation,
+  at: Location,
+  text: Text,  // Names the step in a report: a call, an assigned variable, a keyword or a function.
+  // A call in a `finally` block has a node for each way into the block, and this is the first of
+  // them. Any other node is its own original.
+  original: NodeId,
+  edges: List<Edge> = [],
+}
 
 // Only the parameters that are objects are listed.
 pub data Function { name: Name, parameters: List<Parameter>, entry: NodeId }

@@ -110,6 +110,7 @@ fn Analysis.receive_new_objects(edit self, id: VisitId, call: flow.HelperCall) {
 }
 
 fn Analysis.call_helper(edit self, id: VisitId, call: flow.HelperCall, object: Object) {
+  ambiguous = call.bindings.filter(binding => @weigh_reference(id, binding.argument) == :ambiguous)
   parameters = call.parameters_for(object.holders)
   if parameters.is_empty() { return @pass_by_helper(id, call) }
   states = @graph.protocols[object.protocol].states
@@ -121,7 +122,7 @@ fn Analysis.call_helper(edit self, id: VisitId, call: flow.HelperCall, object: O
     }
   }
 
-  if not finishing.is_empty() { @doubt_helper(id, call, object, finishing) }
+  if not finishing.is_empty() { @doubt_helper(id, call, object, ambiguous, finishing) }
 }
 
 // A helper has finished an object. If an ambiguous argument was among those that meant it, this
@@ -131,9 +132,9 @@ fn Analysis.doubt_helper(
   id: VisitId,
   call: flow.HelperCall,
   object: Object,
+  ambiguous: [flow.Binding],
   endings: [Ending],
 ) {
-  ambiguous = call.bindings.filter(binding => @meaning(id, binding.argument) == :ambiguous)
   if ambiguous.is_empty() { return }
   var parameters = call.parameters_for(object.holders)
   for binding in ambiguous { parameters.set(binding.parameter, :no) }

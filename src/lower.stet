@@ -30,6 +30,7 @@ data Scope { slots: Int, variables: Int, jumps: Int }
 type Builder {
   program: read Program,
   nodes: List<Node> = [],
+  first_calls: Map<Location, NodeId> = Map(),
   frontier: Frontier = Frontier {},
   jumps: List<Jump> = [],
   variables: Map<Text, Value> = Map(),  // Those in scope, oldest first.
@@ -47,7 +48,7 @@ pub fn build(declared: Program) -> Graph {
 fn Builder.function(edit self, function: syntax.Function) -> flow.Function {
   name = function.name
   entry = @nodes.size
-  @nodes.push(Node { operation: :start, at: name.at, text: name.text })
+  @nodes.push(Node { operation: :start, at: name.at, text: name.text, original: entry })
   @frontier = Frontier { ends: [LooseEnd { node: entry, ending: :returns }] }
   scope = @open_scope()
   parameters = @add_parameters(function.parameters)
@@ -95,7 +96,9 @@ fn Builder.emit(
 ) {
   if not @frontier.is_reached() { return }
   node = @nodes.size
-  @nodes.push(Node { operation, at, text })
+  is_call = operation is :create(_) | :method(_) | :helper(_)
+  original = if is_call { @first_calls.get_or_insert(at, node) } else { node }
+  @nodes.push(Node { operation, at, text, original })
   @connect(node)
   for ending in endings {
     end = LooseEnd { node, ending }

@@ -122,6 +122,24 @@ test "an uncertain cleanup's path shows the call that doesn't count" with scenar
   expect_output(client, 1, output)
 }
 
+test "an early return doesn't hide a swap from the finally block" with scenarios {
+  client = `
+    protocol F { new open -> o  state o { close -> c }  final state c }
+    fn main() {
+      let a = F.open(); let b = F.open()
+      try { if ? { let t = a; a = b; b = t; return } } finally { a.close(); b.close() }
+    }
+    `
+
+  scenarios.run(main, autostart: false, files: [("c", client)], () => {
+    result = run_command("c")
+    headline = "uncertain cleanup: the F is finished only through an ambiguous reference"
+    expect result.exit_code == 1
+    expect result.stdout.lines().filter(line => line.starts_with("c:"))
+      == ["c:4:83: {headline}", "c:4:83: {headline}", "c:5:1: {headline}", "c:5:1: {headline}"]
+  })
+}
+
 test "a parameter that no object reaches isn't passed in silence" with scenarios {
   client = `
     fn unused(f: File) { inner(f, File.open()) }

@@ -1,6 +1,6 @@
 // What one step of a program means for one object. The analysis applies these along every path.
 import ./flow { Slot }
-import ./holders { Holders }
+import ./holders { Holders, Link }
 import ./protocol { Ending, Method, Outcome, State, StateId }
 
 // What a reference means, as far as one object on one path is concerned.
@@ -10,20 +10,28 @@ pub type Meaning =
   | ambiguous  // The object on this path, but something else on another.
   | unknown    // Paths on which it differs were merged.
 
-// `alternatives` says who holds the object at the same point on other paths. Those on which the
-// function no longer holds it don't make a reference ambiguous.
-pub fn meaning_of(slot: Slot, held_by: Holders, alternatives: [read Holders]) -> Meaning {
-  claim (result == :another) == (held_by.link(slot) == :no)
-  claim (result == :unknown) == (held_by.link(slot) == :maybe)
-  claim (result == :this)
-    == (held_by.link(slot) == :yes
-      and alternatives.all(other => other.link(slot) == :yes or other.is_empty()))
+// Returns whether a path on which these slots hold the object makes a reference ambiguous for the
+// other paths to the same call. One on which the function no longer holds the object doesn't.
+pub fn disputes(slot: Slot, held_by: Holders) -> Bool {
+  claim if held_by.link(slot) == :yes or held_by.is_empty() { not result }
 
-  match held_by.link(slot) {
+  // It's never overlooked that the function holds the object by another name.
+  claim every other: Slot {
+    if held_by.link(slot) != :yes and held_by.link(other) != :no { result }
+  }
+
+  held_by.link(slot) != :yes and not held_by.is_empty()
+}
+
+pub fn meaning_of(link: Link, is_disputed: Bool) -> Meaning {
+  claim (result == :another) == (link == :no)
+  claim (result == :unknown) == (link == :maybe)
+  claim (result == :this) == (link == :yes and not is_disputed)
+
+  match link {
     :no => :another
     :maybe => :unknown
-    :yes if alternatives.any(other => not other.is_empty() and other.link(slot) != :yes) =>
-      :ambiguous
+    :yes if is_disputed => :ambiguous
     :yes => :this
   }
 }

@@ -47,6 +47,12 @@ check("many_aliases",
       + each(300, "let hN = a if ? { hN = b }") + each(300, "hN.read()") + "a.close() b.close() }",
       0, "no problems.")
 
+# The last call has 2^14 copies, and the paths through them all are compared.
+check("nested_finally",
+      "fn main() { let f = File.open()" + each(14, "try { if ? { return } } finally { f.read()")
+      + "f.close()" + "}" * 15,
+      0, "no problems.")
+
 # Blocks, conditions and calls may each be nested to the limit, all at once.
 deepest_call = "id(" * 498 + "1" + ")" * 498
 check("deepest_nesting",
