@@ -9,7 +9,8 @@
 - **When could a reference "mean either of two objects"?** When an object that the function still
   holds is what the reference means on one path to the call, and isn't on another. A variable that
   gets a new object in each branch, or whose old object was closed and let go, isn't ambiguous.
-  A call in a `finally` block is one call, whichever way the block was entered.
+  A call in a `finally` block is one call, whichever way the block was entered. An ambiguous
+  argument stays ambiguous inside the helper.
 
 ## Rules that must always hold
 1. A call is accepted only if it's legal in every state that the object might be in.

@@ -18,7 +18,7 @@ fn Analysis.weigh_reference(edit self, id: VisitId, slot: flow.Slot) -> rules.Me
   }
 
   if not object.is_doubted and rules.disputes(slot, object.holders) { @dispute(use) }
-  meaning = rules.meaning_of(link, @disputed.has(use))
+  meaning = rules.meaning_of(link, link == :yes and @disputed.has(use))
   if meaning == :this { @trusted_by.get_or_insert(use, Set()).add(id) }
   meaning
 }

@@ -5,7 +5,8 @@
 // there are very many ways to alias an object are they merged, which may give false reports.
 //
 // A helper is followed once for each state that it's given an object in, and each choice of the
-// parameters that refer to it. The ways that it ends are its summary, which all callers share.
+// parameters that refer to it, surely or ambiguously. The ways that it ends are its summary, which
+// all callers share.
 import ./flow { Graph, Node, NodeId }
 import ./holders { Holders, Link }
 import ./program { FunctionId, ProtocolId }
@@ -43,7 +44,7 @@ pub data Arrival {
   from: VisitId,
   ending: Ending,
   helper_exit: VisitId? = none,
-  is_uncounted: Bool = false,  // The call's ambiguous references were taken to mean other objects.
+  is_uncounted: Bool = false,  // The call's ambiguous receiver was taken to mean another object.
 }
 
 pub type FaultKind = illegal_call | abandoned | uncertain_cleanup

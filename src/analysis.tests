@@ -258,6 +258,27 @@ test "a finally block may close a variable that has a different new object on ea
   expect check_main("let f = File.open() try \{ {renew} } finally \{ f.close() }") == ""
 }
 
+test "an ambiguous argument stays ambiguous, even if the helper is given the object finished" {
+  functions = `
+    fn use(x: Socket, y: Socket, z: Socket) { x.connect() y.close() z.close() }
+    fn pass_on(x: Socket, y: Socket, z: Socket) { let w = y use(x, same(w), z) }
+    fn same(x: Socket) -> Socket { return x }
+    `
+
+  calls = each("s.connect() a.close() b.close()", "use(s, a, b)", "pass_on(s, a, b)")
+  sockets = "let s = Socket.create() let a = s let b = Socket.create() b.connect()"
+  expect check_with("{sockets} {maybe_swap} {calls}", functions)
+    == "1 uncertain_cleanup from 1, 1 uncertain_cleanup from 1"
+}
+
+test "a helper's result is ambiguous only while another path still holds the object" {
+  either = `let a = File.open() let h = a if ? { a.close() h = File.open() }`
+  copied = each("h", "same(h)")
+  same = `fn same(f: File) -> File { return f }`
+  expect check_with("{either} let x = {copied} a = x x.close()", same) == ""
+  expect check_with("{either} let x = {copied} x.close()", same) == "1 uncertain_cleanup from 1"
+}
+
 test "an ambiguous reference is fine for other calls, and a sure one can still close" {
   either = "{two_files} let h = a if ? \{ h = b }"
   expect check_main("{either} h.read() a.close() b.close()") == ""

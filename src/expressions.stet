@@ -103,18 +103,16 @@ fn Builder.call_helper(edit self, call: syntax.Call) -> Value {
     fail source.error(call.name.at, "`{call.name.text}` takes {takes}")
   }
 
-  var bindings = List<flow.Binding>()
+  var arguments = List<Slot>()
   for index, argument in call.arguments {
     value = @expression_of_type(argument, @declared_type(helper.parameters[index].type_name))
-    if value.slot() is some(slot) {
-      bindings.push(flow.Binding { argument: slot, parameter: bindings.size })
-    }
+    if value.slot() is some(slot) { arguments.push(slot) }
   }
 
   // Whether the helper really can return or throw is for its summary to say.
   returned = @new_value(@declared_type(helper.result_type))
   @emit(
-    :helper(flow.HelperCall { function: id, bindings, returned: returned.slot() }),
+    :helper(flow.HelperCall { function: id, arguments, returned: returned.slot() }),
     call.name.at,
     "{call.name.text}()",
     [:returns, :throws],

@@ -1,5 +1,4 @@
 // Client functions as control-flow graphs, with just the operations that matter to objects.
-import ./holders { Holders }
 import ./program { FunctionId, ProtocolId }
 import ./protocol { Ending, Protocol, StateId }
 import ./source { Location, Name }
@@ -25,10 +24,8 @@ pub type Operation =
 pub data Creation { slot: Slot, protocol: ProtocolId, state: StateId }
 pub data MethodCall { receiver: Slot, protocol: ProtocolId, name: Text }
 
-pub data HelperCall { function: FunctionId, bindings: List<Binding>, returned: Slot? }
-
-// An object that's passed: its slot in the caller, and in the helper.
-pub data Binding { argument: Slot, parameter: Slot }
+// `arguments` has the objects that are passed. Each one's position is its slot in the helper.
+pub data HelperCall { function: FunctionId, arguments: List<Slot>, returned: Slot? }
 
 // Why slots are released.
 pub type Cause = end_of_statement | end_of_scope
@@ -54,14 +51,4 @@ pub data Graph { protocols: List<Protocol>, functions: List<Function>, nodes: Li
 
 pub fn Graph.method(self, call: MethodCall) -> read protocol.Method {
   @protocols[call.protocol].methods[call.name]
-}
-
-// Returns who holds an object as the helper starts, given who holds it in the caller.
-pub fn HelperCall.parameters_for(self, held_by: Holders) -> Holders {
-  var parameters = Holders.nobody()
-  for binding in @bindings {
-    parameters.set(binding.parameter, held_by.link(binding.argument))
-  }
-
-  parameters
 }

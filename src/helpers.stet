@@ -110,47 +110,14 @@ fn Analysis.receive_new_objects(edit self, id: VisitId, call: flow.HelperCall) {
 }
 
 fn Analysis.call_helper(edit self, id: VisitId, call: flow.HelperCall, object: Object) {
-  ambiguous = call.bindings.filter(binding => @weigh_reference(id, binding.argument) == :ambiguous)
-  parameters = call.parameters_for(object.holders)
+  var parameters = Holders.nobody()
+  for parameter, argument in call.arguments {
+    parameters.set(parameter, rules.parameter_link(@weigh_reference(id, argument)))
+  }
+
   if parameters.is_empty() { return @pass_by_helper(id, call) }
-  states = @graph.protocols[object.protocol].states
-  var finishing = List<Ending>()
   for exit, last in @consult(id, object.entry(call, parameters), object.is_doubted) {
     @resume(id, call, exit, last, object.after(exit))
-    if rules.finishes(states, object.state, object.after(exit).state) {
-      finishing.push_unique(exit.ending)
-    }
-  }
-
-  if not finishing.is_empty() { @doubt_helper(id, call, object, ambiguous, finishing) }
-}
-
-// A helper has finished an object. If an ambiguous argument was among those that meant it, this
-// also follows what the helper does with just the others.
-fn Analysis.doubt_helper(
-  edit self,
-  id: VisitId,
-  call: flow.HelperCall,
-  object: Object,
-  ambiguous: [flow.Binding],
-  endings: [Ending],
-) {
-  if ambiguous.is_empty() { return }
-  var parameters = call.parameters_for(object.holders)
-  for binding in ambiguous { parameters.set(binding.parameter, :no) }
-  doubted = Object { ..object, is_doubted: true }
-  if parameters.is_empty() {
-    for ending in endings {
-      @advance(Arrival { from: id, ending, is_uncounted: true }, doubted)
-    }
-
-    return
-  }
-
-  for exit, last in @consult(id, object.entry(call, parameters), is_doubted: true) {
-    if endings.has(exit.ending) {
-      @resume(id, call, exit, last, doubted.after(exit), is_uncounted: true)
-    }
   }
 }
 
@@ -170,10 +137,19 @@ fn Analysis.resume(
   exit: Exit,
   last: VisitId,
   take object: Object,
-  is_uncounted: Bool = false,
 ) {
-  if call.returned is some(slot) { object.holders.set(slot, exit.returned) }
+  if call.returned is some(slot) {
+    object.holders.set(slot, result_link(call, object.holders, exit.returned))
+  }
+
   if exit.is_doubted { object.is_doubted = true }
   if @object_of(last).is_merged { object.is_merged = true }
-  @advance(Arrival { from: id, ending: exit.ending, helper_exit: last, is_uncounted }, object)
+  @advance(Arrival { from: id, ending: exit.ending, helper_exit: last }, object)
+}
+
+// The caller's own paths show where its references are ambiguous, so a result stays marked only if
+// the ambiguity came from further up.
+fn result_link(call: flow.HelperCall, held_by: Holders, returned: Link) -> Link {
+  is_inherited = call.arguments.any(slot => held_by.link(slot) == :ambiguous)
+  if returned == :ambiguous and not is_inherited { :yes } else { returned }
 }

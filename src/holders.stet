@@ -1,59 +1,60 @@
 // The slots that refer to one object, at one point on a path or on several merged paths.
 import ./flow { Slot }
 
-// Whether a slot refers to the object. Only merging gives a `maybe`.
-pub type Link = no | maybe | yes
+// Whether a slot refers to the object. Only merging gives a `maybe`. An `ambiguous` slot does refer
+// to it, but was copied from an argument that could mean another object in one of the callers.
+pub type Link = no | maybe | yes | ambiguous
 
-pub type Holders { sure: List<Slot>, unsure: List<Slot> }
+pub fn Link.refers(self) -> Bool { self is :yes | :ambiguous }
+
+data Hold { slot: Slot, link: Link }
+
+pub type Holders { holds: List<Hold> }
+  claim every hold in @holds { hold.link != :no }
+  claim every a in @holds {
+    every b in @holds { a.slot != b.slot or a.link == b.link }
+  }
 
 pub fn Holders.nobody() -> Holders {
   claim every slot: Slot { result.link(slot) == :no }
 
-  Holders { sure: [], unsure: [] }
+  Holders { holds: [] }
 }
 
 pub fn Holders.link(self, slot: Slot) -> Link {
-  if @sure.has(slot) { :yes } else if @unsure.has(slot) { :maybe } else { :no }
+  @holds.first_where(hold => hold.slot == slot)?.link else :no
 }
 
 pub fn Holders.may_have(self, slot: Slot) -> Bool { @link(slot) != :no }
 
 // Returns whether this slot or a later one may refer to the object.
 pub fn Holders.may_have_from(self, first: Slot) -> Bool {
-  claim if not result {
-    every slot: Slot { slot < first or @link(slot) == :no }
-  }
+  claim result == any slot: Slot { slot >= first and @link(slot) != :no }
 
-  @sure.any(slot => slot >= first) or @unsure.any(slot => slot >= first)
+  prove every hold in @holds { @link(hold.slot) == hold.link }
+  @holds.any(hold => hold.slot >= first)
 }
 
 pub fn Holders.is_empty(self) -> Bool {
-  claim if result {
-    every slot: Slot { @link(slot) == :no }
-  }
+  claim result == every slot: Slot { @link(slot) == :no }
 
-  @sure.is_empty() and @unsure.is_empty()
+  prove every hold in @holds { @link(hold.slot) == hold.link }
+  @holds.is_empty()
 }
 
 pub fn Holders.is_surely_held(self) -> Bool {
-  claim if result {
-    any slot: Slot { @link(slot) == :yes }
-  }
+  claim result == any slot: Slot { @link(slot).refers() }
 
-  not @sure.is_empty()
+  prove every hold in @holds { @link(hold.slot) == hold.link }
+  @holds.any(hold => hold.link.refers())
 }
 
 pub fn Holders.set(edit self, slot: Slot, link: Link) {
   claim @link(slot) == link
   claim every other: Slot { other == slot or @link(other) == (old self).link(other) }
 
-  @sure.retain(each => each != slot)
-  @unsure.retain(each => each != slot)
-  match link {
-    :yes => @sure.push(slot)
-    :maybe => @unsure.push(slot)
-    :no => {}
-  }
+  @holds.retain(hold => hold.slot != slot)
+  if link != :no { @holds.push(Hold { slot, link }) }
 }
 
 // Clears this slot and all later ones.
@@ -62,19 +63,19 @@ pub fn Holders.release(edit self, first: Slot) {
     @link(slot) == if slot < first { (old self).link(slot) } else { :no }
   }
 
-  @sure.retain(slot => slot < first)
-  @unsure.retain(slot => slot < first)
+  @holds.retain(hold => hold.slot < first)
 }
 
-// Returns true only if following these holders makes it needless to follow the others.
+// Returns whether following these holders makes it needless to follow the others.
 pub fn Holders.covers(self, other: Holders) -> Bool {
-  claim if result {
-    every slot: Slot { @link(slot) == :maybe or @link(slot) == other.link(slot) }
-  }
+  claim result == every slot: Slot { @link(slot) == :maybe or @link(slot) == other.link(slot) }
 
-  @sure.all(slot => other.sure.has(slot))
-    and other.sure.all(slot => @may_have(slot))
-    and other.unsure.all(slot => @may_have(slot))
+  prove every hold in @holds { @link(hold.slot) == hold.link }
+  prove every hold in other.holds { other.link(hold.slot) == hold.link }
+
+  // Paths tend to differ in their latest slots, so it's much quicker to search from the end.
+  @holds.all(hold => hold.stands_for(other))
+    and other.holds.find_last_where(hold => not @may_have(hold.slot)) is none
 }
 
 // Makes these holders stand for the others too. They stay sure of a slot only if both agree on it.
@@ -83,12 +84,13 @@ pub fn Holders.merge(edit self, other: Holders) {
     @link(slot) == if (old self).link(slot) == other.link(slot) { other.link(slot) } else { :maybe }
   }
 
-  disputed = @sure.filter(slot => not other.sure.has(slot))
-    + (other.sure + other.unsure).filter(slot => not @may_have(slot))
-
-  @sure.retain(slot => other.sure.has(slot))
-  @unsure.append(disputed)
+  added = other.holds.filter(hold => not @may_have(hold.slot)).map(hold => hold.blurred())
+  @holds = @holds.map(hold => if hold.stands_for(other) { hold } else { hold.blurred() }) + added
 }
+
+fn Hold.stands_for(self, other: Holders) -> Bool { @link == :maybe or @link == other.link(@slot) }
+
+fn Hold.blurred(self) -> Hold { Hold { slot: @slot, link: :maybe } }
 
 test "the order in which aliases were made doesn't matter" {
   var a = Holders.nobody(), b = Holders.nobody()

@@ -122,6 +122,34 @@ test "an uncertain cleanup's path shows the call that doesn't count" with scenar
   expect_output(client, 1, output)
 }
 
+test "that path goes into the helper that makes the call" with scenarios {
+  client = `
+    fn main() {
+      let a = File.open()
+      let h = a
+      if ? { a.close() h = File.open() }
+      finish(h)
+    }
+    fn finish(f: File) { f.close() }
+    `
+
+  output = """
+    c:6:1: uncertain cleanup: the File is finished only through an ambiguous reference
+      c:2:16: `File.open()` creates it in state opened
+      c:2:7: `a` now refers to it
+      c:3:7: `h` now refers to it
+      c:4:6: this condition is false
+      c:5:3: it's passed to `finish()` as `f`
+        c:7:24: `f.close()` doesn't count as finishing it, since the reference could mean another object
+      c:5:3: `finish()` leaves it in state opened
+      c:6:1: `main` returns, and nothing refers to it any more
+
+    Checked 2 functions, and found 1 problem.
+    """
+
+  expect_output(client, 1, output)
+}
+
 test "an early return doesn't hide a swap from the finally block" with scenarios {
   client = `
     protocol F { new open -> o  state o { close -> c }  final state c }

@@ -59,7 +59,6 @@ fn Teller.plan_arrival(edit self, id: VisitId, depth: Int) {
   after = analyzed.object_of(id)
   if describe(analyzed, arrival, after) is some(text) { @plan_step(arrival.from, depth, text) }
 
-  if arrival.is_uncounted { return }
   exit = arrival.helper_exit else return
   before = analyzed.visits[arrival.from].object else return @plan_history(exit, depth + 1)
   is_uneventful = arrival.ending == :returns
@@ -79,9 +78,9 @@ table ending_verb(ending: Ending) -> Str {
 }
 
 table link_verb(link: Link) -> Str {
-  :yes   => "now refers"
-  :maybe => "may now refer"
-  :no    => "no longer refers"
+  :yes or :ambiguous => "now refers"
+  :maybe             => "may now refer"
+  :no                => "no longer refers"
 }
 
 // Describes the step that led to `after`, unless it's of no interest.
@@ -131,9 +130,9 @@ fn describe(analyzed: Analysis, arrival: Arrival, after: Object) -> Text? {
 fn describe_handover(analyzed: Analysis, id: VisitId) -> Text {
   node = analyzed.node_of(id)
   :helper(call) = node.operation else panic("only a helper is handed an object")
-  held_by = call.parameters_for(analyzed.object_of(id).holders)
+  held_by = analyzed.object_of(id).holders
   names = analyzed.graph.functions[call.function].parameters
-    .filter(parameter => held_by.may_have(parameter.slot))
+    .filter(parameter => held_by.may_have(call.arguments[parameter.slot]))
     .map(parameter => "`{parameter.name}`")
 
   "it's passed to `{node.text}` as {names.join(" and ")}"

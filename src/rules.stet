@@ -13,14 +13,14 @@ pub type Meaning =
 // Returns whether a path on which these slots hold the object makes a reference ambiguous for the
 // other paths to the same call. One on which the function no longer holds the object doesn't.
 pub fn disputes(slot: Slot, held_by: Holders) -> Bool {
-  claim if held_by.link(slot) == :yes or held_by.is_empty() { not result }
+  claim if held_by.link(slot).refers() or held_by.is_empty() { not result }
 
   // It's never overlooked that the function holds the object by another name.
   claim every other: Slot {
-    if held_by.link(slot) != :yes and held_by.link(other) != :no { result }
+    if not held_by.link(slot).refers() and held_by.link(other) != :no { result }
   }
 
-  held_by.link(slot) != :yes and not held_by.is_empty()
+  not held_by.link(slot).refers() and not held_by.is_empty()
 }
 
 pub fn meaning_of(link: Link, is_disputed: Bool) -> Meaning {
@@ -31,8 +31,21 @@ pub fn meaning_of(link: Link, is_disputed: Bool) -> Meaning {
   match link {
     :no => :another
     :maybe => :unknown
-    :yes if is_disputed => :ambiguous
-    :yes => :this
+    :yes if not is_disputed => :this
+    :yes | :ambiguous => :ambiguous
+  }
+}
+
+// Returns what a helper's parameter is to the object, given what its argument means.
+pub fn parameter_link(argument: Meaning) -> Link {
+  // A call counts the same inside the helper as it would have in the caller.
+  claim meaning_of(result, is_disputed: false) == argument
+
+  match argument {
+    :another => :no
+    :this => :yes
+    :ambiguous => :ambiguous
+    :unknown => :maybe
   }
 }
 
@@ -97,14 +110,14 @@ spec fn is_unfinished(states: [State], id: StateId) -> Bool {
   0 <= id < states.size and not states[id].is_final
 }
 
-pub fn finishes(states: [State], from: StateId, to: StateId) -> Bool {
+fn finishes(states: [State], from: StateId, to: StateId) -> Bool {
   not states[from].is_final and states[to].is_final
 }
 
 pub fn is_abandoned(state: State, held_by: Holders) -> Bool {
   // An unfinished object is passed over only while something surely still refers to it.
   claim if not state.is_final and not result {
-    any slot: Int { held_by.link(slot) == :yes }
+    any slot: Slot { held_by.link(slot).refers() }
   }
 
   claim if state.is_final { not result }
