@@ -1,34 +1,39 @@
 // Compares the checker with the model, on random programs.
 import ./lower
-import ./model { Event, Violation }
-import ./paths
+import ./model { Event, Incident, Violation }
+import ./paths { Step }
 import ./program
 import ./random_programs
 
 fn violation(finding: Finding) -> Violation {
-  call_line = if finding.kind == :illegal_call { some(finding.at.line) } else { none }
-  Violation { call_line, origin: finding.origin.line }
+  kind: model.Kind = if finding.kind == :illegal_call { :illegal_call } else { :abandoned }
+  Violation { kind, at: finding.at, origin: finding.origin }
 }
 
-// Returns whether a path's creation, calls and conditions all happen in that order to the object.
-fn is_followed(path: [paths.Step], events: [Event], object: Int) -> Bool {
-  var left = events
-  for step in path {
-    is_event = step.text.contains("creates it")
-      or step.text.contains("condition")
-      or (step.text.contains(".m") and step.text.contains(" it "))
+fn is_event(step: Step) -> Bool {
+  step.text.contains("creates it")
+    or step.text.contains("condition")
+    or (step.text.contains(".m") and step.text.contains(" it "))
+}
 
-    if not is_event { continue }
-    at = left.find_where(event => {
-      event.line == step.at.line
-        and step.text.ends_with(" {event.result}")
-        and (event.object else object) == object
-    }) else return false
+// Returns whether a path's creation, calls and conditions are those that led to an incident.
+fn is_followed(path: [Step], run: model.Run, incident: Incident) -> Bool {
+  events = run.events[..incident.event_count].filter(
+    event => (event.object else incident.object) == incident.object
+  )
 
-    left = left[at + 1..]
-  }
+  creation = events.find_where(event => event.object is not none) else return false
+  tells(path.filter(is_event), events[creation..], events[creation].frame)
+}
 
-  true
+// The steps may only leave out what happened in helpers that were called after the object was made.
+fn tells(steps: [Step], events: [Event], creating_frame: Int) -> Bool {
+  event = events.first() else return steps.is_empty()
+  is_told =
+    steps.first() is some(step) and step.at == event.at and step.text.ends_with(" {event.result}")
+
+  (is_told and tells(steps[1..], events[1..], creating_frame))
+    or (event.frame > creating_frame and tells(steps, events[1..], creating_frame))
 }
 
 // Returns whether the model tried every run, so that false reports could be looked for too.
@@ -41,9 +46,9 @@ fn compare(seed: Int, has_cycles: Bool, is_uniform: Bool, max_aliasings: Int) ->
 
   reported = Set.of(found.filter(each => each.kind != :uncertain_cleanup).map(violation))
   for run in verdict.runs {
-    for (real, _) in run.violations {
-      if not reported.has(real) {
-        panic("a fault of the object from line {real.origin} is missed in:\n{sample.text}")
+    for incident in run.incidents {
+      if not reported.has(incident.violation) {
+        panic("{incident.violation} is missed in:\n{sample.text}")
       }
     }
   }
@@ -56,12 +61,12 @@ fn compare(seed: Int, has_cycles: Bool, is_uniform: Bool, max_aliasings: Int) ->
     if finding.is_approximate(analyzed) { continue }
     expect is_doubt == path.any(step => step.text.contains("doesn't count"))
     if is_doubt or not is_exact { continue }
-    is_real = verdict.runs.any(run => run.violations.any(((real, object)) => {
-      real == violation(finding) and is_followed(path, run.events, object)
+    is_real = verdict.runs.any(run => run.incidents.any(incident => {
+      incident.violation == violation(finding) and is_followed(path, run, incident)
     }))
 
     if not is_real {
-      panic("no run has the path to line {finding.at.line} in:\n{sample.text}")
+      panic("no run has the path to {violation(finding)} in:\n{sample.text}")
     }
   }
 

@@ -1,24 +1,36 @@
 // A slow and obvious judge of random programs. It runs one with real objects, once for each way
 // that its choices can go, and uses nothing of the checker's.
-import ./random_programs { End, Expression, Sample, Statement }
+import ./random_programs { Block, Condition, End, Expression, Jump, Sample, Statement }
+import ./source { Location }
 
-// An illegal call at a line, or else an object that was left unfinished. `origin` is the line where
-// the function that owns the object got it.
-pub data Violation { call_line: Int?, origin: Int }
+pub type Kind = illegal_call | abandoned
 
-// A creation or a method call, with the state after it, or a condition, with its value.
-pub data Event { line: Int, object: Int?, result: Text }
+// `origin` is where the function that owns the object got it.
+pub data Violation { kind: Kind, at: Location, origin: Location }
 
-// Each violation comes with its object.
-pub data Run { violations: List<(Violation, Int)> = [], events: List<Event> = [] }
+// A creation or a method call, with the state after it, or a condition, with its value. `frame`
+// numbers the calls of functions, in the order that they began.
+pub data Event { at: Location, frame: Int, object: Int?, result: Text }
+
+// A violation, with its object and the number of events that came before it.
+pub data Incident { violation: Violation, object: Int, event_count: Int }
+
+pub data Run { incidents: List<Incident> = [], events: List<Event> = [] }
 
 // `is_complete` is false if some run was cut short.
 pub data Verdict { runs: List<Run> = [], is_complete: Bool = true }
 
-// An object that an unknown caller passed in has no origin, and isn't judged.
-data Thing { state: Int, origin: Int? }
+// An object is judged while it has an origin. It loses that when it's let go, and one that an
+// unknown caller passed in never has one.
+data Thing { state: Int, origin: Location? }
 
-type Signal = thrown | left_loop | repeated_loop | finished(Int?) | cut_short
+// A variable, or a temporary if it has no name.
+data Reference { name: Text = "", object: Int }
+
+// A jump or an error that's on its way out.
+data Signal { jump: Jump, at: Location, returned: Reference? = none }
+
+data CutShort {}
 
 data Choice { taken: Int, count: Int }
 
@@ -27,7 +39,9 @@ type Machine {
   choices: List<Choice>,
   choices_made: Int = 0,
   calls: Int = 0,
+  frame: Int = 0,
   things: List<Thing> = [],
+  stack: List<Reference> = [],
   run: Run = Run {},
 }
 
@@ -57,127 +71,196 @@ pub fn judge(sample: Sample) -> Verdict {
 // Returns whether the run came to its end.
 fn Machine.start(edit self, function: Int) -> Bool {
   @things = [Thing { state: 0, origin: none }]
-  returned = @call(function, [0, 0]) catch signal {
-    if signal == :cut_short { return false }
-    none
-  }
-
-  for id, thing in @things {
-    if thing.origin is some(origin)
-        and id != returned
-        and not @sample.diagram.is_final[thing.state] {
-      @run.violations.push((Violation { call_line: none, origin }, id))
-    }
-  }
-
+  stranger = Reference { object: 0 }
+  _ = @call(function, [stranger, stranger]) catch e { return e is Signal(_) }
   true
 }
 
 fn Machine.choose(edit self, count: Int) -> Int {
   if count == 1 { return 0 }
-  if @choices_made == max_choices { fail Signal.cut_short }
+  if @choices_made == max_choices { fail CutShort {} }
   if @choices_made == @choices.size { @choices.push(Choice { taken: 0, count }) }
   @choices_made += 1
   @choices[@choices_made - 1].taken
 }
 
-fn Machine.call(edit self, function: Int, arguments: [Int]) -> Int? fails Signal {
-  var variables: Map<Text, Int> = Map.of_pairs([("a", arguments[0]), ("b", arguments[1])])
+fn Machine.spend_call(edit self) {
+  @calls += 1
+  if @calls > max_calls { fail CutShort {} }
+}
+
+fn Machine.note(edit self, at: Location, object: Int?, take result: Text) {
+  @run.events.push(Event { at, frame: @frame, object, result })
+}
+
+fn Machine.blame(edit self, object: Int, kind: Kind, at: Location) {
+  origin = @things[object].origin else return
+  violation = Violation { kind, at, origin }
+  @run.incidents.push(Incident { violation, object, event_count: @run.events.size })
+}
+
+// Drops all but the first `size` references, and judges the objects that nothing refers to now.
+fn Machine.let_go(edit self, size: Int, at: Location, kept: Reference? = none) {
+  @stack.truncate(size)
+  for id in 0..@things.size {
+    if id == kept?.object or @stack.any(each => each.object == id) { continue }
+    if not @sample.diagram.is_final[@things[id].state] { @blame(id, :abandoned, at) }
+    @things[id].origin = none
+  }
+}
+
+fn Machine.call(edit self, function: Int, arguments: [Reference]) -> Reference?
+    fails Signal | CutShort {
   @spend_call()
-  @block(@sample.functions[function], edit variables) catch :finished(returned) { return returned }
+  (size, caller) = (@stack.size, @frame)
+  @frame = @calls
+  for index, argument in arguments {
+    @stack.push(Reference { ..argument, name: ["a", "b"][index] })
+  }
+
+  body = @sample.functions[function]
+  signal = @signal_from(body)
+  @let_go(size, signal?.at else body.end, signal?.returned)
+  @frame = caller
+  if signal is some(thrown) and thrown.jump == :throw { fail thrown }
+  signal?.returned
+}
+
+// Runs a block, lets go of what it held, and returns the signal that ended it early.
+fn Machine.signal_from(edit self, block: Block) -> Signal? fails CutShort {
+  size = @stack.size
+  for statement in block.statements {
+    @statement(statement) catch Signal(signal) {
+      @let_go(size, signal.at, signal.returned)
+      return signal
+    }
+  }
+
+  @let_go(size, block.end)
   none
 }
 
-fn Machine.spend_call(edit self) {
-  @calls += 1
-  if @calls > max_calls { fail Signal.cut_short }
+fn Machine.block(edit self, block: Block) {
+  if @signal_from(block) is some(signal) { fail signal }
 }
 
-fn Machine.block(edit self, body: [Statement], edit variables: Map<Text, Int>) fails Signal {
-  for Statement { line, action } in body {
-    match action {
-      :set(name, value) => variables[name] = @object(value, line, variables)
-      :evaluate(value) => _ = @evaluate(value, line, variables)
-      :method(name, method) => _ = @method(variables[name], method, line)
-      :choose(tested, if_true, if_false) => {
-        is_true = @test(tested, line, variables)
-        @block(if is_true { if_true } else { if_false }, edit variables)
-      }
-      :repeat(tested, inner) => while @test(tested, line, variables) {
-        @block(inner, edit variables) catch signal {
-          if signal == :left_loop { break }
-          if signal != :repeated_loop { fail signal }
-        }
-      }
-      :attempt(inner, handler, cleanup) => {
-        var pending = @signal_from(inner, edit variables)
-        if pending == :thrown and handler is some(steps) {
-          pending = @signal_from(steps, edit variables)
-        }
+fn Machine.statement(edit self, statement: Statement) fails Signal | CutShort {
+  (size, at) = (@stack.size, statement.at)
+  match statement.action {
+    :declare(name, value) => {
+      reference = Reference { ..@object(value), name }
+      @let_go(size, at, reference)
+      @stack.push(reference)
+    }
+    :assign(name, value) => {
+      reference = Reference { ..@object(value), name }
+      @stack[@position_of(name)] = reference
+      @let_go(size, at)
+    }
+    :evaluate(value) => {
+      _ = @evaluate(value)
+      @let_go(size, at)
+    }
+    :choose(condition, if_true, if_false) =>
+      @block(if @test(condition) { if_true } else { if_false })
+    :repeat(condition, body) => while @test(condition) {
+      signal = @signal_from(body) else continue
+      if signal.jump == :leave_loop { break }
+      if signal.jump != :repeat_loop { fail signal }
+    }
+    :attempt(body, handler, cleanup) => @attempt(body, handler, cleanup)
+    :jump(jump, value) => fail Signal { jump, at, returned: value.map(given => @object(given)) }
+  }
+}
 
-        if pending != :cut_short and cleanup is some(steps) { @block(steps, edit variables) }
-        if pending is some(signal) { fail signal }
+fn Machine.attempt(edit self, body: Block, handler: Block?, cleanup: Block?) {
+  var pending = @signal_from(body)
+  if pending?.jump == :throw and handler is some(block) { pending = @signal_from(block) }
+  if cleanup is some(block) {
+    if pending?.returned is some(returned) { @stack.push(Reference { ..returned, name: "" }) }
+    @block(block)
+    if edit pending is some(signal) { signal.at = block.end }
+  }
+
+  if pending is some(signal) { fail signal }
+}
+
+fn Machine.test(edit self, condition: Condition) -> Bool {
+  match condition {
+    :unknown(at) => @guess(at)
+    :value(at, value) => {
+      size = @stack.size
+      is_true = match @evaluate(value) {
+        :answer(answer) => answer
+        :plain | :object(_) => @guess(at)
       }
-      :leave_loop => fail Signal.left_loop
-      :repeat_loop => fail Signal.repeated_loop
-      :throw => fail Signal.thrown
-      :finish(none) => fail Signal.finished(none)
-      :finish(some(value)) => fail Signal.finished(@object(value, line, variables))
+
+      @let_go(size, at)
+      is_true
     }
   }
 }
 
-fn Machine.signal_from(edit self, body: [Statement], edit variables: Map<Text, Int>) -> Signal? {
-  @block(body, edit variables) catch signal { return signal }
-  none
-}
-
-fn Machine.test(edit self, tested: Text?, line: Int, variables: Map<Text, Int>) -> Bool {
-  if tested is some(name) { return @method(variables[name], 2, line) == :yes }
+fn Machine.guess(edit self, at: Location) -> Bool {
   is_true = @choose(2) == 0
-  @run.events.push(Event { line, object: none, result: "{is_true}" })
+  @note(at, none, "{is_true}")
   is_true
 }
 
-fn Machine.method(edit self, id: Int, method: Int, line: Int) -> End {
+type Value = plain | answer(Bool) | object(Reference)
+
+fn Machine.position_of(self, name: Str) -> Int {
+  @stack.find_last_where(each => each.name == name) else panic("only names in scope are written")
+}
+
+fn Machine.object(edit self, value: Expression) -> Reference {
+  :object(reference) = @evaluate(value) else panic("the generator knows which values are objects")
+  reference
+}
+
+// Keeps a call's result as a temporary, until its statement or its condition ends.
+fn Machine.hold(edit self, reference: Reference) -> Value {
+  @stack.push(Reference { ..reference, name: "" })
+  :object(reference)
+}
+
+fn Machine.evaluate(edit self, value: Expression) -> Value fails Signal | CutShort {
+  match value {
+    :variable(name) => :object(@stack[@position_of(name)])
+    :make(at, can_throw) => {
+      if can_throw and @choose(2) == 1 { fail Signal { jump: :throw, at } }
+      @things.push(Thing { state: 0, origin: at })
+      @note(at, @things.size - 1, "s0")
+      @hold(Reference { object: @things.size - 1 })
+    }
+    :call(at, function, arguments) => {
+      passed = arguments.map(argument => @object(argument))
+      first_made_inside = @things.size
+      returned = @call(function, passed) catch Signal(_) { fail Signal { jump: :throw, at } }
+      reference = returned else return :plain
+      if reference.object >= first_made_inside { @things[reference.object].origin = at }
+      @hold(reference)
+    }
+    :method(at, receiver, method) => match @method(@object(receiver).object, method, at) {
+      :returns => :plain
+      :yes => :answer(true)
+      :no => :answer(false)
+      :throws => fail Signal { jump: :throw, at }
+    }
+  }
+}
+
+fn Machine.method(edit self, id: Int, method: Int, at: Location) -> End {
   @spend_call()
   thing = @things[id]
   var arrows = copy @sample.diagram.arrows[method][thing.state]
-  if thing.origin is some(origin) and arrows.is_empty() {
-    @run.violations.push((Violation { call_line: line, origin }, id))
-  }
-
+  if arrows.is_empty() { @blame(id, :illegal_call, at) }
   if thing.origin is none or arrows.is_empty() {
     arrows = random_programs.endings[method].map(end => (end, thing.state))
   }
 
   (end, state) = arrows[@choose(arrows.size)]
   @things[id].state = state
-  @run.events.push(Event { line, object: id, result: "s{state}" })
-  if end == :throws { fail Signal.thrown }
+  @note(at, id, "s{state}")
   end
-}
-
-fn Machine.object(edit self, value: Expression, line: Int, variables: Map<Text, Int>) -> Int {
-  @evaluate(value, line, variables) else panic("the generator only uses values that are objects")
-}
-
-fn Machine.evaluate(edit self, value: Expression, line: Int, variables: Map<Text, Int>) -> Int? {
-  next_id = @things.size
-  match value {
-    :variable(name) => variables[name]
-    :make(can_throw) => {
-      if can_throw and @choose(2) == 1 { fail Signal.thrown }
-      @things.push(Thing { state: 0, origin: line })
-      @run.events.push(Event { line, object: next_id, result: "s0" })
-      next_id
-    }
-    :call(helper, arguments) => {
-      ids = arguments.map(argument => @object(argument, line, variables))
-      first_made_inside = @things.size
-      id = try @call(helper, ids)
-      if id >= first_made_inside { @things[id].origin = line }
-      id
-    }
-  }
 }

@@ -1,6 +1,7 @@
 // Makes small random programs, both as text for the checker and as trees for the model to run.
-// Each statement has a line of its own, so a line number identifies it.
+// The trees say where each part was written.
 import random
+import ./source { Location }
 
 pub type End = returns | yes | no | throws
 
@@ -8,26 +9,35 @@ pub type End = returns | yes | no | throws
 // `arrows[method][state]` is empty where the method is illegal.
 pub data Diagram { is_final: List<Bool>, arrows: List<List<List<(End, Int)>>> }
 
-pub type Expression = variable(Text) | make(can_throw: Bool) | call(Int, List<Expression>)
+pub type Expression =
+  | variable(Text)
+  | make(Location, can_throw: Bool)
+  | call(Location, function: Int, List<Expression>)
+  | method(Location, receiver: Expression, method: Int)
+
+pub type Condition = unknown(Location) | value(Location, Expression)
+
+pub type Jump = leave_loop | repeat_loop | throw | finish
 
 pub type Action =
-  | set(Text, Expression)
+  | declare(Text, Expression)
+  | assign(Text, Expression)
   | evaluate(Expression)
-  | method(Text, Int)
-  | choose(tested: Text?, List<Statement>, List<Statement>)
-  | repeat(tested: Text?, List<Statement>)
-  | attempt(List<Statement>, handler: List<Statement>?, cleanup: List<Statement>?)
-  | leave_loop
-  | repeat_loop
-  | throw
-  | finish(Expression?)
+  | choose(Condition, Block, Block)
+  | repeat(Condition, Block)
+  | attempt(Block, handler: Block?, cleanup: Block?)
+  | jump(Jump, Expression?)
 
-pub data Statement { line: Int, action: Action }
+// `at` is the name that's declared, or else the first word.
+pub data Statement { at: Location, action: Action }
+
+// `end` is the closing brace.
+pub data Block { statements: List<Statement>, end: Location }
 
 // Function 0 has no parameters, and the others have `a` and `b`. Only function 1 returns an object.
-pub data Sample { text: Text, diagram: Diagram, functions: List<List<Statement>> }
+pub data Sample { text: Text, diagram: Diagram, functions: List<Block> }
 
-type Writer { rng: random.Rng, has_cycles: Bool, lines: List<Text> = [], function: Int = 0 }
+type Writer { rng: random.Rng, has_cycles: Bool, lines: List<Text> = [""], function: Int = 0 }
 
 const function_count = 3
 const state_count = 3
@@ -43,15 +53,26 @@ table prefix(end: End) -> Str {
 // Without `has_cycles` there are no loops and no recursion. If `is_uniform`, a method can end in
 // the same ways in each state where it's legal.
 pub fn generate(seed: Int, has_cycles: Bool, is_uniform: Bool) -> Sample {
-  var writer = Writer { rng: random.new(seed), has_cycles }, functions = List<List<Statement>>()
+  var writer = Writer { rng: random.new(seed), has_cycles }, functions = List<Block>()
   diagram = writer.diagram(is_uniform)
   for function in 0..function_count { functions.push(writer.function_body(function)) }
   Sample { text: writer.lines.join("\n"), diagram, functions }
 }
 
-fn Writer.write(edit self, take line: Text) -> ignorable Int {
-  @lines.push(line)
-  @lines.size
+fn Writer.here(self) -> Location {
+  Location { file: 0, line: @lines.size, column: @lines[@lines.size - 1].size + 1 }
+}
+
+// Returns where the text starts.
+fn Writer.write(edit self, text: Str) -> ignorable Location {
+  at = @here()
+  @lines[at.line - 1].add(text)
+  at
+}
+
+fn Writer.end_line(edit self, text: Str = "") {
+  @write(text)
+  @lines.push("")
 }
 
 fn Writer.diagram(edit self, is_uniform: Bool) -> Diagram {
@@ -74,110 +95,119 @@ fn Writer.diagram(edit self, is_uniform: Bool) -> Diagram {
     diagram.arrows.push(by_state)
   }
 
-  @write("protocol P \{ new make -> s0 new try_make -> s0 | throws")
+  @end_line("protocol P \{ new make -> s0 new try_make -> s0 | throws")
   for state, is_final in diagram.is_final {
-    @write("{if is_final { "final " } else { "" }}state s{state} \{")
+    @end_line("{if is_final { "final " } else { "" }}state s{state} \{")
     for method, by_state in diagram.arrows {
       arrows = by_state[state].map(((end, to)) => "{prefix(end)}s{to}")
-      if not arrows.is_empty() { @write("m{method} -> {arrows.join(" | ")}") }
+      if not arrows.is_empty() { @end_line("m{method} -> {arrows.join(" | ")}") }
     }
 
-    @write("}")
+    @end_line("}")
   }
 
-  @write("}")
+  @end_line("}")
   diagram
 }
 
-fn Writer.function_body(edit self, function: Int) -> List<Statement> {
+fn Writer.function_body(edit self, function: Int) -> Block {
   @function = function
-  var names = List<Text>(), body = List<Statement>()
+  var names = List<Text>(), statements = List<Statement>()
   if function > 0 { names = ["a", "b"] }
   parameters = names.map(name => "{name}: P").join(", ")
-  @write("fn f{function}({parameters}) {if function == 1 { "-> P " } else { "" }}\{")
-  while names.size < 2 { body.push(@declaration(edit names)) }
-  for _ in 0..@rng.between(1, 4) { body.push(@statement(edit names, 2, false)) }
-  if function == 1 { body.push(@finish(names)) }
-  @write("}")
-  body
+  @end_line("fn f{function}({parameters}) {if function == 1 { "-> P " } else { "" }}\{")
+  while names.size < 2 { statements.push(@finished_line(@declaration(edit names))) }
+  for _ in 0..@rng.between(1, 4) { statements.push(@statement(edit names, 2, false)) }
+  if function == 1 { statements.push(@finished_line(@finish(names))) }
+  end = @here()
+  @end_line("}")
+  Block { statements, end }
 }
 
-// Writes statements, and then the line that closes their block.
-fn Writer.block(edit self, outer: [Text], depth: Int, in_loop: Bool, end: Str) -> List<Statement> {
-  var names = copy outer, body = List<Statement>()
-  for _ in 0..@rng.between(0, 2) { body.push(@statement(edit names, depth - 1, in_loop)) }
-  if @rng.chance(0.3) { body.push(@jump(names, in_loop)) }
-  @write(end)
-  body
+fn Writer.finished_line(edit self, take statement: Statement) -> Statement {
+  @end_line()
+  statement
+}
+
+fn Writer.block(edit self, outer: [Text], depth: Int, in_loop: Bool) -> Block {
+  var names = copy outer, statements = List<Statement>()
+  @end_line(" \{")
+  for _ in 0..@rng.between(0, 2) { statements.push(@statement(edit names, depth - 1, in_loop)) }
+  if @rng.chance(0.3) { statements.push(@finished_line(@jump(names, in_loop))) }
+  Block { statements, end: @write("}") }
 }
 
 fn Writer.statement(edit self, edit names: List<Text>, depth: Int, in_loop: Bool) -> Statement {
-  name = copy names[@rng.below(names.size)]
-  choice = @rng.below(if depth > 0 { 11 } else { 7 })
-  match choice {
-    0 => @declaration(edit names)
+  at = @here()
+  action: Action = match @rng.below(if depth > 0 { 11 } else { 7 }) {
+    0 => return @finished_line(@declaration(edit names))
     1 | 2 => {
-      (value, text) = @expression(names)
-      Statement { line: @write("{name} = {text}"), action: :set(name, value) }
+      name = @variable(names)
+      @write(" = ")
+      :assign(name, @expression(names))
     }
-    3 if @pick_helper() is some(helper) => {
-      (value, text) = @call(helper, names)
-      Statement { line: @write(text), action: :evaluate(value) }
-    }
-    3..=6 => {
-      method = @rng.below(endings.size)
-      Statement { line: @write("{name}.m{method}()"), action: :method(name, method) }
-    }
+    3 if @pick_helper() is some(helper) => :evaluate(@call(helper, names))
+    3..=6 => :evaluate(@method(names, @rng.below(endings.size)))
     7 => @attempt(names, depth, in_loop)
+    8 if @has_cycles => {
+      @write("while ")
+      :repeat(@condition(names), @block(names, depth, true))
+    }
     else => {
-      tested: Text? = if @rng.chance(0.3) { name } else { none }
-      condition = if tested is none { "?" } else { "{name}.m2()" }
-      if choice == 8 and @has_cycles {
-        line = @write("while {condition} \{")
-        return Statement { line, action: :repeat(tested, @block(names, depth, true, "}")) }
-      }
-
-      line = @write("if {condition} \{")
-      if_true = @block(names, depth, in_loop, "} else \{")
-      Statement { line, action: :choose(tested, if_true, @block(names, depth, in_loop, "}")) }
+      @write("if ")
+      condition = @condition(names)
+      if_true = @block(names, depth, in_loop)
+      @write(" else")
+      :choose(condition, if_true, @block(names, depth, in_loop))
     }
   }
+
+  @finished_line(Statement { at, action })
 }
 
 fn Writer.declaration(edit self, edit names: List<Text>) -> Statement {
   name = "v{@lines.size}"
-  (value, text) = @expression(names)
+  @write("let ")
+  at = @write("{name} = ")
+  value = @expression(names)
   names.push(name)
-  Statement { line: @write("let {name} = {text}"), action: :set(name, value) }
+  Statement { at, action: :declare(name, value) }
 }
 
-fn Writer.attempt(edit self, names: [Text], depth: Int, in_loop: Bool) -> Statement {
-  has_handler = @rng.chance(0.5)
-  has_cleanup = not has_handler or @rng.chance(0.5)
-  after_handler = if has_cleanup { "} finally \{" } else { "}" }
-  line = @write("try \{")
-  body = @block(names, depth, in_loop, if has_handler { "} catch \{" } else { after_handler })
-  handler = if has_handler { some(@block(names, depth, in_loop, after_handler)) } else { none }
-  cleanup = if has_cleanup { some(@block(names, depth, in_loop, "}")) } else { none }
-  Statement { line, action: :attempt(body, handler, cleanup) }
+fn Writer.attempt(edit self, names: [Text], depth: Int, in_loop: Bool) -> Action {
+  var handler: Block? = none, cleanup: Block? = none
+  @write("try")
+  body = @block(names, depth, in_loop)
+  if @rng.chance(0.5) {
+    @write(" catch")
+    handler = @block(names, depth, in_loop)
+  }
+
+  if handler is none or @rng.chance(0.5) {
+    @write(" finally")
+    cleanup = @block(names, depth, in_loop)
+  }
+
+  :attempt(body, handler, cleanup)
 }
 
 fn Writer.jump(edit self, names: [Text], in_loop: Bool) -> Statement {
   match @rng.below(if in_loop { 4 } else { 2 }) {
-    0 => Statement { line: @write("throw"), action: :throw }
+    0 => Statement { at: @write("throw"), action: :jump(:throw, none) }
     1 => @finish(names)
-    2 => Statement { line: @write("break"), action: :leave_loop }
-    else => Statement { line: @write("continue"), action: :repeat_loop }
+    2 => Statement { at: @write("break"), action: :jump(:leave_loop, none) }
+    else => Statement { at: @write("continue"), action: :jump(:repeat_loop, none) }
   }
 }
 
 fn Writer.finish(edit self, names: [Text]) -> Statement {
-  if @function != 1 {
-    return Statement { line: @write("return"), action: :finish(none) }
-  }
+  at = @write("return ")
+  value = if @function == 1 { some(@expression(names)) } else { none }
+  Statement { at, action: :jump(:finish, value) }
+}
 
-  (value, text) = @expression(names)
-  Statement { line: @write("return {text}"), action: :finish(value) }
+fn Writer.condition(edit self, names: [Text]) -> Condition {
+  if @rng.chance(0.3) { :value(@here(), @method(names, 2)) } else { :unknown(@write("?")) }
 }
 
 fn Writer.pick_helper(edit self) -> Int? {
@@ -185,14 +215,32 @@ fn Writer.pick_helper(edit self) -> Int? {
   if @has_cycles or helper > @function { helper } else { none }
 }
 
-fn Writer.expression(edit self, names: [Text]) -> (Expression, Text) {
-  if @rng.chance(0.3) and @pick_helper() == 1 { return @call(1, names) }
-  if @rng.chance(0.75) and @rng.choice(names) is some(name) { return (:variable(name), name) }
-  if @rng.chance(0.8) { (:make(false), "P.make()") } else { (:make(true), "P.try_make()") }
+fn Writer.variable(edit self, names: [Text]) -> Text {
+  name = names[@rng.below(names.size)]
+  @write(name)
+  name
 }
 
-fn Writer.call(edit self, helper: Int, names: [Text]) -> (Expression, Text) {
-  (first, first_text) = @expression(names)
-  (second, second_text) = @expression(names)
-  (:call(helper, [first, second]), "f{helper}({first_text}, {second_text})")
+// Writes an expression whose value is an object.
+fn Writer.expression(edit self, names: [Text]) -> Expression {
+  if @rng.chance(0.3) and @pick_helper() == 1 { return @call(1, names) }
+  if @rng.chance(0.75) and not names.is_empty() { return :variable(@variable(names)) }
+  can_throw = @rng.chance(0.2)
+  @write("P.")
+  :make(@write(if can_throw { "try_make()" } else { "make()" }), can_throw)
+}
+
+fn Writer.call(edit self, helper: Int, names: [Text]) -> Expression {
+  at = @write("f{helper}(")
+  first = @expression(names)
+  @write(", ")
+  second = @expression(names)
+  @write(")")
+  :call(at, helper, [first, second])
+}
+
+fn Writer.method(edit self, names: [Text], method: Int) -> Expression {
+  receiver = Expression.variable(@variable(names))
+  @write(".")
+  :method(@write("m{method}()"), receiver, method)
 }
