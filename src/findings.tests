@@ -79,14 +79,15 @@ test "no violation is missed" (seed: Int, has_cycles: Bool, is_uniform: Bool) {
 
 test "each report's path is that of a real run" {
   set_time_limit(120s)
+  first = each(0, 1000, 2000)
   var exact_count = 0
-  for seed in 0..3000 {
+  for seed in first..first + 1000 {
     if compare(seed, has_cycles: seed % 2 == 0, is_uniform: true, max_aliasings: 32) {
       exact_count += 1
     }
   }
 
-  expect exact_count >= 1000
+  expect exact_count >= 334
 }
 
 test "no violation is missed when paths are merged at the first chance" {

@@ -38,7 +38,7 @@ type Machine {
   sample: read Sample,
   choices: List<Choice>,
   choices_made: Int = 0,
-  calls: Int = 0,
+  steps: Int = 0,
   frame: Int = 0,
   things: List<Thing> = [],
   stack: List<Reference> = [],
@@ -46,7 +46,7 @@ type Machine {
 }
 
 const max_choices = 9
-const max_calls = 20
+const max_steps = 24
 
 pub fn judge(sample: Sample) -> Verdict {
   var verdict = Verdict {}
@@ -84,9 +84,9 @@ fn Machine.choose(edit self, count: Int) -> Int {
   @choices[@choices_made - 1].taken
 }
 
-fn Machine.spend_call(edit self) {
-  @calls += 1
-  if @calls > max_calls { fail CutShort {} }
+fn Machine.spend_step(edit self) {
+  @steps += 1
+  if @steps > max_steps { fail CutShort {} }
 }
 
 fn Machine.note(edit self, at: Location, object: Int?, take result: Text) {
@@ -111,9 +111,9 @@ fn Machine.let_go(edit self, size: Int, at: Location, kept: Reference? = none) {
 
 fn Machine.call(edit self, function: Int, arguments: [Reference]) -> Reference?
     fails Signal | CutShort {
-  @spend_call()
+  @spend_step()
   (size, caller) = (@stack.size, @frame)
-  @frame = @calls
+  @frame = @steps
   for index, argument in arguments {
     @stack.push(Reference { ..argument, name: ["a", "b"][index] })
   }
@@ -161,15 +161,26 @@ fn Machine.statement(edit self, statement: Statement) fails Signal | CutShort {
       _ = @evaluate(value)
       @let_go(size, at)
     }
-    :choose(condition, if_true, if_false) =>
-      @block(if @test(condition) { if_true } else { if_false })
+    :block(block) => @block(block)
+    :choose(condition, if_true, otherwise) => if @test(condition) {
+      @block(if_true)
+    } else if otherwise is some(block) {
+      @block(block)
+    }
     :repeat(condition, body) => while @test(condition) {
+      @spend_step()
       signal = @signal_from(body) else continue
       if signal.jump == :leave_loop { break }
       if signal.jump != :repeat_loop { fail signal }
     }
     :attempt(body, handler, cleanup) => @attempt(body, handler, cleanup)
-    :jump(jump, value) => fail Signal { jump, at, returned: value.map(given => @object(given)) }
+    :jump(jump, value) => {
+      if value is some(given) and @evaluate(given) is :object(returned) {
+        fail Signal { jump, at, returned }
+      }
+
+      fail Signal { jump, at }
+    }
   }
 }
 
@@ -185,9 +196,13 @@ fn Machine.attempt(edit self, body: Block, handler: Block?, cleanup: Block?) {
   if pending is some(signal) { fail signal }
 }
 
-fn Machine.test(edit self, condition: Condition) -> Bool {
+fn Machine.test(edit self, condition: Condition) -> Bool fails Signal | CutShort {
   match condition {
     :unknown(at) => @guess(at)
+    :constant(value) => value
+    :negated(inner) => not @test(inner)
+    :both(left, right) => @test(left) and @test(right)
+    :either(left, right) => @test(left) or @test(right)
     :value(at, value) => {
       size = @stack.size
       is_true = match @evaluate(value) {
@@ -226,6 +241,7 @@ fn Machine.hold(edit self, reference: Reference) -> Value {
 
 fn Machine.evaluate(edit self, value: Expression) -> Value fails Signal | CutShort {
   match value {
+    :literal => :plain
     :variable(name) => :object(@stack[@position_of(name)])
     :make(at, can_throw) => {
       if can_throw and @choose(2) == 1 { fail Signal { jump: :throw, at } }
@@ -241,17 +257,21 @@ fn Machine.evaluate(edit self, value: Expression) -> Value fails Signal | CutSho
       if reference.object >= first_made_inside { @things[reference.object].origin = at }
       @hold(reference)
     }
-    :method(at, receiver, method) => match @method(@object(receiver).object, method, at) {
-      :returns => :plain
-      :yes => :answer(true)
-      :no => :answer(false)
-      :throws => fail Signal { jump: :throw, at }
+    :method(at, receiver, method, argument) => {
+      reference = @object(receiver)
+      if argument is some(given) { _ = @evaluate(given) }
+      match @method(reference.object, method, at) {
+        :returns => :plain
+        :yes => :answer(true)
+        :no => :answer(false)
+        :throws => fail Signal { jump: :throw, at }
+      }
     }
   }
 }
 
 fn Machine.method(edit self, id: Int, method: Int, at: Location) -> End {
-  @spend_call()
+  @spend_step()
   thing = @things[id]
   var arrows = copy @sample.diagram.arrows[method][thing.state]
   if arrows.is_empty() { @blame(id, :illegal_call, at) }

@@ -10,12 +10,19 @@ pub type End = returns | yes | no | throws
 pub data Diagram { is_final: List<Bool>, arrows: List<List<List<(End, Int)>>> }
 
 pub type Expression =
+  | literal
   | variable(Text)
   | make(Location, can_throw: Bool)
   | call(Location, function: Int, List<Expression>)
-  | method(Location, receiver: Expression, method: Int)
+  | method(Location, receiver: Expression, method: Int, argument: Expression?)
 
-pub type Condition = unknown(Location) | value(Location, Expression)
+pub type Condition =
+  | unknown(Location)
+  | constant(Bool)
+  | value(Location, Expression)
+  | negated(Condition)
+  | both(Condition, Condition)
+  | either(Condition, Condition)
 
 pub type Jump = leave_loop | repeat_loop | throw | finish
 
@@ -23,7 +30,8 @@ pub type Action =
   | declare(Text, Expression)
   | assign(Text, Expression)
   | evaluate(Expression)
-  | choose(Condition, Block, Block)
+  | block(Block)
+  | choose(Condition, Block, otherwise: Block?)
   | repeat(Condition, Block)
   | attempt(Block, handler: Block?, cleanup: Block?)
   | jump(Jump, Expression?)
@@ -139,7 +147,7 @@ fn Writer.block(edit self, outer: [Text], depth: Int, in_loop: Bool) -> Block {
 
 fn Writer.statement(edit self, edit names: List<Text>, depth: Int, in_loop: Bool) -> Statement {
   at = @here()
-  action: Action = match @rng.below(if depth > 0 { 11 } else { 7 }) {
+  action: Action = match @rng.below(if depth > 0 { 12 } else { 7 }) {
     0 => return @finished_line(@declaration(edit names))
     1 | 2 => {
       name = @variable(names)
@@ -153,13 +161,8 @@ fn Writer.statement(edit self, edit names: List<Text>, depth: Int, in_loop: Bool
       @write("while ")
       :repeat(@condition(names), @block(names, depth, true))
     }
-    else => {
-      @write("if ")
-      condition = @condition(names)
-      if_true = @block(names, depth, in_loop)
-      @write(" else")
-      :choose(condition, if_true, @block(names, depth, in_loop))
-    }
+    11 if @rng.chance(0.3) => :block(@block(names, depth, in_loop))
+    else => @choice(names, depth, in_loop)
   }
 
   @finished_line(Statement { at, action })
@@ -172,6 +175,20 @@ fn Writer.declaration(edit self, edit names: List<Text>) -> Statement {
   value = @expression(names)
   names.push(name)
   Statement { at, action: :declare(name, value) }
+}
+
+fn Writer.choice(edit self, names: [Text], depth: Int, in_loop: Bool) -> Action {
+  @write("if ")
+  condition = @condition(names)
+  if_true = @block(names, depth, in_loop)
+  if @rng.chance(0.3) { return :choose(condition, if_true, none) }
+  @write(" else ")
+  if @rng.chance(0.8) {
+    return :choose(condition, if_true, @block(names, depth, in_loop))
+  }
+
+  else_if = Statement { at: @here(), action: @choice(names, depth, in_loop) }
+  :choose(condition, if_true, Block { statements: [else_if], end: @here() })
 }
 
 fn Writer.attempt(edit self, names: [Text], depth: Int, in_loop: Bool) -> Action {
@@ -193,7 +210,7 @@ fn Writer.attempt(edit self, names: [Text], depth: Int, in_loop: Bool) -> Action
 
 fn Writer.jump(edit self, names: [Text], in_loop: Bool) -> Statement {
   match @rng.below(if in_loop { 4 } else { 2 }) {
-    0 => Statement { at: @write("throw"), action: :jump(:throw, none) }
+    0 => Statement { at: @write("throw "), action: :jump(:throw, @optional_data(names)) }
     1 => @finish(names)
     2 => Statement { at: @write("break"), action: :jump(:leave_loop, none) }
     else => Statement { at: @write("continue"), action: :jump(:repeat_loop, none) }
@@ -202,12 +219,39 @@ fn Writer.jump(edit self, names: [Text], in_loop: Bool) -> Statement {
 
 fn Writer.finish(edit self, names: [Text]) -> Statement {
   at = @write("return ")
-  value = if @function == 1 { some(@expression(names)) } else { none }
+  value = if @function == 1 { some(@expression(names)) } else { @optional_data(names) }
   Statement { at, action: :jump(:finish, value) }
 }
 
-fn Writer.condition(edit self, names: [Text]) -> Condition {
-  if @rng.chance(0.3) { :value(@here(), @method(names, 2)) } else { :unknown(@write("?")) }
+// Parentheses are written only where they're needed. `binding` says how tightly the operator around
+// this condition binds: 0 for `or`, 1 for `and`, and 2 for `not`.
+fn Writer.condition(edit self, names: [Text], binding: Int = 0) -> Condition {
+  match @rng.below(20) {
+    0 => @operation(names, binding, is_or: true)
+    1 => @operation(names, binding, is_or: false)
+    2 | 3 => {
+      @write("not ")
+      :negated(@condition(names, 2))
+    }
+    4 => {
+      value = @rng.chance(0.5)
+      @write("{value}")
+      :constant(value)
+    }
+    5 | 6 => :value(@here(), @plain_data(names))
+    7..=10 => :value(@here(), @method(names, 2))
+    else => :unknown(@write("?"))
+  }
+}
+
+fn Writer.operation(edit self, names: [Text], outer_binding: Int, is_or: Bool) -> Condition {
+  binding = if is_or { 0 } else { 1 }
+  if outer_binding > binding { @write("(") }
+  left = @condition(names, binding)
+  @write(if is_or { " or " } else { " and " })
+  right = @condition(names, binding)
+  if outer_binding > binding { @write(")") }
+  if is_or { :either(left, right) } else { :both(left, right) }
 }
 
 fn Writer.pick_helper(edit self) -> Int? {
@@ -240,7 +284,27 @@ fn Writer.call(edit self, helper: Int, names: [Text]) -> Expression {
 }
 
 fn Writer.method(edit self, names: [Text], method: Int) -> Expression {
-  receiver = Expression.variable(@variable(names))
+  receiver: Expression = if @rng.chance(0.3) {
+    @expression(names)
+  } else {
+    :variable(@variable(names))
+  }
+
   @write(".")
-  :method(@write("m{method}()"), receiver, method)
+  at = @write("m{method}(")
+  argument = @optional_data(names)
+  @write(")")
+  :method(at, receiver, method, argument)
+}
+
+// Writes an expression whose value isn't an object.
+fn Writer.plain_data(edit self, names: [Text]) -> Expression {
+  if @rng.chance(0.3) and @pick_helper() == 2 { return @call(2, names) }
+  if @rng.chance(0.7) { return @method(names, @rng.below(endings.size)) }
+  @write(if @rng.chance(0.5) { "7" } else { `"text"` })
+  :literal
+}
+
+fn Writer.optional_data(edit self, names: [Text]) -> Expression? {
+  if @rng.chance(0.1) { @plain_data(names) } else { none }
 }
