@@ -40,7 +40,7 @@ fn tells(steps: [Step], events: [Event], creating_frame: Int) -> Bool {
 fn compare(seed: Int, has_cycles: Bool, is_uniform: Bool, max_aliasings: Int) -> Bool {
   sample = random_programs.generate(seed, has_cycles, is_uniform)
   verdict = model.judge(sample)
-  graph = lower.build(program.parse([sample.text]))
+  graph = lower.build(program.parse(sample.texts))
   analyzed = analysis.run(graph, max_aliasings)
   found = collect(analyzed)
 
@@ -48,7 +48,7 @@ fn compare(seed: Int, has_cycles: Bool, is_uniform: Bool, max_aliasings: Int) ->
   for run in verdict.runs {
     for incident in run.incidents {
       if not reported.has(incident.violation) {
-        panic("{incident.violation} is missed in:\n{sample.text}")
+        panic("{incident.violation} is missed in:\n{sample.listing()}")
       }
     }
   }
@@ -66,7 +66,7 @@ fn compare(seed: Int, has_cycles: Bool, is_uniform: Bool, max_aliasings: Int) ->
     }))
 
     if not is_real {
-      panic("no run has the path to {violation(finding)} in:\n{sample.text}")
+      panic("no run has the path to {violation(finding)} in:\n{sample.listing()}")
     }
   }
 

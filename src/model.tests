@@ -1,6 +1,6 @@
 // A slow and obvious judge of random programs. It runs one with real objects, once for each way
 // that its choices can go, and uses nothing of the checker's.
-import ./random_programs { Block, Condition, End, Expression, Jump, Sample, Statement }
+import ./random_programs { Block, Condition, Diagram, End, Expression, Jump, Sample, Statement }
 import ./source { Location }
 
 pub type Kind = illegal_call | abandoned
@@ -22,7 +22,7 @@ pub data Verdict { runs: List<Run> = [], is_complete: Bool = true }
 
 // An object is judged while it has an origin. It loses that when it's let go, and one that an
 // unknown caller passed in never has one.
-data Thing { state: Int, origin: Location? }
+data Thing { protocol: Int, state: Int, origin: Location? }
 
 // A variable, or a temporary if it has no name.
 data Reference { name: Text = "", object: Int }
@@ -70,9 +70,14 @@ pub fn judge(sample: Sample) -> Verdict {
 
 // Returns whether the run came to its end.
 fn Machine.start(edit self, function: Int) -> Bool {
-  @things = [Thing { state: 0, origin: none }]
-  stranger = Reference { object: 0 }
-  _ = @call(function, [stranger, stranger]) catch e { return e is Signal(_) }
+  var strangers = List<Reference>()
+  for parameter in @sample.functions[function].signature.parameters {
+    protocol = parameter.protocol else continue
+    strangers.push(Reference { name: parameter.name, object: @things.size })
+    @things.push(Thing { protocol, state: 0, origin: none })
+  }
+
+  _ = @call(function, strangers) catch e { return e is Signal(_) }
   true
 }
 
@@ -89,6 +94,8 @@ fn Machine.spend_step(edit self) {
   if @steps > max_steps { fail CutShort {} }
 }
 
+fn Machine.diagram(self, object: Int) -> read Diagram { @sample.diagrams[@things[object].protocol] }
+
 fn Machine.note(edit self, at: Location, object: Int?, take result: Text) {
   @run.events.push(Event { at, frame: @frame, object, result })
 }
@@ -104,21 +111,18 @@ fn Machine.let_go(edit self, size: Int, at: Location, kept: Reference? = none) {
   @stack.truncate(size)
   for id in 0..@things.size {
     if id == kept?.object or @stack.any(each => each.object == id) { continue }
-    if not @sample.diagram.is_final[@things[id].state] { @blame(id, :abandoned, at) }
+    if not @diagram(id).is_final[@things[id].state] { @blame(id, :abandoned, at) }
     @things[id].origin = none
   }
 }
 
-fn Machine.call(edit self, function: Int, arguments: [Reference]) -> Reference?
+fn Machine.call(edit self, function: Int, parameters: [Reference]) -> Reference?
     fails Signal | CutShort {
   @spend_step()
   (size, caller) = (@stack.size, @frame)
   @frame = @steps
-  for index, argument in arguments {
-    @stack.push(Reference { ..argument, name: ["a", "b"][index] })
-  }
-
-  body = @sample.functions[function]
+  @stack.extend(parameters)
+  body = @sample.functions[function].body
   signal = @signal_from(body)
   @let_go(size, signal?.at else body.end, signal?.returned)
   @frame = caller
@@ -243,14 +247,21 @@ fn Machine.evaluate(edit self, value: Expression) -> Value fails Signal | CutSho
   match value {
     :literal => :plain
     :variable(name) => :object(@stack[@position_of(name)])
-    :make(at, can_throw) => {
+    :make(at, protocol, can_throw) => {
       if can_throw and @choose(2) == 1 { fail Signal { jump: :throw, at } }
-      @things.push(Thing { state: 0, origin: at })
-      @note(at, @things.size - 1, "s0")
+      state = if can_throw { @sample.diagrams[protocol].second_start } else { 0 }
+      @things.push(Thing { protocol, state, origin: at })
+      @note(at, @things.size - 1, "s{state}")
       @hold(Reference { object: @things.size - 1 })
     }
     :call(at, function, arguments) => {
-      passed = arguments.map(argument => @object(argument))
+      var passed = List<Reference>()
+      for index, argument in arguments {
+        :object(reference) = @evaluate(argument) else continue
+        name = @sample.functions[function].signature.parameters[index].name
+        passed.push(Reference { ..reference, name })
+      }
+
       first_made_inside = @things.size
       returned = @call(function, passed) catch Signal(_) { fail Signal { jump: :throw, at } }
       reference = returned else return :plain
@@ -273,7 +284,7 @@ fn Machine.evaluate(edit self, value: Expression) -> Value fails Signal | CutSho
 fn Machine.method(edit self, id: Int, method: Int, at: Location) -> End {
   @spend_step()
   thing = @things[id]
-  var arrows = copy @sample.diagram.arrows[method][thing.state]
+  var arrows = copy @diagram(id).arrows[method][thing.state]
   if arrows.is_empty() { @blame(id, :illegal_call, at) }
   if thing.origin is none or arrows.is_empty() {
     arrows = random_programs.endings[method].map(end => (end, thing.state))

@@ -7,12 +7,13 @@ pub type End = returns | yes | no | throws
 
 // The methods are m0, which just returns, m1, which may throw, and m2, which is a test.
 // `arrows[method][state]` is empty where the method is illegal.
-pub data Diagram { is_final: List<Bool>, arrows: List<List<List<(End, Int)>>> }
+// `make` starts an object in state 0, and `try_make` in `second_start`.
+pub data Diagram { is_final: List<Bool>, second_start: Int, arrows: List<List<List<(End, Int)>>> }
 
 pub type Expression =
   | literal
   | variable(Text)
-  | make(Location, can_throw: Bool)
+  | make(Location, protocol: Int, can_throw: Bool)
   | call(Location, function: Int, List<Expression>)
   | method(Location, receiver: Expression, method: Int, argument: Expression?)
 
@@ -42,11 +43,28 @@ pub data Statement { at: Location, action: Action }
 // `end` is the closing brace.
 pub data Block { statements: List<Statement>, end: Location }
 
-// Function 0 has no parameters, and the others have `a` and `b`. Only function 1 returns an object.
-pub data Sample { text: Text, diagram: Diagram, functions: List<Block> }
+// One without a protocol holds plain data.
+pub data Variable { name: Text, protocol: Int? }
 
-type Writer { rng: random.Rng, has_cycles: Bool, lines: List<Text> = [""], function: Int = 0 }
+pub data Signature { name: Text, file: Int, parameters: List<Variable>, result: Int? }
 
+pub data Function { signature: Signature, body: Block }
+
+// The two protocols use the same names for their states and methods, so that a mix-up would show.
+pub data Sample { texts: List<Text>, diagrams: List<Diagram>, functions: List<Function> }
+
+pub fn Sample.listing(self) -> Text { @texts.join("// The next file\n") }
+
+type Writer {
+  rng: random.Rng,
+  has_cycles: Bool,
+  files: List<List<Text>>,  // The lines of each.
+  file: Int = 0,
+  signatures: List<Signature> = [],
+  function: Int = 0,
+}
+
+const protocol_names: List<Text> = ["P", "Q"]
 const function_count = 3
 const state_count = 3
 pub const endings: List<List<End>> = [[:returns], [:returns, :throws], [:yes, :no]]
@@ -61,30 +79,47 @@ table prefix(end: End) -> Str {
 // Without `has_cycles` there are no loops and no recursion. If `is_uniform`, a method can end in
 // the same ways in each state where it's legal.
 pub fn generate(seed: Int, has_cycles: Bool, is_uniform: Bool) -> Sample {
-  var writer = Writer { rng: random.new(seed), has_cycles }, functions = List<Block>()
-  diagram = writer.diagram(is_uniform)
-  for function in 0..function_count { functions.push(writer.function_body(function)) }
-  Sample { text: writer.lines.join("\n"), diagram, functions }
+  var rng = random.new(seed)
+  files: List<List<Text>> = List.filled(rng.between(1, 3), [""])
+  var writer = Writer { rng, has_cycles, files }
+  for _ in 0..function_count { writer.signatures.push(writer.signature()) }
+  first = writer.diagram(0, is_uniform)
+  functions = List.filled_by(function_count, function => writer.function(function))
+  second = writer.diagram(1, is_uniform)
+  Sample {
+    texts: writer.files.map(lines => lines.join("\n")),
+    diagrams: [first, second],
+    functions,
+  }
 }
 
 fn Writer.here(self) -> Location {
-  Location { file: 0, line: @lines.size, column: @lines[@lines.size - 1].size + 1 }
+  lines = @files[@file]
+  Location { file: @file, line: lines.size, column: lines[lines.size - 1].size + 1 }
 }
+
+// Calls stop nesting once a line is long, so that every expression ends.
+fn Writer.has_room(self) -> Bool { @here().column < 80 }
 
 // Returns where the text starts.
 fn Writer.write(edit self, text: Str) -> ignorable Location {
   at = @here()
-  @lines[at.line - 1].add(text)
+  @files[at.file][at.line - 1].add(text)
   at
 }
 
 fn Writer.end_line(edit self, text: Str = "") {
   @write(text)
-  @lines.push("")
+  @files[@file].push("")
 }
 
-fn Writer.diagram(edit self, is_uniform: Bool) -> Diagram {
-  var diagram = Diagram { is_final: [@rng.chance(0.3), @rng.chance(0.3), true], arrows: [] }
+fn Writer.diagram(edit self, protocol: Int, is_uniform: Bool) -> Diagram {
+  var diagram = Diagram {
+    is_final: [@rng.chance(0.3), @rng.chance(0.3), true],
+    second_start: @rng.below(state_count),
+    arrows: [],
+  }
+
   for ends in endings {
     var by_state = List<List<(End, Int)>>()
     surely_legal = @rng.below(state_count)
@@ -103,7 +138,9 @@ fn Writer.diagram(edit self, is_uniform: Bool) -> Diagram {
     diagram.arrows.push(by_state)
   }
 
-  @end_line("protocol P \{ new make -> s0 new try_make -> s0 | throws")
+  @file = @rng.below(@files.size)
+  @end_line("protocol {protocol_names[protocol]} \{")
+  @end_line("new make -> s0 new try_make -> s{diagram.second_start} | throws")
   for state, is_final in diagram.is_final {
     @end_line("{if is_final { "final " } else { "" }}state s{state} \{")
     for method, by_state in diagram.arrows {
@@ -118,18 +155,52 @@ fn Writer.diagram(edit self, is_uniform: Bool) -> Diagram {
   diagram
 }
 
-fn Writer.function_body(edit self, function: Int) -> Block {
+// Most objects have the first protocol, so that they can be each other's aliases.
+fn Writer.pick_protocol(edit self) -> Int {
+  if @rng.chance(0.85) { 0 } else { 1 }
+}
+
+// The first function has no parameters, and the second always returns an object. Functions in
+// different files often have the same name.
+fn Writer.signature(edit self) -> Signature {
+  file = @rng.below(@files.size)
+  free_names = ["f", "g", "h"].filter(
+    name => not @signatures.any(other => other.file == file and other.name == name)
+  )
+
+  name = free_names[@rng.below(free_names.size)]
+  var signature = Signature { name, file, parameters: [], result: none }
+  if @signatures.is_empty() { return signature }
+  for parameter in ["a", "b", "c"].first_items(if @rng.chance(0.2) { 3 } else { 2 }) {
+    signature.parameters.push(Variable { name: parameter, protocol: @pick_protocol() })
+  }
+
+  if @rng.chance(0.3) {
+    signature.parameters.insert(@rng.below(3), Variable { name: "n", protocol: none })
+  }
+
+  if @signatures.size == 1 or @rng.chance(0.2) { signature.result = @pick_protocol() }
+  signature
+}
+
+fn annotation(marker: Str, protocol: Int?) -> Text {
+  if protocol is some(id) { "{marker}{protocol_names[id]}" } else { "" }
+}
+
+fn Writer.function(edit self, function: Int) -> Function {
+  signature = copy @signatures[function]
   @function = function
-  var names = List<Text>(), statements = List<Statement>()
-  if function > 0 { names = ["a", "b"] }
-  parameters = names.map(name => "{name}: P").join(", ")
-  @end_line("fn f{function}({parameters}) {if function == 1 { "-> P " } else { "" }}\{")
-  while names.size < 2 { statements.push(@finished_line(@declaration(edit names))) }
-  for _ in 0..@rng.between(1, 4) { statements.push(@statement(edit names, 2, false)) }
-  if function == 1 { statements.push(@finished_line(@finish(names))) }
+  @file = signature.file
+  var scope = signature.parameters.filter(each => each.protocol is not none)
+  var statements = List<Statement>()
+  parameters = signature.parameters.map(each => each.name + annotation(": ", each.protocol))
+  @end_line("fn {signature.name}({parameters.join(", ")}){annotation(" -> ", signature.result)} \{")
+  while scope.size < 2 { statements.push(@finished_line(@declaration(edit scope))) }
+  for _ in 0..@rng.between(1, 4) { statements.push(@statement(edit scope, 2, false)) }
+  if signature.result is not none { statements.push(@finished_line(@finish(scope))) }
   end = @here()
   @end_line("}")
-  Block { statements, end }
+  Function { signature, body: Block { statements, end } }
 }
 
 fn Writer.finished_line(edit self, take statement: Statement) -> Statement {
@@ -137,174 +208,190 @@ fn Writer.finished_line(edit self, take statement: Statement) -> Statement {
   statement
 }
 
-fn Writer.block(edit self, outer: [Text], depth: Int, in_loop: Bool) -> Block {
-  var names = copy outer, statements = List<Statement>()
+fn Writer.block(edit self, outer: [Variable], depth: Int, in_loop: Bool) -> Block {
+  var scope = copy outer, statements = List<Statement>()
   @end_line(" \{")
-  for _ in 0..@rng.between(0, 2) { statements.push(@statement(edit names, depth - 1, in_loop)) }
-  if @rng.chance(0.3) { statements.push(@finished_line(@jump(names, in_loop))) }
+  for _ in 0..@rng.between(0, 2) { statements.push(@statement(edit scope, depth - 1, in_loop)) }
+  if @rng.chance(0.3) { statements.push(@finished_line(@jump(scope, in_loop))) }
   Block { statements, end: @write("}") }
 }
 
-fn Writer.statement(edit self, edit names: List<Text>, depth: Int, in_loop: Bool) -> Statement {
+fn Writer.statement(edit self, edit scope: List<Variable>, depth: Int, in_loop: Bool) -> Statement {
   at = @here()
   action: Action = match @rng.below(if depth > 0 { 12 } else { 7 }) {
-    0 => return @finished_line(@declaration(edit names))
+    0 => return @finished_line(@declaration(edit scope))
     1 | 2 => {
-      name = @variable(names)
-      @write(" = ")
-      :assign(name, @expression(names))
+      target = scope[@rng.below(scope.size)]
+      @write("{target.name} = ")
+      :assign(target.name, @expression(scope, target.protocol))
     }
-    3 if @pick_helper() is some(helper) => :evaluate(@call(helper, names))
-    3..=6 => :evaluate(@method(names, @rng.below(endings.size)))
-    7 => @attempt(names, depth, in_loop)
+    3 if @pick_helper(_ => true) is some(helper) => :evaluate(@call(helper, scope))
+    3..=6 => :evaluate(@method(scope, @rng.below(endings.size)))
+    7 => @attempt(scope, depth, in_loop)
     8 if @has_cycles => {
       @write("while ")
-      :repeat(@condition(names), @block(names, depth, true))
+      :repeat(@condition(scope), @block(scope, depth, true))
     }
-    11 if @rng.chance(0.3) => :block(@block(names, depth, in_loop))
-    else => @choice(names, depth, in_loop)
+    11 if @rng.chance(0.3) => :block(@block(scope, depth, in_loop))
+    else => @choice(scope, depth, in_loop)
   }
 
   @finished_line(Statement { at, action })
 }
 
-fn Writer.declaration(edit self, edit names: List<Text>) -> Statement {
-  name = "v{@lines.size}"
+fn Writer.declaration(edit self, edit scope: List<Variable>) -> Statement {
+  name = "v{@here().line}"
   @write("let ")
   at = @write("{name} = ")
-  value = @expression(names)
-  names.push(name)
+  protocol = @pick_protocol()
+  value = @expression(scope, protocol)
+  scope.push(Variable { name, protocol })
   Statement { at, action: :declare(name, value) }
 }
 
-fn Writer.choice(edit self, names: [Text], depth: Int, in_loop: Bool) -> Action {
+fn Writer.choice(edit self, scope: [Variable], depth: Int, in_loop: Bool) -> Action {
   @write("if ")
-  condition = @condition(names)
-  if_true = @block(names, depth, in_loop)
+  condition = @condition(scope)
+  if_true = @block(scope, depth, in_loop)
   if @rng.chance(0.3) { return :choose(condition, if_true, none) }
   @write(" else ")
   if @rng.chance(0.8) {
-    return :choose(condition, if_true, @block(names, depth, in_loop))
+    return :choose(condition, if_true, @block(scope, depth, in_loop))
   }
 
-  else_if = Statement { at: @here(), action: @choice(names, depth, in_loop) }
+  else_if = Statement { at: @here(), action: @choice(scope, depth, in_loop) }
   :choose(condition, if_true, Block { statements: [else_if], end: @here() })
 }
 
-fn Writer.attempt(edit self, names: [Text], depth: Int, in_loop: Bool) -> Action {
+fn Writer.attempt(edit self, scope: [Variable], depth: Int, in_loop: Bool) -> Action {
   var handler: Block? = none, cleanup: Block? = none
   @write("try")
-  body = @block(names, depth, in_loop)
+  body = @block(scope, depth, in_loop)
   if @rng.chance(0.5) {
     @write(" catch")
-    handler = @block(names, depth, in_loop)
+    handler = @block(scope, depth, in_loop)
   }
 
   if handler is none or @rng.chance(0.5) {
     @write(" finally")
-    cleanup = @block(names, depth, in_loop)
+    cleanup = @block(scope, depth, in_loop)
   }
 
   :attempt(body, handler, cleanup)
 }
 
-fn Writer.jump(edit self, names: [Text], in_loop: Bool) -> Statement {
+fn Writer.jump(edit self, scope: [Variable], in_loop: Bool) -> Statement {
   match @rng.below(if in_loop { 4 } else { 2 }) {
-    0 => Statement { at: @write("throw "), action: :jump(:throw, @optional_data(names)) }
-    1 => @finish(names)
+    0 => Statement { at: @write("throw "), action: :jump(:throw, @optional_data(scope)) }
+    1 => @finish(scope)
     2 => Statement { at: @write("break"), action: :jump(:leave_loop, none) }
     else => Statement { at: @write("continue"), action: :jump(:repeat_loop, none) }
   }
 }
 
-fn Writer.finish(edit self, names: [Text]) -> Statement {
+fn Writer.finish(edit self, scope: [Variable]) -> Statement {
   at = @write("return ")
-  value = if @function == 1 { some(@expression(names)) } else { @optional_data(names) }
+  wanted = @signatures[@function].result
+  value = if wanted is not none { some(@expression(scope, wanted)) } else { @optional_data(scope) }
   Statement { at, action: :jump(:finish, value) }
 }
 
 // Parentheses are written only where they're needed. `binding` says how tightly the operator around
 // this condition binds: 0 for `or`, 1 for `and`, and 2 for `not`.
-fn Writer.condition(edit self, names: [Text], binding: Int = 0) -> Condition {
+fn Writer.condition(edit self, scope: [Variable], binding: Int = 0) -> Condition {
   match @rng.below(20) {
-    0 => @operation(names, binding, is_or: true)
-    1 => @operation(names, binding, is_or: false)
+    0 => @operation(scope, binding, is_or: true)
+    1 => @operation(scope, binding, is_or: false)
     2 | 3 => {
       @write("not ")
-      :negated(@condition(names, 2))
+      :negated(@condition(scope, 2))
     }
     4 => {
       value = @rng.chance(0.5)
       @write("{value}")
       :constant(value)
     }
-    5 | 6 => :value(@here(), @plain_data(names))
-    7..=10 => :value(@here(), @method(names, 2))
+    5 | 6 => :value(@here(), @expression(scope, none))
+    7..=10 => :value(@here(), @method(scope, 2))
     else => :unknown(@write("?"))
   }
 }
 
-fn Writer.operation(edit self, names: [Text], outer_binding: Int, is_or: Bool) -> Condition {
+fn Writer.operation(edit self, scope: [Variable], outer_binding: Int, is_or: Bool) -> Condition {
   binding = if is_or { 0 } else { 1 }
   if outer_binding > binding { @write("(") }
-  left = @condition(names, binding)
+  left = @condition(scope, binding)
   @write(if is_or { " or " } else { " and " })
-  right = @condition(names, binding)
+  right = @condition(scope, binding)
   if outer_binding > binding { @write(")") }
   if is_or { :either(left, right) } else { :both(left, right) }
 }
 
-fn Writer.pick_helper(edit self) -> Int? {
+// Picks a function that this one may call, and that its name would mean here.
+fn Writer.pick_helper(edit self, fits: fn(Signature) -> Bool) -> Int? {
   helper = @rng.between(1, function_count - 1)
-  if @has_cycles or helper > @function { helper } else { none }
+  signature = @signatures[helper]
+  is_meant = signature.file == @file or @signatures.count(each => each.name == signature.name) == 1
+  if is_meant and fits(signature) and (@has_cycles or helper > @function) { helper } else { none }
 }
 
-fn Writer.variable(edit self, names: [Text]) -> Text {
-  name = names[@rng.below(names.size)]
-  @write(name)
-  name
-}
+// Writes an expression whose value is an object of this protocol, or else plain data.
+fn Writer.expression(edit self, scope: [Variable], protocol: Int?) -> Expression {
+  if @has_room()
+      and @rng.chance(0.3)
+      and @pick_helper(each => each.result == protocol) is some(helper) {
+    return @call(helper, scope)
+  }
 
-// Writes an expression whose value is an object.
-fn Writer.expression(edit self, names: [Text]) -> Expression {
-  if @rng.chance(0.3) and @pick_helper() == 1 { return @call(1, names) }
-  if @rng.chance(0.75) and not names.is_empty() { return :variable(@variable(names)) }
+  id = protocol else return @plain_data(scope)
+  if @rng.chance(0.75) and @rng.choice(scope.filter(each => each.protocol == id)) is some(chosen) {
+    @write(chosen.name)
+    return :variable(chosen.name)
+  }
+
   can_throw = @rng.chance(0.2)
-  @write("P.")
-  :make(@write(if can_throw { "try_make()" } else { "make()" }), can_throw)
+  @write("{protocol_names[id]}.")
+  :make(@write(if can_throw { "try_make()" } else { "make()" }), id, can_throw)
 }
 
-fn Writer.call(edit self, helper: Int, names: [Text]) -> Expression {
-  at = @write("f{helper}(")
-  first = @expression(names)
-  @write(", ")
-  second = @expression(names)
+fn Writer.call(edit self, helper: Int, scope: [Variable]) -> Expression {
+  signature = copy @signatures[helper]
+  at = @write("{signature.name}(")
+  var arguments = List<Expression>()
+  for parameter in signature.parameters {
+    if not arguments.is_empty() { @write(", ") }
+    arguments.push(@expression(scope, parameter.protocol))
+  }
+
   @write(")")
-  :call(at, helper, [first, second])
+  :call(at, helper, arguments)
 }
 
-fn Writer.method(edit self, names: [Text], method: Int) -> Expression {
-  receiver: Expression = if @rng.chance(0.3) {
-    @expression(names)
+fn Writer.method(edit self, scope: [Variable], method: Int) -> Expression {
+  variable = scope[@rng.below(scope.size)]
+  var receiver = Expression.variable(variable.name)
+  if @rng.chance(0.3) {
+    receiver = @expression(scope, variable.protocol)
   } else {
-    :variable(@variable(names))
+    @write(variable.name)
   }
 
   @write(".")
   at = @write("m{method}(")
-  argument = @optional_data(names)
+  argument = @optional_data(scope)
   @write(")")
   :method(at, receiver, method, argument)
 }
 
-// Writes an expression whose value isn't an object.
-fn Writer.plain_data(edit self, names: [Text]) -> Expression {
-  if @rng.chance(0.3) and @pick_helper() == 2 { return @call(2, names) }
-  if @rng.chance(0.7) { return @method(names, @rng.below(endings.size)) }
+fn Writer.plain_data(edit self, scope: [Variable]) -> Expression {
+  if not scope.is_empty() and @has_room() and @rng.chance(0.5) {
+    return @method(scope, @rng.below(endings.size))
+  }
+
   @write(if @rng.chance(0.5) { "7" } else { `"text"` })
   :literal
 }
 
-fn Writer.optional_data(edit self, names: [Text]) -> Expression? {
-  if @rng.chance(0.1) { @plain_data(names) } else { none }
+fn Writer.optional_data(edit self, scope: [Variable]) -> Expression? {
+  if @rng.chance(0.1) { @expression(scope, none) } else { none }
 }
