@@ -11,6 +11,10 @@
   gets a new object in each branch, or whose old object was closed and let go, isn't ambiguous.
   A call in a `finally` block is one call, whichever way the block was entered. An ambiguous
   argument stays ambiguous inside the helper.
+- **Which objects on two paths are the same one?** Those that a function got from the same call,
+  where the latest is told apart from the older ones, which count as one. In a helper, it's the one
+  that was passed in the same state, as the same parameters. So the paths that a helper takes for
+  an open file aren't compared with those that it takes for a closed one.
 
 ## Rules that must always hold
 1. A call is accepted only if it's legal in every state that the object might be in.

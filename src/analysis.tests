@@ -279,6 +279,12 @@ test "a helper's result is ambiguous only while another path still holds the obj
   expect check_with("{either} let x = {copied} x.close()", same) == "1 uncertain_cleanup from 1"
 }
 
+test "a helper is judged for each state by itself" {
+  protocol_text = `protocol P { new make -> a state a { test -> true a end -> z } final state z { test -> false z } }`
+  helper = `fn finish(p: P) { let h = p if not p.test() { h = P.make() } h.end() }`
+  expect check_with("let p = P.make() if ? \{ p.end() } finish(p)", helper + protocol_text) == ""
+}
+
 test "an ambiguous reference is fine for other calls, and a sure one can still close" {
   either = "{two_files} let h = a if ? \{ h = b }"
   expect check_main("{either} h.read() a.close() b.close()") == ""

@@ -3,16 +3,17 @@ import ./lower
 import ./model { Event, Incident, Violation }
 import ./paths { Step }
 import ./program
-import ./random_programs
+import ./random_programs { Style }
 
 fn violation(finding: Finding) -> Violation {
-  kind: model.Kind = if finding.kind == :illegal_call { :illegal_call } else { :abandoned }
+  kind = model.Kind.from_name(finding.kind.name) else panic("the model knows every kind of report")
   Violation { kind, at: finding.at, origin: finding.origin }
 }
 
 fn is_event(step: Step) -> Bool {
   step.text.contains("creates it")
     or step.text.contains("condition")
+    or step.text.contains("doesn't count")
     or (step.text.contains(".m") and step.text.contains(" it "))
 }
 
@@ -23,76 +24,105 @@ fn is_followed(path: [Step], run: model.Run, incident: Incident) -> Bool {
   )
 
   creation = events.find_where(event => event.object is not none) else return false
-  tells(path.filter(is_event), events[creation..], events[creation].frame)
+  tells(path.filter(is_event), events[creation..], events[creation].frame, is_doubted: false)
 }
 
 // The steps may only leave out what happened in helpers that were called after the object was made.
-fn tells(steps: [Step], events: [Event], creating_frame: Int) -> Bool {
+// After a call that doesn't count, their states are no longer the real ones.
+fn tells(steps: [Step], events: [Event], creating_frame: Int, is_doubted: Bool) -> Bool {
   event = events.first() else return steps.is_empty()
-  is_told =
-    steps.first() is some(step) and step.at == event.at and step.text.ends_with(" {event.result}")
+  if steps.first() is some(step) and step.at == event.at {
+    is_uncounted = step.text.contains("doesn't count")
+    agrees = if is_uncounted {
+      event.is_ambiguous
+    } else {
+      step.text.ends_with(" {event.result}") or (is_doubted and event.object is not none)
+    }
 
-  (is_told and tells(steps[1..], events[1..], creating_frame))
-    or (event.frame > creating_frame and tells(steps, events[1..], creating_frame))
+    if agrees and tells(steps[1..], events[1..], creating_frame, is_doubted or is_uncounted) {
+      return true
+    }
+  }
+
+  event.frame > creating_frame and tells(steps, events[1..], creating_frame, is_doubted)
 }
 
-// Returns whether the model tried every run, so that false reports could be looked for too.
-fn compare(seed: Int, has_cycles: Bool, is_uniform: Bool, max_aliasings: Int) -> Bool {
-  sample = random_programs.generate(seed, has_cycles, is_uniform)
+// What a comparison was able to judge. If the model tried every run, false reports show too.
+data Coverage { is_exact: Bool, has_uncertain_cleanup: Bool }
+
+fn compare(seed: Int, style: Style, max_aliasings: Int = 32) -> Coverage {
+  sample = random_programs.generate(seed, style)
   verdict = model.judge(sample)
   graph = lower.build(program.parse(sample.texts))
   analyzed = analysis.run(graph, max_aliasings)
   found = collect(analyzed)
 
-  reported = Set.of(found.filter(each => each.kind != :uncertain_cleanup).map(violation))
+  reported = Set.of(found.map(violation))
   for run in verdict.runs {
-    for incident in run.incidents {
-      if not reported.has(incident.violation) {
-        panic("{incident.violation} is missed in:\n{sample.listing()}")
+    for Incident { violation: real, .. } in run.incidents {
+      is_outdone =
+        real.kind == :uncertain_cleanup and reported.has(Violation { ..real, kind: :abandoned })
+      if not reported.has(real) and not is_outdone {
+        panic("{real} is missed for seed {seed} in:\n{sample.listing()}")
       }
     }
   }
 
-  is_exact = verdict.is_complete and is_uniform
+  is_exact = verdict.is_complete and style.is_uniform
   for finding in found {
     path = paths.path_to(analyzed, finding)
     expect path[0].text.contains("creates it") and path[path.size - 1].at == finding.at
-    is_doubt = finding.kind == :uncertain_cleanup
     if finding.is_approximate(analyzed) { continue }
+    is_doubt = finding.kind == :uncertain_cleanup
     expect is_doubt == path.any(step => step.text.contains("doesn't count"))
-    if is_doubt or not is_exact { continue }
+    if not is_exact { continue }
     is_real = verdict.runs.any(run => run.incidents.any(incident => {
       incident.violation == violation(finding) and is_followed(path, run, incident)
     }))
 
     if not is_real {
-      panic("no run has the path to {violation(finding)} in:\n{sample.listing()}")
+      panic("no run has the path to {violation(finding)} for seed {seed} in:\n{sample.listing()}")
     }
   }
 
-  is_exact
+  Coverage { is_exact, has_uncertain_cleanup: found.any(each => each.kind == :uncertain_cleanup) }
 }
 
-test "no violation is missed" (seed: Int, has_cycles: Bool, is_uniform: Bool) {
-  _ = compare(seed, has_cycles, is_uniform, 32)
+test "no violation is missed" (seed: Int, style: Style) {
+  set_time_limit(120s)
+  _ = compare(seed, style)
 }
 
 test "each report's path is that of a real run" {
-  set_time_limit(120s)
+  set_time_limit(240s)
   first = each(0, 1000, 2000)
   var exact_count = 0
   for seed in first..first + 1000 {
-    if compare(seed, has_cycles: seed % 2 == 0, is_uniform: true, max_aliasings: 32) {
-      exact_count += 1
-    }
+    style = Style { has_cycles: seed % 2 == 0, is_uniform: true }
+    if compare(seed, style).is_exact { exact_count += 1 }
   }
 
   expect exact_count >= 334
 }
 
+test "a cleanup is uncertain just when a run finishes it through an ambiguous reference" {
+  set_time_limit(240s)
+  first = each(0, 750)
+  var judged_count = 0
+  for seed in first..first + 750 {
+    style = Style { has_cycles: seed % 2 == 0, is_uniform: seed % 5 > 0, is_tidy: true }
+    coverage = compare(seed, style)
+    if coverage.is_exact and coverage.has_uncertain_cleanup { judged_count += 1 }
+  }
+
+  expect judged_count >= 40
+}
+
 test "no violation is missed when paths are merged at the first chance" {
-  set_time_limit(120s)
-  for seed in 0..1500 {
-    _ = compare(seed, has_cycles: seed % 2 == 0, is_uniform: seed % 3 > 0, max_aliasings: 1)
+  set_time_limit(240s)
+  first = each(0, 750)
+  for seed in first..first + 750 {
+    style = Style { has_cycles: seed % 2 == 0, is_uniform: seed % 3 > 0, is_tidy: seed % 5 == 0 }
+    _ = compare(seed, style, max_aliasings: 1)
   }
 }

@@ -1,16 +1,19 @@
 // A slow and obvious judge of random programs. It runs one with real objects, once for each way
 // that its choices can go, and uses nothing of the checker's.
+//
+// Whether a reference is ambiguous depends on the other runs. So if any of them turns out to have
+// finished an object through such a reference, they're all made again with that knowledge.
 import ./random_programs { Block, Condition, Diagram, End, Expression, Jump, Sample, Statement }
 import ./source { Location }
 
-pub type Kind = illegal_call | abandoned
+pub type Kind = illegal_call | abandoned | uncertain_cleanup
 
 // `origin` is where the function that owns the object got it.
 pub data Violation { kind: Kind, at: Location, origin: Location }
 
 // A creation or a method call, with the state after it, or a condition, with its value. `frame`
 // numbers the calls of functions, in the order that they began.
-pub data Event { at: Location, frame: Int, object: Int?, result: Text }
+pub data Event { at: Location, frame: Int, object: Int?, result: Text, is_ambiguous: Bool = false }
 
 // A violation, with its object and the number of events that came before it.
 pub data Incident { violation: Violation, object: Int, event_count: Int }
@@ -22,10 +25,33 @@ pub data Verdict { runs: List<Run> = [], is_complete: Bool = true }
 
 // An object is judged while it has an origin. It loses that when it's let go, and one that an
 // unknown caller passed in never has one.
-data Thing { protocol: Int, state: Int, origin: Location? }
+data Thing {
+  protocol: Int,
+  state: Int,
+  origin: Location?,
+  is_older: Bool = false,  // The call at its origin has run again since.
+  // The states that it would be in if some ambiguous calls that finished it hadn't counted.
+  doubts: List<Int> = [],
+}
 
-// A variable, or a temporary if it has no name.
-data Reference { name: Text = "", object: Int }
+// What makes objects of different runs the same one, to the function that has them.
+type Identity = own(origin: Location, is_older: Bool) | passed(state: Int, names: List<Text>)
+
+// A call's receiver or argument, as it concerns one object.
+data Use { at: Location, position: Int, identity: Identity }
+
+// What the runs so far have shown about uses.
+data Survey {
+  disputed: Set<Use> = Set(),  // The function held the object, but the reference meant another.
+  finishing: Set<Use> = Set(),
+}
+
+// A variable, or a temporary if it has no name. `passed_by` has the arguments, in the calls that
+// are under way, which it's a copy of.
+data Reference { name: Text = "", object: Int, passed_by: List<Use> = [] }
+
+// A call of a function. The references from `base` on are its own.
+data Frame { number: Int = 0, base: Int = 0, passed: Map<Int, Identity> = Map() }
 
 // A jump or an error that's on its way out.
 data Signal { jump: Jump, at: Location, returned: Reference? = none }
@@ -36,10 +62,12 @@ data Choice { taken: Int, count: Int }
 
 type Machine {
   sample: read Sample,
+  ambiguous: read Set<Use>,  // What an earlier round of runs found.
+  survey: Survey,
   choices: List<Choice>,
   choices_made: Int = 0,
   steps: Int = 0,
-  frame: Int = 0,
+  frame: Frame = Frame {},
   things: List<Thing> = [],
   stack: List<Reference> = [],
   run: Run = Run {},
@@ -49,13 +77,23 @@ const max_choices = 9
 const max_steps = 24
 
 pub fn judge(sample: Sample) -> Verdict {
-  var verdict = Verdict {}
+  (verdict, survey) = run_all(sample, Set())
+  if survey.finishing.has_any(survey.disputed) {
+    run_all(sample, survey.disputed).0
+  } else {
+    verdict
+  }
+}
+
+fn run_all(sample: Sample, ambiguous: Set<Use>) -> (Verdict, Survey) {
+  var verdict = Verdict {}, survey = Survey {}
   for function in 0..sample.functions.size {
     var choices = List<Choice>()
     loop {
-      var machine = Machine { sample, choices }
+      var machine = Machine { sample, ambiguous, survey, choices }
       if not machine.start(function) { verdict.is_complete = false }
-      verdict.runs.push(machine.run)
+      verdict.runs.push(take machine.run)
+      survey = take machine.survey
 
       // Count up through the choices, as an odometer does.
       choices = machine.choices
@@ -65,7 +103,7 @@ pub fn judge(sample: Sample) -> Verdict {
     }
   }
 
-  verdict
+  (verdict, survey)
 }
 
 // Returns whether the run came to its end.
@@ -96,8 +134,14 @@ fn Machine.spend_step(edit self) {
 
 fn Machine.diagram(self, object: Int) -> read Diagram { @sample.diagrams[@things[object].protocol] }
 
-fn Machine.note(edit self, at: Location, object: Int?, take result: Text) {
-  @run.events.push(Event { at, frame: @frame, object, result })
+fn Machine.note(
+  edit self,
+  at: Location,
+  object: Int?,
+  take result: Text,
+  is_ambiguous: Bool = false,
+) {
+  @run.events.push(Event { at, frame: @frame.number, object, result, is_ambiguous })
 }
 
 fn Machine.blame(edit self, object: Int, kind: Kind, at: Location) {
@@ -111,16 +155,52 @@ fn Machine.let_go(edit self, size: Int, at: Location, kept: Reference? = none) {
   @stack.truncate(size)
   for id in 0..@things.size {
     if id == kept?.object or @stack.any(each => each.object == id) { continue }
-    if not @diagram(id).is_final[@things[id].state] { @blame(id, :abandoned, at) }
+    if not @diagram(id).is_final[@things[id].state] {
+      @blame(id, :abandoned, at)
+    } else if @things[id].doubts.any(state => not @diagram(id).is_final[state]) {
+      @blame(id, :uncertain_cleanup, at)
+    }
+
     @things[id].origin = none
+  }
+}
+
+fn Machine.identity(self, object: Int) -> Identity? {
+  origin = try @things[object].origin
+  @frame.passed.get(object) else Identity.own(origin, @things[object].is_older)
+}
+
+// Records that a call's reference means none of the other objects that the function holds. Returns
+// the uses that would make it ambiguous for its own object, if another run disputed one of them.
+fn Machine.use(edit self, at: Location, position: Int, reference: Reference) -> List<Use> {
+  for other in @stack[@frame.base..].filter(each => each.object != reference.object) {
+    if @identity(other.object) is some(identity) {
+      @survey.disputed.add(Use { at, position, identity })
+    }
+  }
+
+  identity = @identity(reference.object) else return []
+  reference.passed_by + [Use { at, position, identity }]
+}
+
+// The call at `at` has run again, so what the function got from it before is older now.
+fn Machine.age(edit self, at: Location, thing_count: Int) {
+  for id in 0..thing_count {
+    is_own = not @frame.passed.has(id) and @stack[@frame.base..].any(each => each.object == id)
+    if is_own and @things[id].origin == at { @things[id].is_older = true }
   }
 }
 
 fn Machine.call(edit self, function: Int, parameters: [Reference]) -> Reference?
     fails Signal | CutShort {
   @spend_step()
-  (size, caller) = (@stack.size, @frame)
-  @frame = @steps
+  size = @stack.size
+  passed = Map.of(parameters, parameter => {
+    names = parameters.filter(each => each.object == parameter.object).map(each => each.name)
+    (parameter.object, Identity.passed(@things[parameter.object].state, names))
+  })
+
+  caller = replace(edit @frame, Frame { number: @steps, base: size, passed })
   @stack.extend(parameters)
   body = @sample.functions[function].body
   signal = @signal_from(body)
@@ -248,30 +328,18 @@ fn Machine.evaluate(edit self, value: Expression) -> Value fails Signal | CutSho
     :literal => :plain
     :variable(name) => :object(@stack[@position_of(name)])
     :make(at, protocol, can_throw) => {
+      @age(at, @things.size)
       if can_throw and @choose(2) == 1 { fail Signal { jump: :throw, at } }
       state = if can_throw { @sample.diagrams[protocol].second_start } else { 0 }
       @things.push(Thing { protocol, state, origin: at })
       @note(at, @things.size - 1, "s{state}")
       @hold(Reference { object: @things.size - 1 })
     }
-    :call(at, function, arguments) => {
-      var passed = List<Reference>()
-      for index, argument in arguments {
-        :object(reference) = @evaluate(argument) else continue
-        name = @sample.functions[function].signature.parameters[index].name
-        passed.push(Reference { ..reference, name })
-      }
-
-      first_made_inside = @things.size
-      returned = @call(function, passed) catch Signal(_) { fail Signal { jump: :throw, at } }
-      reference = returned else return :plain
-      if reference.object >= first_made_inside { @things[reference.object].origin = at }
-      @hold(reference)
-    }
+    :call(at, function, arguments) => @call_helper(at, function, arguments)
     :method(at, receiver, method, argument) => {
       reference = @object(receiver)
       if argument is some(given) { _ = @evaluate(given) }
-      match @method(reference.object, method, at) {
+      match @method(reference, method, at) {
         :returns => :plain
         :yes => :answer(true)
         :no => :answer(false)
@@ -281,17 +349,65 @@ fn Machine.evaluate(edit self, value: Expression) -> Value fails Signal | CutSho
   }
 }
 
-fn Machine.method(edit self, id: Int, method: Int, at: Location) -> End {
-  @spend_step()
-  thing = @things[id]
-  var arrows = copy @diagram(id).arrows[method][thing.state]
-  if arrows.is_empty() { @blame(id, :illegal_call, at) }
-  if thing.origin is none or arrows.is_empty() {
-    arrows = random_programs.endings[method].map(end => (end, thing.state))
+fn Machine.call_helper(edit self, at: Location, function: Int, arguments: [Expression]) -> Value {
+  var passed = List<Reference>()
+  for index, argument in arguments {
+    :object(reference) = @evaluate(argument) else continue
+    name = @sample.functions[function].signature.parameters[index].name
+    passed.push(Reference { ..reference, name })
   }
 
+  for position, edit reference in passed { reference.passed_by = @use(at, position, reference) }
+  first_made_inside = @things.size
+  @age(at, first_made_inside)
+  returned = @call(function, passed) catch Signal(_) { fail Signal { jump: :throw, at } }
+  var reference = returned else return :plain
+  _ = reference.passed_by.pop()
+  if reference.object >= first_made_inside {
+    @things[reference.object].origin = at
+    @things[reference.object].is_older = false
+  }
+
+  @hold(reference)
+}
+
+// The arrows that a call may follow from a state. An illegal one changes nothing.
+fn Machine.arrows(self, id: Int, method: Int, state: Int) -> List<(End, Int)> {
+  arrows = @diagram(id).arrows[method][state]
+  if @things[id].origin is not none and not arrows.is_empty() { return arrows }
+  random_programs.endings[method].map(end => (end, state))
+}
+
+fn Machine.method(edit self, receiver: Reference, method: Int, at: Location) -> End {
+  @spend_step()
+  id = receiver.object
+  thing = copy @things[id]
+  is_final = copy @diagram(id).is_final
+  uses = @use(at, 0, receiver)
+  is_ambiguous = uses.any(use => @ambiguous.has(use))
+  if @diagram(id).arrows[method][thing.state].is_empty() { @blame(id, :illegal_call, at) }
+  arrows = @arrows(id, method, thing.state)
   (end, state) = arrows[@choose(arrows.size)]
-  @things[id].state = state
-  @note(at, id, "s{state}")
+
+  var doubts = List<Int>()
+  if not is_final[thing.state] and is_final[state] {
+    @survey.finishing.extend(uses)
+    if is_ambiguous { doubts.push(thing.state) }
+  }
+
+  for from in thing.doubts {
+    for (_, to) in @arrows(id, method, from).filter(arrow => arrow.0 == end) {
+      doubts.push_unique(to)
+
+      // Unless the diagram is uniform, a helper may have other paths for this state than it has for
+      // the real one, so the runs don't tell whether the call would be ambiguous.
+      is_doubted_again =
+        is_ambiguous and @sample.style.is_uniform and not is_final[from] and is_final[to]
+      if is_doubted_again { doubts.push_unique(from) }
+    }
+  }
+
+  @things[id] = Thing { ..thing, state, doubts }
+  @note(at, id, "s{state}", is_ambiguous)
   end
 }

@@ -51,13 +51,26 @@ pub data Signature { name: Text, file: Int, parameters: List<Variable>, result: 
 pub data Function { signature: Signature, body: Block }
 
 // The two protocols use the same names for their states and methods, so that a mix-up would show.
-pub data Sample { texts: List<Text>, diagrams: List<Diagram>, functions: List<Function> }
+pub data Sample {
+  texts: List<Text>,
+  diagrams: List<Diagram>,
+  style: Style,
+  functions: List<Function>,
+}
 
 pub fn Sample.listing(self) -> Text { @texts.join("// The next file\n") }
 
+pub data Style {
+  has_cycles: Bool,  // Loops and recursion.
+  is_uniform: Bool,  // A method can end in the same ways in each state where it's legal.
+  // m0 always finishes an object, and functions end by calling it. Otherwise most objects are
+  // abandoned, which hides an uncertain cleanup.
+  is_tidy: Bool = false,
+}
+
 type Writer {
   rng: random.Rng,
-  has_cycles: Bool,
+  style: Style,
   files: List<List<Text>>,  // The lines of each.
   file: Int = 0,
   signatures: List<Signature> = [],
@@ -76,19 +89,18 @@ table prefix(end: End) -> Str {
   :throws  => "throws "
 }
 
-// Without `has_cycles` there are no loops and no recursion. If `is_uniform`, a method can end in
-// the same ways in each state where it's legal.
-pub fn generate(seed: Int, has_cycles: Bool, is_uniform: Bool) -> Sample {
+pub fn generate(seed: Int, style: Style) -> Sample {
   var rng = random.new(seed)
   files: List<List<Text>> = List.filled(rng.between(1, 3), [""])
-  var writer = Writer { rng, has_cycles, files }
+  var writer = Writer { rng, style, files }
   for _ in 0..function_count { writer.signatures.push(writer.signature()) }
-  first = writer.diagram(0, is_uniform)
+  first = writer.diagram(0)
   functions = List.filled_by(function_count, function => writer.function(function))
-  second = writer.diagram(1, is_uniform)
+  second = writer.diagram(1)
   Sample {
     texts: writer.files.map(lines => lines.join("\n")),
     diagrams: [first, second],
+    style,
     functions,
   }
 }
@@ -113,7 +125,7 @@ fn Writer.end_line(edit self, text: Str = "") {
   @files[@file].push("")
 }
 
-fn Writer.diagram(edit self, protocol: Int, is_uniform: Bool) -> Diagram {
+fn Writer.diagram(edit self, protocol: Int) -> Diagram {
   var diagram = Diagram {
     is_final: [@rng.chance(0.3), @rng.chance(0.3), true],
     second_start: @rng.below(state_count),
@@ -127,7 +139,7 @@ fn Writer.diagram(edit self, protocol: Int, is_uniform: Bool) -> Diagram {
       var arrows = List<(End, Int)>()
       is_legal = state == surely_legal or @rng.chance(0.6)
       for end in ends {
-        if is_legal and (is_uniform or state == surely_legal or @rng.chance(0.6)) {
+        if is_legal and (@style.is_uniform or state == surely_legal or @rng.chance(0.6)) {
           for _ in 0..@rng.between(1, 2) { arrows.push((end, @rng.below(state_count))) }
         }
       }
@@ -136,6 +148,10 @@ fn Writer.diagram(edit self, protocol: Int, is_uniform: Bool) -> Diagram {
     }
 
     diagram.arrows.push(by_state)
+  }
+
+  if @style.is_tidy {
+    diagram.arrows[0] = List.filled(state_count, [(:returns, state_count - 1)])
   }
 
   @file = @rng.below(@files.size)
@@ -196,7 +212,12 @@ fn Writer.function(edit self, function: Int) -> Function {
   parameters = signature.parameters.map(each => each.name + annotation(": ", each.protocol))
   @end_line("fn {signature.name}({parameters.join(", ")}){annotation(" -> ", signature.result)} \{")
   while scope.size < 2 { statements.push(@finished_line(@declaration(edit scope))) }
-  for _ in 0..@rng.between(1, 4) { statements.push(@statement(edit scope, 2, false)) }
+  for _ in 0..@rng.between(1, if @style.is_tidy { 2 } else { 4 }) {
+    if @rng.chance(if @style.is_tidy { 0.3 } else { 0.1 }) { statements.push(@shuffle(scope)) }
+    statements.push(@statement(edit scope, if @style.is_tidy { 1 } else { 2 }, false))
+  }
+
+  if @style.is_tidy { statements.push(@tidy_up(scope)) }
   if signature.result is not none { statements.push(@finished_line(@finish(scope))) }
   end = @here()
   @end_line("}")
@@ -211,6 +232,7 @@ fn Writer.finished_line(edit self, take statement: Statement) -> Statement {
 fn Writer.block(edit self, outer: [Variable], depth: Int, in_loop: Bool) -> Block {
   var scope = copy outer, statements = List<Statement>()
   @end_line(" \{")
+  if @style.is_tidy and @rng.chance(0.3) { statements.extend(@swap(scope)) }
   for _ in 0..@rng.between(0, 2) { statements.push(@statement(edit scope, depth - 1, in_loop)) }
   if @rng.chance(0.3) { statements.push(@finished_line(@jump(scope, in_loop))) }
   Block { statements, end: @write("}") }
@@ -228,7 +250,7 @@ fn Writer.statement(edit self, edit scope: List<Variable>, depth: Int, in_loop: 
     3 if @pick_helper(_ => true) is some(helper) => :evaluate(@call(helper, scope))
     3..=6 => :evaluate(@method(scope, @rng.below(endings.size)))
     7 => @attempt(scope, depth, in_loop)
-    8 if @has_cycles => {
+    8 if @style.has_cycles => {
       @write("while ")
       :repeat(@condition(scope), @block(scope, depth, true))
     }
@@ -244,9 +266,57 @@ fn Writer.declaration(edit self, edit scope: List<Variable>) -> Statement {
   @write("let ")
   at = @write("{name} = ")
   protocol = @pick_protocol()
-  value = @expression(scope, protocol)
+  is_fresh = @style.is_tidy and @rng.chance(0.5)
+  value = @expression(if is_fresh { [] } else { scope[..] }, protocol)
   scope.push(Variable { name, protocol })
   Statement { at, action: :declare(name, value) }
+}
+
+// Swaps leave references ambiguous without abandoning anything, which other statements seldom do.
+fn Writer.swap(edit self, scope: [Variable]) -> List<Statement> {
+  first = scope[@rng.below(scope.size)]
+  second = @rng.choice(scope.filter(each => each.protocol == first.protocol and each != first))
+    else return []
+
+  spare = "t{@here().line}"
+  @write("let ")
+  var statements: List<Statement> = [
+    Statement {
+      at: @write("{spare} = {first.name}"),
+      action: :declare(spare, :variable(first.name)),
+    },
+  ]
+
+  for (to, from) in [(first.name, second.name), (second.name, spare)] {
+    @write("; ")
+    statements.push(Statement { at: @write("{to} = {from}"), action: :assign(to, :variable(from)) })
+  }
+
+  @end_line()
+  statements
+}
+
+fn Writer.shuffle(edit self, scope: [Variable]) -> Statement {
+  at = @write("if ")
+  condition = Condition.unknown(@write("? \{ "))
+  body = Block { statements: @swap(scope), end: @write("}") }
+  @finished_line(Statement { at, action: :choose(condition, body, none) })
+}
+
+fn Writer.tidy_up(edit self, scope: [Variable]) -> Statement {
+  at = @write("try")
+  body = @block(scope, 1, false)
+  @end_line(" finally \{")
+  var statements = List<Statement>()
+  for variable in scope {
+    if @rng.chance(0.2) { continue }
+    start = @write("{variable.name}.")
+    call = Expression.method(@write("m0()"), :variable(variable.name), 0, none)
+    statements.push(@finished_line(Statement { at: start, action: :evaluate(call) }))
+  }
+
+  cleanup = Block { statements, end: @write("}") }
+  @finished_line(Statement { at, action: :attempt(body, none, cleanup) })
 }
 
 fn Writer.choice(edit self, scope: [Variable], depth: Int, in_loop: Bool) -> Action {
@@ -332,7 +402,11 @@ fn Writer.pick_helper(edit self, fits: fn(Signature) -> Bool) -> Int? {
   helper = @rng.between(1, function_count - 1)
   signature = @signatures[helper]
   is_meant = signature.file == @file or @signatures.count(each => each.name == signature.name) == 1
-  if is_meant and fits(signature) and (@has_cycles or helper > @function) { helper } else { none }
+  if is_meant and fits(signature) and (@style.has_cycles or helper > @function) {
+    helper
+  } else {
+    none
+  }
 }
 
 // Writes an expression whose value is an object of this protocol, or else plain data.
