@@ -11,7 +11,7 @@ fn Analysis.weigh_reference(edit self, id: VisitId, slot: flow.Slot) -> rules.Me
   object = @object_of(id)
   link = object.holders.link(slot)
   use = Use {
-    summary: @visits[id].summary,
+    summary: @visit(id).summary,
     call: @node_of(id).original,
     origin: object.origin,
     slot,
@@ -26,5 +26,5 @@ fn Analysis.weigh_reference(edit self, id: VisitId, slot: flow.Slot) -> rules.Me
 fn Analysis.dispute(edit self, use: Use) {
   if not @disputed.add(use) { return }
   trusting = @trusted_by.get(use) else return
-  for id in trusting.keys() { @wake(id) }
+  for id in trusting.keys() { @work.wake(id) }
 }

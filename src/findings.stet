@@ -1,6 +1,7 @@
 // Picks the faults to report: one for each object and place, in the order of the source.
-import ./analysis { Analysis, FaultKind, VisitId }
+import ./analysis { Analysis, FaultKind }
 import ./source { Location }
+import ./worklist { SummaryId, VisitId }
 
 pub data Finding {
   kind: FaultKind,
@@ -44,13 +45,13 @@ data Owners {
 }
 
 fn find_owners(analyzed: Analysis, faulty: VisitId) -> Owners {
-  var owners = Owners {}, seen = Set<analysis.SummaryId>(), waiting = Deque<VisitId>()
+  var owners = Owners {}, seen = Set<SummaryId>(), waiting = Deque<VisitId>()
   waiting.push_back(faulty)
   while waiting.pop_front() is some(id) {
     if analyzed.object_of(id).origin is :local(node, _) {
       owners.roots.push((id, analyzed.graph.nodes[node].at))
-    } else if seen.add(analyzed.visits[id].summary) {
-      for caller in analyzed.summaries[analyzed.visits[id].summary].real_callers {
+    } else if seen.add(analyzed.visit(id).summary) {
+      for caller in analyzed.summaries[analyzed.visit(id).summary].real_callers {
         if caller == faulty or owners.next.has(caller) { continue }
         owners.next[caller] = id
         waiting.push_back(caller)

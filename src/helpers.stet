@@ -1,9 +1,6 @@
 // Summarizes helper functions, and applies their summaries where they're called.
 part of analysis
 
-// A position in an analysis's list of summaries.
-pub type SummaryId = Int
-
 // How a function is entered. Without an object, the summary says whether the function can return
 // or throw at all, and what new objects it returns.
 pub data Entry { function: FunctionId, given: Given? = none }
@@ -46,7 +43,13 @@ fn Analysis.summary_for(edit self, entry: Entry) -> SummaryId {
   @summaries.push(Summary {})
   @summary_ids[entry] = summary
   node = @graph.functions[entry.function].entry
-  @admit(Visit { summary, node, object: entry.given.map(given => given.object()), arrival: none })
+  @work.admit(Visit {
+    summary,
+    node,
+    object: entry.given.map(given => given.object()),
+    arrival: none,
+  })
+
   summary
 }
 
@@ -69,10 +72,10 @@ fn Analysis.consult(
 }
 
 fn Analysis.add_exit(edit self, id: VisitId, exit: Exit) {
-  edit summary = @summaries[@visits[id].summary]
+  edit summary = @summaries[@visit(id).summary]
   if summary.exits.has(exit) { return }
   summary.exits[exit] = id
-  for caller in summary.callers.keys() { @wake(caller) }
+  for caller in summary.callers.keys() { @work.wake(caller) }
 }
 
 fn Analysis.leave_function(
@@ -97,7 +100,7 @@ fn Analysis.leave_function(
 fn Analysis.pass_by_helper(edit self, id: VisitId, call: flow.HelperCall) {
   for exit, _ in @consult(id, Entry { function: call.function }) {
     if exit.state is none {
-      @advance(Arrival { from: id, ending: exit.ending }, @visits[id].object)
+      @advance(Arrival { from: id, ending: exit.ending }, @visit(id).object)
     }
   }
 }
@@ -116,17 +119,20 @@ fn Analysis.call_helper(edit self, id: VisitId, call: flow.HelperCall, object: O
   }
 
   if parameters.is_empty() { return @pass_by_helper(id, call) }
-  for exit, last in @consult(id, object.entry(call, parameters), object.is_doubted) {
-    @resume(id, call, exit, last, object.after(exit))
+  for exit, last in @consult(id, entry_for(object, call, parameters), object.is_doubted) {
+    @resume(id, call, exit, last, object_after(object, exit))
   }
 }
 
-fn Object.entry(self, call: flow.HelperCall, parameters: Holders) -> Entry {
-  Entry { function: call.function, given: Given { protocol: @protocol, state: @state, parameters } }
+fn entry_for(object: Object, call: flow.HelperCall, parameters: Holders) -> Entry {
+  Entry {
+    function: call.function,
+    given: Given { protocol: object.protocol, state: object.state, parameters },
+  }
 }
 
-fn Object.after(self, exit: Exit) -> Object {
-  Object { ..self, state: exit.state else panic("a given object is followed to every exit") }
+fn object_after(object: Object, exit: Exit) -> Object {
+  Object { ..object, state: exit.state else panic("a given object is followed to every exit") }
 }
 
 // Goes on in the caller with an object that has come out of a helper, at the visit `last`.

@@ -1,10 +1,11 @@
 // Tells how an object got from its creation to a fault.
-import ./analysis { Analysis, Arrival, Object, VisitId }
+import ./analysis { Analysis }
 import ./findings { Finding }
 import ./flow { Node }
 import ./holders { Link }
 import ./protocol { Ending }
 import ./source { Location }
+import ./worklist { Arrival, Object, VisitId }
 
 // `depth` counts the helpers that the path is inside.
 pub data Step { at: Location, depth: Int, text: Text }
@@ -47,7 +48,7 @@ fn Teller.plan_step(edit self, id: VisitId, depth: Int, take text: Text) {
 // Plans the object's visits up to `last`, since it was made or was passed to this function.
 fn Teller.plan_history(edit self, last: VisitId, depth: Int) {
   var id = last
-  while @analyzed.visits[id].object is not none and @analyzed.visits[id].arrival is some(arrival) {
+  while @analyzed.visit(id).object is not none and @analyzed.visit(id).arrival is some(arrival) {
     @tasks.push(:arrive(id, depth))
     id = arrival.from
   }
@@ -55,12 +56,12 @@ fn Teller.plan_history(edit self, last: VisitId, depth: Int) {
 
 fn Teller.plan_arrival(edit self, id: VisitId, depth: Int) {
   analyzed = @analyzed
-  arrival = analyzed.visits[id].arrival else panic("a history has only visits with an arrival")
+  arrival = analyzed.visit(id).arrival else panic("a history has only visits with an arrival")
   after = analyzed.object_of(id)
   if describe(analyzed, arrival, after) is some(text) { @plan_step(arrival.from, depth, text) }
 
   exit = arrival.helper_exit else return
-  before = analyzed.visits[arrival.from].object else return @plan_history(exit, depth + 1)
+  before = analyzed.visit(arrival.from).object else return @plan_history(exit, depth + 1)
   is_uneventful = arrival.ending == :returns
     and before.state == after.state
     and before.is_doubted == after.is_doubted
@@ -86,7 +87,7 @@ table link_verb(link: Link) -> Str {
 // Describes the step that led to `after`, unless it's of no interest.
 fn describe(analyzed: Analysis, arrival: Arrival, after: Object) -> Text? {
   node = analyzed.node_of(arrival.from)
-  before = analyzed.visits[arrival.from].object else {
+  before = analyzed.visit(arrival.from).object else {
     verb = if node.operation is :create(_) { "creates" } else { "returns" }
     return "`{node.text}` {verb} it in state {analyzed.state_of(after).name}"
   }

@@ -1,8 +1,9 @@
 // Writes out what each helper does to objects, with arrows like those of a protocol.
-import ./analysis { Analysis, Entry, Exit, SummaryId }
+import ./analysis { Analysis, Entry, Exit }
 import ./flow { Parameter }
 import ./program { FunctionId }
 import ./protocol { Protocol, StateId }
+import ./worklist { SummaryId }
 
 // What a function does with a parameter's object that comes in a certain state.
 data Row { parameter: Parameter, state: StateId, summary: SummaryId }
@@ -42,7 +43,7 @@ fn with_illegal_calls(analyzed: Analysis) -> Set<SummaryId> {
   var waiting =
     analyzed.faults.filter(fault => fault.kind == :illegal_call).map(fault => fault.visit)
   while waiting.pop() is some(id) {
-    summary = analyzed.visits[id].summary
+    summary = analyzed.visit(id).summary
     if analyzed.object_of(id).origin == :passed and found.add(summary) {
       waiting.extend(analyzed.summaries[summary].real_callers.keys())
     }

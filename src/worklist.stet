@@ -1,0 +1,233 @@
+// The visits that objects pay to nodes, and which of them have yet to be stepped.
+import ./flow { NodeId }
+import ./holders { Holders }
+import ./program { ProtocolId }
+import ./protocol { Ending, StateId }
+
+// A position in an analysis's list of summaries.
+pub type SummaryId = Int
+
+// A position in the list of visits.
+pub type VisitId = Int
+
+// Where the current function got an object: from its caller, who goes on holding it, or from a
+// call of its own to a constructor or a helper, which is named by its original node. It's older if
+// that call has run again since.
+pub type Origin = passed | local(NodeId, is_older: Bool)
+
+pub data Object {
+  origin: Origin,
+  protocol: ProtocolId,
+  state: StateId,
+  holders: Holders,
+  // It was finished on this path, but through an ambiguous reference, so it's followed as if it
+  // hadn't been. All that matters then is whether a later call finishes it.
+  is_doubted: Bool = false,
+  is_merged: Bool = false,  // Its path stands for several, and may not be one that can happen.
+}
+
+// An object as it is just before a node runs. A visit without an object only says that the node
+// can be reached, and objects are created from those.
+pub data Visit { summary: SummaryId, node: NodeId, object: Object?, arrival: Arrival? }
+
+// How a visit was first reached: the visit before it, and how that one's node ended. If the object
+// went through a helper or came out of one, `helper_exit` is its last visit there.
+pub data Arrival {
+  from: VisitId,
+  ending: Ending,
+  helper_exit: VisitId? = none,
+  is_uncounted: Bool = false,  // The call's ambiguous receiver was taken to mean another object.
+}
+
+// The visits that objects of one origin pay to one node are compared with each other.
+data Site { summary: SummaryId, node: NodeId, origin: Origin? }
+
+pub type Worklist {
+  pub readonly visits: List<Visit> = [],
+  max_aliasings: Int,
+  superseded: Set<VisitId> = Set(),  // These were merged into another, and needn't be stepped.
+  visits_at: Map<Site, List<VisitId>> = Map(),
+  // Earlier nodes go first, so that all the ways into a node tend to be known before it's left.
+  waiting: Heap<(NodeId, VisitId)> = Heap(),
+}
+  claim every id in @superseded { id < @visits.size }
+  claim every site, ids in @visits_at {
+    every id in ids {
+      0 <= id < @visits.size and @visits[id].site() == site and not @superseded.has(id)
+    }
+  }
+
+// Returns whether following one object makes it needless to follow another.
+pub spec fn stands_for(known: Object?, found: Object?) -> Bool {
+  (some(a), some(b)) = (known, found) else return known is none and found is none
+  a.origin == b.origin
+    and a.protocol == b.protocol
+    and a.state == b.state
+    and (b.is_doubted or not a.is_doubted)
+    and every slot: flow.Slot {
+      a.holders.link(slot) == :maybe or a.holders.link(slot) == b.holders.link(slot)
+    }
+}
+
+// A visit is live unless it was merged into another.
+pub spec fn Worklist.is_live(self, id: VisitId) -> Bool {
+  0 <= id < @visits.size and not @superseded.has(id)
+}
+
+// A live visit is at rest unless it's waiting to be stepped.
+pub spec fn Worklist.is_at_rest(self, id: VisitId) -> Bool {
+  opaque
+  @is_live(id) and not any each in @waiting.items() { each.1 == id }
+}
+
+// Returns whether a live visit stands for this object at this node.
+pub spec fn Worklist.reaches(self, summary: SummaryId, node: NodeId, object: Object?) -> Bool {
+  opaque
+  any id, visit in @visits {
+    @is_live(id)
+      and visit.summary == summary
+      and visit.node == node
+      and stands_for(visit.object, object)
+  }
+}
+
+// Nothing that was reached has been forgotten, and no visit has stopped waiting.
+pub spec fn Worklist.extends(self, earlier: Worklist) -> Bool {
+  earlier.visits.is_prefix_of(@visits)
+    and every id: VisitId {
+      if @is_at_rest(id) { earlier.is_at_rest(id) }
+    }
+    and every summary: SummaryId, node: NodeId, object: Object? {
+      if earlier.reaches(summary, node, object) { @reaches(summary, node, object) }
+    }
+}
+
+// An object in one state may reach a node with `max_aliasings` sets of holders before they're
+// merged. With no such bound, each optional alias would double the work.
+pub fn Worklist.new(max_aliasings: Int) -> Worklist {
+  claim every id: VisitId { not result.is_at_rest(id) }
+
+  Worklist { max_aliasings }
+}
+
+// Records a visit, unless an earlier one already stands for it.
+pub fn Worklist.admit(edit self, take visit: Visit) {
+  claim @reaches(old visit.summary, old visit.node, old visit.object)
+  claim @extends(old self)
+
+  site = visit.site()
+  id = @visits.size
+  edit others = @visits_at.get_or_insert(site, [])
+  if others.any(other => covers(@visits[other].object, visit.object)) { return }
+  if others.size >= @max_aliasings and edit visit.object is some(object) {
+    crowd = others.filter(other => object.is_like(@visits[other].object))
+    if crowd.size >= @max_aliasings {
+      object.absorb(@visits, crowd)
+      @superseded.extend(crowd)
+      others.retain(other => not crowd.has(other))
+    }
+  }
+
+  others.push(id)
+  @waiting.push((visit.node, id), (a, b) => a < b)
+  @visits.push(visit)
+  prove every other, each in (old self).visits {
+    if (old self).is_live(other) and not @is_live(other) {
+      each.summary == @visits[id].summary
+        and each.node == @visits[id].node
+        and stands_for(@visits[id].object, each.object)
+    }
+  }
+
+  proof merging_loses_nothing(old self, self)
+}
+
+// Has a visit stepped again.
+pub fn Worklist.wake(edit self, id: VisitId) {
+  claim not @is_at_rest(id) and @extends(old self)
+
+  @waiting.push((@visits[id].node, id), (a, b) => a < b)
+}
+
+// Takes out a visit that's waiting to be stepped.
+pub fn Worklist.next(edit self) -> VisitId? {
+  claim every id: VisitId {
+    if @is_at_rest(id) { id == result or (old self).is_at_rest(id) }
+  }
+
+  claim if result is none {
+    every id: VisitId { @is_at_rest(id) == @is_live(id) }
+  }
+
+  claim identical(@visits, old @visits)
+  claim every summary: SummaryId, node: NodeId, object: Object? {
+    @reaches(summary, node, object) == (old self).reaches(summary, node, object)
+  }
+
+  while @waiting.pop((a, b) => a < b) is some(next) {
+    is_woken_again = @waiting.peek() == next
+    if not is_woken_again and not @superseded.has(next.1) { return next.1 }
+  }
+
+  none
+}
+
+fn Visit.site(self) -> Site {
+  Site { summary: @summary, node: @node, origin: @object?.origin }
+}
+
+// Compares two objects of the same origin.
+fn covers(known: Object?, found: Object?) -> Bool {
+  claim if known?.origin == found?.origin { result == stands_for(known, found) }
+
+  (some(a), some(b)) = (known, found) else return true
+  a.protocol == b.protocol
+    and a.state == b.state
+    and (b.is_doubted or not a.is_doubted)
+    and a.holders.covers(b.holders)
+}
+
+// Returns whether two objects of the same origin differ only in their holders.
+fn Object.is_like(self, other: Object?) -> Bool {
+  other is some(it)
+    and it.protocol == @protocol
+    and it.state == @state
+    and it.is_doubted == @is_doubted
+}
+
+// Widens the object to stand for those of a crowd of visits too.
+fn Object.absorb(edit self, visits: [Visit], crowd: [VisitId]) {
+  claim stands_for(self, old self)
+  claim every id in crowd {
+    if 0 <= id < visits.size
+        and (old self).is_like(visits[id].object)
+        and visits[id].object?.origin == @origin {
+      stands_for(self, visits[id].object)
+    }
+  }
+
+  for id in crowd {
+    other = visits[id].object else panic("a crowd is made of objects")
+    @holders.merge(other.holders)
+  }
+
+  @is_merged = true
+}
+
+// What the visits that were merged stood for, the latest one does.
+proof fn merging_loses_nothing(before: Worklist, after: Worklist) {
+  spec latest = before.visits.size
+
+  require before.visits.is_prefix_of(after.visits) and after.is_live(latest)
+  require every id, visit in before.visits {
+    if before.is_live(id) and not after.is_live(id) {
+      visit.summary == after.visits[latest].summary
+        and visit.node == after.visits[latest].node
+        and stands_for(after.visits[latest].object, visit.object)
+    }
+  }
+
+  claim every summary: SummaryId, node: NodeId, object: Object? {
+    if before.reaches(summary, node, object) { after.reaches(summary, node, object) }
+  }
+}
