@@ -5,26 +5,41 @@ part of analysis
 // named by its original node, so the paths through every copy of a `finally` block are compared.
 data Use { summary: SummaryId, call: NodeId, origin: Origin, slot: flow.Slot }
 
+fn use_of(graph: Graph, visit: Visit, origin: Origin, slot: flow.Slot) -> Use {
+  Use { summary: visit.summary, call: graph.nodes[visit.node].original, origin, slot }
+}
+
 // Says what a slot means to a visit's object, in the light of the other paths to its call. Those
 // may not all be known yet, so a visit that trusts the slot is stepped again if one disputes it.
-fn Analysis.weigh_reference(edit self, id: VisitId, slot: flow.Slot) -> rules.Meaning {
-  object = @object_of(id)
+fn Analysis.weigh_reference(
+  edit self,
+  id: VisitId,
+  object: Object,
+  slot: flow.Slot,
+) -> rules.Meaning {
   link = object.holders.link(slot)
-  use = Use {
-    summary: @visit(id).summary,
-    call: @node_of(id).original,
-    origin: object.origin,
-    slot,
+  use = use_of(@graph, @visit(id), object.origin, slot)
+  if not object.is_doubted and rules.disputes(slot, object.holders) {
+    @dispute(use, object.is_merged)
   }
 
-  if not object.is_doubted and rules.disputes(slot, object.holders) { @dispute(use) }
   meaning = rules.meaning_of(link, link == :yes and @disputed.has(use))
   if meaning == :this { @trusted_by.get_or_insert(use, Set()).add(id) }
   meaning
 }
 
-fn Analysis.dispute(edit self, use: Use) {
+fn Analysis.dispute(edit self, use: Use, is_merged: Bool) {
   if not @disputed.add(use) { return }
+  if is_merged { @disputed_by_merging.add(use) }
   trusting = @trusted_by.get(use) else return
   for id in trusting.keys() { @work.wake(id) }
+}
+
+// Returns whether what a call does to the object may be the result of merging. Even an exact path's
+// reference may be disputed by a merged one, which no real path would do.
+fn Analysis.rests_on_merging(self, id: VisitId, object: Object, references: [flow.Slot]) -> Bool {
+  object.is_merged or references.any(slot => {
+    object.holders.link(slot) == :yes
+      and @disputed_by_merging.has(use_of(@graph, @visit(id), object.origin, slot))
+  })
 }

@@ -27,6 +27,7 @@ pub type Analysis {
   pub readonly summaries: List<Summary> = [],
   pub readonly summary_ids: Map<Entry, SummaryId> = Map(),
   disputed: Set<Use> = Set(),  // On some path, these mean something other than the object.
+  disputed_by_merging: Set<Use> = Set(),  // Those for which that was a merged path.
   trusted_by: Map<Use, Set<VisitId>> = Map(),  // The visits that took a use to be sure.
 }
 
@@ -114,7 +115,7 @@ fn Analysis.new_object(self, id: VisitId, protocol_id: ProtocolId, state: StateI
 
 fn Analysis.call_method(edit self, id: VisitId, call: flow.MethodCall, object: Object) {
   states = @graph.protocols[object.protocol].states
-  receiver = @weigh_reference(id, call.receiver)
+  receiver = @weigh_reference(id, object, call.receiver)
   effect = rules.call_effect(states, @graph.method(call), object.state, receiver)
   if not effect.is_legal and not object.is_doubted {
     @faults.push(Fault { kind: :illegal_call, visit: id })
@@ -123,7 +124,11 @@ fn Analysis.call_method(edit self, id: VisitId, call: flow.MethodCall, object: O
   for ending in effect.uncounted {
     @advance(
       Arrival { from: id, ending, is_uncounted: true },
-      Object { ..object, is_doubted: true },
+      Object {
+        ..object,
+        is_doubted: true,
+        is_merged: @rests_on_merging(id, object, [call.receiver]),
+      },
     )
   }
 

@@ -315,3 +315,23 @@ test "sixty optional aliases don't take 2^60 paths, and misuse is still found" {
   expect check_main("{body} a.close() \n h7.read() b.close()") == "2 illegal_call from 1"
   expect check_main("{body} h7.close() \n") == "2 abandoned from 1, 2 abandoned from 1"
 }
+
+test "a doubt that only a merged path raises is marked as approximate" {
+  close = each("s.close()", "finish(s)")
+  client = """
+    fn main() \{ use(Socket.create()) }
+    fn finish(s: Socket) \{ s.close() }
+    fn use(s: Socket) \{
+      s.connect()
+      if ? \{ s.close() if ? \{ s = Socket.create() s.connect() } }
+      {close}
+    }
+    """
+
+  expect check(client) == ""
+  graph = lower.build(program.parse([samples.library, client]))
+  analyzed = run(graph, max_aliasings: 1)
+  expect findings.collect(analyzed) is [only]
+    and only.kind == :uncertain_cleanup
+    and only.is_approximate(analyzed)
+}

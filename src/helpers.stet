@@ -115,24 +115,16 @@ fn Analysis.receive_new_objects(edit self, id: VisitId, call: flow.HelperCall) {
 fn Analysis.call_helper(edit self, id: VisitId, call: flow.HelperCall, object: Object) {
   var parameters = Holders.nobody()
   for parameter, argument in call.arguments {
-    parameters.set(parameter, rules.parameter_link(@weigh_reference(id, argument)))
+    parameters.set(parameter, rules.parameter_link(@weigh_reference(id, object, argument)))
   }
 
   if parameters.is_empty() { return @pass_by_helper(id, call) }
-  for exit, last in @consult(id, entry_for(object, call, parameters), object.is_doubted) {
-    @resume(id, call, exit, last, object_after(object, exit))
+  is_merged = @rests_on_merging(id, object, call.arguments)
+  given = Given { protocol: object.protocol, state: object.state, parameters }
+  for exit, last in @consult(id, Entry { function: call.function, given }, object.is_doubted) {
+    state = exit.state else panic("a given object is followed to every exit")
+    @resume(id, call, exit, last, Object { ..object, state, is_merged })
   }
-}
-
-fn entry_for(object: Object, call: flow.HelperCall, parameters: Holders) -> Entry {
-  Entry {
-    function: call.function,
-    given: Given { protocol: object.protocol, state: object.state, parameters },
-  }
-}
-
-fn object_after(object: Object, exit: Exit) -> Object {
-  Object { ..object, state: exit.state else panic("a given object is followed to every exit") }
 }
 
 // Goes on in the caller with an object that has come out of a helper, at the visit `last`.
