@@ -17,6 +17,17 @@ fn Analysis.weigh_reference(
   object: Object,
   slot: flow.Slot,
 ) -> rules.Meaning {
+  proved require @is_visit(id)
+  spec visit = (old self).visit(id)
+  spec here = (old self).node_of(id)
+  claim @extends(old self) and @is_weighed(id, visit, here, object, slot)
+  claim rules.parameter_link(result) == @weighed_link(visit, here, object, slot)
+  claim every other: Use {
+    if @disputed.has(other) and not (old @disputed).has(other) {
+      other.slot == slot and not object.holders.link(slot).refers()
+    }
+  }
+
   link = object.holders.link(slot)
   use = use_of(@graph, @visit(id), object.origin, slot)
   if not object.is_doubted and rules.disputes(slot, object.holders) {
@@ -29,6 +40,10 @@ fn Analysis.weigh_reference(
 }
 
 fn Analysis.dispute(edit self, use: Use, is_merged: Bool) {
+  claim @extends(old self) and every other: Use {
+    @disputed.has(other) == (other == use or (old @disputed).has(other))
+  }
+
   if not @disputed.add(use) { return }
   if is_merged { @disputed_by_merging.add(use) }
   trusting = @trusted_by.get(use) else return

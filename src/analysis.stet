@@ -14,7 +14,7 @@ import ./protocol { Ending, StateId }
 import ./rules
 import ./worklist { Arrival, Object, Origin, SummaryId, Visit, VisitId, Worklist }
 
-part ambiguity, helpers
+part ambiguity, helpers, obligations, progress
 
 pub type FaultKind = illegal_call | abandoned | uncertain_cleanup
 
@@ -32,6 +32,17 @@ pub type Analysis {
 }
 
 pub fn run(graph: Graph, max_aliasings: Int = 32) -> Analysis {
+  claim identical(result.graph, graph)
+
+  // Every function is entered, and so is each summary that a call asks for.
+  claim every function in 0..graph.functions.size { result.summary_ids.has(Entry { function }) }
+  claim every entry, summary in result.summary_ids { result.is_entered(entry, summary) }
+
+  // Each step is applied to every state that reaches it, and what comes out reaches the next step.
+  claim every id: VisitId {
+    if result.work.is_live(id) { result.is_followed(id) }
+  }
+
   var analysis = Analysis { graph, work: Worklist(max_aliasings) }
   for function in 0..graph.functions.size { _ = analysis.summary_for(Entry { function }) }
   analysis.settle()
@@ -39,11 +50,39 @@ pub fn run(graph: Graph, max_aliasings: Int = 32) -> Analysis {
 }
 
 fn Analysis.settle(edit self) {
-  while @work.next() is some(id) { @step(id) }
+  claim if (old self).is_in_hand() { @is_in_hand() }
+  claim every id: VisitId {
+    if @work.is_live(id) { @work.is_at_rest(id) }
+  }
+
+  claim identical(@graph, old @graph)
+  claim every entry: Entry {
+    if (old self).summary_ids.has(entry) { @summary_ids.has(entry) }
+  }
+
+  loop {
+    invariant if (old self).is_in_hand() { @is_in_hand() }
+    invariant identical(@graph, old @graph)
+    invariant every entry: Entry {
+      if (old self).summary_ids.has(entry) { @summary_ids.has(entry) }
+    }
+
+    spec before = self
+    next = @work.next()
+    proof taking_changes_nothing(before, self)
+    id = next else return
+    spec taken = self
+    @step(id)
+    proof step_keeps_in_hand(taken, self, id)
+  }
 }
 
 // Passes an object along the edge that the arrival names.
 fn Analysis.advance(edit self, arrival: Arrival, take object: Object?) {
+  proved require @is_visit(arrival.from)
+  spec visit = (old self).visit(arrival.from)
+  claim @extends(old self) and @arrives(visit, @graph.nodes[visit.node], arrival.ending, old object)
+
   node = @graph.nodes[@visit(arrival.from).node]
   is_new = @visit(arrival.from).object is none
   if edit object is some(old_one)
@@ -59,17 +98,25 @@ fn Analysis.advance(edit self, arrival: Arrival, take object: Object?) {
   @work.admit(Visit { summary: @visit(arrival.from).summary, node: edge.target, object, arrival })
 }
 
-fn Analysis.advance_unchanged(edit self, id: VisitId, node: Node) {
-  for edge in node.edges {
+fn Analysis.advance_unchanged(edit self, id: VisitId) {
+  proved require @is_visit(id)
+  spec visit = (old self).visit(id)
+  spec here = (old self).node_of(id)
+  claim @extends(old self) and @passes_on(visit, here)
+
+  graph = @graph
+  for edge in graph.nodes[@visit(id).node].edges {
     @advance(Arrival { from: id, ending: edge.ending }, @visit(id).object)
   }
 }
 
 fn Analysis.step(edit self, id: VisitId) {
+  claim @extends(old self) and @is_followed(id)
+
   node = @graph.nodes[@visit(id).node]
-  var object = @visit(id).object else return @step_without_object(id, node)
+  var object = @visit(id).object else return @step_without_object(id)
   match node.operation {
-    :start | :jump | :branch | :create(_) => @advance_unchanged(id, node)
+    :start | :jump | :branch | :create(_) => @advance_unchanged(id)
     :method(call) => @call_method(id, call, object)
     :helper(call) => @call_helper(id, call, object)
     :assign(target, source) => {
@@ -86,7 +133,13 @@ fn Analysis.step(edit self, id: VisitId) {
   }
 }
 
-fn Analysis.step_without_object(edit self, id: VisitId, node: Node) {
+fn Analysis.step_without_object(edit self, id: VisitId) {
+  proved require @is_visit(id) and @work.visits[id].object is none
+  spec visit = (old self).visit(id)
+  spec here = (old self).node_of(id)
+  claim @extends(old self) and @follows_no_object(id, visit, here)
+
+  node = @graph.nodes[@visit(id).node]
   match node.operation {
     :helper(call) => {
       @pass_by_helper(id, call)
@@ -94,13 +147,12 @@ fn Analysis.step_without_object(edit self, id: VisitId, node: Node) {
     }
     :exit(ending, _) => @add_exit(id, Exit { ending })
     :create(creation) => {
-      @advance_unchanged(id, node)
+      @advance_unchanged(id)
       var object = @new_object(id, creation.protocol, creation.state)
       object.holders.set(creation.slot, :yes)
       @advance(Arrival { from: id, ending: :returns }, object)
     }
-    :start | :jump | :branch | :method(_) | :assign(_, _) | :release(_, _) =>
-      @advance_unchanged(id, node)
+    :start | :jump | :branch | :method(_) | :assign(_, _) | :release(_, _) => @advance_unchanged(id)
   }
 }
 
@@ -114,6 +166,11 @@ fn Analysis.new_object(self, id: VisitId, protocol_id: ProtocolId, state: StateI
 }
 
 fn Analysis.call_method(edit self, id: VisitId, call: flow.MethodCall, object: Object) {
+  proved require @is_visit(id)
+  spec visit = (old self).visit(id)
+  spec here = (old self).node_of(id)
+  claim @extends(old self) and @follows_method(id, visit, here, call, object)
+
   states = @graph.protocols[object.protocol].states
   receiver = @weigh_reference(id, object, call.receiver)
   effect = rules.call_effect(states, @graph.method(call), object.state, receiver)
@@ -121,7 +178,13 @@ fn Analysis.call_method(edit self, id: VisitId, call: flow.MethodCall, object: O
     @faults.push(Fault { kind: :illegal_call, visit: id })
   }
 
-  for ending in effect.uncounted {
+  spec judged = self
+  for done, ending in effect.uncounted {
+    invariant @extends(judged)
+    invariant every each in effect.uncounted[..done] {
+      @arrives(visit, here, each, Object { ..object, is_doubted: true })
+    }
+
     @advance(
       Arrival { from: id, ending, is_uncounted: true },
       Object {
@@ -132,7 +195,13 @@ fn Analysis.call_method(edit self, id: VisitId, call: flow.MethodCall, object: O
     )
   }
 
-  for outcome in effect.outcomes {
+  spec doubted = self
+  for done, outcome in effect.outcomes {
+    invariant @extends(doubted)
+    invariant every each in effect.outcomes[..done] {
+      @arrives(visit, here, each.ending, Object { ..object, state: each.state })
+    }
+
     @advance(
       Arrival { from: id, ending: outcome.ending },
       Object { ..object, state: outcome.state },
@@ -142,6 +211,11 @@ fn Analysis.call_method(edit self, id: VisitId, call: flow.MethodCall, object: O
 
 // Goes on after a step that may have dropped references to the object.
 fn Analysis.advance_if_held(edit self, id: VisitId, take object: Object, may_drop: Bool) {
+  proved require @is_visit(id)
+  spec visit = (old self).visit(id)
+  spec here = (old self).node_of(id)
+  claim @extends(old self) and @follows_drop(id, visit, here, old object, may_drop)
+
   if may_drop { @check_abandoned(id, object) }
   if object.origin == :passed or not object.holders.is_empty() {
     @advance(Arrival { from: id, ending: :returns }, object)
@@ -149,6 +223,8 @@ fn Analysis.advance_if_held(edit self, id: VisitId, take object: Object, may_dro
 }
 
 fn Analysis.check_abandoned(edit self, id: VisitId, object: Object) {
+  claim @extends(old self) and (object.holders.is_surely_held() or @is_let_go(id, object))
+
   if object.origin != :passed and rules.is_abandoned(@state_of(object), object.holders) {
     kind: FaultKind = if object.is_doubted { :uncertain_cleanup } else { :abandoned }
     @faults.push(Fault { kind, visit: id })

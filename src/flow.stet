@@ -43,7 +43,7 @@ pub data Node {
 }
 
 // Only the parameters that are objects are listed.
-pub data Function { name: Name, parameters: List<Parameter>, entry: NodeId }
+pub data Function { name: Name, parameters: List<Parameter>, result: ProtocolId?, entry: NodeId }
 
 pub data Parameter { name: Text, slot: Slot, protocol: ProtocolId }
 

@@ -38,6 +38,11 @@ pub fn Analysis.summarize(
 }
 
 fn Analysis.summary_for(edit self, entry: Entry) -> SummaryId {
+  claim @extends(old self) and @summary_ids.get(entry) == result
+  claim every summary: SummaryId, exit: Exit {
+    @has_exit(summary, exit) == (old self).has_exit(summary, exit)
+  }
+
   if @summary_ids.get(entry) is some(known) { return known }
   summary = @summaries.size
   @summaries.push(Summary {})
@@ -65,6 +70,15 @@ fn Analysis.consult(
   entry: Entry,
   is_doubted: Bool = false,
 ) -> Map<Exit, VisitId> {
+  claim @extends(old self)
+    and @summary_ids.get(entry) is some(summary)
+    and @has_caller(summary, caller)
+    and (is_doubted or @has_real_caller(summary, caller))
+    and every exit: Exit { @has_exit(summary, exit) == result.has(exit) }
+  claim every summary: SummaryId, exit: Exit {
+    @has_exit(summary, exit) == (old self).has_exit(summary, exit)
+  }
+
   summary = @summary_for(entry)
   if not is_doubted { @summaries[summary].real_callers.add(caller) }
   @summaries[summary].callers.add(caller)
@@ -72,6 +86,9 @@ fn Analysis.consult(
 }
 
 fn Analysis.add_exit(edit self, id: VisitId, exit: Exit) {
+  proved require @is_visit(id)
+  claim @extends(old self) and @has_exit(old @work.visits[id].summary, exit)
+
   edit summary = @summaries[@visit(id).summary]
   if summary.exits.has(exit) { return }
   summary.exits[exit] = id
@@ -85,6 +102,10 @@ fn Analysis.leave_function(
   returned: flow.Slot?,
   object: Object,
 ) {
+  proved require @is_visit(id)
+  spec visit = (old self).visit(id)
+  claim @extends(old self) and @follows_exit(id, visit, ending, returned, object)
+
   var leaving = Object { ..object, holders: Holders.nobody() }
   var exit = Exit { ending, state: object.state, is_doubted: object.is_doubted }
   if returned is some(slot) {
@@ -98,6 +119,11 @@ fn Analysis.leave_function(
 
 // Carries a visit past a helper that isn't given its object, and so can't change it.
 fn Analysis.pass_by_helper(edit self, id: VisitId, call: flow.HelperCall) {
+  proved require @is_visit(id)
+  spec visit = (old self).visit(id)
+  spec here = (old self).node_of(id)
+  claim @extends(old self) and @passes_by(id, visit, here, call)
+
   for exit, _ in @consult(id, Entry { function: call.function }) {
     if exit.state is none {
       @advance(Arrival { from: id, ending: exit.ending }, @visit(id).object)
@@ -106,24 +132,107 @@ fn Analysis.pass_by_helper(edit self, id: VisitId, call: flow.HelperCall) {
 }
 
 fn Analysis.receive_new_objects(edit self, id: VisitId, call: flow.HelperCall) {
-  for exit, last in @consult(id, Entry { function: call.function }) {
+  proved require @is_visit(id)
+  spec visit = (old self).visit(id)
+  spec here = (old self).node_of(id)
+  claim @extends(old self) and @receives(id, visit, here, call)
+  claim every summary: SummaryId, exit: Exit {
+    @has_exit(summary, exit) == (old self).has_exit(summary, exit)
+  }
+
+  exits = @consult(id, Entry { function: call.function })
+  spec consulted = self
+  for exit, last in exits {
+    invariant @extends(consulted)
+    invariant every each, _ in exits {
+      if not _rest.has(each) and each.state is some(new_state) {
+        (old @graph).functions.get(call.function)?.result is some(protocol_id)
+          and @resumes(
+            visit,
+            here,
+            call,
+            each,
+            made_at(here, protocol_id, new_state, Holders.nobody()),
+          )
+      }
+    }
+
     state = exit.state else continue
-    @resume(id, call, exit, last, @new_object(id, @object_of(last).protocol, state))
+    made =
+      @graph.functions[call.function].result else panic("a new object leaves only as the result")
+    @resume(id, call, exit, last, @new_object(id, made, state))
   }
 }
 
 fn Analysis.call_helper(edit self, id: VisitId, call: flow.HelperCall, object: Object) {
+  proved require @is_visit(id)
+  spec visit = (old self).visit(id)
+  spec here = (old self).node_of(id)
+  claim @extends(old self) and @follows_helper(id, visit, here, call, object)
+
+  parameters = @weigh_arguments(id, call.arguments, object)
+  prove every index, slot in call.arguments {
+    (parameters.link(index) == :no) == (object.holders.link(slot) == :no)
+  }
+
+  if parameters.is_empty() {
+    @pass_by_helper(id, call)
+  } else {
+    @pass_through_helper(id, call, object, parameters)
+  }
+}
+
+// Returns which of a helper's parameters refer to the object.
+fn Analysis.weigh_arguments(
+  edit self,
+  id: VisitId,
+  arguments: [flow.Slot],
+  object: Object,
+) -> Holders {
+  proved require @is_visit(id)
+  spec visit = (old self).visit(id)
+  spec here = (old self).node_of(id)
+  claim @extends(old self) and @are_parameters(result, visit, here, arguments, object)
+  claim every slot in arguments { @is_weighed(id, visit, here, object, slot) }
+
   var parameters = Holders.nobody()
-  for parameter, argument in call.arguments {
+  for parameter, argument in arguments {
+    invariant @extends(old self)
+      and @are_parameters(parameters, visit, here, arguments[..parameter], object)
+    invariant every slot in arguments[..parameter] { @is_weighed(id, visit, here, object, slot) }
+
     parameters.set(parameter, rules.parameter_link(@weigh_reference(id, object, argument)))
   }
 
-  if parameters.is_empty() { return @pass_by_helper(id, call) }
+  parameters
+}
+
+fn Analysis.pass_through_helper(
+  edit self,
+  id: VisitId,
+  call: flow.HelperCall,
+  object: Object,
+  parameters: Holders,
+) {
+  proved require @is_visit(id)
+  spec visit = (old self).visit(id)
+  spec here = (old self).node_of(id)
+  claim @extends(old self) and @passes_through(id, visit, here, call, object, parameters)
+
   is_merged = @rests_on_merging(id, object, call.arguments)
   given = Given { protocol: object.protocol, state: object.state, parameters }
-  for exit, last in @consult(id, Entry { function: call.function, given }, object.is_doubted) {
+  exits = @consult(id, Entry { function: call.function, given }, object.is_doubted)
+  spec consulted = self
+  for exit, last in exits {
+    invariant @extends(consulted)
+    invariant every each, _ in exits {
+      _rest.has(each)
+        or (each.state is some(after)
+          and @resumes(visit, here, call, each, Object { ..object, state: after }))
+    }
+
     state = exit.state else panic("a given object is followed to every exit")
-    @resume(id, call, exit, last, Object { ..object, state, is_merged })
+    @resume(id, call, exit, last, Object { ..object, state }, is_merged)
   }
 }
 
@@ -135,13 +244,19 @@ fn Analysis.resume(
   exit: Exit,
   last: VisitId,
   take object: Object,
+  is_merged: Bool = false,
 ) {
+  proved require @is_visit(id)
+  spec visit = (old self).visit(id)
+  spec here = (old self).node_of(id)
+  claim @extends(old self) and @resumes(visit, here, call, exit, old object)
+
   if call.returned is some(slot) {
     object.holders.set(slot, result_link(call, object.holders, exit.returned))
   }
 
   if exit.is_doubted { object.is_doubted = true }
-  if @object_of(last).is_merged { object.is_merged = true }
+  if is_merged or @object_of(last).is_merged { object.is_merged = true }
   @advance(Arrival { from: id, ending: exit.ending, helper_exit: last }, object)
 }
 

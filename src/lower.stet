@@ -70,7 +70,7 @@ fn Builder.function(edit self, function: syntax.Function) -> flow.Function {
   }
 
   @forget(scope)
-  flow.Function { name, parameters, entry }
+  flow.Function { name, parameters, result: @result_type, entry }
 }
 
 // The objects among the parameters get the first slots, in order.

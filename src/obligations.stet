@@ -1,0 +1,347 @@
+// What the walk owes each visit. These are only for claims, and say what each operation does to an
+// object without calling the code that does it.
+part of analysis
+
+// Returns whether all that a visit's node can do to its object has been recorded.
+pub spec fn Analysis.is_followed(self, id: VisitId) -> Bool {
+  opaque
+  visit = @work.visits.get(id) else return false
+  node = @graph.nodes.get(visit.node) else return false
+  object = visit.object else return @follows_no_object(id, visit, node)
+  match node.operation {
+    :start | :jump | :branch | :create(_) => @passes_on(visit, node)
+    :method(call) => @follows_method(id, visit, node, call, object)
+    :helper(call) => @follows_helper(id, visit, node, call, object)
+    :assign(target, source) => any after: Holders {
+      is_set(after, object.holders, target, object.holders.link(source))
+        and @follows_drop(
+          id,
+          visit,
+          node,
+          Object { ..object, holders: after },
+          object.holders.may_have(target),
+        )
+    }
+    :release(first, _) => any after: Holders {
+      is_released(after, object.holders, first)
+        and @follows_drop(
+          id,
+          visit,
+          node,
+          Object { ..object, holders: after },
+          object.holders.may_have_from(first),
+        )
+    }
+    :exit(ending, returned) => @follows_exit(id, visit, ending, returned, object)
+  }
+}
+
+spec fn is_set(after: Holders, before: Holders, target: flow.Slot, link: Link) -> Bool {
+  every slot: flow.Slot {
+    after.link(slot) == if slot == target { link } else { before.link(slot) }
+  }
+}
+
+spec fn is_released(after: Holders, before: Holders, first: flow.Slot) -> Bool {
+  every slot: flow.Slot {
+    after.link(slot) == if slot < first { before.link(slot) } else { :no }
+  }
+}
+
+// Returns whether the object reaches the node that follows a visit's, when that ends in this way.
+spec fn Analysis.arrives(self, visit: Visit, node: Node, ending: Ending, object: Object?) -> Bool {
+  edge = node.edges.first_where(each => each.ending == ending) else return false
+  @work.reaches(visit.summary, edge.target, aged(visit, node, object))
+}
+
+spec fn aged(visit: Visit, node: Node, object: Object?) -> Object? {
+  if object is some(it) and visit.object is not none and it.origin == :local(node.original, false) {
+    return Object { ..it, origin: :local(node.original, true) }
+  }
+
+  object
+}
+
+spec fn Analysis.passes_on(self, visit: Visit, node: Node) -> Bool {
+  every edge in node.edges { @arrives(visit, node, edge.ending, visit.object) }
+}
+
+spec fn made_at(node: Node, protocol_id: ProtocolId, state: StateId, held_by: Holders) -> Object {
+  Object { origin: :local(node.original, false), protocol: protocol_id, state, holders: held_by }
+}
+
+// Every object that a reachable node can make, or get from a helper, is followed from there.
+spec fn Analysis.follows_no_object(self, id: VisitId, visit: Visit, node: Node) -> Bool {
+  match node.operation {
+    :create(creation) => @passes_on(visit, node) and any held_by: Holders {
+      is_set(held_by, Holders.nobody(), creation.slot, :yes)
+        and @arrives(
+          visit,
+          node,
+          :returns,
+          made_at(node, creation.protocol, creation.state, held_by),
+        )
+    }
+    :helper(call) => @passes_by(id, visit, node, call) and @receives(id, visit, node, call)
+    :exit(ending, _) => @has_exit(visit.summary, Exit { ending })
+    :start | :jump | :branch | :method(_) | :assign(_, _) | :release(_, _) =>
+      @passes_on(visit, node)
+  }
+}
+
+// A call that may be on the object is a fault in a state that doesn't list it, and otherwise leads
+// along each of its arrows. If it's ambiguous and finishes the object, that's also doubted.
+spec fn Analysis.follows_method(
+  self,
+  id: VisitId,
+  visit: Visit,
+  node: Node,
+  call: flow.MethodCall,
+  object: Object,
+) -> Bool {
+  opaque
+  declared = @graph.protocols.get(call.protocol) else return false
+  method = declared.methods.get(call.name) else return false
+  link = @weighed_link(visit, node, object, call.receiver)
+  is_unchanged = every ending in method.endings { @arrives(visit, node, ending, object) }
+  if not @is_weighed(id, visit, node, object, call.receiver) { return false }
+  if link == :no { return is_unchanged }
+  arrows = method.outcomes.get(object.state)
+    else return is_unchanged
+      and (object.is_doubted or @faults.has(Fault { kind: :illegal_call, visit: id }))
+
+  (link != :maybe or is_unchanged) and every arrow in arrows {
+    is_doubtful = link == :ambiguous
+      and @is_final(object, object.state) == false
+      and @is_final(object, arrow.state) == true
+    @arrives(visit, node, arrow.ending, Object { ..object, state: arrow.state })
+      and (not is_doubtful
+        or @arrives(visit, node, arrow.ending, Object { ..object, is_doubted: true }))
+  }
+}
+
+spec fn Analysis.is_final(self, object: Object, state: StateId) -> Bool? {
+  (try (try @graph.protocols.get(object.protocol)).states.get(state)).is_final
+}
+
+// A path that holds the object, but not by this reference, disputes the reference for all others.
+spec fn Analysis.is_weighed(
+  self,
+  id: VisitId,
+  visit: Visit,
+  node: Node,
+  object: Object,
+  slot: flow.Slot,
+) -> Bool {
+  use = Use { summary: visit.summary, call: node.original, origin: object.origin, slot }
+  match object.holders.link(slot) {
+    :no | :maybe => object.is_doubted or object.holders.is_empty() or @disputed.has(use)
+    :yes => @disputed.has(use) or @is_trusted_by(use, id)
+    :ambiguous => true
+  }
+}
+
+spec fn Analysis.weighed_link(
+  self,
+  visit: Visit,
+  node: Node,
+  object: Object,
+  slot: flow.Slot,
+) -> Link {
+  use = Use { summary: visit.summary, call: node.original, origin: object.origin, slot }
+  link = object.holders.link(slot)
+  if link == :yes and @disputed.has(use) { :ambiguous } else { link }
+}
+
+// The object is as it's left by a step that may have dropped a reference to it.
+spec fn Analysis.follows_drop(
+  self,
+  id: VisitId,
+  visit: Visit,
+  node: Node,
+  object: Object,
+  may_drop: Bool,
+) -> Bool {
+  is_gone = object.origin != :passed and object.holders.is_empty()
+  (not may_drop or object.holders.is_surely_held() or @is_let_go(id, object))
+    and (is_gone or @arrives(visit, node, :returns, object))
+}
+
+// To let go of an unfinished object is a fault, unless it's the caller's.
+spec fn Analysis.is_let_go(self, id: VisitId, object: Object) -> Bool {
+  kind: FaultKind = if object.is_doubted { :uncertain_cleanup } else { :abandoned }
+  object.origin == :passed
+    or @is_final(object, object.state) == true
+    or @faults.has(Fault { kind, visit: id })
+}
+
+spec fn Analysis.follows_exit(
+  self,
+  id: VisitId,
+  visit: Visit,
+  ending: Ending,
+  returned: flow.Slot?,
+  object: Object,
+) -> Bool {
+  link: Link = if returned is some(slot) { object.holders.link(slot) } else { :no }
+  exit = Exit { ending, state: object.state, returned: link, is_doubted: object.is_doubted }
+  is_gone = object.origin != :passed and link == :no
+  (link.refers() or @is_let_go(id, object)) and (is_gone or @has_exit(visit.summary, exit))
+}
+
+// A helper is entered with the object in its present state, and with each parameter as sure or as
+// ambiguous as its argument. The caller goes on from every one of the summary's exits.
+spec fn Analysis.follows_helper(
+  self,
+  id: VisitId,
+  visit: Visit,
+  node: Node,
+  call: flow.HelperCall,
+  object: Object,
+) -> Bool {
+  opaque
+  if not every slot in call.arguments { @is_weighed(id, visit, node, object, slot) } {
+    return false
+  }
+
+  if every slot in call.arguments { object.holders.link(slot) == :no } {
+    return @passes_by(id, visit, node, call)
+  }
+
+  any parameters: Holders {
+    @are_parameters(parameters, visit, node, call.arguments, object)
+      and @passes_through(id, visit, node, call, object, parameters)
+  }
+}
+
+spec fn Analysis.are_parameters(
+  self,
+  parameters: Holders,
+  visit: Visit,
+  node: Node,
+  arguments: [flow.Slot],
+  object: Object,
+) -> Bool {
+  every slot: flow.Slot {
+    parameters.link(slot)
+      == if arguments.get(slot) is some(argument) {
+        @weighed_link(visit, node, object, argument)
+      } else {
+        :no
+      }
+  }
+}
+
+spec fn Analysis.passes_through(
+  self,
+  id: VisitId,
+  visit: Visit,
+  node: Node,
+  call: flow.HelperCall,
+  object: Object,
+  parameters: Holders,
+) -> Bool {
+  opaque
+  given = Given { protocol: object.protocol, state: object.state, parameters }
+  summary = @summary_ids.get(Entry { function: call.function, given }) else return false
+  @has_caller(summary, id)
+    and (object.is_doubted or @has_real_caller(summary, id))
+    and every exit: Exit {
+      if @has_exit(summary, exit) {
+        exit.state is some(state) and @resumes(visit, node, call, exit, Object { ..object, state })
+      }
+    }
+}
+
+spec fn Analysis.passes_by(
+  self,
+  id: VisitId,
+  visit: Visit,
+  node: Node,
+  call: flow.HelperCall,
+) -> Bool {
+  opaque
+  summary = @summary_ids.get(Entry { function: call.function }) else return false
+  @has_caller(summary, id) and every exit: Exit {
+    if @has_exit(summary, exit) and exit.state is none {
+      @arrives(visit, node, exit.ending, visit.object)
+    }
+  }
+}
+
+spec fn Analysis.receives(
+  self,
+  id: VisitId,
+  visit: Visit,
+  node: Node,
+  call: flow.HelperCall,
+) -> Bool {
+  opaque
+  summary = @summary_ids.get(Entry { function: call.function }) else return false
+  @has_caller(summary, id) and every exit: Exit {
+    if @has_exit(summary, exit) and exit.state is some(state) {
+      @graph.functions.get(call.function)?.result is some(protocol_id)
+        and @resumes(visit, node, call, exit, made_at(node, protocol_id, state, Holders.nobody()))
+    }
+  }
+}
+
+// The object comes out of a helper with the doubts that it got there, and perhaps as the result.
+spec fn Analysis.resumes(
+  self,
+  visit: Visit,
+  node: Node,
+  call: flow.HelperCall,
+  exit: Exit,
+  object: Object,
+) -> Bool {
+  opaque
+  is_inherited = any slot in call.arguments { object.holders.link(slot) == :ambiguous }
+  link: Link = if exit.returned == :ambiguous and not is_inherited { :yes } else { exit.returned }
+  any after: Holders {
+    (if call.returned is some(slot) {
+      is_set(after, object.holders, slot, link)
+    } else {
+      after == object.holders
+    })
+      and @arrives(visit, node, exit.ending, Object {
+        ..object,
+        holders: after,
+        is_doubted: object.is_doubted or exit.is_doubted,
+      })
+  }
+}
+
+// Returns whether a summary's function is followed from its first node.
+pub spec fn Analysis.is_entered(self, entry: Entry, summary: SummaryId) -> Bool {
+  function = @graph.functions.get(entry.function) else return false
+  given = entry.given else return @work.reaches(summary, function.entry, none)
+  object = Object {
+    origin: :passed,
+    protocol: given.protocol,
+    state: given.state,
+    holders: given.parameters,
+  }
+
+  @work.reaches(summary, function.entry, object)
+}
+
+spec fn Analysis.has_exit(self, summary: SummaryId, exit: Exit) -> Bool {
+  @summaries.get(summary) is some(it) and it.exits.has(exit)
+}
+
+spec fn Analysis.has_caller(self, summary: SummaryId, id: VisitId) -> Bool {
+  @summaries.get(summary) is some(it) and it.callers.has(id)
+}
+
+pub spec fn Analysis.has_real_caller(self, summary: SummaryId, id: VisitId) -> Bool {
+  @summaries.get(summary) is some(it) and it.real_callers.has(id)
+}
+
+spec fn Analysis.is_trusted_by(self, use: Use, id: VisitId) -> Bool {
+  @trusted_by.get(use) is some(ids) and ids.has(id)
+}
+
+spec fn Analysis.is_visit(self, id: VisitId) -> Bool {
+  @work.visits.get(id) is some(visit) and 0 <= visit.node < @graph.nodes.size
+}
