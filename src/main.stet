@@ -3,8 +3,8 @@ import cli
 import io
 import printf
 import system
-import ./analysis
-import ./findings
+import ./analysis { Analysis }
+import ./findings { Finding }
 import ./lower
 import ./program
 import ./report
@@ -25,6 +25,21 @@ type Files = List<cli.File> where it.size > 0, "needs at least one file"
 Options is cli.Cli { files as "FILE" }
 
 fn run(options: Options, file_names: [Text]) -> u8 {
+  // The findings are those of the whole walk. They're all printed, and they decide the exit code.
+  claim before analysis.run(graph, _) {
+    last lower.build returned built and identical(built, graph)
+  }
+
+  claim before findings.collect(analyzed) {
+    last analysis.run returned walked and identical(walked, analyzed)
+  }
+
+  claim if succeeds {
+    last findings.collect returned collected
+      and print(found: collected) returned _
+      and result == if collected.is_empty() { 0 } else { 1 }
+  }
+
   graph = lower.build(program.parse(options.files.map(file => io.read_text(file.path()))))
   var analyzed = analysis.run(graph)
   found = findings.collect(analyzed)
@@ -32,17 +47,32 @@ fn run(options: Options, file_names: [Text]) -> u8 {
   // The notes come first, since describing the summaries gives an object to every parameter.
   notes = report.unchecked_parameters(analyzed, file_names)
   helpers = if options.summaries { summaries.describe(edit analyzed, file_names) } else { "" }
-  io.with_stdout(add => {
-    add(helpers)
-    for finding in found { add(report.finding(analyzed, finding, file_names)) }
-    add(notes)
-    add(report.verdict(found.size, graph.functions.size))
-  })
-
+  verdict = report.verdict(found.size, graph.functions.size)
+  print(analyzed, found, file_names, opening: helpers, closing: notes + verdict)
   if found.is_empty() { 0 } else { found_problems }
 }
 
+fn print(analyzed: Analysis, found: [Finding], file_names: [Text], opening: Str, closing: Str) {
+  claim if succeeds {
+    io.printed()
+      == opening.bytes
+        + found.flat_map(each => report.finding(analyzed, each, file_names).bytes)
+        + closing.bytes
+  }
+
+  io.with_stdout(add => {
+    add(opening)
+    for each in found { add(report.finding(analyzed, each, file_names)) }
+    add(closing)
+  })
+}
+
 fn main() -> u8 {
+  // A valid command line always leads to a check, which sets the exit code.
+  claim after cli.read<Options>(_, _, _, _, _) returned _ { run called }
+  claim every run(_, _) returned code { result == code }
+  claim if run failed { result == 2 }
+
   options = cli.read<Options>("callorder") catch e { return cli.report(e) }
   file_names = options.files.map(file => printf.replace_control_chars(file.text()))
   run(options, file_names) catch failure {
