@@ -1,5 +1,7 @@
 // These tests run the real main on a simulated machine.
 import server/scenarios { CommandResult, run_command }
+import ./model
+import ./random_programs { Style }
 import ./samples
 
 // Runs the command on the shared protocols and a client, which is in the file `c`.
@@ -213,6 +215,41 @@ test "a report says so if its path was merged with others" with scenarios {
   scenarios.run(main, autostart: false, files: [("lib", samples.library), ("c", client)], () => {
     expect run_command("lib c").stdout
       .ends_with("so this path may be impossible\n\nChecked 1 function, and found 1 problem.\n")
+  })
+}
+
+table title(kind: model.Kind) -> Str {
+  :illegal_call      => "illegal call"
+  :abandoned         => "abandoned resource"
+  :uncertain_cleanup => "uncertain cleanup"
+}
+
+fn has_headline(output: Str, place: Str, kind: model.Kind) -> Bool {
+  output.lines().any(line => line.starts_with("{place}: {title(kind)}: "))
+}
+
+test "a random program's violations are printed, with or without its summaries" with scenarios {
+  set_time_limit(120s)
+  seed = each(0..100)
+  style = Style { has_cycles: seed % 2 == 0, is_uniform: true, is_tidy: seed % 3 == 0 }
+  sample = random_programs.generate(seed, style)
+  verdict = model.judge(sample)
+  violations = Set.of(verdict.runs.flat_map(each => each.incidents).map(each => each.violation))
+  names = List.filled_by(sample.texts.size, file => "file{file}")
+  scenarios.run(main, autostart: false, () => {
+    for file, text in sample.texts { scenarios.write_file(names[file], text) }
+    plain = run_command(names.join(" "))
+    for model.Violation { kind, at, .. } in violations {
+      place = "file{at.file}:{at.line}:{at.column}"
+      is_outdone = kind == :uncertain_cleanup and has_headline(plain.stdout, place, :abandoned)
+      expect plain.exit_code == 1 and (has_headline(plain.stdout, place, kind) or is_outdone)
+    }
+
+    if verdict.is_complete and violations.is_empty() { expect plain.exit_code == 0 }
+
+    // Summarizing walks on, through states that no caller passes, and mustn't change a report.
+    summarized = run_command("--summaries {names.join(" ")}")
+    expect summarized.exit_code == plain.exit_code and summarized.stdout.ends_with(plain.stdout)
   })
 }
 
