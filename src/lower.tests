@@ -1,3 +1,4 @@
+import ./random_programs { Style }
 import ./samples
 
 fn build_main(body: Str) -> Graph {
@@ -60,4 +61,38 @@ test problem_in_files {
   [`fn f() { g() }`, `fn g() {}`]                 => "none"
   [`fn f() { g() }`, `fn g() {}`, `fn g() {}`]    => "several other files declare `g`"
   [`fn g(n) {}`, `fn f() { g() } fn g() {}`]      => "none"
+}
+
+// Returns a line of a random program with one mistake in it, for each of these that it has room
+// for: a stray character, a lost bracket, or a misspelled callee, receiver, type or arrow's target.
+fn spoiled(line: Str) -> List<Text> {
+  var lines: List<Text> = ["{line}$"]
+  for at in 0..line.size {
+    (before, after) = (line[..at], line[at..])
+    if line[at] is '(' | ')' | '{' | '}' { lines.push("{before}{after[1..]}") }
+    is_call = line[at] == '(' and not before.ends_with(" ") and not line.starts_with("fn ")
+    if is_call or line[at] == '.' or before.ends_with(": ") or before.ends_with("-> ") {
+      lines.push("{before}x{after}")
+    }
+  }
+
+  lines
+}
+
+test "one mistake anywhere in a random program is refused, even in code that can't be reached" {
+  set_time_limit(120s)
+  seed = each(0..20)
+  style = Style { has_cycles: true, is_uniform: false, is_tidy: seed % 2 == 0 }
+  sample = random_programs.generate(seed, style)
+  expect problem_in_files(sample.texts) == "none"
+  for file, text in sample.texts {
+    lines = text.lines()
+    for index, line in lines {
+      for mistaken in spoiled(line) {
+        var texts = copy sample.texts
+        texts[file] = "{lines[..index].join("\n")}\n{mistaken}\n{lines[index + 1..].join("\n")}"
+        if problem_in_files(texts) == "none" { panic("`{mistaken}` is passed for seed {seed}") }
+      }
+    }
+  }
 }
