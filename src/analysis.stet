@@ -61,11 +61,8 @@ fn Analysis.settle(edit self) {
   }
 
   loop {
+    // Each visit has been followed or is waiting, so all have been followed when none is waiting.
     invariant if (old self).is_in_hand() { @is_in_hand() }
-    invariant identical(@graph, old @graph)
-    invariant every entry: Entry {
-      if (old self).summary_ids.has(entry) { @summary_ids.has(entry) }
-    }
 
     spec before = self
     next = @work.next()

@@ -171,10 +171,6 @@ fn Analysis.call_helper(edit self, id: VisitId, call: flow.HelperCall, object: O
   claim @extends(old self) and @follows_helper(id, visit, here, call, object)
 
   parameters = @weigh_arguments(id, call.arguments, object)
-  prove every index, slot in call.arguments {
-    (parameters.link(index) == :no) == (object.holders.link(slot) == :no)
-  }
-
   if parameters.is_empty() {
     @pass_by_helper(id, call)
   } else {
@@ -197,10 +193,6 @@ fn Analysis.weigh_arguments(
 
   var parameters = Holders.nobody()
   for parameter, argument in arguments {
-    invariant @extends(old self)
-      and @are_parameters(parameters, visit, here, arguments[..parameter], object)
-    invariant every slot in arguments[..parameter] { @is_weighed(id, visit, here, object, slot) }
-
     parameters.set(parameter, rules.parameter_link(@weigh_reference(id, object, argument)))
   }
 

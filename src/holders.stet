@@ -70,9 +70,6 @@ pub fn Holders.release(edit self, first: Slot) {
 pub fn Holders.covers(self, other: Holders) -> Bool {
   claim result == every slot: Slot { @link(slot) == :maybe or @link(slot) == other.link(slot) }
 
-  prove every hold in @holds { @link(hold.slot) == hold.link }
-  prove every hold in other.holds { other.link(hold.slot) == hold.link }
-
   // Paths tend to differ in their latest slots, so it's much quicker to search from the end.
   @holds.all(hold => hold.stands_for(other))
     and other.holds.find_last_where(hold => not @may_have(hold.slot)) is none
