@@ -9,10 +9,14 @@ pub fn Link.refers(self) -> Bool { self is :yes | :ambiguous }
 
 data Hold { slot: Slot, link: Link }
 
+// The holds are sorted by slot, since an object with many aliases is looked up by each of them.
 pub type Holders { holds: List<Hold> }
   claim every hold in @holds { hold.link != :no }
   claim every a in @holds {
     every b in @holds { a.slot != b.slot or a.link == b.link }
+  }
+  claim every i, a in @holds {
+    every j, b in @holds { j < i or a.slot <= b.slot }
   }
 
 pub fn Holders.nobody() -> Holders {
@@ -22,7 +26,17 @@ pub fn Holders.nobody() -> Holders {
 }
 
 pub fn Holders.link(self, slot: Slot) -> Link {
-  @holds.first_where(hold => hold.slot == slot)?.link else :no
+  claim result == (@holds.first_where(hold => hold.slot == slot)?.link else :no)
+
+  if @holds.get(@position_for(slot)) is some(found) and found.slot == slot {
+    found.link
+  } else {
+    :no
+  }
+}
+
+fn Holders.position_for(self, slot: Slot) -> Int {
+  @holds.partition_point(hold => hold.slot < slot)
 }
 
 pub fn Holders.may_have(self, slot: Slot) -> Bool { @link(slot) != :no }
@@ -54,7 +68,7 @@ pub fn Holders.set(edit self, slot: Slot, link: Link) {
   claim every other: Slot { other == slot or @link(other) == (old self).link(other) }
 
   @holds.retain(hold => hold.slot != slot)
-  if link != :no { @holds.push(Hold { slot, link }) }
+  if link != :no { @holds.insert(@position_for(slot), Hold { slot, link }) }
 }
 
 // Clears this slot and all later ones.
@@ -83,6 +97,7 @@ pub fn Holders.merge(edit self, other: Holders) {
 
   added = other.holds.filter(hold => not @may_have(hold.slot)).map(hold => hold.blurred())
   @holds = @holds.map(hold => if hold.stands_for(other) { hold } else { hold.blurred() }) + added
+  @holds.sort_by(hold => hold.slot)
 }
 
 fn Hold.stands_for(self, other: Holders) -> Bool { @link == :maybe or @link == other.link(@slot) }
