@@ -95,20 +95,56 @@ for each `finally` that's nested inside another `finally` block.
 
 ## What's proved, and what's tested
 
-These are proved of a single step, for one object in one of its possible states:
+The checker turns the files into diagrams and a graph of steps, walks that graph, and prints what it
+finds. The proofs start at the graph, and are about runs that finish.
 
-- A method call on the object is refused exactly when that state doesn't list the method. A legal
-  one follows all of the diagram's arrows, and a call on another object changes nothing.
-- If a method call through an ambiguous reference finishes the object, the call is marked as not
-  counting. A reference is taken as sure only if it means the object on each of the other paths
-  that it's compared with, apart from those that no longer hold the object.
-- Setting or releasing a variable leaves the other aliases alone, and merging two paths stays sure
-  of an alias only if both agree on it.
-- The test for abandonment passes an unfinished object only if some variable surely holds it.
+### Proved
 
-The rest is only tested: parsing, applying those steps along every path, helpers' summaries
-(including cleanup that a helper does through an ambiguous argument), and the reports. Besides
-examples, thousands of random programs are compared with an interpreter that tries their runs one
-by one. No violation that it finds may be missed. Where it can try every run, and a method can end
-in the same ways in all its states, each illegal call and abandoned resource that's reported without
-merging has to have the path of a real run.
+- **One call** (src/rules.stet). A method call on an object is refused exactly when its state
+  doesn't list the method. A legal one follows all of the diagram's arrows, and a call on another
+  object changes nothing.
+- **The walk** (src/obligations.stet). Every function is entered, and every object that a reachable
+  step makes is followed. Each step is applied to every state that reaches it, and all that comes
+  out reaches the next step, on error exits too. Merging paths loses none of them.
+- **Aliases and helpers.** Setting or releasing a variable leaves the other aliases alone. A helper
+  is followed for each state that it's given an object in, and its caller goes on from every way
+  that it ends, with recursion too.
+- **Ambiguous references.** If one path to a call holds the object, but not by the reference that
+  the call uses, that reference is ambiguous for the other paths, in whatever order they're found.
+  An ambiguous argument stays so inside the helper. If a call through such a reference finishes the
+  object, the object is also followed as if it hadn't.
+- **Faults.** The walk records each call that's illegal in a state that reaches it, and each step
+  that may drop the last reference to an unfinished object of the function's own.
+- **Reports** (src/findings.stet). Each recorded fault gets a report for its place. One in a helper
+  gets a report for every object that a chain of recorded calls hands down to it. An abandoned
+  resource stands in for an uncertain cleanup of the same object at the same place. Every report
+  comes from a recorded fault.
+- **The command** (src/main.stet). Every report is written out, and the exit code is 1 if there are
+  any and 0 if there are none. If reading, parsing or writing gives an error instead, it's 2.
+
+Each stage is proved by itself. No one claim goes from a client's real runs to the output.
+
+### Only tested
+
+- That the diagrams and the graph mean what the files say: parsing, names and types, where each
+  variable ends, and which copies of a `finally` block hold the same call.
+- That every mistake in the input is noticed.
+- That there are no false reports, beyond the kinds listed above. The walk is proved to miss
+  nothing, and not to add nothing.
+- A report's text, including its path, and the text of `--summaries` and the notes.
+- That the checker ends, and how long it takes (test/large.py). Its own indexes and arithmetic are
+  checked at run time, and a slip there would end it with 101.
+
+Besides examples, thousands of random programs are compared with an interpreter that tries their
+runs one by one. They have two protocols, up to three files, helpers, every kind of condition and
+jump, and methods called on a call's result.
+
+- No illegal call, abandoned resource or uncertain cleanup that the interpreter finds may be missed,
+  and its report has to have the exact place and the object's origin.
+- Where it can try every run, and a method can end in the same ways in all its states, each report
+  that's made without merging has to have the path of a real run.
+- A hundred of them go through the whole command, to check its headlines and its exit code.
+- In twenty, a stray character, a lost bracket or a misspelled name is put at each place in turn,
+  and has to be refused.
+
+`let` without a value, and the rows of `--summaries`, are tested only by examples.
