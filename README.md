@@ -129,8 +129,8 @@ Each stage is proved by itself. No one claim goes from a client's real runs to t
 - That the diagrams and the graph mean what the files say: parsing, names and types, where each
   variable ends, and which copies of a `finally` block hold the same call.
 - That every mistake in the input is noticed.
-- That there are no false reports, beyond the kinds listed above. The walk is proved to miss
-  nothing, and not to add nothing.
+- That there are no false reports, beyond the kinds listed above. The walk's proof says what it has
+  to find, and would still hold if it found more.
 - A report's text, including its path, and the text of `--summaries` and the notes.
 - That the checker ends, and how long it takes (test/large.py). Its own indexes and arithmetic are
   checked at run time, and a slip there would end it with 101.
