@@ -120,7 +120,8 @@ finds. The proofs start at the graph, and are about runs that finish.
   resource stands in for an uncertain cleanup of the same object at the same place. Every report
   comes from a recorded fault.
 - **The command** (src/main.stet). Every report is written out, and the exit code is 1 if there are
-  any and 0 if there are none. If reading, parsing or writing gives an error instead, it's 2.
+  any and 0 if there are none. If reading, parsing or writing gives an error instead, it's 2. A
+  closed pipe, as after `| head`, stops the run early with 141.
 
 Each stage is proved by itself. No one claim goes from a client's real runs to the output.
 
