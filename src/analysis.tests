@@ -232,6 +232,26 @@ test "that holds even if every path does close both" {
     == "1 uncertain_cleanup from 1, 1 uncertain_cleanup from 1"
 }
 
+const lock_protocol = `protocol Lock { new take -> held state held { unlock -> free } final state free { lock -> held } }`
+
+test "a call that needs a finished object isn't accepted on the word of an ambiguous one" {
+  functions = `
+    fn unlock(l: Lock) { l.unlock() } fn lock(l: Lock) { l.lock() }
+    fn again(x: Lock, y: Lock, a: Lock, b: Lock) { x.unlock() y.unlock() lock(a) lock(b) }
+    `
+
+  (calls, line) = each(
+    ("x.unlock() y.unlock() a.lock() b.lock()", 1),
+    ("unlock(x) unlock(y) a.lock() b.lock()", 1),
+    ("x.unlock() y.unlock() lock(a) lock(b)", 2),
+    ("again(x, y, a, b)", 2),
+  )
+
+  locks = `let a = Lock.take() let b = Lock.take() let x = a let y = b if ? { x = b y = a }`
+  expect check_with("{locks} {calls} a.unlock() b.unlock()", functions + lock_protocol)
+    == "{line} illegal_call from 1, {line} illegal_call from 1"
+}
+
 test "paths that enter a finally block in different ways are still compared" {
   leave = each("return", "throw", "break", "continue")
   cleanup = each("a.close() b.close()", "finish(a) finish(b)")
