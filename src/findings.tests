@@ -73,16 +73,23 @@ fn compare(seed: Int, style: Style, max_aliasings: Int = 32) -> Coverage {
     path = paths.path_to(analyzed, finding)
     expect path[0].text.contains("creates it") and path[path.size - 1].at == finding.at
     if finding.is_approximate(analyzed) { continue }
-    is_doubt = finding.kind == :uncertain_cleanup
-    expect is_doubt == path.any(step => step.text.contains("doesn't count"))
+    is_doubted = path.any(step => step.text.contains("doesn't count"))
+    if finding.kind != :illegal_call { expect is_doubted == (finding.kind == :uncertain_cleanup) }
     if not is_exact { continue }
     is_real = verdict.runs.any(run => run.incidents.any(incident => {
-      incident.violation == violation(finding) and is_followed(path, run, incident)
+      incident.violation == violation(finding)
+        and incident.is_doubted == is_doubted
+        and is_followed(path, run, incident)
     }))
 
     if not is_real {
       panic("no run has the path to {violation(finding)} for seed {seed} in:\n{sample.listing()}")
     }
+
+    // A call that's illegal even if every call counts is shown with such a path.
+    expect not is_doubted or verdict.runs.all(run => run.incidents.all(incident => {
+      incident.is_doubted or incident.violation != violation(finding)
+    }))
   }
 
   Coverage { is_exact, has_uncertain_cleanup: found.any(each => each.kind == :uncertain_cleanup) }

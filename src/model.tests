@@ -15,8 +15,9 @@ pub data Violation { kind: Kind, at: Location, origin: Location }
 // numbers the calls of functions, in the order that they began.
 pub data Event { at: Location, frame: Int, object: Int?, result: Text, is_ambiguous: Bool = false }
 
-// A violation, with its object and the number of events that came before it.
-pub data Incident { violation: Violation, object: Int, event_count: Int }
+// A violation, with its object and the number of events that came before it. It's doubted if it's
+// only there because an ambiguous call doesn't count.
+pub data Incident { violation: Violation, object: Int, event_count: Int, is_doubted: Bool }
 
 pub data Run { incidents: List<Incident> = [], events: List<Event> = [] }
 
@@ -144,10 +145,10 @@ fn Machine.note(
   @run.events.push(Event { at, frame: @frame.number, object, result, is_ambiguous })
 }
 
-fn Machine.blame(edit self, object: Int, kind: Kind, at: Location) {
+fn Machine.blame(edit self, object: Int, kind: Kind, at: Location, is_doubted: Bool = false) {
   origin = @things[object].origin else return
   violation = Violation { kind, at, origin }
-  @run.incidents.push(Incident { violation, object, event_count: @run.events.size })
+  @run.incidents.push(Incident { violation, object, event_count: @run.events.size, is_doubted })
 }
 
 // Drops all but the first `size` references, and judges the objects that nothing refers to now.
@@ -158,7 +159,7 @@ fn Machine.let_go(edit self, size: Int, at: Location, kept: Reference? = none) {
     if not @diagram(id).is_final[@things[id].state] {
       @blame(id, :abandoned, at)
     } else if @things[id].doubts.any(state => not @diagram(id).is_final[state]) {
-      @blame(id, :uncertain_cleanup, at)
+      @blame(id, :uncertain_cleanup, at, is_doubted: true)
     }
 
     @things[id].origin = none
@@ -386,6 +387,10 @@ fn Machine.method(edit self, receiver: Reference, method: Int, at: Location) -> 
   uses = @use(at, 0, receiver)
   is_ambiguous = uses.any(use => @ambiguous.has(use))
   if @diagram(id).arrows[method][thing.state].is_empty() { @blame(id, :illegal_call, at) }
+  if thing.doubts.any(state => @diagram(id).arrows[method][state].is_empty()) {
+    @blame(id, :illegal_call, at, is_doubted: true)
+  }
+
   arrows = @arrows(id, method, thing.state)
   (end, state) = arrows[@choose(arrows.size)]
 

@@ -107,8 +107,7 @@ spec fn Analysis.follows_method(
   if not @is_weighed(id, visit, node, object, call.receiver) { return false }
   if link == :no { return is_unchanged }
   arrows = method.outcomes.get(object.state)
-    else return is_unchanged
-      and (object.is_doubted or @faults.has(Fault { kind: :illegal_call, visit: id }))
+    else return is_unchanged and @faults.has(Fault { kind: :illegal_call, visit: id })
 
   (link != :maybe or is_unchanged) and every arrow in arrows {
     is_doubtful = link == :ambiguous
@@ -245,7 +244,7 @@ spec fn Analysis.passes_through(
   given = Given { protocol: object.protocol, state: object.state, parameters }
   summary = @summary_ids.get(Entry { function: call.function, given }) else return false
   @has_caller(summary, id)
-    and (object.is_doubted or @has_real_caller(summary, id))
+    and @has_real_caller(summary, id)
     and every exit: Exit {
       if @has_exit(summary, exit) {
         exit.state is some(state) and @resumes(visit, node, call, exit, Object { ..object, state })
