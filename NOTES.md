@@ -5,7 +5,8 @@
   for protocols and for clients. Objects are held in variables, and there are no fields or lists.
 - **What if every path does close the object, but through an ambiguous reference?** Say `x` and `y`
   may have been swapped, and then both are closed. The spec says that such a call *never* counts as
-  definitely closing, so this is reported, as an "uncertain cleanup".
+  definitely closing, so this is reported, as an "uncertain cleanup". A later call that's legal only
+  on a closed object, such as `reopen`, is reported as illegal.
 - **When could a reference "mean either of two objects"?** When an object that the function still
   holds is what the reference means on one path to the call, and isn't on another. A variable that
   gets a new object in each branch, or whose old object was closed and let go, isn't ambiguous.

@@ -28,6 +28,9 @@ object's creation to the problem, with the steps inside helpers indented:
 | abandoned resource | The last reference to the object may go while it isn't in a final state. |
 | uncertain cleanup | The object was finished, but only through a reference that could mean another object. |
 
+A call through such a reference may or may not have finished the object, so later calls have to be
+legal either way.
+
 `--summaries` also prints what each helper does to each parameter, as in `f: opened -> closed`.
 
 ## Protocols

@@ -52,7 +52,14 @@ fn Analysis.dispute(edit self, use: Use, is_merged: Bool) {
 
 // Returns whether what a call does to the object may be the result of merging. Even an exact path's
 // reference may be disputed by a merged one, which no real path would do.
-fn Analysis.rests_on_merging(self, id: VisitId, object: Object, references: [flow.Slot]) -> Bool {
+pub fn Analysis.call_rests_on_merging(self, id: VisitId) -> Bool {
+  object = @object_of(id)
+  references: List<flow.Slot> = match @node_of(id).operation {
+    :method(call) => [call.receiver]
+    :helper(call) => call.arguments
+    else => panic("only a call uses references")
+  }
+
   object.is_merged or references.any(slot => {
     object.holders.link(slot) == :yes
       and @disputed_by_merging.has(use_of(@graph, @visit(id), object.origin, slot))

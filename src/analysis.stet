@@ -171,9 +171,7 @@ fn Analysis.call_method(edit self, id: VisitId, call: flow.MethodCall, object: O
   states = @graph.protocols[object.protocol].states
   receiver = @weigh_reference(id, object, call.receiver)
   effect = rules.call_effect(states, @graph.method(call), object.state, receiver)
-  if not effect.is_legal and not object.is_doubted {
-    @faults.push(Fault { kind: :illegal_call, visit: id })
-  }
+  if not effect.is_legal { @faults.push(Fault { kind: :illegal_call, visit: id }) }
 
   spec judged = self
   for done, ending in effect.uncounted {
@@ -184,11 +182,7 @@ fn Analysis.call_method(edit self, id: VisitId, call: flow.MethodCall, object: O
 
     @advance(
       Arrival { from: id, ending, is_uncounted: true },
-      Object {
-        ..object,
-        is_doubted: true,
-        is_merged: @rests_on_merging(id, object, [call.receiver]),
-      },
+      Object { ..object, is_doubted: true, is_merged: @call_rests_on_merging(id) },
     )
   }
 

@@ -355,3 +355,21 @@ test "a doubt that only a merged path raises is marked as approximate" {
     and only.kind == :uncertain_cleanup
     and only.is_approximate(analyzed)
 }
+
+test "so is a call in a helper that's illegal only because of such a doubt" {
+  client = `
+    protocol P { new make -> on state on { stop -> off } final state off { stop, reset -> off } }
+    fn main() { use(P.make()) }
+    fn finish(p: P) { p.stop() p.reset() }
+    fn use(p: P) {
+      if ? { p.stop() if ? { p = P.make() } }
+      finish(p)
+    }
+    `
+
+  expect check(client) == ""
+  graph = lower.build(program.parse([client]))
+  analyzed = run(graph, max_aliasings: 1)
+  expect findings.collect(analyzed).filter(each => each.kind == :illegal_call) is [only]
+    and only.is_approximate(analyzed)
+}

@@ -21,7 +21,7 @@ spec fn leads_to_owner(analyzed: Analysis, faulty: VisitId, chain: [VisitId]) ->
 
 spec fn is_handed_by(analyzed: Analysis, id: VisitId, caller: VisitId) -> Bool {
   visit = analyzed.work.visits.get(id) else return false
-  visit.object?.origin == :passed and analyzed.has_real_caller(visit.summary, caller)
+  visit.object?.origin == :passed and analyzed.has_caller(visit.summary, caller)
 }
 
 // Where a visit's own function got its object. It's none if that was passed in.
@@ -103,14 +103,18 @@ fn add_findings(edit found: Map<Key, Finding>, analyzed: Analysis, fault: Fault)
   owners = find_owners(analyzed, fault.visit)
   for (owner, origin) in owners.roots {
     key = (at, origin, fault.kind)
-    if found.has(key) { continue }
-    found[key] = Finding {
+    finding = Finding {
       kind: fault.kind,
       at,
       origin,
       calls: owners.calls(owner),
       visit: fault.visit,
     }
+
+    // A path on which every call counts is the better one to show.
+    is_needless = found.get(key) is some(known)
+      and (finding.is_doubted(analyzed) or not known.is_doubted(analyzed))
+    if not is_needless { found[key] = finding }
   }
 }
 
@@ -155,7 +159,7 @@ fn find_owners(analyzed: Analysis, faulty: VisitId) -> Owners {
     }
 
     invariant every summary: SummaryId, caller: VisitId {
-      if seen.has(summary) and analyzed.has_real_caller(summary, caller) { reached.has(caller) }
+      if seen.has(summary) and analyzed.has_caller(summary, caller) { reached.has(caller) }
     }
 
     invariant every id in reached[..done] { is_traced(analyzed, id, owners.roots, seen) }
@@ -166,8 +170,9 @@ fn find_owners(analyzed: Analysis, faulty: VisitId) -> Owners {
     if analyzed.object_of(id).origin is :local(node, _) {
       owners.roots.push((id, analyzed.graph.nodes[node].at))
     } else if seen.add(summary) {
-      callers = analyzed.summaries[summary].real_callers.keys()
+      callers = analyzed.summaries[summary].callers.keys()
         .filter(caller => caller != faulty and not owners.next.has(caller))
+        .sorted_by(caller => analyzed.object_of(caller).is_doubted)
       for caller in callers { owners.next[caller] = id }
       reached.extend(callers)
     }
@@ -219,7 +224,12 @@ fn Owners.calls(self, root: VisitId) -> List<VisitId> {
   calls
 }
 
+// Returns whether its path has a call that doesn't count as finishing the object.
+fn Finding.is_doubted(self, analyzed: Analysis) -> Bool {
+  (@calls + [@visit]).any(id => analyzed.object_of(id).is_doubted)
+}
+
 // Returns whether paths were merged on the way, so that the one which is shown may be impossible.
 pub fn Finding.is_approximate(self, analyzed: Analysis) -> Bool {
-  (@calls + [@visit]).any(id => analyzed.object_of(id).is_merged)
+  analyzed.object_of(@visit).is_merged or @calls.any(id => analyzed.call_rests_on_merging(id))
 }

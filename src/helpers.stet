@@ -18,8 +18,6 @@ pub data Exit {
 pub data Summary {
   exits: Map<Exit, VisitId> = Map(),  // Each has the visit that first reached it.
   callers: Set<VisitId> = Set(),
-  // The callers that only pass on a doubt aren't here, since the helper's faults aren't theirs.
-  real_callers: Set<VisitId> = Set(),
 }
 
 // Summarizes a function for one parameter and state, whether or not any caller needs that.
@@ -64,23 +62,16 @@ fn Given.object(self) -> Object {
 
 // Returns the exits that are known so far. The caller is stepped again whenever another is found,
 // which is also how recursion is solved.
-fn Analysis.consult(
-  edit self,
-  caller: VisitId,
-  entry: Entry,
-  is_doubted: Bool = false,
-) -> Map<Exit, VisitId> {
+fn Analysis.consult(edit self, caller: VisitId, entry: Entry) -> Map<Exit, VisitId> {
   claim @extends(old self)
     and @summary_ids.get(entry) is some(summary)
     and @has_caller(summary, caller)
-    and (is_doubted or @has_real_caller(summary, caller))
     and every exit: Exit { @has_exit(summary, exit) == result.has(exit) }
   claim every summary: SummaryId, exit: Exit {
     @has_exit(summary, exit) == (old self).has_exit(summary, exit)
   }
 
   summary = @summary_for(entry)
-  if not is_doubted { @summaries[summary].real_callers.add(caller) }
   @summaries[summary].callers.add(caller)
   @summaries[summary].exits
 }
@@ -211,9 +202,9 @@ fn Analysis.pass_through_helper(
   spec here = (old self).node_of(id)
   claim @extends(old self) and @passes_through(id, visit, here, call, object, parameters)
 
-  is_merged = @rests_on_merging(id, object, call.arguments)
+  is_merged = @call_rests_on_merging(id)
   given = Given { protocol: object.protocol, state: object.state, parameters }
-  exits = @consult(id, Entry { function: call.function, given }, object.is_doubted)
+  exits = @consult(id, Entry { function: call.function, given })
   spec consulted = self
   for exit, last in exits {
     invariant @extends(consulted)

@@ -152,6 +152,31 @@ test "that path goes into the helper that makes the call" with scenarios {
   expect_output(client, 1, output)
 }
 
+test "an illegal call's path has a call that doesn't count only if it needs one" with scenarios {
+  (call, is_needed) = each(("reset", true), ("restart", false))
+  client = `
+    protocol P {
+      new make -> on
+      state on { stop -> off }
+      final state off { reset -> off }
+      state paused { restart -> on }
+    }
+    fn main() {
+      let a = P.make() let b = P.make() let x = a let y = b
+      if ? { x = b y = a }
+      x.stop() y.stop() use(a)
+      while true {}
+    }
+    `
+
+  helper = "fn use(p: P) \{ p.{call}() }"
+  scenarios.run(main, autostart: false, files: [("c", client), ("helper", helper)], () => {
+    output = run_command("c helper").stdout
+    expect output.contains("illegal call: `p.{call}()`") and output.ends_with("found 1 problem.\n")
+    expect output.contains("doesn't count as finishing it") == is_needed
+  })
+}
+
 test "an early return doesn't hide a swap from the finally block" with scenarios {
   client = `
     protocol F { new open -> o  state o { close -> c }  final state c }

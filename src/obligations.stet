@@ -243,13 +243,11 @@ spec fn Analysis.passes_through(
   opaque
   given = Given { protocol: object.protocol, state: object.state, parameters }
   summary = @summary_ids.get(Entry { function: call.function, given }) else return false
-  @has_caller(summary, id)
-    and @has_real_caller(summary, id)
-    and every exit: Exit {
-      if @has_exit(summary, exit) {
-        exit.state is some(state) and @resumes(visit, node, call, exit, Object { ..object, state })
-      }
+  @has_caller(summary, id) and every exit: Exit {
+    if @has_exit(summary, exit) {
+      exit.state is some(state) and @resumes(visit, node, call, exit, Object { ..object, state })
     }
+  }
 }
 
 spec fn Analysis.passes_by(
@@ -329,12 +327,8 @@ spec fn Analysis.has_exit(self, summary: SummaryId, exit: Exit) -> Bool {
   @summaries.get(summary) is some(it) and it.exits.has(exit)
 }
 
-spec fn Analysis.has_caller(self, summary: SummaryId, id: VisitId) -> Bool {
+pub spec fn Analysis.has_caller(self, summary: SummaryId, id: VisitId) -> Bool {
   @summaries.get(summary) is some(it) and it.callers.has(id)
-}
-
-pub spec fn Analysis.has_real_caller(self, summary: SummaryId, id: VisitId) -> Bool {
-  @summaries.get(summary) is some(it) and it.real_callers.has(id)
 }
 
 spec fn Analysis.is_trusted_by(self, use: Use, id: VisitId) -> Bool {

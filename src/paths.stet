@@ -99,7 +99,7 @@ fn describe(analyzed: Analysis, arrival: Arrival, after: Object) -> Text? {
 
   match node.operation {
     :method(call) if before.holders.may_have(call.receiver) => {
-      is_legal = before.is_doubted or analyzed.graph.method(call).outcomes.has(before.state)
+      is_legal = analyzed.graph.method(call).outcomes.has(before.state)
       change = describe_change(analyzed, before, after)
       describe_call(
         node,

@@ -23,9 +23,6 @@ spec fn Analysis.extends(self, earlier: Analysis) -> Bool {
     and every summary: SummaryId, id: VisitId {
       if earlier.has_caller(summary, id) { @has_caller(summary, id) }
     }
-    and every summary: SummaryId, id: VisitId {
-      if earlier.has_real_caller(summary, id) { @has_real_caller(summary, id) }
-    }
     and every summary: SummaryId, exit: Exit, id: VisitId {
       if earlier.has_caller(summary, id) and @work.is_at_rest(id) and @has_exit(summary, exit) {
         earlier.has_exit(summary, exit)

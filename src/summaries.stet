@@ -45,7 +45,7 @@ fn with_illegal_calls(analyzed: Analysis) -> Set<SummaryId> {
   while waiting.pop() is some(id) {
     summary = analyzed.visit(id).summary
     if analyzed.object_of(id).origin == :passed and found.add(summary) {
-      waiting.extend(analyzed.summaries[summary].real_callers.keys())
+      waiting.extend(analyzed.summaries[summary].callers.keys())
     }
   }
 

@@ -21,7 +21,7 @@ pub data Object {
   state: StateId,
   holders: Holders,
   // It was finished on this path, but through an ambiguous reference, so it's followed as if it
-  // hadn't been. All that matters then is whether a later call finishes it.
+  // hadn't been. Later calls have to be legal for it, and one of them has to finish it.
   is_doubted: Bool = false,
   is_merged: Bool = false,  // Its path stands for several, and may not be one that can happen.
 }
