@@ -252,6 +252,22 @@ test "a call that needs a finished object isn't accepted on the word of an ambig
     == "{line} illegal_call from 1, {line} illegal_call from 1"
 }
 
+test "a second ambiguous close doesn't count either, even if only a doubt leads to it" {
+  declared = `
+    protocol P {
+      new make -> on
+      state on { stop -> off is_on -> true on }
+      final state off { stop -> off is_on -> false off }
+    }
+    fn stop(p: P) { p.stop() }
+    `
+
+  stops = each("x.stop() y.stop()", "stop(x) stop(y)")
+  pair = `let a = P.make() let b = P.make() let x = a let y = b if ? { x = b y = a }`
+  expect check_with("{pair} {stops} if a.is_on() \{ {stops} } if b.is_on() \{ {stops} }", declared)
+    == "1 uncertain_cleanup from 1, 1 uncertain_cleanup from 1"
+}
+
 test "paths that enter a finally block in different ways are still compared" {
   leave = each("return", "throw", "break", "continue")
   cleanup = each("a.close() b.close()", "finish(a) finish(b)")
