@@ -134,7 +134,7 @@ spec fn Analysis.is_weighed(
 ) -> Bool {
   use = Use { summary: visit.summary, call: node.original, origin: object.origin, slot }
   match object.holders.link(slot) {
-    :no | :maybe => object.is_doubted or object.holders.is_empty() or @disputed.has(use)
+    :no | :maybe => object.holders.is_empty() or @disputed.has(use)
     :yes => @disputed.has(use) or @is_trusted_by(use, id)
     :ambiguous => true
   }
