@@ -30,10 +30,7 @@ fn Analysis.weigh_reference(
 
   link = object.holders.link(slot)
   use = use_of(@graph, @visit(id), object.origin, slot)
-  if not object.is_doubted and rules.disputes(slot, object.holders) {
-    @dispute(use, object.is_merged)
-  }
-
+  if rules.disputes(slot, object.holders) { @dispute(use, object.is_merged) }
   meaning = rules.meaning_of(link, link == :yes and @disputed.has(use))
   if meaning == :this { @trusted_by.get_or_insert(use, Set()).add(id) }
   meaning
