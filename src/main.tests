@@ -278,6 +278,21 @@ test "a random program's violations are printed, with or without its summaries" 
   })
 }
 
+test "a file whose lines end with just CR is checked like any other" with scenarios {
+  client = "// A comment\rfn main() \{\r  let f = File.open()\r  return\r  f.close()\r}\r"
+  output = """
+    c:4:3: abandoned resource: the File may be left in state opened
+      c:3:16: `File.open()` creates it in state opened
+      c:3:7: `f` now refers to it
+      c:4:3: `return` is reached
+      c:4:3: `main` returns, and nothing refers to it any more
+
+    Checked 1 function, and found 1 problem.
+    """
+
+  expect_output(client, 1, output)
+}
+
 test "input that can't be read ends with 2" with scenarios {
   scenarios.run(main, autostart: false, files: [("odd", "\n  $"), ("binary", [0xFF])], () => {
     expect run_command("odd")
