@@ -1,3 +1,6 @@
+import random
+import ./random_programs { Style }
+
 fn spellings(text: Str) -> Text {
   read(0, text).items.map(token => "{token.text}@{token.at.line}:{token.at.column}").join(" ")
 }
@@ -20,4 +23,20 @@ test problem {
   `"b\`      => "1:1: this string isn't closed on its line"
   "a - b"    => "1:3: unexpected character `-`"
   "a \u{1B}" => "1:3: unexpected character `\u{FFFD}`"
+}
+
+test "comments and the way that lines end change no token, and move none" (
+  seed: Int,
+  style: Style,
+) {
+  var rng = random.new(seed)
+  for text in random_programs.generate(seed, style).texts {
+    var dressed = ""
+    for line in text.lines() {
+      comment = if rng.chance(0.5) { ` // f.close() "` } else { "" }
+      dressed.add(line + comment + ["\n", "\r\n", "\r"][rng.below(3)])
+    }
+
+    expect spellings(dressed + "end") == spellings(text + "end")
+  }
 }
