@@ -42,5 +42,6 @@
   and only the first time that the path takes that way through it.
 - `--summaries` describes each parameter as if no other parameter were the same object.
 - Files may reuse a function's name. A call means the function in its own file, or else the only one.
+- A line, and so a `//` comment, ends with LF, CR LF or a lone CR.
 - The value of a `return` or a `throw` starts on the keyword's line.
 - Checking stops at the first mistake in the input. Nesting deeper than 500 levels is one.

@@ -11,13 +11,14 @@ pub data Token { kind: Kind, text: Text, at: Location }
 // The last token is always an `end`, and the cursor never moves past it.
 pub type Tokens { items: List<Token>, position: Int = 0 }
 
-const blanks = ascii_set(" \t\r")
+const blanks = ascii_set(" \t")
 const symbols = ascii_set(`{}(),.:;=|?`)
 const word_bytes = ascii_set_where(c => c is 'a'..='z' | 'A'..='Z' | '0'..='9' | '_')
 
 pub fn read(file: Int, text: Str) -> Tokens {
   var items = List<Token>(), at = Location { file, line: 1, column: 1 }
-  for index, line in text.trim_prefix("\u{FEFF}").lines() {
+  unix_text = text.replace("\r\n", "\n").replace("\r", "\n")
+  for index, line in unix_text.lines() {
     at = Location { file, line: index + 1, column: 1 }
     var input = scan.new(line)
     loop {
