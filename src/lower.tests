@@ -26,6 +26,7 @@ test problem {
   "let n = 1 n = File.open().read(n)" => "none"
   "f.read()"                          => "2:1: there's no variable `f`"
   "let f = f"                         => "2:9: there's no variable `f`"
+  "let n = 1return"                   => "2:9: a number may only have digits"
   "let n = 1 let n = 2"               => "2:15: the name `n` is already in use"
   "let File = 1"                      => "2:5: the name `File` is already in use"
   "File.make()"                       => "2:6: File has no constructor `make`"
