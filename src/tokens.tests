@@ -40,3 +40,13 @@ test "comments and the way that lines end change no token, and move none" (
     expect spellings(dressed + "end") == spellings(text + "end")
   }
 }
+
+test "a token that begins with a digit has nothing else in it" {
+  text = "{each("0", "79")}{Char(u8(each(0..128)))}{each("", "1", "a")}"
+  input = read(0, text) catch _ {
+    expect not text.bytes.all(byte => byte.is_digit())
+    return
+  }
+
+  expect input.peek().text.bytes.all(byte => byte.is_digit())
+}
