@@ -76,8 +76,8 @@ A method is legal only in the states that list it. `|` separates the ways that i
 
 - There are also `else if`, `or`, `break`, `continue` and bare blocks. Helpers may be recursive.
 - A variable lasts to the end of its block. Assigning or passing an object makes an alias.
-- Plain data is strings, whole numbers, `true`, `false` and whatever a method returns. Its value
-  isn't tracked, so a condition goes both ways unless it's `true`, `false` or a protocol's test.
+- Plain data is strings, numbers made of digits, `true`, `false` and whatever a method returns. Its
+  value isn't tracked, so a condition goes both ways unless it's `true`, `false` or a protocol's test.
 - Objects live in variables, parameters and results. There are no fields, lists or null, and a
   method can't take or return an object. Model `accept` as a helper that calls a method on the
   listener and then returns a new socket.

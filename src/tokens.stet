@@ -38,8 +38,11 @@ pub fn read(file: Int, text: Str) -> Tokens {
 
 fn skip_token(edit input: scan.Scanner, at: Location) -> Kind {
   if input.eat("->") { return :symbol }
-  if input.eat_while(word_bytes).get(0) is some(first) {
-    return if first.is_digit() { :literal } else { :word }
+  word = input.eat_while(word_bytes)
+  if word.get(0) is some(first) {
+    if not first.is_digit() { return :word }
+    if word.bytes.all(byte => byte.is_digit()) { return :literal }
+    fail source.error(at, "a number may only have digits")
   }
 
   if input.eat("\"") {
