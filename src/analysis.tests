@@ -352,6 +352,24 @@ test "sixty optional aliases don't take 2^60 paths, and misuse is still found" {
   expect check_main("{body} h7.close() \n") == "2 abandoned from 1, 2 abandoned from 1"
 }
 
+// Each helper may make one more of its parameters an alias of `d`, and then calls the next.
+fn chain_of_helpers(count: Int, last_body: Str) -> Text {
+  names = List.filled_by(count, n => "p{n}") + ["d"]
+  parameters = names.map(name => "{name}: File").join(", ")
+  var text = "fn main() \{ {two_files} f0({"a, ".repeat(count)} b) a.close() b.close() }"
+  for n in 0..count {
+    text.add("fn f{n}({parameters}) \{ if ? \{ p{n} = d } f{n + 1}({names.join(", ")}) }")
+  }
+
+  "{text}\nfn f{count}({parameters}) \{ {last_body} }"
+}
+
+test "optional aliases that are spread over ten helpers don't take 2^10 summaries" {
+  graph = lower.build(program.parse([samples.library, chain_of_helpers(10, "p3.read()")]))
+  analyzed = run(graph)
+  expect analyzed.faults.is_empty() and analyzed.summaries.size < 1024
+}
+
 test "a doubt that only a merged path raises is marked as approximate" {
   close = each("s.close()", "finish(s)")
   client = """
