@@ -1,3 +1,4 @@
+import random
 import ./findings
 import ./lower
 import ./samples
@@ -368,6 +369,40 @@ test "optional aliases that are spread over ten helpers don't take 2^10 summarie
   graph = lower.build(program.parse([samples.library, chain_of_helpers(10, "p3.read()")]))
   analyzed = run(graph)
   expect analyzed.faults.is_empty() and analyzed.summaries.size < 1024
+}
+
+// Makes three helpers that mix their parameters up by assignments, arguments, results and
+// recursion.
+fn tangled_helpers(seed: Int, parameter_count: Int) -> Graph {
+  var rng = random.new(seed)
+  names = List.filled_by(parameter_count, n => "p{n}")
+  var text = "fn main() \{ {two_files} f0({"a, ".repeat(names.size - 1)} b) a.close() b.close() }"
+  for function in 0..3 {
+    text.add("\nfn f{function}({names.map(name => "{name}: File").join(", ")}) -> File \{")
+    for _ in 0..3 {
+      var arguments = copy names
+      rng.shuffle(edit arguments)
+      value = if rng.chance(0.5) { "f{rng.below(3)}({arguments.join(", ")})" } else { arguments[0] }
+      text.add("\nif ? \{ {names[rng.below(names.size)]} = {value} }")
+    }
+
+    text.add("\n{names[rng.below(names.size)]}.{if rng.chance(0.2) { "close" } else { "read" }}()")
+    text.add("\nreturn {names[rng.below(names.size)]} }")
+  }
+
+  lower.build(program.parse([samples.library, text]))
+}
+
+test "however its parameters are aliased, a helper is followed only a few times for each state" {
+  set_time_limit(120s)
+  graph = tangled_helpers(each(0..30), parameter_count: 5)
+  var counts = Map<(FunctionId, StateId?), Int>()
+  for entry, _ in run(graph, max_aliasings: 4).summary_ids {
+    counts.increment((entry.function, entry.given?.state))
+  }
+
+  // Beyond the limit, there may be a few for each parameter, but not one for each combination.
+  expect counts.values().all(count => count <= 4 + 4 * 5)
 }
 
 test "a doubt that only a merged path raises is marked as approximate" {
