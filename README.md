@@ -89,8 +89,8 @@ It errs on the side of reporting. A report's path may be impossible if:
 - it depends on plain data, as when two `if`s test the same flag;
 - it needs another object's method to throw, or to give an answer, that it only can in some other
   state;
-- more than 32 combinations of variables may refer to the object at one point. Those are merged, and
-  the report says so.
+- more than 32 combinations of variables may refer to the object at one point, or more than 1,024
+  combinations of a helper's parameters do. Those are merged, and the report says so.
 
 The work grows with a function's length times the objects in its scope, so 1,000 objects in one
 function take about a second and 600 MB. So do 50,000 small functions. It also doubles, at least,

@@ -5,8 +5,8 @@
 // there are very many ways to alias an object are they merged, which may give false reports.
 //
 // A helper is followed once for each state that it's given an object in, and each choice of the
-// parameters that refer to it, surely or ambiguously. The ways that it ends are its summary, which
-// all callers share.
+// parameters that refer to it, surely or ambiguously, until there are so many that those are merged
+// too. The ways that it ends are its summary, which all callers share.
 import ./flow { Graph, Node, NodeId }
 import ./holders { Holders, Link }
 import ./program { FunctionId, ProtocolId }
@@ -26,6 +26,7 @@ pub type Analysis {
   pub readonly faults: List<Fault> = [],
   pub readonly summaries: List<Summary> = [],
   pub readonly summary_ids: Map<Entry, SummaryId> = Map(),
+  crowds: Map<(FunctionId, ProtocolId, StateId), Crowd> = Map(),
   disputed: Set<Use> = Set(),  // On some path, these mean something other than the object.
   disputed_by_merging: Set<Use> = Set(),  // Those for which that was a merged path.
   trusted_by: Map<Use, Set<VisitId>> = Map(),  // The visits that took a use to be sure.

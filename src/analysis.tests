@@ -367,7 +367,7 @@ fn chain_of_helpers(count: Int, last_body: Str) -> Text {
 
 test "optional aliases that are spread over ten helpers don't take 2^10 summaries" {
   graph = lower.build(program.parse([samples.library, chain_of_helpers(10, "p3.read()")]))
-  analyzed = run(graph)
+  analyzed = run(graph, max_aliasings: 4)
   expect analyzed.faults.is_empty() and analyzed.summaries.size < 1024
 }
 
@@ -397,12 +397,49 @@ test "however its parameters are aliased, a helper is followed only a few times 
   set_time_limit(120s)
   graph = tangled_helpers(each(0..30), parameter_count: 5)
   var counts = Map<(FunctionId, StateId?), Int>()
-  for entry, _ in run(graph, max_aliasings: 4).summary_ids {
+  for entry, _ in run(graph, max_aliasings: 2).summary_ids {
     counts.increment((entry.function, entry.given?.state))
   }
 
   // Beyond the limit, there may be a few for each parameter, but not one for each combination.
-  expect counts.values().all(count => count <= 4 + 4 * 5)
+  expect counts.values().all(count => count <= 2 * 2 + 4 * 5)
+}
+
+test "merging a helper's parameters hides no report, and any that it adds says so" {
+  set_time_limit(120s)
+  graph = tangled_helpers(each(0..60), parameter_count: 4)
+  exact = findings.collect(run(graph, max_aliasings: 1000))
+  analyzed = run(graph, max_aliasings: 2)
+  merged = findings.collect(analyzed)
+  for real in exact {
+    expect merged.any(it => {
+      is_outdone = real.kind == :uncertain_cleanup and it.kind == :abandoned
+      (it.at, it.origin) == (real.at, real.origin) and (it.kind == real.kind or is_outdone)
+    })
+  }
+
+  for found in merged {
+    expect found.is_approximate(analyzed)
+      or exact.any(it => (it.at, it.origin, it.kind) == (found.at, found.origin, found.kind))
+  }
+}
+
+test "a helper may be given any number of objects, and none is merged with another" {
+  names = List.filled_by(50, n => "f{n}")
+  opens = names.map(name => "let {name} = File.open()").join(" ")
+  parameters = names.map(name => "{name}: File").join(", ")
+  closes = names.map(name => "{name}.close()").join(" ")
+  expect check_with("{opens} finish({names.join(", ")})", "fn finish({parameters}) \{ {closes} }")
+    == ""
+}
+
+test "a helper that's given a few optional aliases can still close through its sure parameters" {
+  var body = two_files + ""
+  for n in 0..5 { body.add(" let h{n} = a if ? \{ h{n} = b }") }
+  expect check_with(
+    "{body} finish(h0, h1, h2, h3, h4, a, b)",
+    `fn finish(p: File, q: File, r: File, s: File, t: File, a: File, b: File) { a.close() b.close() }`,
+  ) == ""
 }
 
 test "a doubt that only a merged path raises is marked as approximate" {

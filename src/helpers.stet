@@ -20,6 +20,9 @@ pub data Summary {
   callers: Set<VisitId> = Set(),
 }
 
+// The calls that have given a helper an object, in one state, as several parameters at once.
+data Crowd { size: Int = 0, merged: Holders }
+
 // Summarizes a function for one parameter and state, whether or not any caller needs that.
 pub fn Analysis.summarize(
   edit self,
@@ -57,7 +60,13 @@ fn Analysis.summary_for(edit self, entry: Entry) -> SummaryId {
 }
 
 fn Given.object(self) -> Object {
-  Object { origin: :passed, protocol: @protocol, state: @state, holders: @parameters }
+  Object {
+    origin: :passed,
+    protocol: @protocol,
+    state: @state,
+    holders: @parameters,
+    is_merged: not @parameters.is_exact(),
+  }
 }
 
 // Returns the exits that are known so far. The caller is stepped again whenever another is found,
@@ -165,8 +174,30 @@ fn Analysis.call_helper(edit self, id: VisitId, call: flow.HelperCall, object: O
   if parameters.is_empty() {
     @pass_by_helper(id, call)
   } else {
-    @pass_through_helper(id, call, object, parameters)
+    @pass_through_helper(id, call, object, @merge_if_crowded(call.function, object, parameters))
   }
+}
+
+// Returns the parameters to follow a helper with. If each combination of them had a summary, each
+// optional alias in a chain of calls would double the work, so the later ones are merged.
+fn Analysis.merge_if_crowded(
+  edit self,
+  function: FunctionId,
+  object: Object,
+  parameters: Holders,
+) -> Holders {
+  claim @extends(old self) and result.covers(parameters)
+  claim identical(@disputed, old @disputed)
+
+  given = Given { protocol: object.protocol, state: object.state, parameters }
+  if parameters.count() == 1 or @summary_ids.has(Entry { function, given }) { return parameters }
+  edit crowd =
+    @crowds.get_or_insert((function, object.protocol, object.state), Crowd { merged: parameters })
+  crowd.size += 1
+  crowd.merged.merge(parameters)
+
+  // Different objects and callers share a crowd, so it needs more room than one object's aliases.
+  if crowd.size > @work.max_aliasings.pow(2) { crowd.merged } else { parameters }
 }
 
 // Returns which of a helper's parameters refer to the object.

@@ -56,6 +56,11 @@ pub fn Holders.is_empty(self) -> Bool {
   @holds.is_empty()
 }
 
+// Returns how many slots may refer to the object.
+pub fn Holders.count(self) -> Int { @holds.size }
+
+pub fn Holders.is_exact(self) -> Bool { @holds.all(hold => hold.link != :maybe) }
+
 pub fn Holders.is_surely_held(self) -> Bool {
   claim result == any slot: Slot { @link(slot).refers() }
 

@@ -189,7 +189,7 @@ spec fn Analysis.follows_exit(
 }
 
 // A helper is entered with the object in its present state, and with each parameter as sure or as
-// ambiguous as its argument. The caller goes on from every one of the summary's exits.
+// ambiguous as its argument, or else merged. The caller goes on from each of the summary's exits.
 spec fn Analysis.follows_helper(
   self,
   id: VisitId,
@@ -207,8 +207,9 @@ spec fn Analysis.follows_helper(
     return @passes_by(id, visit, node, call)
   }
 
-  any parameters: Holders {
-    @are_parameters(parameters, visit, node, call.arguments, object)
+  any exact: Holders, parameters: Holders {
+    @are_parameters(exact, visit, node, call.arguments, object)
+      and parameters.covers(exact)
       and @passes_through(id, visit, node, call, object, parameters)
   }
 }

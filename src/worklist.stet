@@ -44,7 +44,7 @@ data Site { summary: SummaryId, node: NodeId, origin: Origin? }
 
 pub type Worklist {
   pub readonly visits: List<Visit> = [],
-  max_aliasings: Int,
+  pub readonly max_aliasings: Int,
   superseded: Set<VisitId> = Set(),  // These were merged into another, and needn't be stepped.
   visits_at: Map<Site, List<VisitId>> = Map(),
   // Earlier nodes go first, so that all the ways into a node tend to be known before it's left.

@@ -47,6 +47,14 @@ check("many_aliases",
       + each(300, "let hN = a if ? { hN = b }") + each(300, "hN.read()") + "a.close() b.close() }",
       0, "no problems.")
 
+parameters = ", ".join(f"p{n}: File" for n in range(30)) + ", d: File"
+arguments = parameters.replace(": File", "")
+check("aliases_across_helpers",
+      "fn main() { let a = File.open() let b = File.open() f0(" + "a, " * 30 + "b) a.close() b.close() }"
+      + each(30, f"fn fN({parameters}) {{ if ? {{ pN = d }} fNEXT({arguments}) }}")
+      + f"fn f30({parameters}) {{ p7.read() }}",
+      0, "no problems.")
+
 # The last call has 2^14 copies, and the paths through them all are compared.
 check("nested_finally",
       "fn main() { let f = File.open()" + each(14, "try { if ? { return } } finally { f.read()")
