@@ -42,6 +42,10 @@ check("many_objects",
       "fn main() {" + each(500, "let fN = File.open() fN.read() fN.close()") + "}",
       0, "no problems.")
 
+check("many_unassigned",
+      "fn main() {" + each(3000, "let fN: File") + each(50000, "if ? {}") + "}",
+      0, "no problems.")
+
 check("many_aliases",
       "fn main() { let a = File.open() let b = File.open()"
       + each(300, "let hN = a if ? { hN = b }") + each(300, "hN.read()") + "a.close() b.close() }",
