@@ -10,7 +10,9 @@ fn Frontier.join(edit self, other: Frontier) {
   if not other.is_reached() { return }
   if not @is_reached() { @unset.clear() }
   @ends.extend(other.ends)
-  for slot in other.unset { @unset.push_unique(slot) }
+  @unset.extend(other.unset)
+  @unset.sort()
+  @unset.dedup()
 }
 
 fn Frontier.only(self, ending: Ending) -> Frontier {
