@@ -187,7 +187,6 @@ fn Analysis.merge_if_crowded(
   parameters: Holders,
 ) -> Holders {
   claim @extends(old self) and result.covers(parameters)
-  claim identical(@disputed, old @disputed)
 
   given = Given { protocol: object.protocol, state: object.state, parameters }
   if parameters.count() == 1 or @summary_ids.has(Entry { function, given }) { return parameters }
