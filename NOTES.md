@@ -15,7 +15,16 @@
 - **Which objects on two paths are the same one?** Those that a function got from the same call,
   where the latest is told apart from the older ones, which count as one. In a helper, it's the one
   that was passed in the same state, as the same parameters. So the paths that a helper takes for
-  an open file aren't compared with those that it takes for a closed one.
+  an open file aren't compared with those that it takes for a closed one. Nor does a helper know
+  that its caller still holds a parameter that it has overwritten. Either way, moving code into a
+  helper can do away with an uncertain cleanup, though only if every path does close the object.
+- **Which calls are "closing"?** Those that take an object from a state that isn't final to one that
+  is. Any other call through an ambiguous reference counts on the paths where it means the object.
+  So if a file has to be closed and then deleted, only `delete` needs a sure reference. The other
+  choice is to doubt every change of state through such a reference.
+- **Should a helper that nothing calls fail the check?** `fn f(a: File) { a.close() a.read() }` is
+  wrong in every state, but no object reaches it, so there's no path from a creation to show. It
+  gets a note, and the exit code is 0. The other choice is to report it without such a path.
 
 ## Rules that must always hold
 1. A call is accepted only if it's legal in every state that the object might be in.

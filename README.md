@@ -10,8 +10,9 @@ and helper functions.
     tmp/main --summaries examples/io.protocol examples/good.client
 
 Any file may hold protocols, functions or both. The exit code is 0 if there are no problems, 1 if
-there are some, and 2 if the input can't be read or understood. Each report has a path from the
-object's creation to the problem, with the steps inside helpers indented:
+there are some, and 2 if the input can't be read or understood. A closed pipe, as after `| head`,
+stops the run early with 141. Each report has a path from the object's creation to the problem, with
+the steps inside helpers indented:
 
     examples/bad.client:5:8: illegal call: `file.read()` when the File may be in state closed
       examples/bad.client:2:19: `File.open()` creates it in state opened
@@ -77,7 +78,8 @@ A method is legal only in the states that list it. `|` separates the ways that i
 - There are also `else if`, `or`, `break`, `continue` and bare blocks. Helpers may be recursive.
 - A variable lasts to the end of its block. Assigning or passing an object makes an alias.
 - Plain data is strings, numbers made of digits, `true`, `false` and whatever a method returns. Its
-  value isn't tracked, so a condition goes both ways unless it's `true`, `false` or a protocol's test.
+  value isn't tracked, so a condition goes both ways unless it's `true`, `false` or a protocol's
+  test.
 - Objects live in variables, parameters and results. There are no fields, lists or null, and a
   method can't take or return an object. Model `accept` as a helper that calls a method on the
   listener and then returns a new socket.
@@ -86,15 +88,20 @@ A method is legal only in the states that list it. `|` separates the ways that i
 
 It errs on the side of reporting. A report's path may be impossible if:
 
-- it depends on plain data, as when two `if`s test the same flag;
+- it depends on plain data, as when two `if`s test the same flag, or a test's answer is kept in a
+  variable or returned by a helper;
 - it needs another object's method to throw, or to give an answer, that it only can in some other
   state;
 - more than 32 combinations of variables may refer to the object at one point, or more than 1,024
   combinations of a helper's parameters do. Those are merged, and the report says so.
 
+A row of `--summaries` may list too much, or say `(illegal)`, for the same reasons. It has no note.
+
 The work grows with a function's length times the objects in its scope, so 1,000 objects in one
-function take about a second and 600 MB. So do 50,000 small functions. It also doubles, at least,
-for each `finally` that's nested inside another `finally` block.
+function take about a second and 600 MB, and 3,000 take 5 GB. 50,000 small functions take about a
+second. It also doubles, at least, for each `finally` that's nested inside another `finally` block:
+closing 16 objects that way takes 1 GB, and closing 20 takes more than 5 GB. Nesting in the `try`
+block has no such cost.
 
 ## What's proved, and what's tested
 
@@ -114,8 +121,8 @@ finds. The proofs start at the graph, and are about runs that finish.
   that it ends, with recursion too.
 - **Ambiguous references.** If one path to a call holds the object, but not by the reference that
   the call uses, that reference is ambiguous for the other paths, in whatever order they're found.
-  An ambiguous argument stays so inside the helper. If a call through such a reference finishes the
-  object, the object is also followed as if it hadn't.
+  An ambiguous argument is never sure inside the helper. If a call through such a reference finishes
+  the object, the object is also followed as if it hadn't, and every rule here holds for that too.
 - **Faults.** The walk records each call that's illegal in a state that reaches it, and each step
   that may drop the last reference to an unfinished object of the function's own.
 - **Reports** (src/findings.stet). Each recorded fault gets a report for its place. One in a helper
@@ -123,8 +130,7 @@ finds. The proofs start at the graph, and are about runs that finish.
   resource stands in for an uncertain cleanup of the same object at the same place. Every report
   comes from a recorded fault.
 - **The command** (src/main.stet). Every report is written out, and the exit code is 1 if there are
-  any and 0 if there are none. If reading, parsing or writing gives an error instead, it's 2. A
-  closed pipe, as after `| head`, stops the run early with 141.
+  any and 0 if there are none. If reading, parsing or writing gives an error instead, it's 2.
 
 Each stage is proved by itself. No one claim goes from a client's real runs to the output.
 
@@ -132,7 +138,7 @@ Each stage is proved by itself. No one claim goes from a client's real runs to t
 
 - That the diagrams and the graph mean what the files say: parsing, names and types, where each
   variable ends, and which copies of a `finally` block hold the same call.
-- That every mistake in the input is noticed.
+- That every file is read to its end, and every mistake in it is noticed.
 - That there are no false reports, beyond the kinds listed above. The walk's proof says what it has
   to find, and would still hold if it found more.
 - A report's text, including its path, and the text of `--summaries` and the notes.
@@ -150,5 +156,9 @@ jump, and methods called on a call's result.
 - A hundred of them go through the whole command, to check its headlines and its exit code.
 - In twenty, a stray character, a lost bracket or a misspelled name is put at each place in turn,
   and has to be refused.
+- With comments and any mix of line endings, they have to be read the same.
+
+Random helpers that mix up their parameters check that merging those bounds the number of summaries,
+hides no report, and marks any report that it adds.
 
 `let` without a value, and the rows of `--summaries`, are tested only by examples.
