@@ -1,30 +1,12 @@
 # Notes
 
 ## Open questions about the spec
-- **Which languages are read?** The spec names none, so the checker has two small ones of its own,
-  for protocols and for clients. Objects are held in variables, and there are no fields or lists.
-- **What if every path does close the object, but through an ambiguous reference?** Say `x` and `y`
-  may have been swapped, and then both are closed. The spec says that such a call *never* counts as
-  definitely closing, so this is reported, as an "uncertain cleanup". A later call that's legal only
-  on a closed object, such as `reopen`, is reported as illegal.
-- **When could a reference "mean either of two objects"?** When an object that the function still
-  holds is what the reference means on one path to the call, and isn't on another. A variable that
-  gets a new object in each branch, or whose old object was closed and let go, isn't ambiguous.
-  A call in a `finally` block is one call, whichever way the block was entered. An ambiguous
-  argument stays ambiguous inside the helper.
-- **Which objects on two paths are the same one?** Those that a function got from the same call,
-  where the latest is told apart from the older ones, which count as one. In a helper, it's the one
-  that was passed in the same state, as the same parameters. So the paths that a helper takes for
-  an open file aren't compared with those that it takes for a closed one. Nor does a helper know
-  that its caller still holds a parameter that it has overwritten. Either way, moving code into a
-  helper can do away with an uncertain cleanup, though only if every path does close the object.
-- **Which calls are "closing"?** Those that take an object from a state that isn't final to one that
-  is. Any other call through an ambiguous reference counts on the paths where it means the object.
-  So if a file has to be closed and then deleted, only `delete` needs a sure reference. The other
-  choice is to doubt every change of state through such a reference.
-- **Should a helper that nothing calls fail the check?** `fn f(a: File) { a.close() a.read() }` is
-  wrong in every state, but no object reaches it, so there's no path from a creation to show. It
-  gets a note, and the exit code is 0. The other choice is to report it without such a path.
+- **Do two callers' flags make a helper's reference ambiguous?** Say `shut(p, q, second)` closes `p`
+  or `q` through one variable. If every caller passes `true`, that's a sure close. If one passes
+  `true` and another `false`, both ways reach the call with what counts as the same object, so it's
+  ambiguous for both. The other choice is to compare only the paths from one call.
+- **Does `let both = a and b` test `a`?** It's taken as setting a flag, so it adds no line to a
+  path. Only the condition of an `if` or a `while` adds "this condition is".
 
 ## Rules that must always hold
 1. A call is accepted only if it's legal in every state that the object might be in.
@@ -35,11 +17,19 @@
 5. Each report gives a path that starts at the object's creation, follows the program, and ends at
    the illegal call or the place where the object is abandoned.
 6. Input that the checker can't read or understand is never passed as correct.
+7. A path is left out only if no run can take it. No flag, however many there are, hides an illegal
+   call, an abandoned resource or an uncertain cleanup.
+8. A report's path never needs one value to be both true and false, unless it says that it may be
+   impossible.
+9. A program that passes when its flags aren't followed also passes when they are.
 
 ## Other rules
-- Every function is checked for the objects that it makes, whether or not anything calls it.
-- A parameter is checked in the states that real callers pass. If no object reaches it, a note says
-  so, and the exit code doesn't change.
+- The checker has two small languages of its own, for protocols and for clients. Objects are held
+  in variables, and there are no fields or lists.
+- Every function is checked for the objects that it makes, with every value of its plain
+  parameters, whether or not anything calls it.
+- A parameter is checked in the states, and with the values, that real callers pass. If no object
+  reaches it, a note says so, and the exit code doesn't change, even if it's wrong in every state.
 - An object that a function returns is its caller's to finish, so `main` can't take or return one.
 - An object that a function is passed stays its caller's to finish. It's never abandoned there.
 - An object that's still held when the program loops forever isn't abandoned.
@@ -54,3 +44,42 @@
 - A line, and so a `//` comment, ends with LF, CR LF or a lone CR.
 - The value of a `return` or a `throw` starts on the keyword's line.
 - Checking stops at the first mistake in the input. Nesting deeper than 500 levels is one.
+
+### Ambiguous references
+- A reference is ambiguous when an object that the function still holds is what it means on one
+  path to the call, and isn't on another. A variable that gets a new object in each branch, or whose
+  old object was closed and let go, isn't ambiguous. A call in a `finally` block is one call,
+  whichever way the block was entered. An ambiguous argument stays ambiguous inside the helper.
+- A path that the flags rule out makes nothing ambiguous. Paths that differ in a flag are compared
+  like any others, at a call that both reach, inside a helper too.
+- Objects on two paths are the same one if a function got them from the same call, where the latest
+  is told apart from the older ones, which count as one. In a helper, it's the one that was passed
+  in the same state, as the same parameters. A helper doesn't know that its caller still holds a
+  parameter that it has overwritten. So moving code into a helper can do away with an uncertain
+  cleanup, though only if every path does close the object.
+- A call is "closing" if it takes an object from a state that isn't final to one that is. Any other
+  call through an ambiguous reference counts on the paths where it means the object.
+- Closing through an ambiguous reference is an uncertain cleanup, even if every path does close the
+  object. A later call that's legal only on a closed object, such as `reopen`, is illegal.
+- Once a helper's parameters have come in more than 1,024 combinations, later ones are merged.
+
+### Flags
+- On any run, each plain value is true or false, and stays so. `true` and `false` are what they say,
+  and a protocol's test gives the answer of the arrow that it took. Anything else may be either,
+  including the result of a helper that returned nothing.
+- A variable and its copies agree until one is assigned. A saved answer doesn't change when its
+  object does.
+- Any condition may stand wherever plain data may, and `and` and `or` stop early there too.
+- If an assignment's right side throws, the variable keeps its value. A `return`'s value is fixed
+  before `finally` runs.
+- Values go into helpers and come back, with the states that go with them. Assigning to a parameter
+  leaves the caller's variable alone. A caller gets a returned object in just the states that its
+  own arguments allow.
+- Setting, copying or passing a flag adds no line to a path, and testing one does.
+- A row of `--summaries` covers every value of the plain parameters. A parameter's row has `true` or
+  `false` before an ending that comes only with that result.
+- Up to 64 combinations of the values that are still to be read at one point are followed exactly.
+  Past that, values may be forgotten, but never one that's the same on all the paths that get there
+  with the object in the same state, under the same names. A report that rests on that says so.
+- Whether a variable may be unassigned, or a function may end without its object, is judged without
+  flags.
