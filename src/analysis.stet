@@ -114,7 +114,7 @@ fn Analysis.step(edit self, id: VisitId) {
   node = @graph.nodes[@visit(id).node]
   var object = @visit(id).object else return @step_without_object(id)
   match node.operation {
-    :start | :jump | :branch | :create(_) => @advance_unchanged(id)
+    :start | :jump | :branch(_) | :create(_) => @advance_unchanged(id)
     :method(call) => @call_method(id, call, object)
     :helper(call) => @call_helper(id, call, object)
     :assign(target, source) => {
@@ -150,7 +150,8 @@ fn Analysis.step_without_object(edit self, id: VisitId) {
       object.holders.set(creation.slot, :yes)
       @advance(Arrival { from: id, ending: :returns }, object)
     }
-    :start | :jump | :branch | :method(_) | :assign(_, _) | :release(_, _) => @advance_unchanged(id)
+    :start | :jump | :branch(_) | :method(_) | :assign(_, _) | :release(_, _) =>
+      @advance_unchanged(id)
   }
 }
 

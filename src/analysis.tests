@@ -83,6 +83,13 @@ test "a test's answer says nothing about a later condition" {
     == "2 illegal_call from 1"
 }
 
+test "a condition that stands for data stops early, as in an if" {
+  start = "let c = Cursor.start()"
+  expect check_main("{start} let row = c.has_next() and c.next()") == ""
+  expect check_main("{start} let row = not c.has_next() or c.next()") == ""
+  expect check_main("{start} let row = c.has_next() or c.next()") == "1 illegal_call from 1"
+}
+
 test "a loop runs any number of times" {
   expect check_main("let f = File.open() while ? \{ f.read() } f.close()") == ""
   expect check_main("let f = File.open() while ? \{ \n f.close() } \n")

@@ -31,7 +31,7 @@ fn Builder.block(edit self, block: syntax.Block) {
 fn Builder.choose(edit self, arms: [syntax.Guarded], otherwise: syntax.Block?) {
   var after = Frontier {}
   for arm in arms {
-    fork = @condition(arm.condition)
+    fork = @condition(arm.condition, is_shown: true)
     @frontier = fork.if_true
     @block(arm.body)
     after.join(replace(edit @frontier, fork.if_false))
@@ -45,7 +45,7 @@ fn Builder.repeat(edit self, at: Location, guarded: syntax.Guarded) {
   scope = @open_scope()
   head = @nodes.size
   @emit(:start, at)
-  fork = @condition(guarded.condition)
+  fork = @condition(guarded.condition, is_shown: true)
   @frontier = fork.if_true
   @loop_depth += 1
   @block(guarded.body)
@@ -134,20 +134,20 @@ fn Builder.receive(edit self, kind: JumpKind, scope: Scope, pending: Slot? = non
   landed
 }
 
-fn Builder.condition(edit self, condition: syntax.Condition) -> Fork {
+fn Builder.condition(edit self, condition: syntax.Condition, is_shown: Bool) -> Fork {
   match condition {
-    :unknown(at) => @split(at)
+    :unknown(at) => @split(at, is_shown)
     :constant(true) => Fork { if_true: @leave(), if_false: Frontier {} }
     :constant(false) => Fork { if_true: Frontier {}, if_false: @leave() }
-    :value(expression) => @test(expression)
+    :value(expression) => @test(expression, is_shown)
     :negated(inner) => {
-      fork = @condition(inner)
+      fork = @condition(inner, is_shown)
       Fork { if_true: fork.if_false, if_false: fork.if_true }
     }
     :all_of(terms) => {
       var if_false = Frontier {}
       for term in terms {
-        fork = @condition(term)
+        fork = @condition(term, is_shown)
         if_false.join(fork.if_false)
         @frontier = fork.if_true
       }
@@ -157,7 +157,7 @@ fn Builder.condition(edit self, condition: syntax.Condition) -> Fork {
     :any_of(choices) => {
       var if_true = Frontier {}
       for choice in choices {
-        fork = @condition(choice)
+        fork = @condition(choice, is_shown)
         if_true.join(fork.if_true)
         @frontier = fork.if_false
       }
@@ -168,8 +168,8 @@ fn Builder.condition(edit self, condition: syntax.Condition) -> Fork {
 }
 
 // Goes both ways, since the checker doesn't know the values of plain data.
-fn Builder.split(edit self, at: Location) -> Fork {
-  @emit(:branch, at, "", [:answers_true, :answers_false])
+fn Builder.split(edit self, at: Location, is_shown: Bool) -> Fork {
+  @emit(:branch(is_shown), at, "", [:answers_true, :answers_false])
   @sort_answers()
 }
 
@@ -178,7 +178,7 @@ fn Builder.sort_answers(edit self) -> Fork {
   Fork { if_true: both.only(:answers_true), if_false: both.only(:answers_false) }
 }
 
-fn Builder.test(edit self, expression: syntax.Expression) -> Fork {
+fn Builder.test(edit self, expression: syntax.Expression, is_shown: Bool) -> Fork {
   scope = @open_scope()
   at = expression.location()
   first_node = @nodes.size
@@ -186,7 +186,7 @@ fn Builder.test(edit self, expression: syntax.Expression) -> Fork {
 
   // A protocol's test has made the two edges itself, and they tell what state its object is in.
   has_answered = @frontier.ends.all(end => end.node >= first_node and end.ending != :returns)
-  fork = if has_answered { @sort_answers() } else { @split(at) }
+  fork = if has_answered { @sort_answers() } else { @split(at, is_shown) }
 
   @frontier = fork.if_true
   @release(scope, :end_of_statement, at)

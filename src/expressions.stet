@@ -5,6 +5,11 @@ fn Builder.expression(edit self, expression: syntax.Expression) -> Value {
   var value = Value.plain, methods = expression.calls[..], receiver_text: Str = ""
   match expression.start {
     :literal(_) => {}
+    :condition(_, condition) => {
+      fork = @condition(condition, is_shown: false)
+      @frontier = fork.if_true
+      @frontier.join(fork.if_false)
+    }
     :call(call) => value = @call_helper(call)
     :name(name) => if @program.find_protocol(name.text) is some(id) and methods is [call, ..] {
       value = @construct(id, call)

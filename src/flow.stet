@@ -13,7 +13,7 @@ pub type NodeId = Int
 pub type Operation =
   | start  // Of a function or a loop.
   | jump
-  | branch  // Goes either way.
+  | branch(is_shown: Bool)  // Goes either way. A path shows it unless it only works out a value.
   | create(Creation)
   | method(MethodCall)
   | helper(HelperCall)

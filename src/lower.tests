@@ -29,6 +29,8 @@ test problem {
   "let n = 1return"                   => "2:9: a number may only have digits"
   "let n = 1 let n = 2"               => "2:15: the name `n` is already in use"
   "let File = 1"                      => "2:5: the name `File` is already in use"
+  "let f = File.open() f = not f"     => "2:29: expected plain data, but this is an object of type File"
+  "let f = File.open() f = ?"         => "2:25: expected an object of type File, but this is plain data"
   "File.make()"                       => "2:6: File has no constructor `make`"
   "File.open().send()"                => "2:13: File has no method `send`"
   "File.open().read().read()"         => "2:20: `read` is called on plain data, which has no methods"

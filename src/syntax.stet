@@ -47,13 +47,13 @@ pub type Condition =
 // A value, and then the methods that are called on it in turn, as in `File.open().read()`.
 pub data Expression { start: Start, calls: List<Call> }
 
-pub type Start = literal(Location) | name(Name) | call(Call)
+pub type Start = literal(Location) | name(Name) | call(Call) | condition(Location, Condition)
 
 pub data Call { name: Name, arguments: List<Expression> }
 
 pub fn Expression.location(self) -> Location {
   match @start {
-    :literal(at) => at
+    :literal(at) | :condition(at, _) => at
     :name(name) => name.at
     :call(call) => call.name.at
   }
@@ -127,7 +127,7 @@ fn parse_statement(edit input: Tokens) -> Statement {
     name = parse_name(edit input, "a variable's name")
     if parse_type(edit input, ":") is some(type_name) { return :declare_unset(name, type_name) }
     input.demand("=")
-    return :declare(name, parse_expression(edit input))
+    return :declare(name, parse_value(edit input))
   }
 
   if input.peek().kind != :word or keywords.has(input.peek().text) {
@@ -137,7 +137,7 @@ fn parse_statement(edit input: Tokens) -> Statement {
   expression = parse_expression(edit input)
   if expression.start is :name(name) and expression.calls.is_empty() {
     if not input.eat("=") { fail input.expected("`=` or a call after `{name.text}`") }
-    return :assign(name, parse_expression(edit input))
+    return :assign(name, parse_value(edit input))
   }
 
   :evaluate(expression)
@@ -147,9 +147,9 @@ fn parse_statement(edit input: Tokens) -> Statement {
 fn parse_jump(edit input: Tokens, at: Location, kind: JumpKind) -> Statement {
   has_value = kind is :finish | :throw
     and input.location().line == at.line
-    and input.peek().kind is :word | :literal
+    and (input.peek().kind is :word | :literal or is_at_condition(input))
 
-  :jump(at, kind, if has_value { parse_expression(edit input) } else { none })
+  :jump(at, kind, if has_value { parse_value(edit input) } else { none })
 }
 
 fn parse_if(edit input: Tokens) -> Statement {
@@ -176,19 +176,27 @@ fn parse_clause(edit input: Tokens, keyword: Str) -> Clause? {
 }
 
 fn parse_guarded(edit input: Tokens) -> Guarded {
-  condition = parse_condition(edit input)
+  condition = parse_condition(edit input, parse_term(edit input))
   Guarded { condition, body: parse_block(edit input) }
 }
 
-// `not` binds tightest, then `and`, then `or`.
-fn parse_condition(edit input: Tokens) -> Condition {
-  var choices = List<Condition>()
+// Reads what follows a condition's first term. `not` binds tightest, then `and`, then `or`.
+fn parse_condition(edit input: Tokens, take first: Condition) -> Condition {
+  if not is_at_operator(input) { return first }
+  var choices = List<Condition>(), terms: List<Condition> = [first]
   loop {
-    var terms: List<Condition> = [parse_term(edit input)]
     while input.eat("and") { terms.push(parse_term(edit input)) }
     choices.push(:all_of(terms))
     if not input.eat("or") { return :any_of(choices) }
+    terms = [parse_term(edit input)]
   }
+}
+
+fn is_at_operator(input: Tokens) -> Bool { input.is_at("and") or input.is_at("or") }
+
+// Returns whether what comes next can only be a condition.
+fn is_at_condition(input: Tokens) -> Bool {
+  input.is_at("?") or input.is_at("not") or input.is_at("(")
 }
 
 fn parse_term(edit input: Tokens) -> Condition {
@@ -200,9 +208,23 @@ fn parse_term(edit input: Tokens) -> Condition {
   if input.eat("false") { return :constant(false) }
   if input.eat("not") { return :negated(parse_term(edit input)) }
   if not input.eat("(") { return :value(parse_expression(edit input)) }
-  inner = parse_condition(edit input)
+  inner = parse_condition(edit input, parse_term(edit input))
   input.demand(")")
   inner
+}
+
+// Reads an expression, or a condition that stands for plain data.
+fn parse_value(edit input: Tokens) -> Expression {
+  at = input.location()
+  first: Condition = if is_at_condition(input) {
+    parse_term(edit input)
+  } else {
+    expression = parse_expression(edit input)
+    if not is_at_operator(input) { return expression }
+    :value(expression)
+  }
+
+  Expression { start: :condition(at, parse_condition(edit input, first)), calls: [] }
 }
 
 fn parse_expression(edit input: Tokens) -> Expression {
@@ -219,7 +241,9 @@ fn parse_expression(edit input: Tokens) -> Expression {
 
 fn parse_start(edit input: Tokens) -> Start {
   at = input.location()
-  if input.peek().kind == :literal or input.is_at("true") or input.is_at("false") {
+  if input.eat("true") { return :condition(at, :constant(true)) }
+  if input.eat("false") { return :condition(at, :constant(false)) }
+  if input.peek().kind == :literal {
     input.skip()
     return :literal(at)
   }
@@ -233,7 +257,7 @@ fn parse_arguments(edit input: Tokens) -> List<Expression> {
   input.demand("(")
   var arguments = List<Expression>()
   while not input.eat(")") {
-    arguments.push(parse_expression(edit input))
+    arguments.push(parse_value(edit input))
     skip_separator(edit input)
   }
 

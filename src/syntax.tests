@@ -17,7 +17,16 @@ test "statements need nothing between them" {
   expect block.end.line == 3
 }
 
+test "a condition may stand wherever plain data may" {
+  condition = each("?", "not a", "(a)", "true and a", "a or f.go() and not (b or ?)")
+  place = each("let x = _", "x = _", "return _", "throw _", "f(1, _)", "f.go(_, 1)", "if f(_) \{}")
+  expect parse_body(place.replace("_", condition)).statements.size == 1
+}
+
 test problem {
+  "let x = not" => "3:1: expected a value, but found `}`"
+  "x = a and"   => "3:1: expected a value, but found `}`"
+  "f() or g()"  => "2:5: expected a statement, but found `or`"
   "try \{}"     => "3:1: expected `catch` or `finally`, but found `}`"
   "let let = 1" => "2:5: expected a variable's name, but found `let`"
   "let f ="     => "3:1: expected a value, but found `}`"
@@ -28,6 +37,6 @@ test problem {
 }
 
 test "input that's nested too deeply is refused" {
-  opening = each("f.go(", "\{", "if ? \{")
+  opening = each("f.go(", "\{", "if ? \{", "f(not ", "f(a and ", "f((")
   expect problem(opening.repeat(5000)).ends_with("this is nested more than 500 levels deep")
 }
