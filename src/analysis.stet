@@ -1,12 +1,13 @@
 // Follows each object along every path of the program, one object at a time.
 //
-// What's known of an object at a node is its state and the slots that refer to it. Paths that
-// differ in either are kept apart, so a call through an alias is judged exactly. Only where
-// there are very many ways to alias an object are they merged, which may give false reports.
+// What's known of an object at a node is its state, the slots that refer to it, and the flags that
+// go with those. Paths that differ in any of them are kept apart, so a call is judged exactly. Only
+// where there are very many ways to alias an object are they merged, which may give false reports.
 //
 // A helper is followed once for each state that it's given an object in, and each choice of the
 // parameters that refer to it, surely or ambiguously, until there are so many that those are merged
 // too. The ways that it ends are its summary, which all callers share.
+import ./flags { Flags }
 import ./flow { Graph, Node, NodeId }
 import ./holders { Holders, Link }
 import ./program { FunctionId, ProtocolId }
@@ -75,7 +76,7 @@ fn Analysis.settle(edit self) {
   }
 }
 
-// Passes an object along the edge that the arrival names.
+// Passes an object along the edge that the arrival names, unless the flags rule that out.
 fn Analysis.advance(edit self, arrival: Arrival, take object: Object?) {
   proved require @is_visit(arrival.from)
   spec visit = (old self).visit(arrival.from)
@@ -93,7 +94,16 @@ fn Analysis.advance(edit self, arrival: Arrival, take object: Object?) {
     panic("a node has an edge for each way that it can end")
   }
 
-  @work.admit(Visit { summary: @visit(arrival.from).summary, node: edge.target, object, arrival })
+  var known =
+    rules.flags_after(node.operation, arrival.ending, @visit(arrival.from).flags) else return
+  known.keep(@graph.nodes[edge.target].live)
+  @work.admit(Visit {
+    summary: @visit(arrival.from).summary,
+    node: edge.target,
+    object,
+    flags: known,
+    arrival,
+  })
 }
 
 fn Analysis.advance_unchanged(edit self, id: VisitId) {
@@ -114,7 +124,7 @@ fn Analysis.step(edit self, id: VisitId) {
   node = @graph.nodes[@visit(id).node]
   var object = @visit(id).object else return @step_without_object(id)
   match node.operation {
-    :start | :jump | :branch(_) | :create(_) => @advance_unchanged(id)
+    :start | :jump | :branch(_, _) | :share(_) | :set(_, _) | :create(_) => @advance_unchanged(id)
     :method(call) => @call_method(id, call, object)
     :helper(call) => @call_helper(id, call, object)
     :assign(target, source) => {
@@ -150,8 +160,14 @@ fn Analysis.step_without_object(edit self, id: VisitId) {
       object.holders.set(creation.slot, :yes)
       @advance(Arrival { from: id, ending: :returns }, object)
     }
-    :start | :jump | :branch(_) | :method(_) | :assign(_, _) | :release(_, _) =>
-      @advance_unchanged(id)
+    :start
+      | :jump
+      | :branch(_, _)
+      | :share(_)
+      | :set(_, _)
+      | :method(_)
+      | :assign(_, _)
+      | :release(_, _) => @advance_unchanged(id)
   }
 }
 

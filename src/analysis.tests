@@ -150,6 +150,61 @@ test "an error in finally skips the rest of it, and is reported once" {
   ) == "2 abandoned from 1"
 }
 
+// Checks statements that have a new socket, `s`, and two flags that may be either, `p` and `q`.
+fn check_socket(body: Str) -> Text { check("fn main(p, q) \{ let s = Socket.create() {body} }") }
+
+test "a flag and its copies agree each time they're tested" {
+  (start, same) = each(
+    ("", "p"),
+    ("p = 7", "p"),
+    ("p = ?", "not not p"),
+    ("let r = p", "r"),
+    ("let r = not p", "not r"),
+    ("let r = q p = q", "r"),
+    ("let r = q and p or p", "r"),
+    ("p = Cursor.start().has_next() let r = p", "r"),
+  )
+
+  expect check_socket("{start} if p \{ s.connect() } if {same} \{ s.send() s.close() }") == ""
+  expect check_socket("{start} if p \{ s.connect() } if not {same} \{ s.send() }")
+    == "1 illegal_call from 1, 1 abandoned from 1"
+}
+
+test "an assignment ends that, for just the one variable" {
+  expect check_socket("let r = p if p \{ s.connect() } p = q if r \{ s.close() }") == ""
+  expect check_socket("if p \{ s.connect() } p = {each("q", "?", "1")} if p \{ \n s.close() }")
+    == "2 illegal_call from 1, 2 abandoned from 1"
+}
+
+test "a variable in a loop is a new one each time around" {
+  expect check_socket("while ? \{ let r = ? if r \{ s.connect() } if r \{ s.close() } }")
+    == "1 illegal_call from 1"
+}
+
+test "a flag that was set before the object was made is known" {
+  expect check_main("let p = ? if p \{ let f = File.open() if p \{ f.close() } }") == ""
+}
+
+test "a saved answer doesn't change when its object does" {
+  start = "let c = Cursor.start() let more = c.has_next()"
+  expect check_main("{start} while more \{ c.next() more = c.has_next() }") == ""
+  expect check_main("{start} while more \{ \n c.next() }") == "2 illegal_call from 1"
+}
+
+test "a variable keeps its value if the right side throws" {
+  start = "let f = File.open() let failed = true"
+  expect check_main(
+    "{start} try \{ failed = f.write() and false } catch \{} if not failed \{ f.read() } f.close()"
+  ) == ""
+}
+
+test "a path that the flags rule out makes nothing ambiguous" {
+  cleanup = "if p \{ let t = a a = b b = t } a.close() b.close()"
+  expect check_main("{two_files} let p = {each("true", "false")} {cleanup}") == ""
+  expect check_main("{two_files} let p = ? {cleanup} if p \{}")
+    == "1 uncertain_cleanup from 1, 1 uncertain_cleanup from 1"
+}
+
 // Checks statements on line 1, and functions that start on line 2.
 fn check_with(body: Str, functions: Str) -> Text { check("fn main() \{ {body} }\n{functions}") }
 

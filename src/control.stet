@@ -136,9 +136,8 @@ fn Builder.receive(edit self, kind: JumpKind, scope: Scope, pending: Slot? = non
 
 fn Builder.condition(edit self, condition: syntax.Condition, is_shown: Bool) -> Fork {
   match condition {
-    :unknown(at) => @split(at, is_shown)
-    :constant(true) => Fork { if_true: @leave(), if_false: Frontier {} }
-    :constant(false) => Fork { if_true: Frontier {}, if_false: @leave() }
+    :unknown(at) => @split(:either, at, is_shown)
+    :constant(value) => @go_one_way(value)
     :value(expression) => @test(expression, is_shown)
     :negated(inner) => {
       fork = @condition(inner, is_shown)
@@ -167,9 +166,18 @@ fn Builder.condition(edit self, condition: syntax.Condition, is_shown: Bool) -> 
   }
 }
 
-// Goes both ways, since the checker doesn't know the values of plain data.
-fn Builder.split(edit self, at: Location, is_shown: Bool) -> Fork {
-  @emit(:branch(is_shown), at, "", [:answers_true, :answers_false])
+fn Builder.go_one_way(edit self, value: Bool) -> Fork {
+  if value {
+    Fork { if_true: @leave(), if_false: Frontier {} }
+  } else {
+    Fork { if_true: Frontier {}, if_false: @leave() }
+  }
+}
+
+// The graph has both ways, whatever a flag holds. It's the walk that leaves one out.
+fn Builder.split(edit self, tested: Source, at: Location, is_shown: Bool) -> Fork {
+  if tested is :constant(value) { return @go_one_way(value) }
+  @emit(:branch(tested.as_flag(), is_shown), at, "", [:answers_true, :answers_false])
   @sort_answers()
 }
 
@@ -181,12 +189,10 @@ fn Builder.sort_answers(edit self) -> Fork {
 fn Builder.test(edit self, expression: syntax.Expression, is_shown: Bool) -> Fork {
   scope = @open_scope()
   at = expression.location()
-  first_node = @nodes.size
-  _ = @expression_of_type(expression, none)
+  value = @expression_of_type(expression, none)
 
   // A protocol's test has made the two edges itself, and they tell what state its object is in.
-  has_answered = @frontier.ends.all(end => end.node >= first_node and end.ending != :returns)
-  fork = if has_answered { @sort_answers() } else { @split(at, is_shown) }
+  fork = if value is :plain(tested) { @split(tested, at, is_shown) } else { @sort_answers() }
 
   @frontier = fork.if_true
   @release(scope, :end_of_statement, at)

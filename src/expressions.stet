@@ -2,14 +2,10 @@
 part of lower
 
 fn Builder.expression(edit self, expression: syntax.Expression) -> Value {
-  var value = Value.plain, methods = expression.calls[..], receiver_text: Str = ""
+  var value = Value.plain(:either), methods = expression.calls[..], receiver_text: Str = ""
   match expression.start {
     :literal(_) => {}
-    :condition(_, condition) => {
-      fork = @condition(condition, is_shown: false)
-      @frontier = fork.if_true
-      @frontier.join(fork.if_false)
-    }
+    :condition(at, condition) => value = :plain(@source_of_condition(condition, at))
     :call(call) => value = @call_helper(call)
     :name(name) => if @program.find_protocol(name.text) is some(id) and methods is [call, ..] {
       value = @construct(id, call)
@@ -97,7 +93,7 @@ fn Builder.call_method(edit self, value: Value, receiver_text: Str, call: syntax
     "{receiver_text}.{name.text}()",
     method.endings,
   )
-  :plain
+  if method.is_test() { :answer } else { :plain(:either) }
 }
 
 fn Builder.call_helper(edit self, call: syntax.Call) -> Value {
@@ -122,5 +118,5 @@ fn Builder.call_helper(edit self, call: syntax.Call) -> Value {
     "{call.name.text}()",
     [:returns, :throws],
   )
-  returned
+  if returned is :plain(_) { :plain(:either) } else { returned }
 }

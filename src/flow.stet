@@ -1,4 +1,5 @@
 // Client functions as control-flow graphs, with just the operations that matter to objects.
+import bitset { BitSet }
 import ./program { FunctionId, ProtocolId }
 import ./protocol { Ending, Protocol, StateId }
 import ./source { Location, Name }
@@ -7,13 +8,30 @@ import ./source { Location, Name }
 // slot never refers to anything when it's handed out.
 pub type Slot = Int
 
+// A variable or a temporary of one function that holds plain data, which is either true or false.
+// Flags are handed out like slots, but are numbered by themselves.
+pub type Flag = Int
+
+// Where a plain value comes from.
+pub type Source = either | constant(Bool) | flag(Flag)
+
+pub fn Source.as_flag(self) -> Flag? {
+  if self is :flag(flag) { flag } else { none }
+}
+
 // A position in the graph's list of nodes. Only a loop's edge leads to an earlier node.
 pub type NodeId = Int
 
 pub type Operation =
   | start  // Of a function or a loop.
   | jump
-  | branch(is_shown: Bool)  // Goes either way. A path shows it unless it only works out a value.
+  // Goes the way that its flag says, or either way if it has none. A path doesn't show a branch
+  // that only works out a value.
+  | branch(Flag?, is_shown: Bool)
+  // Comes before a step that copies the flag. If that may be either, it's tried as true and as
+  // false, so that the copies agree.
+  | share(Flag)
+  | set(Flag, Source)
   | create(Creation)
   | method(MethodCall)
   | helper(HelperCall)
@@ -40,6 +58,7 @@ pub data Node {
   // them. Any other node is its own original.
   original: NodeId,
   edges: List<Edge> = [],
+  live: BitSet = BitSet(),  // The flags whose values, before this node runs, are still to be read.
 }
 
 // Only the parameters that are objects are listed.

@@ -53,6 +53,7 @@ fn Analysis.summary_for(edit self, entry: Entry) -> SummaryId {
     summary,
     node,
     object: entry.given.map(given => given.object()),
+    flags: Flags.unknown(),
     arrival: none,
   })
 

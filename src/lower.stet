@@ -1,14 +1,16 @@
 // Checks the names and types in client functions, and turns them into control-flow graphs.
-import ./flow { Graph, Node, NodeId, Operation, Slot }
+import ./flow { Flag, Graph, Node, NodeId, Operation, Slot, Source }
+import ./liveness
 import ./program { Program, ProtocolId }
 import ./protocol { Ending }
 import ./source { Location, Name }
 import ./syntax { JumpKind }
 
-part control, expressions
+part control, expressions, values
 
-// What a variable or an expression stands for. Data that has no protocol is plain.
-type Value = plain | object(Reference)
+// What a variable or an expression stands for. Data that has no protocol is plain. The answer of
+// a protocol's test is in no flag yet, and is told by the endings of the frontier's edges.
+type Value = plain(Source) | answer | object(Reference)
 
 data Reference { slot: Slot, protocol: ProtocolId }
 
@@ -25,7 +27,7 @@ data Frontier {
 data Jump { kind: JumpKind, from: Frontier, at: Location, returned: Slot? = none }
 
 // How much was in use when a scope began.
-data Scope { slots: Int, variables: Int, jumps: Int }
+data Scope { slots: Int, flags: Int, variables: Int, jumps: Int }
 
 type Builder {
   program: read Program,
@@ -35,6 +37,7 @@ type Builder {
   jumps: List<Jump> = [],
   variables: Map<Text, Value> = Map(),  // Those in scope, oldest first.
   slot_count: Int = 0,
+  flag_count: Int = 0,
   loop_depth: Int = 0,
   result_type: ProtocolId? = none,
 }
@@ -42,6 +45,7 @@ type Builder {
 pub fn build(declared: Program) -> Graph {
   var builder = Builder { program: declared }, functions = List<flow.Function>()
   for function in declared.functions { functions.push(builder.function(function)) }
+  liveness.apply(edit builder.nodes)
   Graph { protocols: declared.protocols, functions, nodes: take builder.nodes }
 }
 
@@ -73,7 +77,7 @@ fn Builder.function(edit self, function: syntax.Function) -> flow.Function {
   flow.Function { name, parameters, result: @result_type, entry }
 }
 
-// The objects among the parameters get the first slots, in order.
+// The objects among the parameters get the first slots, and the others the first flags, in order.
 fn Builder.add_parameters(edit self, parameters: [syntax.Parameter]) -> List<flow.Parameter> {
   var objects = List<flow.Parameter>()
   for parameter in parameters {
@@ -122,11 +126,11 @@ fn Builder.new_reference(edit self, protocol_id: ProtocolId) -> Reference {
 }
 
 fn Builder.new_value(edit self, protocol_id: ProtocolId?) -> Value {
-  if protocol_id is some(id) { :object(@new_reference(id)) } else { :plain }
+  if protocol_id is some(id) { :object(@new_reference(id)) } else { :plain(:flag(@new_flag())) }
 }
 
 fn Builder.open_scope(self) -> Scope {
-  Scope { slots: @slot_count, variables: @variables.size, jumps: @jumps.size }
+  Scope { slots: @slot_count, flags: @flag_count, variables: @variables.size, jumps: @jumps.size }
 }
 
 fn Builder.close_scope(edit self, scope: Scope, cause: flow.Cause, at: Location) {
@@ -140,6 +144,7 @@ fn Builder.release(edit self, scope: Scope, cause: flow.Cause, at: Location) {
 
 fn Builder.forget(edit self, scope: Scope) {
   @slot_count = scope.slots
+  @flag_count = scope.flags
   @frontier.unset.retain(slot => slot < scope.slots)
   while @variables.size > scope.variables {
     @variables.swap_remove(copy @variables.key_at(@variables.size - 1))
@@ -173,14 +178,17 @@ fn Builder.declare(edit self, name: Name, expression: syntax.Expression) {
   slot = @slot_count
   @slot_count += 1
   scope = @open_scope()
-  var value = @expression(expression)
-  if edit value is :object(reference) {
-    @emit(:assign(slot, reference.slot), name.at, name.text)
-    reference.slot = slot
+  value = @expression(expression)
+  variable: Value = if value is :object(reference) {
+    :object(Reference { ..reference, slot })
+  } else {
+    :plain(:flag(scope.flags))  // This is the first flag that's free once the scope is closed.
   }
 
+  @store(variable, value, name.at, name.text)
   @close_scope(scope, :end_of_statement, name.at)
-  @add_variable(name, value)
+  if variable is :plain(_) { @flag_count += 1 }
+  @add_variable(name, variable)
 }
 
 fn Builder.add_variable(edit self, name: Name, value: Value) {
@@ -217,12 +225,17 @@ fn Builder.assign(edit self, name: Name, expression: syntax.Expression) {
   target = @variable(name)
   scope = @open_scope()
   value = @expression_of_type(expression, target.protocol())
-  if target is :object(to) and value is :object(from) {
-    @emit(:assign(to.slot, from.slot), name.at, name.text)
-    @frontier.unset.retain(slot => slot != to.slot)
-  }
-
+  @store(target, value, name.at, name.text)
+  if target is :object(to) { @frontier.unset.retain(slot => slot != to.slot) }
   @close_scope(scope, :end_of_statement, name.at)
+}
+
+fn Builder.store(edit self, variable: Value, value: Value, at: Location, text: Str = "") {
+  match (variable, value) {
+    (:object(to), :object(from)) => @emit(:assign(to.slot, from.slot), at, text)
+    (:plain(:flag(to)), :plain(_) | :answer) => @set_flag(to, @source_of(value, at), at)
+    else => panic("a variable is given only values of its own type")
+  }
 }
 
 fn Value.protocol(self) -> ProtocolId? {

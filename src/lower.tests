@@ -44,6 +44,8 @@ test "a variable has to be assigned on every path to its use" {
   expect problem("let f: File if ? \{ f = File.open() } \nf.read()")
     == "3:1: `f` may not have been assigned yet"
   expect problem("\{ let f: File } let g = File.open() g.read()") == "none"
+  expect problem("let p = true let f: File if p \{ f = File.open() } if p \{ \nf.read() }")
+    == "3:1: `f` may not have been assigned yet"
   expect problem("let f: Disk") == "2:8: there's no protocol `Disk`"
 }
 
@@ -53,17 +55,18 @@ fn problem_in_files(clients: List<Text>) -> Text {
 }
 
 test problem_in_files {
-  [`fn f(a: File, n) -> File { return f(a, n) }`] => "none"
-  [`fn f() { g() }`]                              => "there's no function `g`"
-  [`fn f(n) { f() }`]                             => "`f` takes 1 argument"
-  [`fn f(n) { f(File.open()) }`]                  => "expected plain data, but this is an object of type File"
-  [`fn f() { return File.open() }`]               => "expected plain data, but this is an object of type File"
-  [`fn f() -> File { return }`]                   => "this has to return an object of type File"
-  [`fn f() -> File { if ? { throw } }`]           => "`f` may end without returning its object"
-  [`fn main(f: File) {}`]                         => "`main` has no caller, so it can't take or return an object"
-  [`fn f() { g() }`, `fn g() {}`]                 => "none"
-  [`fn f() { g() }`, `fn g() {}`, `fn g() {}`]    => "several other files declare `g`"
-  [`fn g(n) {}`, `fn f() { g() } fn g() {}`]      => "none"
+  [`fn f(a: File, n) -> File { return f(a, n) }`]    => "none"
+  [`fn f() { g() }`]                                 => "there's no function `g`"
+  [`fn f(n) { f() }`]                                => "`f` takes 1 argument"
+  [`fn f(n) { f(File.open()) }`]                     => "expected plain data, but this is an object of type File"
+  [`fn f() { return File.open() }`]                  => "expected plain data, but this is an object of type File"
+  [`fn f() -> File { return }`]                      => "this has to return an object of type File"
+  [`fn f() -> File { if ? { throw } }`]              => "`f` may end without returning its object"
+  [`fn f() -> File { let p = true if p { throw } }`] => "`f` may end without returning its object"
+  [`fn main(f: File) {}`]                            => "`main` has no caller, so it can't take or return an object"
+  [`fn f() { g() }`, `fn g() {}`]                    => "none"
+  [`fn f() { g() }`, `fn g() {}`, `fn g() {}`]       => "several other files declare `g`"
+  [`fn g(n) {}`, `fn f() { g() } fn g() {}`]         => "none"
 }
 
 // Returns a line of a random program with one mistake in it, for each of these that it has room

@@ -9,7 +9,7 @@ pub spec fn Analysis.is_followed(self, id: VisitId) -> Bool {
   node = @graph.nodes.get(visit.node) else return false
   object = visit.object else return @follows_no_object(id, visit, node)
   match node.operation {
-    :start | :jump | :branch(_) | :create(_) => @passes_on(visit, node)
+    :start | :jump | :branch(_, _) | :share(_) | :set(_, _) | :create(_) => @passes_on(visit, node)
     :method(call) => @follows_method(id, visit, node, call, object)
     :helper(call) => @follows_helper(id, visit, node, call, object)
     :assign(target, source) => any after: Holders {
@@ -84,8 +84,14 @@ spec fn Analysis.follows_no_object(self, id: VisitId, visit: Visit, node: Node) 
     }
     :helper(call) => @passes_by(id, visit, node, call) and @receives(id, visit, node, call)
     :exit(ending, _) => @has_exit(visit.summary, Exit { ending })
-    :start | :jump | :branch(_) | :method(_) | :assign(_, _) | :release(_, _) =>
-      @passes_on(visit, node)
+    :start
+      | :jump
+      | :branch(_, _)
+      | :share(_)
+      | :set(_, _)
+      | :method(_)
+      | :assign(_, _)
+      | :release(_, _) => @passes_on(visit, node)
   }
 }
 

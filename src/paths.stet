@@ -123,8 +123,8 @@ fn describe(analyzed: Analysis, arrival: Arrival, after: Object) -> Text? {
       "`{node.text}` {link_verb(link)} to it"
     }
     :jump => "`{node.text}` is reached"
-    :branch(true) => "this condition is {arrival.ending == :answers_true}"
-    :start | :branch(false) | :release(_, _) | :exit(_, _) => none
+    :branch(_, true) => "this condition is {arrival.ending == :answers_true}"
+    :start | :branch(_, false) | :share(_) | :set(_, _) | :release(_, _) | :exit(_, _) => none
   }
 }
 
@@ -167,6 +167,7 @@ fn describe_fault(analyzed: Analysis, finding: Finding) -> Text {
     :release(_, :end_of_scope) => "the last variable that refers to it goes out of scope"
     :exit(:throws, _) => "the error leaves `{node.text}`, and nothing refers to it any more"
     :exit(_, _) => "`{node.text}` returns, and nothing refers to it any more"
-    :start | :jump | :branch(_) | :create(_) | :helper(_) => panic("this operation has no faults")
+    :start | :jump | :branch(_, _) | :share(_) | :set(_, _) | :create(_) | :helper(_) =>
+      panic("this operation has no faults")
   }
 }

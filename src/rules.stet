@@ -1,5 +1,6 @@
 // What one step of a program means for one object. The analysis applies these along every path.
-import ./flow { Slot }
+import ./flags { Flags }
+import ./flow { Operation, Slot }
 import ./holders { Holders, Link }
 import ./protocol { Ending, Method, Outcome, State, StateId }
 
@@ -123,6 +124,25 @@ pub fn is_abandoned(state: State, held_by: Holders) -> Bool {
   claim if state.is_final { not result }
 
   not state.is_final and not held_by.is_surely_held()
+}
+
+// Returns what's known of the flags once an operation has ended in this way, or none if they rule
+// that out.
+pub fn flags_after(operation: Operation, ending: Ending, take known: Flags) -> Flags? {
+  match operation {
+    :branch(some(flag), _) | :share(flag) => {
+      answer = ending == :answers_true
+      if known.value(flag) is some(value) {
+        return if value == answer { known } else { none }
+      }
+
+      known.set(flag, answer)
+    }
+    :set(flag, from) => known.set(flag, known.value_of(from))
+    else => {}
+  }
+
+  known
 }
 
 test "a call moves its receiver, and only if it's legal" {

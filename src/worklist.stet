@@ -1,4 +1,5 @@
 // The visits that objects pay to nodes, and which of them have yet to be stepped.
+import ./flags { Flags }
 import ./flow { NodeId }
 import ./holders { Holders }
 import ./program { ProtocolId }
@@ -26,9 +27,15 @@ pub data Object {
   is_merged: Bool = false,  // Its path stands for several, and may not be one that can happen.
 }
 
-// An object as it is just before a node runs. A visit without an object only says that the node
-// can be reached, and objects are created from those.
-pub data Visit { summary: SummaryId, node: NodeId, object: Object?, arrival: Arrival? }
+// An object and the flags as they are just before a node runs. A visit without an object only says
+// that the node can be reached, and objects are created from those.
+pub data Visit {
+  summary: SummaryId,
+  node: NodeId,
+  object: Object?,
+  flags: Flags,
+  arrival: Arrival?,
+}
 
 // How a visit was first reached: the visit before it, and how that one's node ended. If the object
 // went through a helper or came out of one, `helper_exit` is its last visit there.
@@ -118,9 +125,11 @@ pub fn Worklist.admit(edit self, take visit: Visit) {
   site = visit.site()
   id = @visits.size
   edit others = @visits_at.get_or_insert(site, [])
-  if others.any(other => covers(@visits[other].object, visit.object)) { return }
+  if others.any(other => @visits[other].covers(visit)) { return }
   if others.size >= @max_aliasings and edit visit.object is some(object) {
-    crowd = others.filter(other => object.is_like(@visits[other].object))
+    crowd = others.filter(
+      other => object.is_like(@visits[other].object) and @visits[other].flags == visit.flags
+    )
     if crowd.size >= @max_aliasings {
       object.absorb(@visits, crowd)
       @superseded.extend(crowd)
@@ -174,6 +183,11 @@ pub fn Worklist.next(edit self) -> VisitId? {
 
 fn Visit.site(self) -> Site {
   Site { summary: @summary, node: @node, origin: @object?.origin }
+}
+
+// Compares two visits to the same site.
+fn Visit.covers(self, other: Visit) -> Bool {
+  covers(@object, other.object) and @flags.covers(other.flags)
 }
 
 // Compares two objects of the same origin.
