@@ -3,10 +3,11 @@ part of analysis
 
 // One reference in one call of the source, as it's met by the objects of one origin. The call is
 // named by its original node, so the paths through every copy of a `finally` block are compared.
-data Use { summary: SummaryId, call: NodeId, origin: Origin, slot: flow.Slot }
+// So are those of all the summaries that were given the same object, whatever values they have.
+data Use { given: Given?, call: NodeId, origin: Origin, slot: flow.Slot }
 
-fn use_of(graph: Graph, visit: Visit, origin: Origin, slot: flow.Slot) -> Use {
-  Use { summary: visit.summary, call: graph.nodes[visit.node].original, origin, slot }
+fn Analysis.use_of(self, id: VisitId, origin: Origin, slot: flow.Slot) -> Use {
+  Use { given: @summaries[@visit(id).summary].given, call: @node_of(id).original, origin, slot }
 }
 
 // Says what a slot means to a visit's object, in the light of the other paths to its call. Those
@@ -29,7 +30,7 @@ fn Analysis.weigh_reference(
   }
 
   link = object.holders.link(slot)
-  use = use_of(@graph, @visit(id), object.origin, slot)
+  use = @use_of(id, object.origin, slot)
   if rules.disputes(slot, object.holders) { @dispute(use, object.is_merged) }
   meaning = rules.meaning_of(link, link == :yes and @disputed.has(use))
   if meaning == :this { @trusted_by.get_or_insert(use, Set()).add(id) }
@@ -58,7 +59,6 @@ pub fn Analysis.call_rests_on_merging(self, id: VisitId) -> Bool {
   }
 
   object.is_merged or references.any(slot => {
-    object.holders.link(slot) == :yes
-      and @disputed_by_merging.has(use_of(@graph, @visit(id), object.origin, slot))
+    object.holders.link(slot) == :yes and @disputed_by_merging.has(@use_of(id, object.origin, slot))
   })
 }

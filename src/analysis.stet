@@ -6,7 +6,8 @@
 //
 // A helper is followed once for each state that it's given an object in, and each choice of the
 // parameters that refer to it, surely or ambiguously, until there are so many that those are merged
-// too. The ways that it ends are its summary, which all callers share.
+// too. It's followed again for each choice of the values that it's passed. The ways that it ends
+// are its summary, which all callers share.
 import ./flags { Flags }
 import ./flow { Graph, Node, NodeId }
 import ./holders { Holders, Link }
@@ -27,6 +28,7 @@ pub type Analysis {
   pub readonly faults: List<Fault> = [],
   pub readonly summaries: List<Summary> = [],
   pub readonly summary_ids: Map<Entry, SummaryId> = Map(),
+  givens: Set<(FunctionId, Given)> = Set(),  // Those that have a summary, for any values.
   crowds: Map<(FunctionId, ProtocolId, StateId), Crowd> = Map(),
   disputed: Set<Use> = Set(),  // On some path, these mean something other than the object.
   disputed_by_merging: Set<Use> = Set(),  // Those for which that was a merged path.
@@ -77,7 +79,7 @@ fn Analysis.settle(edit self) {
 }
 
 // Passes an object along the edge that the arrival names, unless the flags rule that out.
-fn Analysis.advance(edit self, arrival: Arrival, take object: Object?) {
+fn Analysis.advance(edit self, arrival: Arrival, take object: Object?, returned: Bool? = none) {
   proved require @is_visit(arrival.from)
   spec visit = (old self).visit(arrival.from)
   claim @extends(old self) and @arrives(visit, @graph.nodes[visit.node], arrival.ending, old object)
@@ -94,8 +96,12 @@ fn Analysis.advance(edit self, arrival: Arrival, take object: Object?) {
     panic("a node has an edge for each way that it can end")
   }
 
-  var known =
-    rules.flags_after(node.operation, arrival.ending, @visit(arrival.from).flags) else return
+  var known = rules.flags_after(
+    node.operation,
+    arrival.ending,
+    returned,
+    @visit(arrival.from).flags,
+  ) else return
   known.keep(@graph.nodes[edge.target].live)
   @work.admit(Visit {
     summary: @visit(arrival.from).summary,
@@ -137,7 +143,7 @@ fn Analysis.step(edit self, id: VisitId) {
       object.holders.release(first)
       @advance_if_held(id, object, may_drop)
     }
-    :exit(ending, returned) => @leave_function(id, ending, returned, object)
+    :exit(ending, returned, from) => @leave_function(id, ending, returned, from, object)
   }
 }
 
@@ -150,10 +156,12 @@ fn Analysis.step_without_object(edit self, id: VisitId) {
   node = @graph.nodes[@visit(id).node]
   match node.operation {
     :helper(call) => {
-      @pass_by_helper(id, call)
-      @receive_new_objects(id, call)
+      inputs = @inputs_for(id, call)
+      @pass_by_helper(id, call, inputs)
+      @receive_new_objects(id, call, inputs)
     }
-    :exit(ending, _) => @add_exit(id, Exit { ending })
+    :exit(ending, _, from) =>
+      @add_exit(id, Exit { ending, result: @visit(id).flags.value_of(from) })
     :create(creation) => {
       @advance_unchanged(id)
       var object = @new_object(id, creation.protocol, creation.state)

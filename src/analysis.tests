@@ -259,6 +259,64 @@ test "recursion is followed to any depth" {
     == "2 illegal_call from 1"
 }
 
+test "values go into helpers and come back, at any depth" {
+  functions = `
+    fn same(v) { return v } fn flip(v) { v = not v return v } fn second(u, v) { return same(v) }
+    fn agree(u, v) { return u and v or not u and not v }
+    fn after(n, v) { if n { return not after(?, not v) } return v }
+    fn guarded(v) { try { return v } finally { v = not v } }
+    fn overruled(v) { try { return not v } finally { return v } }
+    fn restored(v) { try { return v } finally { try { try { return not v } finally { throw } } catch {} } }
+    `
+
+  value = each(
+    "same(p)",
+    "not flip(p)",
+    "second(q, p)",
+    "agree(q, q) and p",
+    "after(q, p)",
+    "guarded(p)",
+    "overruled(p)",
+    "restored(p)",
+  )
+  start = "let p = ? let q = ? let s = Socket.create() if {value} \{ s.connect() }"
+  expect check_with("{start} if p \{ s.send() s.close() }", functions) == ""
+  expect check_with("{start} if not p \{ s.send() }", functions)
+    == "1 illegal_call from 1, 1 abandoned from 1"
+}
+
+test "a helper that returns nothing may have returned either" {
+  helper = each("fn ask() \{}", "fn ask() \{ try \{ return } finally \{} }")
+  expect check_with("let f = File.open() if {each("", "not")} ask() \{ f.close() }", helper)
+    == "1 abandoned from 1"
+}
+
+test "a fault in a helper is only that of the callers whose values lead to it" {
+  helper = `fn use(f: File, twice) { f.close() if twice { f.close() } }`
+  expect check("{helper} fn main() \{ \n use(File.open(), false) \n use(File.open(), true) }")
+    == "1 illegal_call from 3"
+}
+
+test "a function's own objects are checked with every value, but a caller gets just its own" {
+  make = `fn make(up) -> Socket { let s = Socket.create() if up { s.connect() } return s }`
+  expect check_with("make(false) make(true).close()", make) == ""
+  expect check_with("make(true)", make) == "1 abandoned from 1"
+  expect check_with("work(true)", `fn work(tidy) { let f = File.open() if tidy { f.close() } }`)
+    == "2 abandoned from 2"
+}
+
+test "a reference that depends on a helper's flag is ambiguous if both ways reach the call" {
+  shut = `fn shut(x: File, y: File, p) { if p { let t = x x = y y = t } x.close() y.close() }`
+  expect check_with("{two_files} shut(a, b, {each("true", "false")})", shut) == ""
+  calls = each(
+    "shut(a, b, ?)",
+    "let p = ? shut(a, b, p) if p \{}",
+    "if ? \{ shut(a, b, true) } else \{ shut(a, b, false) }",
+  )
+  expect check_with("{two_files} {calls}", shut)
+    == "1 uncertain_cleanup from 1, 1 uncertain_cleanup from 1"
+}
+
 const two_files = `let a = File.open() let b = File.open()`
 const maybe_swap = `if ? { let t = a a = b b = t }`
 

@@ -68,7 +68,14 @@ fn Builder.jump(edit self, at: Location, kind: JumpKind, value: syntax.Expressio
     fail source.error(at, "this has to return {@type_name(wanted)}")
   }
 
-  returned = if value is some(given) { @expression_of_type(given, wanted).slot() } else { none }
+  var returned = Value.plain(:either)
+  if value is some(given) {
+    found = @expression_of_type(given, wanted)
+    if kind == :finish {
+      returned = if found == :answer { :plain(@source_of(found, at)) } else { found }
+    }
+  }
+
   @emit(:jump, at, kind.keyword)
   from = @leave()
   @jumps.push(Jump { kind, from, at, returned })
@@ -76,9 +83,9 @@ fn Builder.jump(edit self, at: Location, kind: JumpKind, value: syntax.Expressio
 }
 
 fn Builder.attempt(edit self, attempt: syntax.Attempt) {
-  // An object that's being returned waits in this slot while the `finally` block runs.
+  // A value that's being returned waits in this variable while the `finally` block runs.
   outer = @open_scope()
-  pending = @new_value(@result_type).slot()
+  pending = @new_value(@result_type)
   scope = @open_scope()
   @block(attempt.body)
   if attempt.handler is some(handler) {
@@ -94,7 +101,7 @@ fn Builder.attempt(edit self, attempt: syntax.Attempt) {
 }
 
 // A `finally` block is copied for each way into it, so that each goes on to its own destination.
-fn Builder.clean_up(edit self, cleanup: syntax.Clause, scope: Scope, pending: Slot?) {
+fn Builder.clean_up(edit self, cleanup: syntax.Clause, scope: Scope, pending: Value) {
   normal = @leave()
   var interrupted = List<(JumpKind, Frontier)>()
   for kind in JumpKind.all { interrupted.push((kind, @receive(kind, scope, pending))) }
@@ -104,7 +111,7 @@ fn Builder.clean_up(edit self, cleanup: syntax.Clause, scope: Scope, pending: Sl
     @emit(:jump, cleanup.at, "finally")
     @block(cleanup.body)
     resumed = @leave()
-    returned = if kind == :finish { pending } else { none }
+    returned: Value = if kind == :finish { pending } else { :plain(:either) }
     @jumps.push(Jump { kind, from: resumed, at: cleanup.body.end, returned })
   }
 
@@ -114,7 +121,7 @@ fn Builder.clean_up(edit self, cleanup: syntax.Clause, scope: Scope, pending: Sl
 
 // Takes in the jumps of one kind that were made within a scope, and returns where they land. Each
 // releases the scope's slots by itself, so that a report can point to the jump that's at fault.
-fn Builder.receive(edit self, kind: JumpKind, scope: Scope, pending: Slot? = none) -> Frontier {
+fn Builder.receive(edit self, kind: JumpKind, scope: Scope, pending: Value? = none) -> Frontier {
   var landed = Frontier {}
   resumed = @leave()
   for jump in @jumps.split_off(scope.jumps) {
@@ -124,7 +131,7 @@ fn Builder.receive(edit self, kind: JumpKind, scope: Scope, pending: Slot? = non
     }
 
     @frontier = jump.from
-    if (pending, jump.returned) is (some(to), some(from)) { @emit(:assign(to, from), jump.at) }
+    if kind == :finish and pending is some(variable) { @store(variable, jump.returned, jump.at) }
     @emit(:release(scope.slots, :end_of_scope), jump.at)
     landed.join(@leave())
   }

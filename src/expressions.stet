@@ -104,19 +104,31 @@ fn Builder.call_helper(edit self, call: syntax.Call) -> Value {
     fail source.error(call.name.at, "`{call.name.text}` takes {takes}")
   }
 
-  var arguments = List<Slot>()
+  var arguments = List<Slot>(), inputs = List<Source>()
   for index, argument in call.arguments {
     value = @expression_of_type(argument, @declared_type(helper.parameters[index].type_name))
-    if value.slot() is some(slot) { arguments.push(slot) }
+    if value.slot() is some(slot) {
+      arguments.push(slot)
+    } else {
+      inputs.push(@source_of(value, argument.location()))
+    }
   }
+
+  for input in inputs { @share(input, call.name.at) }
 
   // Whether the helper really can return or throw is for its summary to say.
   returned = @new_value(@declared_type(helper.result_type))
   @emit(
-    :helper(flow.HelperCall { function: id, arguments, returned: returned.slot() }),
+    :helper(flow.HelperCall {
+      function: id,
+      arguments,
+      inputs,
+      returned: returned.slot(),
+      result: returned.source().as_flag(),
+    }),
     call.name.at,
     "{call.name.text}()",
     [:returns, :throws],
   )
-  if returned is :plain(_) { :plain(:either) } else { returned }
+  returned
 }

@@ -28,12 +28,23 @@ pub fn Flags.value_of(self, source: Source) -> Bool? {
 }
 
 pub fn Flags.set(edit self, flag: Flag, value: Bool?) {
+  if value is none and @value(flag) is none { return }
   var facts = @facts.value.filter(fact => fact.flag != flag)
   if value is some(known) {
     facts.insert(@position_for(flag), Fact { flag, value: known })
   }
 
   @facts = Frozen.of(facts)
+}
+
+// Returns what a helper knows of its parameters, when it's passed these values.
+pub fn Flags.passed_as(self, inputs: [Source]) -> Flags {
+  var facts = List<Fact>()
+  for flag, input in inputs {
+    if @value_of(input) is some(value) { facts.push(Fact { flag, value }) }
+  }
+
+  Flags { facts: Frozen.of(facts) }
 }
 
 // Drops the flags that won't be read again, so that paths which differ only in those become one.

@@ -37,13 +37,20 @@ pub type Operation =
   | helper(HelperCall)
   | assign(target: Slot, source: Slot)
   | release(first: Slot, Cause)  // Clears this slot and all later ones.
-  | exit(Ending, returned: Slot?)
+  | exit(Ending, returned: Slot?, result: Source)
 
 pub data Creation { slot: Slot, protocol: ProtocolId, state: StateId }
 pub data MethodCall { receiver: Slot, protocol: ProtocolId, name: Text }
 
 // `arguments` has the objects that are passed. Each one's position is its slot in the helper.
-pub data HelperCall { function: FunctionId, arguments: List<Slot>, returned: Slot? }
+// `inputs` has the plain data, whose positions are flags there.
+pub data HelperCall {
+  function: FunctionId,
+  arguments: List<Slot>,
+  inputs: List<Source>,
+  returned: Slot?,
+  result: Flag?,
+}
 
 // Why slots are released.
 pub type Cause = end_of_statement | end_of_scope

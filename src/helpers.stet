@@ -2,8 +2,9 @@
 part of analysis
 
 // How a function is entered. Without an object, the summary says whether the function can return
-// or throw at all, and what new objects it returns.
-pub data Entry { function: FunctionId, given: Given? = none }
+// or throw at all, and what new objects it returns. `inputs` has what's known of its plain
+// parameters.
+pub data Entry { function: FunctionId, given: Given? = none, inputs: Flags = Flags.unknown() }
 
 pub data Given { protocol: ProtocolId, state: StateId, parameters: Holders }
 
@@ -13,9 +14,11 @@ pub data Exit {
   state: StateId? = none,
   returned: Link = :no,
   is_doubted: Bool = false,
+  result: Bool? = none,  // The plain value that's returned, unless it may be either.
 }
 
 pub data Summary {
+  given: Given?,
   exits: Map<Exit, VisitId> = Map(),  // Each has the visit that first reached it.
   callers: Set<VisitId> = Set(),
 }
@@ -46,14 +49,15 @@ fn Analysis.summary_for(edit self, entry: Entry) -> SummaryId {
 
   if @summary_ids.get(entry) is some(known) { return known }
   summary = @summaries.size
-  @summaries.push(Summary {})
+  @summaries.push(Summary { given: entry.given })
+  if entry.given is some(given) { @givens.add((entry.function, given)) }
   @summary_ids[entry] = summary
   node = @graph.functions[entry.function].entry
   @work.admit(Visit {
     summary,
     node,
     object: entry.given.map(given => given.object()),
-    flags: Flags.unknown(),
+    flags: entry.inputs,
     arrival: none,
   })
 
@@ -101,6 +105,7 @@ fn Analysis.leave_function(
   id: VisitId,
   ending: Ending,
   returned: flow.Slot?,
+  from: flow.Source,
   object: Object,
 ) {
   proved require @is_visit(id)
@@ -108,7 +113,13 @@ fn Analysis.leave_function(
   claim @extends(old self) and @follows_exit(id, visit, ending, returned, object)
 
   var leaving = Object { ..object, holders: Holders.nobody() }
-  var exit = Exit { ending, state: object.state, is_doubted: object.is_doubted }
+  var exit = Exit {
+    ending,
+    state: object.state,
+    is_doubted: object.is_doubted,
+    result: @visit(id).flags.value_of(from),
+  }
+
   if returned is some(slot) {
     exit.returned = object.holders.link(slot)
     leaving.holders.set(slot, exit.returned)
@@ -118,21 +129,28 @@ fn Analysis.leave_function(
   if exit.returned != :no or object.origin == :passed { @add_exit(id, exit) }
 }
 
+// Returns the values to follow a helper with. They leave out the parameters that it never reads.
+fn Analysis.inputs_for(self, id: VisitId, call: flow.HelperCall) -> Flags {
+  var inputs = @visit(id).flags.passed_as(call.inputs)
+  inputs.keep(@graph.nodes[@graph.functions[call.function].entry].live)
+  inputs
+}
+
 // Carries a visit past a helper that isn't given its object, and so can't change it.
-fn Analysis.pass_by_helper(edit self, id: VisitId, call: flow.HelperCall) {
+fn Analysis.pass_by_helper(edit self, id: VisitId, call: flow.HelperCall, inputs: Flags) {
   proved require @is_visit(id)
   spec visit = (old self).visit(id)
   spec here = (old self).node_of(id)
   claim @extends(old self) and @passes_by(id, visit, here, call)
 
-  for exit, _ in @consult(id, Entry { function: call.function }) {
+  for exit, _ in @consult(id, Entry { function: call.function, inputs }) {
     if exit.state is none {
-      @advance(Arrival { from: id, ending: exit.ending }, @visit(id).object)
+      @advance(Arrival { from: id, ending: exit.ending }, @visit(id).object, exit.result)
     }
   }
 }
 
-fn Analysis.receive_new_objects(edit self, id: VisitId, call: flow.HelperCall) {
+fn Analysis.receive_new_objects(edit self, id: VisitId, call: flow.HelperCall, inputs: Flags) {
   proved require @is_visit(id)
   spec visit = (old self).visit(id)
   spec here = (old self).node_of(id)
@@ -141,7 +159,7 @@ fn Analysis.receive_new_objects(edit self, id: VisitId, call: flow.HelperCall) {
     @has_exit(summary, exit) == (old self).has_exit(summary, exit)
   }
 
-  exits = @consult(id, Entry { function: call.function })
+  exits = @consult(id, Entry { function: call.function, inputs })
   spec consulted = self
   for exit, last in exits {
     invariant @extends(consulted)
@@ -172,10 +190,17 @@ fn Analysis.call_helper(edit self, id: VisitId, call: flow.HelperCall, object: O
   claim @extends(old self) and @follows_helper(id, visit, here, call, object)
 
   parameters = @weigh_arguments(id, call.arguments, object)
+  inputs = @inputs_for(id, call)
   if parameters.is_empty() {
-    @pass_by_helper(id, call)
+    @pass_by_helper(id, call, inputs)
   } else {
-    @pass_through_helper(id, call, object, @merge_if_crowded(call.function, object, parameters))
+    @pass_through_helper(
+      id,
+      call,
+      inputs,
+      object,
+      @merge_if_crowded(call.function, object, parameters),
+    )
   }
 }
 
@@ -190,7 +215,7 @@ fn Analysis.merge_if_crowded(
   claim @extends(old self) and result.covers(parameters)
 
   given = Given { protocol: object.protocol, state: object.state, parameters }
-  if parameters.count() == 1 or @summary_ids.has(Entry { function, given }) { return parameters }
+  if parameters.count() == 1 or @givens.has((function, given)) { return parameters }
   edit crowd =
     @crowds.get_or_insert((function, object.protocol, object.state), Crowd { merged: parameters })
   crowd.size += 1
@@ -225,6 +250,7 @@ fn Analysis.pass_through_helper(
   edit self,
   id: VisitId,
   call: flow.HelperCall,
+  inputs: Flags,
   object: Object,
   parameters: Holders,
 ) {
@@ -235,7 +261,7 @@ fn Analysis.pass_through_helper(
 
   is_merged = @call_rests_on_merging(id)
   given = Given { protocol: object.protocol, state: object.state, parameters }
-  exits = @consult(id, Entry { function: call.function, given })
+  exits = @consult(id, Entry { function: call.function, given, inputs })
   spec consulted = self
   for exit, last in exits {
     invariant @extends(consulted)
@@ -271,7 +297,7 @@ fn Analysis.resume(
 
   if exit.is_doubted { object.is_doubted = true }
   if is_merged or @object_of(last).is_merged { object.is_merged = true }
-  @advance(Arrival { from: id, ending: exit.ending, helper_exit: last }, object)
+  @advance(Arrival { from: id, ending: exit.ending, helper_exit: last }, object, exit.result)
 }
 
 // The caller's own paths show where its references are ambiguous, so a result stays marked only if

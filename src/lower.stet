@@ -24,7 +24,7 @@ data Frontier {
 }
 
 // A jump or an error that's on its way out, and waits for the construct that will receive it.
-data Jump { kind: JumpKind, from: Frontier, at: Location, returned: Slot? = none }
+data Jump { kind: JumpKind, from: Frontier, at: Location, returned: Value = :plain(:either) }
 
 // How much was in use when a scope began.
 data Scope { slots: Int, flags: Int, variables: Int, jumps: Int }
@@ -45,7 +45,7 @@ type Builder {
 pub fn build(declared: Program) -> Graph {
   var builder = Builder { program: declared }, functions = List<flow.Function>()
   for function in declared.functions { functions.push(builder.function(function)) }
-  liveness.apply(edit builder.nodes)
+  liveness.apply(edit builder.nodes, functions)
   Graph { protocols: declared.protocols, functions, nodes: take builder.nodes }
 }
 
@@ -66,11 +66,11 @@ fn Builder.function(edit self, function: syntax.Function) -> flow.Function {
     fail source.error(function.body.end, "`{name.text}` may end without returning its object")
   }
 
-  @emit(:exit(:returns, none), function.body.end, name.text, [])
+  @emit(:exit(:returns, none, :either), function.body.end, name.text, [])
   for jump in replace(edit @jumps, []) {
     @frontier = jump.from
     ending: Ending = if jump.kind == :throw { :throws } else { :returns }
-    @emit(:exit(ending, jump.returned), jump.at, name.text, [])
+    @emit(:exit(ending, jump.returned.slot(), jump.returned.source()), jump.at, name.text, [])
   }
 
   @forget(scope)
@@ -240,6 +240,10 @@ fn Builder.store(edit self, variable: Value, value: Value, at: Location, text: S
 
 fn Value.protocol(self) -> ProtocolId? {
   if self is :object(reference) { reference.protocol } else { none }
+}
+
+fn Value.source(self) -> Source {
+  if self is :plain(from) { from } else { :either }
 }
 
 fn Value.slot(self) -> Slot? {

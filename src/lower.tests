@@ -18,7 +18,7 @@ test "a call that can throw has an edge to an exit of its own" {
   expect nodes[3].operation == :release(1, :end_of_statement)
   expect nodes[4].edges
     == [flow.Edge { ending: :returns, target: 5 }, flow.Edge { ending: :throws, target: 6 }]
-  expect nodes[6].operation == :exit(:throws, none) and nodes[6].at == nodes[4].at
+  expect nodes[6].operation == :exit(:throws, none, :either) and nodes[6].at == nodes[4].at
 }
 
 test problem {

@@ -55,7 +55,10 @@ data Reference { name: Text = "", object: Int, passed_by: List<Use> = [] }
 data Frame { number: Int = 0, base: Int = 0, passed: Map<Int, Identity> = Map() }
 
 // A jump or an error that's on its way out.
-data Signal { jump: Jump, at: Location, returned: Reference? = none }
+data Signal { jump: Jump, at: Location, returned: Reference? = none, result: Datum? = none }
+
+// A position in a run's list of plain values.
+type Datum = Int
 
 data CutShort {}
 
@@ -71,6 +74,7 @@ type Machine {
   frame: Frame = Frame {},
   things: List<Thing> = [],
   stack: List<Reference> = [],
+  data: List<Bool?> = [],  // One that may be either is chosen when it's first looked at.
   run: Run = Run {},
 }
 
@@ -192,7 +196,7 @@ fn Machine.age(edit self, at: Location, thing_count: Int) {
   }
 }
 
-fn Machine.call(edit self, function: Int, parameters: [Reference]) -> Reference?
+fn Machine.call(edit self, function: Int, parameters: [Reference]) -> Value
     fails Signal | CutShort {
   @spend_step()
   size = @stack.size
@@ -208,7 +212,8 @@ fn Machine.call(edit self, function: Int, parameters: [Reference]) -> Reference?
   @let_go(size, signal?.at else body.end, signal?.returned)
   @frame = caller
   if signal is some(thrown) and thrown.jump == :throw { fail thrown }
-  signal?.returned
+  if signal?.returned is some(returned) { return :object(returned) }
+  :plain(signal?.result else @new_datum(none))
 }
 
 // Runs a block, lets go of what it held, and returns the signal that ended it early.
@@ -260,11 +265,11 @@ fn Machine.statement(edit self, statement: Statement) fails Signal | CutShort {
     }
     :attempt(body, handler, cleanup) => @attempt(body, handler, cleanup)
     :jump(jump, value) => {
-      if value is some(given) and @evaluate(given) is :object(returned) {
-        fail Signal { jump, at, returned }
+      given = value else fail Signal { jump, at }
+      match @evaluate(given) {
+        :object(returned) => fail Signal { jump, at, returned }
+        :plain(datum) | :answer(datum) => fail Signal { jump, at, result: datum }
       }
-
-      fail Signal { jump, at }
     }
   }
 }
@@ -283,7 +288,7 @@ fn Machine.attempt(edit self, body: Block, handler: Block?, cleanup: Block?) {
 
 fn Machine.test(edit self, condition: Condition) -> Bool fails Signal | CutShort {
   match condition {
-    :unknown(at) => @guess(at)
+    :unknown(at) => @look_at(@new_datum(none), at)
     :constant(value) => value
     :negated(inner) => not @test(inner)
     :both(left, right) => @test(left) and @test(right)
@@ -291,8 +296,9 @@ fn Machine.test(edit self, condition: Condition) -> Bool fails Signal | CutShort
     :value(at, value) => {
       size = @stack.size
       is_true = match @evaluate(value) {
-        :answer(answer) => answer
-        :plain | :object(_) => @guess(at)
+        :answer(datum) => @truth(datum)
+        :plain(datum) => @look_at(datum, at)
+        :object(_) => panic("the generator tests only plain data")
       }
 
       @let_go(size, at)
@@ -301,13 +307,25 @@ fn Machine.test(edit self, condition: Condition) -> Bool fails Signal | CutShort
   }
 }
 
-fn Machine.guess(edit self, at: Location) -> Bool {
-  is_true = @choose(2) == 0
+fn Machine.new_datum(edit self, value: Bool?) -> Datum {
+  @data.push(value)
+  @data.size - 1
+}
+
+fn Machine.truth(edit self, datum: Datum) -> Bool {
+  is_true = @data[datum] else (@choose(2) == 0)
+  @data[datum] = is_true
+  is_true
+}
+
+fn Machine.look_at(edit self, datum: Datum, at: Location) -> Bool {
+  is_true = @truth(datum)
   @note(at, none, "{is_true}")
   is_true
 }
 
-type Value = plain | answer(Bool) | object(Reference)
+// An answer comes straight from a protocol's test.
+type Value = plain(Datum) | answer(Datum) | object(Reference)
 
 fn Machine.position_of(self, name: Str) -> Int {
   @stack.find_last_where(each => each.name == name) else panic("only names in scope are written")
@@ -326,7 +344,7 @@ fn Machine.hold(edit self, reference: Reference) -> Value {
 
 fn Machine.evaluate(edit self, value: Expression) -> Value fails Signal | CutShort {
   match value {
-    :literal => :plain
+    :literal => :plain(@new_datum(none))
     :variable(name) => :object(@stack[@position_of(name)])
     :make(at, protocol, can_throw) => {
       @age(at, @things.size)
@@ -341,9 +359,9 @@ fn Machine.evaluate(edit self, value: Expression) -> Value fails Signal | CutSho
       reference = @object(receiver)
       if argument is some(given) { _ = @evaluate(given) }
       match @method(reference, method, at) {
-        :returns => :plain
-        :yes => :answer(true)
-        :no => :answer(false)
+        :returns => :plain(@new_datum(none))
+        :yes => :answer(@new_datum(true))
+        :no => :answer(@new_datum(false))
         :throws => fail Signal { jump: :throw, at }
       }
     }
@@ -362,7 +380,8 @@ fn Machine.call_helper(edit self, at: Location, function: Int, arguments: [Expre
   first_made_inside = @things.size
   @age(at, first_made_inside)
   returned = @call(function, passed) catch Signal(_) { fail Signal { jump: :throw, at } }
-  var reference = returned else return :plain
+  :object(found) = returned else return returned
+  var reference = copy found
   _ = reference.passed_by.pop()
   if reference.object >= first_made_inside {
     @things[reference.object].origin = at

@@ -32,7 +32,7 @@ pub spec fn Analysis.is_followed(self, id: VisitId) -> Bool {
           object.holders.may_have_from(first),
         )
     }
-    :exit(ending, returned) => @follows_exit(id, visit, ending, returned, object)
+    :exit(ending, returned, _) => @follows_exit(id, visit, ending, returned, object)
   }
 }
 
@@ -83,7 +83,7 @@ spec fn Analysis.follows_no_object(self, id: VisitId, visit: Visit, node: Node) 
         )
     }
     :helper(call) => @passes_by(id, visit, node, call) and @receives(id, visit, node, call)
-    :exit(ending, _) => @has_exit(visit.summary, Exit { ending })
+    :exit(ending, _, _) => @has_exit(visit.summary, Exit { ending })
     :start
       | :jump
       | :branch(_, _)
@@ -138,7 +138,8 @@ spec fn Analysis.is_weighed(
   object: Object,
   slot: flow.Slot,
 ) -> Bool {
-  use = Use { summary: visit.summary, call: node.original, origin: object.origin, slot }
+  summary = @summaries.get(visit.summary) else return false
+  use = Use { given: summary.given, call: node.original, origin: object.origin, slot }
   match object.holders.link(slot) {
     :no | :maybe => object.holders.is_empty() or @disputed.has(use)
     :yes => @disputed.has(use) or @is_trusted_by(use, id)
@@ -153,7 +154,13 @@ spec fn Analysis.weighed_link(
   object: Object,
   slot: flow.Slot,
 ) -> Link {
-  use = Use { summary: visit.summary, call: node.original, origin: object.origin, slot }
+  use = Use {
+    given: @summaries.get(visit.summary)?.given,
+    call: node.original,
+    origin: object.origin,
+    slot,
+  }
+
   link = object.holders.link(slot)
   if link == :yes and @disputed.has(use) { :ambiguous } else { link }
 }

@@ -124,7 +124,7 @@ fn describe(analyzed: Analysis, arrival: Arrival, after: Object) -> Text? {
     }
     :jump => "`{node.text}` is reached"
     :branch(_, true) => "this condition is {arrival.ending == :answers_true}"
-    :start | :branch(_, false) | :share(_) | :set(_, _) | :release(_, _) | :exit(_, _) => none
+    :start | :branch(_, false) | :share(_) | :set(_, _) | :release(_, _) | :exit(_, _, _) => none
   }
 }
 
@@ -165,8 +165,8 @@ fn describe_fault(analyzed: Analysis, finding: Finding) -> Text {
     :assign(_, _) => "`{node.text}` is overwritten, and nothing else refers to it"
     :release(_, :end_of_statement) => "no variable keeps it"
     :release(_, :end_of_scope) => "the last variable that refers to it goes out of scope"
-    :exit(:throws, _) => "the error leaves `{node.text}`, and nothing refers to it any more"
-    :exit(_, _) => "`{node.text}` returns, and nothing refers to it any more"
+    :exit(:throws, _, _) => "the error leaves `{node.text}`, and nothing refers to it any more"
+    :exit(_, _, _) => "`{node.text}` returns, and nothing refers to it any more"
     :start | :jump | :branch(_, _) | :share(_) | :set(_, _) | :create(_) | :helper(_) =>
       panic("this operation has no faults")
   }

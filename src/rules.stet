@@ -127,8 +127,13 @@ pub fn is_abandoned(state: State, held_by: Holders) -> Bool {
 }
 
 // Returns what's known of the flags once an operation has ended in this way, or none if they rule
-// that out.
-pub fn flags_after(operation: Operation, ending: Ending, take known: Flags) -> Flags? {
+// that out. `returned` is what a helper gave back, if that's known.
+pub fn flags_after(
+  operation: Operation,
+  ending: Ending,
+  returned: Bool?,
+  take known: Flags,
+) -> Flags? {
   match operation {
     :branch(some(flag), _) | :share(flag) => {
       answer = ending == :answers_true
@@ -139,6 +144,7 @@ pub fn flags_after(operation: Operation, ending: Ending, take known: Flags) -> F
       known.set(flag, answer)
     }
     :set(flag, from) => known.set(flag, known.value_of(from))
+    :helper(call) => if call.result is some(flag) { known.set(flag, returned) }
     else => {}
   }
 

@@ -54,7 +54,11 @@ fn with_illegal_calls(analyzed: Analysis) -> Set<SummaryId> {
 
 fn describe_row(analyzed: Analysis, row: Row, is_illegal: Bool) -> Text {
   declared = analyzed.graph.protocols[row.parameter.protocol]
-  exits = analyzed.summaries[row.summary].exits.keys()
+  exits = Set.of(analyzed.summaries[row.summary].exits.map((exit, _) => Exit {
+    ..exit,
+    result: none,
+  })).keys()
+
   outcome: Text = if is_illegal {
     "(illegal)"
   } else if exits.is_empty() {
