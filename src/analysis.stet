@@ -8,6 +8,7 @@
 // parameters that refer to it, surely or ambiguously, until there are so many that those are merged
 // too. It's followed again for each choice of the values that it's passed. The ways that it ends
 // are its summary, which all callers share.
+import bitset { BitSet }
 import ./flags { Flags }
 import ./flow { Graph, Node, NodeId }
 import ./holders { Holders, Link }

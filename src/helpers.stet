@@ -6,7 +6,13 @@ part of analysis
 // parameters.
 pub data Entry { function: FunctionId, given: Given? = none, inputs: Flags = Flags.unknown() }
 
-pub data Given { protocol: ProtocolId, state: StateId, parameters: Holders }
+pub data Given {
+  protocol: ProtocolId,
+  state: StateId,
+  parameters: Holders,
+  // It comes with values that perhaps no caller passes, so its paths aren't compared with theirs.
+  is_supposed: Bool = false,
+}
 
 // One way that a function ends, and what has become of the object by then.
 pub data Exit {
@@ -26,7 +32,8 @@ pub data Summary {
 // The calls that have given a helper an object, in one state, as several parameters at once.
 data Crowd { size: Int = 0, merged: Holders }
 
-// Summarizes a function for one parameter and state, whether or not any caller needs that.
+// Summarizes a function for one parameter and state, with every value of its plain parameters,
+// whether or not any caller needs that.
 pub fn Analysis.summarize(
   edit self,
   function: FunctionId,
@@ -35,7 +42,8 @@ pub fn Analysis.summarize(
 ) -> SummaryId {
   var parameters = Holders.nobody()
   parameters.set(parameter.slot, :yes)
-  given = Given { protocol: parameter.protocol, state, parameters }
+  is_supposed = not @live_parameters(function).is_empty()
+  given = Given { protocol: parameter.protocol, state, parameters, is_supposed }
   summary = @summary_for(Entry { function, given })
   @settle()
   summary
@@ -132,8 +140,12 @@ fn Analysis.leave_function(
 // Returns the values to follow a helper with. They leave out the parameters that it never reads.
 fn Analysis.inputs_for(self, id: VisitId, call: flow.HelperCall) -> Flags {
   var inputs = @visit(id).flags.passed_as(call.inputs)
-  inputs.keep(@graph.nodes[@graph.functions[call.function].entry].live)
+  inputs.keep(@live_parameters(call.function))
   inputs
+}
+
+fn Analysis.live_parameters(self, function: FunctionId) -> read BitSet {
+  @graph.nodes[@graph.functions[function].entry].live
 }
 
 // Carries a visit past a helper that isn't given its object, and so can't change it.

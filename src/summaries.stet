@@ -54,11 +54,7 @@ fn with_illegal_calls(analyzed: Analysis) -> Set<SummaryId> {
 
 fn describe_row(analyzed: Analysis, row: Row, is_illegal: Bool) -> Text {
   declared = analyzed.graph.protocols[row.parameter.protocol]
-  exits = Set.of(analyzed.summaries[row.summary].exits.map((exit, _) => Exit {
-    ..exit,
-    result: none,
-  })).keys()
-
+  exits = join_results(analyzed.summaries[row.summary].exits.keys())
   outcome: Text = if is_illegal {
     "(illegal)"
   } else if exits.is_empty() {
@@ -68,6 +64,17 @@ fn describe_row(analyzed: Analysis, row: Row, is_illegal: Bool) -> Text {
   }
 
   "{row.parameter.name}: {declared.states[row.state].name} -> {outcome}"
+}
+
+// Makes one exit of those that differ only in their result. It has a result if they all agree.
+fn join_results(exits: [Exit]) -> List<Exit> {
+  var results = Map<Exit, Bool?>()
+  for exit in exits {
+    edit shared = results.get_or_insert(Exit { ..exit, result: none }, exit.result)
+    if shared != exit.result { shared = none }
+  }
+
+  results.map((exit, shared) => Exit { ..exit, result: shared })
 }
 
 fn describe_new_objects(analyzed: Analysis, function: FunctionId) -> Text? {
@@ -84,6 +91,7 @@ fn describe_exits(declared: Protocol, exits: [Exit], mark_returned: Bool) -> Tex
       state = exit.state else panic("these are the exits of an object")
       var text =
         "{if exit.ending == :throws { "throws " } else { "" }}{declared.states[state].name}"
+      if exit.result is some(value) { text = "{value} {text}" }
       if exit.is_doubted { text.add(" (uncertain cleanup)") }
       if mark_returned and exit.returned != :no { text.add(" (returned)") }
       text

@@ -45,3 +45,34 @@ test "a summary doesn't count on cleanup through an ambiguous reference" {
   expect describe(edit analyzed, ["lib", "c"]).lines()[1]
     == "  a: opened -> opened (uncertain cleanup) | closed"
 }
+
+fn rows(client: Str) -> List<Text> {
+  graph = lower.build(program.parse([samples.library, client]))
+  var analyzed = analysis.run(graph)
+  describe(edit analyzed, ["lib", "c"])
+    .lines()
+    .filter(line => line.starts_with(" "))
+    .map(line => "{line.trim()}")
+}
+
+fn first_row(client: Str) -> Text { rows(client)[0] }
+
+test first_row {
+  `fn f(c: Cursor) { return not c.has_next() }`         => "c: unknown -> false ready | true done"
+  `fn f(c: Cursor, p) { return c.has_next() and p }`    => "c: unknown -> ready | false done"
+  `fn f(c: Cursor) { if c.has_next() { return true } }` => "c: unknown -> true ready | done"
+  `fn f(c: Cursor) { if ? { return true } }`            => "c: unknown -> unknown"
+  `fn f(a: File) { a.write() return true }`             => "a: opened -> true opened | throws broken"
+  `fn f(a: File, p) { if p { a.close() } return p }`    => "a: opened -> false opened | true closed"
+  `fn f(a: File, p) { if p { a.close() } a.read() }`    => "a: opened -> (illegal)"
+}
+
+test "the values that a row tries don't make a reference ambiguous for the callers" {
+  client = `
+    fn shut(a: File, b: File, p) { let x = a if p { x = b } x.close() }
+    fn shut_first(a: File, b: File) { shut(a, b, false) }
+    `
+
+  expect rows(client).filter(row => row.starts_with("a: opened"))
+    == ["a: opened -> opened | opened (uncertain cleanup) | closed", "a: opened -> closed"]
+}
