@@ -31,19 +31,20 @@ fn Analysis.weigh_reference(
 
   link = object.holders.link(slot)
   use = @use_of(id, object.origin, slot)
-  if rules.disputes(slot, object.holders) { @dispute(use, object.is_merged) }
+  if rules.disputes(slot, object.holders) { @dispute(use, object.is_merged, @visit(id).is_guessed) }
   meaning = rules.meaning_of(link, link == :yes and @disputed.has(use))
   if meaning == :this { @trusted_by.get_or_insert(use, Set()).add(id) }
   meaning
 }
 
-fn Analysis.dispute(edit self, use: Use, is_merged: Bool) {
+fn Analysis.dispute(edit self, use: Use, is_merged: Bool, is_guessed: Bool) {
   claim @extends(old self) and every other: Use {
     @disputed.has(other) == (other == use or (old @disputed).has(other))
   }
 
   if not @disputed.add(use) { return }
   if is_merged { @disputed_by_merging.add(use) }
+  if is_guessed { @disputed_by_guessing.add(use) }
   trusting = @trusted_by.get(use) else return
   for id in trusting.keys() { @work.wake(id) }
 }
@@ -51,6 +52,17 @@ fn Analysis.dispute(edit self, use: Use, is_merged: Bool) {
 // Returns whether what a call does to the object may be the result of merging. Even an exact path's
 // reference may be disputed by a merged one, which no real path would do.
 pub fn Analysis.call_rests_on_merging(self, id: VisitId) -> Bool {
+  @object_of(id).is_merged or @has_use_among(id, @disputed_by_merging)
+}
+
+// The same, for flags that were forgotten.
+fn Analysis.call_rests_on_guessing(self, id: VisitId) -> Bool {
+  @guesses(id) or @has_use_among(id, @disputed_by_guessing)
+}
+
+// Returns whether a call reaches the object by a reference that's sure but for these disputes.
+fn Analysis.has_use_among(self, id: VisitId, disputes: Set<Use>) -> Bool {
+  if disputes.is_empty() { return false }
   object = @object_of(id)
   references: List<flow.Slot> = match @node_of(id).operation {
     :method(call) => [call.receiver]
@@ -58,7 +70,7 @@ pub fn Analysis.call_rests_on_merging(self, id: VisitId) -> Bool {
     else => panic("only a call uses references")
   }
 
-  object.is_merged or references.any(slot => {
-    object.holders.link(slot) == :yes and @disputed_by_merging.has(@use_of(id, object.origin, slot))
-  })
+  references.any(
+    slot => object.holders.link(slot) == :yes and disputes.has(@use_of(id, object.origin, slot))
+  )
 }

@@ -2,7 +2,7 @@
 //
 // What's known of an object at a node is its state, the slots that refer to it, and the flags that
 // go with those. Paths that differ in any of them are kept apart, so a call is judged exactly. Only
-// where there are very many ways to alias an object are they merged, which may give false reports.
+// where there are very many aliases or flags are they merged, which may give false reports.
 //
 // A helper is followed once for each state that it's given an object in, and each choice of the
 // parameters that refer to it, surely or ambiguously, until there are so many that those are merged
@@ -31,12 +31,14 @@ pub type Analysis {
   pub readonly summary_ids: Map<Entry, SummaryId> = Map(),
   givens: Set<(FunctionId, Given)> = Set(),  // Those that have a summary, for any values.
   crowds: Map<(FunctionId, ProtocolId, StateId), Crowd> = Map(),
+  input_crowds: Map<(NodeId, Given?), InputCrowd> = Map(),
   disputed: Set<Use> = Set(),  // On some path, these mean something other than the object.
   disputed_by_merging: Set<Use> = Set(),  // Those for which that was a merged path.
+  disputed_by_guessing: Set<Use> = Set(),  // And those for which it had read a forgotten flag.
   trusted_by: Map<Use, Set<VisitId>> = Map(),  // The visits that took a use to be sure.
 }
 
-pub fn run(graph: Graph, max_aliasings: Int = 32) -> Analysis {
+pub fn run(graph: Graph, max_aliasings: Int = 32, max_combinations: Int = 64) -> Analysis {
   claim identical(result.graph, graph)
 
   // Every function is entered, and so is each summary that a call asks for.
@@ -48,7 +50,7 @@ pub fn run(graph: Graph, max_aliasings: Int = 32) -> Analysis {
     if result.work.is_live(id) { result.is_followed(id) }
   }
 
-  var analysis = Analysis { graph, work: Worklist(max_aliasings) }
+  var analysis = Analysis { graph, work: Worklist(max_aliasings, max_combinations) }
   for function in 0..graph.functions.size { _ = analysis.summary_for(Entry { function }) }
   analysis.settle()
   analysis
@@ -80,7 +82,13 @@ fn Analysis.settle(edit self) {
 }
 
 // Passes an object along the edge that the arrival names, unless the flags rule that out.
-fn Analysis.advance(edit self, arrival: Arrival, take object: Object?, returned: Bool? = none) {
+fn Analysis.advance(
+  edit self,
+  arrival: Arrival,
+  take object: Object?,
+  returned: Bool? = none,
+  is_guessed: Bool = false,
+) {
   proved require @is_visit(arrival.from)
   spec visit = (old self).visit(arrival.from)
   claim @extends(old self) and @arrives(visit, @graph.nodes[visit.node], arrival.ending, old object)
@@ -110,7 +118,21 @@ fn Analysis.advance(edit self, arrival: Arrival, take object: Object?, returned:
     object,
     flags: known,
     arrival,
+    is_guessed: is_guessed or @guesses(arrival.from),
   })
+}
+
+// Returns whether a visit's path has read a forgotten flag, by the end of its step. A copy is just
+// marked as forgotten too, but that mark doesn't go into a helper or come out of one.
+fn Analysis.guesses(self, id: VisitId) -> Bool {
+  known = @visit(id).flags
+  @visit(id).is_guessed or match @node_of(id).operation {
+    :branch(some(flag), _) => known.has_forgotten(:flag(flag))
+    :exit(_, _, from) => known.has_forgotten(from)
+    :helper(call) =>
+      @live_parameters(call.function).iter().any(flag => known.has_forgotten(call.inputs[flag]))
+    else => false
+  }
 }
 
 fn Analysis.advance_unchanged(edit self, id: VisitId) {
@@ -157,7 +179,7 @@ fn Analysis.step_without_object(edit self, id: VisitId) {
   node = @graph.nodes[@visit(id).node]
   match node.operation {
     :helper(call) => {
-      inputs = @inputs_for(id, call)
+      inputs = @inputs_for(id, call, none)
       @pass_by_helper(id, call, inputs)
       @receive_new_objects(id, call, inputs)
     }
@@ -210,6 +232,7 @@ fn Analysis.call_method(edit self, id: VisitId, call: flow.MethodCall, object: O
     @advance(
       Arrival { from: id, ending, is_uncounted: true },
       Object { ..object, is_doubted: true, is_merged: @call_rests_on_merging(id) },
+      is_guessed: @call_rests_on_guessing(id),
     )
   }
 

@@ -599,3 +599,34 @@ test "so is a call in a helper that's illegal only because of such a doubt" {
   expect findings.collect(analyzed).filter(each => each.kind == :illegal_call) is [only]
     and only.is_approximate(analyzed)
 }
+
+test "a doubt that only a forgotten flag raises is marked, even for another caller" {
+  client = `
+    fn shut(x: File, y: File, p) { if p { let t = x x = y y = t } x.close() y.close() }
+    fn swapped(x: File, y: File) { shut(x, y, true) }
+    fn sure() { shut(File.open(), File.open(), false) }
+    fn never(p) { let q = p if p and not q { swapped(File.open(), File.open()) } }
+    `
+
+  expect check(client) == ""
+  graph = lower.build(program.parse([samples.library, client]))
+  analyzed = run(graph, max_combinations: 1)
+  found = findings.collect(analyzed)
+  expect found.any(each => each.at.line == 3) and found.all(each => each.is_guessed(analyzed))
+}
+
+test "flags that are spread over twelve helpers don't take 2^12 summaries" {
+  names = List.filled_by(12, n => "p{n}")
+  parameters = "{names.join(", ")}, last"
+  var client = "fn main() \{ let f = File.open() f0(f, {"false, ".repeat(12)} false) f.close() }"
+  for n in 0..12 {
+    client.add(
+      "fn f{n}(f: File, {parameters}) \{ if ? \{ p{n} = true } f{n + 1}(f, {parameters}) }"
+    )
+  }
+
+  client.add("fn f12(f: File, {parameters}) \{ if {names.join(" and ")} and last \{ f.close() } }")
+  graph = lower.build(program.parse([samples.library, client]))
+  analyzed = run(graph, max_combinations: 4)
+  expect analyzed.faults.is_empty() and analyzed.summaries.size < 400
+}

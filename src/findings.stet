@@ -111,9 +111,8 @@ fn add_findings(edit found: Map<Key, Finding>, analyzed: Analysis, fault: Fault)
       visit: fault.visit,
     }
 
-    // A path on which every call counts is the better one to show.
-    is_needless = found.get(key) is some(known)
-      and (finding.is_doubted(analyzed) or not known.is_doubted(analyzed))
+    is_needless =
+      found.get(key) is some(known) and known.weakness(analyzed) <= finding.weakness(analyzed)
     if not is_needless { found[key] = finding }
   }
 }
@@ -229,7 +228,15 @@ fn Finding.is_doubted(self, analyzed: Analysis) -> Bool {
   (@calls + [@visit]).any(id => analyzed.object_of(id).is_doubted)
 }
 
-// Returns whether paths were merged on the way, so that the one which is shown may be impossible.
+// A path on which every call counts is the better one to show, and then one that forgot nothing.
+fn Finding.weakness(self, analyzed: Analysis) -> (Bool, Bool) {
+  (@is_doubted(analyzed), @is_guessed(analyzed))
+}
+
+// Returns whether its path has read a flag that was forgotten, and so may be impossible.
+pub fn Finding.is_guessed(self, analyzed: Analysis) -> Bool { analyzed.visit(@visit).is_guessed }
+
+// Returns whether aliases were merged on the way, so that the one which is shown may be impossible.
 pub fn Finding.is_approximate(self, analyzed: Analysis) -> Bool {
   analyzed.object_of(@visit).is_merged or @calls.any(id => analyzed.call_rests_on_merging(id))
 }

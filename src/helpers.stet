@@ -4,7 +4,12 @@ part of analysis
 // How a function is entered. Without an object, the summary says whether the function can return
 // or throw at all, and what new objects it returns. `inputs` has what's known of its plain
 // parameters.
-pub data Entry { function: FunctionId, given: Given? = none, inputs: Flags = Flags.unknown() }
+pub data Entry {
+  function: FunctionId,
+  given: Given? = none,
+  inputs: Flags = Flags.unknown(),
+  is_guessed: Bool = false,  // The call that gives the object rests on a forgotten flag.
+}
 
 pub data Given {
   protocol: ProtocolId,
@@ -31,6 +36,9 @@ pub data Summary {
 
 // The calls that have given a helper an object, in one state, as several parameters at once.
 data Crowd { size: Int = 0, merged: Holders }
+
+// The values that one call has passed, over all the summaries of its own function.
+data InputCrowd { exact: List<Flags> = [], merged: Flags }
 
 // Summarizes a function for one parameter and state, with every value of its plain parameters,
 // whether or not any caller needs that.
@@ -67,6 +75,7 @@ fn Analysis.summary_for(edit self, entry: Entry) -> SummaryId {
     object: entry.given.map(given => given.object()),
     flags: entry.inputs,
     arrival: none,
+    is_guessed: entry.is_guessed,
   })
 
   summary
@@ -138,9 +147,17 @@ fn Analysis.leave_function(
 }
 
 // Returns the values to follow a helper with. They leave out the parameters that it never reads.
-fn Analysis.inputs_for(self, id: VisitId, call: flow.HelperCall) -> Flags {
+// Once one call has passed too many combinations with the same object, the later ones are merged.
+fn Analysis.inputs_for(edit self, id: VisitId, call: flow.HelperCall, given: Given?) -> Flags {
   var inputs = @visit(id).flags.passed_as(call.inputs)
   inputs.keep(@live_parameters(call.function))
+  if inputs.is_empty() { return inputs }
+  edit crowd =
+    @input_crowds.get_or_insert((@node_of(id).original, given), InputCrowd { merged: inputs })
+  if crowd.exact.has(inputs) { return inputs }
+  crowd.merged.merge(inputs)
+  if flags.is_crowded(crowd.exact + [inputs], @work.max_combinations) { return crowd.merged }
+  crowd.exact.push(inputs)
   inputs
 }
 
@@ -155,9 +172,14 @@ fn Analysis.pass_by_helper(edit self, id: VisitId, call: flow.HelperCall, inputs
   spec here = (old self).node_of(id)
   claim @extends(old self) and @passes_by(id, visit, here, call)
 
-  for exit, _ in @consult(id, Entry { function: call.function, inputs }) {
+  for exit, last in @consult(id, Entry { function: call.function, inputs }) {
     if exit.state is none {
-      @advance(Arrival { from: id, ending: exit.ending }, @visit(id).object, exit.result)
+      @advance(
+        Arrival { from: id, ending: exit.ending },
+        @visit(id).object,
+        exit.result,
+        @guesses(last),
+      )
     }
   }
 }
@@ -202,17 +224,11 @@ fn Analysis.call_helper(edit self, id: VisitId, call: flow.HelperCall, object: O
   claim @extends(old self) and @follows_helper(id, visit, here, call, object)
 
   parameters = @weigh_arguments(id, call.arguments, object)
-  inputs = @inputs_for(id, call)
   if parameters.is_empty() {
-    @pass_by_helper(id, call, inputs)
+    bystander = Given { protocol: object.protocol, state: object.state, parameters }
+    @pass_by_helper(id, call, @inputs_for(id, call, bystander))
   } else {
-    @pass_through_helper(
-      id,
-      call,
-      inputs,
-      object,
-      @merge_if_crowded(call.function, object, parameters),
-    )
+    @pass_through_helper(id, call, object, @merge_if_crowded(call.function, object, parameters))
   }
 }
 
@@ -262,7 +278,6 @@ fn Analysis.pass_through_helper(
   edit self,
   id: VisitId,
   call: flow.HelperCall,
-  inputs: Flags,
   object: Object,
   parameters: Holders,
 ) {
@@ -273,7 +288,9 @@ fn Analysis.pass_through_helper(
 
   is_merged = @call_rests_on_merging(id)
   given = Given { protocol: object.protocol, state: object.state, parameters }
-  exits = @consult(id, Entry { function: call.function, given, inputs })
+  inputs = @inputs_for(id, call, given)
+  is_guessed = @call_rests_on_guessing(id)
+  exits = @consult(id, Entry { function: call.function, given, inputs, is_guessed })
   spec consulted = self
   for exit, last in exits {
     invariant @extends(consulted)
@@ -309,7 +326,12 @@ fn Analysis.resume(
 
   if exit.is_doubted { object.is_doubted = true }
   if is_merged or @object_of(last).is_merged { object.is_merged = true }
-  @advance(Arrival { from: id, ending: exit.ending, helper_exit: last }, object, exit.result)
+  @advance(
+    Arrival { from: id, ending: exit.ending, helper_exit: last },
+    object,
+    exit.result,
+    @guesses(last),
+  )
 }
 
 // The caller's own paths show where its references are ambiguous, so a result stays marked only if

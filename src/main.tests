@@ -243,6 +243,31 @@ test "a report says so if its path was merged with others" with scenarios {
   })
 }
 
+// Copies each parameter, and uses a closed file only if some copy differs from its original.
+fn copied_flags(count: Int) -> Text {
+  numbers = List.filled_by(count, n => n)
+  parameters = numbers.map(n => "p{n}").join(", ")
+  copies = numbers.map(n => "let q{n} = p{n}").join(" ")
+  tests = numbers.map(n => "if p{n} and not q{n} \{ f.read() }").join(" ")
+  "fn main({parameters}) \{ let f = File.open() f.close() {copies} f.close() {tests} }"
+}
+
+test "a report says so if it rests on a forgotten flag, which takes 65 combinations"
+    with scenarios {
+  note = "\n  note: it depends on too many flags to keep apart, so this path may be impossible"
+  files = [("lib", samples.library), ("six", copied_flags(6)), ("seven", copied_flags(7))]
+  scenarios.run(main, autostart: false, files: files.map(((name, text)) => (name, text)), () => {
+    exact = run_command("lib six").stdout
+    expect exact.ends_with(
+      "`f.close()` needs state opened or broken\n\nChecked 1 function, and found 1 problem.\n"
+    )
+
+    reports = run_command("lib seven").stdout.split_text("\n\n").map(each => "{each}")
+    expect reports.size > 2 and reports[0].ends_with("`f.close()` needs state opened or broken")
+    expect reports[1..reports.size - 1].all(each => each.ends_with(note))
+  })
+}
+
 table title(kind: model.Kind) -> Str {
   :illegal_call      => "illegal call"
   :abandoned         => "abandoned resource"

@@ -19,6 +19,10 @@ pub fn finding(analyzed: Analysis, found: Finding, file_names: [Text]) -> Text {
     )
   }
 
+  if found.is_guessed(analyzed) {
+    text.add("  note: it depends on too many flags to keep apart, so this path may be impossible\n")
+  }
+
   text + "\n"
 }
 

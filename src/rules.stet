@@ -141,9 +141,9 @@ pub fn flags_after(
         return if value == answer { known } else { none }
       }
 
-      known.set(flag, answer)
+      known.set(flag, answer, known.has_forgotten(:flag(flag)))
     }
-    :set(flag, from) => known.set(flag, known.value_of(from))
+    :set(flag, from) => known.set(flag, known.value_of(from), known.has_forgotten(from))
     :helper(call) => if call.result is some(flag) { known.set(flag, returned) }
     else => {}
   }

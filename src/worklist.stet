@@ -35,6 +35,7 @@ pub data Visit {
   object: Object?,
   flags: Flags,
   arrival: Arrival?,
+  is_guessed: Bool = false,  // Its path has read a flag that was forgotten.
 }
 
 // How a visit was first reached: the visit before it, and how that one's node ended. If the object
@@ -49,18 +50,24 @@ pub data Arrival {
 // The visits that objects of one origin pay to one node are compared with each other.
 data Site { summary: SummaryId, node: NodeId, origin: Origin? }
 
+// The live visits to a site that differ only in their flags.
+type Group = List<VisitId>
+
 pub type Worklist {
   pub readonly visits: List<Visit> = [],
   pub readonly max_aliasings: Int,
+  pub readonly max_combinations: Int,
   superseded: Set<VisitId> = Set(),  // These were merged into another, and needn't be stepped.
-  visits_at: Map<Site, List<VisitId>> = Map(),
+  groups_at: Map<Site, List<Group>> = Map(),
   // Earlier nodes go first, so that all the ways into a node tend to be known before it's left.
   waiting: Heap<(NodeId, VisitId)> = Heap(),
 }
   claim every id in @superseded { id < @visits.size }
-  claim every site, ids in @visits_at {
-    every id in ids {
-      0 <= id < @visits.size and @visits[id].site() == site and not @superseded.has(id)
+  claim every site, groups in @groups_at {
+    every group in groups {
+      every id in group {
+        0 <= id < @visits.size and @visits[id].site() == site and not @superseded.has(id)
+      }
     }
   }
 
@@ -109,12 +116,13 @@ pub spec fn Worklist.extends(self, earlier: Worklist) -> Bool {
     }
 }
 
-// An object in one state may reach a node with `max_aliasings` sets of holders before they're
-// merged. With no such bound, each optional alias would double the work.
-pub fn Worklist.new(max_aliasings: Int) -> Worklist {
+// An object in one state may reach a node with `max_aliasings` sets of holders, and each of those
+// with `max_combinations` of the flags, before they're merged. With no such bounds, each optional
+// alias and each flag would double the work.
+pub fn Worklist.new(max_aliasings: Int, max_combinations: Int) -> Worklist {
   claim every id: VisitId { not result.is_at_rest(id) }
 
-  Worklist { max_aliasings }
+  Worklist { max_aliasings, max_combinations }
 }
 
 // Records a visit, unless an earlier one already stands for it.
@@ -122,22 +130,70 @@ pub fn Worklist.admit(edit self, take visit: Visit) {
   claim @reaches(old visit.summary, old visit.node, old visit.object)
   claim @extends(old self)
 
-  site = visit.site()
-  id = @visits.size
-  edit others = @visits_at.get_or_insert(site, [])
-  if others.any(other => @visits[other].covers(visit)) { return }
-  if others.size >= @max_aliasings and edit visit.object is some(object) {
-    crowd = others.filter(
-      other => object.is_like(@visits[other].object) and @visits[other].flags == visit.flags
+  groups = @groups_at.get(visit.site()) else return @record(visit, is_merged: false)
+  if groups.any(group => @group_covers(group, visit)) { return }
+  object = visit.object else return @join_group(visit, is_merged: false)
+  alike = groups.filter(group => visit.is_like(@visits[group[0]]))
+  held_by = alike.map(group => @holders_of(group[0]))
+  if held_by.first_where(each => each.covers(object.holders)) is some(known) {
+    @join_group(
+      if known == object.holders { visit } else { visit.widened(known) },
+      is_merged: false,
     )
-    if crowd.size >= @max_aliasings {
-      object.absorb(@visits, crowd)
-      @superseded.extend(crowd)
-      others.retain(other => not crowd.has(other))
+  } else if alike.size < @max_aliasings {
+    @record(visit, is_merged: false)
+  } else {
+    var merged = copy object.holders
+    for each in held_by { merged.merge(each) }
+    @record(visit.widened(merged), is_merged: true)
+
+    // Merging the aliases forgets no flags, so visits that differ in those stay apart.
+    for id in alike.flat_map(group => group) {
+      if not @superseded.has(id) { @join_group(@visits[id].widened(merged), is_merged: true) }
     }
   }
+}
 
-  others.push(id)
+fn Worklist.group_covers(self, group: Group, visit: Visit) -> Bool {
+  covers(@visits[group[0]].object, visit.object) and group.any(id => @visits[id].covers(visit))
+}
+
+fn Worklist.holders_of(self, id: VisitId) -> read Holders {
+  (@visits[id].object else panic("a crowd is made of objects")).holders
+}
+
+// Records a visit, and merges its group's flags if they're now too many.
+fn Worklist.join_group(edit self, take visit: Visit, is_merged: Bool) {
+  group = @groups_at[visit.site()].first_where(each => visit.belongs_with(@visits[each[0]]))
+    else return @record(visit, is_merged)
+  crowd = group.map(id => @visits[id].flags) + [visit.flags]
+  is_crowded = flags.is_crowded(crowd, @max_combinations)
+  if is_crowded {
+    for each in crowd { visit.flags.merge(each) }
+  }
+
+  @record(visit, is_merged or is_crowded)
+}
+
+// If the visit was made by merging, it takes the place of those that it stands for.
+fn Worklist.record(edit self, take visit: Visit, is_merged: Bool) {
+  id = @visits.size
+  edit groups = @groups_at.get_or_insert(visit.site(), [])
+  if is_merged {
+    replaced =
+      Set.of(groups.flat_map(group => group).filter(other => visit.replaces(@visits[other])))
+    @superseded.add_all(replaced)
+    groups = groups
+      .map(group => group.filter(other => not replaced.has(other)))
+      .filter(group => not group.is_empty())
+  }
+
+  if groups.find_where(group => visit.belongs_with(@visits[group[0]])) is some(own) {
+    groups[own].push(id)
+  } else {
+    groups.push([id])
+  }
+
   @waiting.push((visit.node, id), (a, b) => a < b)
   @visits.push(visit)
   prove every other, each in (old self).visits {
@@ -201,31 +257,23 @@ fn covers(known: Object?, found: Object?) -> Bool {
     and a.holders.covers(b.holders)
 }
 
-// Returns whether two objects of the same origin differ only in their holders.
-fn Object.is_like(self, other: Object?) -> Bool {
-  other is some(it)
-    and it.protocol == @protocol
-    and it.state == @state
-    and it.is_doubted == @is_doubted
+// Returns whether two visits to the same site differ only in their holders and flags.
+fn Visit.is_like(self, other: Visit) -> Bool {
+  (some(a), some(b)) = (@object, other.object) else return true
+  a.protocol == b.protocol and a.state == b.state and a.is_doubted == b.is_doubted
 }
 
-// Widens the object to stand for those of a crowd of visits too.
-fn Object.absorb(edit self, visits: [Visit], crowd: [VisitId]) {
-  claim stands_for(self, old self)
-  claim every id in crowd {
-    if 0 <= id < visits.size
-        and (old self).is_like(visits[id].object)
-        and visits[id].object?.origin == @origin {
-      stands_for(self, visits[id].object)
-    }
-  }
+// Returns whether two visits to the same site differ only in their flags.
+fn Visit.belongs_with(self, other: Visit) -> Bool {
+  @object?.holders == other.object?.holders and @is_like(other)
+}
 
-  for id in crowd {
-    other = visits[id].object else panic("a crowd is made of objects")
-    @holders.merge(other.holders)
-  }
+fn Visit.replaces(self, other: Visit) -> Bool { @is_like(other) and @covers(other) }
 
-  @is_merged = true
+// Returns the same visit, with holders that stand for its own and others.
+fn Visit.widened(self, merged: Holders) -> Visit {
+  object = @object else panic("only an object has holders")
+  Visit { ..self, object: Object { ..object, holders: merged, is_merged: true } }
 }
 
 // What the visits that were merged stood for, the latest one does.
