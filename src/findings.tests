@@ -48,13 +48,18 @@ fn tells(steps: [Step], events: [Event], creating_frame: Int, is_doubted: Bool) 
 }
 
 // What a comparison was able to judge. If the model tried every run, false reports show too.
-data Coverage { is_exact: Bool, has_uncertain_cleanup: Bool }
+data Coverage { is_exact: Bool, has_uncertain_cleanup: Bool, has_guess: Bool }
 
-fn compare(seed: Int, style: Style, max_aliasings: Int = 32) -> Coverage {
+fn compare(
+  seed: Int,
+  style: Style,
+  max_aliasings: Int = 32,
+  max_combinations: Int = 64,
+) -> Coverage {
   sample = random_programs.generate(seed, style)
   verdict = model.judge(sample)
   graph = lower.build(program.parse(sample.texts))
-  analyzed = analysis.run(graph, max_aliasings)
+  analyzed = analysis.run(graph, max_aliasings, max_combinations)
   found = collect(analyzed)
 
   reported = Set.of(found.map(violation))
@@ -72,7 +77,7 @@ fn compare(seed: Int, style: Style, max_aliasings: Int = 32) -> Coverage {
   for finding in found {
     path = paths.path_to(analyzed, finding)
     expect path[0].text.contains("creates it") and path[path.size - 1].at == finding.at
-    if finding.is_approximate(analyzed) { continue }
+    if finding.is_approximate(analyzed) or finding.is_guessed(analyzed) { continue }
     is_doubted = path.any(step => step.text.contains("doesn't count"))
     if finding.kind != :illegal_call { expect is_doubted == (finding.kind == :uncertain_cleanup) }
     if not is_exact { continue }
@@ -92,7 +97,11 @@ fn compare(seed: Int, style: Style, max_aliasings: Int = 32) -> Coverage {
     }))
   }
 
-  Coverage { is_exact, has_uncertain_cleanup: found.any(each => each.kind == :uncertain_cleanup) }
+  Coverage {
+    is_exact,
+    has_uncertain_cleanup: found.any(each => each.kind == :uncertain_cleanup),
+    has_guess: found.any(each => each.is_guessed(analyzed)),
+  }
 }
 
 test "no violation is missed" (seed: Int, style: Style) {
@@ -132,4 +141,39 @@ test "no violation is missed when paths are merged at the first chance" {
     style = Style { has_cycles: seed % 2 == 0, is_uniform: seed % 3 > 0, is_tidy: seed % 5 == 0 }
     _ = compare(seed, style, max_aliasings: 1)
   }
+}
+
+fn style_with_flags(seed: Int) -> Style {
+  Style {
+    has_cycles: seed % 2 == 0,
+    is_uniform: seed % 7 > 0,
+    is_tidy: seed % 3 == 0,
+    has_flags: true,
+  }
+}
+
+test "flags hide no violation, and no path needs one to be both true and false" {
+  set_time_limit(240s)
+  first = each(0, 500, 1000)
+  var exact_count = 0
+  for seed in first..first + 500 {
+    coverage = compare(seed, style_with_flags(seed))
+    expect not coverage.has_guess
+    if coverage.is_exact { exact_count += 1 }
+  }
+
+  expect exact_count >= 125
+}
+
+test "forgetting flags at the first chance hides no violation, and any false report says so" {
+  set_time_limit(240s)
+  (first, max_aliasings, max_combinations) = each((2000, 32, 1), (2500, 32, 2), (3000, 1, 2))
+  var guess_count = 0
+  for seed in first..first + 500 {
+    if compare(seed, style_with_flags(seed), max_aliasings, max_combinations).has_guess {
+      guess_count += 1
+    }
+  }
+
+  expect guess_count >= 10
 }

@@ -280,8 +280,14 @@ fn has_headline(output: Str, place: Str, kind: model.Kind) -> Bool {
 
 test "a random program's violations are printed, with or without its summaries" with scenarios {
   set_time_limit(120s)
-  seed = each(0..100)
-  style = Style { has_cycles: seed % 2 == 0, is_uniform: true, is_tidy: seed % 3 == 0 }
+  seed = each(0..150)
+  style = Style {
+    has_cycles: seed % 2 == 0,
+    is_uniform: true,
+    is_tidy: seed % 3 == 0,
+    has_flags: seed >= 100,
+  }
+
   sample = random_programs.generate(seed, style)
   verdict = model.judge(sample)
   violations = Set.of(verdict.runs.flat_map(each => each.incidents).map(each => each.violation))

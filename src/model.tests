@@ -52,7 +52,12 @@ data Survey {
 data Reference { name: Text = "", object: Int, passed_by: List<Use> = [] }
 
 // A call of a function. The references from `base` on are its own.
-data Frame { number: Int = 0, base: Int = 0, passed: Map<Int, Identity> = Map() }
+data Frame {
+  number: Int = 0,
+  base: Int = 0,
+  passed: Map<Int, Identity> = Map(),
+  flags: Map<Text, Datum> = Map(),
+}
 
 // A jump or an error that's on its way out.
 data Signal { jump: Jump, at: Location, returned: Reference? = none, result: Datum? = none }
@@ -113,14 +118,18 @@ fn run_all(sample: Sample, ambiguous: Set<Use>) -> (Verdict, Survey) {
 
 // Returns whether the run came to its end.
 fn Machine.start(edit self, function: Int) -> Bool {
-  var strangers = List<Reference>()
+  var strangers = List<Reference>(), flags = Map<Text, Datum>()
   for parameter in @sample.functions[function].signature.parameters {
-    protocol = parameter.protocol else continue
+    protocol = parameter.protocol else {
+      flags[parameter.name] = @new_datum(none)
+      continue
+    }
+
     strangers.push(Reference { name: parameter.name, object: @things.size })
     @things.push(Thing { protocol, state: 0, origin: none })
   }
 
-  _ = @call(function, strangers) catch e { return e is Signal(_) }
+  _ = @call(function, strangers, flags) catch e { return e is Signal(_) }
   true
 }
 
@@ -196,7 +205,7 @@ fn Machine.age(edit self, at: Location, thing_count: Int) {
   }
 }
 
-fn Machine.call(edit self, function: Int, parameters: [Reference]) -> Value
+fn Machine.call(edit self, function: Int, parameters: [Reference], flags: Map<Text, Datum>) -> Value
     fails Signal | CutShort {
   @spend_step()
   size = @stack.size
@@ -205,7 +214,7 @@ fn Machine.call(edit self, function: Int, parameters: [Reference]) -> Value
     (parameter.object, Identity.passed(@things[parameter.object].state, names))
   })
 
-  caller = replace(edit @frame, Frame { number: @steps, base: size, passed })
+  caller = replace(edit @frame, Frame { number: @steps, base: size, passed, flags })
   @stack.extend(parameters)
   body = @sample.functions[function].body
   signal = @signal_from(body)
@@ -237,14 +246,22 @@ fn Machine.block(edit self, block: Block) {
 fn Machine.statement(edit self, statement: Statement) fails Signal | CutShort {
   (size, at) = (@stack.size, statement.at)
   match statement.action {
-    :declare(name, value) => {
-      reference = Reference { ..@object(value), name }
-      @let_go(size, at, reference)
-      @stack.push(reference)
+    :declare(name, value) => match @evaluate(value) {
+      :object(reference) => {
+        @let_go(size, at, reference)
+        @stack.push(Reference { ..reference, name })
+      }
+      :plain(datum) | :answer(datum) => {
+        @frame.flags[name] = datum
+        @let_go(size, at)
+      }
     }
     :assign(name, value) => {
-      reference = Reference { ..@object(value), name }
-      @stack[@position_of(name)] = reference
+      match @evaluate(value) {
+        :object(reference) => @stack[@position_of(name)] = Reference { ..reference, name }
+        :plain(datum) | :answer(datum) => @frame.flags[name] = datum
+      }
+
       @let_go(size, at)
     }
     :evaluate(value) => {
@@ -286,18 +303,20 @@ fn Machine.attempt(edit self, body: Block, handler: Block?, cleanup: Block?) {
   if pending is some(signal) { fail signal }
 }
 
-fn Machine.test(edit self, condition: Condition) -> Bool fails Signal | CutShort {
+// The branches of a condition that stands for data aren't shown as events.
+fn Machine.test(edit self, condition: Condition, is_shown: Bool = true) -> Bool
+    fails Signal | CutShort {
   match condition {
-    :unknown(at) => @look_at(@new_datum(none), at)
+    :unknown(at) => @look_at(@new_datum(none), at, is_shown)
     :constant(value) => value
-    :negated(inner) => not @test(inner)
-    :both(left, right) => @test(left) and @test(right)
-    :either(left, right) => @test(left) or @test(right)
+    :negated(inner) => not @test(inner, is_shown)
+    :both(left, right) => @test(left, is_shown) and @test(right, is_shown)
+    :either(left, right) => @test(left, is_shown) or @test(right, is_shown)
     :value(at, value) => {
       size = @stack.size
       is_true = match @evaluate(value) {
         :answer(datum) => @truth(datum)
-        :plain(datum) => @look_at(datum, at)
+        :plain(datum) => @look_at(datum, at, is_shown)
         :object(_) => panic("the generator tests only plain data")
       }
 
@@ -318,9 +337,9 @@ fn Machine.truth(edit self, datum: Datum) -> Bool {
   is_true
 }
 
-fn Machine.look_at(edit self, datum: Datum, at: Location) -> Bool {
+fn Machine.look_at(edit self, datum: Datum, at: Location, is_shown: Bool) -> Bool {
   is_true = @truth(datum)
-  @note(at, none, "{is_true}")
+  if is_shown { @note(at, none, "{is_true}") }
   is_true
 }
 
@@ -345,7 +364,12 @@ fn Machine.hold(edit self, reference: Reference) -> Value {
 fn Machine.evaluate(edit self, value: Expression) -> Value fails Signal | CutShort {
   match value {
     :literal => :plain(@new_datum(none))
-    :variable(name) => :object(@stack[@position_of(name)])
+    :variable(name) => if @frame.flags.get(name) is some(datum) {
+      :plain(datum)
+    } else {
+      :object(@stack[@position_of(name)])
+    }
+    :condition(condition) => :plain(@new_datum(@test(condition, is_shown: false)))
     :make(at, protocol, can_throw) => {
       @age(at, @things.size)
       if can_throw and @choose(2) == 1 { fail Signal { jump: :throw, at } }
@@ -369,17 +393,19 @@ fn Machine.evaluate(edit self, value: Expression) -> Value fails Signal | CutSho
 }
 
 fn Machine.call_helper(edit self, at: Location, function: Int, arguments: [Expression]) -> Value {
-  var passed = List<Reference>()
+  var passed = List<Reference>(), flags = Map<Text, Datum>()
   for index, argument in arguments {
-    :object(reference) = @evaluate(argument) else continue
     name = @sample.functions[function].signature.parameters[index].name
-    passed.push(Reference { ..reference, name })
+    match @evaluate(argument) {
+      :object(reference) => passed.push(Reference { ..reference, name })
+      :plain(datum) | :answer(datum) => flags[name] = datum
+    }
   }
 
   for position, edit reference in passed { reference.passed_by = @use(at, position, reference) }
   first_made_inside = @things.size
   @age(at, first_made_inside)
-  returned = @call(function, passed) catch Signal(_) { fail Signal { jump: :throw, at } }
+  returned = @call(function, passed, flags) catch Signal(_) { fail Signal { jump: :throw, at } }
   :object(found) = returned else return returned
   var reference = copy found
   _ = reference.passed_by.pop()

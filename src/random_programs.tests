@@ -13,6 +13,7 @@ pub data Diagram { is_final: List<Bool>, second_start: Int, arrows: List<List<Li
 pub type Expression =
   | literal
   | variable(Text)
+  | condition(Condition)
   | make(Location, protocol: Int, can_throw: Bool)
   | call(Location, function: Int, List<Expression>)
   | method(Location, receiver: Expression, method: Int, argument: Expression?)
@@ -66,6 +67,7 @@ pub data Style {
   // m0 always finishes an object, and functions end by calling it. Otherwise most objects are
   // abandoned, which hides an uncertain cleanup.
   is_tidy: Bool = false,
+  has_flags: Bool = false,  // Plain data is kept in variables, passed, returned and tested.
 }
 
 type Writer {
@@ -176,7 +178,7 @@ fn Writer.pick_protocol(edit self) -> Int {
   if @rng.chance(0.85) { 0 } else { 1 }
 }
 
-// The first function has no parameters, and the second always returns an object. Functions in
+// The first function is passed no objects, and the second always returns an object. Functions in
 // different files often have the same name.
 fn Writer.signature(edit self) -> Signature {
   file = @rng.below(@files.size)
@@ -186,6 +188,10 @@ fn Writer.signature(edit self) -> Signature {
 
   name = free_names[@rng.below(free_names.size)]
   var signature = Signature { name, file, parameters: [], result: none }
+  if @style.has_flags {
+    signature.parameters.push(Variable { name: "p", protocol: none })
+  }
+
   if @signatures.is_empty() { return signature }
   for parameter in ["a", "b", "c"].first_items(if @rng.chance(0.2) { 3 } else { 2 }) {
     signature.parameters.push(Variable { name: parameter, protocol: @pick_protocol() })
@@ -207,22 +213,32 @@ fn Writer.function(edit self, function: Int) -> Function {
   signature = copy @signatures[function]
   @function = function
   @file = signature.file
-  var scope = signature.parameters.filter(each => each.protocol is not none)
+  var scope = signature.parameters.filter(each => each.protocol is not none or @style.has_flags)
   var statements = List<Statement>()
   parameters = signature.parameters.map(each => each.name + annotation(": ", each.protocol))
   @end_line("fn {signature.name}({parameters.join(", ")}){annotation(" -> ", signature.result)} \{")
-  while scope.size < 2 { statements.push(@finished_line(@declaration(edit scope))) }
+  while objects(scope).size < 2 {
+    statements.push(@finished_line(@declaration(edit scope, @pick_protocol())))
+  }
+
   for _ in 0..@rng.between(1, if @style.is_tidy { 2 } else { 4 }) {
     if @rng.chance(if @style.is_tidy { 0.3 } else { 0.1 }) { statements.push(@shuffle(scope)) }
     statements.push(@statement(edit scope, if @style.is_tidy { 1 } else { 2 }, false))
   }
 
   if @style.is_tidy { statements.push(@tidy_up(scope)) }
-  if signature.result is not none { statements.push(@finished_line(@finish(scope))) }
+  if signature.result is not none or @uses_flags(0.7) {
+    statements.push(@finished_line(@finish(scope)))
+  }
+
   end = @here()
   @end_line("}")
   Function { signature, body: Block { statements, end } }
 }
+
+fn objects(scope: [Variable]) -> List<Variable> { scope.filter(each => each.protocol is not none) }
+
+fn Writer.uses_flags(edit self, chance: F64) -> Bool { @style.has_flags and @rng.chance(chance) }
 
 fn Writer.finished_line(edit self, take statement: Statement) -> Statement {
   @end_line()
@@ -239,9 +255,10 @@ fn Writer.block(edit self, outer: [Variable], depth: Int, in_loop: Bool) -> Bloc
 }
 
 fn Writer.statement(edit self, edit scope: List<Variable>, depth: Int, in_loop: Bool) -> Statement {
+  if @uses_flags(0.15) { return @finished_line(@declaration(edit scope, none)) }
   at = @here()
   action: Action = match @rng.below(if depth > 0 { 12 } else { 7 }) {
-    0 => return @finished_line(@declaration(edit scope))
+    0 => return @finished_line(@declaration(edit scope, @pick_protocol()))
     1 | 2 => {
       target = scope[@rng.below(scope.size)]
       @write("{target.name} = ")
@@ -261,11 +278,10 @@ fn Writer.statement(edit self, edit scope: List<Variable>, depth: Int, in_loop: 
   @finished_line(Statement { at, action })
 }
 
-fn Writer.declaration(edit self, edit scope: List<Variable>) -> Statement {
+fn Writer.declaration(edit self, edit scope: List<Variable>, protocol: Int?) -> Statement {
   name = "v{@here().line}"
   @write("let ")
   at = @write("{name} = ")
-  protocol = @pick_protocol()
   is_fresh = @style.is_tidy and @rng.chance(0.5)
   value = @expression(if is_fresh { [] } else { scope[..] }, protocol)
   scope.push(Variable { name, protocol })
@@ -274,7 +290,7 @@ fn Writer.declaration(edit self, edit scope: List<Variable>) -> Statement {
 
 // Swaps leave references ambiguous without abandoning anything, which other statements seldom do.
 fn Writer.swap(edit self, scope: [Variable]) -> List<Statement> {
-  first = scope[@rng.below(scope.size)]
+  first = @pick_object(scope)
   second = @rng.choice(scope.filter(each => each.protocol == first.protocol and each != first))
     else return []
 
@@ -296,9 +312,15 @@ fn Writer.swap(edit self, scope: [Variable]) -> List<Statement> {
   statements
 }
 
+fn Writer.pick_object(edit self, scope: [Variable]) -> Variable {
+  choices = objects(scope)
+  choices[@rng.below(choices.size)]
+}
+
 fn Writer.shuffle(edit self, scope: [Variable]) -> Statement {
   at = @write("if ")
-  condition = Condition.unknown(@write("? \{ "))
+  condition = if @uses_flags(0.8) { @condition(scope) } else { :unknown(@write("?")) }
+  @write(" \{ ")
   body = Block { statements: @swap(scope), end: @write("}") }
   @finished_line(Statement { at, action: :choose(condition, body, none) })
 }
@@ -308,7 +330,7 @@ fn Writer.tidy_up(edit self, scope: [Variable]) -> Statement {
   body = @block(scope, 1, false)
   @end_line(" finally \{")
   var statements = List<Statement>()
-  for variable in scope {
+  for variable in objects(scope) {
     if @rng.chance(0.2) { continue }
     start = @write("{variable.name}.")
     call = Expression.method(@write("m0()"), :variable(variable.name), 0, none)
@@ -362,13 +384,19 @@ fn Writer.jump(edit self, scope: [Variable], in_loop: Bool) -> Statement {
 fn Writer.finish(edit self, scope: [Variable]) -> Statement {
   at = @write("return ")
   wanted = @signatures[@function].result
-  value = if wanted is not none { some(@expression(scope, wanted)) } else { @optional_data(scope) }
+  value = if wanted is not none or @uses_flags(0.8) {
+    some(@expression(scope, wanted))
+  } else {
+    @optional_data(scope)
+  }
+
   Statement { at, action: :jump(:finish, value) }
 }
 
 // Parentheses are written only where they're needed. `binding` says how tightly the operator around
 // this condition binds: 0 for `or`, 1 for `and`, and 2 for `not`.
 fn Writer.condition(edit self, scope: [Variable], binding: Int = 0) -> Condition {
+  if @uses_flags(0.5) { return :value(@here(), @term(scope)) }
   match @rng.below(20) {
     0 => @operation(scope, binding, is_or: true)
     1 => @operation(scope, binding, is_or: false)
@@ -381,10 +409,15 @@ fn Writer.condition(edit self, scope: [Variable], binding: Int = 0) -> Condition
       @write("{value}")
       :constant(value)
     }
-    5 | 6 => :value(@here(), @expression(scope, none))
+    5 | 6 => :value(@here(), @term(scope))
     7..=10 => :value(@here(), @method(scope, 2))
     else => :unknown(@write("?"))
   }
+}
+
+// Writes plain data that isn't a condition itself, since that would run into the one around it.
+fn Writer.term(edit self, scope: [Variable]) -> Expression {
+  @expression(scope, none, is_term: true)
 }
 
 fn Writer.operation(edit self, scope: [Variable], outer_binding: Int, is_or: Bool) -> Condition {
@@ -410,14 +443,19 @@ fn Writer.pick_helper(edit self, fits: fn(Signature) -> Bool) -> Int? {
 }
 
 // Writes an expression whose value is an object of this protocol, or else plain data.
-fn Writer.expression(edit self, scope: [Variable], protocol: Int?) -> Expression {
+fn Writer.expression(
+  edit self,
+  scope: [Variable],
+  protocol: Int?,
+  is_term: Bool = false,
+) -> Expression {
   if @has_room()
       and @rng.chance(0.3)
       and @pick_helper(each => each.result == protocol) is some(helper) {
     return @call(helper, scope)
   }
 
-  id = protocol else return @plain_data(scope)
+  id = protocol else return @plain_data(scope, is_term)
   if @rng.chance(0.75) and @rng.choice(scope.filter(each => each.protocol == id)) is some(chosen) {
     @write(chosen.name)
     return :variable(chosen.name)
@@ -442,7 +480,7 @@ fn Writer.call(edit self, helper: Int, scope: [Variable]) -> Expression {
 }
 
 fn Writer.method(edit self, scope: [Variable], method: Int) -> Expression {
-  variable = scope[@rng.below(scope.size)]
+  variable = @pick_object(scope)
   var receiver = Expression.variable(variable.name)
   if @rng.chance(0.3) {
     receiver = @expression(scope, variable.protocol)
@@ -457,13 +495,45 @@ fn Writer.method(edit self, scope: [Variable], method: Int) -> Expression {
   :method(at, receiver, method, argument)
 }
 
-fn Writer.plain_data(edit self, scope: [Variable]) -> Expression {
-  if not scope.is_empty() and @has_room() and @rng.chance(0.5) {
+fn Writer.plain_data(edit self, scope: [Variable], is_term: Bool) -> Expression {
+  if @uses_flags(0.55)
+      and @rng.choice(scope.filter(each => each.protocol is none)) is some(chosen) {
+    @write(chosen.name)
+    return :variable(chosen.name)
+  }
+
+  if not is_term and not objects(scope).is_empty() and @has_room() and @uses_flags(0.6) {
+    return :condition(@condition_as_data(scope))
+  }
+
+  if not objects(scope).is_empty() and @has_room() and @rng.chance(0.5) {
     return @method(scope, @rng.below(endings.size))
   }
 
   @write(if @rng.chance(0.5) { "7" } else { `"text"` })
   :literal
+}
+
+fn Writer.condition_as_data(edit self, scope: [Variable]) -> Condition {
+  match @rng.below(8) {
+    0 | 1 => @operation(scope, 0, is_or: @rng.chance(0.5))
+    2 => :unknown(@write("?"))
+    3 => {
+      @write("(")
+      inner = @condition(scope)
+      @write(")")
+      inner
+    }
+    4 => {
+      @write("not ")
+      :negated(@condition(scope, 2))
+    }
+    else => {
+      value = @rng.chance(0.5)
+      @write("{value}")
+      :constant(value)
+    }
+  }
 }
 
 fn Writer.optional_data(edit self, scope: [Variable]) -> Expression? {
