@@ -3,11 +3,11 @@ part of analysis
 
 // One reference in one call of the source, as it's met by the objects of one origin. The call is
 // named by its original node, so the paths through every copy of a `finally` block are compared.
-// So are those of all the summaries that were given the same object, whatever values they have.
-data Use { given: Given?, call: NodeId, origin: Origin, slot: flow.Slot }
+// So are those of all the summaries in a family, whatever values they were passed.
+data Use { family: FamilyId, call: NodeId, origin: Origin, slot: flow.Slot }
 
 fn Analysis.use_of(self, id: VisitId, origin: Origin, slot: flow.Slot) -> Use {
-  Use { given: @summaries[@visit(id).summary].given, call: @node_of(id).original, origin, slot }
+  Use { family: @summaries[@visit(id).summary].family, call: @node_of(id).original, origin, slot }
 }
 
 // Says what a slot means to a visit's object, in the light of the other paths to its call. Those

@@ -29,9 +29,9 @@ pub type Analysis {
   pub readonly faults: List<Fault> = [],
   pub readonly summaries: List<Summary> = [],
   pub readonly summary_ids: Map<Entry, SummaryId> = Map(),
-  givens: Set<(FunctionId, Given)> = Set(),  // Those that have a summary, for any values.
+  families: Map<(FunctionId, Given?), FamilyId> = Map(),
   crowds: Map<(FunctionId, ProtocolId, StateId), Crowd> = Map(),
-  input_crowds: Map<(NodeId, Given?), InputCrowd> = Map(),
+  input_crowds: Map<(NodeId, ProtocolId?, StateId?, Given?), InputCrowd> = Map(),
   disputed: Set<Use> = Set(),  // On some path, these mean something other than the object.
   disputed_by_merging: Set<Use> = Set(),  // Those for which that was a merged path.
   disputed_by_guessing: Set<Use> = Set(),  // And those for which it had read a forgotten flag.
@@ -179,9 +179,9 @@ fn Analysis.step_without_object(edit self, id: VisitId) {
   node = @graph.nodes[@visit(id).node]
   match node.operation {
     :helper(call) => {
-      inputs = @inputs_for(id, call, none)
-      @pass_by_helper(id, call, inputs)
-      @receive_new_objects(id, call, inputs)
+      entry = @entry_for(id, call, none)
+      @pass_by_helper(id, call, entry)
+      @receive_new_objects(id, call, entry)
     }
     :exit(ending, _, from) =>
       @add_exit(id, Exit { ending, result: @visit(id).flags.value_of(from) })

@@ -2,31 +2,26 @@
 import bitset { BitSet }
 import ./flow { Flag, Source }
 
-// A flag that was forgotten when paths were merged has no value, or one that was tried afterward.
-// Either way, the path that's shown may need it to have another.
-data Fact { flag: Flag, value: Bool?, was_forgotten: Bool = false }
+// A flag that's neither true nor false here may be either, whatever the others are. One that was
+// forgotten, when paths were merged, stays marked even if a value has been tried for it since,
+// because the path that's shown may need it to have the other.
+data Facts { trues: BitSet = BitSet(), falses: BitSet = BitSet(), forgotten: BitSet = BitSet() }
 
-// A flag that has no fact may be either, whatever the others are. The facts are sorted by flag, and
-// most steps change none, so the visits along a path share them.
-pub type Flags { facts: Frozen<List<Fact>> }
+// Most steps change no flag, so the visits along a path share their facts.
+pub type Flags { facts: Frozen<Facts> }
 
-pub fn Flags.unknown() -> Flags { Flags { facts: Frozen.of(List<Fact>()) } }
+// `values` has those of the first flags, in order. The rest may be either.
+pub fn Flags.of(values: [Bool?]) -> Flags {
+  var facts = Facts {}
+  for flag, value in values {
+    if value == true { facts.trues.add(flag) } else if value == false { facts.falses.add(flag) }
+  }
 
-fn Flags.fact(self, flag: Flag) -> Fact? {
-  found = try @facts.value.get(@position_for(flag))
-  if found.flag == flag { found } else { none }
+  Flags { facts: Frozen.of(facts) }
 }
 
-pub fn Flags.value(self, flag: Flag) -> Bool? { (try @fact(flag)).value }
-
-pub fn Flags.has_forgotten(self, source: Source) -> Bool {
-  source is :flag(flag) and @fact(flag)?.was_forgotten == true
-}
-
-pub fn Flags.is_empty(self) -> Bool { @facts.value.is_empty() }
-
-fn Flags.position_for(self, flag: Flag) -> Int {
-  @facts.value.partition_point(fact => fact.flag < flag)
+pub fn Flags.value(self, flag: Flag) -> Bool? {
+  if @facts.trues.has(flag) { true } else if @facts.falses.has(flag) { false } else { none }
 }
 
 pub fn Flags.value_of(self, source: Source) -> Bool? {
@@ -37,79 +32,81 @@ pub fn Flags.value_of(self, source: Source) -> Bool? {
   }
 }
 
-pub fn Flags.set(edit self, flag: Flag, value: Bool?, was_forgotten: Bool = false) {
-  is_fact = value is not none or was_forgotten
-  if not is_fact and @fact(flag) is none { return }
-  var facts = @facts.value.filter(fact => fact.flag != flag)
-  if is_fact {
-    facts.insert(@position_for(flag), Fact { flag, value, was_forgotten })
-  }
-
-  @facts = Frozen.of(facts)
+pub fn Flags.has_forgotten(self, source: Source) -> Bool {
+  source is :flag(flag) and @facts.forgotten.has(flag)
 }
 
-// Returns what a helper knows of its parameters, when it's passed these values.
-pub fn Flags.passed_as(self, inputs: [Source]) -> Flags {
-  var facts = List<Fact>()
-  for flag, input in inputs {
-    if @value_of(input) is some(value) { facts.push(Fact { flag, value }) }
-  }
-
-  Flags { facts: Frozen.of(facts) }
+pub fn Flags.set(edit self, flag: Flag, value: Bool?, was_forgotten: Bool = false) {
+  if value == @value(flag) and was_forgotten == @facts.forgotten.has(flag) { return }
+  var facts = copy @facts.value
+  if value == true { facts.trues.add(flag) } else { facts.trues.remove(flag) }
+  if value == false { facts.falses.add(flag) } else { facts.falses.remove(flag) }
+  if was_forgotten { facts.forgotten.add(flag) } else { facts.forgotten.remove(flag) }
+  @facts = Frozen.of(facts)
 }
 
 // Drops the flags that won't be read again, so that paths which differ only in those become one.
 pub fn Flags.keep(edit self, live: BitSet) {
-  if @facts.value.all(fact => live.has(fact.flag)) { return }
-  @facts = Frozen.of(@facts.value.filter(fact => live.has(fact.flag)))
+  if live.has_all(@facts.trues) and live.has_all(@facts.falses) and live.has_all(@facts.forgotten) {
+    return
+  }
+
+  var facts = copy @facts.value
+  facts.trues.retain_all(live)
+  facts.falses.retain_all(live)
+  facts.forgotten.retain_all(live)
+  @facts = Frozen.of(facts)
 }
 
 // Returns whether following these flags makes it needless to follow the others.
 pub fn Flags.covers(self, other: Flags) -> Bool {
-  @facts.value.all(fact => fact.value is none or other.value(fact.flag) == fact.value)
+  other.facts.trues.has_all(@facts.trues) and other.facts.falses.has_all(@facts.falses)
 }
 
 // Makes these flags stand for the others too, by forgetting those on which they differ.
 pub fn Flags.merge(edit self, other: Flags) {
-  added = other.facts.value.filter(fact => @fact(fact.flag) is none).map(fact => fact.forgotten())
-  var facts = @facts.value.map(fact => if other.value(fact.flag) == fact.value {
-    fact
-  } else {
-    fact.forgotten()
-  }) + added
-
-  facts.sort_by(fact => fact.flag)
+  var facts = copy @facts.value, lost = @mentioned()
+  lost.add_all(other.mentioned())
+  facts.trues.retain_all(other.facts.trues)
+  facts.falses.retain_all(other.facts.falses)
+  lost.remove_all(facts.trues)
+  lost.remove_all(facts.falses)
+  facts.forgotten.add_all(lost)
   @facts = Frozen.of(facts)
 }
 
-fn Fact.forgotten(self) -> Fact { Fact { flag: @flag, value: none, was_forgotten: true } }
-
-// Returns whether the paths to one point should be merged. They never are unless they allow more
-// than `limit` combinations of values. A few that have forgotten nothing are cheap to keep anyway.
-pub fn is_crowded(crowd: [Flags], limit: Int) -> Bool {
-  is_cheap =
-    crowd.size <= limit and crowd.all(each => each.facts.value.all(fact => fact.value is not none))
-  not is_cheap and has_more_combinations(crowd, limit)
+fn Flags.mentioned(self) -> BitSet {
+  var all = copy @facts.forgotten
+  all.add_all(@facts.trues)
+  all.add_all(@facts.falses)
+  all
 }
 
-fn has_more_combinations(crowd: [Flags], limit: Int) -> Bool {
-  var mentioned = BitSet(), combinations = Set<List<Bool>>()
-  for each in crowd {
-    for fact in each.facts.value { mentioned.add(fact.flag) }
-  }
+// Returns whether the forgotten flags could have more than `limit` combinations by themselves.
+pub fn Flags.has_forgotten_many(self, limit: Int) -> Bool {
+  have_more_combinations(@facts.forgotten.count(), limit)
+}
 
+fn have_more_combinations(flag_count: Int, limit: Int) -> Bool {
+  if 2.checked_pow(flag_count) is some(count) { count > limit } else { true }
+}
+
+// Returns whether these paths allow more than `limit` combinations of values, between them.
+pub fn is_crowded(crowd: [Flags], limit: Int) -> Bool {
+  var mentioned = BitSet(), combinations = Set<List<u64>>()
+  for each in crowd { mentioned.add_all(each.mentioned()) }
   for each in crowd {
-    values = mentioned.list().map(flag => each.value(flag))
-    var filled: List<List<Bool>> = [values.map(value => value == true)]
-    for position, value in values {
-      if value is not none { continue }
-      if 2 * filled.size > limit { return true }
+    var open = copy mentioned, filled: List<BitSet> = [each.facts.trues]
+    open.remove_all(each.facts.trues)
+    open.remove_all(each.facts.falses)
+    if have_more_combinations(open.count(), limit) { return true }
+    for flag in open.iter() {
       var others = copy filled
-      for edit other in others { other[position] = true }
+      for edit other in others { other.add(flag) }
       filled.append(others)
     }
 
-    combinations.extend(filled)
+    for combination in filled { combinations.add(combination.key()) }
     if combinations.size > limit { return true }
   }
 
@@ -117,21 +114,21 @@ fn has_more_combinations(crowd: [Flags], limit: Int) -> Bool {
 }
 
 test "flags cover those that know the same, or more" {
-  var few = Flags.unknown(), more = Flags.unknown()
+  var few = Flags.of([]), more = Flags.of([])
   few.set(5, true)
-  for flag in [5, 2] { more.set(flag, true) }
+  for flag in [5, 200] { more.set(flag, true) }
   expect few.covers(more) and not more.covers(few)
   more.keep(BitSet.of([5]))
-  expect more == few
+  expect more.covers(few)
   more.set(5, false)
-  expect not few.covers(more) and Flags.unknown().covers(more)
+  expect not few.covers(more) and Flags.of([]).covers(more)
 }
 
 test "a crowd is counted by its combinations, however they overlap" {
   var crowd = List<Flags>()
   for first in [some(true), some(false), none] {
     for second in [some(true), some(false), none] {
-      var each = Flags.unknown()
+      var each = Flags.of([])
       each.set(0, first)
       each.set(3, second)
       each.set(4, true)

@@ -1,14 +1,16 @@
 // Summarizes helper functions, and applies their summaries where they're called.
 part of analysis
 
+// What's known of a function's plain parameters. One that it never reads is left as either.
+type Inputs = List<Bool?>
+
 // How a function is entered. Without an object, the summary says whether the function can return
-// or throw at all, and what new objects it returns. `inputs` has what's known of its plain
-// parameters.
+// or throw at all, and what new objects it returns.
 pub data Entry {
   function: FunctionId,
   given: Given? = none,
-  inputs: Flags = Flags.unknown(),
-  is_guessed: Bool = false,  // The call that gives the object rests on a forgotten flag.
+  inputs: Inputs = [],
+  is_guessed: Bool = false,  // The call rests on a flag that was forgotten.
 }
 
 pub data Given {
@@ -28,8 +30,12 @@ pub data Exit {
   result: Bool? = none,  // The plain value that's returned, unless it may be either.
 }
 
+// The summaries of a function that are given the same object, or none, and differ only in their
+// inputs, are a family. This is its position among all of them.
+type FamilyId = Int
+
 pub data Summary {
-  given: Given?,
+  family: FamilyId,
   exits: Map<Exit, VisitId> = Map(),  // Each has the visit that first reached it.
   callers: Set<VisitId> = Set(),
 }
@@ -38,7 +44,7 @@ pub data Summary {
 data Crowd { size: Int = 0, merged: Holders }
 
 // The values that one call has passed, over all the summaries of its own function.
-data InputCrowd { exact: List<Flags> = [], merged: Flags }
+data InputCrowd { exact: Set<Inputs> = Set(), shared: Inputs, is_full: Bool = false }
 
 // Summarizes a function for one parameter and state, with every value of its plain parameters,
 // whether or not any caller needs that.
@@ -65,15 +71,15 @@ fn Analysis.summary_for(edit self, entry: Entry) -> SummaryId {
 
   if @summary_ids.get(entry) is some(known) { return known }
   summary = @summaries.size
-  @summaries.push(Summary { given: entry.given })
-  if entry.given is some(given) { @givens.add((entry.function, given)) }
+  family = @families.get_or_insert((entry.function, entry.given), @families.size)
+  @summaries.push(Summary { family })
   @summary_ids[entry] = summary
   node = @graph.functions[entry.function].entry
   @work.admit(Visit {
     summary,
     node,
     object: entry.given.map(given => given.object()),
-    flags: entry.inputs,
+    flags: Flags.of(entry.inputs),
     arrival: none,
     is_guessed: entry.is_guessed,
   })
@@ -146,18 +152,39 @@ fn Analysis.leave_function(
   if exit.returned != :no or object.origin == :passed { @add_exit(id, exit) }
 }
 
-// Returns the values to follow a helper with. They leave out the parameters that it never reads.
-// Once one call has passed too many combinations with the same object, the later ones are merged.
-fn Analysis.inputs_for(edit self, id: VisitId, call: flow.HelperCall, given: Given?) -> Flags {
-  var inputs = @visit(id).flags.passed_as(call.inputs)
-  inputs.keep(@live_parameters(call.function))
-  if inputs.is_empty() { return inputs }
-  edit crowd =
-    @input_crowds.get_or_insert((@node_of(id).original, given), InputCrowd { merged: inputs })
-  if crowd.exact.has(inputs) { return inputs }
-  crowd.merged.merge(inputs)
-  if flags.is_crowded(crowd.exact + [inputs], @work.max_combinations) { return crowd.merged }
-  crowd.exact.push(inputs)
+// Returns how a call enters its helper. `given` is none if it doesn't pass the visit's object.
+fn Analysis.entry_for(edit self, id: VisitId, call: flow.HelperCall, given: Given?) -> Entry {
+  is_guessed = given is not none and @call_rests_on_guessing(id)
+  live = @live_parameters(call.function)
+  if live.is_empty() { return Entry { function: call.function, given, is_guessed } }
+
+  known = @visit(id).flags
+  exact = List.filled_by(call.inputs.size, flag => if live.has(flag) {
+    known.value_of(call.inputs[flag])
+  } else {
+    none
+  })
+
+  object = @visit(id).object
+  key = (@node_of(id).original, object?.protocol, object?.state, given)
+  inputs = @input_crowds.get_or_insert(key, InputCrowd { shared: exact })
+    .admit(exact, @work.max_combinations)
+  Entry { function: call.function, given, inputs, is_guessed: is_guessed or inputs != exact }
+}
+
+// Returns the values to follow a helper with. Once a call has passed too many combinations, the
+// later ones keep only the values that all have had.
+fn InputCrowd.admit(edit self, inputs: Inputs, limit: Int) -> Inputs {
+  if @exact.has(inputs) { return inputs }
+  @shared = List.filled_by(inputs.size, flag => if @shared[flag] == inputs[flag] {
+    inputs[flag]
+  } else {
+    none
+  })
+
+  if @is_full { return @shared }
+  @exact.add(inputs)
+  @is_full = @exact.size > limit and flags.is_crowded(@exact.map(each => Flags.of(each)), limit)
   inputs
 }
 
@@ -166,13 +193,13 @@ fn Analysis.live_parameters(self, function: FunctionId) -> read BitSet {
 }
 
 // Carries a visit past a helper that isn't given its object, and so can't change it.
-fn Analysis.pass_by_helper(edit self, id: VisitId, call: flow.HelperCall, inputs: Flags) {
+fn Analysis.pass_by_helper(edit self, id: VisitId, call: flow.HelperCall, entry: Entry) {
   proved require @is_visit(id)
   spec visit = (old self).visit(id)
   spec here = (old self).node_of(id)
   claim @extends(old self) and @passes_by(id, visit, here, call)
 
-  for exit, last in @consult(id, Entry { function: call.function, inputs }) {
+  for exit, last in @consult(id, entry) {
     if exit.state is none {
       @advance(
         Arrival { from: id, ending: exit.ending },
@@ -184,7 +211,7 @@ fn Analysis.pass_by_helper(edit self, id: VisitId, call: flow.HelperCall, inputs
   }
 }
 
-fn Analysis.receive_new_objects(edit self, id: VisitId, call: flow.HelperCall, inputs: Flags) {
+fn Analysis.receive_new_objects(edit self, id: VisitId, call: flow.HelperCall, entry: Entry) {
   proved require @is_visit(id)
   spec visit = (old self).visit(id)
   spec here = (old self).node_of(id)
@@ -193,7 +220,7 @@ fn Analysis.receive_new_objects(edit self, id: VisitId, call: flow.HelperCall, i
     @has_exit(summary, exit) == (old self).has_exit(summary, exit)
   }
 
-  exits = @consult(id, Entry { function: call.function, inputs })
+  exits = @consult(id, entry)
   spec consulted = self
   for exit, last in exits {
     invariant @extends(consulted)
@@ -225,8 +252,7 @@ fn Analysis.call_helper(edit self, id: VisitId, call: flow.HelperCall, object: O
 
   parameters = @weigh_arguments(id, call.arguments, object)
   if parameters.is_empty() {
-    bystander = Given { protocol: object.protocol, state: object.state, parameters }
-    @pass_by_helper(id, call, @inputs_for(id, call, bystander))
+    @pass_by_helper(id, call, @entry_for(id, call, none))
   } else {
     @pass_through_helper(id, call, object, @merge_if_crowded(call.function, object, parameters))
   }
@@ -243,7 +269,7 @@ fn Analysis.merge_if_crowded(
   claim @extends(old self) and result.covers(parameters)
 
   given = Given { protocol: object.protocol, state: object.state, parameters }
-  if parameters.count() == 1 or @givens.has((function, given)) { return parameters }
+  if parameters.count() == 1 or @families.has((function, given)) { return parameters }
   edit crowd =
     @crowds.get_or_insert((function, object.protocol, object.state), Crowd { merged: parameters })
   crowd.size += 1
@@ -288,9 +314,8 @@ fn Analysis.pass_through_helper(
 
   is_merged = @call_rests_on_merging(id)
   given = Given { protocol: object.protocol, state: object.state, parameters }
-  inputs = @inputs_for(id, call, given)
-  is_guessed = @call_rests_on_guessing(id)
-  exits = @consult(id, Entry { function: call.function, given, inputs, is_guessed })
+  entry = @entry_for(id, call, given)
+  exits = @consult(id, entry)
   spec consulted = self
   for exit, last in exits {
     invariant @extends(consulted)

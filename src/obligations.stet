@@ -139,7 +139,7 @@ spec fn Analysis.is_weighed(
   slot: flow.Slot,
 ) -> Bool {
   summary = @summaries.get(visit.summary) else return false
-  use = Use { given: summary.given, call: node.original, origin: object.origin, slot }
+  use = Use { family: summary.family, call: node.original, origin: object.origin, slot }
   match object.holders.link(slot) {
     :no | :maybe => object.holders.is_empty() or @disputed.has(use)
     :yes => @disputed.has(use) or @is_trusted_by(use, id)
@@ -155,7 +155,7 @@ spec fn Analysis.weighed_link(
   slot: flow.Slot,
 ) -> Link {
   use = Use {
-    given: @summaries.get(visit.summary)?.given,
+    family: @summaries.get(visit.summary)?.family else 0,
     call: node.original,
     origin: object.origin,
     slot,

@@ -131,48 +131,57 @@ pub fn Worklist.admit(edit self, take visit: Visit) {
   claim @extends(old self)
 
   groups = @groups_at.get(visit.site()) else return @record(visit, is_merged: false)
-  if groups.any(group => @group_covers(group, visit)) { return }
-  object = visit.object else return @join_group(visit, is_merged: false)
-  alike = groups.filter(group => visit.is_like(@visits[group[0]]))
-  held_by = alike.map(group => @holders_of(group[0]))
-  if held_by.first_where(each => each.covers(object.holders)) is some(known) {
-    @join_group(
-      if known == object.holders { visit } else { visit.widened(known) },
+  var covering: VisitId? = none
+  for group in groups {
+    if not covers(@visits[group[0]].object, visit.object) { continue }
+    if group.any(id => @visits[id].covers(visit)) { return }
+    if covering is none and visit.is_like(@visits[group[0]]) { covering = group[0] }
+  }
+
+  // Holders that were merged already take in those that they cover, whatever the flags are.
+  if covering is some(id) {
+    is_exact = visit.belongs_with(@visits[id])
+    return @join_group(
+      if is_exact { visit } else { visit.widened(@holders_of(id)) },
       is_merged: false,
     )
-  } else if alike.size < @max_aliasings {
+  }
+
+  if groups.count(group => visit.is_like(@visits[group[0]])) < @max_aliasings {
     @record(visit, is_merged: false)
   } else {
-    var merged = copy object.holders
-    for each in held_by { merged.merge(each) }
-    @record(visit.widened(merged), is_merged: true)
-
-    // Merging the aliases forgets no flags, so visits that differ in those stay apart.
-    for id in alike.flat_map(group => group) {
-      if not @superseded.has(id) { @join_group(@visits[id].widened(merged), is_merged: true) }
-    }
+    @merge_aliases(visit, groups.flat_map(group => group).filter(id => visit.is_like(@visits[id])))
   }
 }
 
-fn Worklist.group_covers(self, group: Group, visit: Visit) -> Bool {
-  covers(@visits[group[0]].object, visit.object) and group.any(id => @visits[id].covers(visit))
+// This forgets no flags, so the visits of the crowd that differ in those stay apart.
+fn Worklist.merge_aliases(edit self, visit: Visit, crowd: [VisitId]) {
+  var merged = copy (visit.object else panic("a crowd is made of objects")).holders
+  for id in crowd { merged.merge(@holders_of(id)) }
+  @record(visit.widened(merged), is_merged: true)
+  for id in crowd {
+    if not @superseded.has(id) { @join_group(@visits[id].widened(merged), is_merged: true) }
+  }
 }
 
 fn Worklist.holders_of(self, id: VisitId) -> read Holders {
   (@visits[id].object else panic("a crowd is made of objects")).holders
 }
 
-// Records a visit, and merges its group's flags if they're now too many.
+// Records a visit, and merges its group's flags if they have too many combinations. A small group
+// is cheap to keep apart even then, unless it would only fill up again and again.
 fn Worklist.join_group(edit self, take visit: Visit, is_merged: Bool) {
   group = @groups_at[visit.site()].first_where(each => visit.belongs_with(@visits[each[0]]))
     else return @record(visit, is_merged)
-  crowd = group.map(id => @visits[id].flags) + [visit.flags]
-  is_crowded = flags.is_crowded(crowd, @max_combinations)
-  if is_crowded {
-    for each in crowd { visit.flags.merge(each) }
+
+  if group.size < @max_combinations and not visit.flags.has_forgotten_many(@max_combinations) {
+    return @record(visit, is_merged)
   }
 
-  @record(visit, is_merged or is_crowded)
+  crowd = group.map(id => @visits[id].flags) + [visit.flags]
+  if not flags.is_crowded(crowd, @max_combinations) { return @record(visit, is_merged) }
+  for each in crowd { visit.flags.merge(each) }
+  @record(visit, is_merged: true)
 }
 
 // If the visit was made by merging, it takes the place of those that it stands for.
@@ -243,7 +252,7 @@ fn Visit.site(self) -> Site {
 
 // Compares two visits to the same site.
 fn Visit.covers(self, other: Visit) -> Bool {
-  covers(@object, other.object) and @flags.covers(other.flags)
+  @flags.covers(other.flags) and covers(@object, other.object)
 }
 
 // Compares two objects of the same origin.

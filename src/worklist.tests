@@ -1,7 +1,7 @@
 fn held_by(slots: [flow.Slot], state: StateId = 0) -> Visit {
   var object = Object { origin: :passed, protocol: 0, state, holders: Holders.nobody() }
   for slot in slots { object.holders.set(slot, :yes) }
-  Visit { summary: 0, node: 0, object, flags: Flags.unknown(), arrival: none }
+  Visit { summary: 0, node: 0, object, flags: Flags.of([]), arrival: none }
 }
 
 fn drain(edit work: Worklist) -> List<VisitId> {

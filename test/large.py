@@ -12,10 +12,10 @@ FILE = """protocol File {
 """
 
 
-def check(name, client, exit_code, last_words):
+def check(name, client, exit_code, last_words, seconds=60):
     with open(name, "w") as file:
         file.write(FILE + client)
-    run = subprocess.run([os.environ["PROGRAM"], name], capture_output=True, text=True, timeout=60)
+    run = subprocess.run([os.environ["PROGRAM"], name], capture_output=True, text=True, timeout=seconds)
     assert run.returncode == exit_code, (name, run.returncode, run.stderr)
     assert (run.stdout + run.stderr).endswith(last_words + "\n"), (name, run.stdout[-200:])
 
@@ -57,6 +57,45 @@ check("aliases_across_helpers",
       "fn main() { let a = File.open() let b = File.open() f0(" + "a, " * 30 + "b) a.close() b.close() }"
       + each(30, f"fn fN({parameters}) {{ if ? {{ pN = d }} fNEXT({arguments}) }}")
       + f"fn f30({parameters}) {{ p7.read() }}",
+      0, "no problems.")
+
+flags = ", ".join(f"p{n}" for n in range(200))
+tests = each(200, "if pN and not closed { f.write() }")
+check("many_flags",
+      f"fn main({flags}) {{ let f = File.open() let closed = false try {{ {tests}"
+      + f"if ? {{ f.close() closed = true }} {tests} }} finally {{ if not closed {{ f.close() }} }} }}",
+      0, "no problems.", seconds=10)
+
+check("many_flags_and_a_leak",
+      f"fn main({flags}) {{ let f = File.open()" + each(200, "if pN { f.read() }")
+      + "if " + flags.replace(",", " and") + " { return } f.close() }",
+      1, "1 problem.", seconds=10)
+
+# These 200 flags count through all their combinations.
+check("counting_flags",
+      "fn main() { let f = File.open()" + each(200, "let pN = false") + "while ? { let carry = true"
+      + each(200, " if carry { carry = pN pN = not pN }") + "} f.close() }",
+      0, "no problems.", seconds=10)
+
+check("flags_and_aliases",
+      f"fn main({flags}) {{ let a = File.open() let b = File.open()"
+      + each(200, "let hN = a if pN { hN = b }") + each(200, "if pN { hN.read() }") + "a.close() b.close() }",
+      0, "no problems.", seconds=10)
+
+check("flags_in_recursion",
+      "fn main() { let f = File.open() turn(f, false" + ", true" * 200 + ") f.close() }"
+      + f"fn turn(f: File, closed, {flags}) {{ if closed {{ f.close() }} try {{ {tests} }} catch {{}}"
+      + f"if ? {{ turn(f, closed, {flags.removeprefix('p0, ')}, ?) }} }}",
+      0, "no problems.", seconds=10)
+
+check("flags_across_helpers",
+      "fn main() { let f = File.open() f0(f" + ", false" * 200 + ") f.close() }"
+      + each(100, f"fn fN(f: File, {flags}) {{ if ? {{ pN = true }} fNEXT(f, {flags}) }}")
+      + f"fn f100(f: File, {flags}) {{" + each(200, "if pN { f.read() }") + "if p199 { f.close() } }",
+      0, "no problems.")
+
+check("many_saved_answers",
+      "fn main() { let f = File.open()" + each(20000, "let pN = f.read() if pN { f.read() }") + "f.close() }",
       0, "no problems.")
 
 # The last call has 2^14 copies, and the paths through them all are compared.
