@@ -335,3 +335,401 @@ test "input that can't be read ends with 2" with scenarios {
     expect run_command("--help").stdout.contains("usage")
   })
 }
+
+// The tests from here on are the cases that came with the request to follow flags.
+const flag_protocols = `
+  protocol File {
+    new open -> opened | throws
+    state opened {
+      read, write -> opened | throws broken
+      close -> closed
+    }
+    state broken { close -> closed }
+    final state closed
+  }
+
+  protocol Socket {
+    new create -> fresh
+    final state fresh { connect -> connected | throws fresh }
+    state connected {
+      send -> connected
+      close -> closed
+    }
+    final state closed
+  }
+
+  protocol Cursor {
+    new query -> unknown
+    final state unknown { has_next -> true ready | false done }
+    final state ready { next -> unknown }
+    final state done
+  }
+  `
+
+// The client is in the file that the command names last.
+fn expect_case(command: Str, client: Str, exit_code: Int, output: Str) {
+  name = command.words().last() else panic("a command names its client")
+  scenarios.run(
+    main,
+    autostart: false,
+    files: [("io.protocol", flag_protocols), (name, client)],
+    () => {
+      expect run_command(command) == CommandResult { exit_code, stdout: "{output}\n" }
+    },
+  )
+}
+
+test "everyday code with flags is accepted" with scenarios {
+  client = `
+    fn closed_flag() {
+      let f = File.open("a")
+      let closed = false
+      try { f.write("x") f.close() closed = true } finally { if not closed { f.close() } }
+    }
+    fn saved_answer() {
+      let c = Cursor.query("q")
+      let more = c.has_next()
+      while more { c.next() more = c.has_next() }
+    }
+    fn same_option_twice(online) {
+      let s = Socket.create()
+      if online { s.connect() }
+      if online { s.send("x") s.close() }
+    }
+    fn has_more(c: Cursor) { return c.has_next() }
+    fn wrapped_test() {
+      let c = Cursor.query("q")
+      while has_more(c) { c.next() }
+    }
+    fn try_connect(s: Socket) { try { s.connect() return true } catch { return false } }
+    fn success_result() {
+      let s = Socket.create()
+      if try_connect(s) { s.send("x") s.close() }
+    }
+    fn retry() {
+      let s = Socket.create()
+      let up = false
+      while not up and ? { try { s.connect() up = true } catch { } }
+      if up { s.send("x") s.close() }
+    }
+    fn say(s: Socket, last) { s.send("x") if last { s.close() } }
+    fn option_argument() {
+      let s = Socket.create()
+      s.connect()
+      say(s, false)
+      say(s, true)
+    }
+    fn make(connect) -> Socket { let s = Socket.create() if connect { s.connect() } return s }
+    fn factory() { let s = make(true) s.send("x") s.close() }
+    fn first_time() {
+      let s = Socket.create()
+      let started = false
+      while ? { if not started { s.connect() started = true } s.send("x") }
+      if started { s.close() }
+    }
+    `
+
+  output = "Checked 13 functions, and found no problems."
+
+  expect_case("io.protocol everyday.client", client, 0, output)
+}
+
+test "a stale answer or a flag that's set too early is reported" with scenarios {
+  client = `
+    fn stale_answer() {
+      let c = Cursor.query("q")
+      let more = c.has_next()
+      if more {
+        c.next()
+        if more { c.next() }
+      }
+    }
+    fn set_too_early() {
+      let f = File.open("a")
+      let closed = false
+      try {
+        closed = true
+        f.write("x")
+        f.close()
+      } finally {
+        if not closed { f.close() }
+      }
+    }
+    fn leaky(tidy) {
+      let f = File.open("a")
+      if tidy { f.close() }
+    }
+    fn main() { leaky(true) }
+    `
+
+  output = """
+    wrong.client:6:17: illegal call: `c.next()` when the Cursor may be in state unknown
+      wrong.client:2:18: `Cursor.query()` creates it in state unknown
+      wrong.client:2:7: `c` now refers to it
+      wrong.client:3:16: `c.has_next()` answers true, and takes it from unknown to ready
+      wrong.client:4:6: this condition is true
+      wrong.client:5:7: `c.next()` takes it from ready to unknown
+      wrong.client:6:8: this condition is true
+      wrong.client:6:17: `c.next()` needs state ready
+
+    wrong.client:18:3: abandoned resource: the File may be left in state broken
+      wrong.client:10:16: `File.open()` creates it in state opened
+      wrong.client:10:7: `f` now refers to it
+      wrong.client:14:7: `f.write()` throws, and takes it from opened to broken
+      wrong.client:16:5: `finally` is reached
+      wrong.client:17:12: this condition is true
+      wrong.client:18:3: the error leaves `set_too_early`, and nothing refers to it any more
+
+    wrong.client:23:1: abandoned resource: the File may be left in state opened
+      wrong.client:21:16: `File.open()` creates it in state opened
+      wrong.client:21:7: `f` now refers to it
+      wrong.client:22:6: this condition is false
+      wrong.client:23:1: `leaky` returns, and nothing refers to it any more
+
+    Checked 4 functions, and found 3 problems.
+    """
+
+  expect_case("io.protocol wrong.client", client, 1, output)
+}
+
+test "values are copied, negated and combined" with scenarios {
+  client = `
+    protocol Lock {
+      new create -> free
+      final state free { lock -> held }
+      state held { unlock -> free }
+    }
+    fn copies(online) {
+      let s = Socket.create()
+      let offline = not online
+      let same = online
+      if same { s.connect() }
+      if not offline { s.send("x") }
+      if online { s.close() }
+    }
+    fn stops_early(wanted) {
+      let c = Cursor.query("q")
+      let go = wanted and c.has_next()
+      if go { c.next() }
+      if not wanted { c.has_next() }
+    }
+    fn toggle() {
+      let l = Lock.create()
+      let held = false
+      while ? {
+        if held { l.unlock() } else { l.lock() }
+        held = not held
+      }
+      if held { l.unlock() }
+    }
+    fn either() {
+      let s = Socket.create()
+      let n = 0
+      let coin = ?
+      if n and coin { s.connect() }
+      if coin and n { s.close() }
+    }
+    fn ruled_out() {
+      let a = Lock.create()
+      let b = Lock.create()
+      let second = false
+      let x = a
+      if second { x = b }
+      x.lock()
+      x.unlock()
+    }
+    fn each_way(second) {
+      let a = Lock.create()
+      let b = Lock.create()
+      let x = a
+      if second { x = b }
+      x.lock()
+      if second { x.unlock() } else { x.unlock() }
+    }
+    `
+
+  output = "Checked 6 functions, and found no problems."
+
+  expect_case("io.protocol values.client", client, 0, output)
+}
+
+test "values go through helpers, errors and finally blocks" with scenarios {
+  client = `
+    fn dial(s: Socket) {
+      s.connect()
+      return true
+    }
+    fn keeps_its_value() {
+      let s = Socket.create()
+      let up = false
+      try { up = dial(s) } catch { }
+      if up { s.close() }
+    }
+    fn attempt(s: Socket) {
+      let up = false
+      try {
+        up = dial(s)
+        return up
+      } catch {
+        return up
+      } finally {
+        up = not up
+      }
+    }
+    fn fixed_before_finally() {
+      let s = Socket.create()
+      if attempt(s) { s.close() }
+    }
+    fn flip(v) {
+      v = not v
+      return v
+    }
+    fn own_copy(online) {
+      let s = Socket.create()
+      let offline = flip(online)
+      if online { s.connect() }
+      if not offline { s.close() }
+    }
+    fn drain(c: Cursor, more) {
+      if not more { return true }
+      c.next()
+      return drain(c, c.has_next())
+    }
+    fn recursion() {
+      let c = Cursor.query("q")
+      if not drain(c, c.has_next()) { c.next() }
+    }
+    `
+
+  output = "Checked 8 functions, and found no problems."
+
+  expect_case("io.protocol helpers.client", client, 0, output)
+}
+
+test "a reference that depends on a flag is ambiguous inside a helper too" with scenarios {
+  client = `
+    protocol F { new open -> o  state o { read -> o  close -> c }  final state c }
+    fn main(second) {
+      let a = F.open()
+      let b = F.open()
+      shut(a, b, second)
+      if second { a.close() } else { b.close() }
+    }
+    fn shut(p: F, q: F, second) {
+      let x = p
+      if second { x = q }
+      x.close()
+    }
+    `
+
+  output = """
+    pick.client:7:1: uncertain cleanup: the F is finished only through an ambiguous reference
+      pick.client:3:13: `F.open()` creates it in state o
+      pick.client:3:7: `a` now refers to it
+      pick.client:5:3: it's passed to `shut()` as `p`
+        pick.client:9:7: `x` now refers to it
+        pick.client:10:6: this condition is false
+        pick.client:11:5: `x.close()` doesn't count as finishing it, since the reference could mean another object
+      pick.client:5:3: `shut()` leaves it in state o
+      pick.client:6:6: this condition is false
+      pick.client:7:1: `main` returns, and nothing refers to it any more
+
+    pick.client:7:1: uncertain cleanup: the F is finished only through an ambiguous reference
+      pick.client:4:13: `F.open()` creates it in state o
+      pick.client:4:7: `b` now refers to it
+      pick.client:5:3: it's passed to `shut()` as `q`
+        pick.client:10:6: this condition is true
+        pick.client:10:15: `x` now refers to it
+        pick.client:11:5: `x.close()` doesn't count as finishing it, since the reference could mean another object
+      pick.client:5:3: `shut()` leaves it in state o
+      pick.client:6:6: this condition is true
+      pick.client:7:1: `main` returns, and nothing refers to it any more
+
+    Checked 2 functions, and found 2 problems.
+    """
+
+  expect_case("pick.client", client, 1, output)
+}
+
+test "a summary shows the result that goes with each ending" with scenarios {
+  client = `
+    fn has_more(c: Cursor) { return c.has_next() }
+    fn try_connect(s: Socket) { try { s.connect() return true } catch { return false } }
+    fn say(s: Socket, last) { s.send("x") if last { s.close() } return last }
+    fn poll(f: File) { return f.read() }
+    fn make(connect) -> Socket { let s = Socket.create() if connect { s.connect() } return s }
+    fn main() {
+      let c = Cursor.query("q")
+      while has_more(c) { c.next() }
+      let f = File.open("a")
+      try { poll(f) } finally { f.close() }
+      let s = make(false)
+      if try_connect(s) { say(s, true) }
+    }
+    `
+
+  output = """
+    sum.client:1:4: summary of `has_more`
+      c: unknown -> true ready | false done
+      c: ready -> (illegal)
+      c: done -> (illegal)
+
+    sum.client:2:4: summary of `try_connect`
+      s: fresh -> false fresh | true connected
+      s: connected -> (illegal)
+      s: closed -> (illegal)
+
+    sum.client:3:4: summary of `say`
+      s: fresh -> (illegal)
+      s: connected -> false connected | true closed
+      s: closed -> (illegal)
+
+    sum.client:4:4: summary of `poll`
+      f: opened -> opened | throws broken
+      f: broken -> (illegal)
+      f: closed -> (illegal)
+
+    sum.client:5:4: summary of `make`
+      new Socket -> fresh | connected
+
+    Checked 6 functions, and found no problems.
+    """
+
+  expect_case("--summaries io.protocol sum.client", client, 0, output)
+}
+
+test "two hundred flags don't hide the one that matters" with scenarios {
+  names = List.filled_by(200, n => "o{n + 1}")
+  client = """
+    fn main({names.join(", ")}) \{
+      let f = File.open("a")
+      let closed = false
+      try \{
+        {names.map(name => "if {name} \{ f.write(1) }").join(" ")}
+        if ? \{ f.close() closed = true }
+        {names.map(name => "if {name} and not closed \{ f.read() }").join(" ")}
+      } finally \{
+        if not closed \{ f.close() }
+      }
+    }
+    """
+
+  expect_case("io.protocol many.client", client, 0, "Checked 1 function, and found no problems.")
+}
+
+test "whether a variable is assigned is judged without flags" with scenarios {
+  client = `
+    fn main(verbose) {
+      let log: File
+      if verbose { log = File.open("log") }
+      if verbose { log.close() }
+    }
+    `
+
+  scenarios.run(main, autostart: false, files: [("io", flag_protocols), ("c", client)], () => {
+    expect run_command("io c") == CommandResult {
+      exit_code: 2,
+      stderr: "c:4:16: error: `log` may not have been assigned yet\n",
+    }
+  })
+}
