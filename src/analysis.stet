@@ -272,6 +272,10 @@ fn Analysis.check_abandoned(edit self, id: VisitId, object: Object) {
   }
 }
 
+pub fn Analysis.has_merged_aliases(self) -> Bool {
+  @work.visits.any(visit => visit.object?.is_merged == true)
+}
+
 pub fn Analysis.state_of(self, object: Object) -> read protocol.State {
   @graph.protocols[object.protocol].states[object.state]
 }

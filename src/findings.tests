@@ -177,3 +177,17 @@ test "forgetting flags at the first chance hides no violation, and any false rep
 
   expect guess_count >= 10
 }
+
+test "following flags adds no report, and ignoring them hides none" {
+  set_time_limit(120s)
+  for seed in 4000..4500 {
+    declared = program.parse(random_programs.generate(seed, style_with_flags(seed)).texts)
+    (graph, plain_graph) = (lower.build(declared), lower.build(declared, follows_flags: false))
+    reported = Set.of(collect(analysis.run(plain_graph)).map(violation))
+    for found in collect(analysis.run(graph)).map(violation) {
+      expect reported.has(found)
+        or (found.kind == :uncertain_cleanup
+          and reported.has(Violation { ..found, kind: :abandoned }))
+    }
+  }
+}

@@ -2,8 +2,17 @@
 import ./flow { Flag, Function, Node, NodeId, Operation }
 
 // Fills in each node's live flags, and leads the edges around the nodes that no read depends on.
-pub fn apply(edit nodes: List<Node>, functions: [Function]) {
+pub fn follow_flags(edit nodes: List<Node>, functions: [Function]) {
   mark(edit nodes, functions)
+  bypass_idle_nodes(edit nodes, functions)
+}
+
+// Leaves no flag live and no result known, so that every test of plain data goes both ways.
+pub fn ignore_flags(edit nodes: List<Node>, functions: [Function]) {
+  for edit node in nodes {
+    if edit node.operation is :exit(_, _, from) { from = :either }
+  }
+
   bypass_idle_nodes(edit nodes, functions)
 }
 

@@ -42,10 +42,15 @@ type Builder {
   result_type: ProtocolId? = none,
 }
 
-pub fn build(declared: Program) -> Graph {
+pub fn build(declared: Program, follows_flags: Bool = true) -> Graph {
   var builder = Builder { program: declared }, functions = List<flow.Function>()
   for function in declared.functions { functions.push(builder.function(function)) }
-  liveness.apply(edit builder.nodes, functions)
+  if follows_flags {
+    liveness.follow_flags(edit builder.nodes, functions)
+  } else {
+    liveness.ignore_flags(edit builder.nodes, functions)
+  }
+
   Graph { protocols: declared.protocols, functions, nodes: take builder.nodes }
 }
 

@@ -25,7 +25,7 @@ type Files = List<cli.File> where it.size > 0, "needs at least one file"
 Options is cli.Cli { files as "FILE" }
 
 fn run(options: Options, file_names: [Text]) -> u8 {
-  // The findings are those of the whole walk. They're all printed, and they decide the exit code.
+  // The findings are those of a whole walk. They're all printed, and they decide the exit code.
   claim before analysis.run(graph, _) {
     last lower.build returned built and identical(built, graph)
   }
@@ -35,14 +35,25 @@ fn run(options: Options, file_names: [Text]) -> u8 {
   }
 
   claim if succeeds {
-    last findings.collect returned collected
-      and print(found: collected) returned _
-      and result == if collected.is_empty() { 0 } else { 1 }
+    any findings.collect(_) returned collected {
+      print(found: collected) returned _ and result == if collected.is_empty() { 0 } else { 1 }
+    }
   }
 
-  graph = lower.build(program.parse(options.files.map(file => io.read_text(file.path()))))
+  declared = program.parse(options.files.map(file => io.read_text(file.path())))
+  graph = lower.build(declared)
   var analyzed = analysis.run(graph)
-  found = findings.collect(analyzed)
+  var found = findings.collect(analyzed)
+
+  // Leaving paths out can change which aliases are merged, and so add a false report. A walk that
+  // ignores the flags misses nothing either, so the program is right if that one finds no fault.
+  if not found.is_empty() and analyzed.has_merged_aliases() {
+    plain_graph = lower.build(declared, follows_flags: false)
+    if plain_graph.nodes != graph.nodes {
+      found_anyway = findings.collect(analysis.run(plain_graph))
+      if found_anyway.is_empty() { found = found_anyway }
+    }
+  }
 
   // The notes come first, since describing the summaries gives an object to every parameter.
   notes = report.unchecked_parameters(analyzed, file_names)

@@ -243,6 +243,36 @@ test "a report says so if its path was merged with others" with scenarios {
   })
 }
 
+// Without flags, the 64 aliasings of the first branch are merged among themselves. With them there
+// are only 32, which are merged later, along with the other branch's.
+test "a program that passes without its flags passes, however its aliases are merged"
+    with scenarios {
+  client = `
+    fn main() {
+      let a = File.open() let b = File.open() let never = false
+      {
+        let h = a let i = a let j = a let k = a let l = a let m = a
+        if ? {
+          if ? { h = b } if ? { i = b } if ? { j = b } if ? { k = b } if ? { l = b }
+          if never { m = b }
+          a.read()
+        } else {
+          let t = a a = b b = t
+        }
+      }
+      while true {}
+    }
+    `
+
+  expect_output(client, 0, "Checked 1 function, and found no problems.")
+  scenarios.run(
+    main,
+    autostart: false,
+    files: [("lib", samples.library), ("c", client.replace("while true \{}", ""))],
+    () => { expect run_command("lib c").exit_code == 1 },
+  )
+}
+
 // Copies each parameter, and uses a closed file only if some copy differs from its original.
 fn copied_flags(count: Int) -> Text {
   numbers = List.filled_by(count, n => n)
