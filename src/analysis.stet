@@ -9,7 +9,7 @@
 // too. It's followed again for each choice of the values that it's passed. The ways that it ends
 // are its summary, which all callers share.
 import bitset { BitSet }
-import ./flags { Flags }
+import ./flags { Flags, Truths }
 import ./flow { Graph, Node, NodeId }
 import ./holders { Holders, Link }
 import ./program { FunctionId, ProtocolId }
@@ -45,7 +45,8 @@ pub fn run(graph: Graph, max_aliasings: Int = 32, max_combinations: Int = 64) ->
   claim every function in 0..graph.functions.size { result.summary_ids.has(Entry { function }) }
   claim every entry, summary in result.summary_ids { result.is_entered(entry, summary) }
 
-  // Each step is applied to every state that reaches it, and what comes out reaches the next step.
+  // Each step is applied to every state and every value that reaches it, and what comes out reaches
+  // the next step.
   claim every id: VisitId {
     if result.work.is_live(id) { result.is_followed(id) }
   }
@@ -91,7 +92,8 @@ fn Analysis.advance(
 ) {
   proved require @is_visit(arrival.from)
   spec visit = (old self).visit(arrival.from)
-  claim @extends(old self) and @arrives(visit, @graph.nodes[visit.node], arrival.ending, old object)
+  claim @extends(old self)
+    and @arrives_with(visit, @graph.nodes[visit.node], arrival.ending, old object, returned)
 
   node = @graph.nodes[@visit(arrival.from).node]
   is_new = @visit(arrival.from).object is none
@@ -180,7 +182,7 @@ fn Analysis.step_without_object(edit self, id: VisitId) {
   match node.operation {
     :helper(call) => {
       entry = @entry_for(id, call, none)
-      @pass_by_helper(id, call, entry)
+      @pass_by_helper(id, entry)
       @receive_new_objects(id, call, entry)
     }
     :exit(ending, _, from) =>

@@ -9,11 +9,34 @@ data Facts { trues: BitSet = BitSet(), falses: BitSet = BitSet(), forgotten: Bit
 
 // Most steps change no flag, so the visits along a path share their facts.
 pub type Flags { facts: Frozen<Facts> }
+  claim every flag: Flag { not @facts.trues.has(flag) or not @facts.falses.has(flag) }
+
+// The flags that are true at one moment of a real run. All the others are false.
+pub type Truths = Set<Flag>
+
+// Returns whether a run with these values is among those that the flags stand for.
+pub spec fn Flags.allows(self, truths: Truths) -> Bool {
+  every flag: Flag { @value(flag) is none or @value(flag) == truths.has(flag) }
+}
+
+// The same, for a list of the first flags' values.
+pub spec fn list_allows(values: [Bool?], truths: Truths) -> Bool {
+  every flag, value in values { value is none or value == truths.has(flag) }
+}
 
 // `values` has those of the first flags, in order. The rest may be either.
 pub fn Flags.of(values: [Bool?]) -> Flags {
+  claim every flag: Flag {
+    result.value(flag) == if 0 <= flag < values.size { values[flag] } else { none }
+  }
+
   var facts = Facts {}
   for flag, value in values {
+    invariant every each: Flag {
+      facts.trues.has(each) == (0 <= each < flag and values[each] == true)
+        and facts.falses.has(each) == (0 <= each < flag and values[each] == false)
+    }
+
     if value == true { facts.trues.add(flag) } else if value == false { facts.falses.add(flag) }
   }
 
@@ -37,6 +60,9 @@ pub fn Flags.has_forgotten(self, source: Source) -> Bool {
 }
 
 pub fn Flags.set(edit self, flag: Flag, value: Bool?, was_forgotten: Bool = false) {
+  claim @value(flag) == value
+  claim every other: Flag { other == flag or @value(other) == (old self).value(other) }
+
   if value == @value(flag) and was_forgotten == @facts.forgotten.has(flag) { return }
   var facts = copy @facts.value
   if value == true { facts.trues.add(flag) } else { facts.trues.remove(flag) }
@@ -47,6 +73,10 @@ pub fn Flags.set(edit self, flag: Flag, value: Bool?, was_forgotten: Bool = fals
 
 // Drops the flags that won't be read again, so that paths which differ only in those become one.
 pub fn Flags.keep(edit self, live: BitSet) {
+  claim every flag: Flag {
+    @value(flag) == if live.has(flag) { (old self).value(flag) } else { none }
+  }
+
   if live.has_all(@facts.trues) and live.has_all(@facts.falses) and live.has_all(@facts.forgotten) {
     return
   }
@@ -60,11 +90,22 @@ pub fn Flags.keep(edit self, live: BitSet) {
 
 // Returns whether following these flags makes it needless to follow the others.
 pub fn Flags.covers(self, other: Flags) -> Bool {
+  claim result == every flag: Flag { @value(flag) is none or @value(flag) == other.value(flag) }
+
   other.facts.trues.has_all(@facts.trues) and other.facts.falses.has_all(@facts.falses)
 }
 
 // Makes these flags stand for the others too, by forgetting those on which they differ.
 pub fn Flags.merge(edit self, other: Flags) {
+  // A value on which both agree is never forgotten, and every other one is marked.
+  claim every flag: Flag {
+    if (old self).value(flag) == other.value(flag) {
+      @value(flag) == other.value(flag)
+    } else {
+      @value(flag) is none and @has_forgotten(:flag(flag))
+    }
+  }
+
   var facts = copy @facts.value, lost = @mentioned()
   lost.add_all(other.mentioned())
   facts.trues.retain_all(other.facts.trues)

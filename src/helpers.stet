@@ -133,7 +133,7 @@ fn Analysis.leave_function(
 ) {
   proved require @is_visit(id)
   spec visit = (old self).visit(id)
-  claim @extends(old self) and @follows_exit(id, visit, ending, returned, object)
+  claim @extends(old self) and @follows_exit(id, visit, ending, returned, from, object)
 
   var leaving = Object { ..object, holders: Holders.nobody() }
   var exit = Exit {
@@ -154,6 +154,9 @@ fn Analysis.leave_function(
 
 // Returns how a call enters its helper. `given` is none if it doesn't pass the visit's object.
 fn Analysis.entry_for(edit self, id: VisitId, call: flow.HelperCall, given: Given?) -> Entry {
+  proved require @is_visit(id)
+  claim @extends(old self) and is_entry_for(result, (old self).visit(id), call, given)
+
   is_guessed = given is not none and @call_rests_on_guessing(id)
   live = @live_parameters(call.function)
   if live.is_empty() { return Entry { function: call.function, given, is_guessed } }
@@ -175,6 +178,9 @@ fn Analysis.entry_for(edit self, id: VisitId, call: flow.HelperCall, given: Give
 // Returns the values to follow a helper with. Once a call has passed too many combinations, the
 // later ones keep only the values that all have had.
 fn InputCrowd.admit(edit self, inputs: Inputs, limit: Int) -> Inputs {
+  claim result.size == inputs.size
+    and every flag, value in result { value is none or value == inputs[flag] }
+
   if @exact.has(inputs) { return inputs }
   @shared = List.filled_by(inputs.size, flag => if @shared[flag] == inputs[flag] {
     inputs[flag]
@@ -193,11 +199,11 @@ fn Analysis.live_parameters(self, function: FunctionId) -> read BitSet {
 }
 
 // Carries a visit past a helper that isn't given its object, and so can't change it.
-fn Analysis.pass_by_helper(edit self, id: VisitId, call: flow.HelperCall, entry: Entry) {
+fn Analysis.pass_by_helper(edit self, id: VisitId, entry: Entry) {
   proved require @is_visit(id)
   spec visit = (old self).visit(id)
   spec here = (old self).node_of(id)
-  claim @extends(old self) and @passes_by(id, visit, here, call)
+  claim @extends(old self) and @passes_by(id, visit, here, entry)
 
   for exit, last in @consult(id, entry) {
     if exit.state is none {
@@ -215,7 +221,7 @@ fn Analysis.receive_new_objects(edit self, id: VisitId, call: flow.HelperCall, e
   proved require @is_visit(id)
   spec visit = (old self).visit(id)
   spec here = (old self).node_of(id)
-  claim @extends(old self) and @receives(id, visit, here, call)
+  claim @extends(old self) and @receives(id, visit, here, call, entry)
   claim every summary: SummaryId, exit: Exit {
     @has_exit(summary, exit) == (old self).has_exit(summary, exit)
   }
@@ -252,9 +258,11 @@ fn Analysis.call_helper(edit self, id: VisitId, call: flow.HelperCall, object: O
 
   parameters = @weigh_arguments(id, call.arguments, object)
   if parameters.is_empty() {
-    @pass_by_helper(id, call, @entry_for(id, call, none))
+    @pass_by_helper(id, @entry_for(id, call, none))
   } else {
-    @pass_through_helper(id, call, object, @merge_if_crowded(call.function, object, parameters))
+    merged = @merge_if_crowded(call.function, object, parameters)
+    given = Given { protocol: object.protocol, state: object.state, parameters: merged }
+    @pass_through_helper(id, call, object, @entry_for(id, call, given))
   }
 }
 
@@ -305,16 +313,14 @@ fn Analysis.pass_through_helper(
   id: VisitId,
   call: flow.HelperCall,
   object: Object,
-  parameters: Holders,
+  entry: Entry,
 ) {
   proved require @is_visit(id)
   spec visit = (old self).visit(id)
   spec here = (old self).node_of(id)
-  claim @extends(old self) and @passes_through(id, visit, here, call, object, parameters)
+  claim @extends(old self) and @passes_through(id, visit, here, call, object, entry)
 
   is_merged = @call_rests_on_merging(id)
-  given = Given { protocol: object.protocol, state: object.state, parameters }
-  entry = @entry_for(id, call, given)
   exits = @consult(id, entry)
   spec consulted = self
   for exit, last in exits {

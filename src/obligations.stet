@@ -32,7 +32,7 @@ pub spec fn Analysis.is_followed(self, id: VisitId) -> Bool {
           object.holders.may_have_from(first),
         )
     }
-    :exit(ending, returned, _) => @follows_exit(id, visit, ending, returned, object)
+    :exit(ending, returned, from) => @follows_exit(id, visit, ending, returned, from, object)
   }
 }
 
@@ -49,9 +49,28 @@ spec fn is_released(after: Holders, before: Holders, first: flow.Slot) -> Bool {
 }
 
 // Returns whether the object reaches the node that follows a visit's, when that ends in this way.
-spec fn Analysis.arrives(self, visit: Visit, node: Node, ending: Ending, object: Object?) -> Bool {
+// It has to get there with the values of every run that can take that step.
+spec fn Analysis.arrives_with(
+  self,
+  visit: Visit,
+  node: Node,
+  ending: Ending,
+  object: Object?,
+  returned: Bool?,
+) -> Bool {
+  opaque
   edge = node.edges.first_where(each => each.ending == ending) else return false
-  @work.reaches(visit.summary, edge.target, aged(visit, node, object))
+  every before: Truths, after: Truths {
+    if visit.flags.allows(before)
+        and rules.can_step(node.operation, ending, returned, before, after) {
+      @work.reaches(visit.summary, edge.target, aged(visit, node, object), after)
+    }
+  }
+}
+
+// The same, for a step that gets no result from a helper.
+spec fn Analysis.arrives(self, visit: Visit, node: Node, ending: Ending, object: Object?) -> Bool {
+  @arrives_with(visit, node, ending, object, none)
 }
 
 spec fn aged(visit: Visit, node: Node, object: Object?) -> Object? {
@@ -82,8 +101,13 @@ spec fn Analysis.follows_no_object(self, id: VisitId, visit: Visit, node: Node) 
           made_at(node, creation.protocol, creation.state, held_by),
         )
     }
-    :helper(call) => @passes_by(id, visit, node, call) and @receives(id, visit, node, call)
-    :exit(ending, _, _) => @has_exit(visit.summary, Exit { ending })
+    :helper(call) => any entry: Entry {
+      is_entry_for(entry, visit, call, none)
+        and @passes_by(id, visit, node, entry)
+        and @receives(id, visit, node, call, entry)
+    }
+    :exit(ending, _, from) =>
+      @has_exit(visit.summary, Exit { ending, result: visit.flags.value_of(from) })
     :start
       | :jump
       | :branch(_, _)
@@ -138,8 +162,8 @@ spec fn Analysis.is_weighed(
   object: Object,
   slot: flow.Slot,
 ) -> Bool {
-  summary = @summaries.get(visit.summary) else return false
-  use = Use { family: summary.family, call: node.original, origin: object.origin, slot }
+  family = @family_of(visit.summary) else return false
+  use = Use { family, call: node.original, origin: object.origin, slot }
   match object.holders.link(slot) {
     :no | :maybe => object.holders.is_empty() or @disputed.has(use)
     :yes => @disputed.has(use) or @is_trusted_by(use, id)
@@ -154,14 +178,9 @@ spec fn Analysis.weighed_link(
   object: Object,
   slot: flow.Slot,
 ) -> Link {
-  use = Use {
-    family: @summaries.get(visit.summary)?.family else 0,
-    call: node.original,
-    origin: object.origin,
-    slot,
-  }
-
   link = object.holders.link(slot)
+  family = @family_of(visit.summary) else return link
+  use = Use { family, call: node.original, origin: object.origin, slot }
   if link == :yes and @disputed.has(use) { :ambiguous } else { link }
 }
 
@@ -193,10 +212,18 @@ spec fn Analysis.follows_exit(
   visit: Visit,
   ending: Ending,
   returned: flow.Slot?,
+  from: flow.Source,
   object: Object,
 ) -> Bool {
   link: Link = if returned is some(slot) { object.holders.link(slot) } else { :no }
-  exit = Exit { ending, state: object.state, returned: link, is_doubted: object.is_doubted }
+  exit = Exit {
+    ending,
+    state: object.state,
+    returned: link,
+    is_doubted: object.is_doubted,
+    result: visit.flags.value_of(from),
+  }
+
   is_gone = object.origin != :passed and link == :no
   (link.refers() or @is_let_go(id, object)) and (is_gone or @has_exit(visit.summary, exit))
 }
@@ -217,13 +244,31 @@ spec fn Analysis.follows_helper(
   }
 
   if every slot in call.arguments { object.holders.link(slot) == :no } {
-    return @passes_by(id, visit, node, call)
+    return any entry: Entry {
+      is_entry_for(entry, visit, call, none) and @passes_by(id, visit, node, entry)
+    }
   }
 
-  any exact: Holders, parameters: Holders {
+  any exact: Holders, parameters: Holders, entry: Entry {
     @are_parameters(exact, visit, node, call.arguments, object)
       and parameters.covers(exact)
-      and @passes_through(id, visit, node, call, object, parameters)
+      and is_entry_for(entry, visit, call, Given {
+        protocol: object.protocol,
+        state: object.state,
+        parameters,
+      })
+      and @passes_through(id, visit, node, call, object, entry)
+  }
+}
+
+// A helper is told nothing of a value that its caller doesn't know.
+spec fn is_entry_for(entry: Entry, visit: Visit, call: flow.HelperCall, given: Given?) -> Bool {
+  entry.function == call.function and entry.given == given and are_inputs(entry.inputs, visit, call)
+}
+
+spec fn are_inputs(inputs: [Bool?], visit: Visit, call: flow.HelperCall) -> Bool {
+  every flag, value in inputs {
+    value is none or (call.inputs.get(flag) is some(from) and value == visit.flags.value_of(from))
   }
 }
 
@@ -252,11 +297,10 @@ spec fn Analysis.passes_through(
   node: Node,
   call: flow.HelperCall,
   object: Object,
-  parameters: Holders,
+  entry: Entry,
 ) -> Bool {
   opaque
-  given = Given { protocol: object.protocol, state: object.state, parameters }
-  summary = @summary_ids.get(Entry { function: call.function, given }) else return false
+  summary = @summary_ids.get(entry) else return false
   @has_caller(summary, id) and every exit: Exit {
     if @has_exit(summary, exit) {
       exit.state is some(state) and @resumes(visit, node, call, exit, Object { ..object, state })
@@ -264,18 +308,12 @@ spec fn Analysis.passes_through(
   }
 }
 
-spec fn Analysis.passes_by(
-  self,
-  id: VisitId,
-  visit: Visit,
-  node: Node,
-  call: flow.HelperCall,
-) -> Bool {
+spec fn Analysis.passes_by(self, id: VisitId, visit: Visit, node: Node, entry: Entry) -> Bool {
   opaque
-  summary = @summary_ids.get(Entry { function: call.function }) else return false
+  summary = @summary_ids.get(entry) else return false
   @has_caller(summary, id) and every exit: Exit {
     if @has_exit(summary, exit) and exit.state is none {
-      @arrives(visit, node, exit.ending, visit.object)
+      @arrives_with(visit, node, exit.ending, visit.object, exit.result)
     }
   }
 }
@@ -286,9 +324,10 @@ spec fn Analysis.receives(
   visit: Visit,
   node: Node,
   call: flow.HelperCall,
+  entry: Entry,
 ) -> Bool {
   opaque
-  summary = @summary_ids.get(Entry { function: call.function }) else return false
+  summary = @summary_ids.get(entry) else return false
   @has_caller(summary, id) and every exit: Exit {
     if @has_exit(summary, exit) and exit.state is some(state) {
       @graph.functions.get(call.function)?.result is some(protocol_id)
@@ -315,26 +354,40 @@ spec fn Analysis.resumes(
     } else {
       after == object.holders
     })
-      and @arrives(visit, node, exit.ending, Object {
-        ..object,
-        holders: after,
-        is_doubted: object.is_doubted or exit.is_doubted,
-      })
+      and @arrives_with(
+        visit,
+        node,
+        exit.ending,
+        Object { ..object, holders: after, is_doubted: object.is_doubted or exit.is_doubted },
+        exit.result,
+      )
   }
 }
 
-// Returns whether a summary's function is followed from its first node.
+// Returns whether a summary's function is followed from its first node, with all the values that
+// its inputs allow. Summaries that are given the same object are in one family, whatever those are.
 pub spec fn Analysis.is_entered(self, entry: Entry, summary: SummaryId) -> Bool {
   function = @graph.functions.get(entry.function) else return false
-  given = entry.given else return @work.reaches(summary, function.entry, none)
-  object = Object {
+  family = @family_of(summary) else return false
+  @families.get((entry.function, entry.given)) == family and every truths: Truths {
+    if flags.list_allows(entry.inputs, truths) {
+      @work.reaches(summary, function.entry, passed_object(entry), truths)
+    }
+  }
+}
+
+spec fn passed_object(entry: Entry) -> Object? {
+  given = try entry.given
+  Object {
     origin: :passed,
     protocol: given.protocol,
     state: given.state,
     holders: given.parameters,
   }
+}
 
-  @work.reaches(summary, function.entry, object)
+spec fn Analysis.family_of(self, summary: SummaryId) -> FamilyId? {
+  @summaries.get(summary)?.family
 }
 
 spec fn Analysis.has_exit(self, summary: SummaryId, exit: Exit) -> Bool {

@@ -17,6 +17,14 @@ spec fn Analysis.extends(self, earlier: Analysis) -> Bool {
         @is_entered(entry, summary)
       }
     }
+    and every key: (FunctionId, Given?) {
+      if earlier.families.has(key) { @families.get(key) == earlier.families.get(key) }
+    }
+    and every summary: SummaryId {
+      if earlier.family_of(summary) is not none {
+        @family_of(summary) == earlier.family_of(summary)
+      }
+    }
     and every summary: SummaryId, exit: Exit {
       if earlier.has_exit(summary, exit) { @has_exit(summary, exit) }
     }
@@ -62,6 +70,21 @@ proof fn extends_in_turn(first: Analysis, second: Analysis, third: Analysis) {
   claim if second.extends(first) and third.extends(second) { third.extends(first) }
 }
 
+proof fn stays_arrived(
+  before: Analysis,
+  after: Analysis,
+  visit: Visit,
+  node: Node,
+  ending: Ending,
+  object: Object?,
+  returned: Bool?,
+) {
+  about after.extends(before), before.arrives_with(visit, node, ending, object, returned)
+  claim if after.extends(before) and before.arrives_with(visit, node, ending, object, returned) {
+    after.arrives_with(visit, node, ending, object, returned)
+  }
+}
+
 proof fn stays_resumed(
   before: Analysis,
   after: Analysis,
@@ -100,15 +123,15 @@ proof fn stays_passed_by(
   id: VisitId,
   visit: Visit,
   node: Node,
-  call: flow.HelperCall,
+  entry: Entry,
 ) {
-  about after.extends(before), before.passes_by(id, visit, node, call)
+  about after.extends(before), before.passes_by(id, visit, node, entry)
   claim if after.extends(before)
       and (after.work.is_at_rest(id) or every summary: SummaryId, exit: Exit {
         after.has_exit(summary, exit) == before.has_exit(summary, exit)
       })
-      and before.passes_by(id, visit, node, call) {
-    after.passes_by(id, visit, node, call)
+      and before.passes_by(id, visit, node, entry) {
+    after.passes_by(id, visit, node, entry)
   }
 }
 
@@ -119,12 +142,13 @@ proof fn stays_received(
   visit: Visit,
   node: Node,
   call: flow.HelperCall,
+  entry: Entry,
 ) {
-  about after.extends(before), before.receives(id, visit, node, call)
+  about after.extends(before), before.receives(id, visit, node, call, entry)
   claim if after.extends(before)
       and after.work.is_at_rest(id)
-      and before.receives(id, visit, node, call) {
-    after.receives(id, visit, node, call)
+      and before.receives(id, visit, node, call, entry) {
+    after.receives(id, visit, node, call, entry)
   }
 }
 
@@ -136,13 +160,13 @@ proof fn stays_passed_through(
   node: Node,
   call: flow.HelperCall,
   object: Object,
-  parameters: Holders,
+  entry: Entry,
 ) {
-  about after.extends(before), before.passes_through(id, visit, node, call, object, parameters)
+  about after.extends(before), before.passes_through(id, visit, node, call, object, entry)
   claim if after.extends(before)
       and after.work.is_at_rest(id)
-      and before.passes_through(id, visit, node, call, object, parameters) {
-    after.passes_through(id, visit, node, call, object, parameters)
+      and before.passes_through(id, visit, node, call, object, entry) {
+    after.passes_through(id, visit, node, call, object, entry)
   }
 }
 
@@ -173,8 +197,9 @@ proof fn stays_followed(before: Analysis, after: Analysis, id: VisitId) {
 proof fn taking_changes_nothing(before: Analysis, after: Analysis) {
   require identical(after, Analysis { ..before, work: after.work })
   require identical(after.work.visits, before.work.visits)
-  require every summary: SummaryId, node: NodeId, object: Object? {
-    after.work.reaches(summary, node, object) == before.work.reaches(summary, node, object)
+  require every summary: SummaryId, node: NodeId, object: Object?, truths: Truths {
+    after.work.reaches(summary, node, object, truths)
+      == before.work.reaches(summary, node, object, truths)
   }
 
   claim if before.is_all_entered() { after.is_all_entered() }
@@ -182,14 +207,19 @@ proof fn taking_changes_nothing(before: Analysis, after: Analysis) {
     if before.is_followed(id) { after.is_followed(id) }
   }
 
+  prove every visit: Visit, node: Node, ending: Ending, object: Object?, returned: Bool? {
+    after.arrives_with(visit, node, ending, object, returned)
+      == before.arrives_with(visit, node, ending, object, returned)
+  }
+
   prove every visit: Visit, node: Node, call: flow.HelperCall, exit: Exit, object: Object {
     after.resumes(visit, node, call, exit, object)
       == before.resumes(visit, node, call, exit, object)
   }
 
-  prove every id: VisitId, visit: Visit, node: Node, call: flow.HelperCall, object: Object, parameters: Holders {
-    after.passes_through(id, visit, node, call, object, parameters)
-      == before.passes_through(id, visit, node, call, object, parameters)
+  prove every id: VisitId, visit: Visit, node: Node, call: flow.HelperCall, object: Object, entry: Entry {
+    after.passes_through(id, visit, node, call, object, entry)
+      == before.passes_through(id, visit, node, call, object, entry)
   }
 
   prove every id: VisitId, visit: Visit, node: Node, call: flow.HelperCall, object: Object {

@@ -1,6 +1,6 @@
 // What one step of a program means for one object. The analysis applies these along every path.
-import ./flags { Flags }
-import ./flow { Operation, Slot }
+import ./flags { Flags, Truths }
+import ./flow { Flag, Operation, Slot }
 import ./holders { Holders, Link }
 import ./protocol { Ending, Method, Outcome, State, StateId }
 
@@ -126,6 +126,33 @@ pub fn is_abandoned(state: State, held_by: Holders) -> Bool {
   not state.is_final and not held_by.is_surely_held()
 }
 
+// Returns whether a real run can take an operation from one set of values to another, and end it in
+// this way.
+pub spec fn can_step(
+  operation: Operation,
+  ending: Ending,
+  returned: Bool?,
+  before: Truths,
+  after: Truths,
+) -> Bool {
+  opaque
+  match operation {
+    :branch(some(flag), _) | :share(flag) =>
+      before.has(flag) == (ending == :answers_true) and differ_only_in(none, before, after)
+    :set(flag, :either) => differ_only_in(flag, before, after)
+    :set(flag, :constant(value)) => after.has(flag) == value and differ_only_in(flag, before, after)
+    :set(flag, :flag(from)) =>
+      after.has(flag) == before.has(from) and differ_only_in(flag, before, after)
+    :helper(call) => differ_only_in(call.result, before, after)
+      and if (call.result, returned) is (some(flag), some(value)) { after.has(flag) == value }
+    else => differ_only_in(none, before, after)
+  }
+}
+
+spec fn differ_only_in(changed: Flag?, before: Truths, after: Truths) -> Bool {
+  every flag: Flag { flag == changed or after.has(flag) == before.has(flag) }
+}
+
 // Returns what's known of the flags once an operation has ended in this way, or none if they rule
 // that out. `returned` is what a helper gave back, if that's known.
 pub fn flags_after(
@@ -134,6 +161,22 @@ pub fn flags_after(
   returned: Bool?,
   take known: Flags,
 ) -> Flags? {
+  // No step that a run can take is left out, and nothing that's known afterward is wrong for it.
+  claim every before: Truths, after: Truths {
+    if (old known).allows(before) and can_step(operation, ending, returned, before, after) {
+      result is some(then) and then.allows(after)
+    }
+  }
+
+  // A test goes only the way that its flag says, and the way that it went is remembered.
+  claim if operation is :branch(some(flag), _) | :share(flag) {
+    if (old known).value(flag) == (ending != :answers_true) {
+      result is none
+    } else {
+      result is some(then) and then.value(flag) == (ending == :answers_true)
+    }
+  }
+
   match operation {
     :branch(some(flag), _) | :share(flag) => {
       answer = ending == :answers_true

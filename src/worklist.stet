@@ -1,5 +1,5 @@
 // The visits that objects pay to nodes, and which of them have yet to be stepped.
-import ./flags { Flags }
+import ./flags { Flags, Truths }
 import ./flow { NodeId }
 import ./holders { Holders }
 import ./program { ProtocolId }
@@ -94,15 +94,39 @@ pub spec fn Worklist.is_at_rest(self, id: VisitId) -> Bool {
   @is_live(id) and not any each in @waiting.items() { each.1 == id }
 }
 
-// Returns whether a live visit stands for this object at this node.
-pub spec fn Worklist.reaches(self, summary: SummaryId, node: NodeId, object: Object?) -> Bool {
+// Returns whether a live visit stands for this object, and these values, at this node.
+pub spec fn Worklist.reaches(
+  self,
+  summary: SummaryId,
+  node: NodeId,
+  object: Object?,
+  truths: Truths,
+) -> Bool {
   opaque
   any id, visit in @visits {
     @is_live(id)
       and visit.summary == summary
       and visit.node == node
       and stands_for(visit.object, object)
+      and visit.flags.allows(truths)
   }
+}
+
+// Returns whether live visits stand for all the runs that this one does.
+pub spec fn Worklist.accounts_for(self, visit: Visit) -> Bool {
+  every truths: Truths {
+    if visit.flags.allows(truths) { @reaches(visit.summary, visit.node, visit.object, truths) }
+  }
+}
+
+// Returns whether following one visit makes it needless to follow another.
+spec fn Visit.stands_for(self, other: Visit) -> Bool {
+  @summary == other.summary
+    and @node == other.node
+    and stands_for(@object, other.object)
+    and every flag: flow.Flag {
+      @flags.value(flag) is none or @flags.value(flag) == other.flags.value(flag)
+    }
 }
 
 // Nothing that was reached has been forgotten, and no visit has stopped waiting.
@@ -111,8 +135,8 @@ pub spec fn Worklist.extends(self, earlier: Worklist) -> Bool {
     and every id: VisitId {
       if @is_at_rest(id) { earlier.is_at_rest(id) }
     }
-    and every summary: SummaryId, node: NodeId, object: Object? {
-      if earlier.reaches(summary, node, object) { @reaches(summary, node, object) }
+    and every summary: SummaryId, node: NodeId, object: Object?, truths: Truths {
+      if earlier.reaches(summary, node, object, truths) { @reaches(summary, node, object, truths) }
     }
 }
 
@@ -127,12 +151,16 @@ pub fn Worklist.new(max_aliasings: Int, max_combinations: Int) -> Worklist {
 
 // Records a visit, unless an earlier one already stands for it.
 pub fn Worklist.admit(edit self, take visit: Visit) {
-  claim @reaches(old visit.summary, old visit.node, old visit.object)
+  claim @accounts_for(old visit)
   claim @extends(old self)
 
   groups = @groups_at.get(visit.site()) else return @record(visit, is_merged: false)
   var covering: VisitId? = none
   for group in groups {
+    invariant if covering is some(id) {
+      0 <= id < @visits.size and stands_for(@visits[id].object, visit.object)
+    }
+
     if not covers(@visits[group[0]].object, visit.object) { continue }
     if group.any(id => @visits[id].covers(visit)) { return }
     if covering is none and visit.is_like(@visits[group[0]]) { covering = group[0] }
@@ -150,16 +178,25 @@ pub fn Worklist.admit(edit self, take visit: Visit) {
   if groups.count(group => visit.is_like(@visits[group[0]])) < @max_aliasings {
     @record(visit, is_merged: false)
   } else {
-    @merge_aliases(visit, groups.flat_map(group => group).filter(id => visit.is_like(@visits[id])))
+    @merge_aliases(visit, members(groups).filter(id => visit.is_like(@visits[id])))
   }
 }
 
 // This forgets no flags, so the visits of the crowd that differ in those stay apart.
 fn Worklist.merge_aliases(edit self, visit: Visit, crowd: [VisitId]) {
+  claim @accounts_for(visit) and @extends(old self)
+
   var merged = copy (visit.object else panic("a crowd is made of objects")).holders
-  for id in crowd { merged.merge(@holders_of(id)) }
+  for id in crowd {
+    invariant visit.object is some(object) and merged.covers(object.holders)
+
+    merged.merge(@holders_of(id))
+  }
+
   @record(visit.widened(merged), is_merged: true)
   for id in crowd {
+    invariant @accounts_for(visit) and @extends(old self)
+
     if not @superseded.has(id) { @join_group(@visits[id].widened(merged), is_merged: true) }
   }
 }
@@ -171,6 +208,8 @@ fn Worklist.holders_of(self, id: VisitId) -> read Holders {
 // Records a visit, and merges its group's flags if they have too many combinations. A small group
 // is cheap to keep apart even then, unless it would only fill up again and again.
 fn Worklist.join_group(edit self, take visit: Visit, is_merged: Bool) {
+  claim @accounts_for(old visit) and @extends(old self)
+
   group = @groups_at[visit.site()].first_where(each => visit.belongs_with(@visits[each[0]]))
     else return @record(visit, is_merged)
 
@@ -186,17 +225,18 @@ fn Worklist.join_group(edit self, take visit: Visit, is_merged: Bool) {
 
 // If the visit was made by merging, it takes the place of those that it stands for.
 fn Worklist.record(edit self, take visit: Visit, is_merged: Bool) {
+  claim @accounts_for(old visit) and @extends(old self)
+
+  @append(visit)
+  if is_merged { @supersede_by_latest() }
+}
+
+fn Worklist.append(edit self, take visit: Visit) {
+  claim @accounts_for(old visit) and @extends(old self)
+  claim @is_live(@visits.size - 1)
+
   id = @visits.size
   edit groups = @groups_at.get_or_insert(visit.site(), [])
-  if is_merged {
-    replaced =
-      Set.of(groups.flat_map(group => group).filter(other => visit.replaces(@visits[other])))
-    @superseded.add_all(replaced)
-    groups = groups
-      .map(group => group.filter(other => not replaced.has(other)))
-      .filter(group => not group.is_empty())
-  }
-
   if groups.find_where(group => visit.belongs_with(@visits[group[0]])) is some(own) {
     groups[own].push(id)
   } else {
@@ -205,15 +245,41 @@ fn Worklist.record(edit self, take visit: Visit, is_merged: Bool) {
 
   @waiting.push((visit.node, id), (a, b) => a < b)
   @visits.push(visit)
-  prove every other, each in (old self).visits {
-    if (old self).is_live(other) and not @is_live(other) {
-      each.summary == @visits[id].summary
-        and each.node == @visits[id].node
-        and stands_for(@visits[id].object, each.object)
-    }
+  proof merging_loses_nothing(old self, self, id)
+}
+
+fn Worklist.supersede_by_latest(edit self) {
+  proved require @is_live(@visits.size - 1)
+  claim @extends(old self)
+
+  id = @visits.size - 1
+  latest = @visits[id]
+  edit groups = @groups_at[latest.site()]
+  replaced =
+    Set.of(members(groups).filter(other => other != id and latest.replaces(@visits[other])))
+  groups = without(groups, replaced)
+  @superseded.add_all(replaced)
+  proof merging_loses_nothing(old self, self, id)
+}
+
+spec fn is_member(groups: [Group], id: VisitId) -> Bool {
+  any group in groups { group.has(id) }
+}
+
+fn members(groups: [Group]) -> List<VisitId> {
+  claim every id in result { is_member(groups, id) }
+
+  var ids = List<VisitId>()
+  for group in groups { ids.extend(group) }
+  ids
+}
+
+fn without(groups: [Group], removed: Set<VisitId>) -> List<Group> {
+  claim every group in result {
+    every id in group { is_member(groups, id) and not removed.has(id) }
   }
 
-  proof merging_loses_nothing(old self, self)
+  groups.map(group => group.filter(id => not removed.has(id))).filter(group => not group.is_empty())
 }
 
 // Has a visit stepped again.
@@ -234,8 +300,8 @@ pub fn Worklist.next(edit self) -> VisitId? {
   }
 
   claim identical(@visits, old @visits)
-  claim every summary: SummaryId, node: NodeId, object: Object? {
-    @reaches(summary, node, object) == (old self).reaches(summary, node, object)
+  claim every summary: SummaryId, node: NodeId, object: Object?, truths: Truths {
+    @reaches(summary, node, object, truths) == (old self).reaches(summary, node, object, truths)
   }
 
   while @waiting.pop((a, b) => a < b) is some(next) {
@@ -252,6 +318,8 @@ fn Visit.site(self) -> Site {
 
 // Compares two visits to the same site.
 fn Visit.covers(self, other: Visit) -> Bool {
+  claim if @site() == other.site() { result == @stands_for(other) }
+
   @flags.covers(other.flags) and covers(@object, other.object)
 }
 
@@ -286,19 +354,15 @@ fn Visit.widened(self, merged: Holders) -> Visit {
 }
 
 // What the visits that were merged stood for, the latest one does.
-proof fn merging_loses_nothing(before: Worklist, after: Worklist) {
-  spec latest = before.visits.size
-
+proof fn merging_loses_nothing(before: Worklist, after: Worklist, latest: VisitId) {
   require before.visits.is_prefix_of(after.visits) and after.is_live(latest)
   require every id, visit in before.visits {
-    if before.is_live(id) and not after.is_live(id) {
-      visit.summary == after.visits[latest].summary
-        and visit.node == after.visits[latest].node
-        and stands_for(after.visits[latest].object, visit.object)
-    }
+    if before.is_live(id) and not after.is_live(id) { after.visits[latest].stands_for(visit) }
   }
 
-  claim every summary: SummaryId, node: NodeId, object: Object? {
-    if before.reaches(summary, node, object) { after.reaches(summary, node, object) }
+  claim every summary: SummaryId, node: NodeId, object: Object?, truths: Truths {
+    if before.reaches(summary, node, object, truths) {
+      after.reaches(summary, node, object, truths)
+    }
   }
 }
