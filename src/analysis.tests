@@ -630,3 +630,23 @@ test "flags that are spread over twelve helpers don't take 2^12 summaries" {
   analyzed = run(graph, max_combinations: 4)
   expect analyzed.faults.is_empty() and analyzed.summaries.size < 400
 }
+
+test "among too many flags, one that goes with the object's state is still followed" {
+  names = List.filled_by(20, n => "o{n}")
+  tests = names.map(name => "if {name} \{ Cursor.start() }").join(" ")
+  connect = each(
+    "if online \{ s.connect() }",
+    "dial(s, online, o3)",
+    "let same = online if same \{ s.connect() }",
+    "online = try_dial(s)",
+  )
+  client = """
+    fn main(online, {names.join(", ")}) \{
+      let s = Socket.create() {tests} {connect} {tests} if online \{ s.close() }
+    }
+    fn dial(s: Socket, wanted, other) \{ if other \{} if wanted \{ s.connect() } }
+    fn try_dial(s: Socket) \{ if ? \{ s.connect() return true } return false }
+    """
+
+  expect check(client) == ""
+}

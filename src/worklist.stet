@@ -206,22 +206,25 @@ fn Worklist.holders_of(self, id: VisitId) -> read Holders {
 }
 
 // Records a visit, and merges its group's flags if they have too many combinations. A small group
-// is cheap to keep apart even then, unless it would only fill up again and again.
+// is cheap to keep apart even then. But once many flags are forgotten it would only fill up again
+// and again, so it's merged wherever two ways join.
 fn Worklist.join_group(edit self, take visit: Visit, is_merged: Bool) {
   claim @accounts_for(old visit) and @extends(old self)
 
   group = @groups_at[visit.site()].first_where(each => visit.belongs_with(@visits[each[0]]))
     else return @record(visit, is_merged)
 
-  if group.size < @max_combinations and not visit.flags.has_forgotten_many(@max_combinations) {
-    return @record(visit, is_merged)
-  }
+  is_hopeless = visit.flags.has_forgotten_many(@max_combinations)
+    and @way_in(visit) != @way_in(@visits[group[0]])
+  if group.size < @max_combinations and not is_hopeless { return @record(visit, is_merged) }
 
   crowd = group.map(id => @visits[id].flags) + [visit.flags]
   if not flags.is_crowded(crowd, @max_combinations) { return @record(visit, is_merged) }
   for each in crowd { visit.flags.merge(each) }
   @record(visit, is_merged: true)
 }
+
+fn Worklist.way_in(self, visit: Visit) -> NodeId? { @visits[(try visit.arrival).from].node }
 
 // If the visit was made by merging, it takes the place of those that it stands for.
 fn Worklist.record(edit self, take visit: Visit, is_merged: Bool) {
