@@ -205,7 +205,16 @@ fn Analysis.pass_by_helper(edit self, id: VisitId, entry: Entry) {
   spec here = (old self).node_of(id)
   claim @extends(old self) and @passes_by(id, visit, here, entry)
 
-  for exit, last in @consult(id, entry) {
+  exits = @consult(id, entry)
+  spec consulted = self
+  for exit, last in exits {
+    // The visit has gone on from each exit so far, with that exit's result.
+    invariant @extends(consulted) and every each, _ in exits {
+      _rest.has(each)
+        or each.state is not none
+        or @arrives_with(visit, here, each.ending, visit.object, each.result)
+    }
+
     if exit.state is none {
       @advance(
         Arrival { from: id, ending: exit.ending },

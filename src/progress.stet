@@ -240,6 +240,7 @@ proof fn step_keeps_in_hand(before: Analysis, after: Analysis, stepped: VisitId)
   prove every id: VisitId {
     if after.work.is_at_rest(id) and before.is_followed(id) { after.is_followed(id) }
   } by {
+    // A visit that the step didn't wake relies on nothing that it changed.
     stays_followed(before, after, id)
   }
 }

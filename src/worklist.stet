@@ -195,6 +195,7 @@ fn Worklist.merge_aliases(edit self, visit: Visit, crowd: [VisitId]) {
 
   @record(visit.widened(merged), is_merged: true)
   for id in crowd {
+    // Each of the crowd stays live until a visit that stands for it has been recorded.
     invariant @accounts_for(visit) and @extends(old self)
 
     if not @superseded.has(id) { @join_group(@visits[id].widened(merged), is_merged: true) }
