@@ -81,5 +81,7 @@
 - Up to 64 combinations of the values that are still to be read at one point are followed exactly.
   Past that, values may be forgotten, but never one that's the same on all the paths that get there
   with the object in the same state, under the same names. A report that rests on that says so.
+- If aliases were merged and there are reports, the program still passes if a second check, which
+  ignores flags, finds nothing.
 - Whether a variable may be unassigned, or a function may end without its object, is judged without
   flags.

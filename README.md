@@ -1,8 +1,8 @@
 # callorder
 
 Checks that client programs use objects in the order that their library's author declared. It finds
-use after close, skipped setup and forgotten cleanup, through aliases, branches, loops, error exits
-and helper functions.
+use after close, skipped setup and forgotten cleanup, through aliases, flags, branches, loops, error
+exits and helper functions.
 
     stet build
     tmp/main examples/io.protocol examples/good.client
@@ -32,7 +32,9 @@ the steps inside helpers indented:
 A call through such a reference may or may not have finished the object, so later calls have to be
 legal either way.
 
-`--summaries` also prints what each helper does to each parameter, as in `f: opened -> closed`.
+`--summaries` also prints what each helper does to each parameter, as in `f: opened -> closed`. A
+row covers every value of the plain parameters. An ending that comes with only one result has that
+in front, as in `c: unknown -> true ready | false done`.
 
 ## Protocols
 
@@ -77,31 +79,60 @@ A method is legal only in the states that list it. `|` separates the ways that i
 
 - There are also `else if`, `or`, `break`, `continue` and bare blocks. Helpers may be recursive.
 - A variable lasts to the end of its block. Assigning or passing an object makes an alias.
-- Plain data is strings, numbers made of digits, `true`, `false` and whatever a method returns. Its
-  value isn't tracked, so a condition goes both ways unless it's `true`, `false` or a protocol's
-  test.
+- Plain data is strings, numbers made of digits, `true`, `false` and whatever a method returns. Any
+  condition may stand for it too, as in `let ok = ?` or `return online and rows.has_next()`.
 - Objects live in variables, parameters and results. There are no fields, lists or null, and a
   method can't take or return an object. Model `accept` as a helper that calls a method on the
   listener and then returns a new socket.
+
+## Flags
+
+The checker follows whether each plain value is true or false, so this is accepted:
+
+    let closed = false
+    try { file.write("x") file.close() closed = true } finally { if not closed { file.close() } }
+
+- `true` and `false` are what they say, and a protocol's test gives the answer of the arrow that it
+  took. Anything else may be either, even `0`, but a variable and its copies agree each time.
+- Values go into helpers and come back, with the states that go with them. A function's own objects
+  are checked with every value of its plain parameters, and those that it's passed with the values
+  that its callers pass.
+- A reference that means one object when a flag is true, and another when it's false, is ambiguous
+  at a call that both ways reach. In a helper, the two ways may come from different callers.
+- Whether a variable may be unassigned, or a function may end without its object, is judged without
+  flags.
+
+**The limit is 64 combinations** of the values that are still to be read at one point. Up to there,
+they're followed exactly. Past it, a value may be forgotten, unless it's the same on all the paths
+that get there with the object in the same state, under the same names. That hides no problem, but
+it may add a false report. A report that rests on a forgotten value ends with:
+
+      note: it depends on too many flags to keep apart, so this path may be impossible
 
 ## What it may report wrongly
 
 It errs on the side of reporting. A report's path may be impossible if:
 
-- it depends on plain data, as when two `if`s test the same flag, or a test's answer is kept in a
-  variable or returned by a helper;
+- it depends on a flag that was forgotten, and the report says so;
 - it needs another object's method to throw, or to give an answer, that it only can in some other
   state;
 - more than 32 combinations of variables may refer to the object at one point, or more than 1,024
   combinations of a helper's parameters do. Those are merged, and the report says so.
 
 A row of `--summaries` may list too much, or say `(illegal)`, for the same reasons. It has no note.
+It may also say `(uncertain cleanup)` because of the values that another row passes to a helper.
+
+If aliases were merged and there are reports, the program is checked again with its flags ignored,
+and passes if that finds nothing. So following flags never fails a program that passes without.
 
 The work grows with a function's length times the objects in its scope, so 1,000 objects in one
-function take about a second and 600 MB, and 3,000 take 5 GB. 50,000 small functions take about a
+function take about a second and 750 MB, and 3,000 take 6.5 GB. 50,000 small functions take about a
 second. It also doubles, at least, for each `finally` that's nested inside another `finally` block:
-closing 16 objects that way takes 1 GB, and closing 20 takes more than 5 GB. Nesting in the `try`
-block has no such cost.
+closing 16 objects that way takes up to 2 GB, and closing 20 takes more than 5 GB. Nesting in the
+`try` block has no such cost.
+
+A function with 200 flags usually takes well under a second. It takes about four if it's at both
+limits, with 32 aliasings and 64 combinations, all along.
 
 ## What's proved, and what's tested
 
@@ -116,6 +147,11 @@ finds. The proofs start at the graph, and are about runs that finish.
 - **The walk** (src/obligations.stet). Every function is entered, and every object that a reachable
   step makes is followed. Each step is applied to every state that reaches it, and all that comes
   out reaches the next step, on error exits too. Merging paths loses none of them.
+- **Flags.** If a run can take a step from values that the walk has reached, the walk reaches the
+  next step with that run's values, however many flags are forgotten. A helper is told only values
+  that its caller knows, and the caller goes on with each result that it gives. The rule for one
+  test never goes against what's known of its flag, and the rule for merging two paths' flags keeps
+  each value that they agree on. That the walk is no less exact than those rules is only tested.
 - **Aliases and helpers.** Setting or releasing a variable leaves the other aliases alone. A helper
   is followed for each state that it's given an object in, and its caller goes on from every way
   that it ends, with recursion too.
@@ -129,31 +165,37 @@ finds. The proofs start at the graph, and are about runs that finish.
   gets a report for every object that a chain of recorded calls hands down to it. An abandoned
   resource stands in for an uncertain cleanup of the same object at the same place. Every report
   comes from a recorded fault.
-- **The command** (src/main.stet). Every report is written out, and the exit code is 1 if there are
-  any and 0 if there are none. If reading, parsing or writing gives an error instead, it's 2.
+- **The command** (src/main.stet). Every report of a whole walk is written out, and the exit code is
+  1 if there are any and 0 if there are none. If reading, parsing or writing gives an error instead,
+  it's 2.
 
 Each stage is proved by itself. No one claim goes from a client's real runs to the output.
 
 ### Only tested
 
 - That the diagrams and the graph mean what the files say: parsing, names and types, where each
-  variable ends, and which copies of a `finally` block hold the same call.
+  variable ends, which steps set a flag that's still to be read, and which copies of a `finally`
+  block hold the same call.
 - That every file is read to its end, and every mistake in it is noticed.
 - That there are no false reports, beyond the kinds listed above. The walk's proof says what it has
   to find, and would still hold if it found more.
+- That no flag is forgotten within the limit, that a path never needs a value to be both true and
+  false without the note, and that a program which passes without its flags passes with them.
 - A report's text, including its path, and the text of `--summaries` and the notes.
 - That the checker ends, and how long it takes (test/large.py). Its own indexes and arithmetic are
   checked at run time, and a slip there would end it with 101.
 
 Besides examples, thousands of random programs are compared with an interpreter that tries their
-runs one by one. They have two protocols, up to three files, helpers, every kind of condition and
-jump, and methods called on a call's result.
+runs one by one. They have two protocols, up to three files, helpers, flags, every kind of
+condition and jump, and methods called on a call's result.
 
 - No illegal call, abandoned resource or uncertain cleanup that the interpreter finds may be missed,
   and its report has to have the exact place and the object's origin.
 - Where it can try every run, and a method can end in the same ways in all its states, each report
   that's made without merging has to have the path of a real run.
-- A hundred of them go through the whole command, to check its headlines and its exit code.
+- Those with flags are also checked with a limit of one or two combinations, so that values are
+  forgotten. Nothing may be missed, and a report without the note still needs a real run's path.
+- 150 of them go through the whole command, to check its headlines and its exit code.
 - In twenty, a stray character, a lost bracket or a misspelled name is put at each place in turn,
   and has to be refused.
 - With comments and any mix of line endings, they have to be read the same.
