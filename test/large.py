@@ -111,4 +111,9 @@ check("deepest_nesting",
       + "if " + "(" * 498 + deepest_call + ")" * 498 + "{}" + "}" * 498 + "}",
       0, "no problems.")
 
+check("deepest_values",
+      "fn id(x) { return x } fn main(p) {" + "while ? {" * 498
+      + "p = " + "id(p or " * 498 + "1" + ")" * 498 + "}" * 498 + "if p {} }",
+      0, "no problems.")
+
 check("too_deep", "fn main() " + "{" * 100000, 2, "nested more than 500 levels deep")
