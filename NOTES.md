@@ -1,12 +1,12 @@
 # Notes
 
 ## Open questions about the spec
-- **Do two callers' flags make a helper's reference ambiguous?** Say `shut(p, q, second)` closes `p`
-  or `q` through one variable. If every caller passes `true`, that's a sure close. If one passes
-  `true` and another `false`, both ways reach the call with what counts as the same object, so it's
-  ambiguous for both. The other choice is to compare only the paths from one call.
-- **Does `let both = a and b` test `a`?** It's taken as setting a flag, so it adds no line to a
-  path. Only the condition of an `if` or a `while` adds "this condition is".
+- **Should `--short` leave out a creation or an illegal call that's inside a helper?** Its ticket
+  leaves out the steps inside helpers, but rule 5 and SPEC.md have every path go from the creation to
+  the fault. The rule wins, so those two lines stay, indented as they were.
+- **Should a short path say which call led to an illegal call inside a helper?** Only the "it's
+  passed to" lines say so, and they're left out, as the ticket asks. The other choice is to keep the
+  one in the object's own function, since no later line tells what that call did.
 
 ## Rules that must always hold
 1. A call is accepted only if it's legal in every state that the object might be in.
@@ -22,6 +22,7 @@
 8. A report's path never needs one value to be both true and false, unless it says that it may be
    impossible.
 9. A program that passes when its flags aren't followed also passes when they are.
+10. `--short` changes neither which problems are reported, nor their order, nor the exit code.
 
 ## Other rules
 - The checker has two small languages of its own, for protocols and for clients. Objects are held
@@ -39,6 +40,9 @@
 - An uncertain cleanup isn't reported where the same object is also reported as abandoned.
 - A path goes inside a helper only if that makes the object, changes it or throws while it has it,
   and only the first time that the path takes that way through it.
+- `--short` only leaves lines out of paths: the steps inside helpers, and every "it's passed to".
+  A path's first and last lines stay at any depth, and so does a call that "doesn't count as
+  finishing it". Nothing marks the gaps.
 - `--summaries` describes each parameter as if no other parameter were the same object.
 - Files may reuse a function's name. A call means the function in its own file, or else the only one.
 - A line, and so a `//` comment, ends with LF, CR LF or a lone CR.
@@ -52,6 +56,8 @@
   whichever way the block was entered. An ambiguous argument stays ambiguous inside the helper.
 - A path that the flags rule out makes nothing ambiguous. Paths that differ in a flag are compared
   like any others, at a call that both reach, inside a helper too.
+- If one caller passes `true` and another `false`, a helper's reference that depends on that flag is
+  ambiguous for both.
 - Objects on two paths are the same one if a function got them from the same call, where the latest
   is told apart from the older ones, which count as one. In a helper, it's the one that was passed
   in the same state, as the same parameters. A helper doesn't know that its caller still holds a
@@ -75,7 +81,8 @@
 - Values go into helpers and come back, with the states that go with them. Assigning to a parameter
   leaves the caller's variable alone. A caller gets a returned object in just the states that its
   own arguments allow.
-- Setting, copying or passing a flag adds no line to a path, and testing one does.
+- Setting, copying or passing a flag adds no line to a path, and testing one in an `if` or a `while`
+  does. `let both = a and b` sets a flag, so it adds no line.
 - A row of `--summaries` covers every value of the plain parameters. A parameter's row has `true` or
   `false` before an ending that comes only with that result.
 - Up to 64 combinations of the values that are still to be read at one point are followed exactly.
