@@ -7,6 +7,7 @@ exits and helper functions.
     stet build
     tmp/main examples/io.protocol examples/good.client
     tmp/main examples/io.protocol examples/bad.client
+    tmp/main --short examples/io.protocol examples/bad.client
     tmp/main --summaries examples/io.protocol examples/good.client
 
 Any file may hold protocols, functions or both. The exit code is 0 if there are no problems, 1 if
@@ -31,6 +32,20 @@ the steps inside helpers indented:
 
 A call through such a reference may or may not have finished the object, so later calls have to be
 legal either way.
+
+`--short` leaves the steps inside helpers out of each path, along with the "it's passed to" lines
+that lead into them. The line that says what the call did stays:
+
+    examples/bad.client:5:8: illegal call: `file.read()` when the File may be in state closed
+      examples/bad.client:2:19: `File.open()` creates it in state opened
+      examples/bad.client:2:7: `file` now refers to it
+      examples/bad.client:3:7: `alias` now refers to it
+      examples/bad.client:4:3: `finish()` takes it from opened to closed
+      examples/bad.client:5:8: `file.read()` needs state opened
+
+Three kinds of line stay even inside a helper, indented as usual: the object's creation, the illegal
+call that ends the path, and a call that "doesn't count as finishing it". The rest of the output and
+the exit code are the same. Options may stand anywhere among the files, and may be combined.
 
 `--summaries` also prints what each helper does to each parameter, as in `f: opened -> closed`. A
 row covers every value of the plain parameters. An ending that comes with only one result has that

@@ -1,4 +1,4 @@
-// callorder [--summaries] FILE...
+// callorder [--short] [--summaries] FILE...
 import cli
 import io
 import printf
@@ -16,6 +16,7 @@ const bad_input: u8 = 2
 
 // Checks that client programs use objects as their protocols say.
 data Options {
+  short: Bool,      // leave the steps inside helpers out of each path
   summaries: Bool,  // also print what each helper does to the states of its objects
   files: Files,     // files of protocols and clients, in any order
 }
@@ -59,21 +60,28 @@ fn run(options: Options, file_names: [Text]) -> u8 {
   notes = report.unchecked_parameters(analyzed, file_names)
   helpers = if options.summaries { summaries.describe(edit analyzed, file_names) } else { "" }
   verdict = report.verdict(found.size, graph.functions.size)
-  print(analyzed, found, file_names, opening: helpers, closing: notes + verdict)
+  print(analyzed, found, file_names, options.short, opening: helpers, closing: notes + verdict)
   if found.is_empty() { 0 } else { found_problems }
 }
 
-fn print(analyzed: Analysis, found: [Finding], file_names: [Text], opening: Str, closing: Str) {
+fn print(
+  analyzed: Analysis,
+  found: [Finding],
+  file_names: [Text],
+  is_short: Bool,
+  opening: Str,
+  closing: Str,
+) {
   claim if succeeds {
     io.printed()
       == opening.bytes
-        + found.flat_map(each => report.finding(analyzed, each, file_names).bytes)
+        + found.flat_map(each => report.finding(analyzed, each, file_names, is_short).bytes)
         + closing.bytes
   }
 
   io.with_stdout(add => {
     add(opening)
-    for each in found { add(report.finding(analyzed, each, file_names)) }
+    for each in found { add(report.finding(analyzed, each, file_names, is_short)) }
     add(closing)
   })
 }

@@ -396,13 +396,17 @@ const flag_protocols = `
   }
   `
 
+const small_protocol =
+  `protocol F { new open -> o  state o { read -> o  close -> c }  final state c }`
+
 // The client is in the file that the command names last.
 fn expect_case(command: Str, client: Str, exit_code: Int, output: Str) {
-  name = command.words().last() else panic("a command names its client")
+  name = command.words().filter(word => not word.starts_with("--")).last()
+    else panic("a command names its client")
   scenarios.run(
     main,
     autostart: false,
-    files: [("io.protocol", flag_protocols), (name, client)],
+    files: [("io.protocol", flag_protocols), ("f.protocol", small_protocol), (name, client)],
     () => {
       expect run_command(command) == CommandResult { exit_code, stdout: "{output}\n" }
     },
@@ -762,4 +766,222 @@ test "whether a variable is assigned is judged without flags" with scenarios {
       stderr: "c:4:16: error: `log` may not have been assigned yet\n",
     }
   })
+}
+
+// The tests from here on are about --short, and start with the cases that came with its request.
+test "a short path has just the steps of the object's own function" with scenarios {
+  client = `
+    fn main() {
+      let s = Socket.create()
+      deliver(s)
+      s.send("bye")
+    }
+    fn deliver(s: Socket) {
+      dial(s)
+      s.send("mail")
+      hang_up(s)
+    }
+    fn dial(s: Socket) {
+      while true {
+        try { s.connect() return } catch { }
+      }
+    }
+    fn hang_up(s: Socket) {
+      let line = s
+      line.send("quit")
+      line.close()
+    }
+    `
+
+  short = """
+    send.client:4:5: illegal call: `s.send()` when the Socket may be in state closed
+      send.client:2:18: `Socket.create()` creates it in state fresh
+      send.client:2:7: `s` now refers to it
+      send.client:3:3: `deliver()` takes it from fresh to closed
+      send.client:4:5: `s.send()` needs state connected
+
+    Checked 4 functions, and found 1 problem.
+    """
+
+  full = """
+    send.client:4:5: illegal call: `s.send()` when the Socket may be in state closed
+      send.client:2:18: `Socket.create()` creates it in state fresh
+      send.client:2:7: `s` now refers to it
+      send.client:3:3: it's passed to `deliver()` as `s`
+        send.client:7:3: it's passed to `dial()` as `s`
+          send.client:13:13: `s.connect()` takes it from fresh to connected
+          send.client:13:23: `return` is reached
+        send.client:7:3: `dial()` takes it from fresh to connected
+        send.client:8:5: `s.send()` leaves it in state connected
+        send.client:9:3: it's passed to `hang_up()` as `s`
+          send.client:17:7: `line` now refers to it
+          send.client:18:8: `line.send()` leaves it in state connected
+          send.client:19:8: `line.close()` takes it from connected to closed
+        send.client:9:3: `hang_up()` takes it from connected to closed
+      send.client:3:3: `deliver()` takes it from fresh to closed
+      send.client:4:5: `s.send()` needs state connected
+
+    Checked 4 functions, and found 1 problem.
+    """
+
+  expect_case("--short io.protocol send.client", client, 1, short)
+  expect_case("io.protocol send.client", client, 1, full)
+  expect_case("io.protocol --short send.client", client, 1, short)
+}
+
+test "a short path says that a helper throws" with scenarios {
+  client = `
+    fn main() {
+      let f = File.open("out")
+      save(f)
+      f.close()
+    }
+    fn save(f: File) { header(f) }
+    fn header(f: File) { f.write("title") }
+    `
+
+  output = """
+    save.client:3:3: abandoned resource: the File may be left in state broken
+      save.client:2:16: `File.open()` creates it in state opened
+      save.client:2:7: `f` now refers to it
+      save.client:3:3: `save()` throws, and takes it from opened to broken
+      save.client:3:3: the error leaves `main`, and nothing refers to it any more
+
+    Checked 3 functions, and found 1 problem.
+    """
+
+  expect_case("io.protocol save.client --short", client, 1, output)
+}
+
+test "a call that doesn't count stays, and two callers' flags make it ambiguous for both"
+    with scenarios {
+  client = `
+    fn shut(p: F, q: F, second) {
+      let x = p
+      if second { x = q }
+      x.close()
+    }
+    fn one() {
+      let a = F.open()
+      let b = F.open()
+      shut(a, b, true)
+      a.close()
+    }
+    fn two() {
+      let a = F.open()
+      let b = F.open()
+      shut(a, b, false)
+      b.close()
+    }
+    `
+
+  output = """
+    pick.client:11:1: uncertain cleanup: the F is finished only through an ambiguous reference
+      pick.client:8:13: `F.open()` creates it in state o
+      pick.client:8:7: `b` now refers to it
+        pick.client:4:5: `x.close()` doesn't count as finishing it, since the reference could mean another object
+      pick.client:9:3: `shut()` leaves it in state o
+      pick.client:11:1: `one` returns, and nothing refers to it any more
+
+    pick.client:17:1: uncertain cleanup: the F is finished only through an ambiguous reference
+      pick.client:13:13: `F.open()` creates it in state o
+      pick.client:13:7: `a` now refers to it
+        pick.client:4:5: `x.close()` doesn't count as finishing it, since the reference could mean another object
+      pick.client:15:3: `shut()` leaves it in state o
+      pick.client:17:1: `two` returns, and nothing refers to it any more
+
+    Checked 3 functions, and found 2 problems.
+    """
+
+  expect_case("--short f.protocol pick.client", client, 1, output)
+}
+
+test "a short path keeps its conditions, and combining flags adds none" with scenarios {
+  client = `
+    fn main(quick, quiet) {
+      let a = F.open()
+      let both = quick and quiet
+      look(a)
+      if both { a.close() }
+      if not quick { a.close() }
+    }
+    fn look(f: F) { f.read() }
+    `
+
+  output = """
+    both.client:7:1: abandoned resource: the F may be left in state o
+      both.client:2:13: `F.open()` creates it in state o
+      both.client:2:7: `a` now refers to it
+      both.client:4:3: `look()` leaves it in state o
+      both.client:5:6: this condition is false
+      both.client:6:10: this condition is true
+      both.client:7:1: `main` returns, and nothing refers to it any more
+
+    Checked 2 functions, and found 1 problem.
+    """
+
+  expect_case("--short f.protocol both.client", client, 1, output)
+}
+
+test "--short leaves summaries and notes alone" with scenarios {
+  client = `
+    fn main() {
+      let c = Cursor.query("q")
+      if has_more(c) { c.next() } else { c.next() }
+    }
+    fn has_more(c: Cursor) { return c.has_next() }
+    fn unused(s: Socket) { s.close() }
+    `
+
+  output = """
+    rows.client:5:4: summary of `has_more`
+      c: unknown -> true ready | false done
+      c: ready -> (illegal)
+      c: done -> (illegal)
+
+    rows.client:6:4: summary of `unused`
+      s: fresh -> (illegal)
+      s: connected -> closed
+      s: closed -> (illegal)
+
+    rows.client:3:40: illegal call: `c.next()` when the Cursor may be in state done
+      rows.client:2:18: `Cursor.query()` creates it in state unknown
+      rows.client:2:7: `c` now refers to it
+      rows.client:3:6: `has_more()` takes it from unknown to done
+      rows.client:3:6: this condition is false
+      rows.client:3:40: `c.next()` needs state ready
+
+    rows.client:6:4: note: no object reaches `s` in `unused`, so the calls on it weren't checked
+    Checked 3 functions, and found 1 problem.
+    """
+
+  expect_case("--short --summaries io.protocol rows.client", client, 1, output)
+}
+
+test "a short path still starts at the creation and ends at the fault, inside helpers too"
+    with scenarios {
+  client = `
+    fn main() {
+      let f = make()
+      f.close()
+      peek(f)
+    }
+    fn make() -> File { return open_log() }
+    fn open_log() -> File { let log = File.open() return log }
+    fn peek(file: File) { if ? { look(file) } }
+    fn look(file: File) { let same = file same.read() }
+    `
+
+  output = """
+    c:9:44: illegal call: `same.read()` when the File may be in state closed
+          c:7:40: `File.open()` creates it in state opened
+      c:2:11: `make()` returns it in state opened
+      c:2:7: `f` now refers to it
+      c:3:5: `f.close()` takes it from opened to closed
+          c:9:44: `same.read()` needs state opened
+
+    Checked 5 functions, and found 1 problem.
+    """
+
+  expect_case("--short io.protocol c", client, 1, output)
 }

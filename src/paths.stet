@@ -8,7 +8,12 @@ import ./source { Location }
 import ./worklist { Arrival, Object, VisitId }
 
 // `depth` counts the helpers that the path is inside.
-pub data Step { at: Location, depth: Int, text: Text }
+pub data Step { at: Location, depth: Int, kind: StepKind, text: Text }
+
+pub type StepKind =
+  | handover   // The object is passed to a helper, whose steps come next.
+  | uncounted  // A call doesn't count as finishing the object.
+  | other
 
 // What's left to tell. It's kept on a stack, since calls may nest deeper than recursion could.
 type Task = tell(Step) | arrive(VisitId, depth: Int)
@@ -23,10 +28,10 @@ type Teller {
 // The path has the steps that touch the object and those that choose a way. It ends at the fault.
 pub fn path_to(analyzed: Analysis, finding: Finding) -> List<Step> {
   var teller = Teller { analyzed }, steps = List<Step>()
-  teller.plan_step(finding.visit, finding.calls.size, describe_fault(analyzed, finding))
+  teller.plan_step(finding.visit, finding.calls.size, :other, describe_fault(analyzed, finding))
   teller.plan_history(finding.visit, finding.calls.size)
   for depth, call in reverse finding.calls {
-    teller.plan_step(call, depth, describe_handover(analyzed, call))
+    teller.plan_step(call, depth, :handover, describe_handover(analyzed, call))
     teller.plan_history(call, depth)
   }
 
@@ -40,9 +45,23 @@ pub fn path_to(analyzed: Analysis, finding: Finding) -> List<Step> {
   steps
 }
 
+// Leaves out the steps inside helpers, and those that lead into them. The creation, the fault and a
+// call that doesn't count stay at any depth.
+pub fn shorten(path: [Step]) -> List<Step> {
+  var kept = List<Step>()
+  for index, step in path {
+    is_end = index == 0 or index == path.size - 1
+    if is_end or step.kind == :uncounted or (step.depth == 0 and step.kind != :handover) {
+      kept.push(step)
+    }
+  }
+
+  kept
+}
+
 // Like the other plans, this is told before all that has been planned so far.
-fn Teller.plan_step(edit self, id: VisitId, depth: Int, take text: Text) {
-  @tasks.push(:tell(Step { at: @analyzed.node_of(id).at, depth, text }))
+fn Teller.plan_step(edit self, id: VisitId, depth: Int, kind: StepKind, take text: Text) {
+  @tasks.push(:tell(Step { at: @analyzed.node_of(id).at, depth, kind, text }))
 }
 
 // Plans the object's visits up to `last`, since it was made or was passed to this function.
@@ -58,7 +77,9 @@ fn Teller.plan_arrival(edit self, id: VisitId, depth: Int) {
   analyzed = @analyzed
   arrival = analyzed.visit(id).arrival else panic("a history has only visits with an arrival")
   after = analyzed.object_of(id)
-  if describe(analyzed, arrival, after) is some(text) { @plan_step(arrival.from, depth, text) }
+  if describe(analyzed, arrival, after) is some(text) {
+    @plan_step(arrival.from, depth, if arrival.is_uncounted { :uncounted } else { :other }, text)
+  }
 
   exit = arrival.helper_exit else return
   before = analyzed.visit(arrival.from).object else return @plan_history(exit, depth + 1)
@@ -67,7 +88,7 @@ fn Teller.plan_arrival(edit self, id: VisitId, depth: Int) {
     and before.is_doubted == after.is_doubted
   if not is_uneventful and @told_exits.add(exit) {
     @plan_history(exit, depth + 1)
-    @plan_step(arrival.from, depth, describe_handover(analyzed, arrival.from))
+    @plan_step(arrival.from, depth, :handover, describe_handover(analyzed, arrival.from))
   }
 }
 

@@ -6,9 +6,11 @@ import ./paths
 // Steps inside helpers are indented, up to this many levels.
 const max_indent = 10
 
-pub fn finding(analyzed: Analysis, found: Finding, file_names: [Text]) -> Text {
+pub fn finding(analyzed: Analysis, found: Finding, file_names: [Text], is_short: Bool) -> Text {
   var text = "{found.at.describe(file_names)}: {headline(analyzed, found)}\n"
-  for step in paths.path_to(analyzed, found) {
+  var path = paths.path_to(analyzed, found)
+  if is_short { path = paths.shorten(path) }
+  for step in path {
     indent = "  ".repeat(1 + min(step.depth, max_indent))
     text.add("{indent}{step.at.describe(file_names)}: {step.text}\n")
   }

@@ -38,8 +38,12 @@ echo 'fn finish(f: File) { f.close() }' > helper.client
 expect_exit 0 "$PROGRAM" --summaries file.protocol helper.client
 expect_text out 'f: opened -> closed'
 
+expect_exit 1 "$PROGRAM" bad.client --short file.protocol
+expect_text out 'bad.client:1:13: abandoned resource'
+
 expect_exit 2 "$PROGRAM" missing
 expect_text err 'no such file or folder'
 
 expect_exit 0 "$PROGRAM" --help
 expect_text out usage
+expect_text out '--short '
