@@ -985,3 +985,57 @@ test "a short path still starts at the creation and ends at the fault, inside he
 
   expect_case("--short io.protocol c", client, 1, output)
 }
+
+// Works out the short output from the text of the full one, by the words of README.md.
+fn shorten_text(output: Str) -> Text {
+  var short = ""
+  for line in output.lines() {
+    is_left_out = line.starts_with("    ") or line.contains(": it's passed to ")
+    if not is_left_out or lasting_phrases.any(phrase => line.contains(phrase)) {
+      short.add("{line}\n")
+    }
+  }
+
+  short
+}
+
+const lasting_phrases: List<Text> = ["creates it", "needs state", "doesn't count as finishing it"]
+
+test "--short leaves just those lines out of a random program's output" with scenarios {
+  set_time_limit(120s)
+  var kept_in_helpers = Set<Text>()
+  scenarios.run(main, autostart: false, () => {
+    for seed in 0..200 {
+      style = Style {
+        has_cycles: seed % 2 == 0,
+        is_uniform: seed % 7 > 0,
+        is_tidy: seed % 3 == 0,
+        has_flags: seed >= 100,
+      }
+
+      sample = random_programs.generate(seed, style)
+      names = List.filled_by(sample.texts.size, file => "file{file}")
+      for file, text in sample.texts { scenarios.write_file(names[file], text) }
+      command = if seed % 5 == 0 { "--summaries {names.join(" ")}" } else { names.join(" ") }
+      full = run_command(command)
+      short = run_command("{command} --short")
+      expect short == CommandResult { ..full, stdout: shorten_text(full.stdout) }
+
+      for line in short.stdout.lines().filter(each => each.starts_with("    ")) {
+        kept_in_helpers.extend(lasting_phrases.filter(phrase => line.contains(phrase)))
+      }
+    }
+  })
+
+  expect kept_in_helpers == Set.of(lasting_phrases)
+}
+
+test "a short path keeps its notes" with scenarios {
+  var aliases = "fn main() \{ let a = File.open() let b = File.open()"
+  for n in 0..8 { aliases.add(" let h{n} = a if ? \{ h{n} = b }") }
+  client = each("{aliases} a.close() }", copied_flags(7))
+  scenarios.run(main, autostart: false, files: [("lib", samples.library), ("c", client)], () => {
+    short = run_command("--short lib c")
+    expect short.stdout.contains("so this path may be impossible") and short == run_command("lib c")
+  })
+}

@@ -12,12 +12,14 @@ FILE = """protocol File {
 """
 
 
-def check(name, client, exit_code, last_words, seconds=60):
+def check(name, client, exit_code, last_words, seconds=60, options=()):
     with open(name, "w") as file:
         file.write(FILE + client)
-    run = subprocess.run([os.environ["PROGRAM"], name], capture_output=True, text=True, timeout=seconds)
+    command = [os.environ["PROGRAM"], *options, name]
+    run = subprocess.run(command, capture_output=True, text=True, timeout=seconds)
     assert run.returncode == exit_code, (name, run.returncode, run.stderr)
     assert (run.stdout + run.stderr).endswith(last_words + "\n"), (name, run.stdout[-200:])
+    return run.stdout
 
 
 def each(count, line):
@@ -29,10 +31,13 @@ check("many_functions",
       + each(20000, "fn fN() { let f = File.open() try { while ? { use(f) } } finally { f.close() } }"),
       0, "no problems.")
 
-check("deep_calls",
-      "fn main() { let f = File.open() f0(f) f.read() } fn f50000(f: File) { f.close() }"
-      + each(50000, "fn fN(f: File) { fNEXT(f) }"),
-      1, "1 problem.")
+deep_calls = ("fn main() { let f = File.open() f0(f) f.read() } fn f50000(f: File) { f.close() }"
+              + each(50000, "fn fN(f: File) { fNEXT(f) }"))
+check("deep_calls", deep_calls, 1, "1 problem.")
+
+# Only main's four steps are left of 100,000.
+short = check("deep_calls", deep_calls, 1, "1 problem.", options=["--short"])
+assert sum(line.startswith("  ") for line in short.splitlines()) == 4, short[:1000]
 
 check("many_branches",
       "fn main() { let f = File.open()" + each(20000, "if ? { f.read() } else { let g = f }") + "}",
