@@ -180,6 +180,9 @@ finds. The proofs start at the graph, and are about runs that finish.
   gets a report for every object that a chain of recorded calls hands down to it. An abandoned
   resource stands in for an uncertain cleanup of the same object at the same place. Every report
   comes from a recorded fault.
+- **Short paths** (src/paths.stet). Shortening a path keeps its first and last steps. Between them
+  it keeps, unchanged and in order, just the calls that don't count and the steps outside helpers
+  that aren't an "it's passed to". Telling which step is which is only tested.
 - **The command** (src/main.stet). Every report of a whole walk is written out, and the exit code is
   1 if there are any and 0 if there are none. If reading, parsing or writing gives an error instead,
   it's 2.
@@ -197,6 +200,7 @@ Each stage is proved by itself. No one claim goes from a client's real runs to t
 - That no flag is forgotten within the limit, that a path never needs a value to be both true and
   false without the note, and that a program which passes without its flags passes with them.
 - A report's text, including its path, and the text of `--summaries` and the notes.
+- That `--short` changes nothing but the paths.
 - That the checker ends, and how long it takes (test/large.py). Its own indexes and arithmetic are
   checked at run time, and a slip there would end it with 101.
 
@@ -211,6 +215,7 @@ condition and jump, and methods called on a call's result.
 - Those with flags are also checked with a limit of one or two combinations, so that values are
   forgotten. Nothing may be missed, and a report without the note still needs a real run's path.
 - 150 of them go through the whole command, to check its headlines and its exit code.
+- 200 are run with and without `--short`, and may differ only by the lines that it leaves out.
 - In twenty, a stray character, a lost bracket or a misspelled name is put at each place in turn,
   and has to be refused.
 - With comments and any mix of line endings, they have to be read the same.

@@ -48,15 +48,28 @@ pub fn path_to(analyzed: Analysis, finding: Finding) -> List<Step> {
 // Leaves out the steps inside helpers, and those that lead into them. The creation, the fault and a
 // call that doesn't count stay at any depth.
 pub fn shorten(path: [Step]) -> List<Step> {
-  var kept = List<Step>()
-  for index, step in path {
-    is_end = index == 0 or index == path.size - 1
-    if is_end or step.kind == :uncounted or (step.depth == 0 and step.kind != :handover) {
-      kept.push(step)
-    }
+  // A short path still goes from the creation to the fault.
+  claim result.first() == path.first() and result.last() == path.last()
+  claim if path.size >= 2 {
+    result
+      == [path[0]] + path[1..path.size - 1].filter(step => is_wanted(step)) + [path[path.size - 1]]
   }
 
-  kept
+  if path.size < 2 { return path }
+  between = path[1..path.size - 1].filter(
+    step => step.kind == :uncounted or (step.depth == 0 and step.kind != :handover)
+  )
+
+  [path[0]] + between + [path[path.size - 1]]
+}
+
+// Returns whether a step between a path's two ends belongs in its short form.
+spec fn is_wanted(step: Step) -> Bool {
+  match step.kind {
+    :handover => false
+    :uncounted => true
+    :other => step.depth == 0
+  }
 }
 
 // Like the other plans, this is told before all that has been planned so far.
