@@ -151,8 +151,13 @@ limits, with 32 aliasings and 64 combinations, all along.
 
 ## What's proved, and what's tested
 
-The checker turns the files into diagrams and a graph of steps, walks that graph, and prints what it
-finds. The proofs start at the graph, and are about runs that finish.
+The checker turns the files into diagrams and a graph of steps. It then walks that graph, following
+one object at a time, and prints the faults that it finds. The proofs start at the graph, and are
+about checks that finish. Each stage is proved by itself, and no one claim goes from a client's real
+runs to the output.
+
+Only objects that the given files make are followed. If none reaches a helper's parameter, the calls
+on that parameter aren't checked. A note says so, but the exit code can still be 0.
 
 ### Proved
 
@@ -162,32 +167,33 @@ finds. The proofs start at the graph, and are about runs that finish.
 - **The walk** (src/obligations.stet). Every function is entered, and every object that a reachable
   step makes is followed. Each step is applied to every state that reaches it, and all that comes
   out reaches the next step, on error exits too. Merging paths loses none of them.
-- **Flags.** If a run can take a step from values that the walk has reached, the walk reaches the
-  next step with that run's values, however many flags are forgotten. A helper is told only values
-  that its caller knows, and the caller goes on with each result that it gives. The rule for one
-  test never goes against what's known of its flag, and the rule for merging two paths' flags keeps
-  each value that they agree on. That the walk is no less exact than those rules is only tested.
+- **Flags.** The walk never skips a step that a run's values allow, however many flags it forgets.
+  A helper is told only values that its caller knows, and the caller goes on with each result that
+  it gives. A test never goes against what's known of its flag. Merging two paths within a function
+  keeps each value that they agree on.
 - **Aliases and helpers.** Setting or releasing a variable leaves the other aliases alone. A helper
   is followed for each state that it's given an object in, and its caller goes on from every way
   that it ends, with recursion too.
-- **Ambiguous references.** If one path to a call holds the object, but not by the reference that
-  the call uses, that reference is ambiguous for the other paths, in whatever order they're found.
-  An ambiguous argument is never sure inside the helper. If a call through such a reference finishes
-  the object, the object is also followed as if it hadn't, and every rule here holds for that too.
+- **Ambiguous references.** A call's reference is ambiguous if, on another path to that call, the
+  function has the object only under other names. An ambiguous argument is never sure inside the
+  helper. If a call through such a reference finishes the object, the object is also followed as if
+  it hadn't. Inside a helper, this compares only paths on which the object came in the same state,
+  as the same parameters, and the caller's own names for it don't count. So moving code into a
+  helper can do away with an uncertain cleanup.
 - **Faults.** The walk records each call that's illegal in a state that reaches it, and each step
   that may drop the last reference to an unfinished object of the function's own.
-- **Reports** (src/findings.stet). Each recorded fault gets a report for its place. One in a helper
-  gets a report for every object that a chain of recorded calls hands down to it. An abandoned
-  resource stands in for an uncertain cleanup of the same object at the same place. Every report
-  comes from a recorded fault.
-- **Short paths** (src/paths.stet). Shortening a path keeps its first and last steps. Between them
-  it keeps, unchanged and in order, just the calls that don't count and the steps outside helpers
-  that aren't an "it's passed to". Telling which step is which is only tested.
-- **The command** (src/main.stet). Every report of a whole walk is written out, and the exit code is
-  1 if there are any and 0 if there are none. If reading, parsing or writing gives an error instead,
-  it's 2.
-
-Each stage is proved by itself. No one claim goes from a client's real runs to the output.
+- **Reports** (src/findings.stet). Each recorded fault gets a report for its place, and every report
+  comes from a recorded fault. A fault in a helper is reported for every object that's handed down
+  to it, where objects from the same call count as one. If an object is both abandoned and
+  uncertainly cleaned up at one place, the report of the first covers both.
+- **Short paths** (src/paths.stet). A short path keeps the first and last steps. Between them, it
+  leaves out just the "it's passed to" lines and the steps inside helpers, but never a call that
+  "doesn't count as finishing it". The rest stay unchanged and in order. Telling which step is which
+  is only tested.
+- **The command** (src/main.stet). Every report of one whole walk is written out, and the exit code
+  is 1 if there are any and 0 if there are none. If reading, parsing or writing gives an error
+  instead, it's 2. When the program is checked again with its flags ignored, the choice between the
+  two walks is only tested.
 
 ### Only tested
 
@@ -197,8 +203,11 @@ Each stage is proved by itself. No one claim goes from a client's real runs to t
 - That every file is read to its end, and every mistake in it is noticed.
 - That there are no false reports, beyond the kinds listed above. The walk's proof says what it has
   to find, and would still hold if it found more.
-- That no flag is forgotten within the limit, that a path never needs a value to be both true and
-  false without the note, and that a program which passes without its flags passes with them.
+- Which flags are forgotten: none within the limit, and past it, none that goes with the object's
+  state and names. The second is known to fail for values that are passed to a helper, which can add
+  a false report (see REVIEWS.md).
+- That a path never needs a value to be both true and false without the note, and that a program
+  which passes without its flags passes with them.
 - A report's text, including its path, and the text of `--summaries` and the notes.
 - That `--short` changes nothing but the paths.
 - That the checker ends, and how long it takes (test/large.py). Its own indexes and arithmetic are
