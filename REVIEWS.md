@@ -101,3 +101,111 @@ Two more correct programs fail in the same way, and have the same right answer:
            if ? { walk(c, d, e, f, g, h, a, out, p or ?, q or ?, r or ?, s or ?, t or ?, u or ?) }
            if ? { walk(d, e, f, g, h, a, b, out, p or ?, q or ?, r or ?, s or ?, t or ?, u or ?) }
          }
+
+## 2027-01-07, at a7ee53e
+
+Two bugs: one mistake in a client can cost minutes, and the order of an `if`'s arms can change the
+exit code. No missed illegal call or abandoned object, and no panic, was found. The bug of the review
+above is still open, since no code has changed.
+
+### What was tried
+This review looked where the one above didn't.
+
+- 60,000 random programs, each against itself with its functions shuffled and the arms of its `if`s
+  swapped. A third of them were made to close objects through aliases in helpers. Three gave
+  different reports, all like bug 2. Each uncertain cleanup's path had its "doesn't count" line.
+- Layers of helpers that hand 3 to 20 options down, with and without a mistake at the bottom.
+- Protocols with up to 256 states, used in loops, helpers and recursion.
+- One function with 50 objects, six flags and 1,000 conditions, which took three seconds and 750 MB.
+- Replacing an object in a loop, code that no run reaches, a linked file, columns after non-ASCII
+  text, misspelled options, and blocks and method arguments nested to the limit together.
+
+The examples use the protocol `F` of the review above.
+
+### Bug 1: one misplaced `close` turns a second's check into minutes
+
+`python3 gen.py 50 8 close` writes a client of 53 lines. It has 50 helpers that hand eight options
+down, without recursion or aliases, and the last helper may close the file.
+
+    import sys
+    n, k, last = int(sys.argv[1]), int(sys.argv[2]), sys.argv[3]
+    ps = ", ".join(f"p{i}" for i in range(k))
+    print("protocol F { new open -> o  state o { read -> o  close -> c }  final state c }")
+    print(f"fn main({ps}) {{ let f = F.open() h0(f, {ps}) f.close() }}")
+    for i in range(n):
+        calls = [f"if p{(3*i+j) % k} {{ h{min(n, i+1+j)}(f, {ps}) }}" for j in range(3)]
+        print(f"fn h{i}(f: F, {ps}) {{", *calls, "f.read() }")
+    print(f"fn h{n}(f: F, {ps}) {{ if ? {{ f.{last}() }} }}")
+
+**Right answer:** its 52 illegal calls, within seconds. The same client takes a second when it's
+correct, and with six options the same 52 reports take less. The language has no records, so this is
+how a client passes its settings around. README.md says that 200 flags in a function usually take
+well under a second, and names no such cost.
+
+**What it did:** it gave the 52 reports after about a minute, and took over eight with 100 helpers.
+`--short` is no faster. The times with a * were taken while other checks ran, which can double them.
+
+| Helpers | Options | Correct (`read`) | With the mistake (`close`) |
+|-|-|-|-|
+| 50 | 6 | | 0.1 s |
+| 50 | 8 | 0.9 s | 56 s |
+| 100 | 6 | | 0.6 s * |
+| 100 | 8 | 3.4 s * | 502 s * |
+
+A less regular client, with 30 helpers, 16 options and `try`/`finally`, went from 6 s * to 178 s *.
+
+### Bug 2: swapping the arms of `if ?` changes the verdict on another function
+
+    fn first() {
+      let x = F.open() let y = F.open() y.close()
+      let r: F
+      if ? { r = y } else { r = x }
+      close_one(r, F.open(), false)
+      x.close()
+    }
+    fn second() { let x = F.open() let y = F.open() y.close() close_one(x, y, true) }
+    fn close_one(p: F, q: F, k) { let r = q if k { r = p } r.close() }
+
+**Right answer:** the same as with `if ? { r = x } else { r = y }` on line 4, since `?` may go either
+way and the two programs have the same runs. By NOTES.md, that's an uncertain cleanup of `x` in
+`second`, and exit code 1. Both callers pass an open object as `p`, one with `true` and one with
+`false`, so the helper's `r` "is ambiguous for both".
+
+**What it did:** as written, no problems and exit code 0. With the arms swapped, exit code 1 and
+`8:81: uncertain cleanup`, in `second`, whose path doesn't touch `first`. Every run does close every
+object, so no leak was hidden.
+
+### For the owner to decide
+1. **Replacing an object in a loop fails if the new one can come from two calls.** This gets two
+   uncertain cleanups, with no note, though `log` and `next` are never the same object at the close:
+
+       fn main() {
+         let log = F.open()
+         while ? {
+           let next: F
+           if ? { next = F.open("a") } else { next = F.open("b") }
+           log.close()
+           log = next
+         }
+         log.close()
+       }
+
+   It passes if the `if` is moved into a helper that returns the new object. It follows from the
+   rule in NOTES.md that objects from the same call are the same one: last turn's object is taken
+   for this turn's. But NOTES.md also says that a variable which gets a new object in each branch
+   isn't ambiguous, and this is an ordinary way to rotate a log or to reconnect.
+2. **Code that no run reaches is passed without a word.** A line break after `return` is enough. If
+   `f` is closed, this gets "no problems" and no note, since the call is a statement of its own:
+
+       fn again(f: F) {
+         return
+           f.read()
+       }
+
+   NOTES.md gives the rule on line breaks. What follows a call of a helper that never ends goes
+   unchecked in the same way.
+3. **Two more costs that README.md doesn't name,** both on correct programs.
+   - Options that are handed down use much memory: `gen.py 100 20 read` took 20 seconds and 4.7 GB.
+   - A protocol with many states is slow in recursion. With `up` and `down` moving along a chain of
+     256 states, `fn work(w: W) { while ? { w.up() work(w) w.down() } }` took 115 s *. With 128
+     states it took 4 seconds, and with 64, no time.
