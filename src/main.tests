@@ -1039,3 +1039,36 @@ test "a short path keeps its notes" with scenarios {
     expect short.stdout.contains("so this path may be impossible") and short == run_command("lib c")
   })
 }
+
+// The tests from here on are the cases that came with the report of five faults.
+test "an ambiguous argument's flag counts for the other callers, in either order" with scenarios {
+  client = `
+    fn first() {
+      let x = F.open() let y = F.open() y.close()
+      let r: F
+      if ? { r = y } else { r = x }
+      close_one(r, F.open(), false)
+      x.close()
+    }
+    fn second() { let x = F.open() let y = F.open() y.close() close_one(x, y, true) }
+    fn close_one(p: F, q: F, k) { let r = q if k { r = p } r.close() }
+    `
+
+  output = """
+    arms.client:8:81: uncertain cleanup: the F is finished only through an ambiguous reference
+      arms.client:8:25: `F.open()` creates it in state o
+      arms.client:8:19: `x` now refers to it
+      arms.client:8:59: it's passed to `close_one()` as `p`
+        arms.client:9:44: this condition is true
+        arms.client:9:48: `r` now refers to it
+        arms.client:9:58: `r.close()` doesn't count as finishing it, since the reference could mean another object
+      arms.client:8:59: `close_one()` leaves it in state o
+      arms.client:8:81: `second` returns, and nothing refers to it any more
+
+    Checked 3 functions, and found 1 problem.
+    """
+
+  arms = each("\{ r = y } else \{ r = x }", "\{ r = x } else \{ r = y }")
+  swapped = client.replace("\{ r = y } else \{ r = x }", arms)
+  expect_case("f.protocol arms.client", swapped, 1, output)
+}
