@@ -23,6 +23,8 @@
    impossible.
 9. A program that passes when its flags aren't followed also passes when they are.
 10. `--short` changes neither which problems are reported, nor their order, nor the exit code.
+11. Within the limits on flags and aliases, reordering functions or swapping the arms of an `if ?`
+    never changes which problems are found.
 
 ## Other rules
 - The checker has two small languages of its own, for protocols and for clients. Objects are held
@@ -57,7 +59,7 @@
 - A path that the flags rule out makes nothing ambiguous. Paths that differ in a flag are compared
   like any others, at a call that both reach, inside a helper too.
 - If one caller passes `true` and another `false`, a helper's reference that depends on that flag is
-  ambiguous for both.
+  ambiguous for both, whether or not their own arguments are ambiguous.
 - Objects on two paths are the same one if a function got them from the same call, where the latest
   is told apart from the older ones, which count as one. In a helper, it's the one that was passed
   in the same state, as the same parameters. A helper doesn't know that its caller still holds a

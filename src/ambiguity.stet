@@ -3,7 +3,8 @@ part of analysis
 
 // One reference in one call of the source, as it's met by the objects of one origin. The call is
 // named by its original node, so the paths through every copy of a `finally` block are compared.
-// So are those of all the summaries in a family, whatever values they were passed.
+// So are those of all the summaries in a family, whatever values they were passed, and whether or
+// not their arguments were ambiguous.
 data Use { family: FamilyId, call: NodeId, origin: Origin, slot: flow.Slot }
 
 fn Analysis.use_of(self, id: VisitId, origin: Origin, slot: flow.Slot) -> Use {

@@ -30,9 +30,16 @@ pub data Exit {
   result: Bool? = none,  // The plain value that's returned, unless it may be either.
 }
 
-// The summaries of a function that are given the same object, or none, and differ only in their
-// inputs, are a family. This is its position among all of them.
+// The summaries of a function that are given the same object, or none, are a family. They differ
+// only in their inputs, and in which arguments were ambiguous. This is its position among all.
 type FamilyId = Int
+
+// An argument may be taken to be sure before it's found to be ambiguous, by the order of the walk.
+// So that mustn't decide whose paths are compared.
+fn Entry.family_key(self) -> (FunctionId, Given?) {
+  given = @given else return (@function, none)
+  (@function, Given { ..given, parameters: given.parameters.without_ambiguity() })
+}
 
 pub data Summary {
   family: FamilyId,
@@ -41,7 +48,7 @@ pub data Summary {
 }
 
 // The calls that have given a helper an object, in one state, as several parameters at once.
-data Crowd { size: Int = 0, merged: Holders }
+data Crowd { followed: Set<Holders> = Set(), merged: Holders }
 
 // The values that one call has passed, over all the summaries of its own function.
 data InputCrowd { exact: Set<Inputs> = Set(), shared: Inputs, is_full: Bool = false }
@@ -71,7 +78,7 @@ fn Analysis.summary_for(edit self, entry: Entry) -> SummaryId {
 
   if @summary_ids.get(entry) is some(known) { return known }
   summary = @summaries.size
-  family = @families.get_or_insert((entry.function, entry.given), @families.size)
+  family = @families.get_or_insert(entry.family_key(), @families.size)
   @summaries.push(Summary { family })
   @summary_ids[entry] = summary
   node = @graph.functions[entry.function].entry
@@ -285,15 +292,16 @@ fn Analysis.merge_if_crowded(
 ) -> Holders {
   claim @extends(old self) and result.covers(parameters)
 
-  given = Given { protocol: object.protocol, state: object.state, parameters }
-  if parameters.count() == 1 or @families.has((function, given)) { return parameters }
+  if parameters.count() == 1 { return parameters }
   edit crowd =
     @crowds.get_or_insert((function, object.protocol, object.state), Crowd { merged: parameters })
-  crowd.size += 1
+  if crowd.followed.has(parameters) { return parameters }
   crowd.merged.merge(parameters)
 
   // Different objects and callers share a crowd, so it needs more room than one object's aliases.
-  if crowd.size > @work.max_aliasings.pow(2) { crowd.merged } else { parameters }
+  chosen = if crowd.followed.size < @work.max_aliasings.pow(2) { parameters } else { crowd.merged }
+  crowd.followed.add(chosen)
+  chosen
 }
 
 // Returns which of a helper's parameters refer to the object.

@@ -85,6 +85,17 @@ pub fn Holders.release(edit self, first: Slot) {
   @holds.retain(hold => hold.slot < first)
 }
 
+// Returns just which slots refer to the object, whatever their arguments could mean to a caller.
+pub fn Holders.without_ambiguity(self) -> Holders {
+  claim every slot: Slot {
+    result.link(slot) == if @link(slot).refers() { :yes } else { @link(slot) }
+  }
+
+  Holders {
+    holds: @holds.map(hold => if hold.link.refers() { Hold { ..hold, link: :yes } } else { hold }),
+  }
+}
+
 // Returns whether following these holders makes it needless to follow the others.
 pub fn Holders.covers(self, other: Holders) -> Bool {
   claim result == every slot: Slot { @link(slot) == :maybe or @link(slot) == other.link(slot) }

@@ -369,7 +369,7 @@ spec fn Analysis.resumes(
 pub spec fn Analysis.is_entered(self, entry: Entry, summary: SummaryId) -> Bool {
   function = @graph.functions.get(entry.function) else return false
   family = @family_of(summary) else return false
-  @families.get((entry.function, entry.given)) == family and every truths: Truths {
+  @families.get(entry.family_key()) == family and every truths: Truths {
     if flags.list_allows(entry.inputs, truths) {
       @work.reaches(summary, function.entry, passed_object(entry), truths)
     }
