@@ -1072,3 +1072,63 @@ test "an ambiguous argument's flag counts for the other callers, in either order
   swapped = client.replace("\{ r = y } else \{ r = x }", arms)
   expect_case("f.protocol arms.client", swapped, 1, output)
 }
+
+test "a log may be rotated, though either of two calls opens the next" with scenarios {
+  client = `
+    fn main() {
+      let log = F.open()
+      while ? {
+        let next: F
+        if ? { next = F.open("a") } else { next = F.open("b") }
+        log.close()
+        log = next
+      }
+      log.close()
+    }
+    `
+
+  output = "Checked 1 function, and found no problems."
+
+  expect_case("f.protocol rotate.client", client, 0, output)
+}
+
+test "a reference that may mean the old log or the new one is ambiguous" with scenarios {
+  client = `
+    fn main() {
+      let log = F.open()
+      while ? {
+        let next = F.open()
+        let one = log
+        if ? { one = next next = log }
+        one.close()
+        log = next
+      }
+      log.close()
+    }
+    `
+
+  output = """
+    either.client:9:3: uncertain cleanup: the F is finished only through an ambiguous reference
+      either.client:2:15: `F.open()` creates it in state o
+      either.client:2:7: `log` now refers to it
+      either.client:3:9: this condition is true
+      either.client:5:9: `one` now refers to it
+      either.client:6:8: this condition is false
+      either.client:7:9: `one.close()` doesn't count as finishing it, since the reference could mean another object
+      either.client:8:5: `log` no longer refers to it
+      either.client:9:3: the last variable that refers to it goes out of scope
+
+    either.client:9:3: uncertain cleanup: the F is finished only through an ambiguous reference
+      either.client:4:18: `F.open()` creates it in state o
+      either.client:4:9: `next` now refers to it
+      either.client:6:8: this condition is true
+      either.client:6:12: `one` now refers to it
+      either.client:6:23: `next` no longer refers to it
+      either.client:7:9: `one.close()` doesn't count as finishing it, since the reference could mean another object
+      either.client:9:3: the last variable that refers to it goes out of scope
+
+    Checked 1 function, and found 2 problems.
+    """
+
+  expect_case("f.protocol either.client", client, 1, output)
+}
