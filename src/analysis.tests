@@ -108,6 +108,55 @@ test "objects that one line makes in a loop are told apart" {
     == "2 abandoned from 1, 2 abandoned from 2"
 }
 
+// Returns one of the ways to give a variable a new file.
+fn renewal(name: Str) -> Text {
+  each(
+    "{name} = File.open()",
+    "if ? \{ {name} = File.open() } else \{ {name} = File.open() }",
+    "if ? \{ {name} = make() } else if ? \{ {name} = File.open() } else \{ {name} = make() }",
+    "try \{ {name} = File.try_open() } catch \{ {name} = same(File.open()) }",
+    "{name} = File.open() if ? \{ {name}.close() {name} = File.open() }",
+    "while true \{ if ? \{ {name} = make() break } if ? \{ {name} = make() break } }",
+  )
+}
+
+const file_makers = `fn make() -> File { return File.open() } fn same(f: File) -> File { return f }`
+
+test "an earlier turn's object isn't taken for this turn's, however many calls may make them" {
+  renew = renewal("next")
+  rotate = "let next: File {renew} log.close() log = next"
+  rotation = each(
+    "while ? \{ {rotate} }",
+    "while ? \{ if ? \{ continue } {rotate} if ? \{ break } }",
+    "while ? \{ while ? \{ {rotate} } }",
+    "while ? \{ let next: File {renew} while ? \{ log.read() } log.close() log = next }",
+    "while ? \{ let next: File try \{ if ? \{ continue } } finally \{ {renew} log.close() log = next } }",
+    "try \{ if ? \{ throw } } catch \{} finally \{ while ? \{ {rotate} } }",
+    "let next = log while ? \{ let old = log {renew} log = next same(old).close() }",
+    "let next = log while ? \{ let p = ? if p \{ {renew} } log.close() if not p \{ {renew} } log = next }",
+    "let next = File.open() while ? \{ log.close() log = next {renew} } next.close()",
+    "let next: File while true \{ {renew} if ? \{ break } log.close() log = next } next.close()",
+  )
+
+  expect check_with("let log = File.open() {rotation} log.close()", file_makers) == ""
+}
+
+test "a reference that may mean either of a loop's objects is ambiguous for each, in it or after it" {
+  renew = "a.close() b.close() \n {renewal("a")} \n b = File.open() \n"
+  swap = "let t = a a = b b = t"
+  body = each(
+    "{renew} if ? \{ {swap} }",
+    "if ? \{ {swap} } {renew}",
+    "{renew} if ? \{ break } {swap}",
+    "if ? \{ {swap} break } {renew}",
+    "File.open().close() if ? \{ {swap} break } {renew}",
+    "{renew} while ? \{ {swap} }",
+  )
+
+  found = check_with("{two_files} while ? \{ {body} } a.close() b.close()", file_makers)
+  expect found.contains("uncertain_cleanup from 2") and found.contains("uncertain_cleanup from 3")
+}
+
 test "a jump past the cleanup abandons the object at the jump" {
   jump = each("break", "continue", "return", "throw")
   expect check_main("while ? \{ let f = File.open() if ? \{ \n {jump} } \n f.close() }")
