@@ -65,6 +65,10 @@
   in the same state, as the same parameters. A helper doesn't know that its caller still holds a
   parameter that it has overwritten. So moving code into a helper can do away with an uncertain
   cleanup, though only if every path does close the object.
+- Inside a loop, an object that an earlier turn made is never the same one as this turn's. Once the
+  loop is left, the turn no longer counts.
+- An object also stops being the latest, in the loop and after it, when a later turn makes another
+  call that gives an object for a variable of the same name, as in two arms that each set `next`.
 - A call is "closing" if it takes an object from a state that isn't final to one that is. Any other
   call through an ambiguous reference counts on the paths where it means the object.
 - Closing through an ambiguous reference is an uncertain cleanup, even if every path does close the

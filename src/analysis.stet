@@ -9,6 +9,7 @@
 // too. It's followed again for each choice of the values that it's passed. The ways that it ends
 // are its summary, which all callers share.
 import bitset { BitSet }
+import ./ages { Age }
 import ./flags { Flags, Truths }
 import ./flow { Graph, Node, NodeId }
 import ./holders { Holders, Link }
@@ -96,15 +97,13 @@ fn Analysis.advance(
     and @arrives_with(visit, @graph.nodes[visit.node], arrival.ending, old object, returned)
 
   node = @graph.nodes[@visit(arrival.from).node]
-  is_new = @visit(arrival.from).object is none
-  if edit object is some(old_one)
-      and not is_new
-      and old_one.origin == :local(node.original, false) {
-    old_one.origin = :local(node.original, true)
-  }
-
   edge = node.edges.first_where(each => each.ending == arrival.ending) else {
     panic("a node has an edge for each way that it can end")
+  }
+
+  is_new = @visit(arrival.from).object is none
+  if edit object is some(held) and not is_new and held.origin is :local(maker, age) {
+    held.origin = :local(maker, age.after(@graph.nodes[maker], node, @graph.nodes[edge.target]))
   }
 
   var known = rules.flags_after(
@@ -206,7 +205,7 @@ fn Analysis.step_without_object(edit self, id: VisitId) {
 
 fn Analysis.new_object(self, id: VisitId, protocol_id: ProtocolId, state: StateId) -> Object {
   Object {
-    origin: :local(@node_of(id).original, false),
+    origin: :local(@node_of(id).original, Age {}),
     protocol: protocol_id,
     state,
     holders: Holders.nobody(),

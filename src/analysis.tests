@@ -134,7 +134,7 @@ test "an earlier turn's object isn't taken for this turn's, however many calls m
     "try \{ if ? \{ throw } } catch \{} finally \{ while ? \{ {rotate} } }",
     "let next = log while ? \{ let old = log {renew} log = next same(old).close() }",
     "let next = log while ? \{ let p = ? if p \{ {renew} } log.close() if not p \{ {renew} } log = next }",
-    "let next = File.open() while ? \{ log.close() log = next {renew} } next.close()",
+    "let next = log let p = false while ? \{ if p \{ log.close() log = next } p = true {renew} } if p \{ next.close() }",
     "let next: File while true \{ {renew} if ? \{ break } log.close() log = next } next.close()",
   )
 

@@ -44,21 +44,21 @@ fn Builder.choose(edit self, arms: [syntax.Guarded], otherwise: syntax.Block?) {
 fn Builder.repeat(edit self, at: Location, guarded: syntax.Guarded) {
   scope = @open_scope()
   head = @nodes.size
+  @loops.push(@originals.get_or_insert(at, head))
   @emit(:start, at)
   fork = @condition(guarded.condition, is_shown: true)
   @frontier = fork.if_true
-  @loop_depth += 1
   @block(guarded.body)
-  @loop_depth -= 1
   continued = @receive(:repeat_loop, scope)
   @frontier.join(continued)
   @connect(head)
+  _ = @loops.pop()
   @frontier = @receive(:leave_loop, scope)
   @frontier.join(fork.if_false)
 }
 
 fn Builder.jump(edit self, at: Location, kind: JumpKind, value: syntax.Expression?) {
-  if kind is :leave_loop | :repeat_loop and @loop_depth == 0 {
+  if kind is :leave_loop | :repeat_loop and @loops.is_empty() {
     fail source.error(at, "`{kind.keyword}` has to be inside a loop")
   }
 

@@ -22,6 +22,9 @@ pub fn Source.as_flag(self) -> Flag? {
 // A position in the graph's list of nodes. Only a loop's edge leads to an earlier node.
 pub type NodeId = Int
 
+// Names a loop by its first node. All its copies in `finally` blocks have the same name.
+pub type LoopId = NodeId
+
 pub type Operation =
   | start  // Of a function or a loop.
   | jump
@@ -64,8 +67,15 @@ pub data Node {
   // A call in a `finally` block has a node for each way into the block, and this is the first of
   // them. Any other node is its own original.
   original: NodeId,
+  loops: List<LoopId> = [],  // Those that it's in, outermost first.
+  made_for: Text = "",  // For a call that gives an object, the variable that its statement sets.
   edges: List<Edge> = [],
   live: BitSet = BitSet(),  // The flags whose values, before this node runs, are still to be read.
+}
+
+// Returns the loop whose turns begin at this node.
+pub fn Node.starts_turn(self) -> LoopId? {
+  if @operation is :start { @loops.last() } else { none }
 }
 
 // Only the parameters that are objects are listed.

@@ -32,13 +32,13 @@ data Scope { slots: Int, flags: Int, variables: Int, jumps: Int }
 type Builder {
   program: read Program,
   nodes: List<Node> = [],
-  first_calls: Map<Location, NodeId> = Map(),
+  originals: Map<Location, NodeId> = Map(),
   frontier: Frontier = Frontier {},
   jumps: List<Jump> = [],
   variables: Map<Text, Value> = Map(),  // Those in scope, oldest first.
   slot_count: Int = 0,
   flag_count: Int = 0,
-  loop_depth: Int = 0,
+  loops: List<flow.LoopId> = [],
   result_type: ProtocolId? = none,
 }
 
@@ -106,8 +106,8 @@ fn Builder.emit(
   if not @frontier.is_reached() { return }
   node = @nodes.size
   is_call = operation is :create(_) | :method(_) | :helper(_)
-  original = if is_call { @first_calls.get_or_insert(at, node) } else { node }
-  @nodes.push(Node { operation, at, text, original })
+  original = if is_call { @originals.get_or_insert(at, node) } else { node }
+  @nodes.push(Node { operation, at, text, original, loops: @loops })
   @connect(node)
   for ending in endings {
     end = LooseEnd { node, ending }
@@ -183,7 +183,9 @@ fn Builder.declare(edit self, name: Name, expression: syntax.Expression) {
   slot = @slot_count
   @slot_count += 1
   scope = @open_scope()
+  first = @nodes.size
   value = @expression(expression)
+  @mark_makers(first, name)
   variable: Value = if value is :object(reference) {
     :object(Reference { ..reference, slot })
   } else {
@@ -229,10 +231,21 @@ fn Builder.declared_type(self, name: Name?) -> ProtocolId? { @protocol_named(try
 fn Builder.assign(edit self, name: Name, expression: syntax.Expression) {
   target = @variable(name)
   scope = @open_scope()
+  first = @nodes.size
   value = @expression_of_type(expression, target.protocol())
+  @mark_makers(first, name)
   @store(target, value, name.at, name.text)
   if target is :object(to) { @frontier.unset.retain(slot => slot != to.slot) }
   @close_scope(scope, :end_of_statement, name.at)
+}
+
+// The nodes from `first` on work out a value for this variable.
+fn Builder.mark_makers(edit self, first: NodeId, variable: Name) {
+  for edit node in @nodes[first..] {
+    if node.operation is :create(_) | :helper(flow.HelperCall { returned: some(_), .. }) {
+      node.made_for = variable.text
+    }
+  }
 }
 
 fn Builder.store(edit self, variable: Value, value: Value, at: Location, text: Str = "") {

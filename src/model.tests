@@ -30,13 +30,24 @@ data Thing {
   protocol: Int,
   state: Int,
   origin: Location?,
+  birth: Birth = Birth {},
   is_older: Bool = false,  // The call at its origin has run again since.
+  // A later turn of a loop that made it has had a call for its variable.
+  is_replaced: Bool = false,
   // The states that it would be in if some ambiguous calls that finished it hadn't counted.
   doubts: List<Int> = [],
 }
 
+// A turn of a loop. `entry` tells apart the times that a run enters one.
+data Turn { at: Location, entry: Int, number: Int }
+
+// What a function was doing when it got an object. The turns have the outermost loop first.
+data Birth { variable: Text? = none, turns: List<Turn> = [] }
+
 // What makes objects of different runs the same one, to the function that has them.
-type Identity = own(origin: Location, is_older: Bool) | passed(state: Int, names: List<Text>)
+type Identity =
+  | own(origin: Location, is_older: Bool, is_replaced: Bool, earlier_turn_of: Location?)
+  | passed(state: Int, names: List<Text>)
 
 // A call's receiver or argument, as it concerns one object.
 data Use { at: Location, position: Int, identity: Identity }
@@ -57,6 +68,7 @@ data Frame {
   base: Int = 0,
   passed: Map<Int, Identity> = Map(),
   flags: Map<Text, Datum> = Map(),
+  doing: Birth = Birth {},
 }
 
 // A jump or an error that's on its way out.
@@ -76,6 +88,7 @@ type Machine {
   choices: List<Choice>,
   choices_made: Int = 0,
   steps: Int = 0,
+  loop_count: Int = 0,
   frame: Frame = Frame {},
   things: List<Thing> = [],
   stack: List<Reference> = [],
@@ -180,8 +193,18 @@ fn Machine.let_go(edit self, size: Int, at: Location, kept: Reference? = none) {
 }
 
 fn Machine.identity(self, object: Int) -> Identity? {
-  origin = try @things[object].origin
-  @frame.passed.get(object) else Identity.own(origin, @things[object].is_older)
+  thing = @things[object]
+  origin = try thing.origin
+  is_replaced = thing.is_replaced and not thing.is_older
+  @frame.passed.get(object)
+    else Identity.own(origin, thing.is_older, is_replaced, @earlier_turn_of(thing))
+}
+
+// Returns the outermost loop that's still under way, and made the object on an earlier turn.
+fn Machine.earlier_turn_of(self, thing: Thing) -> Location? {
+  @frame.doing.turns.first_where(now => thing.birth.turns.any(then => {
+    then.entry == now.entry and then.number != now.number
+  }))?.at
 }
 
 // Records that a call's reference means none of the other objects that the function holds. Returns
@@ -197,11 +220,16 @@ fn Machine.use(edit self, at: Location, position: Int, reference: Reference) -> 
   reference.passed_by + [Use { at, position, identity }]
 }
 
-// The call at `at` has run again, so what the function got from it before is older now.
-fn Machine.age(edit self, at: Location, thing_count: Int) {
+// The call at `at` has run again, so what the function got from it before is older now. If it gives
+// an object, it also replaces those that earlier turns made for the same variable.
+fn Machine.age(edit self, at: Location, thing_count: Int, gives_object: Bool) {
+  variable = if gives_object { copy @frame.doing.variable } else { none }
   for id in 0..thing_count {
     is_own = not @frame.passed.has(id) and @stack[@frame.base..].any(each => each.object == id)
-    if is_own and @things[id].origin == at { @things[id].is_older = true }
+    if not is_own { continue }
+    if @things[id].origin == at { @things[id].is_older = true }
+    is_rival = variable is not none and @things[id].birth.variable == variable
+    if is_rival and @earlier_turn_of(@things[id]) is not none { @things[id].is_replaced = true }
   }
 }
 
@@ -245,6 +273,11 @@ fn Machine.block(edit self, block: Block) {
 
 fn Machine.statement(edit self, statement: Statement) fails Signal | CutShort {
   (size, at) = (@stack.size, statement.at)
+  @frame.doing.variable = match statement.action {
+    :declare(name, _) | :assign(name, _) => name
+    else => none
+  }
+
   match statement.action {
     :declare(name, value) => match @evaluate(value) {
       :object(reference) => {
@@ -274,11 +307,13 @@ fn Machine.statement(edit self, statement: Statement) fails Signal | CutShort {
     } else if otherwise is some(block) {
       @block(block)
     }
-    :repeat(condition, body) => while @test(condition) {
-      @spend_step()
-      signal = @signal_from(body) else continue
-      if signal.jump == :leave_loop { break }
-      if signal.jump != :repeat_loop { fail signal }
+    :repeat(condition, body) => {
+      @frame.doing.turns.push(Turn { at, entry: @loop_count, number: 0 })
+      @loop_count += 1
+      var escape: Signal? = none
+      @repeat(condition, body) catch Signal(signal) { escape = signal }
+      _ = @frame.doing.turns.pop()
+      if escape is some(signal) { fail signal }
     }
     :attempt(body, handler, cleanup) => @attempt(body, handler, cleanup)
     :jump(jump, value) => {
@@ -288,6 +323,17 @@ fn Machine.statement(edit self, statement: Statement) fails Signal | CutShort {
         :plain(datum) | :answer(datum) => fail Signal { jump, at, result: datum }
       }
     }
+  }
+}
+
+fn Machine.repeat(edit self, condition: Condition, body: Block) fails Signal | CutShort {
+  while @test(condition) {
+    @spend_step()
+    signal = @signal_from(body)
+    if signal?.jump == :leave_loop { break }
+    if signal is some(leaving) and leaving.jump != :repeat_loop { fail leaving }
+    @frame.doing.turns[@frame.doing.turns.size - 1].number += 1
+    @frame.doing.variable = none
   }
 }
 
@@ -371,10 +417,10 @@ fn Machine.evaluate(edit self, value: Expression) -> Value fails Signal | CutSho
     }
     :condition(condition) => :plain(@new_datum(@test(condition, is_shown: false)))
     :make(at, protocol, can_throw) => {
-      @age(at, @things.size)
+      @age(at, @things.size, gives_object: true)
       if can_throw and @choose(2) == 1 { fail Signal { jump: :throw, at } }
       state = if can_throw { @sample.diagrams[protocol].second_start } else { 0 }
-      @things.push(Thing { protocol, state, origin: at })
+      @things.push(Thing { protocol, state, origin: at, birth: @frame.doing })
       @note(at, @things.size - 1, "s{state}")
       @hold(Reference { object: @things.size - 1 })
     }
@@ -404,14 +450,14 @@ fn Machine.call_helper(edit self, at: Location, function: Int, arguments: [Expre
 
   for position, edit reference in passed { reference.passed_by = @use(at, position, reference) }
   first_made_inside = @things.size
-  @age(at, first_made_inside)
+  @age(at, first_made_inside, @sample.functions[function].signature.result is not none)
   returned = @call(function, passed, flags) catch Signal(_) { fail Signal { jump: :throw, at } }
   :object(found) = returned else return returned
   var reference = copy found
   _ = reference.passed_by.pop()
   if reference.object >= first_made_inside {
-    @things[reference.object].origin = at
-    @things[reference.object].is_older = false
+    edit made = @things[reference.object]
+    made = Thing { ..made, origin: at, birth: @frame.doing, is_older: false, is_replaced: false }
   }
 
   @hold(reference)

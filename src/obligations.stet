@@ -63,7 +63,12 @@ spec fn Analysis.arrives_with(
   every before: Truths, after: Truths {
     if visit.flags.allows(before)
         and rules.can_step(node.operation, ending, returned, before, after) {
-      @work.reaches(visit.summary, edge.target, aged(visit, node, object), after)
+      @work.reaches(
+        visit.summary,
+        edge.target,
+        aged(@graph, visit, node, edge.target, object),
+        after,
+      )
     }
   }
 }
@@ -73,12 +78,26 @@ spec fn Analysis.arrives(self, visit: Visit, node: Node, ending: Ending, object:
   @arrives_with(visit, node, ending, object, none)
 }
 
-spec fn aged(visit: Visit, node: Node, object: Object?) -> Object? {
-  if object is some(it) and visit.object is not none and it.origin == :local(node.original, false) {
-    return Object { ..it, origin: :local(node.original, true) }
+// An object ages when its call or a rival runs again, and when a loop that made it comes round.
+spec fn aged(graph: Graph, visit: Visit, node: Node, to: NodeId, object: Object?) -> Object? {
+  opaque
+  (some(it), some(_)) = (object, visit.object) else return object
+  :local(made, age) = it.origin else return object
+  (some(maker), some(target)) = (graph.nodes.get(made), graph.nodes.get(to)) else return object
+  is_rival = not node.made_for.is_empty() and node.made_for == maker.made_for
+  succession: ages.Succession = match (age.succession, age.turned) {
+    _ if node.original == maker.original => :older
+    (:latest, some(_)) if is_rival => :replaced
+    else => age.succession
   }
 
-  object
+  turned: flow.LoopId? = match (age.turned, target.operation, target.loops.last()) {
+    (some(id), _, _) if target.loops.has(id) => id
+    (_, :start, some(id)) if maker.loops.has(id) => id
+    else => none
+  }
+
+  Object { ..it, origin: :local(made, Age { succession, turned }) }
 }
 
 spec fn Analysis.passes_on(self, visit: Visit, node: Node) -> Bool {
@@ -86,7 +105,7 @@ spec fn Analysis.passes_on(self, visit: Visit, node: Node) -> Bool {
 }
 
 spec fn made_at(node: Node, protocol_id: ProtocolId, state: StateId, held_by: Holders) -> Object {
-  Object { origin: :local(node.original, false), protocol: protocol_id, state, holders: held_by }
+  Object { origin: :local(node.original, Age {}), protocol: protocol_id, state, holders: held_by }
 }
 
 // Every object that a reachable node can make, or get from a helper, is followed from there.

@@ -1,4 +1,5 @@
 // The visits that objects pay to nodes, and which of them have yet to be stepped.
+import ./ages { Age }
 import ./flags { Flags, Truths }
 import ./flow { NodeId }
 import ./holders { Holders }
@@ -12,9 +13,8 @@ pub type SummaryId = Int
 pub type VisitId = Int
 
 // Where the current function got an object: from its caller, who goes on holding it, or from a
-// call of its own to a constructor or a helper, which is named by its original node. It's older if
-// that call has run again since.
-pub type Origin = passed | local(NodeId, is_older: Bool)
+// call of its own to a constructor or a helper, which is named by its original node.
+pub type Origin = passed | local(NodeId, Age)
 
 pub data Object {
   origin: Origin,
