@@ -99,6 +99,23 @@ check("flags_across_helpers",
       + f"fn f100(f: File, {flags}) {{" + each(200, "if pN { f.read() }") + "if p199 { f.close() } }",
       0, "no problems.")
 
+
+def options_client(helper_count, option_count, last):
+    """Each helper hands all the options to some of the next three, and the last may call `last`."""
+    options = ", ".join(f"p{n}" for n in range(option_count))
+    text = f"fn main({options}) {{ let f = File.open() h0(f, {options}) f.close() }}\n"
+    for n in range(helper_count):
+        calls = [f"if p{(3 * n + k) % option_count} {{ h{min(helper_count, n + 1 + k)}(f, {options}) }}"
+                 for k in range(3)]
+        text += f"fn h{n}(f: File, {options}) {{ {' '.join(calls)} f.read() }}\n"
+    return text + f"fn h{helper_count}(f: File, {options}) {{ if ? {{ f.{last}() }} }}\n"
+
+
+for helper_count, seconds in [(50, 5), (100, 20)]:
+    output = check("options_and_a_mistake", options_client(helper_count, 8, "close"),
+                   1, f"{helper_count + 2} problems.", seconds=seconds)
+    assert output.count("creates it") == output.count("needs state") == helper_count + 2
+
 check("many_saved_answers",
       "fn main() { let f = File.open()" + each(20000, "let pN = f.read() if pN { f.read() }") + "f.close() }",
       0, "no problems.")
