@@ -116,6 +116,20 @@ for helper_count, seconds in [(50, 5), (100, 20)]:
                    1, f"{helper_count + 2} problems.", seconds=seconds)
     assert output.count("creates it") == output.count("needs state") == helper_count + 2
 
+# Whether it's flags or states that make many faults at one place, they're traced together.
+six_flags = ", ".join(f"p{n}" for n in range(6))
+check("faults_by_flags",
+      f"fn main({six_flags}) {{ let f = File.open() f.close() f0(f, {six_flags}) }}"
+      + each(300, f"fn fN(f: File, {six_flags}) {{ if ? {{ fNEXT(f, {six_flags}) }} f300(f, {six_flags}) }}")
+      + f"fn f300(f: File, {six_flags}) {{" + each(6, "if pN { f.read() }") + "}",
+      1, "6 problems.", seconds=10)
+
+check("faults_by_states",
+      "protocol Dial { new make -> s0 " + each(5000, "final state sN { turn -> sNEXT }")
+      + "final state s5000 { turn -> s0 } state stuck { read -> stuck } } fn main() { f0(Dial.make()) }"
+      + each(20000, "fn fN(d: Dial) { fNEXT(d) }") + "fn f20000(d: Dial) { while true { d.turn() d.read() } }",
+      1, "1 problem.", seconds=10)
+
 check("many_saved_answers",
       "fn main() { let f = File.open()" + each(20000, "let pN = f.read() if pN { f.read() }") + "f.close() }",
       0, "no problems.")
