@@ -59,15 +59,44 @@ pub fn collect(analyzed: Analysis) -> List<Finding> {
     analyzed.faults.has(Fault { kind: each.kind, visit: each.visit })
   }
 
+  // A helper that's followed in many ways has as many faults at one place, with mostly the same
+  // callers. So those are traced together.
   var found = Map<Key, Finding>()
-  for done, fault in analyzed.faults {
+  places = by_place(analyzed)
+  for (at, kind), faulty in places {
     invariant is_filed(analyzed, found)
-    invariant every earlier in analyzed.faults[..done] { is_covered(analyzed, earlier, found) }
+    invariant every place, visits in places {
+      _rest.has(place)
+        or every visit in visits { is_covered(analyzed, Fault { kind: place.1, visit }, found) }
+    }
 
-    add_findings(edit found, analyzed, fault)
+    add_findings(edit found, analyzed, at, kind, faulty)
   }
 
   worth_reporting(found)
+}
+
+fn by_place(analyzed: Analysis) -> Map<(Location, FaultKind), List<VisitId>> {
+  claim every fault in analyzed.faults {
+    place_of(analyzed, fault.visit) is some(at)
+      and result.get((at, fault.kind)) is some(visits)
+      and visits.has(fault.visit)
+  }
+
+  claim every place, visits in result { are_faulty(analyzed, place.0, place.1, visits) }
+
+  var places = Map<(Location, FaultKind), List<VisitId>>()
+  for fault in analyzed.faults {
+    places.get_or_insert((analyzed.node_of(fault.visit).at, fault.kind), []).push(fault.visit)
+  }
+
+  places
+}
+
+spec fn are_faulty(analyzed: Analysis, at: Location, kind: FaultKind, visits: [VisitId]) -> Bool {
+  every visit in visits {
+    analyzed.faults.has(Fault { kind, visit }) and place_of(analyzed, visit) == at
+  }
 }
 
 // A finding's place, its object's origin and its kind.
@@ -89,31 +118,30 @@ spec fn is_covered(analyzed: Analysis, fault: Fault, found: Map<Key, Finding>) -
   }
 }
 
-fn add_findings(edit found: Map<Key, Finding>, analyzed: Analysis, fault: Fault) {
-  claim is_covered(analyzed, fault, found)
+fn add_findings(
+  edit found: Map<Key, Finding>,
+  analyzed: Analysis,
+  at: Location,
+  kind: FaultKind,
+  faulty: [VisitId],
+) {
+  proved require are_faulty(analyzed, at, kind, faulty)
+  claim every visit in faulty { is_covered(analyzed, Fault { kind, visit }, found) }
   claim every key: Key {
     if (old found).has(key) { found.has(key) }
   }
 
-  claim if is_filed(analyzed, old found) and analyzed.faults.has(fault) {
-    is_filed(analyzed, found)
-  }
+  claim if is_filed(analyzed, old found) { is_filed(analyzed, found) }
 
-  at = analyzed.node_of(fault.visit).at
-  owners = find_owners(analyzed, fault.visit)
-  for (owner, origin) in owners.roots {
-    key = (at, origin, fault.kind)
-    finding = Finding {
-      kind: fault.kind,
+  owners = find_owners(analyzed, faulty)
+  for origin, root in owners.roots {
+    found[(at, origin, kind)] = Finding {
+      kind,
       at,
       origin,
-      calls: owners.calls(owner),
-      visit: fault.visit,
+      calls: owners.calls(root.visit),
+      visit: root.faulty,
     }
-
-    is_needless =
-      found.get(key) is some(known) and known.weakness(analyzed) <= finding.weakness(analyzed)
-    if not is_needless { found[key] = finding }
   }
 }
 
@@ -134,83 +162,147 @@ fn worth_reporting(found: Map<Key, Finding>) -> List<Finding> {
     .sorted_by(finding => (finding.at, finding.origin))
 }
 
+// A visit from which a chain of calls hands an object down to a faulty one. Leads are followed in
+// the order of these fields: a path on which every call counts is the better one to show, then one
+// that forgot nothing, and then the first that was found.
+data Lead { is_doubted: Bool, is_guessed: Bool, rank: (Int, Int), visit: VisitId, faulty: VisitId }
+
+Lead is Ordered
+
 // A fault in a helper is a fault of each object that some chain of calls hands down to it.
 data Owners {
-  // The visits where those chains begin, with their objects' origins.
-  roots: List<(VisitId, Location)> = [],
+  // For each of those objects' origins, where its best chain begins.
+  roots: Map<Location, Lead> = Map(),
   // For each call in a chain, the next call or else the faulty visit.
   next: Map<VisitId, VisitId> = Map(),
 }
 
-fn find_owners(analyzed: Analysis, faulty: VisitId) -> Owners {
-  claim every chain: List<VisitId> {
-    if leads_to_owner(analyzed, faulty, chain)
-        and origin_of(analyzed, chain[chain.size - 1]) is some(origin) {
-      result.roots.has((chain[chain.size - 1], origin))
+fn find_owners(analyzed: Analysis, faulty: [VisitId]) -> Owners {
+  claim every visit in faulty {
+    every chain: List<VisitId> {
+      if leads_to_owner(analyzed, visit, chain)
+          and origin_of(analyzed, chain[chain.size - 1]) is some(origin) {
+        result.roots.has(origin)
+      }
     }
   }
 
-  var owners = Owners {}, seen = Set<SummaryId>(), reached: List<VisitId> = [faulty], done = 0
-  while done < reached.size {
-    invariant 0 <= done <= reached.size and reached.has(faulty)
-    invariant every caller: VisitId {
-      if owners.next.has(caller) { reached.has(caller) }
+  claim every _, root in result.roots { faulty.has(root.faulty) }
+
+  var owners = Owners {}, seen = Set<SummaryId>(), waiting = Heap<Lead>()
+  for position, id in faulty {
+    invariant every each in faulty[..position] { is_waiting(waiting, each) }
+    invariant every each in waiting.items() { faulty.has(each.faulty) }
+
+    lead = Lead {
+      is_doubted: analyzed.object_of(id).is_doubted,
+      is_guessed: analyzed.visit(id).is_guessed,
+      rank: (position, 0),
+      visit: id,
+      faulty: id,
     }
 
-    invariant every summary: SummaryId, caller: VisitId {
-      if seen.has(summary) and analyzed.has_caller(summary, caller) { reached.has(caller) }
+    waiting.push(lead, (a, b) => a < b)
+  }
+
+  while waiting.pop((a, b) => a < b) is some(lead) {
+    // Each fault, and each call of a summary that has been seen, is traced or is waiting to be.
+    invariant every id: VisitId {
+      if faulty.has(id) or owners.next.has(id) {
+        is_traced(analyzed, id, owners.roots, seen) or is_waiting(waiting, id)
+      }
     }
 
-    invariant every id in reached[..done] { is_traced(analyzed, id, owners.roots, seen) }
+    invariant every each: SummaryId, caller: VisitId {
+      if seen.has(each) and analyzed.has_caller(each, caller) { owners.next.has(caller) }
+    }
 
-    id = reached[done]
-    done += 1
-    summary = analyzed.visit(id).summary
-    if analyzed.object_of(id).origin is :local(node, _) {
-      owners.roots.push((id, analyzed.graph.nodes[node].at))
+    invariant every each in waiting.items() { faulty.has(each.faulty) }
+    invariant every _, root in owners.roots { faulty.has(root.faulty) }
+
+    summary = analyzed.visit(lead.visit).summary
+    if analyzed.object_of(lead.visit).origin is :local(node, _) {
+      _ = owners.roots.get_or_insert(analyzed.graph.nodes[node].at, lead)
     } else if seen.add(summary) {
-      callers = analyzed.summaries[summary].callers.keys()
-        .filter(caller => caller != faulty and not owners.next.has(caller))
-        .sorted_by(caller => analyzed.object_of(caller).is_doubted)
-      for caller in callers { owners.next[caller] = id }
-      reached.extend(callers)
+      follow_callers(analyzed, lead, edit owners.next, edit waiting)
     }
   }
 
-  prove every chain: List<VisitId> {
-    if leads_to_owner(analyzed, faulty, chain) { reached.has(chain[chain.size - 1]) }
+  prove every visit: VisitId, chain: List<VisitId> {
+    if faulty.has(visit) and leads_to_owner(analyzed, visit, chain) {
+      is_traced(analyzed, chain[chain.size - 1], owners.roots, seen)
+    }
   } by {
-    stays_within(analyzed, reached, chain, chain.size - 1)
+    stays_traced(analyzed, owners.roots, seen, chain, chain.size - 1)
   }
 
   owners
 }
 
-spec fn is_traced(
+fn follow_callers(
   analyzed: Analysis,
-  id: VisitId,
-  roots: [(VisitId, Location)],
-  seen: Set<SummaryId>,
-) -> Bool {
-  visit = analyzed.work.visits.get(id) else return false
-  if origin_of(analyzed, id) is some(origin) {
-    roots.has((id, origin))
-  } else {
-    seen.has(visit.summary)
+  lead: Lead,
+  edit next: Map<VisitId, VisitId>,
+  edit waiting: Heap<Lead>,
+) {
+  claim every id: VisitId {
+    if (old next).has(id) or analyzed.has_caller(analyzed.visit(lead.visit).summary, id) {
+      next.has(id)
+    }
+  }
+
+  claim every id: VisitId {
+    if is_waiting(old waiting, id) or (next.has(id) and not (old next).has(id)) {
+      is_waiting(waiting, id)
+    }
+  }
+
+  claim every each in waiting.items() {
+    each.faulty == lead.faulty or (old waiting).items().has(each)
+  }
+
+  for caller in analyzed.summaries[analyzed.visit(lead.visit).summary].callers {
+    if next.has(caller) { continue }
+    next[caller] = lead.visit
+    is_doubted = lead.is_doubted or analyzed.object_of(caller).is_doubted
+    rank = (lead.rank.0, next.size)
+    waiting.push(Lead { ..lead, is_doubted, rank, visit: caller }, (a, b) => a < b)
   }
 }
 
-// A chain can't leave a group of visits that has all the callers of each.
-proof fn stays_within(analyzed: Analysis, group: [VisitId], chain: [VisitId], at: Int) {
-  require 0 <= at < chain.size and group.has(chain[0])
+spec fn is_waiting(waiting: Heap<Lead>, id: VisitId) -> Bool {
+  any each in waiting.items() { each.visit == id }
+}
+
+spec fn is_traced(
+  analyzed: Analysis,
+  id: VisitId,
+  roots: Map<Location, Lead>,
+  seen: Set<SummaryId>,
+) -> Bool {
+  visit = analyzed.work.visits.get(id) else return false
+  if origin_of(analyzed, id) is some(origin) { roots.has(origin) } else { seen.has(visit.summary) }
+}
+
+// A chain can't leave the traced visits, once those include all the callers of each.
+proof fn stays_traced(
+  analyzed: Analysis,
+  roots: Map<Location, Lead>,
+  seen: Set<SummaryId>,
+  chain: [VisitId],
+  at: Int,
+) {
+  require 0 <= at < chain.size and is_traced(analyzed, chain[0], roots, seen)
   require every i in 1..chain.size { is_handed_by(analyzed, chain[i - 1], chain[i]) }
-  require every id: VisitId, caller: VisitId {
-    if group.has(id) and is_handed_by(analyzed, id, caller) { group.has(caller) }
+  require every summary: SummaryId, caller: VisitId {
+    if seen.has(summary) and analyzed.has_caller(summary, caller) {
+      is_traced(analyzed, caller, roots, seen)
+    }
   }
 
-  claim group.has(chain[at])
+  claim is_traced(analyzed, chain[at], roots, seen)
 
-  if at > 0 { stays_within(analyzed, group, chain, at - 1) }
+  if at > 0 { stays_traced(analyzed, roots, seen, chain, at - 1) }
 }
 
 fn Owners.calls(self, root: VisitId) -> List<VisitId> {
@@ -221,16 +313,6 @@ fn Owners.calls(self, root: VisitId) -> List<VisitId> {
   }
 
   calls
-}
-
-// Returns whether its path has a call that doesn't count as finishing the object.
-fn Finding.is_doubted(self, analyzed: Analysis) -> Bool {
-  (@calls + [@visit]).any(id => analyzed.object_of(id).is_doubted)
-}
-
-// A path on which every call counts is the better one to show, and then one that forgot nothing.
-fn Finding.weakness(self, analyzed: Analysis) -> (Bool, Bool) {
-  (@is_doubted(analyzed), @is_guessed(analyzed))
 }
 
 // Returns whether its path has read a flag that was forgotten, and so may be impossible.
