@@ -116,6 +116,8 @@ for helper_count, seconds in [(50, 5), (100, 20)]:
                    1, f"{helper_count + 2} problems.", seconds=seconds)
     assert output.count("creates it") == output.count("needs state") == helper_count + 2
 
+check("many_options", options_client(100, 20, "read"), 0, "no problems.", seconds=10)
+
 # Whether it's flags or states that make many faults at one place, they're traced together.
 six_flags = ", ".join(f"p{n}" for n in range(6))
 check("faults_by_flags",
