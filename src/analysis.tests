@@ -680,6 +680,28 @@ test "flags that are spread over twelve helpers don't take 2^12 summaries" {
   expect analyzed.faults.is_empty() and analyzed.summaries.size < 400
 }
 
+// The visits are nearly all of the checker's memory.
+test "however many options are handed down, and however they're used, a helper costs little" {
+  set_time_limit(120s)
+  (helper_count, names) = (12, List.filled_by(each(5, 8, 11, 14, 17, 20), n => "p{n}"))
+  options = names.join(", ")
+  use = each("if P \{ CALL }", "try \{ CALL } finally \{ if P \{} }", "if CALL \{ P = not P }")
+  var client = "fn main({options}) \{ let f = File.open() h0(f, {options}) f.close() }"
+  for n in 0..helper_count {
+    client.add("fn h{n}(f: File, {options}) \{")
+    for k in 0..3 {
+      call = "h{min(n + 1 + k, helper_count)}(f, {options})"
+      client.add(" {use.replace("CALL", call).replace("P", names[(3 * n + k) % names.size])}")
+    }
+
+    client.add(" return ? }")
+  }
+
+  client.add("fn h{helper_count}(f: File, {options}) \{ if {names.join(" or ")} \{ f.read() } }")
+  analyzed = run(lower.build(program.parse([samples.library, client])), max_combinations: 8)
+  expect analyzed.faults.is_empty() and analyzed.work.visits.size < 4000 * helper_count
+}
+
 test "among too many flags, one that goes with the object's state is still followed" {
   names = List.filled_by(20, n => "o{n}")
   tests = names.map(name => "if {name} \{ Cursor.start() }").join(" ")
