@@ -16,9 +16,10 @@ import ./holders { Holders, Link }
 import ./program { FunctionId, ProtocolId }
 import ./protocol { Ending, StateId }
 import ./rules
+import ./source { Location }
 import ./worklist { Arrival, Object, Origin, SummaryId, Visit, VisitId, Worklist }
 
-part ambiguity, helpers, obligations, progress
+part ambiguity, helpers, inputs, obligations, progress
 
 pub type FaultKind = illegal_call | abandoned | uncertain_cleanup
 
@@ -33,6 +34,8 @@ pub type Analysis {
   families: Map<(FunctionId, Given?), FamilyId> = Map(),
   crowds: Map<(FunctionId, ProtocolId, StateId), Crowd> = Map(),
   input_crowds: Map<(NodeId, ProtocolId?, StateId?, Given?), InputCrowd> = Map(),
+  // For trying the flags that a call shares.
+  trials: Map<(FamilyId, Location, Object?), Budget> = Map(),
   disputed: Set<Use> = Set(),  // On some path, these mean something other than the object.
   disputed_by_merging: Set<Use> = Set(),  // Those for which that was a merged path.
   disputed_by_guessing: Set<Use> = Set(),  // And those for which it had read a forgotten flag.
@@ -155,6 +158,7 @@ fn Analysis.step(edit self, id: VisitId) {
   var object = @visit(id).object else return @step_without_object(id)
   match node.operation {
     :start | :jump | :branch(_, _) | :share(_) | :set(_, _) | :create(_) => @advance_unchanged(id)
+    :prepare => @prepare_call(id)
     :method(call) => @call_method(id, call, object)
     :helper(call) => @call_helper(id, call, object)
     :assign(target, source) => {
@@ -184,6 +188,7 @@ fn Analysis.step_without_object(edit self, id: VisitId) {
       @pass_by_helper(id, entry)
       @receive_new_objects(id, call, entry)
     }
+    :prepare => @prepare_call(id)
     :exit(ending, _, from) =>
       @add_exit(id, Exit { ending, result: @visit(id).flags.value_of(from) })
     :create(creation) => {

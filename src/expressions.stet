@@ -114,7 +114,7 @@ fn Builder.call_helper(edit self, call: syntax.Call) -> Value {
     }
   }
 
-  for input in inputs { @share(input, call.name.at) }
+  @share_inputs(inputs, call.name.at)
 
   // Whether the helper really can return or throw is for its summary to say.
   returned = @new_value(@declared_type(helper.result_type))

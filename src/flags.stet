@@ -128,7 +128,7 @@ pub fn Flags.has_forgotten_many(self, limit: Int) -> Bool {
   have_more_combinations(@facts.forgotten.count(), limit)
 }
 
-fn have_more_combinations(flag_count: Int, limit: Int) -> Bool {
+pub fn have_more_combinations(flag_count: Int, limit: Int) -> Bool {
   if 2.checked_pow(flag_count) is some(count) { count > limit } else { true }
 }
 

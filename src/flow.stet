@@ -34,6 +34,9 @@ pub type Operation =
   // Comes before a step that copies the flag. If that may be either, it's tried as true and as
   // false, so that the copies agree.
   | share(Flag)
+  // Comes before the `share` nodes of a call. It answers true to go through them, and false to go
+  // straight to the call. Both ways have the same runs, so the walk takes just one.
+  | prepare
   | set(Flag, Source)
   | create(Creation)
   | method(MethodCall)

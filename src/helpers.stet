@@ -1,9 +1,6 @@
 // Summarizes helper functions, and applies their summaries where they're called.
 part of analysis
 
-// What's known of a function's plain parameters. One that it never reads is left as either.
-type Inputs = List<Bool?>
-
 // How a function is entered. Without an object, the summary says whether the function can return
 // or throw at all, and what new objects it returns.
 pub data Entry {
@@ -49,9 +46,6 @@ pub data Summary {
 
 // The calls that have given a helper an object, in one state, as several parameters at once.
 data Crowd { followed: Set<Holders> = Set(), merged: Holders }
-
-// The values that one call has passed, over all the summaries of its own function.
-data InputCrowd { exact: Set<Inputs> = Set(), shared: Inputs, is_full: Bool = false }
 
 // Summarizes a function for one parameter and state, with every value of its plain parameters,
 // whether or not any caller needs that.
@@ -157,52 +151,6 @@ fn Analysis.leave_function(
 
   @check_abandoned(id, leaving)
   if exit.returned != :no or object.origin == :passed { @add_exit(id, exit) }
-}
-
-// Returns how a call enters its helper. `given` is none if it doesn't pass the visit's object.
-fn Analysis.entry_for(edit self, id: VisitId, call: flow.HelperCall, given: Given?) -> Entry {
-  proved require @is_visit(id)
-  claim @extends(old self) and is_entry_for(result, (old self).visit(id), call, given)
-
-  is_guessed = given is not none and @call_rests_on_guessing(id)
-  live = @live_parameters(call.function)
-  if live.is_empty() { return Entry { function: call.function, given, is_guessed } }
-
-  known = @visit(id).flags
-  exact = List.filled_by(call.inputs.size, flag => if live.has(flag) {
-    known.value_of(call.inputs[flag])
-  } else {
-    none
-  })
-
-  object = @visit(id).object
-  key = (@node_of(id).original, object?.protocol, object?.state, given)
-  inputs = @input_crowds.get_or_insert(key, InputCrowd { shared: exact })
-    .admit(exact, @work.max_combinations)
-  Entry { function: call.function, given, inputs, is_guessed: is_guessed or inputs != exact }
-}
-
-// Returns the values to follow a helper with. Once a call has passed too many combinations, the
-// later ones keep only the values that all have had.
-fn InputCrowd.admit(edit self, inputs: Inputs, limit: Int) -> Inputs {
-  claim result.size == inputs.size
-    and every flag, value in result { value is none or value == inputs[flag] }
-
-  if @exact.has(inputs) { return inputs }
-  @shared = List.filled_by(inputs.size, flag => if @shared[flag] == inputs[flag] {
-    inputs[flag]
-  } else {
-    none
-  })
-
-  if @is_full { return @shared }
-  @exact.add(inputs)
-  @is_full = @exact.size > limit and flags.is_crowded(@exact.map(each => Flags.of(each)), limit)
-  inputs
-}
-
-fn Analysis.live_parameters(self, function: FunctionId) -> read BitSet {
-  @graph.nodes[@graph.functions[function].entry].live
 }
 
 // Carries a visit past a helper that isn't given its object, and so can't change it.

@@ -59,7 +59,9 @@ fn bypass_idle_nodes(edit nodes: List<Node>, functions: [Function]) {
   var landings = List.filled_by(nodes.size, id => id), step = 0
   for id, node in reverse nodes {
     if node.operation is not :share(_) { step = id }
-    if is_idle(nodes, functions, node, nodes[step]) {
+    has_no_shares =
+      node.operation is :prepare and landings[node.edges[0].target] == node.edges[1].target
+    if has_no_shares or is_idle(nodes, functions, node, nodes[step]) {
       landings[id] = landings[node.edges[0].target]
     }
   }

@@ -10,6 +10,7 @@ pub spec fn Analysis.is_followed(self, id: VisitId) -> Bool {
   object = visit.object else return @follows_no_object(id, visit, node)
   match node.operation {
     :start | :jump | :branch(_, _) | :share(_) | :set(_, _) | :create(_) => @passes_on(visit, node)
+    :prepare => @takes_one_way(visit, node)
     :method(call) => @follows_method(id, visit, node, call, object)
     :helper(call) => @follows_helper(id, visit, node, call, object)
     :assign(target, source) => any after: Holders {
@@ -104,6 +105,11 @@ spec fn Analysis.passes_on(self, visit: Visit, node: Node) -> Bool {
   every edge in node.edges { @arrives(visit, node, edge.ending, visit.object) }
 }
 
+spec fn Analysis.takes_one_way(self, visit: Visit, node: Node) -> Bool {
+  @arrives(visit, node, :answers_true, visit.object)
+    or @arrives(visit, node, :answers_false, visit.object)
+}
+
 spec fn made_at(node: Node, protocol_id: ProtocolId, state: StateId, held_by: Holders) -> Object {
   Object { origin: :local(node.original, Age {}), protocol: protocol_id, state, holders: held_by }
 }
@@ -125,6 +131,7 @@ spec fn Analysis.follows_no_object(self, id: VisitId, visit: Visit, node: Node) 
         and @passes_by(id, visit, node, entry)
         and @receives(id, visit, node, call, entry)
     }
+    :prepare => @takes_one_way(visit, node)
     :exit(ending, _, from) =>
       @has_exit(visit.summary, Exit { ending, result: visit.flags.value_of(from) })
     :start

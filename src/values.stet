@@ -43,3 +43,12 @@ fn Builder.set_flag(edit self, flag: Flag, from: Source, at: Location) {
 fn Builder.share(edit self, from: Source, at: Location) {
   if from is :flag(flag) { @emit(:share(flag), at, "", [:answers_true, :answers_false]) }
 }
+
+fn Builder.share_inputs(edit self, inputs: [Source], at: Location) {
+  if not inputs.any(input => input is :flag(_)) { return }
+  @emit(:prepare, at, "", [:answers_true, :answers_false])
+  fork = @sort_answers()
+  @frontier = fork.if_true
+  for input in inputs { @share(input, at) }
+  @frontier.join(fork.if_false)
+}

@@ -1,0 +1,110 @@
+// Chooses the values that a helper is followed with, and bounds how many combinations there are.
+part of analysis
+
+// What's known of a function's plain parameters. One that it never reads is left as either.
+type Inputs = List<Bool?>
+
+// Bounds how many different inputs one call is followed with, over all the summaries of its own
+// function. It's never spent on inputs that have no more than the limit of combinations.
+data Budget { granted: Set<Inputs> = Set(), cost: Int = 0, is_spent: Bool = false }
+
+// The values that one call has passed.
+data InputCrowd { exact: Budget = Budget {}, shared: Inputs }
+
+// `tried` says how many flags will be tried as true and as false.
+fn Budget.grants(edit self, inputs: Inputs, tried: Int, limit: Int) -> Bool {
+  if @granted.has(inputs) { return true }
+  if @is_spent { return false }
+  @granted.add(inputs)
+
+  // Too many flags are merged as they're tried, which leaves only some of their combinations.
+  is_too_many = flags.have_more_combinations(tried, limit)
+  @cost += if is_too_many { limit.ceil_div(4) } else { 2.pow(tried) }
+  @is_spent =
+    @cost > limit and (is_too_many or flags.is_crowded(@granted.map(each => Flags.of(each)), limit))
+  true
+}
+
+// Goes on to a call, either by trying both values of each flag that it shares, or straight there.
+// In a chain of helpers that hand many flags down, trying them again in each summary would be
+// nearly all the work, only for the values to be forgotten on the way in.
+fn Analysis.prepare_call(edit self, id: VisitId) {
+  proved require @is_visit(id)
+  spec visit = (old self).visit(id)
+  spec here = (old self).node_of(id)
+  claim @extends(old self) and @takes_one_way(visit, here)
+
+  // Even past the limit, a value that's tried sometimes lasts. So a short walk tries them all.
+  limit = @work.max_combinations
+  var tries = true, is_guessed = false
+  if @work.visits.size > limit.pow(3) {
+    (call, unknown) = @look_past_shares(id)
+    key = (@summaries[@visit(id).summary].family, @node_of(id).at, copy @visit(id).object)
+    inputs = @known_inputs(id, call)
+    tries = unknown > 0 and @trials.get_or_insert(key, Budget {}).grants(inputs, unknown, limit)
+    is_guessed = unknown > 0 and not tries
+  }
+
+  ending: Ending = if tries { :answers_true } else { :answers_false }
+  @advance(Arrival { from: id, ending }, @visit(id).object, is_guessed: is_guessed)
+}
+
+// Returns the call that a visit prepares for, and how many of the flags that it shares are unknown.
+fn Analysis.look_past_shares(self, id: VisitId) -> (read flow.HelperCall, Int) {
+  var unknown = Set<flow.Flag>(), node = @node_of(id).edges[0].target
+  while @graph.nodes[node].operation is :share(flag) {
+    if @visit(id).flags.value(flag) is none { unknown.add(flag) }
+    node = @graph.nodes[node].edges[0].target
+  }
+
+  :helper(call) = @graph.nodes[node].operation else panic("the shares lead to their call")
+  (call, unknown.size)
+}
+
+// Returns how a call enters its helper. `given` is none if it doesn't pass the visit's object.
+fn Analysis.entry_for(edit self, id: VisitId, call: flow.HelperCall, given: Given?) -> Entry {
+  proved require @is_visit(id)
+  claim @extends(old self) and is_entry_for(result, (old self).visit(id), call, given)
+
+  is_guessed = given is not none and @call_rests_on_guessing(id)
+  if @live_parameters(call.function).is_empty() {
+    return Entry { function: call.function, given, is_guessed }
+  }
+
+  exact = @known_inputs(id, call)
+  object = @visit(id).object
+  key = (@node_of(id).original, object?.protocol, object?.state, given)
+  inputs = @input_crowds.get_or_insert(key, InputCrowd { shared: exact })
+    .admit(exact, @work.max_combinations)
+  Entry { function: call.function, given, inputs, is_guessed: is_guessed or inputs != exact }
+}
+
+fn Analysis.known_inputs(self, id: VisitId, call: flow.HelperCall) -> Inputs {
+  live = @live_parameters(call.function)
+  known = @visit(id).flags
+  List.filled_by(call.inputs.size, flag => if live.has(flag) {
+    known.value_of(call.inputs[flag])
+  } else {
+    none
+  })
+}
+
+// Returns the values to follow a helper with. Once a call has passed too many combinations, the
+// later ones keep only the values that all have had.
+fn InputCrowd.admit(edit self, inputs: Inputs, limit: Int) -> Inputs {
+  claim result.size == inputs.size
+    and every flag, value in result { value is none or value == inputs[flag] }
+
+  if @exact.granted.has(inputs) { return inputs }
+  @shared = List.filled_by(inputs.size, flag => if @shared[flag] == inputs[flag] {
+    inputs[flag]
+  } else {
+    none
+  })
+
+  if @exact.grants(inputs, 0, limit) { inputs } else { @shared }
+}
+
+fn Analysis.live_parameters(self, function: FunctionId) -> read BitSet {
+  @graph.nodes[@graph.functions[function].entry].live
+}
