@@ -1132,3 +1132,66 @@ test "a reference that may mean the old log or the new one is ambiguous" with sc
 
   expect_case("f.protocol either.client", client, 1, output)
 }
+
+test "a flag that goes with the object's origin isn't forgotten in a helper" with scenarios {
+  client = `
+    fn main(mine, a, b, c, d, e, g) {
+      let f: F
+      if mine { f = F.open("new") } else { f = F.open("old") }
+      if a {} if b {} if c {} if d {} if e {} if g {}
+      use(f, mine, a, b, c, d, e, g)
+      if not mine { f.close() }
+    }
+    fn use(f: F, mine, a, b, c, d, e, g) {
+      if a or b or c or d or e or g { f.read() }
+      if mine { f.close() }
+    }
+    `
+
+  output = "Checked 2 functions, and found no problems."
+
+  expect_case("f.protocol origin.client", client, 0, output)
+}
+
+test "nor is one that goes with its names" with scenarios {
+  client = `
+    fn main(mine, a, b, c, d, e, g) {
+      let f = F.open()
+      let spare = F.open()
+      spare.close()
+      if mine { spare = f }
+      if a {} if b {} if c {} if d {} if e {} if g {}
+      use(f, mine, a, b, c, d, e, g)
+      if not mine { f.close() }
+    }
+    fn use(f: F, mine, a, b, c, d, e, g) {
+      if a or b or c or d or e or g { f.read() }
+      if mine { f.close() }
+    }
+    `
+
+  output = "Checked 2 functions, and found no problems."
+
+  expect_case("f.protocol names.client", client, 0, output)
+}
+
+test "nor one that goes with its state, though the helpers aren't given the object" with scenarios {
+  client = `
+    fn main(a, b, c, d, e, g) {
+      let f = F.open()
+      let closed = false
+      if ? { f.close() closed = true }
+      if a {} if b {} if c {} if d {} if e {} if g {}
+      if needs_close(closed, a, b, c, d, e, g) { f.close() }
+    }
+    fn needs_close(closed, a, b, c, d, e, g) { return decide(closed, a, b, c, d, e, g) }
+    fn decide(closed, a, b, c, d, e, g) {
+      if a or b or c or d or e or g {}
+      return not closed
+    }
+    `
+
+  output = "Checked 3 functions, and found no problems."
+
+  expect_case("f.protocol state.client", client, 0, output)
+}
