@@ -721,3 +721,52 @@ test "among too many flags, one that goes with the object's state is still follo
 
   expect check(client) == ""
 }
+
+// `mine` has one value for each origin, state or set of names, and says whether `use` is to close.
+const tied_flags: List<Text> = [
+  "let mine = ? let f: File if mine \{ f = File.open() } else \{ f = File.open() } TEST use(f, ALL) if not mine \{ f.close() }",
+  "let mine = true let f = File.open() TEST use(f, ALL) mine = false f = File.open() use(f, ALL) f.close()",
+  "let mine = false let g = f if ? \{ mine = true g = File.open() g.close() } TEST use(f, ALL) if not mine \{ f.close() }",
+  "let mine = true if ? \{ f.close() mine = false } TEST use(f, ALL)",
+  "let mine = true if ? \{ f.close() mine = false } TEST if ask(ALL) \{ f.close() }",
+  "let mine = true if ? \{ f.close() mine = false } TEST try \{ refuse(ALL) } catch \{ f.close() }",
+  "f.close() let mine = true TEST make(ALL) mine = false make(ALL).close()",
+]
+
+// The flag reaches the last helper after `depth` others, which each negate it twice.
+fn tied_client(body: Str, option_count: Int, depth: Int, is_in_helper: Bool) -> Text {
+  names = List.filled_by(option_count, n => "p{n}")
+  (options, reads) = (names.join(", "), "if {names.join(" or ")} \{}")
+  makes_own = body.contains("let f")
+  start = if makes_own { "" } else { "f: File, " }
+  var client = if makes_own or not is_in_helper {
+    "fn main({options}) \{ {if makes_own { "" } else { "let f = File.open()" }} {body} }"
+  } else {
+    "fn main({options}) \{ work(File.open(), {options}) } fn work({start}{options}) \{ {body} }"
+  }
+
+  for (name, object, result, last) in [
+    ("use", "f: File, ", "", "if mine \{ f.close() }"),
+    ("ask", "", "", "return mine"),
+    ("refuse", "", "", "if mine \{ throw }"),
+    ("make", "", "-> File", "let f = File.open() use(f, ALL) return f"),
+  ] {
+    for level in 0..=depth {
+      next = "{name}{level + 1}({object.replace(": File", "")}not other, {options})"
+      steps = if level == depth { last } else { "let other = not mine return {next}" }
+      own_name = if level == 0 { name } else { "{name}{level}" }
+      client.add("\nfn {own_name}({object}ALL) {result} \{ {reads} {steps} }")
+    }
+  }
+
+  tests = names.map(name => "if {name} \{}").join(" ")
+  client.replace("TEST", tests).replace("ALL", "mine, {options}")
+}
+
+test "a flag that goes with its object is followed into helpers, at any depth" {
+  set_time_limit(120s)
+  (option_count, limit) = each((2, 2), (3, 8), (5, 4))
+  client = tied_client(each(tied_flags), option_count, each(0, 1, 4), each(false, true))
+  graph = lower.build(program.parse([samples.library, client]))
+  expect run(graph, max_combinations: limit).faults.is_empty()
+}
