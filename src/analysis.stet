@@ -6,10 +6,11 @@
 //
 // A helper is followed once for each state that it's given an object in, and each choice of the
 // parameters that refer to it, surely or ambiguously, until there are so many that those are merged
-// too. It's followed again for each choice of the values that it's passed. The ways that it ends
-// are its summary, which all callers share.
+// too. It's followed again for each choice of the values that it's passed, and for each trail. The
+// ways that it ends are its summary, which all callers share.
 import bitset { BitSet }
 import ./ages { Age }
+import ./findings
 import ./flags { Flags, Truths }
 import ./flow { Graph, Node, NodeId }
 import ./holders { Holders, Link }
@@ -19,7 +20,7 @@ import ./rules
 import ./source { Location }
 import ./worklist { Arrival, Object, Origin, SummaryId, Visit, VisitId, Worklist }
 
-part ambiguity, helpers, inputs, obligations, progress
+part ambiguity, helpers, inputs, obligations, progress, trails
 
 pub type FaultKind = illegal_call | abandoned | uncertain_cleanup
 
@@ -36,6 +37,11 @@ pub type Analysis {
   input_crowds: Map<(NodeId, ProtocolId?, StateId?, Given?), InputCrowd> = Map(),
   // For trying the flags that a call shares.
   trials: Map<(FamilyId, Location, Object?), Budget> = Map(),
+  watched: Map<Way, Kind>,
+  has_many_inputs: Bool,  // Some helper's flags can have more than the limit of combinations.
+  trails: Map<Trail, TrailId> = Map(),
+  usual_kinds: Map<(FamilyId, FunctionId, StateId), Kind> = Map(),  // These stay on their trail.
+  fork_counts: Map<TrailId, Int> = Map(),
   disputed: Set<Use> = Set(),  // On some path, these mean something other than the object.
   disputed_by_merging: Set<Use> = Set(),  // Those for which that was a merged path.
   disputed_by_guessing: Set<Use> = Set(),  // And those for which it had read a forgotten flag.
@@ -55,7 +61,22 @@ pub fn run(graph: Graph, max_aliasings: Int = 32, max_combinations: Int = 64) ->
     if result.work.is_live(id) { result.is_followed(id) }
   }
 
-  var analysis = Analysis { graph, work: Worklist(max_aliasings, max_combinations) }
+  var watched = Map<Way, Kind>()
+  loop {
+    analysis = walk(graph, Worklist(max_aliasings, max_combinations), watched)
+    watched = analysis.ways_to_watch() else return analysis
+  }
+}
+
+fn walk(graph: Graph, take work: Worklist, take watched: Map<Way, Kind>) -> Analysis {
+  has_many_inputs = graph.functions.any(
+    each => flags.have_more_combinations(
+      graph.nodes[each.entry].live.count(),
+      work.max_combinations,
+    )
+  )
+
+  var analysis = Analysis { graph, work, watched, has_many_inputs }
   for function in 0..graph.functions.size { _ = analysis.summary_for(Entry { function }) }
   analysis.settle()
   analysis

@@ -162,6 +162,12 @@ fn worth_reporting(found: Map<Key, Finding>) -> List<Finding> {
     .sorted_by(finding => (finding.at, finding.origin))
 }
 
+// Returns where the objects came from that meet a fault after a flag was forgotten.
+pub fn origins_of_guesses(analyzed: Analysis) -> Set<Location> {
+  guesses = analyzed.faults.map(fault => fault.visit).filter(id => analyzed.visit(id).is_guessed)
+  Set.of(find_owners(analyzed, guesses).roots.keys())
+}
+
 // A visit from which a chain of calls hands an object down to a faulty one. Leads are followed in
 // the order of these fields: a path on which every call counts is the better one to show, then one
 // that forgot nothing, and then the first that was found.

@@ -7,6 +7,7 @@ pub data Entry {
   function: FunctionId,
   given: Given? = none,
   inputs: Inputs = [],
+  trail: TrailId? = none,
   is_guessed: Bool = false,  // The call rests on a flag that was forgotten.
 }
 
@@ -28,7 +29,8 @@ pub data Exit {
 }
 
 // The summaries of a function that are given the same object, or none, are a family. They differ
-// only in their inputs, and in which arguments were ambiguous. This is its position among all.
+// only in their inputs, their trails and which arguments were ambiguous. This is its position among
+// all.
 type FamilyId = Int
 
 // An argument may be taken to be sure before it's found to be ambiguous, by the order of the walk.
@@ -40,6 +42,7 @@ fn Entry.family_key(self) -> (FunctionId, Given?) {
 
 pub data Summary {
   family: FamilyId,
+  trail: TrailId?,
   exits: Map<Exit, VisitId> = Map(),  // Each has the visit that first reached it.
   callers: Set<VisitId> = Set(),
 }
@@ -59,7 +62,8 @@ pub fn Analysis.summarize(
   parameters.set(parameter.slot, :yes)
   is_supposed = not @live_parameters(function).is_empty()
   given = Given { protocol: parameter.protocol, state, parameters, is_supposed }
-  summary = @summary_for(Entry { function, given })
+  trail = if @has_many_inputs { some(@trail_id(:blank)) } else { none }
+  summary = @summary_for(Entry { function, given, trail })
   @settle()
   summary
 }
@@ -73,7 +77,7 @@ fn Analysis.summary_for(edit self, entry: Entry) -> SummaryId {
   if @summary_ids.get(entry) is some(known) { return known }
   summary = @summaries.size
   family = @families.get_or_insert(entry.family_key(), @families.size)
-  @summaries.push(Summary { family })
+  @summaries.push(Summary { family, trail: entry.trail })
   @summary_ids[entry] = summary
   node = @graph.functions[entry.function].entry
   @work.admit(Visit {

@@ -6,22 +6,27 @@ type Inputs = List<Bool?>
 
 // Bounds how many different inputs one call is followed with, over all the summaries of its own
 // function. It's never spent on inputs that have no more than the limit of combinations.
-data Budget { granted: Set<Inputs> = Set(), cost: Int = 0, is_spent: Bool = false }
+data Budget {
+  granted: Set<(TrailId?, Inputs)> = Set(),
+  counted: Set<Inputs> = Set(),
+  cost: Int = 0,
+  is_spent: Bool = false,
+}
 
-// The values that one call has passed.
-data InputCrowd { exact: Budget = Budget {}, shared: Inputs }
+// The values that one call has passed, and those that were always the same on each trail.
+data InputCrowd { exact: Budget = Budget {}, shared: Map<TrailId?, Inputs> = Map() }
 
 // `tried` says how many flags will be tried as true and as false.
-fn Budget.grants(edit self, inputs: Inputs, tried: Int, limit: Int) -> Bool {
-  if @granted.has(inputs) { return true }
-  if @is_spent { return false }
-  @granted.add(inputs)
+fn Budget.grants(edit self, trail: TrailId?, inputs: Inputs, tried: Int, limit: Int) -> Bool {
+  if @is_spent { return @granted.has((trail, inputs)) }
+  @granted.add((trail, inputs))
+  if not @counted.add(inputs) { return true }
 
   // Too many flags are merged as they're tried, which leaves only some of their combinations.
   is_too_many = flags.have_more_combinations(tried, limit)
   @cost += if is_too_many { limit.ceil_div(4) } else { 2.pow(tried) }
   @is_spent =
-    @cost > limit and (is_too_many or flags.is_crowded(@granted.map(each => Flags.of(each)), limit))
+    @cost > limit and (is_too_many or flags.is_crowded(@counted.map(each => Flags.of(each)), limit))
   true
 }
 
@@ -40,8 +45,9 @@ fn Analysis.prepare_call(edit self, id: VisitId) {
   if @work.visits.size > limit.pow(3) {
     (call, unknown) = @look_past_shares(id)
     key = (@summaries[@visit(id).summary].family, @node_of(id).at, copy @visit(id).object)
-    inputs = @known_inputs(id, call)
-    tries = unknown > 0 and @trials.get_or_insert(key, Budget {}).grants(inputs, unknown, limit)
+    (trail, inputs) = (@summaries[@visit(id).summary].trail, @known_inputs(id, call))
+    tries =
+      unknown > 0 and @trials.get_or_insert(key, Budget {}).grants(trail, inputs, unknown, limit)
     is_guessed = unknown > 0 and not tries
   }
 
@@ -67,16 +73,17 @@ fn Analysis.entry_for(edit self, id: VisitId, call: flow.HelperCall, given: Give
   claim @extends(old self) and is_entry_for(result, (old self).visit(id), call, given)
 
   is_guessed = given is not none and @call_rests_on_guessing(id)
+  trail = @trail_for(id, call, is_given: given is not none)
   if @live_parameters(call.function).is_empty() {
-    return Entry { function: call.function, given, is_guessed }
+    return Entry { function: call.function, given, trail, is_guessed }
   }
 
   exact = @known_inputs(id, call)
   object = @visit(id).object
   key = (@node_of(id).original, object?.protocol, object?.state, given)
-  inputs = @input_crowds.get_or_insert(key, InputCrowd { shared: exact })
-    .admit(exact, @work.max_combinations)
-  Entry { function: call.function, given, inputs, is_guessed: is_guessed or inputs != exact }
+  inputs =
+    @input_crowds.get_or_insert(key, InputCrowd {}).admit(trail, exact, @work.max_combinations)
+  Entry { function: call.function, given, inputs, trail, is_guessed: is_guessed or inputs != exact }
 }
 
 fn Analysis.known_inputs(self, id: VisitId, call: flow.HelperCall) -> Inputs {
@@ -90,19 +97,19 @@ fn Analysis.known_inputs(self, id: VisitId, call: flow.HelperCall) -> Inputs {
 }
 
 // Returns the values to follow a helper with. Once a call has passed too many combinations, the
-// later ones keep only the values that all have had.
-fn InputCrowd.admit(edit self, inputs: Inputs, limit: Int) -> Inputs {
+// later ones keep only the values that all of their trail have had.
+fn InputCrowd.admit(edit self, trail: TrailId?, inputs: Inputs, limit: Int) -> Inputs {
   claim result.size == inputs.size
     and every flag, value in result { value is none or value == inputs[flag] }
 
-  if @exact.granted.has(inputs) { return inputs }
-  @shared = List.filled_by(inputs.size, flag => if @shared[flag] == inputs[flag] {
+  edit shared = @shared.get_or_insert(trail, inputs)
+  shared = List.filled_by(inputs.size, flag => if shared[flag] == inputs[flag] {
     inputs[flag]
   } else {
     none
   })
 
-  if @exact.grants(inputs, 0, limit) { inputs } else { @shared }
+  if @exact.grants(trail, inputs, 0, limit) { inputs } else { shared }
 }
 
 fn Analysis.live_parameters(self, function: FunctionId) -> read BitSet {

@@ -67,6 +67,21 @@ test first_row {
   `fn f(a: File, p) { if p { a.close() } a.read() }`    => "a: opened -> (illegal)"
 }
 
+test "a row keeps a flag that goes with the object's state, among too many others" {
+  client = `
+    fn finish(f: File, a, b, c, d, e, g) {
+      let closed = false
+      if ? { f.close() closed = true }
+      if a {} if b {} if c {} if d {} if e {} if g {}
+      if ask(closed, a, b, c, d, e, g) { f.close() }
+    }
+    fn ask(closed, a, b, c, d, e, g) { return decide(closed, a, b, c, d, e, g) }
+    fn decide(closed, a, b, c, d, e, g) { if a or b or c or d or e or g {} return not closed }
+    `
+
+  expect first_row(client) == "f: opened -> closed"
+}
+
 test "the values that a row tries don't make a reference ambiguous for the callers" {
   client = `
     fn shut(a: File, b: File, p) { let x = a if p { x = b } x.close() }

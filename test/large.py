@@ -118,6 +118,15 @@ for helper_count, seconds in [(50, 5), (100, 20)]:
 
 check("many_options", options_client(100, 20, "read"), 0, "no problems.", seconds=10)
 
+# Only a second walk keeps each caller's `mine`, and the callers that are alike share it.
+twenty = ", ".join(f"p{n}" for n in range(20))
+helpers = options_client(100, 20, "read").split("\n", 1)[1]
+check("a_flag_among_many_options",
+      helpers.replace(", p0,", ", mine, p0,").replace("if ? { f.read() }", "if mine { throw }")
+      + each(100, f"fn keepN({twenty}) {{ let f = File.open() h0(f, false, {twenty}) f.close() }}")
+      + f"fn drop({twenty}) {{ let f = File.open() try {{ h0(f, true, {twenty}) }} finally {{ f.close() }} }}",
+      0, "no problems.", seconds=20)
+
 # Whether it's flags or states that make many faults at one place, they're traced together.
 six_flags = ", ".join(f"p{n}" for n in range(6))
 check("faults_by_flags",
