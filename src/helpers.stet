@@ -325,6 +325,7 @@ fn Analysis.resume(
   }
 
   if exit.is_doubted { object.is_doubted = true }
+  spec unmarked = object
   if is_merged or @object_of(last).is_merged { object.is_merged = true }
   @advance(
     Arrival { from: id, ending: exit.ending, helper_exit: last },
@@ -332,6 +333,9 @@ fn Analysis.resume(
     exit.result,
     @guesses(last),
   )
+
+  // Whether its path was merged makes no difference to where the object has got.
+  prove @arrives_with(visit, here, exit.ending, unmarked, exit.result)
 }
 
 // The caller's own paths show where its references are ambiguous, so a result stays marked only if
