@@ -1,12 +1,7 @@
 # Notes
 
 ## Open questions about the spec
-- **Should `--short` leave out a creation or an illegal call that's inside a helper?** Its ticket
-  leaves out the steps inside helpers, but rule 5 and SPEC.md have every path go from the creation to
-  the fault. The rule wins, so those two lines stay, indented as they were.
-- **Should a short path say which call led to an illegal call inside a helper?** Only the "it's
-  passed to" lines say so, and they're left out, as the ticket asks. The other choice is to keep the
-  one in the object's own function, since no later line tells what that call did.
+None.
 
 ## Rules that must always hold
 1. A call is accepted only if it's legal in every state that the object might be in.
@@ -42,9 +37,10 @@
 - An uncertain cleanup isn't reported where the same object is also reported as abandoned.
 - A path goes inside a helper only if that makes the object, changes it or throws while it has it,
   and only the first time that the path takes that way through it.
-- `--short` only leaves lines out of paths: the steps inside helpers, and every "it's passed to".
-  A path's first and last lines stay at any depth, and so does a call that "doesn't count as
-  finishing it". Nothing marks the gaps.
+- `--short` only leaves lines out of paths: the steps inside helpers, and the "it's passed to"
+  lines. A path's first and last lines stay at any depth, and so does a call that "doesn't count as
+  finishing it". A path that ends inside a helper also keeps the last "it's passed to" of the
+  object's own function. Nothing marks the gaps.
 - `--summaries` describes each parameter as if no other parameter were the same object.
 - Files may reuse a function's name. A call means the function in its own file, or else the only one.
 - A line, and so a `//` comment, ends with LF, CR LF or a lone CR.

@@ -44,8 +44,10 @@ that lead into them. The line that says what the call did stays:
       examples/bad.client:5:8: `file.read()` needs state opened
 
 Three kinds of line stay even inside a helper, indented as usual: the object's creation, the illegal
-call that ends the path, and a call that "doesn't count as finishing it". The rest of the output and
-the exit code are the same. Options may stand anywhere among the files, and may be combined.
+call that ends the path, and a call that "doesn't count as finishing it". A path that ends inside a
+helper also keeps the last "it's passed to" line of the object's own function, which shows the call
+that led there. The rest of the output and the exit code are the same. Options may stand anywhere
+among the files, and may be combined.
 
 `--summaries` also prints what each helper does to each parameter, as in `f: opened -> closed`. A
 row covers every value of the plain parameters. An ending that comes with only one result has that
@@ -188,8 +190,8 @@ on that parameter aren't checked. A note says so, but the exit code can still be
   uncertainly cleaned up at one place, the report of the first covers both.
 - **Short paths** (src/paths.stet). A short path keeps the first and last steps. Between them, it
   leaves out just the "it's passed to" lines and the steps inside helpers, but never a call that
-  "doesn't count as finishing it". The rest stay unchanged and in order. Telling which step is which
-  is only tested.
+  "doesn't count as finishing it", nor the object's own function's call that leads to the fault. The
+  rest stay unchanged and in order. Telling which step is which is only tested.
 - **The command** (src/main.stet). Every report of one whole walk is written out, and the exit code
   is 1 if there are any and 0 if there are none. If reading, parsing or writing gives an error
   instead, it's 2. When the program is checked again with its flags ignored, the choice between the

@@ -978,6 +978,7 @@ test "a short path still starts at the creation and ends at the fault, inside he
       c:2:11: `make()` returns it in state opened
       c:2:7: `f` now refers to it
       c:3:5: `f.close()` takes it from opened to closed
+      c:4:3: it's passed to `peek()` as `file`
           c:9:44: `same.read()` needs state opened
 
     Checked 5 functions, and found 1 problem.
@@ -989,14 +990,22 @@ test "a short path still starts at the creation and ends at the fault, inside he
 // Works out the short output from the text of the full one, by the words of README.md.
 fn shorten_text(output: Str) -> Text {
   var short = ""
-  for line in output.lines() {
-    is_left_out = line.starts_with("    ") or line.contains(": it's passed to ")
+  lines = output.lines()
+  for at, line in lines {
+    is_handover = line.contains(": it's passed to ")
+    is_left_out = line.starts_with("    ") or (is_handover and not ends_inside(lines[at + 1..]))
     if not is_left_out or lasting_phrases.any(phrase => line.contains(phrase)) {
       short.add("{line}\n")
     }
   }
 
   short
+}
+
+// Returns whether the rest of a path is all inside helpers.
+fn ends_inside(lines: [Str]) -> Bool {
+  next = lines.first_where(line => not line.starts_with("    ")) else return true
+  next.is_empty() or next.starts_with("  note: ")
 }
 
 const lasting_phrases: List<Text> = ["creates it", "needs state", "doesn't count as finishing it"]
@@ -1194,4 +1203,60 @@ test "nor one that goes with its state, though the helpers aren't given the obje
   output = "Checked 3 functions, and found no problems."
 
   expect_case("f.protocol state.client", client, 0, output)
+}
+
+test "a short path that ends inside a helper says which call led there" with scenarios {
+  say = `
+    fn main() {
+      let s = Socket.create()
+      dial(s)
+      say(s)
+      s.close()
+      say(s)
+    }
+    fn dial(s: Socket) { while true { try { s.connect() return } catch { } } }
+    fn say(s: Socket) { line(s) }
+    fn line(s: Socket) { s.send("x") }
+    `
+
+  twice = `
+    fn main() {
+      let f = make()
+      twice(f, f)
+    }
+    fn make() -> F { return F.open() }
+    fn twice(a: F, b: F) { shut(a) shut(b) }
+    fn shut(f: F) { f.close() }
+    `
+
+  output = """
+    say.client:10:24: illegal call: `s.send()` when the Socket may be in state closed
+      say.client:2:18: `Socket.create()` creates it in state fresh
+      say.client:2:7: `s` now refers to it
+      say.client:3:3: `dial()` takes it from fresh to connected
+      say.client:4:3: `say()` leaves it in state connected
+      say.client:5:5: `s.close()` takes it from connected to closed
+      say.client:6:3: it's passed to `say()` as `s`
+          say.client:10:24: `s.send()` needs state connected
+
+    twice.client:7:19: illegal call: `f.close()` when the F may be in state c
+        twice.client:5:27: `F.open()` creates it in state o
+      twice.client:2:11: `make()` returns it in state o
+      twice.client:2:7: `f` now refers to it
+      twice.client:3:3: it's passed to `twice()` as `a` and `b`
+          twice.client:7:19: `f.close()` needs state o
+
+    Checked 8 functions, and found 2 problems.
+    """
+
+  files = [
+    ("io", flag_protocols),
+    ("f", small_protocol),
+    ("say.client", say),
+    ("twice.client", twice),
+  ]
+  scenarios.run(main, autostart: false, files: files.map(x => (x.0, x.1.bytes)), () => {
+    expect run_command("--short io f say.client twice.client")
+      == CommandResult { exit_code: 1, stdout: "{output}\n" }
+  })
 }

@@ -12,6 +12,7 @@ pub data Step { at: Location, depth: Int, kind: StepKind, text: Text }
 
 pub type StepKind =
   | handover   // The object is passed to a helper, whose steps come next.
+  | last_call  // The same, where the object's own function makes the call that ends in the fault.
   | uncounted  // A call doesn't count as finishing the object.
   | other
 
@@ -31,7 +32,8 @@ pub fn path_to(analyzed: Analysis, finding: Finding) -> List<Step> {
   teller.plan_step(finding.visit, finding.calls.size, :other, describe_fault(analyzed, finding))
   teller.plan_history(finding.visit, finding.calls.size)
   for depth, call in reverse finding.calls {
-    teller.plan_step(call, depth, :handover, describe_handover(analyzed, call))
+    kind: StepKind = if depth == 0 { :last_call } else { :handover }
+    teller.plan_step(call, depth, kind, describe_handover(analyzed, call))
     teller.plan_history(call, depth)
   }
 
@@ -45,8 +47,8 @@ pub fn path_to(analyzed: Analysis, finding: Finding) -> List<Step> {
   steps
 }
 
-// Leaves out the steps inside helpers, and those that lead into them. The creation, the fault and a
-// call that doesn't count stay at any depth.
+// Leaves out the steps inside helpers, and those that lead into them, but for the call that leads to
+// the fault. The creation, the fault and a call that doesn't count stay at any depth.
 pub fn shorten(path: [Step]) -> List<Step> {
   // A short path still goes from the creation to the fault.
   claim result.first() == path.first() and result.last() == path.last()
@@ -68,7 +70,7 @@ spec fn is_wanted(step: Step) -> Bool {
   match step.kind {
     :handover => false
     :uncounted => true
-    :other => step.depth == 0
+    :last_call | :other => step.depth == 0
   }
 }
 
