@@ -1,7 +1,7 @@
 // Picks the faults to report: one for each object and place, in the order of the source.
 import ./analysis { Analysis, Fault, FaultKind }
 import ./source { Location }
-import ./worklist { SummaryId, VisitId }
+import ./worklist { Origin, SummaryId, VisitId }
 
 pub data Finding {
   kind: FaultKind,
@@ -183,6 +183,16 @@ data Owners {
   next: Map<VisitId, VisitId> = Map(),
 }
 
+// Visits to one summary lead to the same owners, if their objects have one origin. They're also as
+// good to show, if both or neither are doubted.
+type Role = (SummaryId, Origin, Bool)
+
+fn role_of(analyzed: Analysis, id: VisitId) -> Role? {
+  visit = try analyzed.work.visits.get(id)
+  object = try visit.object
+  (visit.summary, object.origin, object.is_doubted)
+}
+
 fn find_owners(analyzed: Analysis, faulty: [VisitId]) -> Owners {
   claim every visit in faulty {
     every chain: List<VisitId> {
@@ -195,9 +205,9 @@ fn find_owners(analyzed: Analysis, faulty: [VisitId]) -> Owners {
 
   claim every _, root in result.roots { faulty.has(root.faulty) }
 
-  var owners = Owners {}, seen = Set<SummaryId>(), waiting = Heap<Lead>()
+  var owners = Owners {}, seen = Set<SummaryId>(), met = Set<Role?>(), waiting = Heap<Lead>()
   for position, id in faulty {
-    invariant every each in faulty[..position] { is_waiting(waiting, each) }
+    invariant every each in faulty[..position] { is_waiting(analyzed, waiting, each) }
     invariant every each in waiting.items() { faulty.has(each.faulty) }
 
     lead = Lead {
@@ -214,13 +224,13 @@ fn find_owners(analyzed: Analysis, faulty: [VisitId]) -> Owners {
   while waiting.pop((a, b) => a < b) is some(lead) {
     // Each fault, and each call of a summary that has been seen, is traced or is waiting to be.
     invariant every id: VisitId {
-      if faulty.has(id) or owners.next.has(id) {
-        is_traced(analyzed, id, owners.roots, seen) or is_waiting(waiting, id)
+      if faulty.has(id) or met.has(role_of(analyzed, id)) {
+        is_traced(analyzed, id, owners.roots, seen) or is_waiting(analyzed, waiting, id)
       }
     }
 
     invariant every each: SummaryId, caller: VisitId {
-      if seen.has(each) and analyzed.has_caller(each, caller) { owners.next.has(caller) }
+      if seen.has(each) and analyzed.has_caller(each, caller) { met.has(role_of(analyzed, caller)) }
     }
 
     invariant every each in waiting.items() { faulty.has(each.faulty) }
@@ -230,7 +240,7 @@ fn find_owners(analyzed: Analysis, faulty: [VisitId]) -> Owners {
     if analyzed.object_of(lead.visit).origin is :local(node, _) {
       _ = owners.roots.get_or_insert(analyzed.graph.nodes[node].at, lead)
     } else if seen.add(summary) {
-      follow_callers(analyzed, lead, edit owners.next, edit waiting)
+      follow_callers(analyzed, lead, edit met, edit owners.next, edit waiting)
     }
   }
 
@@ -248,18 +258,21 @@ fn find_owners(analyzed: Analysis, faulty: [VisitId]) -> Owners {
 fn follow_callers(
   analyzed: Analysis,
   lead: Lead,
+  edit met: Set<Role?>,
   edit next: Map<VisitId, VisitId>,
   edit waiting: Heap<Lead>,
 ) {
   claim every id: VisitId {
-    if (old next).has(id) or analyzed.has_caller(analyzed.visit(lead.visit).summary, id) {
-      next.has(id)
+    if (old met).has(role_of(analyzed, id))
+        or analyzed.has_caller(analyzed.visit(lead.visit).summary, id) {
+      met.has(role_of(analyzed, id))
     }
   }
 
   claim every id: VisitId {
-    if is_waiting(old waiting, id) or (next.has(id) and not (old next).has(id)) {
-      is_waiting(waiting, id)
+    if is_waiting(analyzed, old waiting, id)
+        or (met.has(role_of(analyzed, id)) and not (old met).has(role_of(analyzed, id))) {
+      is_waiting(analyzed, waiting, id)
     }
   }
 
@@ -267,8 +280,12 @@ fn follow_callers(
     each.faulty == lead.faulty or (old waiting).items().has(each)
   }
 
-  for caller in analyzed.summaries[analyzed.visit(lead.visit).summary].callers {
-    if next.has(caller) { continue }
+  callers = analyzed.summaries[analyzed.visit(lead.visit).summary].callers
+  for caller in callers {
+    invariant met.has_all(old met)
+      and every id in callers { _rest.has(id) or met.has(role_of(analyzed, id)) }
+
+    if not met.add(role_of(analyzed, caller)) { continue }
     next[caller] = lead.visit
     is_doubted = lead.is_doubted or analyzed.object_of(caller).is_doubted
     rank = (lead.rank.0, next.size)
@@ -276,8 +293,8 @@ fn follow_callers(
   }
 }
 
-spec fn is_waiting(waiting: Heap<Lead>, id: VisitId) -> Bool {
-  any each in waiting.items() { each.visit == id }
+spec fn is_waiting(analyzed: Analysis, waiting: Heap<Lead>, id: VisitId) -> Bool {
+  any each in waiting.items() { role_of(analyzed, each.visit) == role_of(analyzed, id) }
 }
 
 spec fn is_traced(

@@ -47,8 +47,8 @@ pub fn path_to(analyzed: Analysis, finding: Finding) -> List<Step> {
   steps
 }
 
-// Leaves out the steps inside helpers, and those that lead into them, but for the call that leads to
-// the fault. The creation, the fault and a call that doesn't count stay at any depth.
+// Leaves out the steps inside helpers, and those that lead into them, but for the call that leads
+// to the fault. The creation, the fault and a call that doesn't count stay at any depth.
 pub fn shorten(path: [Step]) -> List<Step> {
   // A short path still goes from the creation to the fault.
   claim result.first() == path.first() and result.last() == path.last()
