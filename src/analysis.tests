@@ -731,6 +731,7 @@ const tied_flags: List<Text> = [
   "let mine = true if ? \{ f.close() mine = false } TEST if ask(ALL) \{ f.close() }",
   "let mine = true if ? \{ f.close() mine = false } TEST try \{ refuse(ALL) } catch \{ f.close() }",
   "f.close() let mine = true TEST make(ALL) mine = false make(ALL).close()",
+  "let mine = true if ? \{ f.close() mine = false } TEST both(ALL) if ask(ALL) \{ f.close() }",
 ]
 
 // The flag reaches the last helper after `depth` others, which each negate it twice.
@@ -750,6 +751,7 @@ fn tied_client(body: Str, option_count: Int, depth: Int, is_in_helper: Bool) -> 
     ("ask", "", "", "return mine"),
     ("refuse", "", "", "if mine \{ throw }"),
     ("make", "", "-> File", "let f = File.open() use(f, ALL) return f"),
+    ("both", "", "", "if mine \{} mine = true make(ALL) mine = false make(ALL).close()"),
   ] {
     for level in 0..=depth {
       next = "{name}{level + 1}({object.replace(": File", "")}not other, {options})"

@@ -34,9 +34,12 @@ fn Analysis.trail_for(edit self, id: VisitId, call: flow.HelperCall, is_given: B
   kind = @watched.get(@way_of(id, call.function))
   if own is none and kind is none { return none }
   if @known_inputs(id, call).all(value => value is none) { return @trail_id(:blank) }
-  object = @visit(id).object else return own else @trail_id(:making(try kind))
+  is_awaited = own is some(trail) and @trails.key_at(trail) is :making(_)
+  object = @visit(id).object else {
+    return if kind is some(it) and not is_awaited { @trail_id(:making(it)) } else { own }
+  }
+
   if not is_passed {
-    is_awaited = own is some(it) and @trails.key_at(it) is :making(_)
     return @trail_id(:holding(try kind, if is_awaited { own } else { none }))
   }
 
@@ -52,7 +55,8 @@ fn Analysis.trail_for(edit self, id: VisitId, call: flow.HelperCall, is_given: B
   }
 }
 
-// Each optional alias in a chain of calls could double the trails, so only the first few count.
+// Each optional alias in a chain of calls could double the trails, so only the first few count. The
+// limit on flags bounds them too, since a small one sends nearly every object down a trail.
 fn Analysis.fork(edit self, trail: TrailId, kind: Kind) -> TrailId {
   claim @extends(old self)
 
