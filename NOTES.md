@@ -1,7 +1,14 @@
 # Notes
 
 ## Open questions about the spec
-None.
+- **May a very large program lose a pass that it had by luck?** Past 64 combinations, a value that
+  doesn't go with its object sometimes survived, and a program could pass by that. Keeping all of
+  those is what used up the memory. So they're kept until a check has taken 262,144 steps, about a
+  third of a second, and after that only as far as the rule on 64 combinations promises.
+- **Is it enough to keep flags apart for 32 further sets of names in the helpers that hand an object
+  down?** The promise on flags that go with names gives no limit, but each helper that ties a flag to
+  an optional alias doubles the work. Past 32 for one object, such a flag may be forgotten, and the
+  report says so. The names in the object's own function have no such limit.
 
 ## Rules that must always hold
 1. A call is accepted only if it's legal in every state that the object might be in.
@@ -89,7 +96,10 @@ None.
   `false` before an ending that comes only with that result.
 - Up to 64 combinations of the values that are still to be read at one point are followed exactly.
   Past that, values may be forgotten, but never one that's the same on all the paths that get there
-  with the object in the same state, under the same names. A report that rests on that says so.
+  with the object in the same state, under the same names. That holds on the way into a helper too,
+  at any depth. A report that rests on a forgotten value says so.
+- A row of `--summaries` may forget a value that goes only with the names in a helper, or that
+  another row passes differently.
 - If aliases were merged and there are reports, the program still passes if a second check, which
   ignores flags, finds nothing.
 - Whether a variable may be unassigned, or a function may end without its object, is judged without

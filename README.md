@@ -95,7 +95,11 @@ A method is legal only in the states that list it. `|` separates the ways that i
     fn first_of(table: Table) -> Table { return table }
 
 - There are also `else if`, `or`, `break`, `continue` and bare blocks. Helpers may be recursive.
+- Code that no run reaches isn't checked, and no note says so. That includes a call on the line after
+  `return`, and what follows a helper that never ends. Its names and types still have to be right.
 - A variable lasts to the end of its block. Assigning or passing an object makes an alias.
+- A loop may replace an object, as in rotating a log. One that an earlier turn made is never taken
+  for this turn's, however many calls may make it.
 - Plain data is strings, numbers made of digits, `true`, `false` and whatever a method returns. Any
   condition may stand for it too, as in `let ok = ?` or `return online and rows.has_next()`.
 - Objects live in variables, parameters and results. There are no fields, lists or null, and a
@@ -121,8 +125,8 @@ The checker follows whether each plain value is true or false, so this is accept
 
 **The limit is 64 combinations** of the values that are still to be read at one point. Up to there,
 they're followed exactly. Past it, a value may be forgotten, unless it's the same on all the paths
-that get there with the object in the same state, under the same names. That hides no problem, but
-it may add a false report. A report that rests on a forgotten value ends with:
+that get there with the object in the same state, under the same names. That holds on the way into
+a helper too, at any depth. Forgetting hides no problem, but it may add a false report. A report that rests on a forgotten value ends with:
 
       note: it depends on too many flags to keep apart, so this path may be impossible
 
@@ -136,20 +140,44 @@ It errs on the side of reporting. A report's path may be impossible if:
 - more than 32 combinations of variables may refer to the object at one point, or more than 1,024
   combinations of a helper's parameters do. Those are merged, and the report says so.
 
+A flag that goes with the object's names may also be forgotten, once the helpers that hand it down
+have tied flags to more than 32 further sets of names.
+
 A row of `--summaries` may list too much, or say `(illegal)`, for the same reasons. It has no note.
 It may also say `(uncertain cleanup)` because of the values that another row passes to a helper.
 
 If aliases were merged and there are reports, the program is checked again with its flags ignored,
 and passes if that finds nothing. So following flags never fails a program that passes without.
 
+## What it costs
+
 The work grows with a function's length times the objects in its scope, so 1,000 objects in one
-function take about a second and 750 MB, and 3,000 take 6.5 GB. 50,000 small functions take about a
-second. It also doubles, at least, for each `finally` that's nested inside another `finally` block:
-closing 16 objects that way takes up to 2 GB, and closing 20 takes more than 5 GB. Nesting in the
-`try` block has no such cost.
+function take about two seconds and 800 MB, and 3,000 take 6.5 GB. 50,000 small functions take about
+a second.
 
 A function with 200 flags usually takes well under a second. It takes about four if it's at both
-limits, with 32 aliasings and 64 combinations, all along.
+limits, with 32 aliasings and 64 combinations, all along. 100 helpers that hand 20 options down take
+two seconds and 400 MB, or about eight and 700 MB with a mistake that gives 102 reports. If a report
+rests on a forgotten flag, the program may be checked again with its objects' flags kept further
+apart. That usually doubles the time, but recursion that shuffles objects can make it tens of times.
+
+Three kinds of small program cost much more, even when they're correct:
+
+| Program | Size | Time | Memory |
+|-|-|-|-|
+| `finally` blocks inside each other, that each close an object after a call that may throw | 12 levels | 0.3 s | 110 MB |
+| | 14 | 1.5 s | 460 MB |
+| | 16 | 6 s | 2.1 GB |
+| The same, with a `throw` at each level too | 16 | 11 s | 3.1 GB |
+| | 17 | 23 s | 6.5 GB |
+| A helper that calls itself in three ways, shuffling eight objects and changing its flags | 2 flags | 0.5 s | 90 MB |
+| | 4 | 11 s | 1.8 GB |
+| | 5 | 37 s | 4.7 GB |
+| Recursion in a loop, that moves an object up and down a chain of states | 64 states | 0.2 s | 4 MB |
+| | 128 | 4 s | 14 MB |
+| | 256 | 95 s | 50 MB |
+
+Nesting in the `try` block has no such cost. If memory runs out, the exit code is 102.
 
 ## What's proved, and what's tested
 
@@ -200,14 +228,16 @@ on that parameter aren't checked. A note says so, but the exit code can still be
 ### Only tested
 
 - That the diagrams and the graph mean what the files say: parsing, names and types, where each
-  variable ends, which steps set a flag that's still to be read, and which copies of a `finally`
-  block hold the same call.
+  variable ends, which steps set a flag that's still to be read, which loops a step is in, and which
+  copies of a `finally` block hold the same call. Also that a call has the same runs whether or not
+  its flags are first tried as true and as false, since the walk takes just one of those ways.
 - That every file is read to its end, and every mistake in it is noticed.
 - That there are no false reports, beyond the kinds listed above. The walk's proof says what it has
   to find, and would still hold if it found more.
 - Which flags are forgotten: none within the limit, and past it, none that goes with the object's
-  state and names. The second is known to fail for values that are passed to a helper, which can add
-  a false report (see REVIEWS.md).
+  state and names, in helpers too.
+- That the order of functions, and of the arms of an `if ?`, changes no problem.
+- That replacing an object in a loop passes, and that really confusing two doesn't.
 - That a path never needs a value to be both true and false without the note, and that a program
   which passes without its flags passes with them.
 - A report's text, including its path, and the text of `--summaries` and the notes.
@@ -230,6 +260,9 @@ condition and jump, and methods called on a call's result.
 - In twenty, a stray character, a lost bracket or a misspelled name is put at each place in turn,
   and has to be refused.
 - With comments and any mix of line endings, they have to be read the same.
+
+400 random clients, whose helpers choose objects by a flag, are each written in four orders, and have
+to get the same problems.
 
 Random helpers that mix up their parameters check that merging those bounds the number of summaries,
 hides no report, and marks any report that it adds.
