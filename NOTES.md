@@ -6,9 +6,9 @@
   those is what used up the memory. So they're kept until a check has taken 262,144 steps, about a
   third of a second, and after that only as far as the rule on 64 combinations promises.
 - **Is it enough to keep flags apart for 32 further sets of names in the helpers that hand an object
-  down?** The promise on flags that go with names gives no limit, but each helper that ties a flag to
-  an optional alias doubles the work. Past 32 for one object, such a flag may be forgotten, and the
-  report says so. The names in the object's own function have no such limit.
+  down?** The promise on flags that go with names gives no limit, but each helper that ties a flag
+  to an optional alias doubles the work. Past 32 for one object, such a flag may be forgotten, and
+  the report says so. The names in the object's own function have no such limit.
 
 ## Rules that must always hold
 1. A call is accepted only if it's legal in every state that the object might be in.

@@ -95,8 +95,9 @@ A method is legal only in the states that list it. `|` separates the ways that i
     fn first_of(table: Table) -> Table { return table }
 
 - There are also `else if`, `or`, `break`, `continue` and bare blocks. Helpers may be recursive.
-- Code that no run reaches isn't checked, and no note says so. That includes a call on the line after
-  `return`, and what follows a helper that never ends. Its names and types still have to be right.
+- Code that no run reaches isn't checked, and no note says so. That includes a call on the line
+  after `return`, and what follows a helper that never ends. Its names and types still have to be
+  right.
 - A variable lasts to the end of its block. Assigning or passing an object makes an alias.
 - A loop may replace an object, as in rotating a log. One that an earlier turn made is never taken
   for this turn's, however many calls may make it.
@@ -126,7 +127,8 @@ The checker follows whether each plain value is true or false, so this is accept
 **The limit is 64 combinations** of the values that are still to be read at one point. Up to there,
 they're followed exactly. Past it, a value may be forgotten, unless it's the same on all the paths
 that get there with the object in the same state, under the same names. That holds on the way into
-a helper too, at any depth. Forgetting hides no problem, but it may add a false report. A report that rests on a forgotten value ends with:
+a helper too, at any depth. Forgetting hides no problem, but it may add a false report. A report
+that rests on a forgotten value ends with:
 
       note: it depends on too many flags to keep apart, so this path may be impossible
 
@@ -261,8 +263,8 @@ condition and jump, and methods called on a call's result.
   and has to be refused.
 - With comments and any mix of line endings, they have to be read the same.
 
-400 random clients, whose helpers choose objects by a flag, are each written in four orders, and have
-to get the same problems.
+400 random clients, whose helpers choose objects by a flag, are each written in four orders, and
+have to get the same problems.
 
 Random helpers that mix up their parameters check that merging those bounds the number of summaries,
 hides no report, and marks any report that it adds.
