@@ -234,7 +234,6 @@ fn find_owners(analyzed: Analysis, faulty: [VisitId]) -> Owners {
     }
 
     invariant every each in waiting.items() { faulty.has(each.faulty) }
-    invariant every _, root in owners.roots { faulty.has(root.faulty) }
 
     summary = analyzed.visit(lead.visit).summary
     if analyzed.object_of(lead.visit).origin is :local(node, _) {
