@@ -46,8 +46,8 @@ that lead into them. The line that says what the call did stays:
 Three kinds of line stay even inside a helper, indented as usual: the object's creation, the illegal
 call that ends the path, and a call that "doesn't count as finishing it". A path that ends inside a
 helper also keeps the last "it's passed to" line of the object's own function, which shows the call
-that led there. The rest of the output and the exit code are the same. Options may stand anywhere
-among the files, and may be combined.
+that led there. Nothing marks the gaps, and the rest of the output and the exit code are the same.
+Options may stand anywhere among the files, and may be combined.
 
 `--summaries` also prints what each helper does to each parameter, as in `f: opened -> closed`. A
 row covers every value of the plain parameters. An ending that comes with only one result has that
@@ -132,6 +132,10 @@ that rests on a forgotten value ends with:
 
       note: it depends on too many flags to keep apart, so this path may be impossible
 
+A value that the limit doesn't protect sometimes lasts anyway, and a program can pass by that. The
+checker keeps such values for the first 262,144 steps of a check, which take about a third of a
+second. After that, only the rule on 64 combinations is promised.
+
 ## What it may report wrongly
 
 It errs on the side of reporting. A report's path may be impossible if:
@@ -143,10 +147,12 @@ It errs on the side of reporting. A report's path may be impossible if:
   combinations of a helper's parameters do. Those are merged, and the report says so.
 
 A flag that goes with the object's names may also be forgotten, once the helpers that hand it down
-have tied flags to more than 32 further sets of names.
+have tied flags to more than 32 further sets of names. The names in the object's own function have
+no such limit.
 
 A row of `--summaries` may list too much, or say `(illegal)`, for the same reasons. It has no note.
-It may also say `(uncertain cleanup)` because of the values that another row passes to a helper.
+A row may also forget a value that goes only with the names in a helper, or that another row passes
+differently, and it may say `(uncertain cleanup)` because of the values that another row passes.
 
 If aliases were merged and there are reports, the program is checked again with its flags ignored,
 and passes if that finds nothing. So following flags never fails a program that passes without.
@@ -188,8 +194,9 @@ one object at a time, and prints the faults that it finds. The proofs start at t
 about checks that finish. Each stage is proved by itself, and no one claim goes from a client's real
 runs to the output.
 
-Only objects that the given files make are followed. If none reaches a helper's parameter, the calls
-on that parameter aren't checked. A note says so, but the exit code can still be 0.
+Every function is checked for the objects that it makes, whether or not anything calls it. A
+parameter is checked in the states that its callers pass. If no object reaches it, the calls on it
+aren't checked. A note says so, but the exit code doesn't change, however wrong those calls are.
 
 ### Proved
 
