@@ -4,15 +4,44 @@ import ./model
 import ./random_programs { Style }
 import ./samples
 
-// Runs the command on the shared protocols and a client, which is in the file `c`.
-fn expect_output(client: Str, exit_code: Int, output: Str) {
-  scenarios.run(main, autostart: false, files: [("lib", samples.library), ("c", client)], () => {
-    expect run_command("lib c") == CommandResult { exit_code, stdout: "{output}\n" }
+const io_protocol: [u8] = embed "../examples/io.protocol"
+const f_protocol = `protocol F { new open -> o  state o { read -> o  close -> c }  final state c }`
+
+// Runs the command on a new machine that has these files. It also has the shared protocols, in
+// `lib`, `io.protocol` and `f.protocol`.
+fn run_with(arguments: Str, files: [(Str, [u8])] = []) -> CommandResult {
+  var result = CommandResult {}
+  scenarios.run(main, autostart: false, files: files, () => {
+    scenarios.write_file("lib", samples.library)
+    scenarios.write_file("io.protocol", io_protocol)
+    scenarios.write_file("f.protocol", f_protocol)
+    result = run_command(arguments)
   })
+
+  result
+}
+
+// The client goes in the file that the arguments name last.
+fn run_client(arguments: Str, client: Str) -> CommandResult {
+  name = arguments.words().filter(word => not word.starts_with("--")).last()
+    else panic("the arguments name the client")
+  run_with(arguments, [(name, client)])
+}
+
+// A random program's files are named file0, file1 and so on.
+fn run_sample(options: Str, sample: random_programs.Sample) -> CommandResult {
+  names = List.filled_by(sample.texts.size, file => "file{file}")
+  files = List.filled_by(names.size, file => (names[file][..], sample.texts[file].bytes))
+  run_with("{options} {names.join(" ")}", files)
+}
+
+fn expect_output(arguments: Str, client: Str, exit_code: Int, output: Str) {
+  expect run_client(arguments, client) == CommandResult { exit_code, stdout: "{output}\n" }
 }
 
 test "a correct client ends with 0" with scenarios {
   expect_output(
+    "lib c",
     `fn main() { File.open("a").close() }`,
     0,
     "Checked 1 function, and found no problems.",
@@ -49,7 +78,7 @@ test "each report has a path from the object's creation" with scenarios {
     Checked 1 function, and found 2 problems.
     """
 
-  expect_output(client, 1, output)
+  expect_output("lib c", client, 1, output)
 }
 
 test "a path goes into the helpers that make, change and misuse the object" with scenarios {
@@ -85,7 +114,7 @@ test "a path goes into the helpers that make, change and misuse the object" with
     Checked 5 functions, and found 1 problem.
     """
 
-  expect_output(client, 1, output)
+  expect_output("lib c", client, 1, output)
 }
 
 test "a path through helpers that each call the next three times stays short" with scenarios {
@@ -93,10 +122,8 @@ test "a path through helpers that each call the next three times stays short" wi
     `protocol P { new make -> off final state off { flip -> on } state on { flip -> off } }`
   client.add("fn main() \{ f0(P.make()) } fn f40(p: P) \{ p.flip() }")
   for n in 0..40 { client.add("fn f{n}(p: P) \{ {"f{n + 1}(p) ".repeat(3)} }") }
-  scenarios.run(main, autostart: false, files: [("c", client)], () => {
-    result = run_command("c")
-    expect result.exit_code == 1 and result.stdout.lines().size < 400
-  })
+  result = run_client("c", client)
+  expect result.exit_code == 1 and result.stdout.lines().size < 400
 }
 
 test "an uncertain cleanup's path shows the call that doesn't count" with scenarios {
@@ -121,7 +148,7 @@ test "an uncertain cleanup's path shows the call that doesn't count" with scenar
     Checked 1 function, and found 1 problem.
     """
 
-  expect_output(client, 1, output)
+  expect_output("lib c", client, 1, output)
 }
 
 test "that path goes into the helper that makes the call" with scenarios {
@@ -149,7 +176,7 @@ test "that path goes into the helper that makes the call" with scenarios {
     Checked 2 functions, and found 1 problem.
     """
 
-  expect_output(client, 1, output)
+  expect_output("lib c", client, 1, output)
 }
 
 test "an illegal call's path has a call that doesn't count only if it needs one" with scenarios {
@@ -170,11 +197,9 @@ test "an illegal call's path has a call that doesn't count only if it needs one"
     `
 
   helper = "fn use(p: P) \{ p.{call}() }"
-  scenarios.run(main, autostart: false, files: [("c", client), ("helper", helper)], () => {
-    output = run_command("c helper").stdout
-    expect output.contains("illegal call: `p.{call}()`") and output.ends_with("found 1 problem.\n")
-    expect output.contains("doesn't count as finishing it") == is_needed
-  })
+  output = run_with("c helper", [("c", client), ("helper", helper)]).stdout
+  expect output.contains("illegal call: `p.{call}()`") and output.ends_with("found 1 problem.\n")
+  expect output.contains("doesn't count as finishing it") == is_needed
 }
 
 test "an early return doesn't hide a swap from the finally block" with scenarios {
@@ -186,13 +211,11 @@ test "an early return doesn't hide a swap from the finally block" with scenarios
     }
     `
 
-  scenarios.run(main, autostart: false, files: [("c", client)], () => {
-    result = run_command("c")
-    headline = "uncertain cleanup: the F is finished only through an ambiguous reference"
-    expect result.exit_code == 1
-    expect result.stdout.lines().filter(line => line.starts_with("c:"))
-      == ["c:4:83: {headline}", "c:4:83: {headline}", "c:5:1: {headline}", "c:5:1: {headline}"]
-  })
+  result = run_client("c", client)
+  headline = "uncertain cleanup: the F is finished only through an ambiguous reference"
+  expect result.exit_code == 1
+  expect result.stdout.lines().filter(line => line.starts_with("c:"))
+    == ["c:4:83: {headline}", "c:4:83: {headline}", "c:5:1: {headline}", "c:5:1: {headline}"]
 }
 
 test "a parameter that no object reaches isn't passed in silence" with scenarios {
@@ -207,40 +230,35 @@ test "a parameter that no object reaches isn't passed in silence" with scenarios
     Checked 2 functions, and found no problems.
     """
 
-  expect_output(client, 0, output)
+  expect_output("lib c", client, 0, output)
 }
 
-const example_protocols: [u8] = embed "../examples/io.protocol"
 const good_example: [u8] = embed "../examples/good.client"
 const bad_example: [u8] = embed "../examples/bad.client"
 
 test "the examples" with scenarios {
-  files = [("io", example_protocols), ("good", good_example), ("bad", bad_example)]
-  scenarios.run(main, autostart: false, files: files, () => {
-    expect run_command("io good")
-      == CommandResult { stdout: "Checked 3 functions, and found no problems.\n" }
+  files = [("good", good_example), ("bad", bad_example)]
+  expect run_with("io.protocol good", files)
+    == CommandResult { stdout: "Checked 3 functions, and found no problems.\n" }
 
-    result = run_command("--summaries bad good io")
-    headlines =
-      result.stdout.lines().filter(line => line.starts_with("bad") and line.contains(" may "))
-    expect result.exit_code == 1
-    expect headlines.join("\n") == """
-      bad:5:8: illegal call: `file.read()` when the File may be in state closed
-      bad:15:10: illegal call: `socket.send()` when the Socket may be in state fresh
-      bad:16:10: illegal call: `socket.close()` when the Socket may be in state fresh
-      bad:21:8: abandoned resource: the File may be left in state broken
-      """
-  })
+  result = run_with("--summaries bad good io.protocol", files)
+  headlines =
+    result.stdout.lines().filter(line => line.starts_with("bad") and line.contains(" may "))
+  expect result.exit_code == 1
+  expect headlines.join("\n") == """
+    bad:5:8: illegal call: `file.read()` when the File may be in state closed
+    bad:15:10: illegal call: `socket.send()` when the Socket may be in state fresh
+    bad:16:10: illegal call: `socket.close()` when the Socket may be in state fresh
+    bad:21:8: abandoned resource: the File may be left in state broken
+    """
 }
 
 test "a report says so if its path was merged with others" with scenarios {
   var client = "fn main() \{ let a = File.open() let b = File.open()"
   for n in 0..8 { client.add(" let h{n} = a if ? \{ h{n} = b }") }
   client.add(" a.close() }")
-  scenarios.run(main, autostart: false, files: [("lib", samples.library), ("c", client)], () => {
-    expect run_command("lib c").stdout
-      .ends_with("so this path may be impossible\n\nChecked 1 function, and found 1 problem.\n")
-  })
+  expect run_client("lib c", client).stdout
+    .ends_with("so this path may be impossible\n\nChecked 1 function, and found 1 problem.\n")
 }
 
 // Without flags, the 64 aliasings of the first branch are merged among themselves. With them there
@@ -264,13 +282,8 @@ test "a program that passes without its flags passes, however its aliases are me
     }
     `
 
-  expect_output(client, 0, "Checked 1 function, and found no problems.")
-  scenarios.run(
-    main,
-    autostart: false,
-    files: [("lib", samples.library), ("c", client.replace("while true \{}", ""))],
-    () => { expect run_command("lib c").exit_code == 1 },
-  )
+  expect_output("lib c", client, 0, "Checked 1 function, and found no problems.")
+  expect run_client("lib c", client.replace("while true \{}", "")).exit_code == 1
 }
 
 // Copies each parameter, and uses a closed file only if some copy differs from its original.
@@ -285,17 +298,14 @@ fn copied_flags(count: Int) -> Text {
 test "a report says so if it rests on a forgotten flag, which takes 65 combinations"
     with scenarios {
   note = "\n  note: it depends on too many flags to keep apart, so this path may be impossible"
-  files = [("lib", samples.library), ("six", copied_flags(6)), ("seven", copied_flags(7))]
-  scenarios.run(main, autostart: false, files: files.map(((name, text)) => (name, text)), () => {
-    exact = run_command("lib six").stdout
-    expect exact.ends_with(
-      "`f.close()` needs state opened or broken\n\nChecked 1 function, and found 1 problem.\n"
-    )
+  exact = run_client("lib c", copied_flags(6)).stdout
+  expect exact.ends_with(
+    "`f.close()` needs state opened or broken\n\nChecked 1 function, and found 1 problem.\n"
+  )
 
-    reports = run_command("lib seven").stdout.split_text("\n\n").map(each => "{each}")
-    expect reports.size > 2 and reports[0].ends_with("`f.close()` needs state opened or broken")
-    expect reports[1..reports.size - 1].all(each => each.ends_with(note))
-  })
+  reports = run_client("lib c", copied_flags(7)).stdout.split_text("\n\n").map(each => "{each}")
+  expect reports.size > 2 and reports[0].ends_with("`f.close()` needs state opened or broken")
+  expect reports[1..reports.size - 1].all(each => each.ends_with(note))
 }
 
 table title(kind: model.Kind) -> Str {
@@ -321,22 +331,18 @@ test "a random program's violations are printed, with or without its summaries" 
   sample = random_programs.generate(seed, style)
   verdict = model.judge(sample)
   violations = Set.of(verdict.runs.flat_map(each => each.incidents).map(each => each.violation))
-  names = List.filled_by(sample.texts.size, file => "file{file}")
-  scenarios.run(main, autostart: false, () => {
-    for file, text in sample.texts { scenarios.write_file(names[file], text) }
-    plain = run_command(names.join(" "))
-    for model.Violation { kind, at, .. } in violations {
-      place = "file{at.file}:{at.line}:{at.column}"
-      is_outdone = kind == :uncertain_cleanup and has_headline(plain.stdout, place, :abandoned)
-      expect plain.exit_code == 1 and (has_headline(plain.stdout, place, kind) or is_outdone)
-    }
+  plain = run_sample("", sample)
+  for model.Violation { kind, at, .. } in violations {
+    place = "file{at.file}:{at.line}:{at.column}"
+    is_outdone = kind == :uncertain_cleanup and has_headline(plain.stdout, place, :abandoned)
+    expect plain.exit_code == 1 and (has_headline(plain.stdout, place, kind) or is_outdone)
+  }
 
-    if verdict.is_complete and violations.is_empty() { expect plain.exit_code == 0 }
+  if verdict.is_complete and violations.is_empty() { expect plain.exit_code == 0 }
 
-    // Summarizing walks on, through states that no caller passes, and mustn't change a report.
-    summarized = run_command("--summaries {names.join(" ")}")
-    expect summarized.exit_code == plain.exit_code and summarized.stdout.ends_with(plain.stdout)
-  })
+  // Summarizing walks on, through states that no caller passes, and mustn't change a report.
+  summarized = run_sample("--summaries", sample)
+  expect summarized.exit_code == plain.exit_code and summarized.stdout.ends_with(plain.stdout)
 }
 
 test "a file whose lines end with just CR is checked like any other" with scenarios {
@@ -351,66 +357,17 @@ test "a file whose lines end with just CR is checked like any other" with scenar
     Checked 1 function, and found 1 problem.
     """
 
-  expect_output(client, 1, output)
+  expect_output("lib c", client, 1, output)
 }
 
 test "input that can't be read ends with 2" with scenarios {
-  scenarios.run(main, autostart: false, files: [("odd", "\n  $"), ("binary", [0xFF])], () => {
-    expect run_command("odd")
-      == CommandResult { exit_code: 2, stderr: "odd:2:3: error: unexpected character `$`\n" }
-    expect run_command("x")
-      == CommandResult { exit_code: 2, stderr: "callorder: \"x\": no such file or folder\n" }
-    expect run_command("binary").exit_code == 2
-    expect run_command("").exit_code == 2
-    expect run_command("--help").stdout.contains("usage")
-  })
-}
-
-// The tests from here on are the cases that came with the request to follow flags.
-const flag_protocols = `
-  protocol File {
-    new open -> opened | throws
-    state opened {
-      read, write -> opened | throws broken
-      close -> closed
-    }
-    state broken { close -> closed }
-    final state closed
-  }
-
-  protocol Socket {
-    new create -> fresh
-    final state fresh { connect -> connected | throws fresh }
-    state connected {
-      send -> connected
-      close -> closed
-    }
-    final state closed
-  }
-
-  protocol Cursor {
-    new query -> unknown
-    final state unknown { has_next -> true ready | false done }
-    final state ready { next -> unknown }
-    final state done
-  }
-  `
-
-const small_protocol =
-  `protocol F { new open -> o  state o { read -> o  close -> c }  final state c }`
-
-// The client is in the file that the command names last.
-fn expect_case(command: Str, client: Str, exit_code: Int, output: Str) {
-  name = command.words().filter(word => not word.starts_with("--")).last()
-    else panic("a command names its client")
-  scenarios.run(
-    main,
-    autostart: false,
-    files: [("io.protocol", flag_protocols), ("f.protocol", small_protocol), (name, client)],
-    () => {
-      expect run_command(command) == CommandResult { exit_code, stdout: "{output}\n" }
-    },
-  )
+  expect run_client("odd", "\n  $")
+    == CommandResult { exit_code: 2, stderr: "odd:2:3: error: unexpected character `$`\n" }
+  expect run_with("x")
+    == CommandResult { exit_code: 2, stderr: "callorder: \"x\": no such file or folder\n" }
+  expect run_with("binary", [("binary", [0xFF])]).exit_code == 2
+  expect run_with("").exit_code == 2
+  expect run_with("--help").stdout.contains("usage")
 }
 
 test "everyday code with flags is accepted" with scenarios {
@@ -465,7 +422,7 @@ test "everyday code with flags is accepted" with scenarios {
 
   output = "Checked 13 functions, and found no problems."
 
-  expect_case("io.protocol everyday.client", client, 0, output)
+  expect_output("io.protocol everyday.client", client, 0, output)
 }
 
 test "a stale answer or a flag that's set too early is reported" with scenarios {
@@ -523,7 +480,7 @@ test "a stale answer or a flag that's set too early is reported" with scenarios 
     Checked 4 functions, and found 3 problems.
     """
 
-  expect_case("io.protocol wrong.client", client, 1, output)
+  expect_output("io.protocol wrong.client", client, 1, output)
 }
 
 test "values are copied, negated and combined" with scenarios {
@@ -584,7 +541,7 @@ test "values are copied, negated and combined" with scenarios {
 
   output = "Checked 6 functions, and found no problems."
 
-  expect_case("io.protocol values.client", client, 0, output)
+  expect_output("io.protocol values.client", client, 0, output)
 }
 
 test "values go through helpers, errors and finally blocks" with scenarios {
@@ -637,7 +594,7 @@ test "values go through helpers, errors and finally blocks" with scenarios {
 
   output = "Checked 8 functions, and found no problems."
 
-  expect_case("io.protocol helpers.client", client, 0, output)
+  expect_output("io.protocol helpers.client", client, 0, output)
 }
 
 test "a reference that depends on a flag is ambiguous inside a helper too" with scenarios {
@@ -682,7 +639,7 @@ test "a reference that depends on a flag is ambiguous inside a helper too" with 
     Checked 2 functions, and found 2 problems.
     """
 
-  expect_case("pick.client", client, 1, output)
+  expect_output("pick.client", client, 1, output)
 }
 
 test "a summary shows the result that goes with each ending" with scenarios {
@@ -729,7 +686,7 @@ test "a summary shows the result that goes with each ending" with scenarios {
     Checked 6 functions, and found no problems.
     """
 
-  expect_case("--summaries io.protocol sum.client", client, 0, output)
+  expect_output("--summaries io.protocol sum.client", client, 0, output)
 }
 
 test "two hundred flags don't hide the one that matters" with scenarios {
@@ -748,7 +705,7 @@ test "two hundred flags don't hide the one that matters" with scenarios {
     }
     """
 
-  expect_case("io.protocol many.client", client, 0, "Checked 1 function, and found no problems.")
+  expect_output("io.protocol many.client", client, 0, "Checked 1 function, and found no problems.")
 }
 
 test "whether a variable is assigned is judged without flags" with scenarios {
@@ -760,12 +717,10 @@ test "whether a variable is assigned is judged without flags" with scenarios {
     }
     `
 
-  scenarios.run(main, autostart: false, files: [("io", flag_protocols), ("c", client)], () => {
-    expect run_command("io c") == CommandResult {
-      exit_code: 2,
-      stderr: "c:4:16: error: `log` may not have been assigned yet\n",
-    }
-  })
+  expect run_client("io.protocol c", client) == CommandResult {
+    exit_code: 2,
+    stderr: "c:4:16: error: `log` may not have been assigned yet\n",
+  }
 }
 
 // The tests from here on are about --short, and start with the cases that came with its request.
@@ -824,9 +779,9 @@ test "a short path has just the steps of the object's own function" with scenari
     Checked 4 functions, and found 1 problem.
     """
 
-  expect_case("--short io.protocol send.client", client, 1, short)
-  expect_case("io.protocol send.client", client, 1, full)
-  expect_case("io.protocol --short send.client", client, 1, short)
+  expect_output("--short io.protocol send.client", client, 1, short)
+  expect_output("io.protocol send.client", client, 1, full)
+  expect_output("io.protocol --short send.client", client, 1, short)
 }
 
 test "a short path says that a helper throws" with scenarios {
@@ -850,7 +805,7 @@ test "a short path says that a helper throws" with scenarios {
     Checked 3 functions, and found 1 problem.
     """
 
-  expect_case("io.protocol save.client --short", client, 1, output)
+  expect_output("io.protocol save.client --short", client, 1, output)
 }
 
 test "a call that doesn't count stays, and two callers' flags make it ambiguous for both"
@@ -893,7 +848,7 @@ test "a call that doesn't count stays, and two callers' flags make it ambiguous 
     Checked 3 functions, and found 2 problems.
     """
 
-  expect_case("--short f.protocol pick.client", client, 1, output)
+  expect_output("--short f.protocol pick.client", client, 1, output)
 }
 
 test "a short path keeps its conditions, and combining flags adds none" with scenarios {
@@ -920,7 +875,7 @@ test "a short path keeps its conditions, and combining flags adds none" with sce
     Checked 2 functions, and found 1 problem.
     """
 
-  expect_case("--short f.protocol both.client", client, 1, output)
+  expect_output("--short f.protocol both.client", client, 1, output)
 }
 
 test "--short leaves summaries and notes alone" with scenarios {
@@ -955,7 +910,7 @@ test "--short leaves summaries and notes alone" with scenarios {
     Checked 3 functions, and found 1 problem.
     """
 
-  expect_case("--short --summaries io.protocol rows.client", client, 1, output)
+  expect_output("--short --summaries io.protocol rows.client", client, 1, output)
 }
 
 test "a short path still starts at the creation and ends at the fault, inside helpers too"
@@ -984,7 +939,7 @@ test "a short path still starts at the creation and ends at the fault, inside he
     Checked 5 functions, and found 1 problem.
     """
 
-  expect_case("--short io.protocol c", client, 1, output)
+  expect_output("--short io.protocol c", client, 1, output)
 }
 
 // Works out the short output from the text of the full one, by the words of README.md.
@@ -1013,28 +968,24 @@ const lasting_phrases: List<Text> = ["creates it", "needs state", "doesn't count
 test "--short leaves just those lines out of a random program's output" with scenarios {
   set_time_limit(120s)
   var kept_in_helpers = Set<Text>()
-  scenarios.run(main, autostart: false, () => {
-    for seed in 0..200 {
-      style = Style {
-        has_cycles: seed % 2 == 0,
-        is_uniform: seed % 7 > 0,
-        is_tidy: seed % 3 == 0,
-        has_flags: seed >= 100,
-      }
-
-      sample = random_programs.generate(seed, style)
-      names = List.filled_by(sample.texts.size, file => "file{file}")
-      for file, text in sample.texts { scenarios.write_file(names[file], text) }
-      command = if seed % 5 == 0 { "--summaries {names.join(" ")}" } else { names.join(" ") }
-      full = run_command(command)
-      short = run_command("{command} --short")
-      expect short == CommandResult { ..full, stdout: shorten_text(full.stdout) }
-
-      for line in short.stdout.lines().filter(each => each.starts_with("    ")) {
-        kept_in_helpers.extend(lasting_phrases.filter(phrase => line.contains(phrase)))
-      }
+  for seed in 0..200 {
+    style = Style {
+      has_cycles: seed % 2 == 0,
+      is_uniform: seed % 7 > 0,
+      is_tidy: seed % 3 == 0,
+      has_flags: seed >= 100,
     }
-  })
+
+    sample = random_programs.generate(seed, style)
+    options = if seed % 5 == 0 { "--summaries" } else { "" }
+    full = run_sample(options, sample)
+    short = run_sample("{options} --short", sample)
+    expect short == CommandResult { ..full, stdout: shorten_text(full.stdout) }
+
+    for line in short.stdout.lines().filter(each => each.starts_with("    ")) {
+      kept_in_helpers.extend(lasting_phrases.filter(phrase => line.contains(phrase)))
+    }
+  }
 
   expect kept_in_helpers == Set.of(lasting_phrases)
 }
@@ -1043,10 +994,9 @@ test "a short path keeps its notes" with scenarios {
   var aliases = "fn main() \{ let a = File.open() let b = File.open()"
   for n in 0..8 { aliases.add(" let h{n} = a if ? \{ h{n} = b }") }
   client = each("{aliases} a.close() }", copied_flags(7))
-  scenarios.run(main, autostart: false, files: [("lib", samples.library), ("c", client)], () => {
-    short = run_command("--short lib c")
-    expect short.stdout.contains("so this path may be impossible") and short == run_command("lib c")
-  })
+  short = run_client("--short lib c", client)
+  expect short.stdout.contains("so this path may be impossible")
+    and short == run_client("lib c", client)
 }
 
 // The tests from here on are the cases that came with the report of five faults.
@@ -1079,7 +1029,7 @@ test "an ambiguous argument's flag counts for the other callers, in either order
 
   arms = each("\{ r = y } else \{ r = x }", "\{ r = x } else \{ r = y }")
   swapped = client.replace("\{ r = y } else \{ r = x }", arms)
-  expect_case("f.protocol arms.client", swapped, 1, output)
+  expect_output("f.protocol arms.client", swapped, 1, output)
 }
 
 test "a log may be rotated, though either of two calls opens the next" with scenarios {
@@ -1098,7 +1048,7 @@ test "a log may be rotated, though either of two calls opens the next" with scen
 
   output = "Checked 1 function, and found no problems."
 
-  expect_case("f.protocol rotate.client", client, 0, output)
+  expect_output("f.protocol rotate.client", client, 0, output)
 }
 
 test "a reference that may mean the old log or the new one is ambiguous" with scenarios {
@@ -1139,7 +1089,7 @@ test "a reference that may mean the old log or the new one is ambiguous" with sc
     Checked 1 function, and found 2 problems.
     """
 
-  expect_case("f.protocol either.client", client, 1, output)
+  expect_output("f.protocol either.client", client, 1, output)
 }
 
 test "a flag that goes with the object's origin isn't forgotten in a helper" with scenarios {
@@ -1159,7 +1109,7 @@ test "a flag that goes with the object's origin isn't forgotten in a helper" wit
 
   output = "Checked 2 functions, and found no problems."
 
-  expect_case("f.protocol origin.client", client, 0, output)
+  expect_output("f.protocol origin.client", client, 0, output)
 }
 
 test "nor is one that goes with its names" with scenarios {
@@ -1181,7 +1131,7 @@ test "nor is one that goes with its names" with scenarios {
 
   output = "Checked 2 functions, and found no problems."
 
-  expect_case("f.protocol names.client", client, 0, output)
+  expect_output("f.protocol names.client", client, 0, output)
 }
 
 test "nor one that goes with its state, though the helpers aren't given the object" with scenarios {
@@ -1202,7 +1152,7 @@ test "nor one that goes with its state, though the helpers aren't given the obje
 
   output = "Checked 3 functions, and found no problems."
 
-  expect_case("f.protocol state.client", client, 0, output)
+  expect_output("f.protocol state.client", client, 0, output)
 }
 
 test "a short path that ends inside a helper says which call led there" with scenarios {
@@ -1249,14 +1199,8 @@ test "a short path that ends inside a helper says which call led there" with sce
     Checked 8 functions, and found 2 problems.
     """
 
-  files = [
-    ("io", flag_protocols),
-    ("f", small_protocol),
+  expect run_with("--short io.protocol f.protocol say.client twice.client", [
     ("say.client", say),
     ("twice.client", twice),
-  ]
-  scenarios.run(main, autostart: false, files: files.map(x => (x.0, x.1.bytes)), () => {
-    expect run_command("--short io f say.client twice.client")
-      == CommandResult { exit_code: 1, stdout: "{output}\n" }
-  })
+  ]) == CommandResult { exit_code: 1, stdout: "{output}\n" }
 }
