@@ -17,6 +17,32 @@ test "a file whose lines end with just CR is checked like any other" with scenar
   expect_output("lib c", client, 1, output)
 }
 
+test "a call means the function in its own file, whose lines may end with CR LF" with scenarios {
+  one = "fn main() \{ finish(F.open()) }\nfn finish(f: F) \{ f.close() }\n"
+  two = `
+    // This file has its own finish.
+    fn main() {
+      let f = F.open()
+      finish(f)
+    }
+    fn finish(f: F) { f.read() }
+    `
+
+  output = """
+    two.client:5:1: abandoned resource: the F may be left in state o
+      two.client:3:13: `F.open()` creates it in state o
+      two.client:3:7: `f` now refers to it
+      two.client:4:3: `finish()` leaves it in state o
+      two.client:5:1: `main` returns, and nothing refers to it any more
+
+    Checked 4 functions, and found 1 problem.
+    """
+
+  crlf = "{two}\n".replace("\n", "\r\n")
+  expect run_with("one.client two.client f.protocol", [("one.client", one), ("two.client", crlf)])
+    == CommandResult { exit_code: 1, stdout: "{output}\n" }
+}
+
 test "input that can't be read ends with 2" with scenarios {
   expect run_client("odd", "\n  $")
     == CommandResult { exit_code: 2, stderr: "odd:2:3: error: unexpected character `$`\n" }
@@ -25,6 +51,13 @@ test "input that can't be read ends with 2" with scenarios {
   expect run_with("binary", [("binary", [0xFF])]).exit_code == 2
   expect run_with("").exit_code == 2
   expect run_with("--help").stdout.contains("usage")
+}
+
+test "an arrow to a state that isn't declared is refused" with scenarios {
+  protocol = `protocol F { new open -> o  state o { close -> shut }  final state c }`
+  client = `fn main() { F.open().close() }`
+  expect run_with("f.protocol good.client", [("f.protocol", protocol), ("good.client", client)])
+    == CommandResult { exit_code: 2, stderr: "f.protocol:1:48: error: there's no state `shut`\n" }
 }
 
 test "whether a variable is assigned is judged without flags" with scenarios {

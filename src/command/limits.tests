@@ -10,6 +10,41 @@ test "a report says so if its path was merged with others" with scenarios {
     .ends_with("so this path may be impossible\n\nChecked 1 function, and found 1 problem.\n")
 }
 
+test "a merged path says which variables only may refer to the object" with scenarios {
+  client = `
+    fn main() {
+      let a = F.open()
+      let b = F.open()
+      let h0 = a if ? { h0 = b }
+      let h1 = a if ? { h1 = b }
+      let h2 = a if ? { h2 = b }
+      let h3 = a if ? { h3 = b }
+      let h4 = a if ? { h4 = b }
+      let h5 = a if ? { h5 = b }
+      a.close()
+    }
+    `
+
+  output = """
+    aliases.client:11:1: abandoned resource: the F may be left in state o
+      aliases.client:3:13: `F.open()` creates it in state o
+      aliases.client:3:7: `b` now refers to it
+      aliases.client:4:17: this condition is false
+      aliases.client:5:17: this condition is false
+      aliases.client:6:17: this condition is false
+      aliases.client:7:17: this condition is false
+      aliases.client:8:17: this condition is false
+      aliases.client:9:17: this condition is true
+      aliases.client:9:21: `h5` may now refer to it
+      aliases.client:11:1: `main` returns, and nothing refers to it any more
+      note: it has too many possible aliases to keep apart, so this path may be impossible
+
+    Checked 1 function, and found 1 problem.
+    """
+
+  expect_output("f.protocol aliases.client", client, 1, output)
+}
+
 // Without flags, the 64 aliasings of the first branch are merged among themselves. With them there
 // are only 32, which are merged later, along with the other branch's.
 test "a program that passes without its flags passes, however its aliases are merged"
@@ -55,6 +90,44 @@ test "a report says so if it rests on a forgotten flag, which takes 65 combinati
   reports = run_client("lib c", copied_flags(7)).stdout.split_text("\n\n").map(each => "{each}")
   expect reports.size > 2 and reports[0].ends_with("`f.close()` needs state opened or broken")
   expect reports[1..reports.size - 1].all(each => each.ends_with(note))
+}
+
+test "a path that needs a forgotten flag to differ from its copy has the note" with scenarios {
+  client = `
+    fn main(p0, p1, p2, p3, p4, p5, p6) {
+      let f = F.open()
+      f.close()
+      let q0 = p0
+      let q1 = p1
+      let q2 = p2
+      let q3 = p3
+      let q4 = p4
+      let q5 = p5
+      let q6 = p6
+      if p0 and not q0 { f.read() }
+      if p1 and q1 { }
+      if p2 and q2 { }
+      if p3 and q3 { }
+      if p4 and q4 { }
+      if p5 and q5 { }
+      if p6 and q6 { }
+    }
+    `
+
+  output = """
+    flags.client:11:24: illegal call: `f.read()` when the F may be in state c
+      flags.client:2:13: `F.open()` creates it in state o
+      flags.client:2:7: `f` now refers to it
+      flags.client:3:5: `f.close()` takes it from o to c
+      flags.client:11:6: this condition is true
+      flags.client:11:17: this condition is false
+      flags.client:11:24: `f.read()` needs state o
+      note: it depends on too many flags to keep apart, so this path may be impossible
+
+    Checked 1 function, and found 1 problem.
+    """
+
+  expect_output("f.protocol flags.client", client, 1, output)
 }
 
 test "a short path keeps its notes" with scenarios {

@@ -7,14 +7,15 @@ import ../samples
 const io_protocol: [u8] = embed "../../examples/io.protocol"
 const f_protocol = `protocol F { new open -> o  state o { read -> o  close -> c }  final state c }`
 
-// Runs the command on a new machine that has these files. It also has the shared protocols, in
-// `lib`, `io.protocol` and `f.protocol`.
+// Runs the command on a new machine that has these files. Unless they take those names, it also has
+// the shared protocols, in `lib`, `io.protocol` and `f.protocol`.
 pub fn run_with(arguments: Str, files: [(Str, [u8])] = []) -> CommandResult {
   var result = CommandResult {}
-  scenarios.run(main.main, autostart: false, files: files, () => {
+  scenarios.run(main.main, autostart: false, () => {
     scenarios.write_file("lib", samples.library)
     scenarios.write_file("io.protocol", io_protocol)
     scenarios.write_file("f.protocol", f_protocol)
+    for (name, contents) in files { scenarios.write_file(name, contents) }
     result = run_command(arguments)
   })
 

@@ -35,6 +35,47 @@ test "each report has a path from the object's creation" with scenarios {
   expect_output("lib c", client, 1, output)
 }
 
+test "an abandoned object's path says how its last reference went" with scenarios {
+  client = `
+    fn overwritten() {
+      let f = F.open()
+      f = F.open()
+      f.close()
+    }
+    fn never_kept() { F.open().read() }
+    fn jumped_over() {
+      while ? {
+        let f = F.open()
+        if ? { break }
+        f.close()
+      }
+    }
+    `
+
+  output = """
+    lost.client:3:3: abandoned resource: the F may be left in state o
+      lost.client:2:13: `F.open()` creates it in state o
+      lost.client:2:7: `f` now refers to it
+      lost.client:3:3: `f` is overwritten, and nothing else refers to it
+
+    lost.client:6:19: abandoned resource: the F may be left in state o
+      lost.client:6:21: `F.open()` creates it in state o
+      lost.client:6:28: `.read()` leaves it in state o
+      lost.client:6:19: no variable keeps it
+
+    lost.client:10:12: abandoned resource: the F may be left in state o
+      lost.client:9:15: `F.open()` creates it in state o
+      lost.client:9:9: `f` now refers to it
+      lost.client:10:8: this condition is true
+      lost.client:10:12: `break` is reached
+      lost.client:10:12: the last variable that refers to it goes out of scope
+
+    Checked 3 functions, and found 3 problems.
+    """
+
+  expect_output("f.protocol lost.client", client, 1, output)
+}
+
 test "a path goes into the helpers that make, change and misuse the object" with scenarios {
   client = `
     fn main() {

@@ -48,3 +48,32 @@ test "a summary shows the result that goes with each ending" with scenarios {
 
   expect_output("--summaries io.protocol sum.client", client, 0, output)
 }
+
+test "a summary shows a returned parameter, a new object and a helper that never ends"
+    with scenarios {
+  client = `
+    fn same(f: F) -> F { return f }
+    fn serve(f: F) { while true { f.read() } }
+    fn renew(f: F) -> F { f.close() return F.open() }
+    fn main() { serve(renew(same(F.open()))) }
+    `
+
+  output = """
+    rows.client:1:4: summary of `same`
+      f: o -> o (returned)
+      f: c -> c (returned)
+
+    rows.client:2:4: summary of `serve`
+      f: o -> (never ends)
+      f: c -> (illegal)
+
+    rows.client:3:4: summary of `renew`
+      f: o -> c
+      f: c -> (illegal)
+      new F -> o
+
+    Checked 4 functions, and found no problems.
+    """
+
+  expect_output("--summaries f.protocol rows.client", client, 0, output)
+}

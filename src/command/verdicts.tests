@@ -48,6 +48,31 @@ test "a parameter that no object reaches isn't passed in silence" with scenarios
   expect_output("lib c", client, 0, output)
 }
 
+test "a log that two arms renew under different names passes, and so does unreached code"
+    with scenarios {
+  client = `
+    fn rotate() {
+      let log = F.open()
+      while ? {
+        let old = log
+        if ? { let a = F.open() log = a } else { let b = F.open() log = b }
+        old.close()
+      }
+      log.close()
+    }
+    fn unreached() {
+      let f = F.open()
+      f.close()
+      return
+      f.read()
+    }
+    `
+
+  output = "Checked 2 functions, and found no problems."
+
+  expect_output("f.protocol quiet.client", client, 0, output)
+}
+
 table title(kind: model.Kind) -> Str {
   :illegal_call      => "illegal call"
   :abandoned         => "abandoned resource"
