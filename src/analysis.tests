@@ -1,12 +1,10 @@
 import random
 import ./findings
-import ./lower
-import ./samples
+import ./samples { file_makers, graph_of, maybe_swap, swap_files, two_files }
 
 // Returns each finding's line and kind, and the line where its object came from.
 fn check(client: Str) -> Text {
-  graph = lower.build(program.parse([samples.library, client]))
-  findings.collect(run(graph))
+  findings.collect(run(graph_of(client)))
     .map(finding => "{finding.at.line} {finding.kind.name} from {finding.origin.line}")
     .join(", ")
 }
@@ -120,8 +118,6 @@ fn renewal(name: Str) -> Text {
   )
 }
 
-const file_makers = `fn make() -> File { return File.open() } fn same(f: File) -> File { return f }`
-
 test "an earlier turn's object isn't taken for this turn's, however many calls may make them" {
   renew = renewal("next")
   rotate = "let next: File {renew} log.close() log = next"
@@ -143,14 +139,13 @@ test "an earlier turn's object isn't taken for this turn's, however many calls m
 
 test "a reference that may mean either of a loop's objects is ambiguous for each, in it or after it" {
   renew = "a.close() b.close() \n {renewal("a")} \n b = File.open() \n"
-  swap = "let t = a a = b b = t"
   body = each(
-    "{renew} if ? \{ {swap} }",
-    "if ? \{ {swap} } {renew}",
-    "{renew} if ? \{ break } {swap}",
-    "if ? \{ {swap} break } {renew}",
-    "File.open().close() if ? \{ {swap} break } {renew}",
-    "{renew} while ? \{ {swap} }",
+    "{renew} {maybe_swap}",
+    "{maybe_swap} {renew}",
+    "{renew} if ? \{ break } {swap_files}",
+    "if ? \{ {swap_files} break } {renew}",
+    "File.open().close() if ? \{ {swap_files} break } {renew}",
+    "{renew} while ? \{ {swap_files} }",
   )
 
   found = check_with("{two_files} while ? \{ {body} } a.close() b.close()", file_makers)
@@ -248,7 +243,7 @@ test "a variable keeps its value if the right side throws" {
 }
 
 test "a path that the flags rule out makes nothing ambiguous" {
-  cleanup = "if p \{ let t = a a = b b = t } a.close() b.close()"
+  cleanup = "if p \{ {swap_files} } a.close() b.close()"
   expect check_main("{two_files} let p = {each("true", "false")} {cleanup}") == ""
   expect check_main("{two_files} let p = ? {cleanup} if p \{}")
     == "1 uncertain_cleanup from 1, 1 uncertain_cleanup from 1"
@@ -273,10 +268,10 @@ test "a helper that's given one object twice sees the aliasing" {
 }
 
 test "a helper may return a new object, or the one that it was given" {
-  functions = `fn make() -> File { return File.open() } fn same(f: File) -> File { return f }`
-  expect check_with("let f = make() let g = make() same(f).close() g.close()", functions) == ""
-  expect check_with("let f = make() same(f).close() f.read()", functions) == "1 illegal_call from 1"
-  expect check_with("same(make())", functions) == "1 abandoned from 1"
+  expect check_with("let f = make() let g = make() same(f).close() g.close()", file_makers) == ""
+  expect check_with("let f = make() same(f).close() f.read()", file_makers)
+    == "1 illegal_call from 1"
+  expect check_with("same(make())", file_makers) == "1 abandoned from 1"
 }
 
 test "the caller still holds what a helper lets go of" {
@@ -366,9 +361,6 @@ test "a reference that depends on a helper's flag is ambiguous if both ways reac
     == "1 uncertain_cleanup from 1, 1 uncertain_cleanup from 1"
 }
 
-const two_files = `let a = File.open() let b = File.open()`
-const maybe_swap = `if ? { let t = a a = b b = t }`
-
 test "a reference that could mean either of two objects closes neither for certain" {
   either = each(`let h = a if ? { h = b }`, `let h = pick(a, b)`)
   close = each("h.close()", "finish(h)")
@@ -384,17 +376,17 @@ test "a reference that could mean either of two objects closes neither for certa
 }
 
 test "that holds even if every path does close both" {
-  functions = `
-    fn finish(f: File) { f.close() }
-    fn finish_both(x: File, y: File) { x.close() y.close() }
-    fn shuffle(a: File, b: File) { if ? { let t = a a = b b = t } a.close() b.close() }
-    `
+  functions = """
+    fn finish(f: File) \{ f.close() }
+    fn finish_both(x: File, y: File) \{ x.close() y.close() }
+    fn shuffle(a: File, b: File) \{ {maybe_swap} a.close() b.close() }
+    """
 
   cleanup = each(
     "{maybe_swap} a.close() b.close()",
     "{maybe_swap} finish(a) finish(b)",
     "{maybe_swap} finish_both(a, b)",
-    "while ? \{ let t = a a = b b = t } a.close() b.close()",
+    "while ? \{ {swap_files} } a.close() b.close()",
     "shuffle(a, b)",
   )
 
@@ -441,7 +433,7 @@ test "a second ambiguous close doesn't count either, even if only a doubt leads 
 test "paths that enter a finally block in different ways are still compared" {
   leave = each("return", "throw", "break", "continue")
   cleanup = each("a.close() b.close()", "finish(a) finish(b)")
-  guarded = "try \{ if ? \{ let t = a a = b b = t {leave} } } finally \{ {cleanup} }"
+  guarded = "try \{ if ? \{ {swap_files} {leave} } } finally \{ {cleanup} }"
   both_at = [1, 1, 2, 2].map(line => "{line} uncertain_cleanup from 1").join(", ")
   expect check_with("while ? \{ {two_files} {guarded} \n }", `fn finish(f: File) { f.close() }`)
     == both_at
@@ -480,9 +472,9 @@ test "an ambiguous argument stays ambiguous, even if the helper is given the obj
 test "a helper's result is ambiguous only while another path still holds the object" {
   either = `let a = File.open() let h = a if ? { a.close() h = File.open() }`
   copied = each("h", "same(h)")
-  same = `fn same(f: File) -> File { return f }`
-  expect check_with("{either} let x = {copied} a = x x.close()", same) == ""
-  expect check_with("{either} let x = {copied} x.close()", same) == "1 uncertain_cleanup from 1"
+  expect check_with("{either} let x = {copied} a = x x.close()", file_makers) == ""
+  expect check_with("{either} let x = {copied} x.close()", file_makers)
+    == "1 uncertain_cleanup from 1"
 }
 
 test "a helper is judged for each state by itself" {
@@ -535,8 +527,7 @@ fn chain_of_helpers(count: Int, last_body: Str) -> Text {
 }
 
 test "optional aliases that are spread over ten helpers don't take 2^10 summaries" {
-  graph = lower.build(program.parse([samples.library, chain_of_helpers(10, "p3.read()")]))
-  analyzed = run(graph, max_aliasings: 4)
+  analyzed = run(graph_of(chain_of_helpers(10, "p3.read()")), max_aliasings: 4)
   expect analyzed.faults.is_empty() and analyzed.summaries.size < 1024
 }
 
@@ -559,7 +550,7 @@ fn tangled_helpers(seed: Int, parameter_count: Int) -> Graph {
     text.add("\nreturn {names[rng.below(names.size)]} }")
   }
 
-  lower.build(program.parse([samples.library, text]))
+  graph_of(text)
 }
 
 test "however its parameters are aliased, a helper is followed only a few times for each state" {
@@ -624,8 +615,7 @@ test "a doubt that only a merged path raises is marked as approximate" {
     """
 
   expect check(client) == ""
-  graph = lower.build(program.parse([samples.library, client]))
-  analyzed = run(graph, max_aliasings: 1)
+  analyzed = run(graph_of(client), max_aliasings: 1)
   expect findings.collect(analyzed) is [only]
     and only.kind == :uncertain_cleanup
     and only.is_approximate(analyzed)
@@ -643,8 +633,7 @@ test "so is a call in a helper that's illegal only because of such a doubt" {
     `
 
   expect check(client) == ""
-  graph = lower.build(program.parse([client]))
-  analyzed = run(graph, max_aliasings: 1)
+  analyzed = run(graph_of(client), max_aliasings: 1)
   expect findings.collect(analyzed).filter(each => each.kind == :illegal_call) is [only]
     and only.is_approximate(analyzed)
 }
@@ -658,8 +647,7 @@ test "a doubt that only a forgotten flag raises is marked, even for another call
     `
 
   expect check(client) == ""
-  graph = lower.build(program.parse([samples.library, client]))
-  analyzed = run(graph, max_combinations: 1)
+  analyzed = run(graph_of(client), max_combinations: 1)
   found = findings.collect(analyzed)
   expect found.any(each => each.at.line == 3) and found.all(each => each.is_guessed(analyzed))
 }
@@ -675,8 +663,7 @@ test "flags that are spread over twelve helpers don't take 2^12 summaries" {
   }
 
   client.add("fn f12(f: File, {parameters}) \{ if {names.join(" and ")} and last \{ f.close() } }")
-  graph = lower.build(program.parse([samples.library, client]))
-  analyzed = run(graph, max_combinations: 4)
+  analyzed = run(graph_of(client), max_combinations: 4)
   expect analyzed.faults.is_empty() and analyzed.summaries.size < 400
 }
 
@@ -698,7 +685,7 @@ test "however many options are handed down, and however they're used, a helper c
   }
 
   client.add("fn h{helper_count}(f: File, {options}) \{ if {names.join(" or ")} \{ f.read() } }")
-  analyzed = run(lower.build(program.parse([samples.library, client])), max_combinations: 8)
+  analyzed = run(graph_of(client), max_combinations: 8)
   expect analyzed.faults.is_empty() and analyzed.work.visits.size < 4000 * helper_count
 }
 
@@ -769,6 +756,5 @@ test "a flag that goes with its object is followed into helpers, at any depth" {
   set_time_limit(120s)
   (option_count, limit) = each((2, 2), (3, 8), (5, 4))
   client = tied_client(each(tied_flags), option_count, each(0, 1, 4), each(false, true))
-  graph = lower.build(program.parse([samples.library, client]))
-  expect run(graph, max_combinations: limit).faults.is_empty()
+  expect run(graph_of(client), max_combinations: limit).faults.is_empty()
 }

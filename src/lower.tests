@@ -1,9 +1,7 @@
 import ./random_programs { Style }
 import ./samples
 
-fn build_main(body: Str) -> Graph {
-  build(program.parse([samples.library, "fn main() \{\n{body}\n}"]))
-}
+fn build_main(body: Str) -> Graph { samples.graph_of("fn main() \{\n{body}\n}") }
 
 fn problem(body: Str) -> Text {
   _ = build_main(body) catch e { return "{e.at.line}:{e.at.column}: {e.message}" }

@@ -1,5 +1,16 @@
-import ./lower
-import ./samples
+import ./samples { graph_of, maybe_swap }
+
+fn summaries_of(client: Str) -> Text {
+  graph = graph_of(client)
+  var analyzed = analysis.run(graph)
+  describe(edit analyzed, ["lib", "c"])
+}
+
+fn rows(client: Str) -> List<Text> {
+  summaries_of(client).lines().filter(line => line.starts_with(" ")).map(line => "{line.trim()}")
+}
+
+fn first_row(client: Str) -> Text { rows(client)[0] }
 
 test "each parameter has a row for each state" {
   client = `
@@ -10,8 +21,6 @@ test "each parameter has a row for each state" {
     fn main() {}
     `
 
-  graph = lower.build(program.parse([samples.library, client]))
-  var analyzed = analysis.run(graph)
   expected = """
     c:1:4: summary of `save`
       f: opened -> closed | throws closed
@@ -35,27 +44,13 @@ test "each parameter has a row for each state" {
       c: done -> (never ends)
     """
 
-  expect describe(edit analyzed, ["lib", "c"]) == "{expected}\n\n"
+  expect summaries_of(client) == "{expected}\n\n"
 }
 
 test "a summary doesn't count on cleanup through an ambiguous reference" {
-  client = `fn both(a: File, b: File) { if ? { let t = a a = b b = t } a.close() b.close() }`
-  graph = lower.build(program.parse([samples.library, client]))
-  var analyzed = analysis.run(graph)
-  expect describe(edit analyzed, ["lib", "c"]).lines()[1]
-    == "  a: opened -> opened (uncertain cleanup) | closed"
+  client = "fn both(a: File, b: File) \{ {maybe_swap} a.close() b.close() }"
+  expect summaries_of(client).lines()[1] == "  a: opened -> opened (uncertain cleanup) | closed"
 }
-
-fn rows(client: Str) -> List<Text> {
-  graph = lower.build(program.parse([samples.library, client]))
-  var analyzed = analysis.run(graph)
-  describe(edit analyzed, ["lib", "c"])
-    .lines()
-    .filter(line => line.starts_with(" "))
-    .map(line => "{line.trim()}")
-}
-
-fn first_row(client: Str) -> Text { rows(client)[0] }
 
 test first_row {
   `fn f(c: Cursor) { return not c.has_next() }`         => "c: unknown -> false ready | true done"
