@@ -667,18 +667,25 @@ test "flags that are spread over twelve helpers don't take 2^12 summaries" {
   expect analyzed.faults.is_empty() and analyzed.summaries.size < 400
 }
 
+type OptionUse = before_call | after_call | changed_by_call
+
 // The visits are nearly all of the checker's memory.
 test "however many options are handed down, and however they're used, a helper costs little" {
   set_time_limit(120s)
   (helper_count, names) = (12, List.filled_by(each(5, 8, 11, 14, 17, 20), n => "p{n}"))
   options = names.join(", ")
-  use = each("if P \{ CALL }", "try \{ CALL } finally \{ if P \{} }", "if CALL \{ P = not P }")
+  shape = each(OptionUse.all)
   var client = "fn main({options}) \{ let f = File.open() h0(f, {options}) f.close() }"
   for n in 0..helper_count {
     client.add("fn h{n}(f: File, {options}) \{")
     for k in 0..3 {
       call = "h{min(n + 1 + k, helper_count)}(f, {options})"
-      client.add(" {use.replace("CALL", call).replace("P", names[(3 * n + k) % names.size])}")
+      option = names[(3 * n + k) % names.size]
+      client.add(match shape {
+        :before_call => " if {option} \{ {call} }"
+        :after_call => " try \{ {call} } finally \{ if {option} \{} }"
+        :changed_by_call => " if {call} \{ {option} = not {option} }"
+      })
     }
 
     client.add(" return ? }")
@@ -709,52 +716,103 @@ test "among too many flags, one that goes with the object's state is still follo
   expect check(client) == ""
 }
 
-// `mine` has one value for each origin, state or set of names, and says whether `use` is to close.
-const tied_flags: List<Text> = [
-  "let mine = ? let f: File if mine \{ f = File.open() } else \{ f = File.open() } TEST use(f, ALL) if not mine \{ f.close() }",
-  "let mine = true let f = File.open() TEST use(f, ALL) mine = false f = File.open() use(f, ALL) f.close()",
-  "let mine = false let g = f if ? \{ mine = true g = File.open() g.close() } TEST use(f, ALL) if not mine \{ f.close() }",
-  "let mine = true if ? \{ f.close() mine = false } TEST use(f, ALL)",
-  "let mine = true if ? \{ f.close() mine = false } TEST if ask(ALL) \{ f.close() }",
-  "let mine = true if ? \{ f.close() mine = false } TEST try \{ refuse(ALL) } catch \{ f.close() }",
-  "f.close() let mine = true TEST make(ALL) mine = false make(ALL).close()",
-  "let mine = true if ? \{ f.close() mine = false } TEST both(ALL) if ask(ALL) \{ f.close() }",
-]
-
-// The flag reaches the last helper after `depth` others, which each negate it twice.
-fn tied_client(body: Str, option_count: Int, depth: Int, is_in_helper: Bool) -> Text {
-  names = List.filled_by(option_count, n => "p{n}")
-  (options, reads) = (names.join(", "), "if {names.join(" or ")} \{}")
-  makes_own = body.contains("let f")
-  start = if makes_own { "" } else { "f: File, " }
-  var client = if makes_own or not is_in_helper {
-    "fn main({options}) \{ {if makes_own { "" } else { "let f = File.open()" }} {body} }"
-  } else {
-    "fn main({options}) \{ work(File.open(), {options}) } fn work({start}{options}) \{ {body} }"
-  }
-
-  for (name, object, result, last) in [
-    ("use", "f: File, ", "", "if mine \{ f.close() }"),
-    ("ask", "", "", "return mine"),
-    ("refuse", "", "", "if mine \{ throw }"),
-    ("make", "", "-> File", "let f = File.open() use(f, ALL) return f"),
-    ("both", "", "", "if mine \{} mine = true make(ALL) mine = false make(ALL).close()"),
-  ] {
-    for level in 0..=depth {
-      next = "{name}{level + 1}({object.replace(": File", "")}not other, {options})"
-      steps = if level == depth { last } else { "let other = not mine return {next}" }
-      own_name = if level == 0 { name } else { "{name}{level}" }
-      client.add("\nfn {own_name}({object}ALL) {result} \{ {reads} {steps} }")
-    }
-  }
-
-  tests = names.map(name => "if {name} \{}").join(" ")
-  client.replace("TEST", tests).replace("ALL", "mine, {options}")
+// Flags that matter to no object, and only make more combinations than `limit`.
+data Clutter {
+  limit: Int,
+  options: Text,    // p0, p1
+  test_each: Text,  // if p0 {} if p1 {}
+  test_any: Text,   // if p0 or p1 {}
 }
 
-test "a flag that goes with its object is followed into helpers, at any depth" {
+fn each_clutter() -> Clutter {
+  (count, limit) = each((2, 2), (3, 8), (5, 4))
+  names = List.filled_by(count, n => "p{n}")
+  Clutter {
+    limit,
+    options: names.join(", "),
+    test_each: names.map(name => "if {name} \{}").join(" "),
+    test_any: "if {names.join(" or ")} \{}",
+  }
+}
+
+// Returns a helper that hands `mine` and the clutter down through `depth` more helpers, negating it
+// twice in each. The last of them does `body`.
+fn relay(
+  name: Str,
+  body: Str,
+  clutter: Clutter,
+  depth: Int,
+  takes_file: Bool = false,
+  returns_file: Bool = false,
+) -> Text {
+  (parameter, argument) = if takes_file { ("f: File, ", "f, ") } else { ("", "") }
+  result = if returns_file { "-> File" } else { "" }
+  signature = "({parameter}mine, {clutter.options}) {result}"
+  var text = "\nfn {name}{signature} \{ {clutter.test_any}"
+  for level in 1..=depth {
+    text.add(" let other = not mine return {name}{level}({argument}not other, {clutter.options}) }")
+    text.add("\nfn {name}{level}{signature} \{ {clutter.test_any}")
+  }
+
+  "{text} {body} }"
+}
+
+// Expects a client to pass, though what its helpers do depends on a flag, `mine`, that has to reach
+// them among the clutter.
+fn expect_mine_is_followed(client: Str, clutter: Clutter) {
+  depth = each(0, 1, 4)
+  flags = "mine, {clutter.options}"
+  makes_two = "if mine \{} mine = true make({flags}) mine = false make({flags}).close()"
+  helpers = [
+    relay("use", "if mine \{ f.close() }", clutter, depth, takes_file: true),
+    relay("ask", "return mine", clutter, depth),
+    relay("refuse", "if mine \{ throw }", clutter, depth),
+    relay(
+      "make",
+      "let f = File.open() use(f, {flags}) return f",
+      clutter,
+      depth,
+      returns_file: true,
+    ),
+    relay("both", makes_two, clutter, depth),
+  ]
+
+  graph = graph_of("{client}{helpers.join("")}")
+  expect run(graph, max_combinations: clutter.limit).faults.is_empty()
+}
+
+test "a flag that goes with the call that made its object is followed into helpers, at any depth" {
   set_time_limit(120s)
-  (option_count, limit) = each((2, 2), (3, 8), (5, 4))
-  client = tied_client(each(tied_flags), option_count, each(0, 1, 4), each(false, true))
-  expect run(graph_of(client), max_combinations: limit).faults.is_empty()
+  clutter = each_clutter()
+  (tests, use) = (clutter.test_each, "use(f, mine, {clutter.options})")
+  body = each(
+    "let mine = ? let f: File if mine \{ f = File.open() } else \{ f = File.open() } {tests} {use} if not mine \{ f.close() }",
+    "let mine = true let f = File.open() {tests} {use} mine = false f = File.open() {use} f.close()",
+  )
+
+  expect_mine_is_followed("fn main({clutter.options}) \{ {body} }", clutter)
+}
+
+test "so is one that goes with its names, its state or its helper, whether or not `f` is passed in" {
+  set_time_limit(120s)
+  clutter = each_clutter()
+  (options, tests) = (clutter.options, clutter.test_each)
+  flags = "mine, {options}"
+  maybe_alias = "let mine = false let g = f if ? \{ mine = true g = File.open() g.close() }"
+  maybe_close = "let mine = true if ? \{ f.close() mine = false }"
+  body = each(
+    "{maybe_alias} {tests} use(f, {flags}) if not mine \{ f.close() }",
+    "{maybe_close} {tests} use(f, {flags})",
+    "{maybe_close} {tests} if ask({flags}) \{ f.close() }",
+    "{maybe_close} {tests} try \{ refuse({flags}) } catch \{ f.close() }",
+    "{maybe_close} {tests} both({flags}) if ask({flags}) \{ f.close() }",
+    "f.close() let mine = true {tests} make({flags}) mine = false make({flags}).close()",
+  )
+
+  client = each(
+    "fn main({options}) \{ let f = File.open() {body} }",
+    "fn main({options}) \{ work(File.open(), {options}) } fn work(f: File, {options}) \{ {body} }",
+  )
+
+  expect_mine_is_followed(client, clutter)
 }
