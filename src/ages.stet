@@ -34,5 +34,5 @@ pub fn Age.after(self, maker: Node, node: Node, target: Node) -> Age {
 }
 
 fn are_rivals(one: Node, other: Node) -> Bool {
-  not one.made_for.is_empty() and one.made_for == other.made_for
+  one.made_for is not none and one.made_for == other.made_for
 }

@@ -24,21 +24,28 @@ fn Builder.expression(edit self, expression: syntax.Expression) -> Value {
   value
 }
 
-// `wanted` is none for plain data.
+// Lowers a variable's new value, so that the calls in it which give objects are made for that name.
+fn Builder.expression_for(edit self, variable: Name, expression: syntax.Expression) -> Value {
+  @assigning = variable.text
+  value = @expression(expression)
+  @assigning = none
+  value
+}
+
 fn Builder.expression_of_type(
   edit self,
   expression: syntax.Expression,
   wanted: ProtocolId?,
 ) -> Value {
   value = @expression(expression)
-  if value.protocol() != wanted {
-    fail source.error(
-      expression.location(),
-      "expected {@type_name(wanted)}, but this is {@type_name(value.protocol())}",
-    )
-  }
-
+  @check_type(value, wanted, expression.location())
   value
+}
+
+// `wanted` is none for plain data.
+fn Builder.check_type(self, value: Value, wanted: ProtocolId?, at: Location) {
+  if value.protocol() == wanted { return }
+  fail source.error(at, "expected {@type_name(wanted)}, but this is {@type_name(value.protocol())}")
 }
 
 fn Builder.type_name(self, id: ProtocolId?) -> Text {

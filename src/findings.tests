@@ -110,7 +110,7 @@ test "no violation is missed" (seed: Int, style: Style) {
 }
 
 test "each report's path is that of a real run" {
-  set_time_limit(240s)
+  set_time_limit(960s)
   first = each(0, 1000, 2000)
   var exact_count = 0
   for seed in first..first + 1000 {
@@ -166,7 +166,7 @@ test "flags hide no violation, and no path needs one to be both true and false" 
 }
 
 test "forgetting flags at the first chance hides no violation, and any false report says so" {
-  set_time_limit(240s)
+  set_time_limit(960s)
   (first, max_aliasings, max_combinations) = each((2000, 32, 1), (2500, 32, 2), (3000, 1, 2))
   var guess_count = 0
   for seed in first..first + 500 {

@@ -71,7 +71,7 @@ pub data Node {
   // them. Any other node is its own original.
   original: NodeId,
   loops: List<LoopId> = [],  // Those that it's in, outermost first.
-  made_for: Text = "",  // For a call that gives an object, the variable that its statement sets.
+  made_for: Text? = none,  // For a call that gives an object, any variable that its statement sets.
   edges: List<Edge> = [],
   live: BitSet = BitSet(),  // The flags whose values, before this node runs, are still to be read.
 }

@@ -40,6 +40,7 @@ type Builder {
   flag_count: Int = 0,
   loops: List<flow.LoopId> = [],
   result_type: ProtocolId? = none,
+  assigning: Text? = none,  // The variable whose new value is being lowered.
 }
 
 pub fn build(declared: Program, follows_flags: Bool = true) -> Graph {
@@ -107,7 +108,9 @@ fn Builder.emit(
   node = @nodes.size
   is_call = operation is :create(_) | :method(_) | :helper(_)
   original = if is_call { @originals.get_or_insert(at, node) } else { node }
-  @nodes.push(Node { operation, at, text, original, loops: @loops })
+  gives_object = operation is :create(_) | :helper(flow.HelperCall { returned: some(_), .. })
+  made_for = if gives_object { copy @assigning } else { none }
+  @nodes.push(Node { operation, at, text, original, loops: @loops, made_for })
   @connect(node)
   for ending in endings {
     end = LooseEnd { node, ending }
@@ -183,9 +186,7 @@ fn Builder.declare(edit self, name: Name, expression: syntax.Expression) {
   slot = @slot_count
   @slot_count += 1
   scope = @open_scope()
-  first = @nodes.size
-  value = @expression(expression)
-  @mark_makers(first, name)
+  value = @expression_for(name, expression)
   variable: Value = if value is :object(reference) {
     :object(Reference { ..reference, slot })
   } else {
@@ -231,21 +232,11 @@ fn Builder.declared_type(self, name: Name?) -> ProtocolId? { @protocol_named(try
 fn Builder.assign(edit self, name: Name, expression: syntax.Expression) {
   target = @variable(name)
   scope = @open_scope()
-  first = @nodes.size
-  value = @expression_of_type(expression, target.protocol())
-  @mark_makers(first, name)
+  value = @expression_for(name, expression)
+  @check_type(value, target.protocol(), expression.location())
   @store(target, value, name.at, name.text)
   if target is :object(to) { @frontier.unset.retain(slot => slot != to.slot) }
   @close_scope(scope, :end_of_statement, name.at)
-}
-
-// The nodes from `first` on work out a value for this variable.
-fn Builder.mark_makers(edit self, first: NodeId, variable: Name) {
-  for edit node in @nodes[first..] {
-    if node.operation is :create(_) | :helper(flow.HelperCall { returned: some(_), .. }) {
-      node.made_for = variable.text
-    }
-  }
 }
 
 fn Builder.store(edit self, variable: Value, value: Value, at: Location, text: Str = "") {

@@ -19,6 +19,12 @@ test "a call that can throw has an edge to an exit of its own" {
   expect nodes[6].operation == :exit(:throws, none, :either) and nodes[6].at == nodes[4].at
 }
 
+test "a call that gives an object is made for the variable that its statement sets, if any" {
+  nodes = build_main("let f = File.open() File.open() f = File.open(f.read())").nodes
+  calls = nodes.filter(node => node.operation is :create(_) | :method(_))
+  expect calls.map(node => node.made_for) == ["f", none, none, "f"]
+}
+
 test problem {
   "if ? \{ break }"                   => "2:8: `break` has to be inside a loop"
   "let n = 1 n = File.open().read(n)" => "none"

@@ -85,7 +85,7 @@ spec fn aged(graph: Graph, visit: Visit, node: Node, to: NodeId, object: Object?
   (some(it), some(_)) = (object, visit.object) else return object
   :local(made, age) = it.origin else return object
   (some(maker), some(target)) = (graph.nodes.get(made), graph.nodes.get(to)) else return object
-  is_rival = not node.made_for.is_empty() and node.made_for == maker.made_for
+  is_rival = node.made_for is not none and node.made_for == maker.made_for
   succession: ages.Succession = match (age.succession, age.turned) {
     _ if node.original == maker.original => :older
     (:latest, some(_)) if is_rival => :replaced
