@@ -179,7 +179,7 @@ fn Analysis.step(edit self, id: VisitId) {
   var object = @visit(id).object else return @step_without_object(id)
   match node.operation {
     :start | :jump | :branch(_, _) | :share(_) | :set(_, _) | :create(_) => @advance_unchanged(id)
-    :prepare => @prepare_call(id)
+    :prepare(call) => @prepare_call(id, call)
     :method(call) => @call_method(id, call, object)
     :helper(call) => @call_helper(id, call, object)
     :assign(target, source) => {
@@ -209,7 +209,7 @@ fn Analysis.step_without_object(edit self, id: VisitId) {
       @pass_by_helper(id, entry)
       @receive_new_objects(id, call, entry)
     }
-    :prepare => @prepare_call(id)
+    :prepare(call) => @prepare_call(id, call)
     :exit(ending, _, from) =>
       @add_exit(id, Exit { ending, result: @visit(id).flags.value_of(from) })
     :create(creation) => {

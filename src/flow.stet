@@ -34,9 +34,9 @@ pub type Operation =
   // Comes before a step that copies the flag. If that may be either, it's tried as true and as
   // false, so that the copies agree.
   | share(Flag)
-  // Comes before the `share` nodes of a call. It answers true to go through them, and false to go
-  // straight to the call. Both ways have the same runs, so the walk takes just one.
-  | prepare
+  // Comes before the `share` nodes of a call, and leads to the first of them. They don't change
+  // which runs get to the call, so the walk may go straight there instead.
+  | prepare(call: NodeId)
   | set(Flag, Source)
   | create(Creation)
   | method(MethodCall)
@@ -74,6 +74,13 @@ pub data Node {
   made_for: Text? = none,  // For a call that gives an object, any variable that its statement sets.
   edges: List<Edge> = [],
   live: BitSet = BitSet(),  // The flags whose values, before this node runs, are still to be read.
+}
+
+// Returns the node that comes next, for a step that leads to the same one however it ends.
+pub fn Node.successor(self) -> NodeId {
+  require @edges.all(edge => edge.target == @edges[0].target)
+
+  @edges[0].target
 }
 
 // Returns the loop whose turns begin at this node.

@@ -33,38 +33,50 @@ fn Budget.grants(edit self, trail: TrailId?, inputs: Inputs, tried: Int, limit: 
 // Goes on to a call, either by trying both values of each flag that it shares, or straight there.
 // In a chain of helpers that hand many flags down, trying them again in each summary would be
 // nearly all the work, only for the values to be forgotten on the way in.
-fn Analysis.prepare_call(edit self, id: VisitId) {
+fn Analysis.prepare_call(edit self, id: VisitId, call_node: NodeId) {
   proved require @is_visit(id)
   spec visit = (old self).visit(id)
   spec here = (old self).node_of(id)
-  claim @extends(old self) and @takes_one_way(visit, here)
+  claim @extends(old self) and @takes_one_way(visit, here, call_node)
 
   // Even past the limit, a value that's tried sometimes lasts. So a short walk tries them all.
   limit = @work.max_combinations
-  var tries = true, is_guessed = false
   if @work.visits.size > limit.pow(3) {
-    (call, unknown) = @look_past_shares(id)
+    unknown = @count_unknown_shares(id)
+    if unknown == 0 { return @skip_shares(id, call_node, is_guessed: false) }
+    :helper(call) = @graph.nodes[call_node].operation else panic("only a call is prepared for")
     key = (@summaries[@visit(id).summary].family, @node_of(id).at, copy @visit(id).object)
     (trail, inputs) = (@summaries[@visit(id).summary].trail, @known_inputs(id, call))
-    tries =
-      unknown > 0 and @trials.get_or_insert(key, Budget {}).grants(trail, inputs, unknown, limit)
-    is_guessed = unknown > 0 and not tries
+    if not @trials.get_or_insert(key, Budget {}).grants(trail, inputs, unknown, limit) {
+      return @skip_shares(id, call_node, is_guessed: true)
+    }
   }
 
-  ending: Ending = if tries { :answers_true } else { :answers_false }
-  @advance(Arrival { from: id, ending }, @visit(id).object, is_guessed: is_guessed)
+  @advance(Arrival { from: id, ending: :returns }, @visit(id).object)
 }
 
-// Returns the call that a visit prepares for, and how many of the flags that it shares are unknown.
-fn Analysis.look_past_shares(self, id: VisitId) -> (read flow.HelperCall, Int) {
-  var unknown = Set<flow.Flag>(), node = @node_of(id).edges[0].target
+fn Analysis.skip_shares(edit self, id: VisitId, call_node: NodeId, is_guessed: Bool) {
+  proved require @is_visit(id)
+  claim @extends(old self) and @work.accounts_for(Visit { ..(old self).visit(id), node: call_node })
+
+  @work.admit(Visit {
+    ..@visit(id),
+    node: call_node,
+    arrival: Arrival { from: id, ending: :returns },
+    is_guessed: is_guessed or @visit(id).is_guessed,
+  })
+}
+
+// Returns how many of the flags that a call shares may be either, at the visit that prepares for
+// it.
+fn Analysis.count_unknown_shares(self, id: VisitId) -> Int {
+  var unknown = Set<flow.Flag>(), node = @node_of(id).successor()
   while @graph.nodes[node].operation is :share(flag) {
     if @visit(id).flags.value(flag) is none { unknown.add(flag) }
-    node = @graph.nodes[node].edges[0].target
+    node = @graph.nodes[node].successor()
   }
 
-  :helper(call) = @graph.nodes[node].operation else panic("the shares lead to their call")
-  (call, unknown.size)
+  unknown.size
 }
 
 // Returns how a call enters its helper. `given` is none if it doesn't pass the visit's object.

@@ -59,10 +59,9 @@ fn bypass_idle_nodes(edit nodes: List<Node>, functions: [Function]) {
   var landings = List.filled_by(nodes.size, id => id), step = 0
   for id, node in reverse nodes {
     if node.operation is not :share(_) { step = id }
-    has_no_shares =
-      node.operation is :prepare and landings[node.edges[0].target] == node.edges[1].target
+    has_no_shares = node.operation is :prepare(call) and landings[node.successor()] == call
     if has_no_shares or is_idle(nodes, functions, node, nodes[step]) {
-      landings[id] = landings[node.edges[0].target]
+      landings[id] = landings[node.successor()]
     }
   }
 

@@ -25,6 +25,15 @@ test "a call that gives an object is made for the variable that its statement se
   expect calls.map(node => node.made_for) == ["f", none, none, "f"]
 }
 
+test "a call that shares flags is named by the step before its shares" {
+  nodes = samples.graph_of(`fn f(p, q) { f(p, q) if p and q {} }`).nodes
+  prepare = nodes[nodes[0].successor()]
+  :prepare(call) = prepare.operation else panic("the first call shares p and q")
+  first_share = nodes[prepare.successor()]
+  expect first_share.operation == :share(0) and nodes[first_share.successor()].successor() == call
+  expect nodes[call].text == "f()"
+}
+
 test problem {
   "if ? \{ break }"                   => "2:8: `break` has to be inside a loop"
   "let n = 1 n = File.open().read(n)" => "none"

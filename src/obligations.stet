@@ -10,7 +10,7 @@ pub spec fn Analysis.is_followed(self, id: VisitId) -> Bool {
   object = visit.object else return @follows_no_object(id, visit, node)
   match node.operation {
     :start | :jump | :branch(_, _) | :share(_) | :set(_, _) | :create(_) => @passes_on(visit, node)
-    :prepare => @takes_one_way(visit, node)
+    :prepare(call) => @takes_one_way(visit, node, call)
     :method(call) => @follows_method(id, visit, node, call, object)
     :helper(call) => @follows_helper(id, visit, node, call, object)
     :assign(target, source) => any after: Holders {
@@ -105,9 +105,9 @@ spec fn Analysis.passes_on(self, visit: Visit, node: Node) -> Bool {
   every edge in node.edges { @arrives(visit, node, edge.ending, visit.object) }
 }
 
-spec fn Analysis.takes_one_way(self, visit: Visit, node: Node) -> Bool {
-  @arrives(visit, node, :answers_true, visit.object)
-    or @arrives(visit, node, :answers_false, visit.object)
+// The visit goes on to the `share` nodes, or else all its runs get straight to the call.
+spec fn Analysis.takes_one_way(self, visit: Visit, node: Node, call: NodeId) -> Bool {
+  @arrives(visit, node, :returns, visit.object) or @work.accounts_for(Visit { ..visit, node: call })
 }
 
 spec fn made_at(node: Node, protocol_id: ProtocolId, state: StateId, held_by: Holders) -> Object {
@@ -131,7 +131,7 @@ spec fn Analysis.follows_no_object(self, id: VisitId, visit: Visit, node: Node) 
         and @passes_by(id, visit, node, entry)
         and @receives(id, visit, node, call, entry)
     }
-    :prepare => @takes_one_way(visit, node)
+    :prepare(call) => @takes_one_way(visit, node, call)
     :exit(ending, _, from) =>
       @has_exit(visit.summary, Exit { ending, result: visit.flags.value_of(from) })
     :start

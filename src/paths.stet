@@ -163,7 +163,7 @@ fn describe(analyzed: Analysis, arrival: Arrival, after: Object) -> Text? {
     :start
       | :branch(_, false)
       | :share(_)
-      | :prepare
+      | :prepare(_)
       | :set(_, _)
       | :release(_, _)
       | :exit(_, _, _) => none
@@ -209,7 +209,13 @@ fn describe_fault(analyzed: Analysis, finding: Finding) -> Text {
     :release(_, :end_of_scope) => "the last variable that refers to it goes out of scope"
     :exit(:throws, _, _) => "the error leaves `{node.text}`, and nothing refers to it any more"
     :exit(_, _, _) => "`{node.text}` returns, and nothing refers to it any more"
-    :start | :jump | :branch(_, _) | :share(_) | :prepare | :set(_, _) | :create(_) | :helper(_) =>
-      panic("this operation has no faults")
+    :start
+      | :jump
+      | :branch(_, _)
+      | :share(_)
+      | :prepare(_)
+      | :set(_, _)
+      | :create(_)
+      | :helper(_) => panic("this operation has no faults")
   }
 }

@@ -44,11 +44,10 @@ fn Builder.share(edit self, from: Source, at: Location) {
   if from is :flag(flag) { @emit(:share(flag), at, "", [:answers_true, :answers_false]) }
 }
 
+// The call has to be the next node after these.
 fn Builder.share_inputs(edit self, inputs: [Source], at: Location) {
-  if not inputs.any(input => input is :flag(_)) { return }
-  @emit(:prepare, at, "", [:answers_true, :answers_false])
-  fork = @sort_answers()
-  @frontier = fork.if_true
+  share_count = inputs.count(input => input is :flag(_))
+  if share_count == 0 { return }
+  @emit(:prepare(call: @nodes.size + 1 + share_count), at)
   for input in inputs { @share(input, at) }
-  @frontier.join(fork.if_false)
 }
