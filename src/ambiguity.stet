@@ -32,38 +32,33 @@ fn Analysis.weigh_reference(
 
   link = object.holders.link(slot)
   use = @use_of(id, object.origin, slot)
-  if rules.disputes(slot, object.holders) { @dispute(use, object.is_merged, @visit(id).is_guessed) }
+  if rules.disputes(slot, object.holders) { @dispute(use, @visit(id).caveats) }
   meaning = rules.meaning_of(link, link == :yes and @disputed.has(use))
   if meaning == :this { @trusted_by.get_or_insert(use, Set()).add(id) }
   meaning
 }
 
-fn Analysis.dispute(edit self, use: Use, is_merged: Bool, is_guessed: Bool) {
+fn Analysis.dispute(edit self, use: Use, path_caveats: Caveats) {
   claim @extends(old self) and every other: Use {
     @disputed.has(other) == (other == use or (old @disputed).has(other))
   }
 
   if not @disputed.add(use) { return }
-  if is_merged { @disputed_by_merging.add(use) }
-  if is_guessed { @disputed_by_guessing.add(use) }
+  if not path_caveats.is_empty() { @dispute_caveats[use] = path_caveats }
   trusting = @trusted_by.get(use) else return
   for id in trusting.keys() { @work.wake(id) }
 }
 
-// Returns whether what a call does to the object may be the result of merging. Even an exact path's
-// reference may be disputed by a merged one, which no real path would do.
-pub fn Analysis.call_rests_on_merging(self, id: VisitId) -> Bool {
-  @object_of(id).is_merged or @has_use_among(id, @disputed_by_merging)
+// Returns all the caveats that go with what a call does to the visit's object.
+pub fn Analysis.caveats_of_call(self, id: VisitId) -> Caveats {
+  @caveats_after(id).union(@caveats_of_disputes(id))
 }
 
-// The same, for flags that were forgotten.
-fn Analysis.call_rests_on_guessing(self, id: VisitId) -> Bool {
-  @guesses(id) or @has_use_among(id, @disputed_by_guessing)
-}
-
-// Returns whether a call reaches the object by a reference that's sure but for these disputes.
-fn Analysis.has_use_among(self, id: VisitId, disputes: Set<Use>) -> Bool {
-  if disputes.is_empty() { return false }
+// Returns the caveats of the paths that dispute a call's references to the visit's object. Even on
+// an exact path, a reference may be ambiguous only because of another path that no run takes.
+fn Analysis.caveats_of_disputes(self, id: VisitId) -> Caveats {
+  var found = Caveats {}
+  if @dispute_caveats.is_empty() { return found }
   object = @object_of(id)
   references: List<flow.Slot> = match @node_of(id).operation {
     :method(call) => [call.receiver]
@@ -71,7 +66,12 @@ fn Analysis.has_use_among(self, id: VisitId, disputes: Set<Use>) -> Bool {
     else => panic("only a call uses references")
   }
 
-  references.any(
-    slot => object.holders.link(slot) == :yes and disputes.has(@use_of(id, object.origin, slot))
-  )
+  for slot in references {
+    if object.holders.link(slot) == :yes
+        and @dispute_caveats.get(@use_of(id, object.origin, slot)) is some(theirs) {
+      found = found.union(theirs)
+    }
+  }
+
+  found
 }

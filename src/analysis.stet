@@ -10,6 +10,7 @@
 // ways that it ends are its summary, which all callers share.
 import bitset { BitSet }
 import ./ages { Age }
+import ./caveats { Caveats }
 import ./findings
 import ./flags { Flags, Truths }
 import ./flow { Graph, Node, NodeId }
@@ -36,15 +37,14 @@ pub type Analysis {
   crowds: Map<(FunctionId, ProtocolId, StateId), Crowd> = Map(),
   input_crowds: Map<(NodeId, ProtocolId?, StateId?, Given?), InputCrowd> = Map(),
   // For trying the flags that a call shares.
-  trials: Map<(FamilyId, Location, Object?), Budget> = Map(),
+  trials: Map<(FamilyId, Location, Object?, Bool), Budget> = Map(),
   watched: Map<Way, Kind>,
   has_many_inputs: Bool,  // Some helper's flags can have more than the limit of combinations.
   trails: Map<Trail, TrailId> = Map(),
   usual_kinds: Map<(FamilyId, FunctionId, StateId), Kind> = Map(),  // These stay on their trail.
   fork_counts: Map<TrailId, Int> = Map(),
   disputed: Set<Use> = Set(),  // On some path, these mean something other than the object.
-  disputed_by_merging: Set<Use> = Set(),  // Those for which that was a merged path.
-  disputed_by_guessing: Set<Use> = Set(),  // And those for which it had read a forgotten flag.
+  dispute_caveats: Map<Use, Caveats> = Map(),  // Those of the first such path, if it had any.
   trusted_by: Map<Use, Set<VisitId>> = Map(),  // The visits that took a use to be sure.
 }
 
@@ -107,13 +107,14 @@ fn Analysis.settle(edit self) {
   }
 }
 
-// Passes an object along the edge that the arrival names, unless the flags rule that out.
+// Passes an object along the edge that the arrival names, unless the flags rule that out. Its path
+// keeps its own caveats, and gains those that are given.
 fn Analysis.advance(
   edit self,
   arrival: Arrival,
   take object: Object?,
   returned: Bool? = none,
-  is_guessed: Bool = false,
+  gained: Caveats = Caveats {},
 ) {
   proved require @is_visit(arrival.from)
   spec visit = (old self).visit(arrival.from)
@@ -143,21 +144,25 @@ fn Analysis.advance(
     object,
     flags: known,
     arrival,
-    is_guessed: is_guessed or @guesses(arrival.from),
+    caveats: @caveats_after(arrival.from).union(gained),
   })
 }
 
-// Returns whether a visit's path has read a forgotten flag, by the end of its step. A copy is just
-// marked as forgotten too, but that mark doesn't go into a helper or come out of one.
-fn Analysis.guesses(self, id: VisitId) -> Bool {
+// Returns the caveats of a visit's path, by the end of its step. Copying a forgotten flag adds
+// none, since the copy is marked as forgotten too. But that mark doesn't go into a helper or come
+// out of one, so passing or returning the flag counts as reading it.
+fn Analysis.caveats_after(self, id: VisitId) -> Caveats {
+  var so_far = @visit(id).caveats
   known = @visit(id).flags
-  @visit(id).is_guessed or match @node_of(id).operation {
+  so_far.has_forgotten_flag = so_far.has_forgotten_flag or match @node_of(id).operation {
     :branch(some(flag), _) => known.has_forgotten(:flag(flag))
     :exit(_, _, from) => known.has_forgotten(from)
     :helper(call) =>
       @live_parameters(call.function).iter().any(flag => known.has_forgotten(call.inputs[flag]))
     else => false
   }
+
+  so_far
 }
 
 fn Analysis.advance_unchanged(edit self, id: VisitId) {
@@ -258,8 +263,8 @@ fn Analysis.call_method(edit self, id: VisitId, call: flow.MethodCall, object: O
 
     @advance(
       Arrival { from: id, ending, is_uncounted: true },
-      Object { ..object, is_doubted: true, is_merged: @call_rests_on_merging(id) },
-      is_guessed: @call_rests_on_guessing(id),
+      Object { ..object, is_doubted: true },
+      gained: @caveats_of_disputes(id),
     )
   }
 
@@ -300,7 +305,7 @@ fn Analysis.check_abandoned(edit self, id: VisitId, object: Object) {
 }
 
 pub fn Analysis.has_merged_aliases(self) -> Bool {
-  @work.visits.any(visit => visit.object?.is_merged == true)
+  @work.visits.any(visit => visit.caveats.has_merged_aliases)
 }
 
 pub fn Analysis.state_of(self, object: Object) -> read protocol.State {

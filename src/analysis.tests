@@ -579,7 +579,7 @@ test "merging a helper's parameters hides no report, and any that it adds says s
   }
 
   for found in merged {
-    expect found.is_approximate(analyzed)
+    expect found.caveats(analyzed).has_merged_aliases
       or exact.any(it => (it.at, it.origin, it.kind) == (found.at, found.origin, found.kind))
   }
 }
@@ -602,7 +602,7 @@ test "a helper that's given a few optional aliases can still close through its s
   ) == ""
 }
 
-test "a doubt that only a merged path raises is marked as approximate" {
+test "a doubt that only a merged path raises has that caveat" {
   close = each("s.close()", "finish(s)")
   client = """
     fn main() \{ use(Socket.create()) }
@@ -618,10 +618,10 @@ test "a doubt that only a merged path raises is marked as approximate" {
   analyzed = run(graph_of(client), max_aliasings: 1)
   expect findings.collect(analyzed) is [only]
     and only.kind == :uncertain_cleanup
-    and only.is_approximate(analyzed)
+    and only.caveats(analyzed).has_merged_aliases
 }
 
-test "so is a call in a helper that's illegal only because of such a doubt" {
+test "so does a call in a helper that's illegal only because of such a doubt" {
   client = `
     protocol P { new make -> on state on { stop -> off } final state off { stop, reset -> off } }
     fn main() { use(P.make()) }
@@ -635,7 +635,7 @@ test "so is a call in a helper that's illegal only because of such a doubt" {
   expect check(client) == ""
   analyzed = run(graph_of(client), max_aliasings: 1)
   expect findings.collect(analyzed).filter(each => each.kind == :illegal_call) is [only]
-    and only.is_approximate(analyzed)
+    and only.caveats(analyzed).has_merged_aliases
 }
 
 test "a doubt that only a forgotten flag raises is marked, even for another caller" {
@@ -649,7 +649,8 @@ test "a doubt that only a forgotten flag raises is marked, even for another call
   expect check(client) == ""
   analyzed = run(graph_of(client), max_combinations: 1)
   found = findings.collect(analyzed)
-  expect found.any(each => each.at.line == 3) and found.all(each => each.is_guessed(analyzed))
+  expect found.any(each => each.at.line == 3)
+    and found.all(each => each.caveats(analyzed).has_forgotten_flag)
 }
 
 test "flags that are spread over twelve helpers don't take 2^12 summaries" {

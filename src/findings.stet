@@ -1,5 +1,6 @@
 // Picks the faults to report: one for each object and place, in the order of the source.
 import ./analysis { Analysis, Fault, FaultKind }
+import ./caveats { Caveats }
 import ./source { Location }
 import ./worklist { Origin, SummaryId, VisitId }
 
@@ -164,14 +165,22 @@ fn worth_reporting(found: Map<Key, Finding>) -> List<Finding> {
 
 // Returns where the objects came from that meet a fault after a flag was forgotten.
 pub fn origins_of_guesses(analyzed: Analysis) -> Set<Location> {
-  guesses = analyzed.faults.map(fault => fault.visit).filter(id => analyzed.visit(id).is_guessed)
+  guesses = analyzed.faults
+    .map(fault => fault.visit)
+    .filter(id => analyzed.visit(id).caveats.has_forgotten_flag)
   Set.of(find_owners(analyzed, guesses).roots.keys())
 }
 
 // A visit from which a chain of calls hands an object down to a faulty one. Leads are followed in
 // the order of these fields: a path on which every call counts is the better one to show, then one
 // that forgot nothing, and then the first that was found.
-data Lead { is_doubted: Bool, is_guessed: Bool, rank: (Int, Int), visit: VisitId, faulty: VisitId }
+data Lead {
+  is_doubted: Bool,
+  has_forgotten_flag: Bool,
+  rank: (Int, Int),
+  visit: VisitId,
+  faulty: VisitId,
+}
 
 Lead is Ordered
 
@@ -212,7 +221,7 @@ fn find_owners(analyzed: Analysis, faulty: [VisitId]) -> Owners {
 
     lead = Lead {
       is_doubted: analyzed.object_of(id).is_doubted,
-      is_guessed: analyzed.visit(id).is_guessed,
+      has_forgotten_flag: analyzed.visit(id).caveats.has_forgotten_flag,
       rank: (position, 0),
       visit: id,
       faulty: id,
@@ -337,10 +346,9 @@ fn Owners.calls(self, root: VisitId) -> List<VisitId> {
   calls
 }
 
-// Returns whether its path has read a flag that was forgotten, and so may be impossible.
-pub fn Finding.is_guessed(self, analyzed: Analysis) -> Bool { analyzed.visit(@visit).is_guessed }
-
-// Returns whether aliases were merged on the way, so that the one which is shown may be impossible.
-pub fn Finding.is_approximate(self, analyzed: Analysis) -> Bool {
-  analyzed.object_of(@visit).is_merged or @calls.any(id => analyzed.call_rests_on_merging(id))
+// Returns why the path that's shown may be impossible. A forgotten flag goes into a helper along
+// with the object, but merged aliases have to be looked for in each call that hands it down.
+pub fn Finding.caveats(self, analyzed: Analysis) -> Caveats {
+  has_merged_aliases = @calls.any(id => analyzed.caveats_of_call(id).has_merged_aliases)
+  analyzed.visit(@visit).caveats.union(Caveats { has_merged_aliases })
 }

@@ -48,7 +48,7 @@ fn tells(steps: [Step], events: [Event], creating_frame: Int, is_doubted: Bool) 
 }
 
 // What a comparison was able to judge. If the model tried every run, false reports show too.
-data Coverage { is_exact: Bool, has_uncertain_cleanup: Bool, has_guess: Bool }
+data Coverage { is_exact: Bool, has_uncertain_cleanup: Bool, has_forgotten_flag: Bool }
 
 fn compare(
   seed: Int,
@@ -77,7 +77,7 @@ fn compare(
   for finding in found {
     path = paths.path_to(analyzed, finding)
     expect path[0].text.contains("creates it") and path[path.size - 1].at == finding.at
-    if finding.is_approximate(analyzed) or finding.is_guessed(analyzed) { continue }
+    if not finding.caveats(analyzed).is_empty() { continue }
     is_doubted = path.any(step => step.text.contains("doesn't count"))
     if finding.kind != :illegal_call { expect is_doubted == (finding.kind == :uncertain_cleanup) }
     if not is_exact { continue }
@@ -100,7 +100,7 @@ fn compare(
   Coverage {
     is_exact,
     has_uncertain_cleanup: found.any(each => each.kind == :uncertain_cleanup),
-    has_guess: found.any(each => each.is_guessed(analyzed)),
+    has_forgotten_flag: found.any(each => each.caveats(analyzed).has_forgotten_flag),
   }
 }
 
@@ -158,7 +158,7 @@ test "flags hide no violation, and no path needs one to be both true and false" 
   var exact_count = 0
   for seed in first..first + 500 {
     coverage = compare(seed, style_with_flags(seed))
-    expect not coverage.has_guess
+    expect not coverage.has_forgotten_flag
     if coverage.is_exact { exact_count += 1 }
   }
 
@@ -168,14 +168,14 @@ test "flags hide no violation, and no path needs one to be both true and false" 
 test "forgetting flags at the first chance hides no violation, and any false report says so" {
   set_time_limit(960s)
   (first, max_aliasings, max_combinations) = each((2000, 32, 1), (2500, 32, 2), (3000, 1, 2))
-  var guess_count = 0
+  var forgetful_count = 0
   for seed in first..first + 500 {
-    if compare(seed, style_with_flags(seed), max_aliasings, max_combinations).has_guess {
-      guess_count += 1
+    if compare(seed, style_with_flags(seed), max_aliasings, max_combinations).has_forgotten_flag {
+      forgetful_count += 1
     }
   }
 
-  expect guess_count >= 10
+  expect forgetful_count >= 10
 }
 
 test "following flags adds no report, and ignoring them hides none" {

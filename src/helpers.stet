@@ -8,7 +8,7 @@ pub data Entry {
   given: Given? = none,
   inputs: Inputs = [],
   trail: TrailId? = none,
-  is_guessed: Bool = false,  // The call rests on a flag that was forgotten.
+  caveats: Caveats = Caveats {},  // Every path in the summary starts with these.
 }
 
 pub data Given {
@@ -86,20 +86,14 @@ fn Analysis.summary_for(edit self, entry: Entry) -> SummaryId {
     object: entry.given.map(given => given.object()),
     flags: Flags.of(entry.inputs),
     arrival: none,
-    is_guessed: entry.is_guessed,
+    caveats: entry.caveats,
   })
 
   summary
 }
 
 fn Given.object(self) -> Object {
-  Object {
-    origin: :passed,
-    protocol: @protocol,
-    state: @state,
-    holders: @parameters,
-    is_merged: not @parameters.is_exact(),
-  }
+  Object { origin: :passed, protocol: @protocol, state: @state, holders: @parameters }
 }
 
 // Returns the exits that are known so far. The caller is stepped again whenever another is found,
@@ -179,7 +173,7 @@ fn Analysis.pass_by_helper(edit self, id: VisitId, entry: Entry) {
         Arrival { from: id, ending: exit.ending },
         @visit(id).object,
         exit.result,
-        @guesses(last),
+        @caveats_after(last),
       )
     }
   }
@@ -289,7 +283,7 @@ fn Analysis.pass_through_helper(
   spec here = (old self).node_of(id)
   claim @extends(old self) and @passes_through(id, visit, here, call, object, entry)
 
-  is_merged = @call_rests_on_merging(id)
+  disputed = @caveats_of_disputes(id)
   exits = @consult(id, entry)
   spec consulted = self
   for exit, last in exits {
@@ -301,7 +295,7 @@ fn Analysis.pass_through_helper(
     }
 
     state = exit.state else panic("a given object is followed to every exit")
-    @resume(id, call, exit, last, Object { ..object, state }, is_merged)
+    @resume(id, call, exit, last, Object { ..object, state }, disputed)
   }
 }
 
@@ -313,7 +307,7 @@ fn Analysis.resume(
   exit: Exit,
   last: VisitId,
   take object: Object,
-  is_merged: Bool = false,
+  gained: Caveats = Caveats {},
 ) {
   proved require @is_visit(id)
   spec visit = (old self).visit(id)
@@ -325,17 +319,12 @@ fn Analysis.resume(
   }
 
   if exit.is_doubted { object.is_doubted = true }
-  spec unmarked = object
-  if is_merged or @object_of(last).is_merged { object.is_merged = true }
   @advance(
     Arrival { from: id, ending: exit.ending, helper_exit: last },
     object,
     exit.result,
-    @guesses(last),
+    @caveats_after(last).union(gained),
   )
-
-  // Whether its path was merged makes no difference to where the object has got.
-  prove @arrives_with(visit, here, exit.ending, unmarked, exit.result)
 }
 
 // The caller's own paths show where its references are ambiguous, so a result stays marked only if

@@ -43,19 +43,24 @@ fn Analysis.prepare_call(edit self, id: VisitId, call_node: NodeId) {
   limit = @work.max_combinations
   if @work.visits.size > limit.pow(3) {
     unknown = @count_unknown_shares(id)
-    if unknown == 0 { return @skip_shares(id, call_node, is_guessed: false) }
+    if unknown == 0 { return @skip_shares(id, call_node) }
     :helper(call) = @graph.nodes[call_node].operation else panic("only a call is prepared for")
-    key = (@summaries[@visit(id).summary].family, @node_of(id).at, copy @visit(id).object)
+    key = (
+      @summaries[@visit(id).summary].family,
+      @node_of(id).at,
+      copy @visit(id).object,
+      @visit(id).caveats.has_merged_aliases,
+    )
     (trail, inputs) = (@summaries[@visit(id).summary].trail, @known_inputs(id, call))
     if not @trials.get_or_insert(key, Budget {}).grants(trail, inputs, unknown, limit) {
-      return @skip_shares(id, call_node, is_guessed: true)
+      return @skip_shares(id, call_node, Caveats { has_forgotten_flag: true })
     }
   }
 
   @advance(Arrival { from: id, ending: :returns }, @visit(id).object)
 }
 
-fn Analysis.skip_shares(edit self, id: VisitId, call_node: NodeId, is_guessed: Bool) {
+fn Analysis.skip_shares(edit self, id: VisitId, call_node: NodeId, gained: Caveats = Caveats {}) {
   proved require @is_visit(id)
   claim @extends(old self) and @work.accounts_for(Visit { ..(old self).visit(id), node: call_node })
 
@@ -63,7 +68,7 @@ fn Analysis.skip_shares(edit self, id: VisitId, call_node: NodeId, is_guessed: B
     ..@visit(id),
     node: call_node,
     arrival: Arrival { from: id, ending: :returns },
-    is_guessed: is_guessed or @visit(id).is_guessed,
+    caveats: @visit(id).caveats.union(gained),
   })
 }
 
@@ -84,10 +89,16 @@ fn Analysis.entry_for(edit self, id: VisitId, call: flow.HelperCall, given: Give
   proved require @is_visit(id)
   claim @extends(old self) and is_entry_for(result, (old self).visit(id), call, given)
 
-  is_guessed = given is not none and @call_rests_on_guessing(id)
+  // The caller's merged aliases stay behind, unless they blur the parameters, so that it can share
+  // a summary with exact callers. A report finds them again among the calls that lead to its fault.
+  var inherited = Caveats {
+    has_merged_aliases: given is some(it) and not it.parameters.is_exact(),
+    has_forgotten_flag: given is not none and @caveats_of_call(id).has_forgotten_flag,
+  }
+
   trail = @trail_for(id, call, is_given: given is not none)
   if @live_parameters(call.function).is_empty() {
-    return Entry { function: call.function, given, trail, is_guessed }
+    return Entry { function: call.function, given, trail, caveats: inherited }
   }
 
   exact = @known_inputs(id, call)
@@ -95,7 +106,8 @@ fn Analysis.entry_for(edit self, id: VisitId, call: flow.HelperCall, given: Give
   key = (@node_of(id).original, object?.protocol, object?.state, given)
   inputs =
     @input_crowds.get_or_insert(key, InputCrowd {}).admit(trail, exact, @work.max_combinations)
-  Entry { function: call.function, given, inputs, trail, is_guessed: is_guessed or inputs != exact }
+  if inputs != exact { inherited.has_forgotten_flag = true }
+  Entry { function: call.function, given, inputs, trail, caveats: inherited }
 }
 
 fn Analysis.known_inputs(self, id: VisitId, call: flow.HelperCall) -> Inputs {

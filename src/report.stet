@@ -15,13 +15,14 @@ pub fn finding(analyzed: Analysis, found: Finding, file_names: [Text], is_short:
     text.add("{indent}{step.at.describe(file_names)}: {step.text}\n")
   }
 
-  if found.is_approximate(analyzed) {
+  caveats = found.caveats(analyzed)
+  if caveats.has_merged_aliases {
     text.add(
       "  note: it has too many possible aliases to keep apart, so this path may be impossible\n"
     )
   }
 
-  if found.is_guessed(analyzed) {
+  if caveats.has_forgotten_flag {
     text.add("  note: it depends on too many flags to keep apart, so this path may be impossible\n")
   }
 

@@ -79,7 +79,7 @@ fn Analysis.trail_id(edit self, take trail: Trail) -> TrailId {
 fn Analysis.way_of(self, id: VisitId, helper: FunctionId) -> Way {
   object = @visit(id).object else return Way { origin: @node_of(id).original, object: none, helper }
   origin = if object.origin is :local(maker, _) { maker } else { @function_of(id).entry }
-  Way { origin, object: Object { ..object, is_merged: false }, helper }
+  Way { origin, object, helper }
 }
 
 fn Analysis.function_of(self, id: VisitId) -> read flow.Function {
@@ -124,13 +124,13 @@ fn Analysis.calls_by_way(self, origins: Set<Location>) -> Map<Way, Set<Int>> {
 // Returns whether there's nothing for trails to tell apart: no helper gives an object, and just one
 // is held across calls, which is always passed down by its only name.
 fn Analysis.has_one_way_in(self) -> Bool {
-  var owned = Set<Object>()
+  var owned = Set<(Object, Bool)>()
   for entry, summary in @summary_ids {
     if @graph.functions[entry.function].result is not none { return false }
     for id in @summaries[summary].callers {
       object = @visit(id).object else continue
       if entry.given is none or object.holders.count() > 1 { return false }
-      if object.origin != :passed { owned.add(object) }
+      if object.origin != :passed { owned.add((object, @visit(id).caveats.has_merged_aliases)) }
     }
   }
 

@@ -1,5 +1,6 @@
 // The visits that objects pay to nodes, and which of them have yet to be stepped.
 import ./ages { Age }
+import ./caveats { Caveats }
 import ./flags { Flags, Truths }
 import ./flow { NodeId }
 import ./holders { Holders }
@@ -24,7 +25,6 @@ pub data Object {
   // It was finished on this path, but through an ambiguous reference, so it's followed as if it
   // hadn't been. Later calls have to be legal for it, and one of them has to finish it.
   is_doubted: Bool = false,
-  is_merged: Bool = false,  // Its path stands for several, and may not be one that can happen.
 }
 
 // An object and the flags as they are just before a node runs. A visit without an object only says
@@ -35,7 +35,7 @@ pub data Visit {
   object: Object?,
   flags: Flags,
   arrival: Arrival?,
-  is_guessed: Bool = false,  // Its path has read a flag that was forgotten.
+  caveats: Caveats = Caveats {},
 }
 
 // How a visit was first reached: the visit before it, and how that one's node ended. If the object
@@ -154,7 +154,7 @@ pub fn Worklist.admit(edit self, take visit: Visit) {
   claim @accounts_for(old visit)
   claim @extends(old self)
 
-  groups = @groups_at.get(visit.site()) else return @record(visit, is_merged: false)
+  groups = @groups_at.get(visit.site()) else return @append(visit)
   var covering: VisitId? = none
   for group in groups {
     invariant if covering is some(id) {
@@ -171,12 +171,12 @@ pub fn Worklist.admit(edit self, take visit: Visit) {
     is_exact = visit.belongs_with(@visits[id])
     return @join_group(
       if is_exact { visit } else { visit.widened(@holders_of(id)) },
-      is_merged: false,
+      supersedes: false,
     )
   }
 
   if groups.count(group => visit.is_like(@visits[group[0]])) < @max_aliasings {
-    @record(visit, is_merged: false)
+    @append(visit)
   } else {
     @merge_aliases(visit, members(groups).filter(id => visit.is_like(@visits[id])))
   }
@@ -193,12 +193,12 @@ fn Worklist.merge_aliases(edit self, visit: Visit, crowd: [VisitId]) {
     merged.merge(@holders_of(id))
   }
 
-  @record(visit.widened(merged), is_merged: true)
+  @record(visit.widened(merged), supersedes: true)
   for id in crowd {
     // Each of the crowd stays live until a visit that stands for it has been recorded.
     invariant @accounts_for(visit) and @extends(old self)
 
-    if not @superseded.has(id) { @join_group(@visits[id].widened(merged), is_merged: true) }
+    if not @superseded.has(id) { @join_group(@visits[id].widened(merged), supersedes: true) }
   }
 }
 
@@ -209,30 +209,30 @@ fn Worklist.holders_of(self, id: VisitId) -> read Holders {
 // Records a visit, and merges its group's flags if they have too many combinations. A small group
 // is cheap to keep apart even then. But once many flags are forgotten it would only fill up again
 // and again, so it's merged wherever two ways join.
-fn Worklist.join_group(edit self, take visit: Visit, is_merged: Bool) {
+fn Worklist.join_group(edit self, take visit: Visit, supersedes: Bool) {
   claim @accounts_for(old visit) and @extends(old self)
 
   group = @groups_at[visit.site()].first_where(each => visit.belongs_with(@visits[each[0]]))
-    else return @record(visit, is_merged)
+    else return @record(visit, supersedes)
 
   is_hopeless = visit.flags.has_forgotten_many(@max_combinations)
     and @way_in(visit) != @way_in(@visits[group[0]])
-  if group.size < @max_combinations and not is_hopeless { return @record(visit, is_merged) }
+  if group.size < @max_combinations and not is_hopeless { return @record(visit, supersedes) }
 
   crowd = group.map(id => @visits[id].flags) + [visit.flags]
-  if not flags.is_crowded(crowd, @max_combinations) { return @record(visit, is_merged) }
+  if not flags.is_crowded(crowd, @max_combinations) { return @record(visit, supersedes) }
   for each in crowd { visit.flags.merge(each) }
-  @record(visit, is_merged: true)
+  @record(visit, supersedes: true)
 }
 
 fn Worklist.way_in(self, visit: Visit) -> NodeId? { @visits[(try visit.arrival).from].node }
 
-// If the visit was made by merging, it takes the place of those that it stands for.
-fn Worklist.record(edit self, take visit: Visit, is_merged: Bool) {
+// A visit that `supersedes` takes the place of the earlier ones that it stands for.
+fn Worklist.record(edit self, take visit: Visit, supersedes: Bool) {
   claim @accounts_for(old visit) and @extends(old self)
 
   @append(visit)
-  if is_merged { @supersede_by_latest() }
+  if supersedes { @supersede_by_latest() }
 }
 
 fn Worklist.append(edit self, take visit: Visit) {
@@ -354,7 +354,11 @@ fn Visit.replaces(self, other: Visit) -> Bool { @is_like(other) and @covers(othe
 // Returns the same visit, with holders that stand for its own and others.
 fn Visit.widened(self, merged: Holders) -> Visit {
   object = @object else panic("only an object has holders")
-  Visit { ..self, object: Object { ..object, holders: merged, is_merged: true } }
+  Visit {
+    ..self,
+    object: Object { ..object, holders: merged },
+    caveats: Caveats { ..@caveats, has_merged_aliases: true },
+  }
 }
 
 // What the visits that were merged stood for, the latest one does.

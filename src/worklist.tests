@@ -26,7 +26,7 @@ test "only visits in the same state are merged, and only when there are too many
   work.admit(held_by([0, 1, 2]))
   expect drain(edit work) == [2, 3]
   expect work.visits[2].object is some(merged)
-    and merged.is_merged
+    and work.visits[2].caveats == Caveats { has_merged_aliases: true }
     and [0, 1, 3, 4].map(slot => merged.holders.link(slot)) == [:yes, :maybe, :maybe, :no]
 }
 
