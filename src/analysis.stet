@@ -11,7 +11,6 @@
 import bitset { BitSet }
 import ./ages { Age }
 import ./caveats { Caveats }
-import ./findings
 import ./flags { Flags, Truths }
 import ./flow { Graph, Node, NodeId }
 import ./holders { Holders, Link }
@@ -21,7 +20,7 @@ import ./rules
 import ./source { Location }
 import ./worklist { Arrival, Object, Origin, SummaryId, Visit, VisitId, Worklist }
 
-part ambiguity, helpers, inputs, obligations, progress, trails
+part ambiguity, helpers, inputs, obligations, owners, progress, trails
 
 pub type FaultKind = illegal_call | abandoned | uncertain_cleanup
 

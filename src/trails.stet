@@ -89,7 +89,7 @@ fn Analysis.function_of(self, id: VisitId) -> read flow.Function {
 // Returns the ways for another walk to watch, or none if that would tell no more apart than this
 // one did. Kinds are only ever added or split, so the walks come to an end.
 fn Analysis.ways_to_watch(self) -> Map<Way, Kind>? {
-  suspects = findings.origins_of_guesses(self)
+  suspects = @suspect_origins()
   if suspects.is_empty() or @has_one_way_in() { return none }
   var kinds = Map<(Kind?, List<Int>), Kind>(), watched = Map<Way, Kind>()
   for way, calls in @calls_by_way(suspects) {
@@ -97,6 +97,12 @@ fn Analysis.ways_to_watch(self) -> Map<Way, Kind>? {
   }
 
   if kinds.size > Set.of(@watched.values()).size { watched } else { none }
+}
+
+// Returns where the objects came from that meet a fault after a flag was forgotten.
+fn Analysis.suspect_origins(self) -> Set<Location> {
+  faulty = @faults.map(fault => fault.visit).filter(id => @visit(id).caveats.has_forgotten_flag)
+  Set.of(@find_owners(faulty).roots.keys())
 }
 
 // Returns the values that each way has passed, before any was forgotten on the way in. Equal calls
