@@ -14,6 +14,7 @@ import ./caveats { Caveats }
 import ./flags { Flags, Truths }
 import ./flow { Graph, Node, NodeId }
 import ./holders { Holders, Link }
+import ./limits { Limits }
 import ./program { FunctionId, ProtocolId }
 import ./protocol { Ending, StateId }
 import ./rules
@@ -28,6 +29,7 @@ pub data Fault { kind: FaultKind, visit: VisitId }
 
 pub type Analysis {
   pub readonly graph: read Graph,
+  limits: Limits,
   pub readonly work: Worklist,
   pub readonly faults: List<Fault> = [],
   pub readonly summaries: List<Summary> = [],
@@ -47,7 +49,7 @@ pub type Analysis {
   trusted_by: Map<Use, Set<VisitId>> = Map(),  // The visits that took a use to be sure.
 }
 
-pub fn run(graph: Graph, max_aliasings: Int = 32, max_combinations: Int = 64) -> Analysis {
+pub fn run(graph: Graph, limits: Limits = Limits {}) -> Analysis {
   claim identical(result.graph, graph)
 
   // Every function is entered, and so is each summary that a call asks for.
@@ -62,20 +64,18 @@ pub fn run(graph: Graph, max_aliasings: Int = 32, max_combinations: Int = 64) ->
 
   var watched = Map<Way, Kind>()
   loop {
-    analysis = walk(graph, Worklist(max_aliasings, max_combinations), watched)
+    analysis = walk(graph, limits, watched)
     watched = analysis.ways_to_watch() else return analysis
   }
 }
 
-fn walk(graph: Graph, take work: Worklist, take watched: Map<Way, Kind>) -> Analysis {
+fn walk(graph: Graph, limits: Limits, take watched: Map<Way, Kind>) -> Analysis {
   has_many_inputs = graph.functions.any(
-    each => flags.have_more_combinations(
-      graph.nodes[each.entry].live.count(),
-      work.max_combinations,
-    )
+    each => flags.have_more_combinations(graph.nodes[each.entry].live.count(), limits.combinations)
   )
 
-  var analysis = Analysis { graph, work, watched, has_many_inputs }
+  work = Worklist(limits.aliasings, limits.combinations)
+  var analysis = Analysis { graph, limits, work, watched, has_many_inputs }
   for function in 0..graph.functions.size { _ = analysis.summary_for(Entry { function }) }
   analysis.settle()
   analysis

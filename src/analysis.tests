@@ -1,6 +1,6 @@
 import random
 import ./findings
-import ./samples { file_makers, graph_of, maybe_swap, swap_files, two_files }
+import ./samples { file_makers, graph_of, maybe_swap, scaled_limits, swap_files, two_files }
 
 // Returns each finding's line and kind, and the line where its object came from.
 fn check(client: Str) -> Text {
@@ -527,7 +527,7 @@ fn chain_of_helpers(count: Int, last_body: Str) -> Text {
 }
 
 test "optional aliases that are spread over ten helpers don't take 2^10 summaries" {
-  analyzed = run(graph_of(chain_of_helpers(10, "p3.read()")), max_aliasings: 4)
+  analyzed = run(graph_of(chain_of_helpers(10, "p3.read()")), scaled_limits(aliasings: 4))
   expect analyzed.faults.is_empty() and analyzed.summaries.size < 1024
 }
 
@@ -557,7 +557,7 @@ test "however its parameters are aliased, a helper is followed only a few times 
   set_time_limit(120s)
   graph = tangled_helpers(each(0..30), parameter_count: 5)
   var counts = Map<(FunctionId, StateId?), Int>()
-  for entry, _ in run(graph, max_aliasings: 2).summary_ids {
+  for entry, _ in run(graph, scaled_limits(aliasings: 2)).summary_ids {
     counts.increment((entry.function, entry.given?.state))
   }
 
@@ -568,8 +568,8 @@ test "however its parameters are aliased, a helper is followed only a few times 
 test "merging a helper's parameters hides no report, and any that it adds says so" {
   set_time_limit(120s)
   graph = tangled_helpers(each(0..60), parameter_count: 4)
-  exact = findings.collect(run(graph, max_aliasings: 1000))
-  analyzed = run(graph, max_aliasings: 2)
+  exact = findings.collect(run(graph, scaled_limits(aliasings: 1000)))
+  analyzed = run(graph, scaled_limits(aliasings: 2))
   merged = findings.collect(analyzed)
   for real in exact {
     expect merged.any(it => {
@@ -615,7 +615,7 @@ test "a doubt that only a merged path raises has that caveat" {
     """
 
   expect check(client) == ""
-  analyzed = run(graph_of(client), max_aliasings: 1)
+  analyzed = run(graph_of(client), scaled_limits(aliasings: 1))
   expect findings.collect(analyzed) is [only]
     and only.kind == :uncertain_cleanup
     and only.caveats(analyzed).has_merged_aliases
@@ -633,7 +633,7 @@ test "so does a call in a helper that's illegal only because of such a doubt" {
     `
 
   expect check(client) == ""
-  analyzed = run(graph_of(client), max_aliasings: 1)
+  analyzed = run(graph_of(client), scaled_limits(aliasings: 1))
   expect findings.collect(analyzed).filter(each => each.kind == :illegal_call) is [only]
     and only.caveats(analyzed).has_merged_aliases
 }
@@ -647,7 +647,7 @@ test "a doubt that only a forgotten flag raises is marked, even for another call
     `
 
   expect check(client) == ""
-  analyzed = run(graph_of(client), max_combinations: 1)
+  analyzed = run(graph_of(client), scaled_limits(combinations: 1))
   found = findings.collect(analyzed)
   expect found.any(each => each.at.line == 3)
     and found.all(each => each.caveats(analyzed).has_forgotten_flag)
@@ -664,7 +664,7 @@ test "flags that are spread over twelve helpers don't take 2^12 summaries" {
   }
 
   client.add("fn f12(f: File, {parameters}) \{ if {names.join(" and ")} and last \{ f.close() } }")
-  analyzed = run(graph_of(client), max_combinations: 4)
+  analyzed = run(graph_of(client), scaled_limits(combinations: 4))
   expect analyzed.faults.is_empty() and analyzed.summaries.size < 400
 }
 
@@ -693,7 +693,7 @@ test "however many options are handed down, and however they're used, a helper c
   }
 
   client.add("fn h{helper_count}(f: File, {options}) \{ if {names.join(" or ")} \{ f.read() } }")
-  analyzed = run(graph_of(client), max_combinations: 8)
+  analyzed = run(graph_of(client), scaled_limits(combinations: 8))
   expect analyzed.faults.is_empty() and analyzed.work.visits.size < 4000 * helper_count
 }
 
@@ -779,7 +779,7 @@ fn expect_mine_is_followed(client: Str, clutter: Clutter) {
   ]
 
   graph = graph_of("{client}{helpers.join("")}")
-  expect run(graph, max_combinations: clutter.limit).faults.is_empty()
+  expect run(graph, scaled_limits(combinations: clutter.limit)).faults.is_empty()
 }
 
 test "a flag that goes with the call that made its object is followed into helpers, at any depth" {

@@ -1,9 +1,11 @@
 // Compares the checker with the model, on random programs.
+import ./limits { Limits }
 import ./lower
 import ./model { Event, Incident, Violation }
 import ./paths { Step }
 import ./program
 import ./random_programs { Style }
+import ./samples { scaled_limits }
 
 fn violation(finding: Finding) -> Violation {
   kind = model.Kind.from_name(finding.kind.name) else panic("the model knows every kind of report")
@@ -50,16 +52,11 @@ fn tells(steps: [Step], events: [Event], creating_frame: Int, is_doubted: Bool) 
 // What a comparison was able to judge. If the model tried every run, false reports show too.
 data Coverage { is_exact: Bool, has_uncertain_cleanup: Bool, has_forgotten_flag: Bool }
 
-fn compare(
-  seed: Int,
-  style: Style,
-  max_aliasings: Int = 32,
-  max_combinations: Int = 64,
-) -> Coverage {
+fn compare(seed: Int, style: Style, limits: Limits = Limits {}) -> Coverage {
   sample = random_programs.generate(seed, style)
   verdict = model.judge(sample)
   graph = lower.build(program.parse(sample.texts))
-  analyzed = analysis.run(graph, max_aliasings, max_combinations)
+  analyzed = analysis.run(graph, limits)
   found = collect(analyzed)
 
   reported = Set.of(found.map(violation))
@@ -139,7 +136,7 @@ test "no violation is missed when paths are merged at the first chance" {
   first = each(0, 750)
   for seed in first..first + 750 {
     style = Style { has_cycles: seed % 2 == 0, is_uniform: seed % 3 > 0, is_tidy: seed % 5 == 0 }
-    _ = compare(seed, style, max_aliasings: 1)
+    _ = compare(seed, style, scaled_limits(aliasings: 1))
   }
 }
 
@@ -167,10 +164,14 @@ test "flags hide no violation, and no path needs one to be both true and false" 
 
 test "forgetting flags at the first chance hides no violation, and any false report says so" {
   set_time_limit(960s)
-  (first, max_aliasings, max_combinations) = each((2000, 32, 1), (2500, 32, 2), (3000, 1, 2))
+  (first, aliasings, combinations) = each((2000, 32, 1), (2500, 32, 2), (3000, 1, 2))
   var forgetful_count = 0
   for seed in first..first + 500 {
-    if compare(seed, style_with_flags(seed), max_aliasings, max_combinations).has_forgotten_flag {
+    if compare(
+      seed,
+      style_with_flags(seed),
+      scaled_limits(aliasings, combinations),
+    ).has_forgotten_flag {
       forgetful_count += 1
     }
   }

@@ -243,9 +243,7 @@ fn Analysis.merge_if_crowded(
     @crowds.get_or_insert((function, object.protocol, object.state), Crowd { merged: parameters })
   if crowd.followed.has(parameters) { return parameters }
   crowd.merged.merge(parameters)
-
-  // Different objects and callers share a crowd, so it needs more room than one object's aliases.
-  chosen = if crowd.followed.size < @work.max_aliasings.pow(2) { parameters } else { crowd.merged }
+  chosen = if crowd.followed.size < @limits.parameter_sets { parameters } else { crowd.merged }
   crowd.followed.add(chosen)
   chosen
 }

@@ -17,14 +17,15 @@ data Budget {
 data InputCrowd { exact: Budget = Budget {}, shared: Map<TrailId?, Inputs> = Map() }
 
 // `tried` says how many flags will be tried as true and as false.
-fn Budget.grants(edit self, trail: TrailId?, inputs: Inputs, tried: Int, limit: Int) -> Bool {
+fn Budget.grants(edit self, trail: TrailId?, inputs: Inputs, tried: Int, limits: Limits) -> Bool {
   if @is_spent { return @granted.has((trail, inputs)) }
   @granted.add((trail, inputs))
   if not @counted.add(inputs) { return true }
 
   // Too many flags are merged as they're tried, which leaves only some of their combinations.
+  limit = limits.combinations
   is_too_many = flags.have_more_combinations(tried, limit)
-  @cost += if is_too_many { limit.ceil_div(4) } else { 2.pow(tried) }
+  @cost += if is_too_many { limits.crowded_share_cost } else { 2.pow(tried) }
   @is_spent =
     @cost > limit and (is_too_many or flags.is_crowded(@counted.map(each => Flags.of(each)), limit))
   true
@@ -40,8 +41,7 @@ fn Analysis.prepare_call(edit self, id: VisitId, call_node: NodeId) {
   claim @extends(old self) and @takes_one_way(visit, here, call_node)
 
   // Even past the limit, a value that's tried sometimes lasts. So a short walk tries them all.
-  limit = @work.max_combinations
-  if @work.visits.size > limit.pow(3) {
+  if @work.visits.size > @limits.short_walk_steps {
     unknown = @count_unknown_shares(id)
     if unknown == 0 { return @skip_shares(id, call_node) }
     :helper(call) = @graph.nodes[call_node].operation else panic("only a call is prepared for")
@@ -52,7 +52,7 @@ fn Analysis.prepare_call(edit self, id: VisitId, call_node: NodeId) {
       @visit(id).caveats.has_merged_aliases,
     )
     (trail, inputs) = (@summaries[@visit(id).summary].trail, @known_inputs(id, call))
-    if not @trials.get_or_insert(key, Budget {}).grants(trail, inputs, unknown, limit) {
+    if not @trials.get_or_insert(key, Budget {}).grants(trail, inputs, unknown, @limits) {
       return @skip_shares(id, call_node, Caveats { has_forgotten_flag: true })
     }
   }
@@ -104,8 +104,7 @@ fn Analysis.entry_for(edit self, id: VisitId, call: flow.HelperCall, given: Give
   exact = @known_inputs(id, call)
   object = @visit(id).object
   key = (@node_of(id).original, object?.protocol, object?.state, given)
-  inputs =
-    @input_crowds.get_or_insert(key, InputCrowd {}).admit(trail, exact, @work.max_combinations)
+  inputs = @input_crowds.get_or_insert(key, InputCrowd {}).admit(trail, exact, @limits)
   if inputs != exact { inherited.has_forgotten_flag = true }
   Entry { function: call.function, given, inputs, trail, caveats: inherited }
 }
@@ -122,7 +121,7 @@ fn Analysis.known_inputs(self, id: VisitId, call: flow.HelperCall) -> Inputs {
 
 // Returns the values to follow a helper with. Once a call has passed too many combinations, the
 // later ones keep only the values that all of their trail have had.
-fn InputCrowd.admit(edit self, trail: TrailId?, inputs: Inputs, limit: Int) -> Inputs {
+fn InputCrowd.admit(edit self, trail: TrailId?, inputs: Inputs, limits: Limits) -> Inputs {
   claim result.size == inputs.size
     and every flag, value in result { value is none or value == inputs[flag] }
 
@@ -133,7 +132,7 @@ fn InputCrowd.admit(edit self, trail: TrailId?, inputs: Inputs, limit: Int) -> I
     none
   })
 
-  if @exact.grants(trail, inputs, 0, limit) { inputs } else { shared }
+  if @exact.grants(trail, inputs, 0, limits) { inputs } else { shared }
 }
 
 fn Analysis.live_parameters(self, function: FunctionId) -> read BitSet {

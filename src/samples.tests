@@ -1,10 +1,26 @@
-// Protocols and pieces of clients that the tests of several modules share.
+// What the tests of several modules share: protocols, pieces of clients and small limits.
 import ./flow { Graph }
+import ./limits { Limits }
 import ./lower
 import ./program
 
 // Returns the graph of a client that uses the protocols in `library`.
 pub fn graph_of(client: Str) -> Graph { lower.build(program.parse([library, client])) }
+
+// Returns limits that a small program can reach. The others shrink along with these two. That goes
+// for the forks too, since a small limit on flags sends nearly every object down a trail.
+pub fn scaled_limits(aliasings: Int = 32, combinations: Int = 64) -> Limits {
+  Limits {
+    aliasings,
+    parameter_sets: aliasings.pow(2),
+    combinations,
+    forks: min(aliasings, combinations),
+    short_walk_steps: combinations.pow(3),
+    crowded_share_cost: combinations.ceil_div(4),
+  }
+}
+
+test "at full scale, the tests' limits are the command's" { expect scaled_limits() == Limits {} }
 
 // Statements for the variables `a` and `b`.
 pub const two_files = `let a = File.open() let b = File.open()`

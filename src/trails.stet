@@ -55,8 +55,7 @@ fn Analysis.trail_for(edit self, id: VisitId, call: flow.HelperCall, is_given: B
   }
 }
 
-// Each optional alias in a chain of calls could double the trails, so only the first few count. The
-// limit on flags bounds them too, since a small one sends nearly every object down a trail.
+// Each optional alias in a chain of calls could double the trails, so only the first few count.
 fn Analysis.fork(edit self, trail: TrailId, kind: Kind) -> TrailId {
   claim @extends(old self)
 
@@ -64,7 +63,7 @@ fn Analysis.fork(edit self, trail: TrailId, kind: Kind) -> TrailId {
   forked = Trail.handing(trail, kind, root)
   if not @trails.has(forked) {
     @fork_counts.increment(root)
-    if @fork_counts[root] > min(@work.max_aliasings, @work.max_combinations) { return trail }
+    if @fork_counts[root] > @limits.forks { return trail }
   }
 
   @trail_id(forked)

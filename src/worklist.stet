@@ -55,8 +55,8 @@ type Group = List<VisitId>
 
 pub type Worklist {
   pub readonly visits: List<Visit> = [],
-  pub readonly max_aliasings: Int,
-  pub readonly max_combinations: Int,
+  max_aliasings: Int,
+  max_combinations: Int,
   superseded: Set<VisitId> = Set(),  // These were merged into another, and needn't be stepped.
   groups_at: Map<Site, List<Group>> = Map(),
   // Earlier nodes go first, so that all the ways into a node tend to be known before it's left.
@@ -141,8 +141,7 @@ pub spec fn Worklist.extends(self, earlier: Worklist) -> Bool {
 }
 
 // An object in one state may reach a node with `max_aliasings` sets of holders, and each of those
-// with `max_combinations` of the flags, before they're merged. With no such bounds, each optional
-// alias and each flag would double the work.
+// with `max_combinations` of the flags, before they're merged.
 pub fn Worklist.new(max_aliasings: Int, max_combinations: Int) -> Worklist {
   claim every id: VisitId { not result.is_at_rest(id) }
 
