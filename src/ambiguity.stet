@@ -8,7 +8,7 @@ part of analysis
 data Use { family: FamilyId, call: NodeId, origin: Origin, slot: flow.Slot }
 
 fn Analysis.use_of(self, id: VisitId, origin: Origin, slot: flow.Slot) -> Use {
-  Use { family: @summaries[@visit(id).summary].family, call: @node_of(id).original, origin, slot }
+  Use { family: @summary_of(id).family, call: @node_of(id).original, origin, slot }
 }
 
 // Says what a slot means to a visit's object, in the light of the other paths to its call. Those

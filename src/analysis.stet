@@ -21,7 +21,7 @@ import ./rules
 import ./source { Location }
 import ./worklist { Arrival, Object, Origin, SummaryId, Visit, VisitId, Worklist }
 
-part ambiguity, helpers, inputs, obligations, owners, progress, trails
+part ambiguity, helpers, inputs, obligations, owners, progress, shares, trails
 
 pub type FaultKind = illegal_call | abandoned | uncertain_cleanup
 
@@ -35,10 +35,7 @@ pub type Analysis {
   pub readonly summaries: List<Summary> = [],
   pub readonly summary_ids: Map<Entry, SummaryId> = Map(),
   families: Map<(FunctionId, Given?), FamilyId> = Map(),
-  crowds: Map<(FunctionId, ProtocolId, StateId), Crowd> = Map(),
-  input_crowds: Map<(NodeId, ProtocolId?, StateId?, Given?), InputCrowd> = Map(),
-  // For trying the flags that a call shares.
-  trials: Map<(FamilyId, Location, Object?, Bool), Budget> = Map(),
+  tallies: Tallies = Tallies {},
   watched: Map<Way, Kind>,
   has_many_inputs: Bool,  // Some helper's flags can have more than the limit of combinations.
   trails: Map<Trail, TrailId> = Map(),
@@ -47,6 +44,13 @@ pub type Analysis {
   disputed: Set<Use> = Set(),  // On some path, these mean something other than the object.
   dispute_caveats: Map<Use, Caveats> = Map(),  // Those of the first such path, if it had any.
   trusted_by: Map<Use, Set<VisitId>> = Map(),  // The visits that took a use to be sure.
+}
+
+// How much of the limits each helper and each call has used.
+data Tallies {
+  parameters: Map<(FunctionId, ProtocolId, StateId), Crowd> = Map(),
+  inputs: Map<InputSite, InputCrowd> = Map(),
+  shares: Map<ShareSite, ShareBudget> = Map(),
 }
 
 pub fn run(graph: Graph, limits: Limits = Limits {}) -> Analysis {
@@ -314,6 +318,8 @@ pub fn Analysis.state_of(self, object: Object) -> read protocol.State {
 pub fn Analysis.visit(self, id: VisitId) -> read Visit { @work.visits[id] }
 
 pub fn Analysis.node_of(self, id: VisitId) -> read Node { @graph.nodes[@visit(id).node] }
+
+fn Analysis.summary_of(self, id: VisitId) -> read Summary { @summaries[@visit(id).summary] }
 
 pub fn Analysis.object_of(self, id: VisitId) -> read Object {
   @visit(id).object else panic("this visit is part of an object's path")

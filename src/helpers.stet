@@ -239,8 +239,10 @@ fn Analysis.merge_if_crowded(
   claim @extends(old self) and result.covers(parameters)
 
   if parameters.count() == 1 { return parameters }
-  edit crowd =
-    @crowds.get_or_insert((function, object.protocol, object.state), Crowd { merged: parameters })
+  edit crowd = @tallies.parameters.get_or_insert((function, object.protocol, object.state), Crowd {
+    merged: parameters,
+  })
+
   if crowd.followed.has(parameters) { return parameters }
   crowd.merged.merge(parameters)
   chosen = if crowd.followed.size < @limits.parameter_sets { parameters } else { crowd.merged }
