@@ -6,8 +6,13 @@
 //
 // A helper is followed once for each state that it's given an object in, and each choice of the
 // parameters that refer to it, surely or ambiguously, until there are so many that those are merged
-// too. It's followed again for each choice of the values that it's passed, and for each trail. The
-// ways that it ends are its summary, which all callers share.
+// too. It's followed again for each choice of the values that it's passed, and for each trail,
+// which tells its callers apart. The ways that it ends are its summary, which all callers share.
+//
+// This file steps through one function, and helpers.stet and ambiguity.stet deal with calls. Four
+// parts bound the work that flags make: inputs.stet, shares.stet, trails.stet and profiles.stet,
+// which are best read in that order. owners.stet traces a fault up to its objects' owners.
+// obligations.stet and progress.stet are only for the proof.
 import bitset { BitSet }
 import ./ages { Age }
 import ./caveats { Caveats }
@@ -21,7 +26,7 @@ import ./rules
 import ./source { Location }
 import ./worklist { Arrival, Object, Origin, SummaryId, Visit, VisitId, Worklist }
 
-part ambiguity, helpers, inputs, obligations, owners, progress, shares, trails
+part ambiguity, helpers, inputs, obligations, owners, profiles, progress, shares, trails
 
 pub type FaultKind = illegal_call | abandoned | uncertain_cleanup
 
@@ -30,20 +35,22 @@ pub data Fault { kind: FaultKind, visit: VisitId }
 pub type Analysis {
   pub readonly graph: read Graph,
   limits: Limits,
+
+  // What the walk has found.
   pub readonly work: Worklist,
   pub readonly faults: List<Fault> = [],
   pub readonly summaries: List<Summary> = [],
   pub readonly summary_ids: Map<Entry, SummaryId> = Map(),
   families: Map<(FunctionId, Given?), FamilyId> = Map(),
-  tallies: Tallies = Tallies {},
-  watched: Map<Way, Kind>,
-  has_many_inputs: Bool,  // Some helper's flags can have more than the limit of combinations.
-  trails: Map<Trail, TrailId> = Map(),
-  usual_kinds: Map<(FamilyId, FunctionId, StateId), Kind> = Map(),  // These stay on their trail.
-  fork_counts: Map<TrailId, Int> = Map(),
+
+  // Which references are ambiguous.
   disputed: Set<Use> = Set(),  // On some path, these mean something other than the object.
   dispute_caveats: Map<Use, Caveats> = Map(),  // Those of the first such path, if it had any.
   trusted_by: Map<Use, Set<VisitId>> = Map(),  // The visits that took a use to be sure.
+
+  // These only decide what's kept apart and what's merged, so no proof depends on them.
+  tallies: Tallies = Tallies {},
+  trails: Trails,
 }
 
 // How much of the limits each helper and each call has used.
@@ -66,20 +73,24 @@ pub fn run(graph: Graph, limits: Limits = Limits {}) -> Analysis {
     if result.work.is_live(id) { result.is_followed(id) }
   }
 
-  var watched = Map<Way, Kind>()
+  // A fault that comes after a forgotten flag may be false. So the program is walked again, with
+  // the objects that met one kept further apart, for as long as that could tell more. Each walk
+  // starts afresh, and only the last one counts.
+  var profiles = Map<Situation, Profile>()
   loop {
-    analysis = walk(graph, limits, watched)
-    watched = analysis.ways_to_watch() else return analysis
+    analysis = walk(graph, limits, profiles)
+    profiles = analysis.finer_profiles() else return analysis
   }
 }
 
-fn walk(graph: Graph, limits: Limits, take watched: Map<Way, Kind>) -> Analysis {
-  has_many_inputs = graph.functions.any(
-    each => flags.have_more_combinations(graph.nodes[each.entry].live.count(), limits.combinations)
-  )
+fn walk(graph: Graph, limits: Limits, take profiles: Map<Situation, Profile>) -> Analysis {
+  var analysis = Analysis {
+    graph,
+    limits,
+    work: Worklist(limits.aliasings, limits.combinations),
+    trails: Trails(graph, limits, profiles),
+  }
 
-  work = Worklist(limits.aliasings, limits.combinations)
-  var analysis = Analysis { graph, limits, work, watched, has_many_inputs }
   for function in 0..graph.functions.size { _ = analysis.summary_for(Entry { function }) }
   analysis.settle()
   analysis

@@ -62,7 +62,7 @@ pub fn Analysis.summarize(
   parameters.set(parameter.slot, :yes)
   is_supposed = not @live_parameters(function).is_empty()
   given = Given { protocol: parameter.protocol, state, parameters, is_supposed }
-  trail = if @has_many_inputs { some(@trail_id(:blank)) } else { none }
+  trail = @trails.for_row()
   summary = @summary_for(Entry { function, given, trail })
   @settle()
   summary

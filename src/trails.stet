@@ -1,143 +1,140 @@
-// Tells apart the ways that objects come into a helper, which the helper itself can't see: which
-// object it is, and its state and names in the callers. Too many flags are merged only among the
-// paths of one trail, so a value that's the same on all of those is never forgotten.
+// Keeps a flag that goes with its object from being forgotten on the way into a helper.
 //
-// A helper is followed anew for each trail. So a first walk has none, and later ones have them for
-// just the objects that met a fault after a flag was forgotten.
+//     if mine { f = File.open("new") } else { f = File.open("old") }
+//     use(f, mine, a, b, c, d, e, g)
+//
+// Here `mine` is true on all the first object's paths, and false on all the second's. But `use`
+// sees only an open file, so once the call has passed too many combinations, it would forget
+// `mine`. A trail records what the helper can't see: which object its callers are following, and
+// that object's state and names there. Values are merged only among the paths of one trail, so
+// `mine` is kept.
+//
+// A helper is followed anew for each trail, which is costly. So the first walk has none, and
+// profiles.stet chooses the calls at which a later walk starts them.
 part of analysis
 
-// A position in an analysis's map of trails.
+type Trail =
+  // No value has come from the callers, so it doesn't matter who they are.
+  | blank
+  // A caller waits for the object that the helper is to return.
+  | making(Profile)
+  // A caller has an object of its own. If that may become its result, `awaited_on` is the trail of
+  // the function that waits for it.
+  | holding(Profile, awaited_on: TrailId?)
+  // A caller was passed an object on that trail. It has it in this state and under these names, and
+  // doesn't hand it to the helper.
+  | keeping(TrailId, StateId, Holders)
+  // A caller was passed an object on that trail, and hands it on with values that go with its
+  // names. `root` is the trail that the object was on before any such fork.
+  | handing(TrailId, Profile, root: TrailId)
+
+// A position among the trails of one walk.
 type TrailId = Int
 
-// A function calls a helper while it has an object in one state and under one set of names, or else
-// to get one. `origin` is the call that gives the object, or the function's entry if it's passed
-// in.
-data Way { origin: NodeId, object: Object?, helper: FunctionId }
+// What one walk knows about trails.
+data Trails {
+  profiles: Map<Situation, Profile>,  // A trail can start or fork only in these situations.
+  has_many_inputs: Bool,  // Some function's plain parameters can exceed the limit of combinations.
+  ids: Map<Trail, TrailId> = Map(),
+  first_profiles: Map<Handover, Profile> = Map(),
+  fork_counts: Map<TrailId, Int> = Map(),  // For each root.
+}
 
-// Ways that have always passed the same values to the same helper needn't be told apart.
-type Kind = Int
+// A family of summaries hands the object that it was passed on to a helper, in one state.
+data Handover { family: FamilyId, helper: FunctionId, state: StateId }
 
-type Trail =
-  | blank  // No caller's value is known, as in a row of `--summaries`.
-  | making(Kind)  // A function waits for the object that the helper is to give.
-  | holding(Kind, awaited_on: TrailId?)  // It has one of its own, which may become its result.
-  | keeping(TrailId, StateId, Holders)  // It has one that it was passed, and doesn't hand it on.
-  | handing(TrailId, Kind, root: TrailId)  // It hands that on, with values that go with its names.
+fn Trails.new(graph: Graph, limits: Limits, take profiles: Map<Situation, Profile>) -> Trails {
+  has_many_inputs = graph.functions.any(
+    each => flags.have_more_combinations(graph.nodes[each.entry].live.count(), limits.combinations)
+  )
 
-// Returns the trail on which a visit enters a helper.
+  Trails { profiles, has_many_inputs }
+}
+
+// Returns the trail on which a visit enters a helper, or none if it needs none. `is_given` says
+// whether the call passes the visit's object.
 fn Analysis.trail_for(edit self, id: VisitId, call: flow.HelperCall, is_given: Bool) -> TrailId? {
   claim @extends(old self)
 
-  own = @summaries[@visit(id).summary].trail
-  is_passed = @visit(id).object?.origin == :passed
-  if own is none and (is_passed or @watched.is_empty()) { return none }
-  kind = @watched.get(@way_of(id, call.function))
-  if own is none and kind is none { return none }
-  if @known_inputs(id, call).all(value => value is none) { return @trail_id(:blank) }
-  is_awaited = own is some(trail) and @trails.key_at(trail) is :making(_)
-  object = @visit(id).object else {
-    return if kind is some(it) and not is_awaited { @trail_id(:making(it)) } else { own }
-  }
+  // Only an object's owner can start a trail for it, and only in a situation that has a profile.
+  current = @summary_of(id).trail
+  if current is none and @visit(id).object?.origin == :passed { return none }
+  profile = @profile_of(id, call.function)
+  if current is none and profile is none { return none }
 
-  if not is_passed {
-    return @trail_id(:holding(try kind, if is_awaited { own } else { none }))
-  }
+  // A call that knows no values has none to lose, so all such calls can share their summaries. They
+  // still need a trail, since the helper may tie flags of its own to the object.
+  if @known_inputs(id, call).all(value => value is none) { return @trails.id_of(:blank) }
 
-  if not is_given {
-    return @trail_id(:keeping(try own, object.state, object.holders))
-  }
+  // Otherwise, it depends on whether the caller has no object, its own, or one that it was passed.
+  object = @visit(id).object else return @trails.for_new_object(current, profile)
+  if object.origin != :passed {
+    @trails.for_own_object(current, profile)
+  } else if is_given {
+    handover = Handover {
+      family: @summary_of(id).family,
+      helper: call.function,
+      state: object.state,
+    }
 
-  key = (@summaries[@visit(id).summary].family, call.function, object.state)
-  if kind is some(it) and it != @usual_kinds.get_or_insert(key, it) {
-    @fork(try own, it)
+    @trails.for_handover(try current, profile, handover, @limits)
   } else {
-    own
+    // The helper sees nothing of the object, so the trail has to carry its state and names.
+    @trails.id_of(:keeping(try current, object.state, object.holders))
   }
 }
 
-// Each optional alias in a chain of calls could double the trails, so only the first few count.
-fn Analysis.fork(edit self, trail: TrailId, kind: Kind) -> TrailId {
-  claim @extends(old self)
+// The caller has no object yet, and may get one from the helper. That will belong to the outermost
+// caller that waits for it, so a trail on which one is waiting already goes on.
+fn Trails.for_new_object(edit self, current: TrailId?, profile: Profile?) -> TrailId? {
+  if profile is some(it) and not @is_awaited(current) { @id_of(:making(it)) } else { current }
+}
 
-  root = if @trails.key_at(trail) is :handing(_, _, first) { first } else { trail }
-  forked = Trail.handing(trail, kind, root)
-  if not @trails.has(forked) {
+// The caller made the object, so the trail that led to the caller says nothing about it, unless a
+// function further up waits for it. Without a profile, the object needs no trail.
+fn Trails.for_own_object(edit self, current: TrailId?, profile: Profile?) -> TrailId? {
+  awaited_on = if @is_awaited(current) { current } else { none }
+  @id_of(:holding(try profile, awaited_on))
+}
+
+// The trail already says whose object it is, and the helper sees its state. That leaves its names
+// in the caller, which matter only if they come with different values. So the first profile that's
+// met stays on the trail, and each other one forks from it.
+fn Trails.for_handover(
+  edit self,
+  current: TrailId,
+  profile: Profile?,
+  handover: Handover,
+  limits: Limits,
+) -> TrailId {
+  if profile is some(it) and it != @first_profiles.get_or_insert(handover, it) {
+    @fork(current, it, limits)
+  } else {
+    current
+  }
+}
+
+// Each optional alias in a chain of calls could double the trails. So once a root has forked too
+// often, an object stays on the trail that it's on.
+fn Trails.fork(edit self, current: TrailId, profile: Profile, limits: Limits) -> TrailId {
+  root = if @ids.key_at(current) is :handing(_, _, first) { first } else { current }
+  forked = Trail.handing(current, profile, root)
+  if not @ids.has(forked) {
     @fork_counts.increment(root)
-    if @fork_counts[root] > @limits.forks { return trail }
+    if @fork_counts[root] > limits.forks { return current }
   }
 
-  @trail_id(forked)
+  @id_of(forked)
 }
 
-fn Analysis.trail_id(edit self, take trail: Trail) -> TrailId {
-  claim @extends(old self)
-
-  @trails.get_or_insert(trail, @trails.size)
+// A row of `--summaries` has no owner to start its trail, and no later walk. So it starts on one
+// whenever a helper's values might have to be merged.
+fn Trails.for_row(edit self) -> TrailId? {
+  if @has_many_inputs { @id_of(:blank) } else { none }
 }
 
-fn Analysis.way_of(self, id: VisitId, helper: FunctionId) -> Way {
-  object = @visit(id).object else return Way { origin: @node_of(id).original, object: none, helper }
-  origin = if object.origin is :local(maker, _) { maker } else { @function_of(id).entry }
-  Way { origin, object, helper }
+fn Trails.is_awaited(self, trail: TrailId?) -> Bool {
+  trail is some(id) and @ids.key_at(id) is :making(_)
 }
 
-fn Analysis.function_of(self, id: VisitId) -> read flow.Function {
-  @graph.functions[@summary_ids.key_at(@visit(id).summary).function]
-}
-
-// Returns the ways for another walk to watch, or none if that would tell no more apart than this
-// one did. Kinds are only ever added or split, so the walks come to an end.
-fn Analysis.ways_to_watch(self) -> Map<Way, Kind>? {
-  suspects = @suspect_origins()
-  if suspects.is_empty() or @has_one_way_in() { return none }
-  var kinds = Map<(Kind?, List<Int>), Kind>(), watched = Map<Way, Kind>()
-  for way, calls in @calls_by_way(suspects) {
-    watched[way] = kinds.get_or_insert((@watched.get(way), calls.keys().sorted()), kinds.size)
-  }
-
-  if kinds.size > Set.of(@watched.values()).size { watched } else { none }
-}
-
-// Returns where the objects came from that meet a fault after a flag was forgotten.
-fn Analysis.suspect_origins(self) -> Set<Location> {
-  faulty = @faults.map(fault => fault.visit).filter(id => @visit(id).caveats.has_forgotten_flag)
-  Set.of(@find_owners(faulty).roots.keys())
-}
-
-// Returns the values that each way has passed, before any was forgotten on the way in. Equal calls
-// get the same number. It covers the ways that are watched already, the objects of these origins,
-// and those that are passed in or might be returned, since they may be one of those.
-fn Analysis.calls_by_way(self, origins: Set<Location>) -> Map<Way, Set<Int>> {
-  var calls = Map.of(@watched.keys(), way => (way, Set<Int>()))
-  var numbers = Map<(FunctionId, Inputs), Int>()
-  for summary in @summaries {
-    for id in summary.callers {
-      :helper(call) = @node_of(id).operation else panic("only a helper has callers")
-      way = @way_of(id, call.function)
-      may_be_theirs = way.object is some(object)
-        and (object.origin == :passed or @function_of(id).result == object.protocol)
-      if may_be_theirs or calls.has(way) or origins.has(@graph.nodes[way.origin].at) {
-        number = numbers.get_or_insert((call.function, @known_inputs(id, call)), numbers.size)
-        calls.get_or_insert(way, Set()).add(number)
-      }
-    }
-  }
-
-  calls
-}
-
-// Returns whether there's nothing for trails to tell apart: no helper gives an object, and just one
-// is held across calls, which is always passed down by its only name.
-fn Analysis.has_one_way_in(self) -> Bool {
-  var owned = Set<(Object, Bool)>()
-  for entry, summary in @summary_ids {
-    if @graph.functions[entry.function].result is not none { return false }
-    for id in @summaries[summary].callers {
-      object = @visit(id).object else continue
-      if entry.given is none or object.holders.count() > 1 { return false }
-      if object.origin != :passed { owned.add((object, @visit(id).caveats.has_merged_aliases)) }
-    }
-  }
-
-  owned.size <= 1
-}
+fn Trails.id_of(edit self, take trail: Trail) -> TrailId { @ids.get_or_insert(trail, @ids.size) }
