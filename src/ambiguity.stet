@@ -45,20 +45,17 @@ fn Analysis.dispute(edit self, use: Use, path_caveats: Caveats) {
 
   if not @disputed.add(use) { return }
   if not path_caveats.is_empty() { @dispute_caveats[use] = path_caveats }
+  @all_dispute_caveats = @all_dispute_caveats.union(path_caveats)
   trusting = @trusted_by.get(use) else return
   for id in trusting.keys() { @work.wake(id) }
 }
 
-// Returns all the caveats that go with what a call does to the visit's object.
+// Returns a visit's own caveats, along with those of the paths that dispute its call's references
+// to the object. Even on an exact path, a reference may be ambiguous only because of one that no
+// run takes.
 pub fn Analysis.caveats_of_call(self, id: VisitId) -> Caveats {
-  @caveats_after(id).union(@caveats_of_disputes(id))
-}
-
-// Returns the caveats of the paths that dispute a call's references to the visit's object. Even on
-// an exact path, a reference may be ambiguous only because of another path that no run takes.
-fn Analysis.caveats_of_disputes(self, id: VisitId) -> Caveats {
-  var found = Caveats {}
-  if @dispute_caveats.is_empty() { return found }
+  var found = @visit(id).caveats
+  if found.has_all(@all_dispute_caveats) { return found }
   object = @object_of(id)
   references: List<flow.Slot> = match @node_of(id).operation {
     :method(call) => [call.receiver]
@@ -70,6 +67,7 @@ fn Analysis.caveats_of_disputes(self, id: VisitId) -> Caveats {
     if object.holders.link(slot) == :yes
         and @dispute_caveats.get(@use_of(id, object.origin, slot)) is some(theirs) {
       found = found.union(theirs)
+      if found.has_all(@all_dispute_caveats) { break }
     }
   }
 

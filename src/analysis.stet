@@ -46,6 +46,7 @@ pub type Analysis {
   // Which references are ambiguous.
   disputed: Set<Use> = Set(),  // On some path, these mean something other than the object.
   dispute_caveats: Map<Use, Caveats> = Map(),  // Those of the first such path, if it had any.
+  all_dispute_caveats: Caveats = Caveats {},  // Their union, which cuts a search of them short.
   trusted_by: Map<Use, Set<VisitId>> = Map(),  // The visits that took a use to be sure.
 
   // These only decide what's kept apart and what's merged, so no proof depends on them.
@@ -158,15 +159,15 @@ fn Analysis.advance(
     object,
     flags: known,
     arrival,
-    caveats: @caveats_after(arrival.from).union(gained),
+    caveats: @caveats_after(arrival.from, gained),
   })
 }
 
 // Returns the caveats of a visit's path, by the end of its step. Copying a forgotten flag adds
 // none, since the copy is marked as forgotten too. But that mark doesn't go into a helper or come
 // out of one, so passing or returning the flag counts as reading it.
-fn Analysis.caveats_after(self, id: VisitId) -> Caveats {
-  var so_far = @visit(id).caveats
+fn Analysis.caveats_after(self, id: VisitId, gained: Caveats = Caveats {}) -> Caveats {
+  var so_far = @visit(id).caveats.union(gained)
   known = @visit(id).flags
   so_far.has_forgotten_flag = so_far.has_forgotten_flag or match @node_of(id).operation {
     :branch(some(flag), _) => known.has_forgotten(:flag(flag))
@@ -278,7 +279,7 @@ fn Analysis.call_method(edit self, id: VisitId, call: flow.MethodCall, object: O
     @advance(
       Arrival { from: id, ending, is_uncounted: true },
       Object { ..object, is_doubted: true },
-      gained: @caveats_of_disputes(id),
+      gained: @caveats_of_call(id),
     )
   }
 

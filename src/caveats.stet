@@ -9,6 +9,8 @@ pub data Caveats {
 
 pub fn Caveats.is_empty(self) -> Bool { not @has_merged_aliases and not @has_forgotten_flag }
 
+pub fn Caveats.has_all(self, other: Caveats) -> Bool { @union(other) == self }
+
 pub fn Caveats.union(self, other: Caveats) -> Caveats {
   Caveats {
     has_merged_aliases: @has_merged_aliases or other.has_merged_aliases,

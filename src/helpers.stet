@@ -224,7 +224,8 @@ fn Analysis.call_helper(edit self, id: VisitId, call: flow.HelperCall, object: O
   } else {
     merged = @merge_if_crowded(call.function, object, parameters)
     given = Given { protocol: object.protocol, state: object.state, parameters: merged }
-    @pass_through_helper(id, call, object, @entry_for(id, call, given))
+    gained = @caveats_of_call(id)
+    @pass_through_helper(id, call, object, @entry_for(id, call, given, gained), gained)
   }
 }
 
@@ -277,13 +278,13 @@ fn Analysis.pass_through_helper(
   call: flow.HelperCall,
   object: Object,
   entry: Entry,
+  gained: Caveats,
 ) {
   proved require @is_visit(id)
   spec visit = (old self).visit(id)
   spec here = (old self).node_of(id)
   claim @extends(old self) and @passes_through(id, visit, here, call, object, entry)
 
-  disputed = @caveats_of_disputes(id)
   exits = @consult(id, entry)
   spec consulted = self
   for exit, last in exits {
@@ -295,7 +296,7 @@ fn Analysis.pass_through_helper(
     }
 
     state = exit.state else panic("a given object is followed to every exit")
-    @resume(id, call, exit, last, Object { ..object, state }, disputed)
+    @resume(id, call, exit, last, Object { ..object, state }, gained)
   }
 }
 
@@ -323,7 +324,7 @@ fn Analysis.resume(
     Arrival { from: id, ending: exit.ending, helper_exit: last },
     object,
     exit.result,
-    @caveats_after(last).union(gained),
+    @caveats_after(last, gained),
   )
 }
 

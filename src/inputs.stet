@@ -9,12 +9,19 @@ part of analysis
 // What's known of a function's plain parameters. One that it never reads is left as either.
 type Inputs = List<Bool?>
 
-// Returns how a call enters its helper. `given` is none if it doesn't pass the visit's object.
-fn Analysis.entry_for(edit self, id: VisitId, call: flow.HelperCall, given: Given?) -> Entry {
+// Returns how a call enters its helper. `given` is none if it doesn't pass the visit's object. If
+// it does, `gained` has the call's caveats.
+fn Analysis.entry_for(
+  edit self,
+  id: VisitId,
+  call: flow.HelperCall,
+  given: Given?,
+  gained: Caveats = Caveats {},
+) -> Entry {
   proved require @is_visit(id)
   claim @extends(old self) and is_entry_for(result, (old self).visit(id), call, given)
 
-  var inherited = @caveats_on_entry(id, given)
+  var inherited = @caveats_on_entry(id, given, gained)
   trail = @trail_for(id, call, is_given: given is not none)
   if @live_parameters(call.function).is_empty() {
     return Entry { function: call.function, given, trail, caveats: inherited }
@@ -37,11 +44,11 @@ fn Analysis.entry_for(edit self, id: VisitId, call: flow.HelperCall, given: Give
 // Returns the caveats that an object brings into a helper. Its merged aliases count only if they
 // blur the parameters, so that it can otherwise share a summary with exact callers. A report finds
 // them again among the calls that lead to its fault.
-fn Analysis.caveats_on_entry(self, id: VisitId, given: Given?) -> Caveats {
+fn Analysis.caveats_on_entry(self, id: VisitId, given: Given?, gained: Caveats) -> Caveats {
   passed = given else return Caveats {}
   Caveats {
     has_merged_aliases: not passed.parameters.is_exact(),
-    has_forgotten_flag: @caveats_of_call(id).has_forgotten_flag,
+    has_forgotten_flag: @caveats_after(id, gained).has_forgotten_flag,
   }
 }
 
