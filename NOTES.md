@@ -19,14 +19,15 @@
 ## Other rules
 
 ### Input
-- Files may reuse a function's name. A call means the function in its own file, or else the only one.
+- Files may reuse a function's name. A call means the function in its own file, or else the only
+  one.
 - A line, and so a `//` comment, ends with LF, CR LF or a lone CR.
 - The value of a `return` or a `throw` starts on the keyword's line.
 - Checking stops at the first mistake in the input. Nesting deeper than 500 levels is one.
 
 ### Who has to finish an object
-- An object that a function is passed, or that it returns, is its caller's to finish. So `main` can't
-  take or return one, and a helper never abandons a parameter.
+- An object that a function is passed, or that it returns, is its caller's to finish. So `main`
+  can't take or return one, and a helper never abandons a parameter.
 - An object that's still held when the program loops forever isn't abandoned.
 
 ### Reports and summaries
@@ -39,9 +40,9 @@
 - `--summaries` describes each parameter as if no other parameter were the same object.
 
 ### Ambiguous references
-- A reference is ambiguous when an object that the function still holds is what it means on one
-  path to the call, and isn't on another. A variable that gets a new object in each branch, or whose
-  old object was closed and let go, isn't ambiguous, and a path that the flags rule out doesn't count.
+- A reference is ambiguous when an object that the function still holds is what it means on one path
+  to the call, and isn't on another. A variable that gets a new object in each branch, or whose old
+  object was closed and let go, isn't ambiguous, and a path that the flags rule out doesn't count.
 - A call in a `finally` block is one call, whichever way the block was entered.
 - Objects on two paths are the same one if a function got them from the same call, where the latest
   is told apart from the older ones. An object stops being the latest, in a loop and after it, when
@@ -53,8 +54,8 @@
   helper can do away with an uncertain cleanup only if every path does close the object.
 - A call is "closing" if it takes an object from a state that isn't final to one that is. Closing
   through an ambiguous reference is an uncertain cleanup, even if every path does close the object,
-  and a later call that's legal only on a closed object, such as `reopen`, is illegal. Any other call
-  through such a reference counts on the paths where it means the object.
+  and a later call that's legal only on a closed object, such as `reopen`, is illegal. Any other
+  call through such a reference counts on the paths where it means the object.
 
 ### Flags
 - A saved answer doesn't change when its object does.

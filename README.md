@@ -1,19 +1,29 @@
 # callorder
 
-Checks that client programs use objects in the order that their library's author declared. It finds
-use after close, skipped setup and forgotten cleanup, through aliases, flags, branches, loops, error
-exits and helper functions.
+`callorder` is a command that checks whether programs call an object's methods in the right order. A
+library's author writes a *protocol*, which says for example that a file is opened, read any number
+of times and then closed. The command reads such protocols along with *clients*, which are programs
+in a small language of its own. It reports use after close, skipped setup and forgotten cleanup,
+even where that depends on aliases, flags, branches, loops, errors or helper functions.
+
+## Running it
+
+Build the command, and then give it your protocols and clients. Any file may hold protocols,
+functions or both. From the top of this project, this checks a correct client:
 
     stet build
     tmp/main examples/io.protocol examples/good.client
-    tmp/main examples/io.protocol examples/bad.client
-    tmp/main --short examples/io.protocol examples/bad.client
-    tmp/main --summaries examples/io.protocol examples/good.client
 
-Any file may hold protocols, functions or both. The exit code is 0 if there are no problems, 1 if
-there are some, and 2 if the input can't be read or understood. A closed pipe, as after `| head`,
-stops the run early with 141. Each report has a path from the object's creation to the problem, with
-the steps inside helpers indented:
+It prints:
+
+    Checked 3 functions, and found no problems.
+
+The other example has mistakes in it:
+
+    tmp/main examples/io.protocol examples/bad.client
+
+That prints these four reports. Each has a path from the object's creation to the problem, with the
+steps inside helpers indented.
 
     examples/bad.client:5:8: illegal call: `file.read()` when the File may be in state closed
       examples/bad.client:2:19: `File.open()` creates it in state opened
@@ -24,6 +34,29 @@ the steps inside helpers indented:
       examples/bad.client:4:3: `finish()` takes it from opened to closed
       examples/bad.client:5:8: `file.read()` needs state opened
 
+    examples/bad.client:15:10: illegal call: `socket.send()` when the Socket may be in state fresh
+      examples/bad.client:13:23: `Socket.create()` creates it in state fresh
+      examples/bad.client:13:7: `socket` now refers to it
+      examples/bad.client:14:6: this condition is false
+      examples/bad.client:15:10: `socket.send()` needs state connected
+
+    examples/bad.client:16:10: illegal call: `socket.close()` when the Socket may be in state fresh
+      examples/bad.client:13:23: `Socket.create()` creates it in state fresh
+      examples/bad.client:13:7: `socket` now refers to it
+      examples/bad.client:14:6: this condition is false
+      examples/bad.client:15:10: `socket.send()` is illegal, and leaves it in state fresh
+      examples/bad.client:16:10: `socket.close()` needs state connected
+
+    examples/bad.client:21:8: abandoned resource: the File may be left in state broken
+      examples/bad.client:20:19: `File.open()` creates it in state opened
+      examples/bad.client:20:7: `file` now refers to it
+      examples/bad.client:21:8: `file.write()` throws, and takes it from opened to broken
+      examples/bad.client:21:8: the error leaves `forgotten_cleanup`, and nothing refers to it any more
+
+    Checked 4 functions, and found 4 problems.
+
+There are three kinds of report.
+
 | Report | Meaning |
 |-|-|
 | illegal call | The object may be in a state that doesn't list this method. |
@@ -33,8 +66,16 @@ the steps inside helpers indented:
 A call through such a reference may or may not have finished the object, so later calls have to be
 legal either way.
 
+The exit code is 0 if there are no problems, 1 if there are some, and 2 if the input can't be read
+or understood. A closed pipe, as after `| head`, stops the run early with 141.
+
+### Shorter paths
+
+    tmp/main --short examples/io.protocol examples/bad.client
+
 `--short` leaves the steps inside helpers out of each path, along with the "it's passed to" lines
-that lead into them. The line that says what the call did stays:
+that lead into them. The line that says what the call did stays. Here only the first of the four
+reports changes, and becomes:
 
     examples/bad.client:5:8: illegal call: `file.read()` when the File may be in state closed
       examples/bad.client:2:19: `File.open()` creates it in state opened
@@ -49,11 +90,18 @@ helper also keeps the last "it's passed to" line of the object's own function, w
 that led there. Nothing marks the gaps, and the rest of the output and the exit code are the same.
 Options may stand anywhere among the files, and may be combined.
 
-`--summaries` also prints what each helper does to each parameter, as in `f: opened -> closed`. A
-row covers every value of the plain parameters. An ending that comes with only one result has that
-in front, as in `c: unknown -> true ready | false done`.
+### Summaries of helpers
+
+    tmp/main --summaries examples/io.protocol examples/good.client
+
+`--summaries` also prints what each helper does to each parameter, with a row for each state. Here one
+of the rows is `file: opened -> opened | throws broken`. A row covers every value of the plain
+parameters. An ending that comes with only one result has that in front, as in
+`c: unknown -> true ready | false done`.
 
 ## Protocols
+
+A protocol lists an object's states, and where each method leads from each of them.
 
     protocol Table {
       new open -> unknown | throws              // Table.open() makes one, or throws
@@ -72,6 +120,8 @@ in front, as in `c: unknown -> true ready | false done`.
 A method is legal only in the states that list it. `|` separates the ways that it may end.
 
 ## Clients
+
+A client is made of functions like these.
 
     fn main(verbose) {                   // a parameter without a type is plain data
       let table: Table                   // assigned later, on every path
@@ -99,8 +149,8 @@ A method is legal only in the states that list it. `|` separates the ways that i
   after `return`, and what follows a helper that never ends. Its names and types still have to be
   right.
 - A variable lasts to the end of its block. Assigning or passing an object makes an alias.
-- A loop may replace an object, as in rotating a log. One that an earlier turn made is never taken
-  for this turn's, however many calls may make it.
+- A loop may replace an object, as in rotating a log. Inside the loop, one that an earlier turn made
+  is never taken for this turn's, however many calls may make it.
 - Plain data is strings, numbers made of digits, `true`, `false` and whatever a method returns. Any
   condition may stand for it too, as in `let ok = ?` or `return online and rows.has_next()`.
 - Objects live in variables, parameters and results. There are no fields, lists or null, and a
@@ -109,18 +159,21 @@ A method is legal only in the states that list it. `|` separates the ways that i
 
 ## Flags
 
-The checker follows whether each plain value is true or false, so this is accepted:
+A *flag* is a variable that holds plain data. The checker follows whether each plain value is true
+or false, so this is accepted:
 
     let closed = false
     try { file.write("x") file.close() closed = true } finally { if not closed { file.close() } }
 
 - `true` and `false` are what they say, and a protocol's test gives the answer of the arrow that it
-  took. Anything else may be either, even `0`, but a variable and its copies agree each time.
+  took. Anything else may be either, even `0`, but a variable and its copies agree until one of
+  them is assigned.
 - Values go into helpers and come back, with the states that go with them. A function's own objects
   are checked with every value of its plain parameters, and those that it's passed with the values
   that its callers pass.
 - A reference that means one object when a flag is true, and another when it's false, is ambiguous
-  at a call that both ways reach. In a helper, the two ways may come from different callers.
+  at a call that both ways reach. In a helper, the two ways may come from different callers, and
+  then it's ambiguous for both.
 - Whether a variable may be unassigned, or a function may end without its object, is judged without
   flags.
 
@@ -136,6 +189,12 @@ A value that the limit doesn't protect sometimes lasts anyway, and a program can
 checker keeps such values for the first 262,144 steps of a check, which take about a third of a
 second. After that, only the rule on 64 combinations is promised.
 
+## What it checks
+
+Every function is checked for the objects that it makes, whether or not anything calls it. A
+parameter is checked in the states that its callers pass. If no object reaches it, the calls on it
+aren't checked. A note says so, but the exit code doesn't change, however wrong those calls are.
+
 ## What it may report wrongly
 
 It errs on the side of reporting. A report's path may be impossible if:
@@ -145,6 +204,13 @@ It errs on the side of reporting. A report's path may be impossible if:
   state;
 - more than 32 combinations of variables may refer to the object at one point, or more than 1,024
   combinations of a helper's parameters do. Those are merged, and the report says so.
+
+Two correct ways of replacing an object in a loop are also reported, without a note:
+
+- A loop that keeps two older logs, and closes the oldest on each turn, gets uncertain cleanups,
+  because the older objects from one call count as one.
+- Closing both the old and the new log after a `break` can get them too, when two arms of an `if`
+  make the new one under different names. It passes if both arms use the same name.
 
 A flag that goes with the object's names may also be forgotten, once the helpers that hand it down
 have tied flags to more than 32 further sets of names. The names in the object's own function have
@@ -185,78 +251,86 @@ Three kinds of small program cost much more, even when they're correct:
 | | 128 | 4 s | 14 MB |
 | | 256 | 95 s | 50 MB |
 
-Nesting in the `try` block has no such cost. If memory runs out, the exit code is 102.
+It's worse if there are more ways into each block. Twelve nested `finally` blocks, each entered by
+both a `throw` and a `return`, run out of memory under a 4 GB limit. Nesting in the `try` block has
+no such cost. If memory runs out, the exit code is 102.
 
 ## What's proved, and what's tested
 
-The checker turns the files into diagrams and a graph of steps. It then walks that graph, following
-one object at a time, and prints the faults that it finds. The proofs start at the graph, and are
-about checks that finish. Each stage is proved by itself, and no one claim goes from a client's real
-runs to the output.
-
-Every function is checked for the objects that it makes, whether or not anything calls it. A
-parameter is checked in the states that its callers pass. If no object reaches it, the calls on it
-aren't checked. A note says so, but the exit code doesn't change, however wrong those calls are.
+The checker works in three stages. It reads the files and draws a flowchart of each function, it
+follows each object through those flowcharts, and it prints the problems that it met. The proofs
+cover the second stage and part of the third. They take the flowcharts as right, and say nothing of
+a check that never ends. Each piece is proved by itself, so no single proof goes from what a client
+really does to what is printed.
 
 ### Proved
 
-- **One call** (src/rules.stet). A method call on an object is refused exactly when its state
-  doesn't list the method. A legal one follows all of the diagram's arrows, and a call on another
-  object changes nothing.
-- **The walk** (src/obligations.stet). Every function is entered, and every object that a reachable
-  step makes is followed. Each step is applied to every state that reaches it, and all that comes
-  out reaches the next step, on error exits too. Merging paths loses none of them.
-- **Flags.** The walk never skips a step that a run's values allow, however many flags it forgets.
-  A helper is told only values that its caller knows, and the caller goes on with each result that
-  it gives. A test never goes against what's known of its flag. Merging two paths within a function
-  keeps each value that they agree on.
-- **Aliases and helpers.** Setting or releasing a variable leaves the other aliases alone. A helper
-  is followed for each state that it's given an object in, and its caller goes on from every way
-  that it ends, with recursion too.
-- **Ambiguous references.** A call's reference is ambiguous if, on another path to that call, the
-  function has the object only under other names. An ambiguous argument is never sure inside the
-  helper. If a call through such a reference finishes the object, the object is also followed as if
-  it hadn't. Inside a helper, this compares only paths on which the object came in the same state,
-  as the same parameters, and the caller's own names for it don't count. So moving code into a
-  helper can do away with an uncertain cleanup.
-- **Faults.** The walk records each call that's illegal in a state that reaches it, and each step
-  that may drop the last reference to an unfinished object of the function's own.
-- **Reports** (src/findings.stet). Each recorded fault gets a report for its place, and every report
-  comes from a recorded fault. A fault in a helper is reported for every object that's handed down
-  to it, where objects from the same call count as one. If an object is both abandoned and
-  uncertainly cleaned up at one place, the report of the first covers both.
-- **Short paths** (src/paths.stet). A short path keeps the first and last steps. Between them, it
-  leaves out just the "it's passed to" lines and the steps inside helpers, but never a call that
-  "doesn't count as finishing it", nor the object's own function's call that leads to the fault. The
-  rest stay unchanged and in order. Telling which step is which is only tested.
-- **The command** (src/main.stet). Every report of one whole walk is written out, and the exit code
-  is 1 if there are any and 0 if there are none. If reading, parsing or writing gives an error
-  instead, it's 2. When the program is checked again with its flags ignored, the choice between the
-  two walks is only tested.
+`stet prove` checks these for every input.
+
+- **Calls are judged by the protocol** (src/rules.stet). A call on an object in a given state is
+  refused exactly when that state doesn't list the method. After a legal call, every outcome that
+  the protocol allows is followed. A call on one object leaves the others as they were.
+- **No object or path is skipped** (src/obligations.stet). Every function is checked, and every
+  object that reachable code makes is followed, in each state that it can be in and on error exits
+  too. When there are too many aliases or flags to keep paths apart, merging them loses none.
+- **Flags hide nothing.** However many flags are forgotten, no step is skipped that a run's values
+  allow. A helper is assumed to get a value only if its caller is known to pass it, and the caller
+  is checked with each result that can come back. An `if` or a `while` never goes against what's
+  known of its flag. Merging two paths within a function keeps each value that they agree on.
+- **Aliases and helpers hide nothing.** Assigning to a variable, or leaving its block, doesn't
+  affect the object's other names. A helper is checked for each state that it's given an object in,
+  and its caller is checked on from every way that the helper can end, with recursion too.
+- **An ambiguous close isn't trusted.** A reference counts as ambiguous if, on another path to the
+  same call, the function has the object only under other names. It stays ambiguous when it's passed
+  to a helper. If a call through it finishes the object, checking also goes on as if it hadn't.
+  Inside a helper, paths are compared only if the object came in the same state and as the same
+  parameters, and the caller's own names for it don't count. So moving code into a helper can do
+  away with an uncertain cleanup.
+- **Problems are noticed.** Along those paths, the checker notices each call that's illegal in a
+  state that reaches it, and each place where a function may lose its last reference to an
+  unfinished object of its own.
+- **What's noticed is reported** (src/findings.stet), and nothing else is. A problem in a helper is
+  reported for every object that's handed down to it, where objects from the same call count as one.
+  If an object is both abandoned and uncertainly cleaned up at one place, the report that it's
+  abandoned covers both.
+- **`--short` leaves out just the lines that it should** (src/paths.stet). The first and last lines
+  of a path stay. Between them, only the "it's passed to" lines and the steps inside helpers go, but
+  never a call that "doesn't count as finishing it", nor the call in the object's own function that
+  leads to the problem. The rest stay unchanged and in order. Telling which line is which is only
+  tested.
+- **The exit code agrees with the reports** (src/main.stet). Every report of one whole check is
+  printed, and the exit code is 1 if there are any and 0 if there are none. If reading, parsing or
+  writing gives an error instead, it's 2. When the program is checked a second time with its flags
+  ignored, the choice between the two results is only tested.
 
 ### Only tested
 
-- That the diagrams and the graph mean what the files say: parsing, names and types, where each
-  variable ends, which steps set a flag that's still to be read, which loops a step is in, and which
-  copies of a `finally` block hold the same call. Also that a call has the same runs whether or not
-  its flags are first tried as true and as false, since the walk takes just one of those ways.
+`stet test --scripts` tries these on examples and on random programs.
+
+- That the protocols and flowcharts mean what the files say. That covers parsing, names and types,
+  where each variable ends, which flags are still to be read, which loops a statement is in, and
+  that a call in a `finally` block is one call however the block is entered. It also covers a short
+  cut: the checker may go straight to a helper's call, without first trying each flag that it passes
+  as true and as false, and that mustn't lose a run.
 - That every file is read to its end, and every mistake in it is noticed.
-- That there are no false reports, beyond the kinds listed above. The walk's proof says what it has
-  to find, and would still hold if it found more.
-- Which flags are forgotten: none within the limit, and past it, none that goes with the object's
+- That there are no false reports, beyond the kinds listed above. The proofs say what has to be
+  found, and would still hold if more were.
+- That no flag is forgotten within the limit, and that past it none is which goes with the object's
   state and names, in helpers too.
 - That the order of functions, and of the arms of an `if ?`, changes no problem.
-- That replacing an object in a loop passes, and that really confusing two doesn't.
+- That replacing an object in a loop passes, but for the two ways above, and that really confusing
+  two doesn't.
 - That a path never needs a value to be both true and false without the note, and that a program
   which passes without its flags passes with them.
-- A report's text, including its path, and the text of `--summaries` and the notes.
+- That the text is right, in a report and its path, in the rows of `--summaries` and in the notes.
 - That `--short` changes nothing but the paths.
 - That the checker ends, and how long it takes (test/large.py). Its own indexes and arithmetic are
   checked at run time, and a slip there would end it with 101.
 
-Besides examples, thousands of random programs are compared with an interpreter that tries their
-runs one by one. They have two protocols, up to three files, helpers, flags, every kind of
-condition and jump, and methods called on a call's result.
+The command's own tests are in src/command, with a file for each topic. Besides examples, thousands
+of random programs are compared with an interpreter that tries their runs one by one. They have two
+protocols, up to three files, helpers, flags, every kind of condition and jump, and methods called
+on a call's result.
 
 - No illegal call, abandoned resource or uncertain cleanup that the interpreter finds may be missed,
   and its report has to have the exact place and the object's origin.

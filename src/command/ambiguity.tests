@@ -154,3 +154,52 @@ test "a reference that may mean the old log or the new one is ambiguous" with sc
 
   expect_output("f.protocol either.client", client, 1, output)
 }
+
+// README.md lists the next two among the reports that may be wrong. Both clients are correct.
+test "a loop that keeps two older logs gets uncertain cleanups, since they count as one"
+    with scenarios {
+  client = `
+    fn main() {
+      let oldest = F.open() let older = F.open()
+      while ? {
+        let log = F.open()
+        oldest.close()
+        oldest = older
+        older = log
+      }
+      oldest.close() older.close()
+    }
+    `
+
+  expect problems_in(client)
+    == ["c:6:5: uncertain cleanup", "c:6:5: uncertain cleanup", "c:10:1: uncertain cleanup"]
+}
+
+test "so does closing both logs after a break, if two arms make the new one under different names"
+    with scenarios {
+  client = `
+    fn main() {
+      let log = F.open()
+      let next: F
+      while true {
+        if ? { let a = F.open() next = a } else { let b = F.open() next = b }
+        if ? { break }
+        log.close()
+        log = next
+      }
+      log.close() next.close()
+    }
+    `
+
+  expect problems_in(client) == ["c:11:1: uncertain cleanup", "c:11:1: uncertain cleanup"]
+  expect problems_in(client.replace("let b = F.open() next = b", "let a = F.open() next = a"))
+    .is_empty()
+}
+
+// Returns the place and the kind of each report.
+fn problems_in(client: Str) -> List<Text> {
+  run_client("f.protocol c", client).stdout
+    .lines()
+    .filter(line => line.starts_with("c:"))
+    .map(line => "{line.cut_text(": the ").0}")
+}

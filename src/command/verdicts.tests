@@ -33,6 +33,43 @@ test "the examples" with scenarios {
     """
 }
 
+test "the example in README.md prints what it shows" with scenarios {
+  output = """
+    examples/bad.client:5:8: illegal call: `file.read()` when the File may be in state closed
+      examples/bad.client:2:19: `File.open()` creates it in state opened
+      examples/bad.client:2:7: `file` now refers to it
+      examples/bad.client:3:7: `alias` now refers to it
+      examples/bad.client:4:3: it's passed to `finish()` as `f`
+        examples/bad.client:9:5: `f.close()` takes it from opened to closed
+      examples/bad.client:4:3: `finish()` takes it from opened to closed
+      examples/bad.client:5:8: `file.read()` needs state opened
+
+    examples/bad.client:15:10: illegal call: `socket.send()` when the Socket may be in state fresh
+      examples/bad.client:13:23: `Socket.create()` creates it in state fresh
+      examples/bad.client:13:7: `socket` now refers to it
+      examples/bad.client:14:6: this condition is false
+      examples/bad.client:15:10: `socket.send()` needs state connected
+
+    examples/bad.client:16:10: illegal call: `socket.close()` when the Socket may be in state fresh
+      examples/bad.client:13:23: `Socket.create()` creates it in state fresh
+      examples/bad.client:13:7: `socket` now refers to it
+      examples/bad.client:14:6: this condition is false
+      examples/bad.client:15:10: `socket.send()` is illegal, and leaves it in state fresh
+      examples/bad.client:16:10: `socket.close()` needs state connected
+
+    examples/bad.client:21:8: abandoned resource: the File may be left in state broken
+      examples/bad.client:20:19: `File.open()` creates it in state opened
+      examples/bad.client:20:7: `file` now refers to it
+      examples/bad.client:21:8: `file.write()` throws, and takes it from opened to broken
+      examples/bad.client:21:8: the error leaves `forgotten_cleanup`, and nothing refers to it any more
+
+    Checked 4 functions, and found 4 problems.
+    """
+
+  expect run_with("io.protocol examples/bad.client", [("examples/bad.client", bad_example)])
+    == CommandResult { exit_code: 1, stdout: "{output}\n" }
+}
+
 test "a parameter that no object reaches isn't passed in silence" with scenarios {
   client = `
     fn unused(f: File) { inner(f, File.open()) }
