@@ -10,7 +10,7 @@
 // which tells its callers apart. The ways that it ends are its summary, which all callers share.
 //
 // This file steps through one function, and helpers.stet and ambiguity.stet deal with calls. Four
-// parts bound the work that flags make: inputs.stet, shares.stet, trails.stet and profiles.stet,
+// parts decide which flags are kept apart: inputs.stet, shares.stet, trails.stet and profiles.stet,
 // which are best read in that order. owners.stet traces a fault up to its objects' owners.
 // obligations.stet and progress.stet are only for the proof.
 import bitset { BitSet }
