@@ -74,7 +74,7 @@ fn compare(seed: Int, style: Style, limits: Limits = Limits {}) -> Coverage {
   for finding in found {
     path = paths.path_to(analyzed, finding)
     expect path[0].text.contains("creates it") and path[path.size - 1].at == finding.at
-    if not finding.caveats(analyzed).is_empty() { continue }
+    if finding.caveats(analyzed) != Caveats {} { continue }
     is_doubted = path.any(step => step.text.contains("doesn't count"))
     if finding.kind != :illegal_call { expect is_doubted == (finding.kind == :uncertain_cleanup) }
     if not is_exact { continue }
